@@ -1,0 +1,83 @@
+// What has been read of one server's list of issues, with a slot for each issue that it lists.
+import json { RawJson }
+
+pub type Id = Int where it >= 1
+
+// How a request failed, in words for the archive, such as "HTTP 500".
+pub type Fault = Text
+
+// `holes` has the fields that couldn't be read. A field that's in neither map was asked for, and
+// the server answered without it.
+pub data Issue { id: Id, values: Map<Text, RawJson> = Map(), holes: Map<Text, Fault> = Map() }
+
+// A slot is `unidentified` while not even its id has been read.
+pub type Slot = issue(Issue) | unidentified(Fault)
+
+pub fn Slot.id(self) -> Id? {
+  match self {
+    :issue(issue) => issue.id
+    :unidentified(_) => none
+  }
+}
+
+pub type Listing { pub readonly slots: List<Slot> = [] }
+  // The ids rise, so no issue has two slots.
+  claim every later in 0..@slots.size {
+    every earlier in 0..later { are_in_order(@slots[earlier].id(), @slots[later].id()) }
+  }
+
+pub spec fn are_in_order(earlier: Id?, later: Id?) -> Bool {
+  if earlier is some(low) and later is some(high) { low < high } else { true }
+}
+
+// The server gave an issue at a position where its id doesn't belong.
+pub data OutOfOrder { id: Id }
+
+pub fn Listing.new() -> Listing { Listing {} }
+
+// Whether the issue at `position` could have this id, going by the ids that are known.
+pub fn Listing.fits(self, position: Size, id: Id) -> Bool {
+  require position < @slots.size
+  claim if result {
+    (every at in 0..position { are_in_order(@slots[at].id(), id) })
+      and every at in position + 1..@slots.size { are_in_order(id, @slots[at].id()) }
+  }
+
+  if @slots[position].id() is some(known) { return id == known }
+  if @id_before(position) is some(low) and id <= low { return false }
+  if @id_after(position) is some(high) and id >= high { return false }
+  true
+}
+
+fn Listing.id_before(self, position: Size) -> Id? {
+  require position <= @slots.size
+
+  for at in reverse 0..position {
+    if @slots[at].id() is some(id) { return id }
+  }
+
+  none
+}
+
+fn Listing.id_after(self, position: Size) -> Id? {
+  for at in position + 1..@slots.size {
+    if @slots[at].id() is some(id) { return id }
+  }
+
+  none
+}
+
+pub fn Listing.push_unidentified(edit self, fault: Fault) { @slots.push(:unidentified(fault)) }
+
+pub fn Listing.push(edit self, take issue: Issue) {
+  if @id_before(@slots.size) is some(last) and issue.id <= last { fail OutOfOrder { id: issue.id } }
+  @slots.push(:issue(issue))
+}
+
+// Replaces a slot with what is now known of its issue.
+pub fn Listing.put(edit self, position: Size, take issue: Issue) {
+  require position < @slots.size
+
+  if not @fits(position, issue.id) { fail OutOfOrder { id: issue.id } }
+  @slots[position] = :issue(issue)
+}

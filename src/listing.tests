@@ -1,0 +1,31 @@
+// Makes a listing of empty issues, in which a none is an unidentified slot.
+fn listing_of(ids: [Id?]) -> Listing {
+  var listing = Listing.new()
+  for known in ids {
+    if known is some(id) {
+      listing.push(Issue { id })
+    } else {
+      listing.push_unidentified("HTTP 500")
+    }
+  }
+
+  listing
+}
+
+test "an issue can't be listed twice, or out of order" {
+  expect listing_of([1, 2, 2]) fails OutOfOrder { id: 2 }
+  expect listing_of([5, none, 3]) fails OutOfOrder { id: 3 }
+}
+
+test "an unidentified slot takes only an id between its neighbors'" {
+  var listing = listing_of([3, none, none, 9])
+  expect listing.put(1, Issue { id: each(2, 3, 9, 10) }) fails OutOfOrder { .. }
+  listing.put(2, Issue { id: 8 })
+  expect listing.slots.map(slot => slot.id()) == [3, none, 8, 9]
+}
+
+test "a slot's id never changes" {
+  var listing = listing_of([3, 9])
+  expect listing.put(0, Issue { id: 4 }) fails OutOfOrder { id: 4 }
+  expect listing.put(0, Issue { id: 3 }) succeeds
+}
