@@ -20,10 +20,16 @@ pub fn Slot.id(self) -> Id? {
   }
 }
 
-pub type Listing { pub readonly slots: List<Slot> = [] }
+pub type Listing { pub readonly slots: List<Slot> = [], positions: Map<Id, Size> = Map() }
   // The ids rise, so no issue has two slots.
   claim every later in 0..@slots.size {
     every earlier in 0..later { are_in_order(@slots[earlier].id(), @slots[later].id()) }
+  }
+
+  // `positions` is an exact index of the slots.
+  claim every id, at in @positions { at < @slots.size and @slots[at].id() == id }
+  claim every slot in @slots {
+    if slot.id() is some(id) { @positions.has(id) }
   }
 
 pub spec fn are_in_order(earlier: Id?, later: Id?) -> Bool {
@@ -34,6 +40,19 @@ pub spec fn are_in_order(earlier: Id?, later: Id?) -> Bool {
 pub data OutOfOrder { id: Id }
 
 pub fn Listing.new() -> Listing { Listing {} }
+
+pub fn Listing.find(self, id: Id) -> read Issue? {
+  claim if result is some(found) {
+    found.id == id and any slot in @slots { slot is :issue(issue) and identical(issue, found) }
+  }
+
+  claim if result is none {
+    every slot in @slots { slot.id() != id }
+  }
+
+  position = try @positions.get(id)
+  if @slots[position] is :issue(issue) { issue } else { panic("an indexed slot has no issue") }
+}
 
 // Whether the issue at `position` could have this id, going by the ids that are known.
 pub fn Listing.fits(self, position: Size, id: Id) -> Bool {
@@ -71,6 +90,7 @@ pub fn Listing.push_unidentified(edit self, fault: Fault) { @slots.push(:unident
 
 pub fn Listing.push(edit self, take issue: Issue) {
   if @id_before(@slots.size) is some(last) and issue.id <= last { fail OutOfOrder { id: issue.id } }
+  @positions[issue.id] = @slots.size
   @slots.push(:issue(issue))
 }
 
@@ -79,5 +99,6 @@ pub fn Listing.put(edit self, position: Size, take issue: Issue) {
   require position < @slots.size
 
   if not @fits(position, issue.id) { fail OutOfOrder { id: issue.id } }
+  @positions[issue.id] = position
   @slots[position] = :issue(issue)
 }
