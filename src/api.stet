@@ -1,0 +1,107 @@
+// The HTTP API that the tracker and its mirror share. It makes one request at a time, and leaves
+// retries to the session.
+import json { Json, RawJson }
+import web
+import ./listing { Fault, Id, Issue }
+
+pub type Direction = asc | desc
+
+// `offset` counts from the end that `direction` starts at. The id comes whatever `fields` has.
+pub data Query { offset: Size, limit: Size, direction: Direction = :asc, fields: List<Text> }
+
+// `total` is how many issues the whole list has.
+pub data Page { total: Size, issues: List<Issue> }
+
+pub type Cause =
+  | busy     // The request wasn't looked at, so this says nothing about the records.
+  | refused  // A status such as 404, which comes from a wrong address as well as from damage.
+  | crashed  // An error, a hang, or a reply that isn't a page.
+
+pub data Failure { cause: Cause, fault: Fault, retry_after: Duration = 0s }
+
+pub type Reply = page(Page) | failed(Failure)
+
+pub port Server {
+  get(query: Query) within forever -> Reply
+}
+
+pub type HttpServer { client: web.Client }
+
+pub fn HttpServer.new(url: Url, timeout: Duration) -> HttpServer {
+  HttpServer { client: web.Client { site: web.site(url), timeout } }
+}
+
+pub HttpServer is Server {
+  fn get(self, query: Query) -> Server.get {
+    var fields = "id"
+    for name in query.fields { fields.add(",{name}") }
+
+    (offset, limit, order) = (query.offset, query.limit, query.direction.name)
+
+    // A cache that answered for the server would hide an outage.
+    request = web.Request {
+      headers: [("cache-control", "no-cache")],
+      max_body: json.max_size,
+      decompress: true,
+    }
+
+    sent =
+      @client.send("/issues?offset={offset}&limit={limit}&order={order}&fields={fields}", request)
+    :ok(reply_from(sent, query, Clock.now()))
+  }
+}
+
+fn reply_from(sent: web.SendResult, query: Query, now: Moment) -> Reply {
+  match sent {
+    :response(response) if response.status == 200 => {
+      page = parse_page(response.body, query) else return failed(:crashed, "not a page of issues")
+      :page(page)
+    }
+    :response(response) => failed_with(response.status, response.retry_after(now) else 0s)
+    :truncated(status, _) | :too_large(status, _) if status != 200 => failed_with(status, 0s)
+    :truncated(_, _) => failed(:crashed, "reply cut short")
+    :too_large(_, _) => failed(:crashed, "reply too large")
+    :lost(_) => failed(:crashed, "connection dropped")
+    :timed_out => failed(:crashed, "timed out")
+    :not_sent(why) => failed(if why.is_lasting() { :refused } else { :busy }, why.text())
+    :invalid(why) => failed(:refused, why)
+    :canceled(_) => failed(:busy, "canceled")
+  }
+}
+
+fn failed(cause: Cause, fault: Str) -> Reply { :failed(Failure { cause, fault }) }
+
+fn failed_with(status: u16, retry_after: Duration) -> Reply {
+  :failed(Failure { cause: cause_of(status), fault: "HTTP {status}", retry_after })
+}
+
+table cause_of(status: u16) -> Cause {
+  429       => :busy
+  408       => :crashed
+  300..=499 => :refused
+  else      => :crashed
+}
+
+data WirePage is Json { total: Size, issues: List<Map<Text, RawJson>> }
+
+// A server may send fewer issues than it was asked for, but has to send one if there are any.
+fn parse_page(body: [u8], query: Query) -> Page? {
+  wire = try json.try_decode<WirePage>(try body.utf8())
+  most = min(query.limit, max(wire.total - query.offset, 0))
+  if wire.issues.size > most or (wire.issues.is_empty() and most > 0) { return none }
+
+  var issues = List<Issue>()
+  for members in wire.issues { issues.push(try parse_issue(members, query.fields)) }
+  Page { total: wire.total, issues }
+}
+
+// A field that wasn't asked for is dropped, since it may be a placeholder and not the real value.
+fn parse_issue(members: Map<Text, RawJson>, fields: [Text]) -> Issue? {
+  written_id = try members.get("id")
+  var issue = Issue { id: try Id.of(try written_id.text().to_int()) }
+  for name in fields {
+    if members.get(name) is some(value) { issue.values[name] = value }
+  }
+
+  issue
+}
