@@ -1,0 +1,89 @@
+// A tracker with damaged records, for the tests of the other modules.
+import json { RawJson }
+import ./api { Failure, Page, Query, Reply, Server }
+import ./listing { Id, Issue }
+
+// `damaged` names the fields that crash a page. With "id" among them, any page does.
+pub data Record { id: Id, values: Map<Text, RawJson>, damaged: List<Text> = [] }
+
+pub fn record(id: Id, damaged: [Text] = []) -> Record {
+  record_with(id, "\{\"title\":\"title {id}\",\"body\":\"body {id}\"\}", damaged)
+}
+
+pub fn record_with(id: Id, values: Str, damaged: [Text] = []) -> Record {
+  Record { id, values: json.decode<Map<Text, RawJson>>(values), damaged }
+}
+
+// A server that `looks_ahead` also loads the record after a page, to see whether there are more.
+pub data Tracker { records: List<Record>, looks_ahead: Bool = false, max_page: Size = 1000 }
+
+// Returns none if the page crashes.
+pub fn Tracker.page(self, query: Query) -> Page? {
+  sorted = if query.direction == :asc { copy @records } else { @records.reversed() }
+  rest = sorted[min(query.offset, sorted.size)..]
+  limit = min(query.limit, @max_page)
+  for loaded in rest.first_items(if @looks_ahead { limit + 1 } else { limit }) {
+    if loaded.damaged.any(name => name == "id" or query.fields.has(name)) { return none }
+  }
+
+  var issues = List<Issue>()
+  for shown in rest.first_items(limit) {
+    var values = shown.values
+    values.retain((name, _) => query.fields.has(name))
+    issues.push(Issue { id: shown.id, values })
+  }
+
+  Page { total: @records.size, issues }
+}
+
+// Failures that have nothing to do with the records.
+pub type Weather =
+  | calm
+  | hiccups(List<Bool>)  // Says which of the first requests fail.
+  | every_other_request
+  | outage(first_request: Int, Duration)
+  | body_outage(first_request: Int, Duration)  // Only the pages that have a body fail.
+  | restarts(Duration)                         // Each crash takes the whole server down.
+  | one_request_per(Duration, Failure)
+
+pub shared data FakeServer {
+  tracker: Tracker,
+  weather: Weather = :calm,
+  requests: Int = 0,
+  down_until: Moment = Moment.epoch(),
+}
+
+pub FakeServer is Server {
+  fn get(edit self, query: Query) -> Server.get { :ok(@reply(query, Clock.now())) }
+}
+
+pub fn FakeServer.reply(edit self, query: Query, now: Moment) -> Reply {
+  @requests += 1
+  if @passing_failure(query, now) is some(failure) { return :failed(failure) }
+  if @tracker.page(query) is some(page) { return :page(page) }
+  if @weather is :restarts(time) { @down_until = now + time }
+  :failed(Failure { cause: :crashed, fault: "HTTP 500" })
+}
+
+pub fn unavailable() -> Failure { Failure { cause: :crashed, fault: "HTTP 503" } }
+
+fn FakeServer.passing_failure(edit self, query: Query, now: Moment) -> Failure? {
+  if @weather is :outage(first, time) | :body_outage(first, time) and @requests == first {
+    @down_until = now + time
+  }
+
+  is_failing = match @weather {
+    :calm => false
+    :hiccups(failing) => failing.get(@requests - 1) == true
+    :every_other_request => @requests % 2 == 0
+    :outage(_, _) | :restarts(_) => now < @down_until
+    :body_outage(_, _) => now < @down_until and query.fields.has("body")
+    :one_request_per(time, failure) => {
+      if now < @down_until { return failure }
+      @down_until = now + time
+      false
+    }
+  }
+
+  if is_failing { unavailable() } else { none }
+}

@@ -1,0 +1,55 @@
+import ./fake_tracker { FakeServer, Tracker, record, unavailable }
+
+with Server = FakeServer { tracker: Tracker { records: [record(1), record(2, ["body"])] } }
+
+fn open() -> Session { Session.open(["body"], Timing { pause: 1s, patience: 30m }) }
+
+fn body_at(offset: Size) -> Query { Query { offset, limit: 1, fields: ["body"] } }
+
+test "a failure that repeats is reported, and a hiccup isn't" {
+  Server.weather = :hiccups([true, false, true])
+  var session = open()
+  expect session.total == 2
+  expect session.fetch(body_at(0)) is :issues([_])
+  expect session.fetch(body_at(1)) is :failed("HTTP 500")
+}
+
+test "an outage counts against only one request" {
+  Server.weather = each(:outage(3, 20m), :body_outage(3, 20m))
+  var session = open()
+  expect session.fetch(body_at(0)) is :issues([_])
+  expect session.fetch(body_at(0)) is :failed("HTTP 503")
+  expect session.fetch(body_at(0)) is :issues([_])
+}
+
+test "an outage that outlasts the patience stops the session" {
+  Server.weather = :outage(2, 31m)
+  var session = open()
+  expect session.fetch(body_at(0)) fails :down("HTTP 503")
+}
+
+test "a rate limit is waited out for as long as the server asks" {
+  Server.weather =
+    :one_request_per(5m, Failure { cause: :busy, fault: "HTTP 429", retry_after: 5m })
+  var session = open()
+  expect session.fetch(body_at(0)) is :issues([_])
+  expect Server.requests == 3
+}
+
+test "a server that asks for too long a wait isn't asked again" {
+  Server.weather = :one_request_per(1h, Failure { ..unavailable(), retry_after: 1h })
+  var session = open()
+  expect session.fetch(body_at(0)) fails :down("HTTP 503, with a wait of 3600s")
+  expect Server.requests == 2
+}
+
+test "a server that refuses the first request isn't waited for" {
+  Server.get.answer_next(:ok(:failed(Failure { cause: :refused, fault: "HTTP 404" })))
+  expect open() fails :refused("HTTP 404")
+}
+
+test "a change in the total stops the session" {
+  var session = open()
+  Server.tracker.records.push(record(3))
+  expect session.fetch(body_at(0)) fails :changed
+}
