@@ -1,15 +1,25 @@
 // Reads everything that a server can still give, by working around its damaged records.
 import ./api { Query }
-import ./listing { Listing }
-import ./session { Session, Timing }
+import ./listing { Issue, Listing }
+import ./session { Answer, Session, Timing }
 
-pub type PageSize = Size where it >= 1
+const pauses_between_rounds = 20
 
-pub data Plan { fields: List<Text>, page_size: PageSize, timing: Timing }
+pub type Count = Size where it >= 1
+
+// `rounds` is how many times to come back to something before giving it up as damaged.
+pub data Plan { fields: List<Text>, page_size: Count, rounds: Count, timing: Timing }
 
 pub fn crawl(plan: Plan) -> Listing {
   var server = Session.open(plan.fields, plan.timing)
-  sweep(edit server, plan)
+  var found = sweep(edit server, plan)
+  in_rounds(
+    plan,
+    server.total,
+    position => identify(edit server, edit found, position, plan.fields),
+  )
+  in_rounds(plan, server.total, position => read_holes(edit server, edit found, position))
+  found
 }
 
 // Reads the list from start to end. Pages shrink until one record fails by itself, and grow again
@@ -32,4 +42,60 @@ fn sweep(edit server: Session, plan: Plan) -> Listing {
   }
 
   found
+}
+
+// Calls `try_to_finish` on each position, and in later rounds on those where it returned false.
+fn in_rounds<E>(plan: Plan, total: Size, try_to_finish: fn(Size) -> Bool fails E) {
+  var unfinished = List.filled_by(total, position => Size(position))
+  for round in 0..plan.rounds {
+    if unfinished.is_empty() { return }
+    if round > 0 { session.rest(plan.timing.pause * pauses_between_rounds) }
+    unfinished = unfinished.filter(position => not try_to_finish(position))
+  }
+}
+
+// Asks for just the id of an unidentified slot, and returns whether its id is now known.
+fn identify(edit server: Session, edit found: Listing, position: Size, fields: [Text]) -> Bool {
+  :unidentified(fault) = found.slots[position] else return true
+  :issues(issues) = read_one(edit server, found, position, []) else return false
+  found.put(position, Issue.unread(issues[0].id, fields, fault))
+  true
+}
+
+// Asks for each missing field by itself, and returns whether there's nothing left to ask for.
+fn read_holes(edit server: Session, edit found: Listing, position: Size) -> Bool {
+  :issue(known) = found.slots[position] else return true
+  if known.holes.is_empty() { return true }
+
+  var issue = Issue { id: known.id, values: known.values }
+  for name, _ in known.holes {
+    match read_one(edit server, found, position, [name]) {
+      :issues(issues) => {
+        if issues[0].id != issue.id { fail session.Stop.changed }
+        if issues[0].values.get(name) is some(value) { issue.values[name] = value }
+      }
+      :failed(fault) => issue.holes[name] = fault
+    }
+  }
+
+  is_whole = issue.holes.is_empty()
+  found.put(position, issue)
+  is_whole
+}
+
+// Reads one record, from either direction. Many servers load one record more than they send, to
+// see whether there's a next page, so a record can fail because of the one that comes after it.
+fn read_one(edit server: Session, found: Listing, position: Size, fields: [Text]) -> Answer {
+  forward = server.fetch(Query { offset: position, limit: 1, fields })
+  if forward is :issues(_) { return forward }
+
+  offset = server.total - 1 - position
+  backward = server.fetch(Query { offset, limit: 1, direction: :desc, fields })
+
+  // A server that ignores the direction, or miscounts its total, gives some other record.
+  if backward is :issues(issues) and found.fits(position, issues[0].id) {
+    backward
+  } else {
+    forward
+  }
 }

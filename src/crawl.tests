@@ -1,10 +1,17 @@
-import ./api { Server }
-import ./fake_tracker { FakeServer, Record, Tracker, record }
+import json
+import ./api { Failure, Server }
+import ./fake_tracker { FakeServer, Record, Tracker, Weather, record, unavailable }
 
 with Server = FakeServer { tracker: Tracker { records: [] } }
 
-fn plan_with(page_size: PageSize) -> Plan {
-  Plan { fields: ["title", "body"], page_size, timing: Timing { pause: 1s, patience: 30m } }
+// The session's tests cover running out of patience.
+fn plan_with(page_size: Count) -> Plan {
+  Plan {
+    fields: ["title", "body"],
+    page_size,
+    rounds: 3,
+    timing: Timing { pause: 1s, patience: forever },
+  }
 }
 
 fn healthy_records(count: Size) -> List<Record> { List.filled_by(count, at => record(at + 1)) }
@@ -34,4 +41,117 @@ test "a damaged record is isolated in a few requests, wherever it is" {
   }
 
   expect Server.requests <= 40
+}
+
+// ## Against a model
+
+type Damage = healthy | bad_title | bad_body | bad_fields | destroyed
+
+fn damaged_records(damage: [Damage]) -> List<Record> {
+  List.filled_by(damage.size, at => record(10 * (at + 1), match damage[at] {
+    :healthy => []
+    :bad_title => ["title"]
+    :bad_body => ["body"]
+    :bad_fields => ["title", "body"]
+    :destroyed => ["id"]
+  }))
+}
+
+// Whether any page at all could give this field of this record.
+fn is_readable(tracker: Tracker, at: Int, name: Text) -> Bool {
+  is_damaged = tracker.records.map(each => each.damaged.has("id") or each.damaged.has(name))
+  is_hemmed_in = is_damaged.get(at - 1) == true and is_damaged.get(at + 1) == true
+  not is_damaged[at] and not (tracker.looks_ahead and is_hemmed_in)
+}
+
+fn expect_all_that_is_readable(
+  tracker: Tracker,
+  weather: Weather,
+  page_size: Count,
+  rounds: Count = 3,
+) {
+  with Server = FakeServer { tracker, weather } {
+    found = crawl(Plan { ..plan_with(page_size), rounds })
+    expect found.slots.size == tracker.records.size
+    for at, real in tracker.records {
+      expect found.slots[at].id()
+        == if is_readable(tracker, at, "id") { some(real.id) } else { none }
+      :issue(issue) = found.slots[at] else continue
+      for name, value in real.values {
+        expect issue.holes.has(name) == not is_readable(tracker, at, name)
+        expect issue.values.get(name)?.text()
+          == if issue.holes.has(name) { none } else { some(value.text()) }
+      }
+    }
+  }
+}
+
+test "all that's readable is read, for every way to damage four records" {
+  set_time_limit(120s)
+  for number in 0..625 {
+    records = damaged_records([1, 5, 25, 125].map(place => Damage.all[number / place % 5]))
+    for looks_ahead in [false, true] {
+      expect_all_that_is_readable(Tracker { records, looks_ahead }, :calm, 3)
+    }
+  }
+}
+
+test "all that's readable is read, on longer lists" (
+  damage: List<Damage>,
+  looks_ahead: Bool,
+  page_size: Count,
+  max_page: Count,
+) {
+  tracker = Tracker { records: damaged_records(damage), looks_ahead, max_page }
+  expect_all_that_is_readable(tracker, :calm, page_size)
+}
+
+fn battered_tracker() -> Tracker {
+  records =
+    damaged_records([:healthy, :bad_body, :healthy, :healthy, :destroyed, :bad_title, :healthy])
+  Tracker { records, looks_ahead: true }
+}
+
+// Hiccups that hit every try of one request look just like damage. Each round has two tries.
+test "hiccups cost nothing while the tries outnumber them" (failing: List<Bool>) {
+  rounds = failing.count(is_failing => is_failing) / 2 + 1
+  expect_all_that_is_readable(battered_tracker(), :hiccups(failing), 4, rounds)
+}
+
+test "a fourth round reads what hiccups hid for three" {
+  failing = List.filled_by(60, request => [32, 33, 45, 46, 57, 58].has(request))
+  with Server = FakeServer { tracker: battered_tracker(), weather: :hiccups(failing) } {
+    expect crawl(plan_with(4)).slots[3] is :unidentified(_)
+  }
+
+  expect_all_that_is_readable(battered_tracker(), :hiccups(failing), 4, rounds: 4)
+}
+
+type RequestNumber = Size where it < 150
+
+// Three rounds of two tries take six failures to defeat.
+test "five hiccups cost nothing, wherever they fall" (hiccups: [RequestNumber; 5]) {
+  failing = List.filled_by(150, request => hiccups.any(hiccup => hiccup == request))
+  expect_all_that_is_readable(battered_tracker(), :hiccups(failing), 4)
+}
+
+test "an outage costs nothing, whenever it begins" {
+  first_request = each(1..150)
+  weather: Weather = each(:outage(first_request, 20m), :body_outage(first_request, 20m))
+  expect_all_that_is_readable(battered_tracker(), weather, 4)
+}
+
+test "a server that keeps stumbling costs nothing" {
+  weather: Weather = each(
+    :every_other_request,
+    :restarts(2m),
+    :one_request_per(5s, unavailable()),
+    :one_request_per(5m, Failure { cause: :busy, fault: "HTTP 429" }),
+  )
+  expect_all_that_is_readable(battered_tracker(), weather, 4)
+}
+
+test "a server that ignores the direction can't pass one record off as another" {
+  records = damaged_records([:destroyed, :bad_body, :healthy, :healthy])
+  expect_all_that_is_readable(Tracker { records, can_reverse: false }, :calm, 4)
 }

@@ -15,11 +15,21 @@ pub fn record_with(id: Id, values: Str, damaged: [Text] = []) -> Record {
 }
 
 // A server that `looks_ahead` also loads the record after a page, to see whether there are more.
-pub data Tracker { records: List<Record>, looks_ahead: Bool = false, max_page: Size = 1000 }
+pub data Tracker {
+  records: List<Record>,
+  looks_ahead: Bool = false,
+  can_reverse: Bool = true,
+  max_page: Size = 1000,
+}
 
 // Returns none if the page crashes.
 pub fn Tracker.page(self, query: Query) -> Page? {
-  sorted = if query.direction == :asc { copy @records } else { @records.reversed() }
+  sorted = if query.direction == :desc and @can_reverse {
+    @records.reversed()
+  } else {
+    copy @records
+  }
+
   rest = sorted[min(query.offset, sorted.size)..]
   limit = min(query.limit, @max_page)
   for loaded in rest.first_items(if @looks_ahead { limit + 1 } else { limit }) {

@@ -10,6 +10,13 @@ pub type Fault = Text
 // the server answered without it.
 pub data Issue { id: Id, values: Map<Text, RawJson> = Map(), holes: Map<Text, Fault> = Map() }
 
+// An issue of which only the id is known.
+pub fn Issue.unread(id: Id, fields: [Text], fault: Str) -> Issue {
+  var issue = Issue { id }
+  for name in fields { issue.holes[name] = fault }
+  issue
+}
+
 // A slot is `unidentified` while not even its id has been read.
 pub type Slot = issue(Issue) | unidentified(Fault)
 
