@@ -1,6 +1,6 @@
 // Reads everything that a server can still give, by working around its damaged records.
 import ./api { Query }
-import ./listing { Issue, Listing }
+import ./listing { Id, Issue, Listing }
 import ./session { Answer, Session, Timing }
 
 const pauses_between_rounds = 20
@@ -12,6 +12,8 @@ pub data Plan { fields: List<Text>, page_size: Count, rounds: Count, timing: Tim
 
 pub fn crawl(plan: Plan) -> Listing {
   var server = Session.open(plan.fields, plan.timing)
+  newest_at_start = newest_id(edit server)
+
   var found = sweep(edit server, plan)
   in_rounds(
     plan,
@@ -19,7 +21,18 @@ pub fn crawl(plan: Plan) -> Listing {
     position => identify(edit server, edit found, position, plan.fields),
   )
   in_rounds(plan, server.total, position => read_holes(edit server, edit found, position))
+
+  // If one issue was deleted and another was filed, the positions have moved but the total hasn't.
+  if newest_at_start is some(first) and newest_id(edit server) is some(last) and first != last {
+    fail session.Stop.changed
+  }
+
   found
+}
+
+fn newest_id(edit server: Session) -> Id? {
+  query = Query { offset: 0, limit: 1, direction: :desc, fields: [] }
+  if server.fetch(query) is :issues([newest]) { newest.id } else { none }
 }
 
 // Reads the list from start to end. Pages shrink until one record fails by itself, and grow again

@@ -19,7 +19,7 @@ fn healthy_records(count: Size) -> List<Record> { List.filled_by(count, at => re
 test "a healthy tracker takes one request for each page" {
   Server.tracker.records = healthy_records(250)
   expect crawl(plan_with(100)).slots.size == 250
-  expect Server.requests == 1 + 3
+  expect Server.requests == 3 + 3  // The others ask for the total, and twice for the newest id.
 }
 
 test "an empty tracker has no slots" { expect crawl(plan_with(100)).slots.is_empty() }
@@ -41,6 +41,12 @@ test "a damaged record is isolated in a few requests, wherever it is" {
   }
 
   expect Server.requests <= 40
+}
+
+test "a list that shifts without changing its total stops the crawl" {
+  Server.tracker.records = healthy_records(6)
+  Server.turnover_at = each(4, 5)
+  expect crawl(plan_with(2)) fails session.Stop.changed
 }
 
 // ## Against a model
@@ -119,7 +125,7 @@ test "hiccups cost nothing while the tries outnumber them" (failing: List<Bool>)
 }
 
 test "a fourth round reads what hiccups hid for three" {
-  failing = List.filled_by(60, request => [32, 33, 45, 46, 57, 58].has(request))
+  failing = List.filled_by(60, request => [33, 34, 46, 47, 58, 59].has(request))
   with Server = FakeServer { tracker: battered_tracker(), weather: :hiccups(failing) } {
     expect crawl(plan_with(4)).slots[3] is :unidentified(_)
   }

@@ -59,6 +59,7 @@ pub type Weather =
 pub shared data FakeServer {
   tracker: Tracker,
   weather: Weather = :calm,
+  turnover_at: Int? = none,  // Before this request, the oldest issue goes and a new one comes.
   requests: Int = 0,
   down_until: Moment = Moment.epoch(),
 }
@@ -69,6 +70,11 @@ pub FakeServer is Server {
 
 pub fn FakeServer.reply(edit self, query: Query, now: Moment) -> Reply {
   @requests += 1
+  if @turnover_at == @requests {
+    _ = @tracker.records.remove(0)
+    @tracker.records.push(Record { id: 1000, values: Map() })
+  }
+
   if @passing_failure(query, now) is some(failure) { return :failed(failure) }
   if @tracker.page(query) is some(page) { return :page(page) }
   if @weather is :restarts(time) { @down_until = now + time }
