@@ -42,7 +42,7 @@ fn sweep(edit server: Session, plan: Plan) -> Listing {
   while found.slots.size < server.total {
     offset = found.slots.size
     limit = min(page_size, server.total - offset)
-    match take server.fetch(Query { offset, limit, fields: plan.fields }) {
+    match take server.fetch(Query { offset, limit, fields: copy plan.fields }) {
       :issues(issues) => {
         for issue in take issues { found.push(issue) }
         if found.slots.size >= end_of_failed_page { page_size = min(page_size * 2, plan.page_size) }

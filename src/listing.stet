@@ -8,7 +8,12 @@ pub type Fault = Text
 
 // `holes` has the fields that couldn't be read. A field that's in neither map was asked for, and
 // the server answered without it.
-pub data Issue { id: Id, values: Map<Text, RawJson> = Map(), holes: Map<Text, Fault> = Map() }
+pub data Issue {
+  id: Id,
+  is_id_inferred: Bool = false,
+  values: Map<Text, RawJson> = Map(),
+  holes: Map<Text, Fault> = Map(),
+}
 
 // An issue of which only the id is known.
 pub fn Issue.unread(id: Id, fields: [Text], fault: Str) -> Issue {

@@ -1,16 +1,4 @@
-// Makes a listing of empty issues, in which a none is an unidentified slot.
-fn listing_of(ids: [Id?]) -> Listing {
-  var listing = Listing.new()
-  for known in ids {
-    if known is some(id) {
-      listing.push(Issue { id })
-    } else {
-      listing.push_unidentified("HTTP 500")
-    }
-  }
-
-  listing
-}
+import ./samples { listing_of }
 
 test "an issue can't be listed twice, or out of order" {
   expect listing_of([1, 2, 2]) fails OutOfOrder { id: 2 }

@@ -14,7 +14,14 @@ pub data Hole { fault: Fault }
 pub type Status = complete | patched | lost
 
 // An issue whose id is unknown has no fields.
-pub data Entry { position: Size, id: Id?, status: Status, fields: Map<Text, Field> }
+pub data Entry {
+  position: Size,
+  id: Id?,
+  is_id_inferred: Bool,
+  status: Status,
+  fields: Map<Text, Field>,
+}
+
 pub Entry is Json { writes_null = true }
 
 // Makes an entry for each issue that the original server lists, with the fields in `names`.
@@ -50,7 +57,13 @@ pub fn merge(names: [Text], original: Listing, mirror: Listing) -> List<Entry> {
   for position, slot in original.slots {
     entries.push(match slot {
       :issue(issue) => merge_issue(position, names, issue, mirror.find(issue.id))
-      :unidentified(_) => Entry { position, id: none, status: :lost, fields: Map() }
+      :unidentified(_) => Entry {
+        position,
+        id: none,
+        is_id_inferred: false,
+        status: :lost,
+        fields: Map(),
+      }
     })
   }
 
@@ -68,7 +81,13 @@ fn merge_issue(position: Size, names: [Text], issue: Issue, older: read Issue?) 
     if merge_field(name, issue, older) is some(field) { fields[name] = field }
   }
 
-  Entry { position, id: issue.id, status: status_of(fields), fields }
+  Entry {
+    position,
+    id: issue.id,
+    is_id_inferred: issue.is_id_inferred,
+    status: status_of(fields),
+    fields,
+  }
 }
 
 // Returns none for a field that the original server says the issue doesn't have.

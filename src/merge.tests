@@ -1,9 +1,4 @@
-// Makes an issue from a JSON object of its values, and the names of its holes.
-fn issue_of(id: Id, values: Str, holes: [Str] = []) -> Issue {
-  var issue = Issue { id, values: json.decode<Map<Text, RawJson>>(values) }
-  for name in holes { issue.holes[name] = "HTTP 500" }
-  issue
-}
+import ./samples { issue_of }
 
 fn merge_one(issue: Issue, older: Issue) -> Entry {
   var original = Listing.new(), mirror = Listing.new()
@@ -21,8 +16,8 @@ test "an empty value from the original server is kept" {
 
 test "only a hole is patched, and not a field that the original server left out" {
   entry = merge_one(issue_of(1, `{}`, ["body"]), issue_of(1, `{"title":"old","body":""}`))
-  expect json.encode(entry)
-    == `{"position":0,"id":1,"status":"patched","fields":{"body":{"source":"mirror","value":""}}}`
+  expect entry.status == :patched
+  expect json.encode(entry.fields) == `{"body":{"source":"mirror","value":""}}`
 }
 
 test "an issue with a hole left is lost, and keeps what was saved" {
@@ -40,5 +35,5 @@ test "an unidentified issue is lost" {
   var original = Listing.new()
   original.push_unidentified("HTTP 500")
   expect json.encode(merge(["title"], original, Listing.new()))
-    == `[{"position":0,"id":null,"status":"lost","fields":{}}]`
+    == `[{"position":0,"id":null,"is_id_inferred":false,"status":"lost","fields":{}}]`
 }
