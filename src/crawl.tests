@@ -1,4 +1,3 @@
-import json
 import ./api { Failure, Server }
 import ./fake_tracker { FakeServer, Record, Tracker, Weather, record, unavailable }
 

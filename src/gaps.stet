@@ -53,7 +53,8 @@ pub fn infer_ids(edit found: Listing, fields: [Text]) {
       id = gap.forced_id(index) else break
       position = gap.position + index
       :unidentified(fault) = found.slots[position] else panic("a gap has an identified slot")
-      found.put(position, Issue { ..Issue.unread(id, fields, fault), is_id_inferred: true })
+      issue = Issue { ..Issue.unread(id, fields, fault), is_id_inferred: true }
+      found.put(position, issue) catch _ { panic("a forced id doesn't fit its gap") }
     }
   }
 }

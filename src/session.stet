@@ -1,6 +1,7 @@
 // Tells a request's own failure from the server's. After a request fails, nothing else is asked
 // until a control request, which has worked before, works again. So however long an outage lasts,
 // it counts against at most one request.
+import system
 import tasks
 import ./api { Failure, Page, Query, Reply, Server }
 import ./listing { Fault, Issue }
@@ -81,7 +82,7 @@ fn ask(query: Query, timing: Timing, should_wait: fn(Failure) -> Bool) -> Reply 
 
     time_left = deadline - Clock.monotonic()
     if time_left <= 0s { fail Stop.down(failure.fault) }
-    Log.line("waiting for the server: {failure.fault}")
+    Log.line("waiting for the server: {system.unquoted_line(failure.fault)}")
     wait_after(failure, min(delay, time_left), time_left)
     delay = max(delay, min(delay * 2, longest_wait))
   }
