@@ -1,6 +1,6 @@
 // Reads everything that a server can still give, by working around its damaged records.
 import ./api { Query }
-import ./listing { Id, Issue, Listing }
+import ./listing { Fault, Id, Issue, Listing }
 import ./session { Answer, Session, Timing }
 
 const pauses_between_rounds = 20
@@ -20,7 +20,13 @@ pub fn crawl(plan: Plan) -> Listing {
     server.total,
     position => identify(edit server, edit found, position, plan.fields),
   )
-  in_rounds(plan, server.total, position => read_holes(edit server, edit found, position))
+
+  var history = FaultHistory {}
+  in_rounds(
+    plan,
+    server.total,
+    position => read_holes(edit server, edit found, position, edit history),
+  )
 
   // If one issue was deleted and another was filed, the positions have moved but the total hasn't.
   if newest_at_start is some(first) and newest_id(edit server) is some(last) and first != last {
@@ -76,24 +82,39 @@ fn identify(edit server: Session, edit found: Listing, position: Size, fields: [
 }
 
 // Asks for each missing field by itself, and returns whether there's nothing left to ask for.
-fn read_holes(edit server: Session, edit found: Listing, position: Size) -> Bool {
+fn read_holes(
+  edit server: Session,
+  edit found: Listing,
+  position: Size,
+  edit history: FaultHistory,
+) -> Bool {
   :issue(known) = found.slots[position] else return true
   if known.holes.is_empty() { return true }
 
   var issue = Issue { id: known.id, values: known.values }
-  for name, _ in known.holes {
+  for name, earlier_fault in known.holes {
     match read_one(edit server, found, position, [name]) {
       :issues(issues) => {
         if issues[0].id != issue.id { fail session.Stop.changed }
         if issues[0].values.get(name) is some(value) { issue.values[name] = value }
       }
-      :failed(fault) => issue.holes[name] = fault
+      :failed(fault) => issue.holes[name] = history.add(issue.id, name, earlier_fault, fault)
     }
   }
 
   is_whole = issue.holes.is_empty()
   found.put(position, issue)
   is_whole
+}
+
+// How each field has failed so far, starting with the failure of its whole record.
+type FaultHistory { by_field: Map<(Id, Text), List<Fault>> = Map() }
+
+// Returns the field's commonest fault, so that a hiccup in the last round isn't blamed for a loss.
+fn FaultHistory.add(edit self, id: Id, name: Text, earlier: Fault, latest: Fault) -> Fault {
+  edit faults = @by_field.get_or_insert((id, name), [earlier])
+  faults.push(latest)
+  faults.max_by(fault => faults.count(other => other == fault)) else panic("no faults")
 }
 
 // Reads one record, from either direction. Many servers load one record more than they send, to

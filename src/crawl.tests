@@ -48,6 +48,13 @@ test "a list that shifts without changing its total stops the crawl" {
   expect crawl(plan_with(2)) fails session.Stop.changed
 }
 
+test "a loss is blamed on the fault that repeats, and not on a hiccup" {
+  hiccup = each(0..40)
+  Server.tracker.records = [record(1, ["body"])]
+  Server.weather = :hiccups(List.filled_by(40, request => request == hiccup))
+  expect crawl(plan_with(100)).find(1)?.holes.get("body") == "HTTP 500"
+}
+
 // ## Against a model
 
 type Damage = healthy | bad_title | bad_body | bad_fields | destroyed

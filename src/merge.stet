@@ -8,7 +8,7 @@ pub Field is Json { tag = :member("source") }
 
 pub data Saved { value: RawJson }
 
-// `fault` is how the original server last failed to give the field.
+// `fault` is how the original server kept failing to give the field.
 pub data Hole { fault: Fault }
 
 pub type Status = complete | patched | lost
