@@ -1,8 +1,10 @@
-// The archive: one JSON document with the issues and the losses.
+// The archive: one JSON document with the issues, the losses and the broken references.
 import json { Json }
+import ./gaps
 import ./listing { Listing }
 import ./losses { LostField, LostRecords }
 import ./merge { Entry }
+import ./references
 
 pub data Summary { listed: Int, complete: Int, patched: Int, lost: Int }
 Summary is Json
@@ -13,9 +15,15 @@ pub type Archive {
   issues: List<Entry>,
   lost_fields: List<LostField>,
   lost_records: List<LostRecords>,
+  pub readonly references: references.Report,
 }
 
-pub fn Archive.new(fields: [Text], original: Listing, mirror: Listing) -> Archive {
+pub fn Archive.new(
+  fields: [Text],
+  link_fields: [Text],
+  original: Listing,
+  mirror: Listing,
+) -> Archive {
   claim identical(result.issues, merge.merge(fields, original, mirror))
   claim result.lost_fields == losses.lost_fields(result.issues)
   claim result.summary.complete + result.summary.patched + result.summary.lost
@@ -27,6 +35,7 @@ pub fn Archive.new(fields: [Text], original: Listing, mirror: Listing) -> Archiv
     fields,
     lost_fields: losses.lost_fields(issues),
     lost_records: losses.lost_records(original, mirror),
+    references: references.check(issues, gaps.find(original), mirror, link_fields),
     issues,
   }
 }
@@ -46,6 +55,8 @@ pub fn Archive.json(self) -> Text {
   var out = "\{\n\"summary\":{json.encode(@summary)},\n\"fields\":{json.encode(@fields)}"
   add_list(edit out, "lost_fields", @lost_fields)
   add_list(edit out, "lost_records", @lost_records)
+  out.add(",\n\"references_checked\":{@references.checked}")
+  add_list(edit out, "broken_references", @references.broken)
   add_list(edit out, "issues", @issues)
   out.add("\n\}\n")
   out

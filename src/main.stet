@@ -20,6 +20,7 @@ data Options {
   archive: cli.File,
   mirror: cli.Setting?,  // an older copy of the tracker, to patch holes from
   fields: FieldList = "title,body,state,author,labels,created_at,comments",  // the fields to copy
+  links: FieldList?,  // more fields to copy, whose numbers are ids of other issues
   page_size: Count = 100,  // the most issues to ask for at once
   rounds: Count = 4,  // how often to come back to something before calling it damaged
   pause: Wait = 500ms,  // the first wait after a failure
@@ -28,7 +29,11 @@ data Options {
 }
 
 Options is cli.Cli {
-  tracker as "TRACKER", archive as "ARCHIVE", mirror as "--mirror URL", fields as "--fields NAMES"
+  tracker as "TRACKER",
+  archive as "ARCHIVE",
+  mirror as "--mirror URL",
+  fields as "--fields NAMES",
+  links as "--links NAMES"
 }
 
 type Wait = Duration where it > 0s, "must be longer than 0s"
@@ -38,6 +43,8 @@ type FieldList = Text
     "must be names with commas between them, and not id, which is always copied"
 
 fn is_field_name(name: Str) -> Bool { not name.is_empty() and name == name.trim() and name != "id" }
+
+fn names_in(list: FieldList) -> List<Text> { list.split(',').map(name => Text(name)) }
 
 // Why no archive was written. Each case holds the message for the user.
 type Failure = bad_argument(LogLine) | unreadable(LogLine) | not_saved(LogLine)
@@ -56,6 +63,10 @@ fn main() -> u8 {
   Console.print(
     "{summary.listed.with_noun("issue", "issues")}: {summary.complete} complete, {summary.patched} patched, {summary.lost} lost"
   )
+  references = rescued.references
+  Console.print(
+    "{references.checked.with_noun("reference", "references")}: {references.broken.size} broken"
+  )
   if summary.lost == 0 { 0 } else { 1 }
 }
 
@@ -70,8 +81,9 @@ fn rescue(options: Options) -> Archive {
   path = options.archive.path()
   check_can_create(path) catch e { fail Failure.not_saved("{e}") }
 
+  link_fields = options.links.map(list => names_in(list)) else []
   plan = Plan {
-    fields: Set.of(options.fields.split(',').map(name => Text(name))).keys(),
+    fields: Set.of(names_in(options.fields) + link_fields).keys(),
     page_size: options.page_size,
     rounds: options.rounds,
     timing: Timing { pause: options.pause, patience: options.patience },
@@ -82,7 +94,7 @@ fn rescue(options: Options) -> Archive {
   var original = read_server("tracker", tracker, plan)
   gaps.infer_ids(edit original, plan.fields)
 
-  rescued = Archive(plan.fields, original, older)
+  rescued = Archive(plan.fields, link_fields, original, older)
   io.save_new(path, rescued.json()) catch e { fail Failure.not_saved("{e}") }
   rescued
 }

@@ -7,6 +7,12 @@
 "lost_records":[
 {"gap":{"position":4,"count":1,"previous_id":4,"next_id":7},"mirror_candidates":[5]}
 ],
+"references_checked":4,
+"broken_references":[
+{"from":1,"field":"body","to":5,"problem":"perhaps_lost"},
+{"from":1,"field":"body","to":8,"problem":"lost"},
+{"from":1,"field":"body","to":99,"problem":"not_listed"}
+],
 "issues":[
 {"position":0,"id":1,"is_id_inferred":false,"status":"complete","fields":{"title":{"source":"original","value":"Crash on start"},"body":{"source":"original","value":"See #2, #5, #8 and #99."}}},
 {"position":1,"id":2,"is_id_inferred":false,"status":"patched","fields":{"title":{"source":"original","value":""},"body":{"source":"mirror","value":"old"}}},
