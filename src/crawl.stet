@@ -5,7 +5,7 @@ import ./session { Answer, Session, Timing }
 
 const pauses_between_rounds = 20
 
-pub type Count = Size where it >= 1
+pub type Count = Int where it >= 1
 
 // `rounds` is how many times to come back to something before giving it up as damaged.
 pub data Plan { fields: List<Text>, page_size: Count, rounds: Count, timing: Timing }
@@ -44,14 +44,14 @@ fn newest_id(edit server: Session) -> Id? {
 // Reads the list from start to end. Pages shrink until one record fails by itself, and grow again
 // once they're past it. That record's slot is left unidentified.
 fn sweep(edit server: Session, plan: Plan) -> Listing {
-  var found = Listing.new(), page_size: Size = plan.page_size, end_of_failed_page = 0
+  var found = Listing.new(), page_size: Int = plan.page_size, end_of_failed_page = 0
   while found.slots.size < server.total {
     offset = found.slots.size
     limit = min(page_size, server.total - offset)
     match take server.fetch(Query { offset, limit, fields: copy plan.fields }) {
       :issues(issues) => {
         for issue in take issues { found.push(issue) }
-        if found.slots.size >= end_of_failed_page { page_size = min(page_size * 2, plan.page_size) }
+        if found.slots.size >= end_of_failed_page { page_size = min(limit * 2, plan.page_size) }
       }
       :failed(fault) => {
         end_of_failed_page = offset + limit

@@ -19,7 +19,7 @@ pub data Tracker {
   records: List<Record>,
   looks_ahead: Bool = false,
   can_reverse: Bool = true,
-  max_page: Size = 1000,
+  max_page: Int = 1000,
 }
 
 // Returns none if the page crashes.

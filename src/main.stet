@@ -8,7 +8,7 @@ import settings
 import system
 import web { Http }
 import ./api { HttpServer, Server }
-import ./archive { Archive }
+import ./archive { Archive, Summary }
 import ./crawl { Count, Plan }
 import ./gaps
 import ./listing { Listing, OutOfOrder }
@@ -59,15 +59,16 @@ fn main() -> u8 {
     }
   }
 
-  summary = rescued.summary
-  Console.print(
-    "{summary.listed.with_noun("issue", "issues")}: {summary.complete} complete, {summary.patched} patched, {summary.lost} lost"
-  )
+  print_summary(rescued)
+  if rescued.summary.lost == 0 { 0 } else { 1 }
+}
+
+fn print_summary(rescued: Archive) {
+  Summary { listed, complete, patched, lost } = rescued.summary
+  Console.print("issues: {listed} listed, {complete} complete, {patched} patched, {lost} lost")
+
   references = rescued.references
-  Console.print(
-    "{references.checked.with_noun("reference", "references")}: {references.broken.size} broken"
-  )
-  if summary.lost == 0 { 0 } else { 1 }
+  Console.print("references: {references.checked} checked, {references.broken.size} broken")
 }
 
 fn rescue(options: Options) -> Archive {

@@ -75,7 +75,7 @@ test "the archive has every issue, each field's source and the losses" {
   with_servers(() => {
     expect run_rescue() == CommandResult {
       exit_code: 1,
-      stdout: "7 issues: 3 complete, 2 patched, 2 lost\n4 references: 3 broken\n",
+      stdout: "issues: 7 listed, 3 complete, 2 patched, 2 lost\nreferences: 4 checked, 3 broken\n",
       stderr: "reading the mirror\nreading the tracker\n",
     }
 
@@ -86,14 +86,15 @@ test "the archive has every issue, each field's source and the losses" {
 test "with nothing lost it exits with 0, and it needs no mirror" {
   with_servers(() => {
     run = run_command("{peer_address("mirror")} out.json")
-    expect run.exit_code == 0 and run.stdout.starts_with("5 issues: 5 complete, 0 patched, 0 lost")
+    expect run.exit_code == 0
+      and run.stdout.starts_with("issues: 5 listed, 5 complete, 0 patched, 0 lost")
   })
 }
 
 test "a link field is copied and checked" {
   with_servers(() => {
     Peers.tracker.records = [record_with(1, `{"title":9,"blocks":[1,2]}`)]
-    expect run_rescue("--links blocks").stdout.ends_with("2 references: 1 broken\n")
+    expect run_rescue("--links blocks").stdout.ends_with("references: 2 checked, 1 broken\n")
     expect (read_file("out.json") else "").contains(
       `{"from":1,"field":"blocks","to":2,"problem":"only_in_mirror"}`
     )
