@@ -3,10 +3,13 @@
 ## Open questions
 - **Which tracker is it?** SPEC.md names no API. The program assumes one list of issues, sorted by
   id, that takes an offset, a limit, a direction and fields, and that the mirror has the same list.
+  README.md gives its form, and src/api.stet is the only code that knows it.
 - **Is an issue that's only partly saved "patched" or "lost"?** Here it's lost, so that "patched"
   always means that nothing is missing. What was saved of it is still in the archive.
 - **Should an issue that only the mirror has be copied?** Here it isn't. "Listed" is taken to mean
   listed by the original server, which may have deleted or hidden that issue on purpose.
+- **How often must a failure repeat to be damage?** Hiccups that hit every try look the same, so
+  rule 5 holds only up to `--rounds`: N rounds survive any 2N - 1 hiccups.
 
 ## Rules that must always hold
 1. One damaged record never costs us its readable neighbors, or its own readable fields.
@@ -15,3 +18,17 @@
 4. Every field names its true source, and the list of losses has all that's missing and no more.
 5. A hiccup or an outage is never written down as damage.
 6. An archive is written whole or not at all, and never over an earlier one.
+
+## Other rules
+- A field that the original server answers without is taken not to exist, and isn't patched. One
+  that the mirror answers without stays lost.
+- The mirror is trusted to be the same project, with the same ids. It's read first and in full, and
+  its own damage is worked around in the same way.
+- Any repeatable failure of one request can be damage, even a 404, a hang or a 200 that's garbled.
+  A 429 or a failure to connect never is.
+- Requests go one at a time, with no credentials, and redirects aren't followed.
+- Retry-After is obeyed. If it asks for longer than `--patience`, the run stops.
+- A run that stops keeps nothing, and the next one starts over.
+- A field is saved or lost as a whole, so one damaged comment costs that issue's `comments`.
+- `#12` is a reference in any saved text, unless it's part of a word, follows `/` or `&`, or starts
+  with 0. Broken references don't affect the exit code.
