@@ -65,5 +65,5 @@ whole or absent after a crash. A script rescues 50,000 issues over real sockets.
 can be read, don't change.
 
 No number of tries can tell damage from hiccups that hit every one of them. By default, a field or
-an id is given up after failing 16 times in four rounds, with the server shown to be working in
-between. Raise `--rounds` for a very unsteady server.
+an id is given up after failing 16 times in four rounds, with the server shown to be working after
+each pair of tries. Raise `--rounds` for a very unsteady server.

@@ -52,6 +52,9 @@ pub fn merge(names: [Text], original: Listing, mirror: Listing) -> List<Entry> {
   }
 
   claim every entry in result { has_right_status(entry) }
+  claim every entry in result {
+    every name, _ in entry.fields { entry.id is not none and names.has(name) }
+  }
 
   var entries = List<Entry>()
   for position, slot in original.slots {
@@ -74,6 +77,7 @@ pub fn merge(names: [Text], original: Listing, mirror: Listing) -> List<Entry> {
 fn merge_issue(position: Size, names: [Text], issue: Issue, older: read Issue?) -> Entry {
   claim result.position == position and result.id == issue.id
   claim every name in names { is_right_field(result.fields.get(name), name, issue, older) }
+  claim every name, _ in result.fields { names.has(name) }
   claim has_right_status(result)
 
   var fields = Map<Text, Field>()
