@@ -9,7 +9,12 @@
 - **Should an issue that only the mirror has be copied?** Here it isn't. "Listed" is taken to mean
   listed by the original server, which may have deleted or hidden that issue on purpose.
 - **How often must a failure repeat to be damage?** Hiccups that hit every try look the same, so
-  rule 5 holds only up to `--rounds`: N rounds survive any 2N - 1 hiccups.
+  rule 5 holds only up to `--rounds`: N rounds survive any 2N - 1 hiccups, and an outage that's
+  waited out counts as two.
+- **What if no record at all gives an id, or some field?** Only time can tell that from an outage
+  that spares the empty page, so the run keeps trying for `--patience`. If every try then gets a
+  503, it stops. Any other fault is written down as damage, or a field that's broken everywhere
+  would cost all the others. So rule 5 holds for such an outage only up to `--patience`.
 
 ## Rules that must always hold
 1. One damaged record never costs us its readable neighbors, or its own readable fields.

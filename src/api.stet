@@ -13,9 +13,10 @@ pub data Query { offset: Size, limit: Size, direction: Direction = :asc, fields:
 pub data Page { total: Size, issues: List<Issue> }
 
 pub type Cause =
-  | busy     // The request wasn't looked at, so this says nothing about the records.
-  | refused  // A status such as 404, which comes from a wrong address as well as from damage.
-  | crashed  // An error, a hang, or a reply that isn't a page.
+  | busy         // The request wasn't looked at, so this says nothing about the records.
+  | refused      // A status such as 404, which comes from a wrong address as well as from damage.
+  | unavailable  // A 503, which usually means an outage, though a proxy may give it for a crash.
+  | crashed      // An error, a hang, or a reply that isn't a page.
 
 pub data Failure { cause: Cause, fault: Fault, retry_after: Duration = 0s }
 
@@ -77,6 +78,7 @@ fn failed_with(status: u16, retry_after: Duration) -> Reply {
 
 table cause_of(status: u16) -> Cause {
   429       => :busy
+  503       => :unavailable
   408       => :crashed
   300..=499 => :refused
   else      => :crashed

@@ -47,6 +47,7 @@ test "a failure keeps its cause, and the wait that the server asks for" {
     == Failure { cause: :busy, fault: "HTTP 429", retry_after: 7s }
   expect failure_of(web.reply(404)) == Failure { cause: :refused, fault: "HTTP 404" }
   expect failure_of(web.reply(500)) == Failure { cause: :crashed, fault: "HTTP 500" }
+  expect failure_of(web.reply(503)) == Failure { cause: :unavailable, fault: "HTTP 503" }
   expect failure_of(:timed_out)?.cause == :crashed
   expect failure_of(:not_sent(:timed_out))?.cause == :busy
   expect failure_of(:not_sent(:tls_mismatch))?.cause == :refused

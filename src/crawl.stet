@@ -13,6 +13,7 @@ pub data Plan { fields: List<Text>, page_size: Count, rounds: Count, timing: Tim
 pub fn crawl(plan: Plan) -> Listing {
   var server = Session.open(plan.fields, plan.timing)
   newest_at_start = newest_id(edit server)
+  server.find_controls([[]])
 
   var found = sweep(edit server, plan)
   in_rounds(
@@ -20,6 +21,10 @@ pub fn crawl(plan: Plan) -> Listing {
     server.total,
     position => identify(edit server, edit found, position, plan.fields),
   )
+
+  if found.slots.any(slot => slot is :issue(_)) {
+    server.find_controls(plan.fields.map(name => [name]))
+  }
 
   var history = FaultHistory {}
   in_rounds(
@@ -120,11 +125,10 @@ fn FaultHistory.add(edit self, id: Id, name: Text, earlier: Fault, latest: Fault
 // Reads one record, from either direction. Many servers load one record more than they send, to
 // see whether there's a next page, so a record can fail because of the one that comes after it.
 fn read_one(edit server: Session, found: Listing, position: Size, fields: [Text]) -> Answer {
-  forward = server.fetch(Query { offset: position, limit: 1, fields })
+  forward = server.fetch(server.query_for(position, :asc, fields))
   if forward is :issues(_) { return forward }
 
-  offset = server.total - 1 - position
-  backward = server.fetch(Query { offset, limit: 1, direction: :desc, fields })
+  backward = server.fetch(server.query_for(position, :desc, fields))
 
   // A server that ignores the direction, or miscounts its total, gives some other record.
   if backward is :issues(issues) and found.fits(position, issues[0].id) {

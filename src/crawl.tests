@@ -1,16 +1,10 @@
 import ./api { Failure, Server }
-import ./fake_tracker { FakeServer, Record, Tracker, Weather, record, unavailable }
+import ./fake_tracker { FakeServer, Record, Tracker, Weather, crash, record, unavailable }
 
 with Server = FakeServer { tracker: Tracker { records: [] } }
 
-// The session's tests cover running out of patience.
-fn plan_with(page_size: Count) -> Plan {
-  Plan {
-    fields: ["title", "body"],
-    page_size,
-    rounds: 3,
-    timing: Timing { pause: 1s, patience: forever },
-  }
+fn plan_with(page_size: Count, patience: Duration = 30m) -> Plan {
+  Plan { fields: ["title", "body"], page_size, rounds: 3, timing: Timing { pause: 1s, patience } }
 }
 
 fn healthy_records(count: Size) -> List<Record> { List.filled_by(count, at => record(at + 1)) }
@@ -81,9 +75,10 @@ fn expect_all_that_is_readable(
   weather: Weather,
   page_size: Count,
   rounds: Count = 3,
+  patience: Duration = forever,
 ) {
   with Server = FakeServer { tracker, weather } {
-    found = crawl(Plan { ..plan_with(page_size), rounds })
+    found = crawl(Plan { ..plan_with(page_size, patience), rounds })
     expect found.slots.size == tracker.records.size
     for at, real in tracker.records {
       expect found.slots[at].id()
@@ -103,7 +98,7 @@ test "all that's readable is read, for every way to damage four records" {
   for number in 0..625 {
     records = damaged_records([1, 5, 25, 125].map(place => Damage.all[number / place % 5]))
     for looks_ahead in [false, true] {
-      expect_all_that_is_readable(Tracker { records, looks_ahead }, :calm, 3)
+      expect_all_that_is_readable(Tracker { records, looks_ahead }, :calm, 3, patience: 1s)
     }
   }
 }
@@ -115,7 +110,7 @@ test "all that's readable is read, on longer lists" (
   max_page: Count,
 ) {
   tracker = Tracker { records: damaged_records(damage), looks_ahead, max_page }
-  expect_all_that_is_readable(tracker, :calm, page_size)
+  expect_all_that_is_readable(tracker, :calm, page_size, patience: 1s)
 }
 
 fn battered_tracker() -> Tracker {
@@ -131,7 +126,7 @@ test "hiccups cost nothing while the tries outnumber them" (failing: List<Bool>)
 }
 
 test "a fourth round reads what hiccups hid for three" {
-  failing = List.filled_by(60, request => [33, 34, 46, 47, 58, 59].has(request))
+  failing = List.filled_by(64, request => [37, 38, 50, 51, 62, 63].has(request))
   with Server = FakeServer { tracker: battered_tracker(), weather: :hiccups(failing) } {
     expect crawl(plan_with(4)).slots[3] is :unidentified(_)
   }
@@ -151,6 +146,43 @@ test "an outage costs nothing, whenever it begins" {
   first_request = each(1..150)
   weather: Weather = each(:outage(first_request, 20m), :body_outage(first_request, 20m))
   expect_all_that_is_readable(battered_tracker(), weather, 4)
+}
+
+test "an outage that spares the empty page costs nothing, whenever it begins" {
+  set_time_limit(120s)
+  (field, failure) = (each("id", "body"), each(unavailable(), crash()))
+  damage: List<Damage> = each(
+    [:healthy, :healthy, :healthy],
+    [:healthy, :bad_body, :healthy, :destroyed],
+    [:bad_title, :bad_body, :bad_title],  // No record is whole.
+    [:bad_title, :bad_title],             // No record gives a title.
+    [:bad_title, :destroyed],             // Only a page in descending order can be read.
+  )
+  tracker = Tracker { records: damaged_records(damage), looks_ahead: true }
+  for first_request in 1..80 {
+    weather = Weather.record_outage(first_request, 4m, field, failure)
+    expect_all_that_is_readable(tracker, weather, 4, patience: 5m)
+  }
+}
+
+test "503s that spare the empty page and outlast the patience stop the crawl" {
+  Server.tracker.records = healthy_records(each(1, 10))
+  Server.weather = :record_outage(each(1, 2, 3), 24h, each("id", "body"), unavailable())
+  expect crawl(plan_with(100)) fails session.Stop.down("HTTP 503")
+}
+
+test "a long list isn't searched to its end while every record gets a 503" {
+  Server.tracker.records = healthy_records(1000)
+  Server.weather = :record_outage(1, 24h, "id", unavailable())
+  expect crawl(plan_with(100, patience: 1m)) fails session.Stop.down("HTTP 503")
+  expect Server.requests < 200
+}
+
+test "a fault that no record escapes is damage only after one wait of the patience" {
+  Server.tracker.records = [record(1, ["title", "body"])]
+  start = Clock.now()
+  expect crawl(plan_with(100)).find(1)?.holes.keys() == ["title", "body"]
+  expect 30m < Clock.now() - start < 33m
 }
 
 test "a server that keeps stumbling costs nothing" {

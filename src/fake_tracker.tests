@@ -55,6 +55,8 @@ pub type Weather =
   | body_outage(first_request: Int, Duration)  // Only the pages that have a body fail.
   | restarts(Duration)                         // Each crash takes the whole server down.
   | one_request_per(Duration, Failure)
+  // Only the pages that have a record with this field fail, so the empty page is spared.
+  | record_outage(first_request: Int, Duration, field: Text, Failure)
 
 pub shared data FakeServer {
   tracker: Tracker,
@@ -78,13 +80,18 @@ pub fn FakeServer.reply(edit self, query: Query, now: Moment) -> Reply {
   if @passing_failure(query, now) is some(failure) { return :failed(failure) }
   if @tracker.page(query) is some(page) { return :page(page) }
   if @weather is :restarts(time) { @down_until = now + time }
-  :failed(Failure { cause: :crashed, fault: "HTTP 500" })
+  :failed(crash())
 }
 
-pub fn unavailable() -> Failure { Failure { cause: :crashed, fault: "HTTP 503" } }
+pub fn crash() -> Failure { Failure { cause: :crashed, fault: "HTTP 500" } }
+
+pub fn unavailable() -> Failure { Failure { cause: :unavailable, fault: "HTTP 503" } }
 
 fn FakeServer.passing_failure(edit self, query: Query, now: Moment) -> Failure? {
-  if @weather is :outage(first, time) | :body_outage(first, time) and @requests == first {
+  if @weather is :outage(first, time)
+        | :body_outage(first, time)
+        | :record_outage(first, time, _, _)
+      and @requests == first {
     @down_until = now + time
   }
 
@@ -94,6 +101,11 @@ fn FakeServer.passing_failure(edit self, query: Query, now: Moment) -> Failure? 
     :every_other_request => @requests % 2 == 0
     :outage(_, _) | :restarts(_) => now < @down_until
     :body_outage(_, _) => now < @down_until and query.fields.has("body")
+    :record_outage(_, _, field, failure) => {
+      is_hit = query.offset < @tracker.records.size and (field == "id" or query.fields.has(field))
+      if now < @down_until and is_hit { return failure }
+      false
+    }
     :one_request_per(time, failure) => {
       if now < @down_until { return failure }
       @down_until = now + time

@@ -10,7 +10,12 @@ import ./fake_tracker { Tracker, record, record_with }
 
 with scenarios
 
-shared type Servers { tracker: Tracker, mirror: Tracker, requests: Int = 0 }
+shared type Servers {
+  tracker: Tracker,
+  mirror: Tracker,
+  requests: Int = 0,
+  no_records_until: Moment = Moment.epoch(),  // Until then, each page that has a record gets a 503.
+}
 
 Servers is Peers {
   fn respond(edit self, request: PeerRequest) -> FakeResponse {
@@ -19,6 +24,10 @@ Servers is Peers {
     server = if request.peer == "tracker" { @tracker } else { @mirror }
     page = server.page(query_of(request) else panic("a malformed query"))
       else return FakeResponse { status: 500 }
+    if not page.issues.is_empty() and Clock.now() < @no_records_until {
+      return FakeResponse { status: 503 }
+    }
+
     issues = page.issues.map(issue => {
       var members = json.object().put("id", issue.id)
       for name, value in issue.values { members = members.json(name, value) }
@@ -106,6 +115,18 @@ test "flaky servers give the same archive" {
     set_peer("tracker", :flaky(20))
     set_peer("mirror", :flaky(20))
     expect run_rescue().exit_code == 1 and has_expected_archive()
+  })
+}
+
+test "an outage that spares the empty page is waited out, or leaves no archive" {
+  (outage, exit_code, summary) =
+    each((2m, 0, "issues: 10 listed, 10 complete, 0 patched, 0 lost"), (1h, 3, ""))
+  with_servers(() => {
+    Peers.tracker.records = List.filled_by(10, at => record(at + 1))
+    Peers.no_records_until = Clock.now() + outage
+    run = run_command("{peer_address("tracker")} out.json")
+    expect run.exit_code == exit_code and run.stdout.cut('\n').0 == summary
+    expect (read_file("out.json") is none) == (exit_code == 3)
   })
 }
 

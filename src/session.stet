@@ -3,7 +3,7 @@
 // it counts against at most one request.
 import system
 import tasks
-import ./api { Failure, Page, Query, Reply, Server }
+import ./api { Direction, Failure, Page, Query, Reply, Server }
 import ./listing { Fault, Issue }
 
 const longest_wait: Duration = 1m
@@ -19,18 +19,33 @@ pub type Stop = refused(Fault) | down(Fault) | changed
 
 pub type Answer = issues(List<Issue>) | failed(Fault)
 
-pub type Session { pub readonly timing: Timing, pub readonly total: Size, control: Query }
+pub type Session {
+  pub readonly timing: Timing,
+  pub readonly total: Size,
+  all_fields: List<Text>,
+
+  // For each list of fields, the latest request that gave a record with them.
+  controls: Map<List<Text>, Query> = Map(),
+}
 
 pub fn Session.open(fields: [Text], timing: Timing) -> Session {
-  control = Query { offset: past_the_end, limit: 1, fields }
-  match ask(control, timing, failure => failure.cause != :refused) {
-    :page(page) => Session { timing, total: page.total, control }
+  match ask(empty_page(fields), timing, failure => failure.cause != :refused) {
+    :page(page) => Session { timing, total: page.total, all_fields: fields }
     :failed(failure) => fail Stop.refused(failure.fault)
   }
 }
 
+fn empty_page(fields: [Text]) -> Query { Query { offset: past_the_end, limit: 1, fields } }
+
 // Returns `:failed` if the query failed twice, starting when the server was known to be working.
 pub fn Session.fetch(edit self, query: Query) -> Answer {
+  match take @try_twice(query) {
+    :page(page) => :issues(page.issues)
+    :failed(failure) => :failed(failure.fault)
+  }
+}
+
+fn Session.try_twice(edit self, query: Query) -> Reply {
   var reply = ask(query, @timing, is_busy)
 
   // No control comes between the two tries, or a server that fails every other request would fail
@@ -40,20 +55,18 @@ pub fn Session.fetch(edit self, query: Query) -> Answer {
     reply = ask(query, @timing, is_busy)
   }
 
-  match take reply {
+  match reply {
     :page(page) => {
       @check_total(page)
-
-      // The best control is a whole record, since an outage may affect only some fields.
-      if query.fields == @control.fields { @control = Query { ..query, limit: 1 } }
-      :issues(page.issues)
+      if not page.issues.is_empty() { @controls[query.fields] = Query { ..query, limit: 1 } }
     }
     :failed(failure) => {
       wait_after(failure, 0s, @timing.patience)
-      @wait_until_working()
-      :failed(failure.fault)
+      @wait_until_working(query.fields)
     }
   }
+
+  reply
 }
 
 fn is_busy(failure: Failure) -> Bool { failure.cause == :busy }
@@ -63,9 +76,64 @@ fn Session.check_total(self, page: Page) {
   if page.total != @total { fail Stop.changed }
 }
 
-fn Session.wait_until_working(self) {
+// An outage may spare the empty page, or the pages without some field. So only a record with the
+// same fields shows that a failure wasn't an outage.
+fn Session.control_for(self, fields: [Text]) -> read Query? {
+  @controls.get(@all_fields) else @controls.get(fields)
+}
+
+// Looks for a control for each list of fields that has none. If no record gives those fields, only
+// time can tell damage from an outage, so this goes on until the longest outage would be over.
+pub fn Session.find_controls(edit self, field_lists: [List<Text>]) {
+  var wanted = field_lists.filter(fields => not @search(fields, is_last_search: false))
+  deadline = Clock.monotonic() + @timing.patience
+  var delay = @timing.pause, is_last_search = false
+  while not wanted.is_empty() and not is_last_search {
+    Log.line("waiting for the server: no record gives its {wanted[0].first() else "id"}")
+    time_left = max(deadline - Clock.monotonic(), 0s)
+    is_last_search = time_left <= delay
+    rest(min(delay, time_left))
+    wanted = wanted.filter(fields => not @search(fields, is_last_search))
+    delay = longer(delay)
+  }
+}
+
+// Tries each record, newest first, and returns whether these fields now have a control. A server
+// that says it's unavailable for every record is believed, once the patience has run out.
+fn Session.search(edit self, fields: [Text], is_last_search: Bool) -> Bool {
+  if @total == 0 or @control_for(fields) is not none { return true }
+
+  deadline = Clock.monotonic() + @timing.patience
+  var is_unavailable = true, fault: Fault = ""
+  for direction in Direction.all {
+    for position in reverse 0..@total {
+      is_late = Clock.monotonic() > deadline
+      :failed(failure) = @try_twice(@query_for(position, direction, fields)) else return true
+      if failure.cause != :unavailable { is_unavailable = false }
+      fault = failure.fault
+      if is_unavailable and is_late { fail Stop.down(fault) }
+    }
+  }
+
+  if is_unavailable and is_last_search { fail Stop.down(fault) }
+  false
+}
+
+// Asks for just the record at `position`, which counts from the oldest in either direction.
+pub fn Session.query_for(self, position: Size, direction: Direction, fields: [Text]) -> Query {
+  offset = if direction == :asc { position } else { @total - 1 - position }
+  Query { offset, limit: 1, direction, fields }
+}
+
+fn Session.wait_until_working(self, fields: [Text]) {
   start = Clock.monotonic()
-  _ = ask(@control, @timing, _ => true)
+  if @control_for(fields) is some(control) {
+    _ = ask(control, @timing, _ => true)
+  } else {
+    // These catch most outages, and `find_controls` waits out the rest.
+    _ = ask(empty_page(@all_fields), @timing, _ => true)
+    if @control_for([]) is some(id_only) { _ = ask(id_only, @timing, _ => true) }
+  }
 
   // An overloaded server gets as long again, or the control could use up all that it has to give.
   rest(min(Clock.monotonic() - start, longest_wait))
@@ -84,9 +152,11 @@ fn ask(query: Query, timing: Timing, should_wait: fn(Failure) -> Bool) -> Reply 
     if time_left <= 0s { fail Stop.down(failure.fault) }
     Log.line("waiting for the server: {system.unquoted_line(failure.fault)}")
     wait_after(failure, min(delay, time_left), time_left)
-    delay = max(delay, min(delay * 2, longest_wait))
+    delay = longer(delay)
   }
 }
+
+fn longer(delay: Duration) -> Duration { max(delay, min(delay * 2, longest_wait)) }
 
 // Waits for `delay`, or for longer if the server asked for that.
 fn wait_after(failure: Failure, delay: Duration, patience: Duration) {
