@@ -12,12 +12,14 @@ pub data Plan { fields: List<Text>, page_size: Count, rounds: Count, timing: Tim
 
 pub fn crawl(plan: Plan) -> Listing {
   var server = Session.open(plan.fields, plan.timing)
-  newest_at_start = newest_id(edit server)
+
+  // This also sights the newest record that can be read, for `check_nothing_moved`.
   server.find_controls([[]])
 
   var found = sweep(edit server, plan)
-  in_rounds(
+  _ = in_rounds(
     plan,
+    0,
     server.total,
     position => identify(edit server, edit found, position, plan.fields),
   )
@@ -27,23 +29,40 @@ pub fn crawl(plan: Plan) -> Listing {
   }
 
   var history = FaultHistory {}
-  in_rounds(
+  _ = in_rounds(
     plan,
+    0,
     server.total,
     position => read_holes(edit server, edit found, position, edit history),
   )
 
-  // If one issue was deleted and another was filed, the positions have moved but the total hasn't.
-  if newest_at_start is some(first) and newest_id(edit server) is some(last) and first != last {
-    fail session.Stop.changed
-  }
-
+  check_nothing_moved(edit server, found, plan)
   found
 }
 
-fn newest_id(edit server: Session) -> Id? {
-  query = Query { offset: 0, limit: 1, direction: :desc, fields: [] }
-  if server.fetch(query) is :issues([newest]) { newest.id } else { none }
+// If one issue was deleted and another was filed, the later ones have moved but the total hasn't.
+// Issues only move toward the start. So if the first record that was seen is still in its place, no
+// earlier one has moved, and only the few after it have to be checked one by one.
+fn check_nothing_moved(edit server: Session, found: Listing, plan: Plan) {
+  first = server.first_seen else return
+  if found.slots[first.position].id() != first.id { fail session.Stop.changed }
+
+  // A record that can no longer be read may have given its place to a damaged one.
+  all_seen = in_rounds(
+    plan,
+    first.position,
+    server.total,
+    position => see_again(edit server, found, position),
+  )
+  if not all_seen { fail session.Stop.changed }
+}
+
+// Returns whether the slot's id, if it has one, was read there once more.
+fn see_again(edit server: Session, found: Listing, position: Size) -> Bool {
+  id = found.slots[position].id() else return true
+  :issues(issues) = read_one(edit server, found, position, []) else return false
+  if issues[0].id != id { fail session.Stop.changed }
+  true
 }
 
 // Reads the list from start to end. Pages shrink until one record fails by itself, and grow again
@@ -69,13 +88,21 @@ fn sweep(edit server: Session, plan: Plan) -> Listing {
 }
 
 // Calls `try_to_finish` on each position, and in later rounds on those where it returned false.
-fn in_rounds<E>(plan: Plan, total: Size, try_to_finish: fn(Size) -> Bool fails E) {
-  var unfinished = List.filled_by(total, position => Size(position))
+// Returns whether all of them were finished.
+fn in_rounds<E>(
+  plan: Plan,
+  start: Size,
+  end: Size,
+  try_to_finish: fn(Size) -> Bool fails E,
+) -> Bool {
+  var unfinished = List.filled_by(end - start, index => Size(start + index))
   for round in 0..plan.rounds {
-    if unfinished.is_empty() { return }
+    if unfinished.is_empty() { break }
     if round > 0 { session.rest(plan.timing.pause * pauses_between_rounds) }
     unfinished = unfinished.filter(position => not try_to_finish(position))
   }
+
+  unfinished.is_empty()
 }
 
 // Asks for just the id of an unidentified slot, and returns whether its id is now known.

@@ -1,5 +1,5 @@
 import ./api { Failure, Server }
-import ./fake_tracker { FakeServer, Record, Tracker, Weather, crash, record, unavailable }
+import ./fake_tracker { FakeServer, Record, Tracker, Turnover, Weather, crash, record, unavailable }
 
 with Server = FakeServer { tracker: Tracker { records: [] } }
 
@@ -38,8 +38,22 @@ test "a damaged record is isolated in a few requests, wherever it is" {
 
 test "a list that shifts without changing its total stops the crawl" {
   Server.tracker.records = healthy_records(6)
-  Server.turnover_at = each(4, 5)
+  Server.turnover = Turnover { request: each(4, 5) }
   expect crawl(plan_with(2)) fails session.Stop.changed
+}
+
+// Each turnover comes just after the first page, and would make the second one skip issue 6.
+test "a shift is noticed though hiccups hide the newest id" {
+  Server.tracker.records = healthy_records(20)
+  Server.weather = :hiccups([false, true, true])
+  Server.turnover = Turnover { request: 7, filed: record(21) }
+  expect crawl(plan_with(5)) fails session.Stop.changed
+}
+
+test "a shift is noticed though the newest issue is destroyed" {
+  Server.tracker.records = healthy_records(19) + [record(20, ["id"])]
+  Server.turnover = Turnover { request: 7, filed: record(21) }
+  expect crawl(plan_with(5)) fails session.Stop.changed
 }
 
 test "a loss is blamed on the fault that repeats, and not on a hiccup" {
@@ -198,4 +212,48 @@ test "a server that keeps stumbling costs nothing" {
 test "a server that ignores the direction can't pass one record off as another" {
   records = damaged_records([:destroyed, :bad_body, :healthy, :healthy])
   expect_all_that_is_readable(Tracker { records, can_reverse: false }, :calm, 4)
+}
+
+// The crawl may stop, but if it ends, it has all that was readable both before and after the shift.
+fn expect_no_issue_is_skipped(before: Tracker, weather: Weather, turnover: Turnover) {
+  with Server = FakeServer { tracker: before, weather, turnover } {
+    found = crawl(Plan { ..plan_with(2, patience: 10s), rounds: 2 }) catch _ {
+      expect Server.requests >= turnover.request
+      return
+    }
+
+    for now_at, real in Server.tracker.records {
+      at = before.records.find_where(other => other.id == real.id) else continue
+      for name in ["id", "title", "body"] {
+        if is_readable(before, at, name) and is_readable(Server.tracker, now_at, name) {
+          issue = found.find(real.id) else panic("{turnover.request}: {real.id} was skipped")
+          expect issue.values.get(name)?.text() == real.values.get(name)?.text()
+        }
+      }
+    }
+  }
+}
+
+test "no shift skips an issue, whenever it comes and whatever hides the newest ids" {
+  set_time_limit(120s)
+  newest: List<Damage> = each(
+    [:healthy, :healthy],
+    [:healthy, :destroyed],
+    [:bad_body, :destroyed],
+    [:destroyed, :destroyed],
+  )
+  tracker = Tracker {
+    records: damaged_records([Damage.healthy; 4][..] + newest),
+    looks_ahead: each(false, true),
+  }
+
+  // The tries for the newest id are the second and third requests, and a control is the fourth.
+  weather: Weather = each(:calm, :hiccups([false, true, true, false, true, true]))
+  for filed in [record(70), record(70, ["id"])] {
+    for deleted in 0..6 {
+      for request in 1..50 {
+        expect_no_issue_is_skipped(tracker, weather, Turnover { request, deleted, filed })
+      }
+    }
+  }
 }

@@ -58,10 +58,17 @@ pub type Weather =
   // Only the pages that have a record with this field fail, so the empty page is spared.
   | record_outage(first_request: Int, Duration, field: Text, Failure)
 
+// Just before this request, the issue at one position goes and a new one comes.
+pub data Turnover {
+  request: Int,
+  deleted: Size = 0,
+  filed: Record = Record { id: 1000, values: Map() },
+}
+
 pub shared data FakeServer {
   tracker: Tracker,
   weather: Weather = :calm,
-  turnover_at: Int? = none,  // Before this request, the oldest issue goes and a new one comes.
+  turnover: Turnover? = none,
   requests: Int = 0,
   down_until: Moment = Moment.epoch(),
 }
@@ -72,9 +79,9 @@ pub FakeServer is Server {
 
 pub fn FakeServer.reply(edit self, query: Query, now: Moment) -> Reply {
   @requests += 1
-  if @turnover_at == @requests {
-    _ = @tracker.records.remove(0)
-    @tracker.records.push(Record { id: 1000, values: Map() })
+  if @turnover is some(turnover) and turnover.request == @requests {
+    _ = @tracker.records.remove(turnover.deleted)
+    @tracker.records.push(turnover.filed)
   }
 
   if @passing_failure(query, now) is some(failure) { return :failed(failure) }

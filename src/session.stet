@@ -4,7 +4,7 @@
 import system
 import tasks
 import ./api { Direction, Failure, Page, Query, Reply, Server }
-import ./listing { Fault, Issue }
+import ./listing { Fault, Id, Issue }
 
 const longest_wait: Duration = 1m
 
@@ -19,9 +19,12 @@ pub type Stop = refused(Fault) | down(Fault) | changed
 
 pub type Answer = issues(List<Issue>) | failed(Fault)
 
+pub data Sighting { position: Size, id: Id }
+
 pub type Session {
   pub readonly timing: Timing,
   pub readonly total: Size,
+  pub readonly first_seen: Sighting? = none,
   all_fields: List<Text>,
 
   // For each list of fields, the latest request that gave a record with them.
@@ -58,7 +61,7 @@ fn Session.try_twice(edit self, query: Query) -> Reply {
   match reply {
     :page(page) => {
       @check_total(page)
-      if not page.issues.is_empty() { @controls[query.fields] = Query { ..query, limit: 1 } }
+      if page.issues.first() is some(issue) { @remember(query, issue.id) }
     }
     :failed(failure) => {
       wait_after(failure, 0s, @timing.patience)
@@ -67,6 +70,14 @@ fn Session.try_twice(edit self, query: Query) -> Reply {
   }
 
   reply
+}
+
+// `id` is the first that the query gave.
+fn Session.remember(edit self, query: Query, id: Id) {
+  @controls[query.fields] = Query { ..query, limit: 1 }
+  if @first_seen is none {
+    @first_seen = Sighting { position: @counted_from(query.direction, query.offset), id }
+  }
 }
 
 fn is_busy(failure: Failure) -> Bool { failure.cause == :busy }
@@ -121,8 +132,12 @@ fn Session.search(edit self, fields: [Text], is_last_search: Bool) -> Bool {
 
 // Asks for just the record at `position`, which counts from the oldest in either direction.
 pub fn Session.query_for(self, position: Size, direction: Direction, fields: [Text]) -> Query {
-  offset = if direction == :asc { position } else { @total - 1 - position }
-  Query { offset, limit: 1, direction, fields }
+  Query { offset: @counted_from(direction, position), limit: 1, direction, fields }
+}
+
+// Turns a position into an offset, or an offset into a position.
+fn Session.counted_from(self, direction: Direction, index: Size) -> Size {
+  if direction == :asc { index } else { @total - 1 - index }
 }
 
 fn Session.wait_until_working(self, fields: [Text]) {
