@@ -38,7 +38,8 @@ may be shorter than `limit`, and one past the end is empty. A field may hold any
 - `lost_fields` has each field that neither server gave, and how the original failed.
 - `lost_records` has each run of records that wouldn't even give their ids, with the mirror's ids
   that would fit there. Where the neighbors leave only one id possible, the record gets that id
-  instead, is marked `is_id_inferred`, and can be patched.
+  instead, is marked `is_id_inferred`, and can be patched. At either end of the list, a gap's
+  `previous_id` or `next_id` is `null`, as is the `id` of each lost record's entry in `issues`.
 - `broken_references` has each `#12` or link whose target is `lost`, `perhaps_lost` (it would fit
   among the lost records), `only_in_mirror` or `not_listed`.
 

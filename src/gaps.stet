@@ -1,8 +1,10 @@
 // What can be said of records that wouldn't even give their ids, from the ids around them.
+import json { Json }
 import ./listing { Id, Issue, Listing }
 
 // A run of unidentified slots. An id is none where the run reaches that end of the list.
 pub data Gap { position: Size, count: Size, previous_id: Id?, next_id: Id? }
+pub Gap is Json { writes_null = true }
 
 pub fn find(found: Listing) -> List<Gap> {
   var gaps = List<Gap>(), start: Size = 0, previous_id: Id? = none

@@ -9,7 +9,7 @@ pub LostField is Json
 
 // `mirror_candidates` are the mirror's issues that would fit the gap, for a person to look into.
 pub data LostRecords { gap: Gap, mirror_candidates: List<Id> }
-pub LostRecords is Json { writes_null = true }
+pub LostRecords is Json
 
 pub fn lost_fields(entries: [Entry]) -> List<LostField> {
   // **An exact list.** It has each field that's marked lost, and no other.

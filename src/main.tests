@@ -92,6 +92,25 @@ test "the archive has every issue, each field's source and the losses" {
   })
 }
 
+test "a gap at either end of the list has null for the neighbor that it lacks" {
+  with_servers(() => {
+    Peers.tracker.records = [record(2, ["id"]), record(3), record(4, ["id"]), record(9, ["id"])]
+    expect run_rescue().exit_code == 1
+
+    written = json.decode<Map<Text, json.RawJson>>(read_file("out.json") else "")
+    items = written["lost_records"].decode<List<json.RawJson>>()
+    expect items.map(item => Text(item.text())) == [
+      `{"gap":{"position":0,"count":1,"previous_id":null,"next_id":3},"mirror_candidates":[1,2]}`,
+      `{"gap":{"position":2,"count":2,"previous_id":3,"next_id":null},"mirror_candidates":[4,5]}`,
+    ]
+
+    entries = written["issues"].decode<List<Map<Text, json.RawJson>>>()
+    expect entries.map(entry => "{entry["id"].text()} {entry["status"].text()}")
+      == [`null "lost"`, `3 "complete"`, `null "lost"`, `null "lost"`]
+    expect written["summary"].text() == `{"listed":4,"complete":1,"patched":0,"lost":3}`
+  })
+}
+
 test "with nothing lost it exits with 0, and it needs no mirror" {
   with_servers(() => {
     run = run_command("{peer_address("mirror")} out.json")
