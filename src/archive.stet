@@ -3,7 +3,7 @@ import json { Json }
 import ./gaps
 import ./listing { Listing }
 import ./losses { LostField, LostRecords }
-import ./merge { Entry }
+import ./merge { Entry, Status }
 import ./references
 
 pub data Summary { listed: Int, complete: Int, patched: Int, lost: Int }
@@ -26,15 +26,36 @@ pub fn Archive.new(
 ) -> Archive {
   claim identical(result.issues, merge.merge(fields, original, mirror))
   claim result.lost_fields == losses.lost_fields(result.issues)
+  claim losses.has_no_repeats(result.lost_fields)
+  claim result.lost_records == losses.lost_records(original, mirror)
+  claim result.summary == summarize(result.issues) and result.summary.listed == original.slots.size
   claim result.summary.complete + result.summary.patched + result.summary.lost
     == original.slots.size
 
+  // The exit code rests on this: the count of lost issues is 0 just when no loss is listed.
+  claim (result.summary.lost == 0)
+    == (result.lost_fields.is_empty() and result.lost_records.is_empty())
+
   issues = merge.merge(fields, original, mirror)
+  lost_fields = losses.lost_fields(issues)
+  lost_records = losses.lost_records(original, mirror)
+  prove if not lost_fields.is_empty() {
+    any issue in issues { issue.status == :lost }
+  }
+
+  prove if lost_records.first() is some(records) {
+    records.gap == gaps.find(original)[0] and issues[records.gap.position].status == :lost
+  }
+
+  prove every issue in issues {
+    if issue.status == :lost { not lost_fields.is_empty() or not lost_records.is_empty() }
+  }
+
   Archive {
     summary: summarize(issues),
     fields,
-    lost_fields: losses.lost_fields(issues),
-    lost_records: losses.lost_records(original, mirror),
+    lost_fields,
+    lost_records,
     references: references.check(issues, gaps.find(original), mirror, link_fields),
     issues,
   }
@@ -42,6 +63,10 @@ pub fn Archive.new(
 
 fn summarize(issues: [Entry]) -> Summary {
   claim result.complete + result.patched + result.lost == issues.size
+  claim result.listed == issues.size
+  claim result.complete == count_of(issues, :complete)
+  claim result.patched == count_of(issues, :patched)
+  claim result.lost == count_of(issues, :lost)
 
   Summary {
     listed: issues.size,
@@ -49,6 +74,10 @@ fn summarize(issues: [Entry]) -> Summary {
     patched: issues.count(issue => issue.status == :patched),
     lost: issues.count(issue => issue.status == :lost),
   }
+}
+
+spec fn count_of(issues: [Entry], status: Status) -> Int {
+  issues.count(issue => issue.status == status)
 }
 
 pub fn Archive.json(self) -> Text {

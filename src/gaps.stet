@@ -1,14 +1,69 @@
 // What can be said of records that wouldn't even give their ids, from the ids around them.
 import json { Json }
-import ./listing { Id, Issue, Listing }
+import ./listing { Id, Issue, Listing, Slot }
 
 // A run of unidentified slots. An id is none where the run reaches that end of the list.
 pub data Gap { position: Size, count: Size, previous_id: Id?, next_id: Id? }
 pub Gap is Json { writes_null = true }
 
+// The gap is a whole run of unidentified slots, and names the ids on either side of it.
+pub spec fn is_gap_of(slots: [Slot], gap: Gap) -> Bool {
+  end = gap.position + gap.count
+  gap.position < end <= slots.size
+    and (every at in gap.position..end { slots[at] is :unidentified(_) })
+    and (if gap.previous_id is some(id) {
+      gap.position > 0 and slots[gap.position - 1].id() == id
+    } else {
+      gap.position == 0
+    })
+    and (if gap.next_id is some(id) {
+      end < slots.size and slots[end].id() == id
+    } else {
+      end == slots.size
+    })
+}
+
+pub spec fn covers(gap: Gap, at: Int) -> Bool { gap.position <= at < gap.position + gap.count }
+
 pub fn find(found: Listing) -> List<Gap> {
+  // **Exact gaps.** Each unidentified slot is in one gap, and no other slot is in any.
+  claim every gap in result { is_gap_of(found.slots, gap) }
+  claim every at, slot in found.slots {
+    if slot is :unidentified(_) {
+      any gap in result { covers(gap, at) }
+    }
+  }
+
+  claim every later, gap in result {
+    every earlier in 0..later {
+      result[earlier].position + result[earlier].count < gap.position
+    }
+  }
+
   var gaps = List<Gap>(), start: Size = 0, previous_id: Id? = none
   for position, slot in found.slots {
+    invariant start <= position
+    invariant every at in start..position { found.slots[at] is :unidentified(_) }
+    invariant if previous_id is some(id) {
+      start > 0 and found.slots[start - 1].id() == id
+    } else {
+      start == 0
+    }
+
+    invariant every gap in gaps {
+      is_gap_of(found.slots, gap) and gap.position + gap.count < start
+    }
+
+    invariant every at in 0..start {
+      if found.slots[at] is :unidentified(_) {
+        any gap in gaps { covers(gap, at) }
+      }
+    }
+
+    invariant every later, gap in gaps {
+      every earlier in 0..later { gaps[earlier].position + gaps[earlier].count < gap.position }
+    }
+
     id = slot.id() else continue
     if position > start {
       gaps.push(Gap { position: start, count: position - start, previous_id, next_id: id })

@@ -53,6 +53,22 @@ pub data OutOfOrder { id: Id }
 
 pub fn Listing.new() -> Listing { Listing {} }
 
+pub spec fn rises(ids: [Id]) -> Bool {
+  every later, id in ids {
+    every earlier in 0..later { ids[earlier] < id }
+  }
+}
+
+// The ids that are known.
+pub fn Listing.ids(self) -> List<Id> {
+  claim rises(result)
+  claim every id: Id {
+    result.has(id) == any slot in @slots { slot.id() == id }
+  }
+
+  @slots.filter_map(slot => slot.id())
+}
+
 pub fn Listing.find(self, id: Id) -> read Issue? {
   claim if result is some(found) {
     found.id == id and any slot in @slots { slot is :issue(issue) and identical(issue, found) }

@@ -12,20 +12,43 @@ pub data LostRecords { gap: Gap, mirror_candidates: List<Id> }
 pub LostRecords is Json
 
 pub fn lost_fields(entries: [Entry]) -> List<LostField> {
-  // **An exact list.** It has each field that's marked lost, and no other.
-  claim every entry in entries {
-    every name, field in entry.fields {
-      if entry.id is some(id) and field is :lost(_) {
-        any loss in result { loss.id == id and loss.field == name }
-      }
-    }
-  }
-
+  // **An exact list.** It has each field that's marked lost, once, and no other.
+  claim every entry in entries { lists_all_of(entry, result) }
   claim every loss in result {
     any entry in entries { is_lost_from(entry, loss) }
   }
 
-  entries.flat_map(entry => fields_lost_from(entry))
+  claim if merge.has_distinct_ids(entries) { has_no_repeats(result) }
+
+  var losses = List<LostField>()
+  for done, entry in entries {
+    invariant every loss in losses {
+      any at in 0..done { is_lost_from(entries[at], loss) }
+    }
+
+    invariant if merge.has_distinct_ids(entries) { has_no_repeats(losses) }
+    invariant every at in 0..done { lists_all_of(entries[at], losses) }
+
+    losses.append(fields_lost_from(entry))
+  }
+
+  losses
+}
+
+pub spec fn has_no_repeats(losses: [LostField]) -> Bool {
+  every later, loss in losses {
+    every earlier in 0..later {
+      loss.id != losses[earlier].id or loss.field != losses[earlier].field
+    }
+  }
+}
+
+spec fn lists_all_of(entry: Entry, losses: [LostField]) -> Bool {
+  every name, field in entry.fields {
+    if entry.id is some(id) and field is :lost(_) {
+      any loss in losses { loss.id == id and loss.field == name }
+    }
+  }
 }
 
 spec fn is_lost_from(entry: Entry, loss: LostField) -> Bool {
@@ -35,9 +58,15 @@ spec fn is_lost_from(entry: Entry, loss: LostField) -> Bool {
 }
 
 fn fields_lost_from(entry: Entry) -> List<LostField> {
+  claim lists_all_of(entry, result) and has_no_repeats(result)
+  claim every loss in result { is_lost_from(entry, loss) }
+
   var lost = List<LostField>()
   id = entry.id else return lost
   for name, field in entry.fields {
+    invariant has_no_repeats(lost)
+    invariant every loss in lost { is_lost_from(entry, loss) and not _rest.has(loss.field) }
+
     if field is :lost(hole) { lost.push(LostField { id, field: name, fault: hole.fault }) }
   }
 
@@ -45,12 +74,35 @@ fn fields_lost_from(entry: Entry) -> List<LostField> {
 }
 
 pub fn lost_records(original: Listing, mirror: Listing) -> List<LostRecords> {
-  mirror_ids = mirror.slots.filter_map(slot => slot.id())
-  gaps.find(original).map(gap => {
-    later_ids = mirror_ids[mirror_ids.partition_point(id => id <= (gap.previous_id else 0))..]
-    LostRecords {
-      gap,
-      mirror_candidates: later_ids[..later_ids.partition_point(id => gap.may_hold(id))],
+  // Each gap is listed, with just the mirror's ids that lie between its neighbors'.
+  claim result.map(records => records.gap) == gaps.find(original)
+  claim every records in result {
+    every id: Id {
+      records.mirror_candidates.has(id)
+        == (lies_in(records.gap, id) and any slot in mirror.slots { slot.id() == id })
     }
-  })
+  }
+
+  mirror_ids = mirror.ids()
+  gaps.find(original).map(gap => LostRecords { gap, mirror_candidates: ids_in(gap, mirror_ids) })
+}
+
+fn ids_in(gap: Gap, ids: [Id]) -> [Id] {
+  proved require listing.rises(ids)
+  claim every id: Id { result.has(id) == (lies_in(gap, id) and ids.has(id)) }
+
+  start = ids.partition_point(id => id <= (gap.previous_id else 0))
+  prove every at, id in ids { (at >= start) == listing.are_in_order(gap.previous_id, id) }
+  later_ids = ids[start..]
+  count = later_ids.partition_point(id => gap.may_hold(id))
+  prove every at, id in later_ids { (at < count) == lies_in(gap, id) }
+  prove every at, id in ids {
+    if lies_in(gap, id) { later_ids[..count][at - start] == id }
+  }
+
+  later_ids[..count]
+}
+
+spec fn lies_in(gap: Gap, id: Id) -> Bool {
+  listing.are_in_order(gap.previous_id, id) and listing.are_in_order(id, gap.next_id)
 }

@@ -29,9 +29,7 @@ pub fn merge(names: [Text], original: Listing, mirror: Listing) -> List<Entry> {
   // **Exactly once.** Each listed issue has one entry, and no two entries have the same id.
   claim result.size == original.slots.size
   claim every at, entry in result { entry.position == at and entry.id == original.slots[at].id() }
-  claim every later, entry in result {
-    every earlier in 0..later { entry.id is none or entry.id != result[earlier].id }
-  }
+  claim has_distinct_ids(result)
 
   // **The original wins.** Whatever was read from it is in the entry, unchanged.
   claim every at, entry in result {
@@ -49,6 +47,10 @@ pub fn merge(names: [Text], original: Listing, mirror: Listing) -> List<Entry> {
         is_right_field(entry.fields.get(name), name, issue, mirror.find(issue.id))
       }
     }
+  }
+
+  claim every at, entry in result {
+    entry.is_id_inferred == (original.slots[at] is :issue(issue) and issue.is_id_inferred)
   }
 
   claim every entry in result { has_right_status(entry) }
@@ -76,6 +78,7 @@ pub fn merge(names: [Text], original: Listing, mirror: Listing) -> List<Entry> {
 // `older` is the mirror's copy of the issue.
 fn merge_issue(position: Size, names: [Text], issue: Issue, older: read Issue?) -> Entry {
   claim result.position == position and result.id == issue.id
+  claim result.is_id_inferred == issue.is_id_inferred
   claim every name in names { is_right_field(result.fields.get(name), name, issue, older) }
   claim every name, _ in result.fields { names.has(name) }
   claim has_right_status(result)
@@ -110,6 +113,12 @@ fn status_of(fields: Map<Text, Field>) -> Status {
   if fields.any((_, field) => field is :mirror(_)) { :patched } else { :complete }
 }
 
+pub spec fn has_distinct_ids(entries: [Entry]) -> Bool {
+  every later, entry in entries {
+    every earlier in 0..later { entry.id is none or entry.id != entries[earlier].id }
+  }
+}
+
 spec fn holds(source: read Issue?, name: Str, saved: Saved) -> Bool {
   source is some(issue) and issue.values.get(name) is some(value) and identical(saved.value, value)
 }
@@ -119,7 +128,9 @@ spec fn is_right_field(field: Field?, name: Str, issue: Issue, older: read Issue
   match field {
     some(:original(saved)) => holds(issue, name, saved)
     some(:mirror(saved)) => is_hole and holds(older, name, saved)
-    some(:lost(_)) => is_hole and not (older is some(mirrored) and mirrored.values.has(name))
+    some(:lost(hole)) => is_hole
+      and issue.holes.get(name) == hole.fault
+      and not (older is some(mirrored) and mirrored.values.has(name))
     none => not issue.values.has(name) and not issue.holes.has(name)
   }
 }
