@@ -105,13 +105,95 @@ fn Gap.forced_id(self, index: Size) -> Id? {
 
 // Gives each unidentified slot its id where only one is possible, so that the mirror can patch it.
 pub fn infer_ids(edit found: Listing, fields: [Text]) {
-  for gap in find(found) {
+  claim found.slots.size == (old found).slots.size
+
+  // Each slot stays as it was, or was unidentified and is now marked as inferred, with no values.
+  claim every at, slot in (old found).slots {
+    identical(found.slots[at], slot) or is_inferred_from(slot, found.slots[at], fields)
+  }
+
+  // **No wrong id.** Whatever the real ids are, if they agree with what was read, they still do.
+  claim every real: List<Id> {
+    if could_be(real, (old found).slots) { could_be(real, found.slots) }
+  }
+
+  // No id is left unknown in a gap that has just enough ids for its slots.
+  claim every gap in find(old found) { is_filled_if_tight(gap, found.slots) }
+
+  spec before = found.slots
+  gaps = find(found)
+  for done, gap in gaps {
+    invariant only_adds_forced_ids(before, found.slots, fields)
+    invariant every earlier in gaps[..done] { is_filled_if_tight(earlier, found.slots) }
+
     for index in 0..gap.count {
+      invariant only_adds_forced_ids(before, found.slots, fields)
+      invariant every earlier in gaps[..done] { is_filled_if_tight(earlier, found.slots) }
+      invariant every at in gap.position..gap.position + index { found.slots[at] is :issue(_) }
+
       id = gap.forced_id(index) else break
       position = gap.position + index
+      prove every real: List<Id> {
+        if could_be(real, before) { real[position] == id }
+      } by {
+        tight_gap_ids(real, before, gap, position)
+      }
+
       :unidentified(fault) = found.slots[position] else panic("a gap has an identified slot")
       issue = Issue { ..Issue.unread(id, fields, fault), is_id_inferred: true }
       found.put(position, issue) catch _ { panic("a forced id doesn't fit its gap") }
     }
   }
+}
+
+spec fn is_inferred_from(before: Slot, after: Slot, fields: [Text]) -> Bool {
+  before is :unidentified(fault)
+    and after is :issue(issue)
+    and issue.is_id_inferred
+    and issue.values.is_empty()
+    and every name in fields { issue.holes.get(name) == fault }
+}
+
+// Whether a list with these ids could have been read as these slots.
+spec fn could_be(real: [Id], slots: [Slot]) -> Bool {
+  listing.rises(real)
+    and real.size == slots.size
+    and every at, slot in slots { slot.id() is none or slot.id() == real[at] }
+}
+
+spec fn is_tight(gap: Gap) -> Bool { gap.next_id == (gap.previous_id else 0) + gap.count + 1 }
+
+spec fn is_filled_if_tight(gap: Gap, slots: [Slot]) -> Bool {
+  if is_tight(gap) {
+    every at, slot in slots {
+      if covers(gap, at) { slot is :issue(_) }
+    }
+  } else {
+    true
+  }
+}
+
+spec fn only_adds_forced_ids(before: [Slot], after: [Slot], fields: [Text]) -> Bool {
+  after.size == before.size
+    and (every at, slot in before {
+      identical(after[at], slot) or is_inferred_from(slot, after[at], fields)
+    })
+    and every real: List<Id> {
+      if could_be(real, before) { could_be(real, after) }
+    }
+}
+
+proof fn ids_spread(real: [Id], low: Int, high: Int) {
+  require listing.rises(real), 0 <= low <= high < real.size
+  claim real[high] - real[low] >= high - low
+
+  if low < high { ids_spread(real, low, high - 1) }
+}
+
+proof fn tight_gap_ids(real: [Id], slots: [Slot], gap: Gap, at: Int) {
+  require could_be(real, slots), is_gap_of(slots, gap), is_tight(gap), covers(gap, at)
+  claim real[at] == (gap.previous_id else 0) + 1 + at - gap.position
+
+  ids_spread(real, max(gap.position - 1, 0), at)
+  ids_spread(real, at, gap.position + gap.count)
 }

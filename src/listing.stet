@@ -17,6 +17,9 @@ pub data Issue {
 
 // An issue of which only the id is known.
 pub fn Issue.unread(id: Id, fields: [Text], fault: Str) -> Issue {
+  claim result.id == id and not result.is_id_inferred and result.values.is_empty()
+  claim every name in fields { result.holes.get(name) == fault }
+
   var issue = Issue { id }
   for name in fields { issue.holes[name] = fault }
   issue
