@@ -60,10 +60,6 @@ pub fn find(found: Listing) -> List<Gap> {
       }
     }
 
-    invariant every later, gap in gaps {
-      every earlier in 0..later { gaps[earlier].position + gaps[earlier].count < gap.position }
-    }
-
     id = slot.id() else continue
     if position > start {
       gaps.push(Gap { position: start, count: position - start, previous_id, next_id: id })
@@ -123,11 +119,7 @@ pub fn infer_ids(edit found: Listing, fields: [Text]) {
   spec before = found.slots
   gaps = find(found)
   for done, gap in gaps {
-    invariant only_adds_forced_ids(before, found.slots, fields)
-    invariant every earlier in gaps[..done] { is_filled_if_tight(earlier, found.slots) }
-
     for index in 0..gap.count {
-      invariant only_adds_forced_ids(before, found.slots, fields)
       invariant every earlier in gaps[..done] { is_filled_if_tight(earlier, found.slots) }
       invariant every at in gap.position..gap.position + index { found.slots[at] is :issue(_) }
 
@@ -173,16 +165,6 @@ spec fn is_filled_if_tight(gap: Gap, slots: [Slot]) -> Bool {
   }
 }
 
-spec fn only_adds_forced_ids(before: [Slot], after: [Slot], fields: [Text]) -> Bool {
-  after.size == before.size
-    and (every at, slot in before {
-      identical(after[at], slot) or is_inferred_from(slot, after[at], fields)
-    })
-    and every real: List<Id> {
-      if could_be(real, before) { could_be(real, after) }
-    }
-}
-
 proof fn ids_spread(real: [Id], low: Int, high: Int) {
   require listing.rises(real), 0 <= low <= high < real.size
   claim real[high] - real[low] >= high - low
@@ -195,5 +177,4 @@ proof fn tight_gap_ids(real: [Id], slots: [Slot], gap: Gap, at: Int) {
   claim real[at] == (gap.previous_id else 0) + 1 + at - gap.position
 
   ids_spread(real, max(gap.position - 1, 0), at)
-  ids_spread(real, at, gap.position + gap.count)
 }

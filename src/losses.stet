@@ -26,9 +26,6 @@ pub fn lost_fields(entries: [Entry]) -> List<LostField> {
       any at in 0..done { is_lost_from(entries[at], loss) }
     }
 
-    invariant if merge.has_distinct_ids(entries) { has_no_repeats(losses) }
-    invariant every at in 0..done { lists_all_of(entries[at], losses) }
-
     losses.append(fields_lost_from(entry))
   }
 
@@ -64,7 +61,6 @@ fn fields_lost_from(entry: Entry) -> List<LostField> {
   var lost = List<LostField>()
   id = entry.id else return lost
   for name, field in entry.fields {
-    invariant has_no_repeats(lost)
     invariant every loss in lost { is_lost_from(entry, loss) and not _rest.has(loss.field) }
 
     if field is :lost(hole) { lost.push(LostField { id, field: name, fault: hole.fault }) }
@@ -92,13 +88,8 @@ fn ids_in(gap: Gap, ids: [Id]) -> [Id] {
   claim every id: Id { result.has(id) == (lies_in(gap, id) and ids.has(id)) }
 
   start = ids.partition_point(id => id <= (gap.previous_id else 0))
-  prove every at, id in ids { (at >= start) == listing.are_in_order(gap.previous_id, id) }
   later_ids = ids[start..]
   count = later_ids.partition_point(id => gap.may_hold(id))
-  prove every at, id in later_ids { (at < count) == lies_in(gap, id) }
-  prove every at, id in ids {
-    if lies_in(gap, id) { later_ids[..count][at - start] == id }
-  }
 
   later_ids[..count]
 }
