@@ -24,6 +24,18 @@ pub type Reply = page(Page) | failed(Failure)
 
 pub port Server {
   get(query: Query) within forever -> Reply
+    guarded claim if result is :ok(:page(page)) { is_page_for(query, page) }
+}
+
+// A server may send fewer issues than it was asked for, but has to send one if there are any.
+pub fn is_page_for(query: Query, page: Page) -> Bool {
+  has_right_size(query, page.total, page.issues.size)
+    and page.issues.all(issue => issue.holes.is_empty() and not issue.is_id_inferred)
+}
+
+fn has_right_size(query: Query, total: Size, size: Size) -> Bool {
+  most = min(query.limit, max(total - query.offset, 0))
+  size <= most and (size > 0 or most == 0)
 }
 
 pub type HttpServer { client: web.Client }
@@ -53,6 +65,19 @@ pub HttpServer is Server {
 }
 
 fn reply_from(sent: web.SendResult, query: Query, now: Moment) -> Reply {
+  claim if result is :page(page) {
+    sent is :response(response)
+      and response.status == 200
+      and is_read_from(response.body, query, page)
+  }
+
+  // A good page is never taken for a failure.
+  claim if sent is :response(response)
+      and response.status == 200
+      and is_good(response.body, query) {
+    result is :page(_)
+  }
+
   match sent {
     :response(response) if response.status == 200 => {
       page = parse_page(response.body, query) else return failed(:crashed, "not a page of issues")
@@ -86,11 +111,39 @@ table cause_of(status: u16) -> Cause {
 
 data WirePage is Json { total: Size, issues: List<Map<Text, RawJson>> }
 
-// A server may send fewer issues than it was asked for, but has to send one if there are any.
+// The page has the body's issues in order, each with its own id and its own values.
+spec fn is_read_from(body: [u8], query: Query, page: Page) -> Bool {
+  body.utf8() is some(text)
+    and json.try_decode<WirePage>(text) is some(wire)
+    and page.total == wire.total
+    and page.issues.size == wire.issues.size
+    and every at, issue in page.issues { has_members(issue, wire.issues[at], query.fields) }
+}
+
+spec fn is_good(body: [u8], query: Query) -> Bool {
+  body.utf8() is some(text)
+    and json.try_decode<WirePage>(text) is some(wire)
+    and 1 <= wire.issues.size <= min(query.limit, wire.total - query.offset)
+    and every members in wire.issues { has_id(members) }
+}
+
+spec fn has_id(members: Map<Text, RawJson>) -> Bool {
+  members.get("id") is some(written) and written.text().to_int() is some(id) and id >= 1
+}
+
+spec fn has_members(issue: Issue, members: Map<Text, RawJson>, fields: [Text]) -> Bool {
+  members.get("id") is some(id)
+    and id.text().to_int() == issue.id
+    and (every name in fields { identical(issue.values.get(name), members.get(name)) })
+    and every name, _ in issue.values { fields.has(name) }
+}
+
 fn parse_page(body: [u8], query: Query) -> Page? {
+  claim if result is some(page) { is_read_from(body, query, page) and is_page_for(query, page) }
+  claim if is_good(body, query) { result is not none }
+
   wire = try json.try_decode<WirePage>(try body.utf8())
-  most = min(query.limit, max(wire.total - query.offset, 0))
-  if wire.issues.size > most or (wire.issues.is_empty() and most > 0) { return none }
+  if not has_right_size(query, wire.total, wire.issues.size) { return none }
 
   var issues = List<Issue>()
   for members in wire.issues { issues.push(try parse_issue(members, query.fields)) }
@@ -99,6 +152,11 @@ fn parse_page(body: [u8], query: Query) -> Page? {
 
 // A field that wasn't asked for is dropped, since it may be a placeholder and not the real value.
 fn parse_issue(members: Map<Text, RawJson>, fields: [Text]) -> Issue? {
+  claim (result is not none) == has_id(members)
+  claim if result is some(issue) {
+    has_members(issue, members, fields) and issue.holes.is_empty() and not issue.is_id_inferred
+  }
+
   written_id = try members.get("id")
   var issue = Issue { id: try Id.of(try written_id.text().to_int()) }
   for name in fields {
