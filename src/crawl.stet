@@ -17,24 +17,14 @@ pub fn crawl(plan: Plan) -> Listing {
   server.find_controls([[]])
 
   var found = sweep(edit server, plan)
-  _ = in_rounds(
-    plan,
-    0,
-    server.total,
-    position => identify(edit server, edit found, position, plan.fields),
-  )
+  _ = in_rounds(plan, () => identify(edit server, edit found, plan.fields))
 
   if found.slots.any(slot => slot is :issue(_)) {
     server.find_controls(plan.fields.map(name => [name]))
   }
 
   var history = FaultHistory {}
-  _ = in_rounds(
-    plan,
-    0,
-    server.total,
-    position => read_holes(edit server, edit found, position, edit history),
-  )
+  _ = in_rounds(plan, () => read_holes(edit server, edit found, edit history))
 
   check_nothing_moved(edit server, found, plan)
   found
@@ -47,13 +37,13 @@ fn check_nothing_moved(edit server: Session, found: Listing, plan: Plan) {
   first = server.first_seen else return
   if found.slots[first.position].id() != first.id { fail session.Stop.changed }
 
+  var unseen = List.filled_by(server.total - first.position, index => Size(first.position + index))
+  all_seen = in_rounds(plan, () => {
+    unseen = unseen.filter(position => not see_again(edit server, found, position))
+    unseen.is_empty()
+  })
+
   // A record that can no longer be read may have given its place to a damaged one.
-  all_seen = in_rounds(
-    plan,
-    first.position,
-    server.total,
-    position => see_again(edit server, found, position),
-  )
   if not all_seen { fail session.Stop.changed }
 }
 
@@ -87,42 +77,47 @@ fn sweep(edit server: Session, plan: Plan) -> Listing {
   found
 }
 
-// Calls `try_to_finish` on each position, and in later rounds on those where it returned false.
-// Returns whether all of them were finished.
-fn in_rounds<E>(
-  plan: Plan,
-  start: Size,
-  end: Size,
-  try_to_finish: fn(Size) -> Bool fails E,
-) -> Bool {
-  var unfinished = List.filled_by(end - start, index => Size(start + index))
-  for round in 0..plan.rounds {
-    if unfinished.is_empty() { break }
-    if round > 0 { session.rest(plan.timing.pause * pauses_between_rounds) }
-    unfinished = unfinished.filter(position => not try_to_finish(position))
+// Repeats `try_to_finish` until it returns true or the rounds run out, and returns its last answer.
+fn in_rounds<E>(plan: Plan, try_to_finish: fn() -> Bool fails E) -> Bool {
+  var rounds_left: Int = plan.rounds
+  loop {
+    if try_to_finish() { return true }
+    rounds_left -= 1
+    if rounds_left == 0 { return false }
+    session.rest(plan.timing.pause * pauses_between_rounds)
   }
-
-  unfinished.is_empty()
 }
 
-// Asks for just the id of an unidentified slot, and returns whether its id is now known.
-fn identify(edit server: Session, edit found: Listing, position: Size, fields: [Text]) -> Bool {
-  :unidentified(fault) = found.slots[position] else return true
-  :issues(issues) = read_one(edit server, found, position, []) else return false
-  found.put(position, Issue.unread(issues[0].id, fields, fault))
-  true
+// Asks for just the id of each unidentified slot, and returns whether every id is now known.
+fn identify(edit server: Session, edit found: Listing, fields: [Text]) -> Bool {
+  for position in 0..found.slots.size {
+    :unidentified(fault) = found.slots[position] else continue
+    :issues(issues) = read_one(edit server, found, position, []) else continue
+    found.put(position, Issue.unread(issues[0].id, fields, fault))
+  }
+
+  found.slots.all(slot => slot is :issue(_))
 }
 
 // Asks for each missing field by itself, and returns whether there's nothing left to ask for.
-fn read_holes(
-  edit server: Session,
-  edit found: Listing,
-  position: Size,
-  edit history: FaultHistory,
-) -> Bool {
-  :issue(known) = found.slots[position] else return true
-  if known.holes.is_empty() { return true }
+fn read_holes(edit server: Session, edit found: Listing, edit history: FaultHistory) -> Bool {
+  for position in 0..found.slots.size {
+    :issue(known) = found.slots[position] else continue
+    if known.holes.is_empty() { continue }
+    issue = with_holes_read(edit server, found, position, known, edit history)
+    found.put(position, issue)
+  }
 
+  not found.slots.any(slot => slot is :issue(issue) and not issue.holes.is_empty())
+}
+
+fn with_holes_read(
+  edit server: Session,
+  found: Listing,
+  position: Size,
+  known: Issue,
+  edit history: FaultHistory,
+) -> Issue {
   var issue = Issue { id: known.id, values: known.values }
   for name, earlier_fault in known.holes {
     match read_one(edit server, found, position, [name]) {
@@ -134,9 +129,7 @@ fn read_holes(
     }
   }
 
-  is_whole = issue.holes.is_empty()
-  found.put(position, issue)
-  is_whole
+  issue
 }
 
 // How each field has failed so far, starting with the failure of its whole record.
