@@ -1,6 +1,7 @@
 // Reads everything that a server can still give, by working around its damaged records.
 import ./api { Query }
-import ./listing { Fault, Id, Issue, Listing }
+import ./listing { Fault, Id, Issue, Listing, Slot }
+import ./replies
 import ./session { Answer, Session, Timing }
 
 const pauses_between_rounds = 20
@@ -10,24 +11,66 @@ pub type Count = Int where it >= 1
 // `rounds` is how many times to come back to something before giving it up as damaged.
 pub data Plan { fields: List<Text>, page_size: Count, rounds: Count, timing: Timing }
 
+fn Plan.rest_before(self, round: Int) {
+  if round > 0 { session.rest(@timing.pause * pauses_between_rounds) }
+}
+
 pub fn crawl(plan: Plan) -> Listing {
+  // **The whole list.** There's a slot for each issue that the server counted.
+  claim if succeeds { replies.counted(result.slots.size) }
+
+  // **What the server sent.** Each id is where the server had it, and each field that isn't a hole
+  // is as the server sent it for that issue.
+  claim if succeeds { is_as_sent(result.slots, result.slots.size, plan.fields) }
+
   var server = Session.open(plan.fields, plan.timing)
+  spec total = server.total
 
   // This also sights the newest record that can be read, for `check_nothing_moved`.
   server.find_controls([[]])
 
   var found = sweep(edit server, plan)
-  _ = in_rounds(plan, () => identify(edit server, edit found, plan.fields))
+  for round in 0..plan.rounds {
+    invariant server.total == total and found.slots.size == total
+    invariant is_as_sent(found.slots, total, plan.fields)
+
+    plan.rest_before(round)
+    if identify(edit server, edit found, plan.fields) { break }
+  }
 
   if found.slots.any(slot => slot is :issue(_)) {
     server.find_controls(plan.fields.map(name => [name]))
   }
 
   var history = FaultHistory {}
-  _ = in_rounds(plan, () => read_holes(edit server, edit found, edit history))
+  for round in 0..plan.rounds {
+    invariant server.total == total and found.slots.size == total
+    invariant is_as_sent(found.slots, total, plan.fields)
+
+    plan.rest_before(round)
+    if read_holes(edit server, edit found, edit history) { break }
+  }
 
   check_nothing_moved(edit server, found, plan)
   found
+}
+
+spec fn is_as_sent(slots: [Slot], total: Int, fields: [Text]) -> Bool {
+  every position, slot in slots {
+    if slot is :issue(issue) {
+      replies.listed(issue.id, position, total) and has_sent_fields(issue, fields)
+    }
+  }
+}
+
+spec fn has_sent_fields(issue: Issue, fields: [Text]) -> Bool {
+  not issue.is_id_inferred and every name in fields {
+    if issue.holes.has(name) {
+      not issue.values.has(name)
+    } else {
+      replies.sent(issue.id, name, issue.values.get(name))
+    }
+  }
 }
 
 // If one issue was deleted and another was filed, the later ones have moved but the total hasn't.
@@ -38,13 +81,14 @@ fn check_nothing_moved(edit server: Session, found: Listing, plan: Plan) {
   if found.slots[first.position].id() != first.id { fail session.Stop.changed }
 
   var unseen = List.filled_by(server.total - first.position, index => Size(first.position + index))
-  all_seen = in_rounds(plan, () => {
+  for round in 0..plan.rounds {
+    plan.rest_before(round)
     unseen = unseen.filter(position => not see_again(edit server, found, position))
-    unseen.is_empty()
-  })
+    if unseen.is_empty() { return }
+  }
 
   // A record that can no longer be read may have given its place to a damaged one.
-  if not all_seen { fail session.Stop.changed }
+  fail session.Stop.changed
 }
 
 // Returns whether the slot's id, if it has one, was read there once more.
@@ -58,13 +102,32 @@ fn see_again(edit server: Session, found: Listing, position: Size) -> Bool {
 // Reads the list from start to end. Pages shrink until one record fails by itself, and grow again
 // once they're past it. That record's slot is left unidentified.
 fn sweep(edit server: Session, plan: Plan) -> Listing {
+  claim server.total == old server.total
+  claim if succeeds {
+    result.slots.size == server.total and is_as_sent(result.slots, server.total, plan.fields)
+  }
+
   var found = Listing.new(), page_size: Int = plan.page_size, end_of_failed_page = 0
   while found.slots.size < server.total {
+    invariant server.total == old server.total and found.slots.size <= server.total
+    invariant is_as_sent(found.slots, server.total, plan.fields)
+
     offset = found.slots.size
     limit = min(page_size, server.total - offset)
     match take server.fetch(Query { offset, limit, fields: copy plan.fields }) {
       :issues(issues) => {
-        for issue in take issues { found.push(issue) }
+        prove every index, issue in issues {
+          replies.listed(issue.id, offset + index, server.total)
+            and has_sent_fields(issue, plan.fields)
+        }
+
+        for index, issue in take issues {
+          invariant found.slots.size == offset + index
+          invariant is_as_sent(found.slots, server.total, plan.fields)
+
+          found.push(issue)
+        }
+
         if found.slots.size >= end_of_failed_page { page_size = min(limit * 2, plan.page_size) }
       }
       :failed(fault) => {
@@ -77,19 +140,16 @@ fn sweep(edit server: Session, plan: Plan) -> Listing {
   found
 }
 
-// Repeats `try_to_finish` until it returns true or the rounds run out, and returns its last answer.
-fn in_rounds<E>(plan: Plan, try_to_finish: fn() -> Bool fails E) -> Bool {
-  var rounds_left: Int = plan.rounds
-  loop {
-    if try_to_finish() { return true }
-    rounds_left -= 1
-    if rounds_left == 0 { return false }
-    session.rest(plan.timing.pause * pauses_between_rounds)
-  }
-}
-
 // Asks for just the id of each unidentified slot, and returns whether every id is now known.
 fn identify(edit server: Session, edit found: Listing, fields: [Text]) -> Bool {
+  claim server.total == old server.total and found.slots.size == (old found).slots.size
+  claim every at, slot in found.slots {
+    identical(slot, (old found).slots[at])
+      or (slot is :issue(issue)
+        and replies.listed(issue.id, at, server.total)
+        and has_sent_fields(issue, fields))
+  }
+
   for position in 0..found.slots.size {
     :unidentified(fault) = found.slots[position] else continue
     :issues(issues) = read_one(edit server, found, position, []) else continue
@@ -101,6 +161,14 @@ fn identify(edit server: Session, edit found: Listing, fields: [Text]) -> Bool {
 
 // Asks for each missing field by itself, and returns whether there's nothing left to ask for.
 fn read_holes(edit server: Session, edit found: Listing, edit history: FaultHistory) -> Bool {
+  claim server.total == old server.total and found.slots.size == (old found).slots.size
+  claim every at, slot in found.slots {
+    identical(slot, (old found).slots[at])
+      or (slot is :issue(issue)
+        and (old found).slots[at] is :issue(known)
+        and only_fills_holes(known, issue))
+  }
+
   for position in 0..found.slots.size {
     :issue(known) = found.slots[position] else continue
     if known.holes.is_empty() { continue }
@@ -118,8 +186,20 @@ fn with_holes_read(
   known: Issue,
   edit history: FaultHistory,
 ) -> Issue {
+  claim server.total == old server.total
+  claim if succeeds { only_fills_holes(known, result) }
+
   var issue = Issue { id: known.id, values: known.values }
   for name, earlier_fault in known.holes {
+    invariant server.total == old server.total and issue.id == known.id and not issue.is_id_inferred
+    invariant every other: Text {
+      if known.holes.has(other) and not _rest.has(other) {
+        is_hole_or_sent(known, issue, other)
+      } else {
+        not issue.holes.has(other) and identical(issue.values.get(other), known.values.get(other))
+      }
+    }
+
     match read_one(edit server, found, position, [name]) {
       :issues(issues) => {
         if issues[0].id != issue.id { fail session.Stop.changed }
@@ -130,6 +210,25 @@ fn with_holes_read(
   }
 
   issue
+}
+
+spec fn only_fills_holes(known: Issue, issue: Issue) -> Bool {
+  issue.id == known.id and not issue.is_id_inferred and every name: Text {
+    if known.holes.has(name) {
+      is_hole_or_sent(known, issue, name)
+    } else {
+      not issue.holes.has(name) and identical(issue.values.get(name), known.values.get(name))
+    }
+  }
+}
+
+spec fn is_hole_or_sent(known: Issue, issue: Issue, name: Text) -> Bool {
+  known.values.has(name)
+    or if issue.holes.has(name) {
+      not issue.values.has(name)
+    } else {
+      replies.sent(issue.id, name, issue.values.get(name))
+    }
 }
 
 // How each field has failed so far, starting with the failure of its whole record.
@@ -145,6 +244,12 @@ fn FaultHistory.add(edit self, id: Id, name: Text, earlier: Fault, latest: Fault
 // Reads one record, from either direction. Many servers load one record more than they send, to
 // see whether there's a next page, so a record can fail because of the one that comes after it.
 fn read_one(edit server: Session, found: Listing, position: Size, fields: [Text]) -> Answer {
+  claim server.total == old server.total
+  claim if succeeds and result is :issues(issues) and issues.first() is some(issue) {
+    replies.listed(issue.id, position, server.total)
+      and every name in fields { replies.sent(issue.id, name, issue.values.get(name)) }
+  }
+
   forward = server.fetch(server.query_for(position, :asc, fields))
   if forward is :issues(_) { return forward }
 

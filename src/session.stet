@@ -5,6 +5,7 @@ import system
 import tasks
 import ./api { Direction, Failure, Page, Query, Reply, Server }
 import ./listing { Fault, Id, Issue }
+import ./replies
 
 const longest_wait: Duration = 1m
 
@@ -32,6 +33,8 @@ pub type Session {
 }
 
 pub fn Session.open(fields: [Text], timing: Timing) -> Session {
+  claim if succeeds { replies.counted(result.total) }
+
   match ask(empty_page(fields), timing, failure => failure.cause != :refused) {
     :page(page) => Session { timing, total: page.total, all_fields: fields }
     :failed(failure) => fail Stop.refused(failure.fault)
@@ -42,6 +45,11 @@ fn empty_page(fields: [Text]) -> Query { Query { offset: past_the_end, limit: 1,
 
 // Returns `:failed` if the query failed twice, starting when the server was known to be working.
 pub fn Session.fetch(edit self, query: Query) -> Answer {
+  claim @total == old @total
+  claim if succeeds and result is :issues(issues) {
+    replies.gave(query, @total, issues) and api.is_page_for(query, Page { total: @total, issues })
+  }
+
   match take @try_twice(query) {
     :page(page) => :issues(page.issues)
     :failed(failure) => :failed(failure.fault)
@@ -96,6 +104,8 @@ fn Session.control_for(self, fields: [Text]) -> read Query? {
 // Looks for a control for each list of fields that has none. If no record gives those fields, only
 // time can tell damage from an outage, so this goes on until the longest outage would be over.
 pub fn Session.find_controls(edit self, field_lists: [List<Text>]) {
+  claim @total == old @total
+
   var wanted = field_lists.filter(fields => not @search(fields, is_last_search: false))
   deadline = Clock.monotonic() + @timing.patience
   var delay = @timing.pause, is_last_search = false
@@ -156,6 +166,10 @@ fn Session.wait_until_working(self, fields: [Text]) {
 
 // Sends the query, and repeats it at growing intervals while `should_wait` says so of its failure.
 fn ask(query: Query, timing: Timing, should_wait: fn(Failure) -> Bool) -> Reply {
+  claim if succeeds and result is :page(page) {
+    replies.gave(query, page.total, page.issues) and api.is_page_for(query, page)
+  }
+
   deadline = Clock.monotonic() + timing.patience
   var delay = timing.pause
   loop {
