@@ -23,6 +23,12 @@ pub fn crawl(plan: Plan) -> Listing {
   // is as the server sent it for that issue.
   claim if succeeds { is_as_sent(result.slots, result.slots.size, plan.fields) }
 
+  // **No cost to a neighbor.** An id or a field is missing only if the server failed to give it by
+  // itself. That a page failed, or the rest of the record, is never enough.
+  claim if succeeds {
+    ids_were_withheld(result.slots) and holes_were_withheld(result.slots)
+  }
+
   var server = Session.open(plan.fields, plan.timing)
   spec total = server.total
 
@@ -33,6 +39,7 @@ pub fn crawl(plan: Plan) -> Listing {
   for round in 0..plan.rounds {
     invariant server.total == total and found.slots.size == total
     invariant is_as_sent(found.slots, total, plan.fields)
+    invariant round == 0 or ids_were_withheld(found.slots)
 
     plan.rest_before(round)
     if identify(edit server, edit found, plan.fields) { break }
@@ -46,6 +53,8 @@ pub fn crawl(plan: Plan) -> Listing {
   for round in 0..plan.rounds {
     invariant server.total == total and found.slots.size == total
     invariant is_as_sent(found.slots, total, plan.fields)
+    invariant ids_were_withheld(found.slots)
+    invariant round == 0 or holes_were_withheld(found.slots)
 
     plan.rest_before(round)
     if read_holes(edit server, edit found, edit history) { break }
@@ -59,6 +68,20 @@ spec fn is_as_sent(slots: [Slot], total: Int, fields: [Text]) -> Bool {
   every position, slot in slots {
     if slot is :issue(issue) {
       replies.listed(issue.id, position, total) and has_sent_fields(issue, fields)
+    }
+  }
+}
+
+spec fn ids_were_withheld(slots: [Slot]) -> Bool {
+  every position, slot in slots {
+    if slot is :unidentified(_) { replies.withheld(slots, position, []) }
+  }
+}
+
+spec fn holes_were_withheld(slots: [Slot]) -> Bool {
+  every position, slot in slots {
+    if slot is :issue(issue) {
+      every name, _ in issue.holes { replies.withheld(slots, position, [name]) }
     }
   }
 }
@@ -142,6 +165,7 @@ fn sweep(edit server: Session, plan: Plan) -> Listing {
 
 // Asks for just the id of each unidentified slot, and returns whether every id is now known.
 fn identify(edit server: Session, edit found: Listing, fields: [Text]) -> Bool {
+  require found.slots.size == server.total
   claim server.total == old server.total and found.slots.size == (old found).slots.size
   claim every at, slot in found.slots {
     identical(slot, (old found).slots[at])
@@ -150,7 +174,14 @@ fn identify(edit server: Session, edit found: Listing, fields: [Text]) -> Bool {
         and has_sent_fields(issue, fields))
   }
 
+  claim if succeeds { ids_were_withheld(found.slots) }
+
   for position in 0..found.slots.size {
+    invariant found.slots.size == (old found).slots.size and server.total == old server.total
+    invariant every at in 0..position {
+      if found.slots[at] is :unidentified(_) { replies.withheld(found.slots, at, []) }
+    }
+
     :unidentified(fault) = found.slots[position] else continue
     :issues(issues) = read_one(edit server, found, position, []) else continue
     found.put(position, Issue.unread(issues[0].id, fields, fault))
@@ -161,6 +192,7 @@ fn identify(edit server: Session, edit found: Listing, fields: [Text]) -> Bool {
 
 // Asks for each missing field by itself, and returns whether there's nothing left to ask for.
 fn read_holes(edit server: Session, edit found: Listing, edit history: FaultHistory) -> Bool {
+  require found.slots.size == server.total
   claim server.total == old server.total and found.slots.size == (old found).slots.size
   claim every at, slot in found.slots {
     identical(slot, (old found).slots[at])
@@ -169,7 +201,16 @@ fn read_holes(edit server: Session, edit found: Listing, edit history: FaultHist
         and only_fills_holes(known, issue))
   }
 
+  claim if succeeds { holes_were_withheld(found.slots) }
+
   for position in 0..found.slots.size {
+    invariant found.slots.size == (old found).slots.size and server.total == old server.total
+    invariant every at in 0..position {
+      if found.slots[at] is :issue(issue) {
+        every name, _ in issue.holes { replies.withheld(found.slots, at, [name]) }
+      }
+    }
+
     :issue(known) = found.slots[position] else continue
     if known.holes.is_empty() { continue }
     issue = with_holes_read(edit server, found, position, known, edit history)
@@ -186,12 +227,17 @@ fn with_holes_read(
   known: Issue,
   edit history: FaultHistory,
 ) -> Issue {
+  require position < found.slots.size == server.total
   claim server.total == old server.total
   claim if succeeds { only_fills_holes(known, result) }
+  claim if succeeds {
+    every name, _ in result.holes { replies.withheld(found.slots, position, [name]) }
+  }
 
   var issue = Issue { id: known.id, values: known.values }
   for name, earlier_fault in known.holes {
     invariant server.total == old server.total and issue.id == known.id and not issue.is_id_inferred
+    invariant every other, _ in issue.holes { replies.withheld(found.slots, position, [other]) }
     invariant every other: Text {
       if known.holes.has(other) and not _rest.has(other) {
         is_hole_or_sent(known, issue, other)
@@ -244,7 +290,9 @@ fn FaultHistory.add(edit self, id: Id, name: Text, earlier: Fault, latest: Fault
 // Reads one record, from either direction. Many servers load one record more than they send, to
 // see whether there's a next page, so a record can fail because of the one that comes after it.
 fn read_one(edit server: Session, found: Listing, position: Size, fields: [Text]) -> Answer {
+  require position < found.slots.size == server.total
   claim server.total == old server.total
+  claim if succeeds and result is :failed(_) { replies.withheld(found.slots, position, fields) }
   claim if succeeds and result is :issues(issues) and issues.first() is some(issue) {
     replies.listed(issue.id, position, server.total)
       and every name in fields { replies.sent(issue.id, name, issue.values.get(name)) }

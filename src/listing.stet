@@ -88,15 +88,20 @@ pub fn Listing.find(self, id: Id) -> read Issue? {
 // Whether the issue at `position` could have this id, going by the ids that are known.
 pub fn Listing.fits(self, position: Size, id: Id) -> Bool {
   require position < @slots.size
-  claim if result {
-    (every at in 0..position { are_in_order(@slots[at].id(), id) })
-      and every at in position + 1..@slots.size { are_in_order(id, @slots[at].id()) }
-  }
+  claim result == could_be_at(@slots, position, id)
 
   if @slots[position].id() is some(known) { return id == known }
   if @id_before(position) is some(low) and id <= low { return false }
   if @id_after(position) is some(high) and id >= high { return false }
   true
+}
+
+pub spec fn could_be_at(slots: [Slot], position: Int, id: Id) -> Bool {
+  every at, slot in slots {
+    if slot.id() is some(known) {
+      (known < id) == (at < position) and (known == id) == (at == position)
+    }
+  }
 }
 
 fn Listing.id_before(self, position: Size) -> Id? {

@@ -1,8 +1,8 @@
 // Terms for claims about what the server has answered. Each is about the replies that came during
 // the call of the function whose claim uses it.
 import json { RawJson }
-import ./api { Query, Server }
-import ./listing { Id, Issue }
+import ./api { Direction, Query, Server }
+import ./listing { Id, Issue, Slot }
 
 // The server answered this query with these issues, out of a list of `total`.
 pub spec fn gave(query: Query, total: Int, issues: [Issue]) -> Bool {
@@ -20,7 +20,7 @@ pub spec fn listed(id: Id, position: Int, total: Int) -> Bool {
   }
 }
 
-pub spec fn offset_of(position: Int, query: Query, total: Int) -> Int {
+spec fn offset_of(position: Int, query: Query, total: Int) -> Int {
   if query.direction == :asc { position } else { total - 1 - position }
 }
 
@@ -34,4 +34,43 @@ pub spec fn sent(id: Id, name: Text, value: read RawJson?) -> Bool {
 
 pub spec fn counted(total: Int) -> Bool {
   any Server.get returned :ok(:page(page)) { page.total == total }
+}
+
+// The server failed this query, and not by being too busy to look at it.
+pub spec fn failed(query: Query) -> Bool {
+  any Server.get(asked) returned :ok(:failed(failure)) { asked == query and failure.cause != :busy }
+}
+
+// The record was asked for by itself, with just these fields, from both directions. Each request
+// failed, unless the backward one gave a record that can't be this one.
+pub spec fn withheld(slots: [Slot], position: Int, fields: [Text]) -> Bool {
+  failed_alone(position, slots.size, :asc, fields)
+    and (failed_alone(position, slots.size, :desc, fields) or gave_another(slots, position, fields))
+}
+
+spec fn failed_alone(position: Int, total: Int, direction: Direction, fields: [Text]) -> Bool {
+  any Server.get(query) returned :ok(:failed(failure)) {
+    is_only_for(query, position, total, direction, fields) and failure.cause != :busy
+  }
+}
+
+spec fn gave_another(slots: [Slot], position: Int, fields: [Text]) -> Bool {
+  any Server.get(query) returned :ok(:page(page)) {
+    is_only_for(query, position, slots.size, :desc, fields)
+      and page.issues.first() is some(issue)
+      and not listing.could_be_at(slots, position, issue.id)
+  }
+}
+
+spec fn is_only_for(
+  query: Query,
+  position: Int,
+  total: Int,
+  direction: Direction,
+  fields: [Text],
+) -> Bool {
+  query.limit == 1
+    and query.direction == direction
+    and query.fields == fields
+    and query.offset == offset_of(position, query, total)
 }

@@ -50,6 +50,8 @@ pub fn Session.fetch(edit self, query: Query) -> Answer {
     replies.gave(query, @total, issues) and api.is_page_for(query, Page { total: @total, issues })
   }
 
+  claim if succeeds and result is :failed(_) { replies.failed(query) }
+
   match take @try_twice(query) {
     :page(page) => :issues(page.issues)
     :failed(failure) => :failed(failure.fault)
@@ -168,6 +170,10 @@ fn Session.wait_until_working(self, fields: [Text]) {
 fn ask(query: Query, timing: Timing, should_wait: fn(Failure) -> Bool) -> Reply {
   claim if succeeds and result is :page(page) {
     replies.gave(query, page.total, page.issues) and api.is_page_for(query, page)
+  }
+
+  claim if succeeds and result is :failed(failure) {
+    not should_wait(failure) and (failure.cause == :busy or replies.failed(query))
   }
 
   deadline = Clock.monotonic() + timing.patience
