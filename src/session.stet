@@ -31,6 +31,19 @@ pub type Session {
   // For each list of fields, the latest request that gave a record with them.
   controls: Map<List<Text>, Query> = Map(),
 }
+  claim every fields, control in @controls {
+    control.fields == fields and control.offset < @total and control.limit == 1
+  }
+
+spec fn Session.has_given(self, fields: [Text]) -> Bool {
+  @controls.has(fields) or @controls.has(@all_fields)
+}
+
+spec fn is_control_for(control: Query, fields: [Text], session: Session) -> Bool {
+  control.offset < session.total
+    and control.limit == 1
+    and (control.fields == fields or control.fields == session.all_fields)
+}
 
 pub fn Session.open(fields: [Text], timing: Timing) -> Session {
   claim if succeeds { replies.counted(result.total) }
@@ -51,6 +64,19 @@ pub fn Session.fetch(edit self, query: Query) -> Answer {
   }
 
   claim if succeeds and result is :failed(_) { replies.failed(query) }
+
+  // **Not an outage.** A failure is reported only once the server has answered again, and with a
+  // request for a record with the same fields, if it has ever given one.
+  claim if succeeds and result is :failed(_) {
+    last Server.get(control) returned :ok(:page(_))
+      and (not (old self).has_given(query.fields)
+        or is_control_for(control, query.fields, old self))
+  }
+
+  claim if succeeds and result is :issues([_, ..]) { @has_given(query.fields) }
+  claim every fields: List<Text> {
+    if (old self).has_given(fields) { @has_given(fields) }
+  }
 
   match take @try_twice(query) {
     :page(page) => :issues(page.issues)
@@ -84,6 +110,8 @@ fn Session.try_twice(edit self, query: Query) -> Reply {
 
 // `id` is the first that the query gave.
 fn Session.remember(edit self, query: Query, id: Id) {
+  require query.offset < @total
+
   @controls[query.fields] = Query { ..query, limit: 1 }
   if @first_seen is none {
     @first_seen = Sighting { position: @counted_from(query.direction, query.offset), id }
@@ -175,6 +203,8 @@ fn ask(query: Query, timing: Timing, should_wait: fn(Failure) -> Bool) -> Reply 
   claim if succeeds and result is :failed(failure) {
     not should_wait(failure) and (failure.cause == :busy or replies.failed(query))
   }
+
+  claim if succeeds and result is :page(_) { last Server.get(query) returned :ok(:page(_)) }
 
   deadline = Clock.monotonic() + timing.patience
   var delay = timing.pause
