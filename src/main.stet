@@ -14,6 +14,13 @@ import ./gaps
 import ./listing { Listing, OutOfOrder }
 import ./session { Stop, Timing }
 
+// The one file that's written is a whole archive, by a call that never replaces an earlier one.
+claim never uses files except [io.exists, io.save_new, check_can_create]
+
+claim before io.save_new(_, contents) {
+  not io.save_new called and any Archive.json(_) returned text { contents == text.bytes }
+}
+
 // Copies a failing tracker's issues around its damaged records, into a new JSON file.
 data Options {
   tracker: cli.Setting,
@@ -50,6 +57,12 @@ fn names_in(list: FieldList) -> List<Text> { list.split(',').map(name => Text(na
 type Failure = bad_argument(LogLine) | unreadable(LogLine) | not_saved(LogLine)
 
 fn main() -> u8 {
+  claim every rescue(_) returned rescued {
+    result == if rescued.summary.lost == 0 { 0 } else { 1 }
+  }
+
+  claim if rescue failed _ { result > 1 }
+
   options = cli.read<Options>("rescue") catch e { return cli.report(e) }
   rescued = rescue(options) catch failure {
     return match failure {
@@ -72,6 +85,8 @@ fn print_summary(rescued: Archive) {
 }
 
 fn rescue(options: Options) -> Archive {
+  claim if succeeds { io.save_new returned _ and Archive.json(result) called }
+
   tracker = server_at(options.tracker, options.timeout)
   mirror = if options.mirror is some(address) {
     some(server_at(address, options.timeout))
@@ -108,6 +123,9 @@ fn server_at(address: cli.Setting, timeout: Duration) -> HttpServer {
 
 // Starts a save and abandons it, to find a mistake in the path before the long work and not after.
 fn check_can_create(path: Path) {
+  claim never uses files except [io.exists, io.save_with]
+  claim io.save_with never returned _
+
   if io.exists(path) { fail io.error(path, :exists) }
   io.save_with(path, _ => fail Abandoned {}) catch Abandoned(_) {}
 }
