@@ -56,6 +56,15 @@ test "a shift is noticed though the newest issue is destroyed" {
   expect crawl(plan_with(5)) fails session.Stop.changed
 }
 
+test "a shift is noticed among the issues after the first that was seen" {
+  Server.tracker.records = healthy_records(3)
+  Server.weather = :hiccups([false, true, true, false, true, true])  // These hide 3 and 2.
+
+  // Issues 1 and 2 have been read by then, and 3 takes the place of 2.
+  Server.turnover = Turnover { request: 11, deleted: 1, filed: record(4) }
+  expect crawl(plan_with(1)) fails session.Stop.changed
+}
+
 test "a loss is blamed on the fault that repeats, and not on a hiccup" {
   hiccup = each(0..40)
   Server.tracker.records = [record(1, ["body"])]
@@ -199,6 +208,11 @@ test "a fault that no record escapes is damage only after one wait of the patien
   expect 30m < Clock.now() - start < 33m
 }
 
+test "the rounds are far enough apart to outlast a short lock on one record" {
+  weather = Weather.locked(each(10, 20, 30), Clock.now() + 35s)
+  expect_all_that_is_readable(Tracker { records: damaged_records([Damage.healthy; 3]) }, weather, 4)
+}
+
 test "a server that keeps stumbling costs nothing" {
   weather: Weather = each(
     :every_other_request,
@@ -212,6 +226,13 @@ test "a server that keeps stumbling costs nothing" {
 test "a server that ignores the direction can't pass one record off as another" {
   records = damaged_records([:destroyed, :bad_body, :healthy, :healthy])
   expect_all_that_is_readable(Tracker { records, can_reverse: false }, :calm, 4)
+}
+
+// Here the backward request for the first record gives the second, whose id isn't known yet.
+test "a server that ignores the direction stops the crawl where a wrong record would fit" {
+  records = damaged_records([:destroyed, :bad_body])
+  Server.tracker = Tracker { records, can_reverse: false }
+  expect crawl(plan_with(4)) fails listing.OutOfOrder { id: 20 }
 }
 
 // The crawl may stop, but if it ends, it has all that was readable both before and after the shift.

@@ -55,6 +55,7 @@ pub type Weather =
   | body_outage(first_request: Int, Duration)  // Only the pages that have a body fail.
   | restarts(Duration)                         // Each crash takes the whole server down.
   | one_request_per(Duration, Failure)
+  | locked(Id, until: Moment)  // Only the pages that have this issue fail.
   // Only the pages that have a record with this field fail, so the empty page is spared.
   | record_outage(first_request: Int, Duration, field: Text, Failure)
 
@@ -113,6 +114,9 @@ fn FakeServer.passing_failure(edit self, query: Query, now: Moment) -> Failure? 
       if now < @down_until and is_hit { return failure }
       false
     }
+    :locked(id, until) => now < until
+      and @tracker.page(query) is some(page)
+      and page.issues.any(issue => issue.id == id)
     :one_request_per(time, failure) => {
       if now < @down_until { return failure }
       @down_until = now + time

@@ -129,6 +129,12 @@ test "a link field is copied and checked" {
   })
 }
 
+test "a field that's named twice is copied once" {
+  with_servers(() => {
+    expect run_rescue("--links body,body").exit_code == 1 and has_expected_archive()
+  })
+}
+
 test "flaky servers give the same archive" {
   with_servers(() => {
     set_peer("tracker", :flaky(20))

@@ -44,3 +44,12 @@ test "each broken reference says what became of its target" {
     ],
   }
 }
+
+test "a target is perhaps lost just where it fits a gap, among several" {
+  original = listing_of([none, 3, 5, none, 8, none, 10, 12, none])
+  statuses = Map.of(original.ids(), id => (id, Status.complete))
+  ids = List.filled_by(14, at => Id(at + 1))
+  expect ids.filter(
+    id => problem_with(id, statuses, gaps.find(original), Listing.new()) == :perhaps_lost
+  ) == [1, 2, 6, 7, 9, 13, 14]
+}
