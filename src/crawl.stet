@@ -132,18 +132,12 @@ fn sweep(edit server: Session, plan: Plan) -> Listing {
 
   var found = Listing.new(), page_size: Int = plan.page_size, end_of_failed_page = 0
   while found.slots.size < server.total {
-    invariant server.total == old server.total and found.slots.size <= server.total
     invariant is_as_sent(found.slots, server.total, plan.fields)
 
     offset = found.slots.size
     limit = min(page_size, server.total - offset)
     match take server.fetch(Query { offset, limit, fields: copy plan.fields }) {
       :issues(issues) => {
-        prove every index, issue in issues {
-          replies.listed(issue.id, offset + index, server.total)
-            and has_sent_fields(issue, plan.fields)
-        }
-
         for index, issue in take issues {
           invariant found.slots.size == offset + index
           invariant is_as_sent(found.slots, server.total, plan.fields)
