@@ -26,7 +26,8 @@ the retries and the waits.
     {"total": 1234, "issues": [{"id": 1, "title": "Crash on start", "body": ""}, …]}
 
 Issues are sorted by id, which is a whole number from 1 up, and `order` is `asc` or `desc`. A page
-may be shorter than `limit`, and one past the end is empty. A field may hold any JSON.
+may be shorter than `limit`, and one past the end is empty. A field may hold any JSON. A new issue
+gets a higher id than all the others.
 
 ## The archive
 
@@ -47,24 +48,56 @@ The work is held in memory. 500,000 issues took 1.4 GB, and made an archive of 3
 
 ## What's proved, and what's tested
 
-**Proved,** of whatever was read from the two servers:
+**Proved,** of each server that's read to the end, whatever it answers:
+
+- There's a place for each issue that the server counted, and each id that was read is at a position
+  where the server gave it.
+- Each value that's kept is one that the server sent for that field of that issue. A field is taken
+  not to exist only if the server was asked for it, and sent the issue without it.
+- An id or a field is given up only after it was asked for by itself, from both directions. The
+  forward request failed, and the backward one failed or gave a record that can't be this one. So a
+  failed page or a failed record is never enough, and nor is a request that found the server busy.
+- A failure counts only once the server has answered a later request. If it has ever given a whole
+  record, or one with just the same fields, that request asks for such a record.
+- A page comes only from a 200, and has just the ids and the requested values in its body. A 200
+  with a well-formed page of issues is never taken for a failure.
+
+These stop at the HTTP client and the JSON parser. How a request becomes a URL, and which failures
+count as busy, are only tested. They don't say that the list stood still between requests.
+
+**Proved,** of the archive that's made from what was read:
 
 - Each issue read or counted from the original has exactly one entry, and no id appears twice.
 - A value read from the original is kept unchanged, even an empty one. A mirror's value is used
   exactly where the original failed and the mirror gave that field of the same issue.
-- Each issue's status agrees with its fields' sources, and the three counts add up.
-- `lost_fields` has every field that's marked lost, and no other.
-- An id that's inferred for a gap is the only one that fits. Finding the gaps is only tested.
+- Each issue's status agrees with its fields' sources, and each count in the summary is the number
+  of issues with that status.
+- `lost_fields` has every field that's marked lost, once, and no other.
+- `lost_records` has every run of records without ids, once, with its true neighbors and just the
+  mirror's ids that lie between them.
+- An inferred id is the real one, if the ids that were read are. It's inferred wherever a gap has
+  just enough ids, and an entry is marked `is_id_inferred` exactly if its id was inferred.
+- The archive's text is saved at most once, by a call that refuses a name that's taken, and no other
+  save is completed. The exit code is then 0 if it lists no loss, and 1 if it does. A rescue that
+  fails exits with a higher code.
 
-**Only tested:** all the reading from the servers, and so that the whole list is reached, that
-damage never costs a readable neighbor, and that outages and hiccups aren't taken for damage. That's
-compared with a model, for every way to damage four records and under many patterns of failure.
-Also only tested are `lost_records`, the references, the writing of the JSON, and that the file is
-whole or absent after a crash. A script rescues 50,000 issues over real sockets.
+These stop at the archive in memory. That the command hands the tracker's and the mirror's issues to
+the right places, and the writing of the JSON, are only tested.
 
-**Checked on every run:** that a server's ids rise, and that its total and its newest id, if that
-can be read, don't change.
+**Only tested:**
+
+- That all that's readable is read, and that outages and hiccups aren't taken for damage. That's
+  compared with a model, for every way to damage four records and under many patterns of failure,
+  including outages that spare the empty page or hit only one field.
+- That a list which shifts never hides an issue. A deletion and a filing are tried at each request
+  and position of a small list, with the newest issues healthy, damaged or hidden by hiccups.
+- The references, which fault a loss is blamed on, and that the file is whole or absent after a
+  crash. A script rescues 50,000 issues over real sockets.
+
+**Checked on every run:** that a server's ids rise, that its total doesn't change, and that the
+first record it gave and each readable one after that are still in their places at the end.
 
 No number of tries can tell damage from hiccups that hit every one of them. By default, a field or
 an id is given up after failing 16 times in four rounds, with the server shown to be working after
-each pair of tries. Raise `--rounds` for a very unsteady server.
+each pair of tries. Raise `--rounds` for a very unsteady server. If no record at all gives an id, or
+some field, the run first keeps trying for `--patience`, which is 15 minutes by default.
