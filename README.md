@@ -57,10 +57,11 @@ The work is held in memory. 500,000 issues took 1.4 GB, and made an archive of 3
 - An id or a field is given up only after it was asked for by itself, from both directions. The
   forward request failed, and the backward one failed or gave a record that can't be this one. So a
   failed page or a failed record is never enough, and nor is a request that found the server busy.
-- A failure counts only once the server has answered a later request. If it has ever given a whole
-  record, or one with just the same fields, that request asks for such a record.
+- A failure counts only once the server has answered a later request. If a record is known to have
+  come whole, or with just the same fields, that request asks for such a record. The search for one
+  is only tested.
 - A page comes only from a 200, and has just the ids and the requested values in its body. A 200
-  with a well-formed page of issues is never taken for a failure.
+  with a well-formed page that isn't empty is never taken for a failure.
 
 These stop at the HTTP client and the JSON parser. How a request becomes a URL, and which failures
 count as busy, are only tested. They don't say that the list stood still between requests.
@@ -81,16 +82,17 @@ count as busy, are only tested. They don't say that the list stood still between
   save is completed. The exit code is then 0 if it lists no loss, and 1 if it does. A rescue that
   fails exits with a higher code.
 
-These stop at the archive in memory. That the command hands the tracker's and the mirror's issues to
-the right places, and the writing of the JSON, are only tested.
+These stop at the archive in memory. That the command joins these steps up, with the tracker and the
+mirror in the right roles, and the writing of the JSON, are only tested.
 
 **Only tested:**
 
 - That all that's readable is read, and that outages and hiccups aren't taken for damage. That's
   compared with a model, for every way to damage four records and under many patterns of failure,
   including outages that spare the empty page or hit only one field.
-- That a list which shifts never hides an issue. A deletion and a filing are tried at each request
-  and position of a small list, with the newest issues healthy, damaged or hidden by hiccups.
+- That deleting one issue and filing another during a run never hides a third. That's tried at each
+  of the first 49 requests and each position of a small list, with the newest issues healthy,
+  damaged or hidden by hiccups. NOTES.md names a change to the list that can go unnoticed.
 - The references, which fault a loss is blamed on, and that the file is whole or absent after a
   crash. A script rescues 50,000 issues over real sockets.
 
