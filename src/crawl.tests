@@ -65,6 +65,13 @@ test "a shift is noticed among the issues after the first that was seen" {
   expect crawl(plan_with(1)) fails session.Stop.changed
 }
 
+// This comes just after the first page, and would make the second one skip issue 4.
+test "a shift is noticed though it leaves the newest issues in place" {
+  Server.tracker.records = [1, 2, 3, 4, 5, 6, 8, 9].map(id => record(id))
+  Server.turnover = Turnover { request: 4, filed: record(7) }
+  expect crawl(plan_with(3)) fails session.Stop.changed
+}
+
 test "a loss is blamed on the fault that repeats, and not on a hiccup" {
   hiccup = each(0..40)
   Server.tracker.records = [record(1, ["body"])]

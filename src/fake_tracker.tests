@@ -59,7 +59,7 @@ pub type Weather =
   // Only the pages that have a record with this field fail, so the empty page is spared.
   | record_outage(first_request: Int, Duration, field: Text, Failure)
 
-// Just before this request, the issue at one position goes and a new one comes.
+// Just before this request, the issue at one position goes, and another is filed or restored.
 pub data Turnover {
   request: Int,
   deleted: Size = 0,
@@ -83,6 +83,7 @@ pub fn FakeServer.reply(edit self, query: Query, now: Moment) -> Reply {
   if @turnover is some(turnover) and turnover.request == @requests {
     _ = @tracker.records.remove(turnover.deleted)
     @tracker.records.push(turnover.filed)
+    @tracker.records.sort_by(each => each.id)
   }
 
   if @passing_failure(query, now) is some(failure) { return :failed(failure) }
