@@ -242,16 +242,23 @@ test "a server that ignores the direction stops the crawl where a wrong record w
   expect crawl(plan_with(4)) fails listing.OutOfOrder { id: 20 }
 }
 
-// The crawl may stop, but if it ends, it has all that was readable both before and after the shift.
-fn expect_no_issue_is_skipped(before: Tracker, weather: Weather, turnover: Turnover) {
+// The crawl may stop, but if it ends, it has a place for each issue that was listed both before and
+// after the shift, and all that was readable of it.
+fn expect_no_issue_is_skipped(
+  before: Tracker,
+  weather: Weather,
+  turnover: Turnover,
+  page_size: Count = 2,
+) {
   with Server = FakeServer { tracker: before, weather, turnover } {
-    found = crawl(Plan { ..plan_with(2, patience: 10s), rounds: 2 }) catch _ {
+    found = crawl(Plan { ..plan_with(page_size, patience: 10s), rounds: 2 }) catch _ {
       expect Server.requests >= turnover.request
       return
     }
 
     for now_at, real in Server.tracker.records {
       at = before.records.find_where(other => other.id == real.id) else continue
+      expect found.find(real.id) is not none or found.fits(now_at, real.id)
       for name in ["id", "title", "body"] {
         if is_readable(before, at, name) and is_readable(Server.tracker, now_at, name) {
           issue = found.find(real.id) else panic("{turnover.request}: {real.id} was skipped")
@@ -283,5 +290,32 @@ test "no shift skips an issue, whenever it comes and whatever hides the newest i
         expect_no_issue_is_skipped(tracker, weather, Turnover { request, deleted, filed })
       }
     }
+  }
+}
+
+type Place = Size where it < 8
+type SmallPage = Int where 1 <= it <= 4
+
+// Each of eight issues has the next id or leaves one out, and a few of them are damaged.
+test "no issue is skipped, whichever two others come and go, and whenever they do" (
+  skips_an_id: [Bool; 8],
+  damaged: [(Place, Damage); 3],
+  comes: Place,
+  goes: Place,
+  looks_ahead: Bool,
+  page_size: SmallPage,
+) {
+  var damage = [Damage.healthy; 8]
+  for (at, kind) in damaged { damage[at] = kind }
+
+  var records = damaged_records(damage)
+  for at, edit real in records {
+    real.id = at + 1 + skips_an_id[..at + 1].count(skips => skips)
+  }
+
+  filed = records.remove(comes)
+  for request in 1..40 {
+    turnover = Turnover { request, deleted: goes % records.size, filed }
+    expect_no_issue_is_skipped(Tracker { records, looks_ahead }, :calm, turnover, page_size)
   }
 }
