@@ -31,9 +31,8 @@
   its own damage is worked around in the same way.
 - Any repeatable failure of one request can be damage, even a 404, a hang or a 200 that's garbled.
   A 429 or a failure to connect never is.
-- A run stops if it sees the list change, or if the newest issues that it read can't be read again
-  at the end. It relies on new issues getting higher ids: if one is deleted and an older one is
-  restored between the same two requests, an issue can be skipped unnoticed.
+- A run stops if it sees the list change. At the end it asks again for the ids around each place
+  where a change could have hidden an issue, and also stops if one of those can't be read any more.
 - Requests go one at a time, with no credentials, and redirects aren't followed.
 - Retry-After is obeyed. If it asks for longer than `--patience`, the run stops.
 - A run that stops keeps nothing, and the next one starts over.

@@ -26,8 +26,7 @@ the retries and the waits.
     {"total": 1234, "issues": [{"id": 1, "title": "Crash on start", "body": ""}, …]}
 
 Issues are sorted by id, which is a whole number from 1 up, and `order` is `asc` or `desc`. A page
-may be shorter than `limit`, and one past the end is empty. A field may hold any JSON. A new issue
-gets a higher id than all the others.
+may be shorter than `limit`, and one past the end is empty. A field may hold any JSON.
 
 ## The archive
 
@@ -90,14 +89,13 @@ mirror in the right roles, and the writing of the JSON, are only tested.
 - That all that's readable is read, and that outages and hiccups aren't taken for damage. That's
   compared with a model, for every way to damage four records and under many patterns of failure,
   including outages that spare the empty page or hit only one field.
-- That deleting one issue and filing another during a run never hides a third. That's tried at each
-  of the first 49 requests and each position of a small list, with the newest issues healthy,
-  damaged or hidden by hiccups. NOTES.md names a change to the list that can go unnoticed.
+- That deleting one issue and filing or restoring another during a run never hides a third. That's
+  tried once in a run, at each of its first 39 requests or more, on small lists with damaged records.
 - The references, which fault a loss is blamed on, and that the file is whole or absent after a
   crash. A script rescues 50,000 issues over real sockets.
 
-**Checked on every run:** that a server's ids rise, that its total doesn't change, and that the
-first record it gave and each readable one after that are still in their places at the end.
+**Checked on every run:** that a server's ids rise, that its total doesn't change, and that
+wherever the ids jump between two pages, the records on both sides are still in place at the end.
 
 No number of tries can tell damage from hiccups that hit every one of them. By default, a field or
 an id is given up after failing 16 times in four rounds, with the server shown to be working after

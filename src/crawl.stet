@@ -31,8 +31,6 @@ pub fn crawl(plan: Plan) -> Listing {
 
   var server = Session.open(plan.fields, plan.timing)
   spec total = server.total
-
-  // This also sights the newest record that can be read, for `check_nothing_moved`.
   server.find_controls([[]])
 
   var found = sweep(edit server, plan)
@@ -96,14 +94,11 @@ spec fn has_sent_fields(issue: Issue, fields: [Text]) -> Bool {
   }
 }
 
-// If one issue was deleted and another was filed, the later ones have moved but the total hasn't.
-// Issues only move toward the start. So if the first record that was seen is still in its place, no
-// earlier one has moved, and only the few after it have to be checked one by one.
+// If one issue was deleted and another was filed or restored, some have moved but the total hasn't.
+// An issue can then be skipped between two pages, and only where the ids leave room for it. So the
+// records on both sides of each such place have to be where they were.
 fn check_nothing_moved(edit server: Session, found: Listing, plan: Plan) {
-  first = server.first_seen else return
-  if found.slots[first.position].id() != first.id { fail session.Stop.changed }
-
-  var unseen = List.filled_by(server.total - first.position, index => Size(first.position + index))
+  var unseen = server.page_ends.filter(position => found.has_room_beside(position)).keys()
   for round in 0..plan.rounds {
     plan.rest_before(round)
     unseen = unseen.filter(position => not see_again(edit server, found, position))
@@ -114,11 +109,10 @@ fn check_nothing_moved(edit server: Session, found: Listing, plan: Plan) {
   fail session.Stop.changed
 }
 
-// Returns whether the slot's id, if it has one, was read there once more.
+// Returns whether the slot's id was read there once more.
 fn see_again(edit server: Session, found: Listing, position: Size) -> Bool {
-  id = found.slots[position].id() else return true
   :issues(issues) = read_one(edit server, found, position, []) else return false
-  if issues[0].id != id { fail session.Stop.changed }
+  if found.slots[position].id() != issues[0].id { fail session.Stop.changed }
   true
 }
 

@@ -15,6 +15,12 @@ test "a healthy tracker takes one request for each page" {
   expect Server.requests == 3 + 3  // The others ask for the total, and twice for the newest id.
 }
 
+test "a record is asked for again only if it ends a page and the ids jump beside it" {
+  Server.tracker.records = [1, 3, 4, 5, 6, 7, 9, 10, 11].map(id => record(id))
+  _ = crawl(plan_with(3))
+  expect Server.get.calls[5..].map(call => call.args.query.offset).sorted() == [0, 5, 6, 8]
+}
+
 test "an empty tracker has no slots" { expect crawl(plan_with(100)).slots.is_empty() }
 
 test "a server may send smaller pages than it's asked for" {
@@ -258,7 +264,9 @@ fn expect_no_issue_is_skipped(
 
     for now_at, real in Server.tracker.records {
       at = before.records.find_where(other => other.id == real.id) else continue
-      expect found.find(real.id) is not none or found.fits(now_at, real.id)
+      expect found.find(real.id) is not none
+        or found.fits(at, real.id)
+        or found.fits(now_at, real.id)
       for name in ["id", "title", "body"] {
         if is_readable(before, at, name) and is_readable(Server.tracker, now_at, name) {
           issue = found.find(real.id) else panic("{turnover.request}: {real.id} was skipped")

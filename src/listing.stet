@@ -104,6 +104,14 @@ pub spec fn could_be_at(slots: [Slot], position: Int, id: Id) -> Bool {
   }
 }
 
+// Whether the slot has an id, and the id just before it or just after it wasn't read.
+pub fn Listing.has_room_beside(self, position: Size) -> Bool {
+  id = @slots[position].id() else return false
+  has_room_before = id > 1 and not @positions.has(id - 1)
+  has_room_after = id < Int.max_value() and not @positions.has(id + 1)
+  has_room_before or has_room_after
+}
+
 fn Listing.id_before(self, position: Size) -> Id? {
   require position <= @slots.size
 

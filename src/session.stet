@@ -4,7 +4,7 @@
 import system
 import tasks
 import ./api { Direction, Failure, Page, Query, Reply, Server }
-import ./listing { Fault, Id, Issue }
+import ./listing { Fault, Issue }
 import ./replies
 
 const longest_wait: Duration = 1m
@@ -20,13 +20,13 @@ pub type Stop = refused(Fault) | down(Fault) | changed
 
 pub type Answer = issues(List<Issue>) | failed(Fault)
 
-pub data Sighting { position: Size, id: Id }
-
 pub type Session {
   pub readonly timing: Timing,
   pub readonly total: Size,
-  pub readonly first_seen: Sighting? = none,
   all_fields: List<Text>,
+
+  // The positions of the first and the last record of each page that was given.
+  pub readonly page_ends: Set<Size> = Set(),
 
   // For each list of fields, the latest request that gave a record with them.
   controls: Map<List<Text>, Query> = Map(),
@@ -97,7 +97,7 @@ fn Session.try_twice(edit self, query: Query) -> Reply {
   match reply {
     :page(page) => {
       @check_total(page)
-      if page.issues.first() is some(issue) { @remember(query, issue.id) }
+      if not page.issues.is_empty() { @remember(query, page.issues.size) }
     }
     :failed(failure) => {
       wait_after(failure, 0s, @timing.patience)
@@ -108,14 +108,13 @@ fn Session.try_twice(edit self, query: Query) -> Reply {
   reply
 }
 
-// `id` is the first that the query gave.
-fn Session.remember(edit self, query: Query, id: Id) {
-  require query.offset < @total
+// `count` is how many records the query gave.
+fn Session.remember(edit self, query: Query, count: Size) {
+  require 1 <= count <= @total - query.offset
 
   @controls[query.fields] = Query { ..query, limit: 1 }
-  if @first_seen is none {
-    @first_seen = Sighting { position: @counted_from(query.direction, query.offset), id }
-  }
+  @page_ends.add(@counted_from(query.direction, query.offset))
+  @page_ends.add(@counted_from(query.direction, query.offset + count - 1))
 }
 
 fn is_busy(failure: Failure) -> Bool { failure.cause == :busy }
