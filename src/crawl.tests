@@ -207,6 +207,12 @@ test "503s that spare the empty page and outlast the patience stop the crawl" {
   expect crawl(plan_with(100)) fails session.Stop.down("HTTP 503")
 }
 
+test "503s for one field stop the crawl though a destroyed record gets a 500" {
+  Server.tracker.records = healthy_records(9) + [record(10, ["id"])]
+  Server.weather = :field_unavailable("body")
+  expect crawl(plan_with(100)) fails session.Stop.down("HTTP 503")
+}
+
 test "a long list isn't searched to its end while every record gets a 503" {
   Server.tracker.records = healthy_records(1000)
   Server.weather = :record_outage(1, 24h, "id", unavailable())

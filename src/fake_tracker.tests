@@ -58,6 +58,8 @@ pub type Weather =
   | locked(Id, until: Moment)  // Only the pages that have this issue fail.
   // Only the pages that have a record with this field fail, so the empty page is spared.
   | record_outage(first_request: Int, Duration, field: Text, Failure)
+  // Each page that has a record with this field gets a 503, unless its damage crashes it first.
+  | field_unavailable(field: Text)
 
 // Just before this request, the issue at one position goes, and another is filed or restored.
 pub data Turnover {
@@ -115,6 +117,9 @@ fn FakeServer.passing_failure(edit self, query: Query, now: Moment) -> Failure? 
       if now < @down_until and is_hit { return failure }
       false
     }
+    :field_unavailable(field) => (field == "id" or query.fields.has(field))
+      and @tracker.page(query) is some(page)
+      and not page.issues.is_empty()
     :locked(id, until) => now < until
       and @tracker.page(query) is some(page)
       and page.issues.any(issue => issue.id == id)
