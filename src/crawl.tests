@@ -213,6 +213,25 @@ test "503s for one field stop the crawl though a destroyed record gets a 500" {
   expect crawl(plan_with(100)) fails session.Stop.down("HTTP 503")
 }
 
+type BelowEight = Size where it < 8
+type Field = id | title | body
+
+test "503s that hide a field of most records stop the crawl, whatever ails the rest" (
+  damage: [Damage; 4],
+  healthy: BelowEight,
+  looks_ahead: Bool,
+  field: Field,
+) {
+  records = damaged_records(damage[..2] + List.filled(healthy, Damage.healthy) + damage[2..])
+  tracker = Tracker { records, looks_ahead }
+  hidden = List.filled_by(records.size, at => is_readable(tracker, at, field.name))
+  if hidden.count(is_hidden => is_hidden) * 2 <= records.size { return }
+
+  with Server = FakeServer { tracker, weather: :field_unavailable(field.name) } {
+    expect crawl(plan_with(4, patience: 1m)) fails session.Stop.down("HTTP 503")
+  }
+}
+
 test "a long list isn't searched to its end while every record gets a 503" {
   Server.tracker.records = healthy_records(1000)
   Server.weather = :record_outage(1, 24h, "id", unavailable())
@@ -307,15 +326,14 @@ test "no shift skips an issue, whenever it comes and whatever hides the newest i
   }
 }
 
-type Place = Size where it < 8
 type SmallPage = Int where 1 <= it <= 4
 
 // Each of eight issues has the next id or leaves one out, and a few of them are damaged.
 test "no issue is skipped, whichever two others come and go, and whenever they do" (
   skips_an_id: [Bool; 8],
-  damaged: [(Place, Damage); 3],
-  comes: Place,
-  goes: Place,
+  damaged: [(BelowEight, Damage); 3],
+  comes: BelowEight,
+  goes: BelowEight,
   looks_ahead: Bool,
   page_size: SmallPage,
 ) {
