@@ -12,7 +12,7 @@
   rule 5 holds only up to `--rounds`: N rounds survive any 2N - 1 hiccups, and an outage that's
   waited out counts as two.
 - **What if no record at all gives an id, or some field?** Only time can tell that from an outage
-  that spares the empty page, so the run keeps trying for `--patience`. If every try then gets a
+  that spares the empty page, so the run keeps trying for `--patience`. If most records then get a
   503, it stops. Any other fault is written down as damage, or a field that's broken everywhere
   would cost all the others. So rule 5 holds for such an outage only up to `--patience`.
 

@@ -149,18 +149,24 @@ pub fn Session.find_controls(edit self, field_lists: [List<Text>]) {
 }
 
 // Tries each record, newest first, and returns whether these fields now have a control. A server
-// that says it's unavailable for every record is believed, once the patience has run out.
+// that says it's unavailable for most records is believed, once the patience has run out. The rest
+// may be damaged, and crash before they can say so.
 fn Session.search(edit self, fields: [Text], is_last_search: Bool) -> Bool {
   if @total == 0 or @control_for(fields) is not none { return true }
 
   deadline = Clock.monotonic() + @timing.patience
-  var is_unavailable = true, fault: Fault = ""
+  var tried = Set<Size>(), unavailable = Set<Size>(), is_unavailable = false, fault: Fault = ""
   for direction in Direction.all {
     for position in reverse 0..@total {
       is_late = Clock.monotonic() > deadline
       :failed(failure) = @try_twice(@query_for(position, direction, fields)) else return true
-      if failure.cause != :unavailable { is_unavailable = false }
-      fault = failure.fault
+      tried.add(position)
+      if failure.cause == :unavailable {
+        unavailable.add(position)
+        fault = failure.fault
+      }
+
+      is_unavailable = unavailable.size > tried.size / 2
       if is_unavailable and is_late { fail Stop.down(fault) }
     }
   }
