@@ -261,6 +261,11 @@ test "a server that keeps stumbling costs nothing" {
   expect_all_that_is_readable(battered_tracker(), weather, 4)
 }
 
+test "a server that answers one request in three costs nothing" {
+  weather = Weather.backends([true, true, false])
+  expect_all_that_is_readable(battered_tracker(), weather, 4, patience: 5m)
+}
+
 test "a server that ignores the direction can't pass one record off as another" {
   records = damaged_records([:destroyed, :bad_body, :healthy, :healthy])
   expect_all_that_is_readable(Tracker { records, can_reverse: false }, :calm, 4)

@@ -51,6 +51,7 @@ pub type Weather =
   | calm
   | hiccups(List<Bool>)  // Says which of the first requests fail.
   | every_other_request
+  | backends(List<Bool>)  // Requests go to these in turn, and this says which ones are broken.
   | outage(first_request: Int, Duration)
   | body_outage(first_request: Int, Duration)  // Only the pages that have a body fail.
   | restarts(Duration)                         // Each crash takes the whole server down.
@@ -110,6 +111,10 @@ fn FakeServer.passing_failure(edit self, query: Query, now: Moment) -> Failure? 
     :calm => false
     :hiccups(failing) => failing.get(@requests - 1) == true
     :every_other_request => @requests % 2 == 0
+    :backends(broken) => {
+      if broken[@requests % broken.size] { return Failure { cause: :crashed, fault: "HTTP 502" } }
+      false
+    }
     :outage(_, _) | :restarts(_) => now < @down_until
     :body_outage(_, _) => now < @down_until and query.fields.has("body")
     :record_outage(_, _, field, failure) => {
