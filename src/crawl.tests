@@ -266,6 +266,23 @@ test "a server that answers one request in three costs nothing" {
   expect_all_that_is_readable(battered_tracker(), weather, 4, patience: 5m)
 }
 
+test "failures that keep coming cost nothing while no run of them outnumbers the rounds" (
+  is_broken: [Bool; 7],
+  others: BelowEight,
+  working: BelowEight,
+) {
+  var backends = copy is_broken[..others]
+  backends.insert(working % (others + 1), false)
+
+  var rounds = 1, run = 0
+  for is_failing in backends + backends {
+    run = if is_failing { run + 1 } else { 0 }
+    rounds = max(rounds, run)
+  }
+
+  expect_all_that_is_readable(battered_tracker(), :backends(backends), 4, rounds, patience: 5m)
+}
+
 test "a server that ignores the direction can't pass one record off as another" {
   records = damaged_records([:destroyed, :bad_body, :healthy, :healthy])
   expect_all_that_is_readable(Tracker { records, can_reverse: false }, :calm, 4)
