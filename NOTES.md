@@ -10,7 +10,8 @@
   listed by the original server, which may have deleted or hidden that issue on purpose.
 - **How often must a failure repeat to be damage?** Hiccups that hit every try look the same, so
   rule 5 holds only up to `--rounds`: N rounds survive any 2N - 1 hiccups, and an outage that's
-  waited out counts as two.
+  waited out counts as two. They also survive any number that come at most N in a row, but slowly,
+  since such a server may have to be read a field at a time.
 - **What if no record at all gives an id, or some field?** Only time can tell that from an outage
   that spares the empty page, so the run keeps trying for `--patience`. If most records then get a
   503, it stops. Any other fault is written down as damage, or a field that's broken everywhere

@@ -98,6 +98,7 @@ mirror in the right roles, and the writing of the JSON, are only tested.
 wherever the ids jump between two pages, the records on both sides are still in place at the end.
 
 No number of tries can tell damage from hiccups that hit every one of them. By default, a field or
-an id is given up after failing 16 times in four rounds, with the server shown to be working after
-each pair of tries. Raise `--rounds` for a very unsteady server. If no record at all gives an id, or
-some field, the run first keeps trying for `--patience`, which is 15 minutes by default.
+an id is given up after failing 22 times in four rounds: twice in a row from each direction, and five
+times in the last round, with the server shown to be working after each. Raise `--rounds` for a very
+unsteady server. If no record at all gives an id, or some field, the run first keeps trying for
+`--patience`, which is 15 minutes by default.

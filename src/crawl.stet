@@ -15,6 +15,12 @@ fn Plan.rest_before(self, round: Int) {
   if round > 0 { session.rest(@timing.pause * pauses_between_rounds) }
 }
 
+// A server that answers one request in three can fail both tries in each round, and pass each
+// control. So the last round tries more times in a row.
+fn Plan.retries_in(self, round: Int) -> Int {
+  if round == @rounds - 1 { @rounds } else { 1 }
+}
+
 pub fn crawl(plan: Plan) -> Listing {
   // **The whole list.** There's a slot for each issue that the server counted.
   claim if succeeds { replies.counted(result.slots.size) }
@@ -40,7 +46,7 @@ pub fn crawl(plan: Plan) -> Listing {
     invariant round == 0 or ids_were_withheld(found.slots)
 
     plan.rest_before(round)
-    if identify(edit server, edit found, plan.fields) { break }
+    if identify(edit server, edit found, plan.fields, plan.retries_in(round)) { break }
   }
 
   if found.slots.any(slot => slot is :issue(_)) {
@@ -55,7 +61,7 @@ pub fn crawl(plan: Plan) -> Listing {
     invariant round == 0 or holes_were_withheld(found.slots)
 
     plan.rest_before(round)
-    if read_holes(edit server, edit found, edit history) { break }
+    if read_holes(edit server, edit found, edit history, plan.retries_in(round)) { break }
   }
 
   check_nothing_moved(edit server, found, plan)
@@ -101,7 +107,8 @@ fn check_nothing_moved(edit server: Session, found: Listing, plan: Plan) {
   var unseen = server.page_ends.filter(position => found.has_room_beside(position)).keys()
   for round in 0..plan.rounds {
     plan.rest_before(round)
-    unseen = unseen.filter(position => not see_again(edit server, found, position))
+    retries = plan.retries_in(round)
+    unseen = unseen.filter(position => not see_again(edit server, found, position, retries))
     if unseen.is_empty() { return }
   }
 
@@ -110,8 +117,8 @@ fn check_nothing_moved(edit server: Session, found: Listing, plan: Plan) {
 }
 
 // Returns whether the slot's id was read there once more.
-fn see_again(edit server: Session, found: Listing, position: Size) -> Bool {
-  :issues(issues) = read_one(edit server, found, position, []) else return false
+fn see_again(edit server: Session, found: Listing, position: Size, retries: Int) -> Bool {
+  :issues(issues) = read_one(edit server, found, position, [], retries) else return false
   if found.slots[position].id() != issues[0].id { fail session.Stop.changed }
   true
 }
@@ -152,7 +159,7 @@ fn sweep(edit server: Session, plan: Plan) -> Listing {
 }
 
 // Asks for just the id of each unidentified slot, and returns whether every id is now known.
-fn identify(edit server: Session, edit found: Listing, fields: [Text]) -> Bool {
+fn identify(edit server: Session, edit found: Listing, fields: [Text], retries: Int) -> Bool {
   require found.slots.size == server.total
   claim server.total == old server.total and found.slots.size == (old found).slots.size
   claim every at, slot in found.slots {
@@ -171,7 +178,7 @@ fn identify(edit server: Session, edit found: Listing, fields: [Text]) -> Bool {
     }
 
     :unidentified(fault) = found.slots[position] else continue
-    :issues(issues) = read_one(edit server, found, position, []) else continue
+    :issues(issues) = read_one(edit server, found, position, [], retries) else continue
     found.put(position, Issue.unread(issues[0].id, fields, fault))
   }
 
@@ -179,7 +186,12 @@ fn identify(edit server: Session, edit found: Listing, fields: [Text]) -> Bool {
 }
 
 // Asks for each missing field by itself, and returns whether there's nothing left to ask for.
-fn read_holes(edit server: Session, edit found: Listing, edit history: FaultHistory) -> Bool {
+fn read_holes(
+  edit server: Session,
+  edit found: Listing,
+  edit history: FaultHistory,
+  retries: Int,
+) -> Bool {
   require found.slots.size == server.total
   claim server.total == old server.total and found.slots.size == (old found).slots.size
   claim every at, slot in found.slots {
@@ -201,7 +213,7 @@ fn read_holes(edit server: Session, edit found: Listing, edit history: FaultHist
 
     :issue(known) = found.slots[position] else continue
     if known.holes.is_empty() { continue }
-    issue = with_holes_read(edit server, found, position, known, edit history)
+    issue = with_holes_read(edit server, found, position, known, edit history, retries)
     found.put(position, issue)
   }
 
@@ -214,6 +226,7 @@ fn with_holes_read(
   position: Size,
   known: Issue,
   edit history: FaultHistory,
+  retries: Int,
 ) -> Issue {
   require position < found.slots.size == server.total
   claim server.total == old server.total
@@ -234,7 +247,7 @@ fn with_holes_read(
       }
     }
 
-    match read_one(edit server, found, position, [name]) {
+    match read_one(edit server, found, position, [name], retries) {
       :issues(issues) => {
         if issues[0].id != issue.id { fail session.Stop.changed }
         if issues[0].values.get(name) is some(value) { issue.values[name] = value }
@@ -277,7 +290,13 @@ fn FaultHistory.add(edit self, id: Id, name: Text, earlier: Fault, latest: Fault
 
 // Reads one record, from either direction. Many servers load one record more than they send, to
 // see whether there's a next page, so a record can fail because of the one that comes after it.
-fn read_one(edit server: Session, found: Listing, position: Size, fields: [Text]) -> Answer {
+fn read_one(
+  edit server: Session,
+  found: Listing,
+  position: Size,
+  fields: [Text],
+  retries: Int,
+) -> Answer {
   require position < found.slots.size == server.total
   claim server.total == old server.total
   claim if succeeds and result is :failed(_) { replies.withheld(found.slots, position, fields) }
@@ -286,10 +305,10 @@ fn read_one(edit server: Session, found: Listing, position: Size, fields: [Text]
       and every name in fields { replies.sent(issue.id, name, issue.values.get(name)) }
   }
 
-  forward = server.fetch(server.query_for(position, :asc, fields))
+  forward = server.fetch(server.query_for(position, :asc, fields), retries)
   if forward is :issues(_) { return forward }
 
-  backward = server.fetch(server.query_for(position, :desc, fields))
+  backward = server.fetch(server.query_for(position, :desc, fields), retries)
 
   // A server that ignores the direction, or miscounts its total, gives some other record.
   if backward is :issues(issues) and found.fits(position, issues[0].id) {

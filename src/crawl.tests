@@ -155,14 +155,14 @@ fn battered_tracker() -> Tracker {
   Tracker { records, looks_ahead: true }
 }
 
-// Hiccups that hit every try of one request look just like damage. Each round has two tries.
+// Hiccups that hit every try of one request look just like damage. Each round has two or more.
 test "hiccups cost nothing while the tries outnumber them" (failing: List<Bool>) {
   rounds = failing.count(is_failing => is_failing) / 2 + 1
   expect_all_that_is_readable(battered_tracker(), :hiccups(failing), 4, rounds)
 }
 
 test "a fourth round reads what hiccups hid for three" {
-  failing = List.filled_by(64, request => [37, 38, 50, 51, 62, 63].has(request))
+  failing = List.filled_by(68, request => [37, 38, 50, 51, 64, 65, 66, 67].has(request))
   with Server = FakeServer { tracker: battered_tracker(), weather: :hiccups(failing) } {
     expect crawl(plan_with(4)).slots[3] is :unidentified(_)
   }
@@ -172,7 +172,7 @@ test "a fourth round reads what hiccups hid for three" {
 
 type RequestNumber = Size where it < 150
 
-// Three rounds of two tries take six failures to defeat.
+// Three rounds take at least six failures to defeat.
 test "five hiccups cost nothing, wherever they fall" (hiccups: [RequestNumber; 5]) {
   failing = List.filled_by(150, request => hiccups.any(hiccup => hiccup == request))
   expect_all_that_is_readable(battered_tracker(), :hiccups(failing), 4)

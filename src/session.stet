@@ -56,8 +56,9 @@ pub fn Session.open(fields: [Text], timing: Timing) -> Session {
 
 fn empty_page(fields: [Text]) -> Query { Query { offset: past_the_end, limit: 1, fields } }
 
-// Returns `:failed` if the query failed twice, starting when the server was known to be working.
-pub fn Session.fetch(edit self, query: Query) -> Answer {
+// Returns `:failed` if the query and its retries all failed, starting when the server was known to
+// be working.
+pub fn Session.fetch(edit self, query: Query, retries: Int = 1) -> Answer {
   claim @total == old @total
   claim if succeeds and result is :issues(issues) {
     replies.gave(query, @total, issues) and api.is_page_for(query, Page { total: @total, issues })
@@ -78,18 +79,19 @@ pub fn Session.fetch(edit self, query: Query) -> Answer {
     if (old self).has_given(fields) { @has_given(fields) }
   }
 
-  match take @try_twice(query) {
+  match take @try_query(query, retries) {
     :page(page) => :issues(page.issues)
     :failed(failure) => :failed(failure.fault)
   }
 }
 
-fn Session.try_twice(edit self, query: Query) -> Reply {
+fn Session.try_query(edit self, query: Query, retries: Int) -> Reply {
   var reply = ask(query, @timing, is_busy)
 
-  // No control comes between the two tries, or a server that fails every other request would fail
-  // every try and pass every control.
-  if reply is :failed(failure) {
+  // No control comes between the tries, or a server that fails every other request would fail every
+  // try and pass every control.
+  for _ in 0..retries {
+    :failed(failure) = reply else break
     wait_after(failure, @timing.pause, @timing.patience)
     reply = ask(query, @timing, is_busy)
   }
@@ -159,7 +161,8 @@ fn Session.search(edit self, fields: [Text], is_last_search: Bool) -> Bool {
   for direction in Direction.all {
     for position in reverse 0..@total {
       is_late = Clock.monotonic() > deadline
-      :failed(failure) = @try_twice(@query_for(position, direction, fields)) else return true
+      query = @query_for(position, direction, fields)
+      :failed(failure) = @try_query(query, retries: 1) else return true
       tried.add(position)
       if failure.cause == :unavailable {
         unavailable.add(position)
