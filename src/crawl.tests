@@ -261,6 +261,11 @@ test "a server that keeps stumbling costs nothing" {
   expect_all_that_is_readable(battered_tracker(), weather, 4)
 }
 
+test "a server that allows one request every two minutes costs nothing, though it gives no 429" {
+  weather = Weather.one_request_per(2m, Failure { cause: :refused, fault: "HTTP 403" })
+  expect_all_that_is_readable(battered_tracker(), weather, 4, patience: 5m)
+}
+
 test "a server that answers one request in three costs nothing" {
   weather = Weather.backends([true, true, false])
   expect_all_that_is_readable(battered_tracker(), weather, 4, patience: 5m)
