@@ -266,6 +266,16 @@ test "a server that allows one request every two minutes costs nothing, though i
   expect_all_that_is_readable(battered_tracker(), weather, 4, patience: 5m)
 }
 
+type SecondsApart = Int where 1 <= it <= 300
+
+test "a rate limit within the patience costs nothing, however the server says no" (
+  seconds: SecondsApart,
+  cause: api.Cause,
+) {
+  weather = Weather.one_request_per(Duration.from_seconds(seconds), Failure { cause, fault: "no" })
+  expect_all_that_is_readable(battered_tracker(), weather, 4, patience: 5m)
+}
+
 test "a server that answers one request in three costs nothing" {
   weather = Weather.backends([true, true, false])
   expect_all_that_is_readable(battered_tracker(), weather, 4, patience: 5m)
