@@ -25,6 +25,10 @@ pub type Session {
   pub readonly total: Size,
   all_fields: List<Text>,
 
+  // When the latest query ended, and whether its control failed too.
+  latest_end: MonotonicTime,
+  was_down: Bool = false,
+
   // The positions of the first and the last record of each page that was given.
   pub readonly page_ends: Set<Size> = Set(),
 
@@ -49,7 +53,12 @@ pub fn Session.open(fields: [Text], timing: Timing) -> Session {
   claim if succeeds { replies.counted(result.total) }
 
   match ask(empty_page(fields), timing, failure => failure.cause != :refused) {
-    :page(page) => Session { timing, total: page.total, all_fields: fields }
+    :page(page) => Session {
+      timing,
+      total: page.total,
+      all_fields: fields,
+      latest_end: Clock.monotonic(),
+    }
     :failed(failure) => fail Stop.refused(failure.fault)
   }
 }
@@ -79,13 +88,24 @@ pub fn Session.fetch(edit self, query: Query, retries: Int = 1) -> Answer {
     if (old self).has_given(fields) { @has_given(fields) }
   }
 
-  match take @try_query(query, retries) {
+  has_rested = @was_down
+  var reply = @try_query(query, retries)
+
+  // The request before this one may have used up a rate limit, so try again after the rest.
+  if @was_down and not has_rested { reply = @try_query(query, retries) }
+
+  match take reply {
     :page(page) => :issues(page.issues)
     :failed(failure) => :failed(failure.fault)
   }
 }
 
 fn Session.try_query(edit self, query: Query, retries: Int) -> Reply {
+  claim @total == old @total
+  claim if succeeds and result is :page(page) {
+    page.total == @total and api.is_page_for(query, page)
+  }
+
   var reply = ask(query, @timing, is_busy)
 
   // No control comes between the tries, or a server that fails every other request would fail every
@@ -99,14 +119,19 @@ fn Session.try_query(edit self, query: Query, retries: Int) -> Reply {
   match reply {
     :page(page) => {
       @check_total(page)
+      @was_down = false
       if not page.issues.is_empty() { @remember(query, page.issues.size) }
     }
     :failed(failure) => {
       wait_after(failure, 0s, @timing.patience)
-      @wait_until_working(query.fields)
+      @was_down = @wait_until_working(query.fields)
+
+      // An overloaded server gets as long again, or the control could use up all that it can give.
+      if @was_down { rest(Clock.monotonic() - @latest_end) }
     }
   }
 
+  @latest_end = Clock.monotonic()
   reply
 }
 
@@ -188,18 +213,24 @@ fn Session.counted_from(self, direction: Direction, index: Size) -> Size {
   if direction == :asc { index } else { @total - 1 - index }
 }
 
-fn Session.wait_until_working(self, fields: [Text]) {
-  start = Clock.monotonic()
-  if @control_for(fields) is some(control) {
-    _ = ask(control, @timing, _ => true)
-  } else {
-    // These catch most outages, and `find_controls` waits out the rest.
-    _ = ask(empty_page(@all_fields), @timing, _ => true)
-    if @control_for([]) is some(id_only) { _ = ask(id_only, @timing, _ => true) }
-  }
+// Returns whether the server was down.
+fn Session.wait_until_working(self, fields: [Text]) -> Bool {
+  if @control_for(fields) is some(control) { return wait_for(control, @timing) }
 
-  // An overloaded server gets as long again, or the control could use up all that it has to give.
-  rest(min(Clock.monotonic() - start, longest_wait))
+  // These catch most outages, and `find_controls` waits out the rest.
+  was_down = wait_for(empty_page(@all_fields), @timing)
+  id_only = @control_for([]) else return was_down
+  wait_for(id_only, @timing) or was_down
+}
+
+// Sends the control until it works, and returns whether it failed first.
+fn wait_for(control: Query, timing: Timing) -> Bool {
+  claim if succeeds { last Server.get(control) returned :ok(:page(_)) }
+
+  :failed(failure) = ask(control, timing, is_busy) else return false
+  wait_after(failure, timing.pause, timing.patience)
+  _ = ask(control, timing, _ => true)
+  true
 }
 
 // Sends the query, and repeats it at growing intervals while `should_wait` says so of its failure.

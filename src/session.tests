@@ -14,11 +14,11 @@ test "a failure that repeats is reported, and a hiccup isn't" {
   expect session.fetch(body_at(1)) is :failed("HTTP 500")
 }
 
-test "an outage counts against only one request" {
+test "the request that meets an outage is sent again after it" {
   Server.weather = each(:outage(3, 20m), :body_outage(3, 20m))
   var session = open()
   expect session.fetch(body_at(0)) is :issues([_])
-  expect session.fetch(body_at(0)) is :failed("HTTP 503")
+  expect session.fetch(body_at(0)) is :issues([_])
   expect session.fetch(body_at(0)) is :issues([_])
 }
 
