@@ -85,6 +85,13 @@ test "a loss is blamed on the fault that repeats, and not on a hiccup" {
   expect crawl(plan_with(100)).find(1)?.holes.get("body") == "HTTP 500"
 }
 
+test "a destroyed record isn't blamed on a hiccup either" {
+  hiccup = each(0..40)
+  Server.tracker.records = [record(1, ["id"]), record(2)]
+  Server.weather = :hiccups(List.filled_by(40, request => request == hiccup))
+  expect crawl(plan_with(100)).slots[0] is :unidentified("HTTP 500")
+}
+
 // ## Against a model
 
 type Damage = healthy | bad_title | bad_body | bad_fields | destroyed
