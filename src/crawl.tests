@@ -185,6 +185,23 @@ test "five hiccups cost nothing, wherever they fall" (hiccups: [RequestNumber; 5
   expect_all_that_is_readable(battered_tracker(), :hiccups(failing), 4)
 }
 
+test "no loss of any kind is blamed on a hiccup" {
+  set_time_limit(120s)
+  records = damaged_records([each(Damage.all), each(Damage.all)])
+  tracker = Tracker { records, looks_ahead: each(false, true) }
+  for hiccup in 0..60 {
+    weather = Weather.hiccups(List.filled_by(60, request => request == hiccup))
+    with Server = FakeServer { tracker, weather } {
+      for slot in crawl(plan_with(4, patience: 5s)).slots {
+        match slot {
+          :issue(issue) => expect issue.holes.all((_, fault) => fault == crash().fault)
+          :unidentified(fault) => expect fault == crash().fault
+        }
+      }
+    }
+  }
+}
+
 test "an outage costs nothing, whenever it begins" {
   first_request = each(1..150)
   weather: Weather = each(:outage(first_request, 20m), :body_outage(first_request, 20m))
