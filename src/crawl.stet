@@ -1,6 +1,6 @@
 // Reads everything that a server can still give, by working around its damaged records.
 import ./api { Query }
-import ./listing { Fault, Id, Issue, Listing, Slot }
+import ./listing { Fault, Issue, Listing, Slot }
 import ./replies
 import ./session { Answer, Session, Timing }
 
@@ -39,21 +39,22 @@ pub fn crawl(plan: Plan) -> Listing {
   spec total = server.total
   server.find_controls([[]])
 
-  var found = sweep(edit server, plan)
+  var found = sweep(edit server, plan), history = FaultHistory {}
   for round in 0..plan.rounds {
     invariant server.total == total and found.slots.size == total
     invariant is_as_sent(found.slots, total, plan.fields)
     invariant round == 0 or ids_were_withheld(found.slots)
 
     plan.rest_before(round)
-    if identify(edit server, edit found, plan.fields, plan.retries_in(round)) { break }
+    if identify(edit server, edit found, edit history, plan.fields, plan.retries_in(round)) {
+      break
+    }
   }
 
   if found.slots.any(slot => slot is :issue(_)) {
     server.find_controls(plan.fields.map(name => [name]))
   }
 
-  var history = FaultHistory {}
   for round in 0..plan.rounds {
     invariant server.total == total and found.slots.size == total
     invariant is_as_sent(found.slots, total, plan.fields)
@@ -159,11 +160,18 @@ fn sweep(edit server: Session, plan: Plan) -> Listing {
 }
 
 // Asks for just the id of each unidentified slot, and returns whether every id is now known.
-fn identify(edit server: Session, edit found: Listing, fields: [Text], retries: Int) -> Bool {
+fn identify(
+  edit server: Session,
+  edit found: Listing,
+  edit history: FaultHistory,
+  fields: [Text],
+  retries: Int,
+) -> Bool {
   require found.slots.size == server.total
   claim server.total == old server.total and found.slots.size == (old found).slots.size
   claim every at, slot in found.slots {
     identical(slot, (old found).slots[at])
+      or (slot is :unidentified(_) and (old found).slots[at] is :unidentified(_))
       or (slot is :issue(issue)
         and replies.listed(issue.id, at, server.total)
         and has_sent_fields(issue, fields))
@@ -177,9 +185,11 @@ fn identify(edit server: Session, edit found: Listing, fields: [Text], retries: 
       if found.slots[at] is :unidentified(_) { replies.withheld(found.slots, at, []) }
     }
 
-    :unidentified(fault) = found.slots[position] else continue
-    :issues(issues) = read_one(edit server, found, position, [], retries) else continue
-    found.put(position, Issue.unread(issues[0].id, fields, fault))
+    :unidentified(earlier_fault) = found.slots[position] else continue
+    match read_one(edit server, found, position, [], retries) {
+      :issues(issues) => found.put(position, Issue.unread(issues[0].id, fields, earlier_fault))
+      :failed(fault) => found.blame(position, history.add(position, "id", earlier_fault, fault))
+    }
   }
 
   found.slots.all(slot => slot is :issue(_))
@@ -252,7 +262,7 @@ fn with_holes_read(
         if issues[0].id != issue.id { fail session.Stop.changed }
         if issues[0].values.get(name) is some(value) { issue.values[name] = value }
       }
-      :failed(fault) => issue.holes[name] = history.add(issue.id, name, earlier_fault, fault)
+      :failed(fault) => issue.holes[name] = history.add(position, name, earlier_fault, fault)
     }
   }
 
@@ -278,12 +288,12 @@ spec fn is_hole_or_sent(known: Issue, issue: Issue, name: Text) -> Bool {
     }
 }
 
-// How each field has failed so far, starting with the failure of its whole record.
-type FaultHistory { by_field: Map<(Id, Text), List<Fault>> = Map() }
+// How each field or id has failed so far, starting with the failure of its whole record.
+type FaultHistory { by_field: Map<(Size, Text), List<Fault>> = Map() }
 
 // Returns the field's commonest fault, so that a hiccup in the last round isn't blamed for a loss.
-fn FaultHistory.add(edit self, id: Id, name: Text, earlier: Fault, latest: Fault) -> Fault {
-  edit faults = @by_field.get_or_insert((id, name), [earlier])
+fn FaultHistory.add(edit self, position: Size, name: Text, earlier: Fault, latest: Fault) -> Fault {
+  edit faults = @by_field.get_or_insert((position, name), [earlier])
   faults.push(latest)
   faults.max_by(fault => faults.count(other => other == fault)) else panic("no faults")
 }

@@ -146,3 +146,10 @@ pub fn Listing.put(edit self, position: Size, take issue: Issue) {
   @positions[issue.id] = position
   @slots[position] = :issue(issue)
 }
+
+// Replaces the fault of a slot that's still unidentified.
+pub fn Listing.blame(edit self, position: Size, fault: Fault) {
+  require position < @slots.size and @slots[position] is :unidentified(_)
+
+  @slots[position] = :unidentified(fault)
+}
