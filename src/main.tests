@@ -15,12 +15,15 @@ shared type Servers {
   mirror: Tracker,
   requests: Int = 0,
   no_records_until: Moment = Moment.epoch(),  // Until then, each page that has a record gets a 503.
+  first_response: FakeResponse? = none,
 }
 
 Servers is Peers {
   fn respond(edit self, request: PeerRequest) -> FakeResponse {
     expect request.route == ["GET", "issues"]
     @requests += 1
+    if @first_response.take() is some(response) { return response }
+
     server = if request.peer == "tracker" { @tracker } else { @mirror }
     page = server.page(query_of(request) else panic("a malformed query"))
       else return FakeResponse { status: 500 }
@@ -152,6 +155,20 @@ test "an outage that spares the empty page is waited out, or leaves no archive" 
     run = run_command("{peer_address("tracker")} out.json")
     expect run.exit_code == exit_code and run.stdout.cut('\n').0 == summary
     expect (read_file("out.json") is none) == (exit_code == 3)
+  })
+}
+
+test "Retry-After is obeyed though that reply is cut short" {
+  status = each(429, 503)
+  with_servers(() => {
+    Peers.first_response = FakeResponse {
+      status,
+      headers: [("retry-after", "3600"), ("content-length", "99")],
+    }
+
+    run = run_rescue()
+    expect run.exit_code == 3 and Peers.requests == 1
+    expect run.stderr.ends_with("HTTP {status}, with a wait of 3600s\n")
   })
 }
 
