@@ -36,7 +36,8 @@
   where a change could have hidden an issue, and also stops if one of those can't be read any more.
 - Requests go one at a time, with no credentials, and redirects aren't followed.
 - After an outage, the server is left alone for as long again, in case that was a rate limit.
-- Retry-After is obeyed. If it asks for longer than `--patience`, the run stops.
+- Retry-After is obeyed, up to a day, unless its reply is bad gzip, whose headers the HTTP client
+  drops. If it asks for longer than `--patience`, the run stops.
 - A run that stops keeps nothing, and the next one starts over.
 - A field is saved or lost as a whole, so one damaged comment costs that issue's `comments`.
 - `#12` is a reference in any saved text, unless it's part of a word, follows `/` or `&`, or starts

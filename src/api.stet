@@ -55,6 +55,7 @@ pub HttpServer is Server {
     request = web.Request {
       headers: [("cache-control", "no-cache")],
       max_body: json.max_size,
+      truncate_body: true,  // This keeps the Retry-After of an error that's cut short.
       decompress: true,
     }
 
