@@ -1,3 +1,5 @@
+import web { Http }
+import ./api { HttpServer }
 import ./fake_tracker { FakeServer, Tracker, record, unavailable }
 
 with Server = FakeServer { tracker: Tracker { records: [record(1), record(2, ["body"])] } }
@@ -52,4 +54,17 @@ test "a change in the total stops the session" {
   var session = open()
   Server.tracker.records.push(record(3))
   expect session.fetch(body_at(0)) fails :changed
+}
+
+test "a failure to connect is waited out, even one that isn't likely to pass" {
+  page = web.reply(200, `{"total": 1, "issues": [{"id": 1}]}`)
+  empty = web.reply(200, `{"total": 1, "issues": []}`)
+  unsent = web.SendResult.not_sent(:tls_mismatch)
+  with Http = web.FakeHttp { replies: [empty, page, unsent, unsent, page] } {
+    with Server = HttpServer("https://old.example/api", 1s) {
+      var session = open()
+      expect session.fetch(body_at(0)) is :issues([_])
+      expect session.fetch(body_at(0)) is :issues([_])
+    }
+  }
 }
