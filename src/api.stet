@@ -79,6 +79,11 @@ fn reply_from(sent: web.SendResult, query: Query, now: Moment) -> Reply {
     result is :page(_)
   }
 
+  // A request that the server didn't look at is never held against a record.
+  claim if sent is :not_sent(_) | :invalid(_) or sent.status() == 429 {
+    result is :failed(failure) and failure.cause == :busy
+  }
+
   match sent {
     :response(response) if response.status == 200 => {
       page = parse_page(response.body, query) else return failed(:crashed, "not a page of issues")
