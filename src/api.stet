@@ -18,7 +18,13 @@ pub type Cause =
   | unavailable  // A 503, which usually means an outage, though a proxy may give it for a crash.
   | crashed      // An error, a hang, or a reply that isn't a page.
 
-pub data Failure { cause: Cause, fault: Fault, retry_after: Duration = 0s }
+// `is_lasting` marks a request that couldn't be sent, for a reason such as a bad certificate.
+pub data Failure {
+  cause: Cause,
+  fault: Fault,
+  retry_after: Duration = 0s,
+  is_lasting: Bool = false,
+}
 
 pub type Reply = page(Page) | failed(Failure)
 
@@ -95,8 +101,9 @@ fn reply_from(sent: web.SendResult, query: Query, now: Moment) -> Reply {
     :too_large(_, _) => failed(:crashed, "reply too large")
     :lost(_) => failed(:crashed, "connection dropped")
     :timed_out => failed(:crashed, "timed out")
-    :not_sent(why) => failed(if why.is_lasting() { :refused } else { :busy }, why.text())
-    :invalid(why) => failed(:refused, why)
+    :not_sent(why) =>
+      :failed(Failure { cause: :busy, fault: why.text(), is_lasting: why.is_lasting() })
+    :invalid(why) => :failed(Failure { cause: :busy, fault: why, is_lasting: true })
     :canceled(_) => failed(:busy, "canceled")
   }
 }

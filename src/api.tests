@@ -50,5 +50,6 @@ test "a failure keeps its cause, and the wait that the server asks for" {
   expect failure_of(web.reply(503)) == Failure { cause: :unavailable, fault: "HTTP 503" }
   expect failure_of(:timed_out)?.cause == :crashed
   expect failure_of(:not_sent(:timed_out))?.cause == :busy
-  expect failure_of(:not_sent(:tls_mismatch))?.cause == :refused
+  expect failure_of(:not_sent(:tls_mismatch))
+    is some(Failure { cause: :busy, is_lasting: true, .. })
 }

@@ -52,7 +52,7 @@ spec fn is_control_for(control: Query, fields: [Text], session: Session) -> Bool
 pub fn Session.open(fields: [Text], timing: Timing) -> Session {
   claim if succeeds { replies.counted(result.total) }
 
-  match ask(empty_page(fields), timing, failure => failure.cause != :refused) {
+  match ask(empty_page(fields), timing, failure => not suggests_wrong_address(failure)) {
     :page(page) => Session {
       timing,
       total: page.total,
@@ -61,6 +61,10 @@ pub fn Session.open(fields: [Text], timing: Timing) -> Session {
     }
     :failed(failure) => fail Stop.refused(failure.fault)
   }
+}
+
+fn suggests_wrong_address(failure: Failure) -> Bool {
+  failure.cause == :refused or failure.is_lasting
 }
 
 fn empty_page(fields: [Text]) -> Query { Query { offset: past_the_end, limit: 1, fields } }

@@ -50,6 +50,12 @@ test "a server that refuses the first request isn't waited for" {
   expect open() fails :refused("HTTP 404")
 }
 
+test "a first request that can never be sent isn't repeated" {
+  with Http = web.FakeHttp { replies: [:not_sent(:tls_mismatch)] } {
+    with Server = HttpServer("https://old.example/api", 1s) { expect open() fails :refused(_) }
+  }
+}
+
 test "a change in the total stops the session" {
   var session = open()
   Server.tracker.records.push(record(3))
