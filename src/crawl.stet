@@ -35,6 +35,9 @@ pub fn crawl(plan: Plan) -> Listing {
     ids_were_withheld(result.slots) and holes_were_withheld(result.slots)
   }
 
+  // Each request goes through the session, so no failure is believed without its control.
+  claim never uses api.Server except [Session.open, Session.fetch, Session.find_controls]
+
   var server = Session.open(plan.fields, plan.timing)
   spec total = server.total
   server.find_controls([[]])
