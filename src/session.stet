@@ -107,7 +107,9 @@ pub fn Session.fetch(edit self, query: Query, retries: Int = 1) -> Answer {
 fn Session.try_query(edit self, query: Query, retries: Int) -> Reply {
   claim @total == old @total
   claim if succeeds and result is :page(page) {
-    page.total == @total and api.is_page_for(query, page)
+    page.total == @total
+      and replies.gave(query, @total, page.issues)
+      and api.is_page_for(query, page)
   }
 
   var reply = ask(query, @timing, is_busy)
