@@ -10,12 +10,18 @@
   listed by the original server, which may have deleted or hidden that issue on purpose.
 - **How often must a failure repeat to be damage?** Hiccups that hit every try look the same, so
   rule 5 holds only up to `--rounds`: N rounds survive any 2N - 1 hiccups, and an outage that's
-  waited out counts as two. They also survive any number that come at most N in a row, but slowly,
-  since such a server may have to be read a field at a time.
+  waited out counts as two. Endless failures aren't taken for damage either, if at most N come in a
+  row. But such a server may be read a field at a time, or stop the run if they're 503s.
 - **What if no record at all gives an id, or some field?** Only time can tell that from an outage
   that spares the empty page, so the run keeps trying for `--patience`. If most records then get a
   503, it stops. Any other fault is written down as damage, or a field that's broken everywhere
-  would cost all the others. So rule 5 holds for such an outage only up to `--patience`.
+  would cost all the others. So rule 5 holds for such an outage only up to `--patience`. After that
+  the mirror patches the field everywhere, and the run can exit 0. The alternative is always to
+  stop. A field that fails even the empty page, on either server, already stops the run.
+- **Can a 200 with `"total": 0` be a disguised error?** Here it's believed. As the first reply it
+  gives an empty archive and exit 0, and later it stops the run as a change to the list.
+- **Should a color such as `#336699` be a reference?** Here it is, and shows up as `not_listed`.
+  The alternative is to look only in named fields, or to ignore numbers far above the newest id.
 
 ## Rules that must always hold
 1. One damaged record never costs us its readable neighbors, or its own readable fields.

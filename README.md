@@ -55,15 +55,15 @@ The work is held in memory. 500,000 issues took 1.4 GB, and made an archive of 3
   not to exist only if the server was asked for it, and sent the issue without it.
 - An id or a field is given up only after it was asked for by itself, from both directions. The
   forward request failed, and the backward one failed or gave a record that can't be this one. So a
-  failed page or a failed record is never enough, and nor is a request that found the server busy.
+  failed page or a failed record is never enough, and nor is a 429 or a failure to connect.
 - A failure counts only once the server has answered a later request. If a record is known to have
   come whole, or with just the same fields, that request asks for such a record. The search for one
   is only tested.
 - A page comes only from a 200, and has just the ids and the requested values in its body. A 200
   with a well-formed page that isn't empty is never taken for a failure.
 
-These stop at the HTTP client and the JSON parser. How a request becomes a URL, and which failures
-count as busy, are only tested. They don't say that the list stood still between requests.
+These stop at the HTTP client and the JSON parser. How a request becomes a URL is only tested. They
+don't say that the list stood still between requests.
 
 **Proved,** of the archive that's made from what was read:
 
@@ -88,9 +88,10 @@ mirror in the right roles, and the writing of the JSON, are only tested.
 
 - That all that's readable is read, and that outages and hiccups aren't taken for damage. That's
   compared with a model, for every way to damage four records and under many patterns of failure,
-  including outages that spare the empty page or hit only one field.
+  including outages that spare the empty page or hit only one field, failures that come in a
+  repeating pattern, and rate limits that give no 429.
 - That deleting one issue and filing or restoring another during a run never hides a third. That's
-  tried once in a run, at each of its first 39 requests or more, on small lists with damaged records.
+  tried on small lists with damaged records, with one such change at each of the first 39 requests.
 - The references, which fault a loss is blamed on, and that the file is whole or absent after a
   crash. A script rescues 50,000 issues over real sockets.
 
@@ -98,7 +99,8 @@ mirror in the right roles, and the writing of the JSON, are only tested.
 wherever the ids jump between two pages, the records on both sides are still in place at the end.
 
 No number of tries can tell damage from hiccups that hit every one of them. By default, a field or
-an id is given up after failing 22 times in four rounds: twice in a row from each direction, and five
-times in the last round, with the server shown to be working after each. Raise `--rounds` for a very
-unsteady server. If no record at all gives an id, or some field, the run first keeps trying for
-`--patience`, which is 15 minutes by default.
+an id is given up after failing 22 times in four rounds. A round tries twice from each direction,
+and the last round five times, and the server is then shown to be working. Raise `--rounds` for a
+very unsteady server. If no record at all gives an id, or some field, the run first keeps trying for
+`--patience`, which is 15 minutes by default. A field that's broken everywhere also costs about 10
+seconds for each issue, so on a large tracker it's better left out of `--fields`.
