@@ -5,8 +5,9 @@ import server/scenarios {
   CommandResult, FakeResponse, PeerRequest, Peers, peer_address, read_file, run_command, set_peer,
   write_file,
 }
-import ./api { Direction, Query }
+import ./api { Direction, Page, Query }
 import ./fake_tracker { Tracker, record, record_with }
+import ./listing { Id }
 
 with scenarios
 
@@ -16,6 +17,23 @@ shared type Servers {
   requests: Int = 0,
   no_records_until: Moment = Moment.epoch(),  // Until then, each page that has a record gets a 503.
   first_response: FakeResponse? = none,
+  quirks: List<Quirk> = [],
+}
+
+// The server gives this response in place of some of its pages.
+data Quirk { role: Text, pages: Pages, response: FakeResponse }
+
+type Pages =
+  | all
+  | past_the_end
+  | with_value(field: Text, Id)  // Those that have this field of this issue.
+
+fn Pages.has(self, query: Query, page: Page) -> Bool {
+  match self {
+    :all => true
+    :past_the_end => page.issues.is_empty()
+    :with_value(field, id) => query.fields.has(field) and page.issues.any(issue => issue.id == id)
+  }
 }
 
 Servers is Peers {
@@ -25,8 +43,12 @@ Servers is Peers {
     if @first_response.take() is some(response) { return response }
 
     server = if request.peer == "tracker" { @tracker } else { @mirror }
-    page = server.page(query_of(request) else panic("a malformed query"))
-      else return FakeResponse { status: 500 }
+    query = query_of(request) else panic("a malformed query")
+    page = server.page(query) else return FakeResponse { status: 500 }
+    for quirk in @quirks {
+      if quirk.role == request.peer and quirk.pages.has(query, page) { return quirk.response }
+    }
+
     if not page.issues.is_empty() and Clock.now() < @no_records_until {
       return FakeResponse { status: 503 }
     }
@@ -228,5 +250,81 @@ test "whatever fails, the archive is exact or it isn't there" {
     }
 
     expect has_expected_archive()
+  })
+}
+
+// ## Twenty healthy issues, on servers with quirks
+
+fn with_twenty_issues(quirks: [Quirk], scene: fn()) {
+  with_servers(() => {
+    Peers.tracker.records = List.filled_by(20, at => record(at + 1))
+    Peers.mirror.records =
+      List.filled_by(20, at => record_with(at + 1, `{"title":"old","body":"old"}`))
+    Peers.quirks = quirks
+    scene()
+  })
+}
+
+fn quirk(role: Str, pages: Pages, response: FakeResponse) -> Quirk {
+  Quirk { role, pages, response }
+}
+
+fn run_without_mirror(options: Str = "") -> CommandResult {
+  run_command("{peer_address("tracker")} out.json --fields title,body {options}")
+}
+
+fn expect_outcome(run: CommandResult, exit_code: Int, counts: Str) {
+  expect run.exit_code == exit_code
+  expect run.stdout.cut('\n').0 == "issues: 20 listed, {counts}"
+}
+
+// The items of one of the archive's lists, as they're written.
+fn archived(list: Str) -> List<Text> {
+  written = json.decode<Map<Text, json.RawJson>>(read_file("out.json") else "")
+  written[list].decode<List<json.RawJson>>().map(item => Text(item.text()))
+}
+
+fn count_of_zero() -> FakeResponse { FakeResponse { body: `{"total": 0, "issues": []}` } }
+
+test "a count of 0 past the end is just an empty page" {
+  with_twenty_issues([quirk("tracker", :past_the_end, count_of_zero())], () => {
+    expect_outcome(run_rescue(), 0, "20 complete, 0 patched, 0 lost")
+  })
+}
+
+test "a count of 0 isn't believed as the very first reply" {
+  with_twenty_issues([], () => {
+    Peers.first_response = count_of_zero()
+    expect_outcome(run_without_mirror(), 0, "20 complete, 0 patched, 0 lost")
+  })
+}
+
+test "a server that only ever counts 0 is refused when the patience runs out" {
+  role = each("tracker", "mirror")
+  with_twenty_issues([quirk(role, :all, count_of_zero())], () => {
+    start = Clock.now()
+    run = run_rescue("--patience 10s")
+    expect run.exit_code == 3 and read_file("out.json") is none
+    expect run.stderr.ends_with("rescue: can't read the {role}: it lists no issues\n")
+    expect 10s <= Clock.now() - start < 11s
+  })
+}
+
+test "a count of 0 for one record is damage, and a mirror that counts 0 past its end patches it" {
+  quirks = [
+    quirk("tracker", :with_value("body", 5), count_of_zero()),
+    quirk("mirror", :past_the_end, count_of_zero()),
+  ]
+
+  with_twenty_issues(quirks, () => {
+    expect_outcome(run_rescue(), 0, "19 complete, 1 patched, 0 lost")
+    expect archived("issues")[4].contains(`"body":{"source":"mirror","value":"old"}`)
+  })
+}
+
+test "a count of 0 for one record is blamed like any garbled page" {
+  with_twenty_issues([quirk("tracker", :with_value("body", 5), count_of_zero())], () => {
+    expect_outcome(run_without_mirror(), 1, "19 complete, 0 patched, 1 lost")
+    expect archived("lost_fields") == [`{"id":5,"field":"body","fault":"not a page of issues"}`]
   })
 }
