@@ -22,8 +22,9 @@ fn Plan.retries_in(self, round: Int) -> Int {
 }
 
 pub fn crawl(plan: Plan) -> Listing {
-  // **The whole list.** There's a slot for each issue that the server counted.
-  claim if succeeds { replies.counted(result.slots.size) }
+  // **The whole list.** There's a slot for each issue that the server counted, and a count of 0 is
+  // never believed.
+  claim if succeeds { replies.counted(result.slots.size) and result.slots.size > 0 }
 
   // **What the server sent.** Each id is where the server had it, and each field that isn't a hole
   // is as the server sent it for that issue.

@@ -156,6 +156,19 @@ test "all that's readable is read, on longer lists" (
   expect_all_that_is_readable(tracker, :calm, page_size, patience: 1s)
 }
 
+// One issue gives its id, or there might be no count to find.
+test "all that's readable is read, wherever the server counts 0" (
+  before: List<Damage>,
+  after: List<Damage>,
+  counts_zero_past_the_end: Bool,
+  counts_zero_for_a_crash: Bool,
+  page_size: Count,
+) {
+  records = damaged_records(before + [Damage.healthy] + after)
+  tracker = Tracker { records, counts_zero_past_the_end, counts_zero_for_a_crash }
+  expect_all_that_is_readable(tracker, :calm, page_size, patience: 1m)
+}
+
 fn battered_tracker() -> Tracker {
   records =
     damaged_records([:healthy, :bad_body, :healthy, :healthy, :destroyed, :bad_title, :healthy])

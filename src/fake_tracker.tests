@@ -20,6 +20,8 @@ pub data Tracker {
   looks_ahead: Bool = false,
   can_reverse: Bool = true,
   max_page: Int = 1000,
+  counts_zero_past_the_end: Bool = false,
+  counts_zero_for_a_crash: Bool = false,
 }
 
 // Returns none if the page crashes.
@@ -32,8 +34,12 @@ pub fn Tracker.page(self, query: Query) -> Page? {
 
   rest = sorted[min(query.offset, sorted.size)..]
   limit = min(query.limit, @max_page)
+  if rest.is_empty() and @counts_zero_past_the_end { return Page { total: 0, issues: [] } }
+
   for loaded in rest.first_items(if @looks_ahead { limit + 1 } else { limit }) {
-    if loaded.damaged.any(name => name == "id" or query.fields.has(name)) { return none }
+    if loaded.damaged.any(name => name == "id" or query.fields.has(name)) {
+      return if @counts_zero_for_a_crash { Page { total: 0, issues: [] } } else { none }
+    }
   }
 
   var issues = List<Issue>()
@@ -90,12 +96,17 @@ pub fn FakeServer.reply(edit self, query: Query, now: Moment) -> Reply {
   }
 
   if @passing_failure(query, now) is some(failure) { return :failed(failure) }
-  if @tracker.page(query) is some(page) { return :page(page) }
+  if @tracker.page(query) is some(page) {
+    return if api.is_page_for(query, page) { :page(page) } else { :failed(garbled()) }
+  }
+
   if @weather is :restarts(time) { @down_until = now + time }
   :failed(crash())
 }
 
 pub fn crash() -> Failure { Failure { cause: :crashed, fault: "HTTP 500" } }
+
+pub fn garbled() -> Failure { Failure { cause: :crashed, fault: "not a page of issues" } }
 
 pub fn unavailable() -> Failure { Failure { cause: :unavailable, fault: "HTTP 503" } }
 
