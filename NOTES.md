@@ -18,8 +18,6 @@
   would cost all the others. So rule 5 holds for such an outage only up to `--patience`. After that
   the mirror patches the field everywhere, and the run can exit 0. The alternative is always to
   stop. A field that fails even the empty page, on either server, already stops the run.
-- **Can a 200 with `"total": 0` be a disguised error?** Here it's believed. As the first reply it
-  gives an empty archive and exit 0, and later it stops the run as a change to the list.
 - **Should a color such as `#336699` be a reference?** Here it is, and shows up as `not_listed`.
   The alternative is to look only in named fields, or to ignore numbers far above the newest id.
 
@@ -30,6 +28,7 @@
 4. Every field names its true source, and the list of losses has all that's missing and no more.
 5. A hiccup or an outage is never written down as damage.
 6. An archive is written whole or not at all, and never over an earlier one.
+7. Exit 0 never comes with an empty archive.
 
 ## Other rules
 - A field that the original server answers without is taken not to exist, and isn't patched. One

@@ -17,7 +17,7 @@ the retries and the waits.
 | 0 | The archive was written, and nothing was lost. |
 | 1 | The archive was written, and it lists losses. |
 | 2 | An argument is wrong. |
-| 3 | No archive: a server refused, stayed down, or gave a list that changed or was out of order. |
+| 3 | No archive: a server refused, stayed down, listed no issues, or gave a list that changed or was out of order. |
 | 4 | The archive couldn't be written, or a file already has its name. |
 
 ## What the servers must answer
@@ -27,6 +27,10 @@ the retries and the waits.
 
 Issues are sorted by id, which is a whole number from 1 up, and `order` is `asc` or `desc`. A page
 may be shorter than `limit`, and one past the end is empty. A field may hold any JSON.
+
+A `total` of 0 is never believed. Past the end it's just an empty page, and anywhere else it's a
+failure, "not a page of issues". A server that gives no higher count within `--patience` is refused,
+even if it's truly empty.
 
 ## The archive
 

@@ -4,12 +4,15 @@ import json { Json, RawJson }
 import web
 import ./listing { Fault, Id, Issue }
 
+// A page this far along has no record that could crash it.
+pub const past_the_end = 1_000_000_000
+
 pub type Direction = asc | desc
 
 // `offset` counts from the end that `direction` starts at. The id comes whatever `fields` has.
 pub data Query { offset: Size, limit: Size, direction: Direction = :asc, fields: List<Text> }
 
-// `total` is how many issues the whole list has.
+// `total` is how many issues the whole list has, though a page past the end may say 0.
 pub data Page { total: Size, issues: List<Issue> }
 
 pub type Cause =
@@ -33,7 +36,8 @@ pub port Server {
     guarded claim if result is :ok(:page(page)) { is_page_for(query, page) }
 }
 
-// A server may send fewer issues than it was asked for, but has to send one if there are any.
+// A server may send fewer issues than it was asked for, but has to send one if there are any. A
+// count of 0 is an error in disguise, except past the end.
 pub fn is_page_for(query: Query, page: Page) -> Bool {
   has_right_size(query, page.total, page.issues.size)
     and page.issues.all(issue => issue.holes.is_empty() and not issue.is_id_inferred)
@@ -41,7 +45,7 @@ pub fn is_page_for(query: Query, page: Page) -> Bool {
 
 fn has_right_size(query: Query, total: Size, size: Size) -> Bool {
   most = min(query.limit, max(total - query.offset, 0))
-  size <= most and (size > 0 or most == 0)
+  size <= most and (size > 0 or most == 0) and (total > 0 or query.offset >= past_the_end)
 }
 
 pub type HttpServer { client: web.Client }

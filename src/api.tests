@@ -37,6 +37,7 @@ test "a 200 that isn't the page asked for counts as a crash" {
     `{"total": 9, "issues": [{"id": 0}]}`,
     `{"total": 9, "issues": [{"id": 99999999999999999999}]}`,
     `{"total": -1, "issues": []}`,
+    `{"total": 0, "issues": []}`,
   )
   expect failure_of(web.reply(200, body))
     == Failure { cause: :crashed, fault: "not a page of issues" }

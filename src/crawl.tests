@@ -1,5 +1,7 @@
 import ./api { Failure, Server }
-import ./fake_tracker { FakeServer, Record, Tracker, Turnover, Weather, crash, record, unavailable }
+import ./fake_tracker {
+  FakeServer, Record, Tracker, Turnover, Weather, crash, garbled, record, unavailable,
+}
 
 with Server = FakeServer { tracker: Tracker { records: [] } }
 
@@ -21,7 +23,22 @@ test "a record is asked for again only if it ends a page and the ids jump beside
   expect Server.get.calls[5..].map(call => call.args.query.offset).sorted() == [0, 5, 6, 8]
 }
 
-test "an empty tracker has no slots" { expect crawl(plan_with(100)).slots.is_empty() }
+test "an empty tracker is refused when the patience runs out" {
+  start = Clock.now()
+  expect crawl(plan_with(100, patience: 1m)) fails session.Stop.no_issues
+  expect 1m <= Clock.now() - start < 61s
+}
+
+test "the count is found behind long runs of destroyed records" {
+  destroyed = List.filled(40, Damage.destroyed)
+  tracker = Tracker {
+    records: damaged_records(destroyed + [Damage.healthy] + destroyed),
+    counts_zero_past_the_end: true,
+    counts_zero_for_a_crash: each(false, true),
+  }
+
+  expect_all_that_is_readable(tracker, :calm, 4, patience: 1m)
+}
 
 test "a server may send smaller pages than it's asked for" {
   Server.tracker = Tracker { records: healthy_records(5), max_page: 2 }
@@ -121,7 +138,13 @@ fn expect_all_that_is_readable(
   patience: Duration = forever,
 ) {
   with Server = FakeServer { tracker, weather } {
-    found = crawl(Plan { ..plan_with(page_size, patience), rounds })
+    plan = Plan { ..plan_with(page_size, patience), rounds }
+    if tracker.records.is_empty() {
+      expect crawl(plan) fails session.Stop.no_issues
+      return
+    }
+
+    found = crawl(plan)
     expect found.slots.size == tracker.records.size
     for at, real in tracker.records {
       expect found.slots[at].id()
@@ -236,6 +259,12 @@ test "an outage that spares the empty page costs nothing, whenever it begins" {
     weather = Weather.record_outage(first_request, 4m, field, failure)
     expect_all_that_is_readable(tracker, weather, 4, patience: 5m)
   }
+}
+
+test "an outage that counts 0 on every page costs nothing, whenever it begins" {
+  tracker = Tracker { ..battered_tracker(), counts_zero_past_the_end: true }
+  weather = Weather.record_outage(each(1..150), 20m, "id", garbled())
+  expect_all_that_is_readable(tracker, weather, 4, patience: 21m)
 }
 
 test "503s that spare the empty page and outlast the patience stop the crawl" {

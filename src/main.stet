@@ -140,6 +140,7 @@ fn read_server(role: Str, server: HttpServer, plan: Plan) -> Listing {
         reason: LogLine = match e {
           Stop(:refused(fault)) => "it refused to list its issues: {system.unquoted_line(fault)}"
           Stop(:down(fault)) => "it kept failing: {system.unquoted_line(fault)}"
+          Stop(:no_issues) => "it lists no issues"
           Stop(:changed) => "its list changed while it was being read"
           OutOfOrder(issue) => "it listed issue {issue.id} twice or out of order"
         }

@@ -9,14 +9,14 @@ import ./replies
 
 const longest_wait: Duration = 1m
 
-// A page this far along has no record that could crash it, and still gives the total.
-const past_the_end = 1_000_000_000
+// Each search for the total goes this many records further in from both ends of the list.
+const search_step = 16
 
 // `pause` is the first wait after a failure, and `patience` is the longest outage to wait out.
 pub data Timing { pause: Duration, patience: Duration }
 
 // Why a server can't be read to the end.
-pub type Stop = refused(Fault) | down(Fault) | changed
+pub type Stop = refused(Fault) | down(Fault) | no_issues | changed
 
 pub type Answer = issues(List<Issue>) | failed(Fault)
 
@@ -50,24 +50,56 @@ spec fn is_control_for(control: Query, fields: [Text], session: Session) -> Bool
 }
 
 pub fn Session.open(fields: [Text], timing: Timing) -> Session {
-  claim if succeeds { replies.counted(result.total) }
+  claim if succeeds { replies.counted(result.total) and result.total > 0 }
 
-  match ask(empty_page(fields), timing, failure => not suggests_wrong_address(failure)) {
-    :page(page) => Session {
-      timing,
-      total: page.total,
-      all_fields: fields,
-      latest_end: Clock.monotonic(),
-    }
+  var countdown = Countdown(timing)
+  reply = ask(empty_page(fields), timing, failure => not suggests_wrong_address(failure))
+  total = match reply {
+    :page(page) => if page.total > 0 { page.total } else { find_total(edit countdown) }
     :failed(failure) => fail Stop.refused(failure.fault)
   }
+
+  Session { timing, total, all_fields: fields, latest_end: Clock.monotonic() }
+}
+
+// Looks for a page with a count above 0. Any record may be damaged, and any failure may pass.
+fn find_total(edit countdown: Countdown) -> Size {
+  claim if succeeds { replies.counted(result) and result > 0 }
+
+  var reach: Size = 0
+  loop {
+    reach += search_step
+    for query in ids_near_the_ends(reach) + [empty_page([])] {
+      match ask_until(countdown, query, is_busy) {
+        :page(page) => if page.total > 0 { return page.total }
+        :failed(failure) => {
+          if not countdown.has_time_after(failure) { fail Stop.no_issues }
+          rest(failure.retry_after)
+        }
+      }
+    }
+
+    Log.line("waiting for the server: it hasn't counted any issues")
+    countdown.rest()
+  }
+}
+
+fn ids_near_the_ends(reach: Size) -> List<Query> {
+  var queries = List<Query>()
+  for offset in 0..reach {
+    for direction in Direction.all {
+      queries.push(Query { offset, limit: 1, direction, fields: [] })
+    }
+  }
+
+  queries
 }
 
 fn suggests_wrong_address(failure: Failure) -> Bool {
   failure.cause == :refused or failure.is_lasting
 }
 
-fn empty_page(fields: [Text]) -> Query { Query { offset: past_the_end, limit: 1, fields } }
+fn empty_page(fields: [Text]) -> Query { Query { offset: api.past_the_end, limit: 1, fields } }
 
 // Returns `:failed` if the query and its retries all failed, starting when the server was known to
 // be working.
@@ -169,15 +201,12 @@ pub fn Session.find_controls(edit self, field_lists: [List<Text>]) {
   claim @total == old @total
 
   var wanted = field_lists.filter(fields => not @search(fields, is_last_search: false))
-  deadline = Clock.monotonic() + @timing.patience
-  var delay = @timing.pause, is_last_search = false
+  var countdown = Countdown(@timing), is_last_search = false
   while not wanted.is_empty() and not is_last_search {
     Log.line("waiting for the server: no record gives its {wanted[0].first() else "id"}")
-    time_left = max(deadline - Clock.monotonic(), 0s)
-    is_last_search = time_left <= delay
-    rest(min(delay, time_left))
+    is_last_search = countdown.time_left() <= countdown.delay
+    countdown.rest()
     wanted = wanted.filter(fields => not @search(fields, is_last_search))
-    delay = longer(delay)
   }
 }
 
@@ -185,7 +214,7 @@ pub fn Session.find_controls(edit self, field_lists: [List<Text>]) {
 // that says it's unavailable for most records is believed, once the patience has run out. The rest
 // may be damaged, and crash before they can say so.
 fn Session.search(edit self, fields: [Text], is_last_search: Bool) -> Bool {
-  if @total == 0 or @control_for(fields) is not none { return true }
+  if @control_for(fields) is not none { return true }
 
   deadline = Clock.monotonic() + @timing.patience
   var tried = Set<Size>(), unavailable = Set<Size>(), is_unavailable = false, fault: Fault = ""
@@ -239,7 +268,7 @@ fn wait_for(control: Query, timing: Timing) -> Bool {
   true
 }
 
-// Sends the query, and repeats it at growing intervals while `should_wait` says so of its failure.
+// Sends the query, and waits out each failure that `should_wait` picks, or else stops the run.
 fn ask(query: Query, timing: Timing, should_wait: fn(Failure) -> Bool) -> Reply {
   claim if succeeds and result is :page(page) {
     replies.gave(query, page.total, page.issues) and api.is_page_for(query, page)
@@ -251,30 +280,53 @@ fn ask(query: Query, timing: Timing, should_wait: fn(Failure) -> Bool) -> Reply 
 
   claim if succeeds and result is :page(_) { last Server.get(query) returned :ok(:page(_)) }
 
-  deadline = Clock.monotonic() + timing.patience
-  var delay = timing.pause
+  reply = ask_until(Countdown(timing), query, should_wait)
+  if reply is :failed(failure) and should_wait(failure) { fail outage(failure) }
+  reply
+}
+
+// Sends the query, and repeats it while there's time and `should_wait` says so of its failure.
+fn ask_until(limit: Countdown, query: Query, should_wait: fn(Failure) -> Bool) -> Reply {
+  var countdown = limit
   loop {
     :ok(reply) = Server.get(query) else fail Stop.down("the request was interrupted")
     :failed(failure) = reply else return reply
-    if not should_wait(failure) { return reply }
+    if not should_wait(failure) or not countdown.has_time_after(failure) { return reply }
 
-    time_left = deadline - Clock.monotonic()
-    if time_left <= 0s { fail Stop.down(failure.fault) }
     Log.line("waiting for the server: {system.unquoted_line(failure.fault)}")
-    wait_after(failure, min(delay, time_left), time_left)
-    delay = longer(delay)
+    countdown.rest(at_least: failure.retry_after)
   }
 }
 
-fn longer(delay: Duration) -> Duration { max(delay, min(delay * 2, longest_wait)) }
+// Waits that grow longer, until the patience runs out. `delay` is the next one.
+type Countdown { deadline: MonotonicTime, delay: Duration }
+
+fn Countdown.new(timing: Timing) -> Countdown {
+  Countdown { deadline: Clock.monotonic() + timing.patience, delay: timing.pause }
+}
+
+fn Countdown.time_left(self) -> Duration { max(@deadline - Clock.monotonic(), 0s) }
+
+// Whether another try can start in time, after the wait that the server asked for.
+fn Countdown.has_time_after(self, failure: Failure) -> Bool {
+  time_left = @time_left()
+  time_left > 0s and failure.retry_after <= time_left
+}
+
+fn Countdown.rest(edit self, at_least: Duration = 0s) {
+  rest(max(min(@delay, @time_left()), at_least))
+  @delay = max(@delay, min(@delay * 2, longest_wait))
+}
 
 // Waits for `delay`, or for longer if the server asked for that.
 fn wait_after(failure: Failure, delay: Duration, patience: Duration) {
-  if failure.retry_after > patience {
-    fail Stop.down("{failure.fault}, with a wait of {failure.retry_after}")
-  }
-
+  if failure.retry_after > patience { fail outage(failure) }
   rest(max(delay, failure.retry_after))
+}
+
+fn outage(failure: Failure) -> Stop {
+  if failure.retry_after == 0s { return :down(failure.fault) }
+  :down("{failure.fault}, with a wait of {failure.retry_after}")
 }
 
 pub fn rest(time: Duration) {
