@@ -26,14 +26,14 @@ pub data Tracker {
 
 // Returns none if the page crashes.
 pub fn Tracker.page(self, query: Query) -> Page? {
-  sorted = if query.direction == :desc and @can_reverse {
-    @records.reversed()
+  limit = min(query.limit, @max_page)
+  count = max(@records.size - query.offset, 0)
+  rest = if query.direction == :desc and @can_reverse {
+    @records[..count].last_items(limit + 1).reversed()
   } else {
-    copy @records
+    copy @records.last_items(count).first_items(limit + 1)
   }
 
-  rest = sorted[min(query.offset, sorted.size)..]
-  limit = min(query.limit, @max_page)
   if rest.is_empty() and @counts_zero_past_the_end { return Page { total: 0, issues: [] } }
 
   for loaded in rest.first_items(if @looks_ahead { limit + 1 } else { limit }) {

@@ -26,12 +26,16 @@ data Quirk { role: Text, pages: Pages, response: FakeResponse }
 type Pages =
   | all
   | past_the_end
+  | naming(field: Text)          // Those that ask for this field, even past the end.
+  | with_any(field: Text)        // Those that have this field of any issue.
   | with_value(field: Text, Id)  // Those that have this field of this issue.
 
 fn Pages.has(self, query: Query, page: Page) -> Bool {
   match self {
     :all => true
     :past_the_end => page.issues.is_empty()
+    :naming(field) => query.fields.has(field)
+    :with_any(field) => query.fields.has(field) and not page.issues.is_empty()
     :with_value(field, id) => query.fields.has(field) and page.issues.any(issue => issue.id == id)
   }
 }
@@ -289,6 +293,7 @@ fn count_of_zero() -> FakeResponse { FakeResponse { body: `{"total": 0, "issues"
 test "a count of 0 past the end is just an empty page" {
   with_twenty_issues([quirk("tracker", :past_the_end, count_of_zero())], () => {
     expect_outcome(run_rescue(), 0, "20 complete, 0 patched, 0 lost")
+    expect archived("unread_fields") == []
   })
 }
 
@@ -326,5 +331,104 @@ test "a count of 0 for one record is blamed like any garbled page" {
   with_twenty_issues([quirk("tracker", :with_value("body", 5), count_of_zero())], () => {
     expect_outcome(run_without_mirror(), 1, "19 complete, 0 patched, 1 lost")
     expect archived("lost_fields") == [`{"id":5,"field":"body","fault":"not a page of issues"}`]
+  })
+}
+
+fn status(code: Int) -> FakeResponse { FakeResponse { status: code } }
+
+fn unread(server: Str, field: Str, fault: Str) -> Text {
+  "\{\"server\":\"{server}\",\"field\":\"{field}\",\"fault\":\"{fault}\"\}"
+}
+
+test "a field that no record gives is patched and named, and the exit code is 1" {
+  (pages, response, fault): (Pages, FakeResponse, Text) = each(
+    (:with_any("body"), status(500), "HTTP 500"),
+    (:with_any("body"), status(503), "HTTP 503"),
+    (:naming("body"), status(400), "HTTP 400"),
+    (:naming("body"), status(429), "HTTP 429"),
+    (:naming("body"), count_of_zero(), "not a page of issues"),
+    (:naming("body"), FakeResponse { delay_ms: 31_000 }, "timed out"),
+  )
+  with_twenty_issues([quirk("tracker", pages, response)], () => {
+    run = run_rescue()
+    expect_outcome(run, 1, "0 complete, 20 patched, 0 lost")
+    expect archived("issues").all(entry => entry.contains(`"title":{"source":"original"`))
+    expect archived("lost_fields") == []
+    expect archived("unread_fields") == [unread("original", "body", fault)]
+    expect run.stderr.contains("unread field: the original server gave no body: {fault}\n")
+  })
+}
+
+test "a field that just one record gives isn't unread" {
+  with_twenty_issues([], () => {
+    for edit real in Peers.tracker.records {
+      if real.id != 13 { real.damaged = ["body"] }
+    }
+
+    expect_outcome(run_rescue(), 0, "1 complete, 19 patched, 0 lost")
+    expect archived("unread_fields") == []
+  })
+}
+
+test "the mirror's unread field is named, and leaves the exit code alone" {
+  with_twenty_issues([quirk("mirror", :naming("body"), status(400))], () => {
+    run = run_rescue()
+    expect_outcome(run, 0, "20 complete, 0 patched, 0 lost")
+    expect archived("unread_fields") == [unread("mirror", "body", "HTTP 400")]
+    expect run.stderr.contains("unread field: the mirror server gave no body: HTTP 400\n")
+  })
+}
+
+test "a hole in the mirror's unread field is lost" {
+  with_twenty_issues([quirk("mirror", :naming("body"), status(400))], () => {
+    Peers.tracker.records[4].damaged = ["body"]
+    expect_outcome(run_rescue(), 1, "19 complete, 0 patched, 1 lost")
+    expect archived("lost_fields") == [`{"id":5,"field":"body","fault":"HTTP 500"}`]
+    expect archived("issues")[4].contains(`"title":{"source":"original","value":"title 5"}`)
+  })
+}
+
+test "the original's unread fields come first, in the order of the fields, each with its own fault" {
+  quirks = [
+    quirk("tracker", :naming("body"), status(400)),
+    quirk("tracker", :with_any("title"), status(503)),
+    quirk("mirror", :with_any("title"), status(500)),
+  ]
+
+  with_twenty_issues(quirks, () => {
+    expect_outcome(run_rescue("--patience 1m"), 1, "0 complete, 0 patched, 20 lost")
+    expect archived("lost_fields").all(loss => loss.ends_with(`"title","fault":"HTTP 503"}`))
+    expect archived("unread_fields") == [
+      unread("original", "title", "HTTP 503"),
+      unread("original", "body", "HTTP 400"),
+      unread("mirror", "title", "HTTP 500"),
+    ]
+  })
+}
+
+test "503s for all the requested fields leave no archive" {
+  role = each("tracker", "mirror")
+  with_twenty_issues(
+    ["title", "body"].map(name => quirk(role, :with_any(name), status(503))),
+    () => {
+      run = run_rescue("--patience 1m")
+      expect run.exit_code == 3 and read_file("out.json") is none
+      expect run.stderr.ends_with("rescue: can't read the {role}: it kept failing: HTTP 503\n")
+    },
+  )
+}
+
+test "an unread field of 2,000 issues takes at most 90 minutes" {
+  set_time_limit(300s)
+  values = `{"title":1,"body":2,"state":3,"author":4,"labels":5,"created_at":6}`
+  with_servers(() => {
+    Peers.tracker.records = List.filled_by(2000, at => record_with(at + 1, values, ["comments"]))
+    start = Clock.now()
+    run = run_command("{peer_address("tracker")} out.json")
+    expect Clock.now() - start <= 90m
+    expect run.exit_code == 1
+      and run.stdout.starts_with("issues: 2000 listed, 0 complete, 0 patched, 2000 lost")
+    expect archived("issues").all(entry => entry.count(`"source":"original"`) == 6)
+    expect archived("unread_fields") == [unread("original", "comments", "HTTP 500")]
   })
 }
