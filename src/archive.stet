@@ -61,6 +61,15 @@ pub fn Archive.new(
   }
 }
 
+// There are issues, and no field failed for all of them on the original server.
+pub spec fn Archive.has_each_field_from_original(self) -> Bool {
+  not @issues.is_empty() and every name in @fields {
+    any entry in @issues {
+      entry.id is not none and entry.fields.get(name) is none | some(:original(_))
+    }
+  }
+}
+
 fn summarize(issues: [Entry]) -> Summary {
   claim result.complete + result.patched + result.lost == issues.size
   claim result.listed == issues.size

@@ -151,7 +151,8 @@ fn expect_all_that_is_readable(
         == if is_readable(tracker, at, "id") { some(real.id) } else { none }
       :issue(issue) = found.slots[at] else continue
       for name, value in real.values {
-        expect issue.holes.has(name) == not is_readable(tracker, at, name)
+        is_broken = weather is :broken_field(field, _, _) and field == name
+        expect issue.holes.has(name) == (is_broken or not is_readable(tracker, at, name))
         expect issue.values.get(name)?.text()
           == if issue.holes.has(name) { none } else { some(value.text()) }
       }
@@ -310,6 +311,34 @@ test "a fault that no record escapes is damage only after one wait of the patien
   start = Clock.now()
   expect crawl(plan_with(100)).find(1)?.holes.keys() == ["title", "body"]
   expect 30m < Clock.now() - start < 33m
+}
+
+type Refusal = busy | refused | unavailable | crashed
+
+fn Refusal.failure(self) -> Failure {
+  Failure { cause: api.Cause.from_name(@name) else panic("not a cause"), fault: @name }
+}
+
+test "a field that no record gives costs no other field, however it fails" (
+  damage: List<Damage>,
+  looks_ahead: Bool,
+  is_title: Bool,
+  refusal: Refusal,
+  spares_the_empty_page: Bool,
+) {
+  field = if is_title { "title" } else { "body" }
+  weather = Weather.broken_field(field, refusal.failure(), spares_the_empty_page)
+  tracker = Tracker { records: damaged_records(damage), looks_ahead }
+  expect_all_that_is_readable(tracker, weather, 4, patience: 1m)
+}
+
+test "a field that no record gives costs the patience and two seconds an issue, however it fails" {
+  (count, refusal) = (each(5, 20, 300), each(Refusal.all))
+  Server.tracker.records = healthy_records(count)
+  Server.weather = :broken_field("body", refusal.failure(), each(false, true))
+  start = Clock.now()
+  _ = crawl(Plan { ..plan_with(100), rounds: 4, timing: Timing { pause: 500ms, patience: 15m } })
+  expect 15m <= Clock.now() - start <= 15m + 2s * count
 }
 
 test "the rounds are far enough apart to outlast a short lock on one record" {

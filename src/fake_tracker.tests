@@ -67,6 +67,8 @@ pub type Weather =
   | record_outage(first_request: Int, Duration, field: Text, Failure)
   // Each page that has a record with this field gets a 503, unless its damage crashes it first.
   | field_unavailable(field: Text)
+  // Each request that names this field fails for good, unless it's past the end and that's spared.
+  | broken_field(field: Text, Failure, spares_the_empty_page: Bool)
 
 // Just before this request, the issue at one position goes, and another is filed or restored.
 pub data Turnover {
@@ -136,6 +138,11 @@ fn FakeServer.passing_failure(edit self, query: Query, now: Moment) -> Failure? 
     :field_unavailable(field) => (field == "id" or query.fields.has(field))
       and @tracker.page(query) is some(page)
       and not page.issues.is_empty()
+    :broken_field(field, failure, spares_the_empty_page) => {
+      is_spared = spares_the_empty_page and query.offset >= @tracker.records.size
+      if query.fields.has(field) and not is_spared { return failure }
+      false
+    }
     :locked(id, until) => now < until
       and @tracker.page(query) is some(page)
       and page.issues.any(issue => issue.id == id)

@@ -61,6 +61,10 @@ fn main() -> u8 {
     result == if rescued.summary.lost == 0 { 0 } else { 1 }
   }
 
+  // **No false success.** Exit 0 never comes with an empty archive, or with a field that failed for
+  // all of the tracker's issues.
+  claim every rescue(_) returned rescued { result != 0 or rescued.has_each_field_from_original() }
+
   claim if rescue failed _ { result > 1 }
 
   options = cli.read<Options>("rescue") catch e { return cli.report(e) }
