@@ -28,11 +28,11 @@
 4. Every field names its true source, and the list of losses has all that's missing and no more.
 5. A hiccup or an outage is never written down as damage.
 6. An archive is written whole or not at all, and never over an earlier one.
-7. Exit 0 never comes with an empty archive.
+7. Exit 0 never comes with an empty archive, or when a field failed for all of the tracker's issues.
 
 ## Other rules
 - A field that the original server answers without is taken not to exist, and isn't patched. One
-  that the mirror answers without stays lost.
+  that the mirror answers without stays lost. Either answer keeps the field from being unread.
 - The mirror is trusted to be the same project, with the same ids. It's read first and in full, and
   its own damage is worked around in the same way.
 - Any repeatable failure of one request can be damage, even a 404, a hang or a 200 that's garbled.

@@ -14,8 +14,8 @@ the retries and the waits.
 
 | Exit code | Meaning |
 |-|-|
-| 0 | The archive was written, and nothing was lost. |
-| 1 | The archive was written, and it lists losses. |
+| 0 | The archive was written, nothing was lost, and the original has no unread field. |
+| 1 | The archive was written, and it lists losses, or an unread field of the original. |
 | 2 | An argument is wrong. |
 | 3 | No archive: a server refused, stayed down, listed no issues, or gave a list that changed or was out of order. |
 | 4 | The archive couldn't be written, or a file already has its name. |
@@ -44,6 +44,9 @@ even if it's truly empty.
   that would fit there. Where the neighbors leave only one id possible, the record gets that id
   instead, is marked `is_id_inferred`, and can be patched. At either end of the list, a gap's
   `previous_id` or `next_id` is `null`, as is the `id` of each lost record's entry in `issues`.
+- `unread_fields` has each field that a server gave for no record, though it gave ids, with its
+  commonest fault. The `original`'s come first, and then the `mirror`'s. Standard error names them
+  too. **An unread field may be a long outage, and is worth another run.**
 - `broken_references` has each `#12` or link whose target is `lost`, `perhaps_lost` (it would fit
   among the lost records), `only_in_mirror` or `not_listed`.
 

@@ -2,7 +2,7 @@
 import json { Json }
 import ./gaps
 import ./listing { Listing }
-import ./losses { LostField, LostRecords }
+import ./losses { LostField, LostRecords, UnreadField }
 import ./merge { Entry, Status }
 import ./references
 
@@ -15,6 +15,7 @@ pub type Archive {
   issues: List<Entry>,
   lost_fields: List<LostField>,
   lost_records: List<LostRecords>,
+  pub readonly unread_fields: List<UnreadField>,
   pub readonly references: references.Report,
 }
 
@@ -28,6 +29,9 @@ pub fn Archive.new(
   claim result.lost_fields == losses.lost_fields(result.issues)
   claim losses.has_no_repeats(result.lost_fields)
   claim result.lost_records == losses.lost_records(original, mirror)
+  claim result.unread_fields
+    == losses.unread_fields(:original, original, fields)
+      + losses.unread_fields(:mirror, mirror, fields)
   claim result.summary == summarize(result.issues) and result.summary.listed == original.slots.size
   claim result.summary.complete + result.summary.patched + result.summary.lost
     == original.slots.size
@@ -35,6 +39,8 @@ pub fn Archive.new(
   // The exit code rests on this: the count of lost issues is 0 just when no loss is listed.
   claim (result.summary.lost == 0)
     == (result.lost_fields.is_empty() and result.lost_records.is_empty())
+
+  claim if original.slots.size > 0 and result.is_success() { result.has_each_field_from_original() }
 
   issues = merge.merge(fields, original, mirror)
   lost_fields = losses.lost_fields(issues)
@@ -56,9 +62,16 @@ pub fn Archive.new(
     fields,
     lost_fields,
     lost_records,
+    unread_fields: losses.unread_fields(:original, original, fields)
+      + losses.unread_fields(:mirror, mirror, fields),
     references: references.check(issues, gaps.find(original), mirror, link_fields),
     issues,
   }
+}
+
+// A field that came only from the mirror may be out of date everywhere, so it counts like a loss.
+pub fn Archive.is_success(self) -> Bool {
+  @summary.lost == 0 and not @unread_fields.any(unread => unread.server == :original)
 }
 
 // There are issues, and no field failed for all of them on the original server.
@@ -93,6 +106,7 @@ pub fn Archive.json(self) -> Text {
   var out = "\{\n\"summary\":{json.encode(@summary)},\n\"fields\":{json.encode(@fields)}"
   add_list(edit out, "lost_fields", @lost_fields)
   add_list(edit out, "lost_records", @lost_records)
+  add_list(edit out, "unread_fields", @unread_fields)
   out.add(",\n\"references_checked\":{@references.checked}")
   add_list(edit out, "broken_references", @references.broken)
   add_list(edit out, "issues", @issues)

@@ -112,6 +112,29 @@ pub fn Listing.has_room_beside(self, position: Size) -> Bool {
   has_room_before or has_room_after
 }
 
+// The server gave ids, and failed to give this field for each of them.
+pub spec fn is_unread(slots: [Slot], name: Str) -> Bool {
+  (any slot in slots { slot is :issue(_) }) and every slot in slots {
+    if slot is :issue(issue) { issue.holes.has(name) }
+  }
+}
+
+// Returns the commonest fault of an unread field, or none if the field isn't unread.
+pub fn Listing.unread_fault(self, name: Str) -> Fault? {
+  claim (result is not none) == is_unread(@slots, name)
+
+  var votes = Map<Fault, Int>()
+  for slot in @slots {
+    :issue(issue) = slot else continue
+    fault = try issue.holes.get(name)
+
+    // An inferred issue has the fault of its id, which says nothing about this field.
+    votes.get_or_insert(fault, 0) += if issue.is_id_inferred { 0 } else { 1 }
+  }
+
+  votes.keys().max_by(fault => votes[fault])
+}
+
 fn Listing.id_before(self, position: Size) -> Id? {
   require position <= @slots.size
 

@@ -1,4 +1,4 @@
-// The list of what neither server could give.
+// The lists of what neither server could give, and of the fields that one of them never gave.
 import json { Json }
 import ./gaps { Gap }
 import ./listing { Fault, Id, Listing }
@@ -10,6 +10,11 @@ pub LostField is Json
 // `mirror_candidates` are the mirror's issues that would fit the gap, for a person to look into.
 pub data LostRecords { gap: Gap, mirror_candidates: List<Id> }
 pub LostRecords is Json
+
+pub type Role = original | mirror
+
+pub data UnreadField { server: Role, field: Text, fault: Fault }
+pub UnreadField is Json
 
 pub fn lost_fields(entries: [Entry]) -> List<LostField> {
   // **An exact list.** It has each field that's marked lost, once, and no other.
@@ -96,4 +101,28 @@ fn ids_in(gap: Gap, ids: [Id]) -> [Id] {
 
 spec fn lies_in(gap: Gap, id: Id) -> Bool {
   listing.are_in_order(gap.previous_id, id) and listing.are_in_order(id, gap.next_id)
+}
+
+pub fn unread_fields(server: Role, found: Listing, fields: [Text]) -> List<UnreadField> {
+  // Each field that's unread on this server is listed, and no other.
+  claim every unread in result {
+    unread.server == server
+      and fields.has(unread.field)
+      and listing.is_unread(found.slots, unread.field)
+  }
+
+  claim every name in fields {
+    if listing.is_unread(found.slots, name) {
+      any unread in result { unread.field == name }
+    }
+  }
+
+  var unread = List<UnreadField>()
+  for field in fields {
+    if found.unread_fault(field) is some(fault) {
+      unread.push(UnreadField { server, field, fault })
+    }
+  }
+
+  unread
 }

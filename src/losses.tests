@@ -1,3 +1,4 @@
+import ./listing { Issue }
 import ./merge
 import ./samples { issue_of, listing_of }
 
@@ -13,4 +14,23 @@ test "a gap lists the mirror's issues that would fit it" {
   lost = lost_records(listing_of([none, 3, none, 7, none]), listing_of([3, 4, none, 6, 7, 8]))
   expect lost.map(records => "{records.gap.position} {records.mirror_candidates}")
     == ["0 []", "2 [4, 6]", "4 [8]"]
+}
+
+test "an unread field has its commonest fault, among the issues that gave their ids" {
+  var found = listing_of([none])
+  for at, fault in ["HTTP 503", "HTTP 400", "HTTP 400", "HTTP 500", "HTTP 500", "HTTP 500"] {
+    found.push(Issue { ..Issue.unread(at + 2, ["body"], fault), is_id_inferred: at >= 3 })
+  }
+
+  expect unread_fields(:mirror, found, ["title", "body"])
+    == [UnreadField { server: :mirror, field: "body", fault: "HTTP 400" }]
+}
+
+test "a field isn't unread if no record gave an id, or if one was sent without that field" {
+  var found = listing_of([none])
+  expect unread_fields(:original, found, ["body"]) == []
+
+  found.push(issue_of(2, `{}`, ["body"]))
+  found.push(issue_of(3, `{}`))
+  expect unread_fields(:original, found, ["body"]) == []
 }

@@ -58,7 +58,8 @@ type Failure = bad_argument(LogLine) | unreadable(LogLine) | not_saved(LogLine)
 
 fn main() -> u8 {
   claim every rescue(_) returned rescued {
-    result == if rescued.summary.lost == 0 { 0 } else { 1 }
+    has_unread = any unread in rescued.unread_fields { unread.server == :original }
+    result == if rescued.summary.lost == 0 and not has_unread { 0 } else { 1 }
   }
 
   // **No false success.** Exit 0 never comes with an empty archive, or with a field that failed for
@@ -77,7 +78,7 @@ fn main() -> u8 {
   }
 
   print_summary(rescued)
-  if rescued.summary.lost == 0 { 0 } else { 1 }
+  if rescued.is_success() { 0 } else { 1 }
 }
 
 fn print_summary(rescued: Archive) {
@@ -86,6 +87,11 @@ fn print_summary(rescued: Archive) {
 
   references = rescued.references
   Console.print("references: {references.checked} checked, {references.broken.size} broken")
+
+  for unread in rescued.unread_fields {
+    (field, fault) = (system.unquoted_line(unread.field), system.unquoted_line(unread.fault))
+    Log.line("unread field: the {unread.server.name} server gave no {field}: {fault}")
+  }
 }
 
 fn rescue(options: Options) -> Archive {

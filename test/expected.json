@@ -7,6 +7,7 @@
 "lost_records":[
 {"gap":{"position":4,"count":1,"previous_id":4,"next_id":7},"mirror_candidates":[5]}
 ],
+"unread_fields":[],
 "references_checked":4,
 "broken_references":[
 {"from":1,"field":"body","to":5,"problem":"perhaps_lost"},

@@ -102,7 +102,7 @@ for entry in archive["issues"]:
     assert fields == {name: expected_field(entry["id"], name) for name in FIELDS}, entry
     assert entry["status"] == expected_status(entry["id"]), entry
 
-assert archive["lost_records"] == []
+assert archive["lost_records"] == [] and archive["unread_fields"] == []
 assert [(loss["id"], loss["field"]) for loss in archive["lost_fields"]] == [
     (id, name) for id in damaged_ids for name in FIELDS if expected_field(id, name)[0] == "lost"
 ]
