@@ -12,12 +12,9 @@
   rule 5 holds only up to `--rounds`: N rounds survive any 2N - 1 hiccups, and an outage that's
   waited out counts as two. Endless failures aren't taken for damage either, if at most N come in a
   row. But such a server may be read a field at a time, or stop the run if they're 503s.
-- **What if no record at all gives an id, or some field?** Only time can tell that from an outage
-  that spares the empty page, so the run keeps trying for `--patience`. If most records then get a
-  503, it stops. Any other fault is written down as damage, or a field that's broken everywhere
-  would cost all the others. So rule 5 holds for such an outage only up to `--patience`. After that
-  the mirror patches the field everywhere, and the run can exit 0. The alternative is always to
-  stop. A field that fails even the empty page, on either server, already stops the run.
+- **What if no record at all gives an id?** Only time can tell that from an outage that spares the
+  empty page, so the run keeps trying for `--patience`. If most records then get a 503, it stops.
+  Any other fault is written down as damage.
 - **Should a color such as `#336699` be a reference?** Here it is, and shows up as `not_listed`.
   The alternative is to look only in named fields, or to ignore numbers far above the newest id.
 
@@ -29,10 +26,14 @@
 5. A hiccup or an outage is never written down as damage.
 6. An archive is written whole or not at all, and never over an earlier one.
 7. Exit 0 never comes with an empty archive, or when a field failed for all of the tracker's issues.
+8. One field that can't be read never costs us the others.
 
 ## Other rules
 - A field that the original server answers without is taken not to exist, and isn't patched. One
   that the mirror answers without stays lost. Either answer keeps the field from being unread.
+- A field that no record has given is asked for, newest record first, for `--patience`, and then
+  twice more from each direction for every issue. If that gives nothing, it's unread, and gets no
+  `--rounds`. The run stops only if every requested field is unread, with a 503 for most records.
 - The mirror is trusted to be the same project, with the same ids. It's read first and in full, and
   its own damage is worked around in the same way.
 - Any repeatable failure of one request can be damage, even a 404, a hang or a 200 that's garbled.

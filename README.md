@@ -109,5 +109,6 @@ No number of tries can tell damage from hiccups that hit every one of them. By d
 an id is given up after failing 22 times in four rounds. A round tries twice from each direction,
 and the last round five times, and the server is then shown to be working. Raise `--rounds` for a
 very unsteady server. If no record at all gives an id, or some field, the run first keeps trying for
-`--patience`, which is 15 minutes by default. A field that's broken everywhere also costs about 10
-seconds for each issue, so on a large tracker it's better left out of `--fields`.
+`--patience`, which is 15 minutes by default. An unread field costs that, and then one `--pause` and
+about 20 requests for each issue. It doesn't stop the run, unless all the requested fields get 503s.
+A long outage of a field that was given earlier does stop it.

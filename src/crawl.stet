@@ -6,6 +6,9 @@ import ./session { Answer, Session, Timing }
 
 const pauses_between_rounds = 20
 
+// With the failure of its whole record, that gives each hole three faults, to outvote a hiccup.
+const passes_for_a_missing_field = 2
+
 pub type Count = Int where it >= 1
 
 // `rounds` is how many times to come back to something before giving it up as damaged.
@@ -33,15 +36,20 @@ pub fn crawl(plan: Plan) -> Listing {
   // **No cost to a neighbor.** An id or a field is missing only if the server failed to give it by
   // itself. That a page failed, or the rest of the record, is never enough.
   claim if succeeds {
-    ids_were_withheld(result.slots) and holes_were_withheld(result.slots)
+    ids_were_withheld(result.slots) and holes_were_withheld(result.slots, plan.fields)
   }
 
   // Each request goes through the session, so no failure is believed without its control.
-  claim never uses api.Server except [Session.open, Session.fetch, Session.find_controls]
+  claim never uses api.Server except [
+    Session.open,
+    Session.fetch,
+    Session.wait_for_an_id,
+    Session.wait_for_fields,
+  ]
 
   var server = Session.open(plan.fields, plan.timing)
   spec total = server.total
-  server.find_controls([[]])
+  server.wait_for_an_id()
 
   var found = sweep(edit server, plan), history = FaultHistory {}
   for round in 0..plan.rounds {
@@ -55,18 +63,27 @@ pub fn crawl(plan: Plan) -> Listing {
     }
   }
 
-  if found.slots.any(slot => slot is :issue(_)) {
-    server.find_controls(plan.fields.map(name => [name]))
+  has_ids = found.slots.any(slot => slot is :issue(_))
+  if has_ids { server.wait_for_fields(plan.retries_in(plan.rounds - 1)) }
+
+  // The wait has outlasted any hiccup, so a field that's still missing gets single tries and no
+  // rounds. If some record gives it after all, it gets them like any other.
+  missing = plan.fields.filter(name => not server.gives(name))
+  for _ in 0..passes_for_a_missing_field {
+    _ = read_holes(edit server, edit found, edit history, missing, retries: 0)
   }
+
+  given = plan.fields.filter(name => server.gives(name))
+  if has_ids and given.is_empty() { server.check_is_available() }
 
   for round in 0..plan.rounds {
     invariant server.total == total and found.slots.size == total
     invariant is_as_sent(found.slots, total, plan.fields)
     invariant ids_were_withheld(found.slots)
-    invariant round == 0 or holes_were_withheld(found.slots)
+    invariant round == 0 or holes_were_withheld(found.slots, given)
 
     plan.rest_before(round)
-    if read_holes(edit server, edit found, edit history, plan.retries_in(round)) { break }
+    if read_holes(edit server, edit found, edit history, given, plan.retries_in(round)) { break }
   }
 
   check_nothing_moved(edit server, found, plan)
@@ -87,10 +104,12 @@ spec fn ids_were_withheld(slots: [Slot]) -> Bool {
   }
 }
 
-spec fn holes_were_withheld(slots: [Slot]) -> Bool {
+spec fn holes_were_withheld(slots: [Slot], names: [Text]) -> Bool {
   every position, slot in slots {
     if slot is :issue(issue) {
-      every name, _ in issue.holes { replies.withheld(slots, position, [name]) }
+      every name in names {
+        if issue.holes.has(name) { replies.withheld(slots, position, [name]) }
+      }
     }
   }
 }
@@ -199,11 +218,12 @@ fn identify(
   found.slots.all(slot => slot is :issue(_))
 }
 
-// Asks for each missing field by itself, and returns whether there's nothing left to ask for.
+// Asks for each hole in these fields by itself, and returns whether there's none left.
 fn read_holes(
   edit server: Session,
   edit found: Listing,
   edit history: FaultHistory,
+  names: [Text],
   retries: Int,
 ) -> Bool {
   require found.slots.size == server.total
@@ -215,23 +235,25 @@ fn read_holes(
         and only_fills_holes(known, issue))
   }
 
-  claim if succeeds { holes_were_withheld(found.slots) }
+  claim if succeeds { holes_were_withheld(found.slots, names) }
 
   for position in 0..found.slots.size {
     invariant found.slots.size == (old found).slots.size and server.total == old server.total
     invariant every at in 0..position {
       if found.slots[at] is :issue(issue) {
-        every name, _ in issue.holes { replies.withheld(found.slots, at, [name]) }
+        every name in names {
+          if issue.holes.has(name) { replies.withheld(found.slots, at, [name]) }
+        }
       }
     }
 
     :issue(known) = found.slots[position] else continue
-    if known.holes.is_empty() { continue }
-    issue = with_holes_read(edit server, found, position, known, edit history, retries)
+    if not known.has_hole_in(names) { continue }
+    issue = with_holes_read(edit server, found, position, known, edit history, names, retries)
     found.put(position, issue)
   }
 
-  not found.slots.any(slot => slot is :issue(issue) and not issue.holes.is_empty())
+  not found.slots.any(slot => slot is :issue(issue) and issue.has_hole_in(names))
 }
 
 fn with_holes_read(
@@ -240,25 +262,36 @@ fn with_holes_read(
   position: Size,
   known: Issue,
   edit history: FaultHistory,
+  names: [Text],
   retries: Int,
 ) -> Issue {
   require position < found.slots.size == server.total
   claim server.total == old server.total
   claim if succeeds { only_fills_holes(known, result) }
   claim if succeeds {
-    every name, _ in result.holes { replies.withheld(found.slots, position, [name]) }
+    every name in names {
+      if result.holes.has(name) { replies.withheld(found.slots, position, [name]) }
+    }
   }
 
   var issue = Issue { id: known.id, values: known.values }
   for name, earlier_fault in known.holes {
     invariant server.total == old server.total and issue.id == known.id and not issue.is_id_inferred
-    invariant every other, _ in issue.holes { replies.withheld(found.slots, position, [other]) }
+    invariant every other in names {
+      if issue.holes.has(other) { replies.withheld(found.slots, position, [other]) }
+    }
+
     invariant every other: Text {
       if known.holes.has(other) and not _rest.has(other) {
         is_hole_or_sent(known, issue, other)
       } else {
         not issue.holes.has(other) and identical(issue.values.get(other), known.values.get(other))
       }
+    }
+
+    if not names.has(name) {
+      issue.holes[name] = earlier_fault
+      continue
     }
 
     match read_one(edit server, found, position, [name], retries) {

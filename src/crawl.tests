@@ -268,22 +268,63 @@ test "an outage that counts 0 on every page costs nothing, whenever it begins" {
   expect_all_that_is_readable(tracker, weather, 4, patience: 21m)
 }
 
-test "503s that spare the empty page and outlast the patience stop the crawl" {
-  Server.tracker.records = healthy_records(each(1, 10))
-  Server.weather = :record_outage(each(1, 2, 3), 24h, each("id", "body"), unavailable())
-  expect crawl(plan_with(100)) fails session.Stop.down("HTTP 503")
+// A plan that gets no field at all if this one fails.
+fn plan_that_needs(field: Text, page_size: Count, patience: Duration = 30m) -> Plan {
+  plan = plan_with(page_size, patience)
+  if field == "id" { plan } else { Plan { ..plan, fields: [field] } }
 }
 
-test "503s for one field stop the crawl though a destroyed record gets a 500" {
+test "503s that spare the empty page, hide every field and outlast the patience stop the crawl" {
+  field = each("id", "body")
+  Server.tracker.records = healthy_records(each(1, 10))
+  Server.weather = :record_outage(each(1, 2, 3), 24h, field, unavailable())
+  expect crawl(plan_that_needs(field, 100)) fails session.Stop.down("HTTP 503")
+}
+
+test "503s for the only field stop the crawl though a destroyed record gets a 500" {
   Server.tracker.records = healthy_records(9) + [record(10, ["id"])]
   Server.weather = :field_unavailable("body")
-  expect crawl(plan_with(100)) fails session.Stop.down("HTTP 503")
+  expect crawl(plan_that_needs("body", 100)) fails session.Stop.down("HTTP 503")
+}
+
+test "a long outage of a field that was given stops the crawl, though another is unread" {
+  damage: List<Damage> = each([:healthy, :healthy, :healthy], [:bad_title, :bad_title, :bad_title])
+  failure = each(unavailable(), crash())
+  Server.tracker.records = damaged_records(damage)
+  _ = crawl(plan_with(1, patience: 5s))
+  bodies = Server.get.calls.map(
+    call => call.args.query.fields.has("body") and call.result is :ok(:page(_))
+  )
+
+  // The outage begins at each request from just after the first body to the last.
+  first = bodies.find(true) else panic("no body was read")
+  last = bodies.find_last_where(is_body => is_body) else panic("no body was read")
+  for request in first + 2..=last + 1 {
+    weather = Weather.record_outage(request, 24h, "body", failure)
+    with Server = FakeServer { tracker: Tracker { records: damaged_records(damage) }, weather } {
+      expect crawl(plan_with(1, patience: 5s)) fails session.Stop.down(_)
+    }
+  }
+}
+
+test "a field that comes back after the patience is read for every issue, or else is unread" {
+  rounds = each(1, 3)
+  var outcomes = Set<Size>()
+  for request in 1..200 {
+    weather = Weather.late_field("body", request)
+    with Server = FakeServer { tracker: Tracker { records: healthy_records(5) }, weather } {
+      found = crawl(Plan { ..plan_with(4, patience: 2s), rounds })
+      outcomes.add(found.slots.count(slot => slot is :issue(issue) and issue.holes.has("body")))
+    }
+  }
+
+  expect outcomes == Set.of([0, 5])
 }
 
 type BelowEight = Size where it < 8
 type Field = id | title | body
 
-test "503s that hide a field of most records stop the crawl, whatever ails the rest" (
+test "503s that hide the id or the only field of most records stop the crawl, whatever ails the rest" (
   damage: [Damage; 4],
   healthy: BelowEight,
   looks_ahead: Bool,
@@ -295,7 +336,7 @@ test "503s that hide a field of most records stop the crawl, whatever ails the r
   if hidden.count(is_hidden => is_hidden) * 2 <= records.size { return }
 
   with Server = FakeServer { tracker, weather: :field_unavailable(field.name) } {
-    expect crawl(plan_with(4, patience: 1m)) fails session.Stop.down("HTTP 503")
+    expect crawl(plan_that_needs(field.name, 4, patience: 1m)) fails session.Stop.down("HTTP 503")
   }
 }
 
@@ -391,6 +432,14 @@ test "failures that keep coming cost nothing while no run of them outnumbers the
   }
 
   expect_all_that_is_readable(battered_tracker(), :backends(backends), 4, rounds, patience: 5m)
+}
+
+// Each try and its retry fail, and both controls pass, so the sweep reads nothing.
+test "failures that keep step with the tries don't leave a field of a long list unread" {
+  shift = each(0..4)
+  backends = List.filled_by(4, at => (at + shift) % 4 < 2)
+  tracker = Tracker { records: healthy_records(100) }
+  expect_all_that_is_readable(tracker, :backends(backends), 4, rounds: 2, patience: 10s)
 }
 
 test "a server that ignores the direction can't pass one record off as another" {

@@ -69,6 +69,7 @@ pub type Weather =
   | field_unavailable(field: Text)
   // Each request that names this field fails for good, unless it's past the end and that's spared.
   | broken_field(field: Text, Failure, spares_the_empty_page: Bool)
+  | late_field(field: Text, first_request: Int)  // Each earlier request that names it fails.
 
 // Just before this request, the issue at one position goes, and another is filed or restored.
 pub data Turnover {
@@ -143,6 +144,7 @@ fn FakeServer.passing_failure(edit self, query: Query, now: Moment) -> Failure? 
       if query.fields.has(field) and not is_spared { return failure }
       false
     }
+    :late_field(field, first) => @requests < first and query.fields.has(field)
     :locked(id, until) => now < until
       and @tracker.page(query) is some(page)
       and page.issues.any(issue => issue.id == id)

@@ -25,6 +25,8 @@ pub fn Issue.unread(id: Id, fields: [Text], fault: Str) -> Issue {
   issue
 }
 
+pub fn Issue.has_hole_in(self, names: [Text]) -> Bool { names.any(name => @holes.has(name)) }
+
 // A slot is `unidentified` while not even its id has been read.
 pub type Slot = issue(Issue) | unidentified(Fault)
 

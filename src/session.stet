@@ -34,6 +34,9 @@ pub type Session {
 
   // For each list of fields, the latest request that gave a record with them.
   controls: Map<List<Text>, Query> = Map(),
+
+  // How each query last failed, while its fields had no control.
+  failures: Map<Query, Failure> = Map(),
 }
   claim every fields, control in @controls {
     control.fields == fields and control.offset < @total and control.limit == 1
@@ -53,7 +56,7 @@ pub fn Session.open(fields: [Text], timing: Timing) -> Session {
   claim if succeeds { replies.counted(result.total) and result.total > 0 }
 
   var countdown = Countdown(timing)
-  reply = ask(empty_page(fields), timing, failure => not suggests_wrong_address(failure))
+  reply = ask(empty_page(), timing, failure => not suggests_wrong_address(failure))
   total = match reply {
     :page(page) => if page.total > 0 { page.total } else { find_total(edit countdown) }
     :failed(failure) => fail Stop.refused(failure.fault)
@@ -69,7 +72,7 @@ fn find_total(edit countdown: Countdown) -> Size {
   var reach: Size = 0
   loop {
     reach += search_step
-    for query in ids_near_the_ends(reach) + [empty_page([])] {
+    for query in ids_near_the_ends(reach) + [empty_page()] {
       match ask_until(countdown, query, is_busy) {
         :page(page) => if page.total > 0 { return page.total }
         :failed(failure) => {
@@ -99,7 +102,8 @@ fn suggests_wrong_address(failure: Failure) -> Bool {
   failure.cause == :refused or failure.is_lasting
 }
 
-fn empty_page(fields: [Text]) -> Query { Query { offset: api.past_the_end, limit: 1, fields } }
+// This names no field, since one that's broken could fail even a page without records.
+fn empty_page() -> Query { Query { offset: api.past_the_end, limit: 1, fields: [] } }
 
 // Returns `:failed` if the query and its retries all failed, starting when the server was known to
 // be working.
@@ -161,6 +165,7 @@ fn Session.try_query(edit self, query: Query, retries: Int) -> Reply {
       if not page.issues.is_empty() { @remember(query, page.issues.size) }
     }
     :failed(failure) => {
+      if @control_for(query.fields) is none { @failures[query] = failure }
       wait_after(failure, 0s, @timing.patience)
       @was_down = @wait_until_working(query.fields)
 
@@ -195,48 +200,99 @@ fn Session.control_for(self, fields: [Text]) -> read Query? {
   @controls.get(@all_fields) else @controls.get(fields)
 }
 
-// Looks for a control for each list of fields that has none. If no record gives those fields, only
-// time can tell damage from an outage, so this goes on until the longest outage would be over.
-pub fn Session.find_controls(edit self, field_lists: [List<Text>]) {
+// Whether any record has come with this field.
+pub fn Session.gives(self, name: Text) -> Bool { @control_for([name]) is not none }
+
+// Looks for a record that gives its id. If none does, only time can tell damage from an outage, so
+// this goes on until the longest outage would be over.
+pub fn Session.wait_for_an_id(edit self) {
   claim @total == old @total
 
-  var wanted = field_lists.filter(fields => not @search(fields, is_last_search: false))
+  var is_found = @search_for_an_id(is_last_search: false)
   var countdown = Countdown(@timing), is_last_search = false
-  while not wanted.is_empty() and not is_last_search {
-    Log.line("waiting for the server: no record gives its {wanted[0].first() else "id"}")
+  while not is_found and not is_last_search {
+    Log.line("waiting for the server: no record gives its id")
     is_last_search = countdown.time_left() <= countdown.delay
     countdown.rest()
-    wanted = wanted.filter(fields => not @search(fields, is_last_search))
+    is_found = @search_for_an_id(is_last_search)
   }
 }
 
-// Tries each record, newest first, and returns whether these fields now have a control. A server
-// that says it's unavailable for most records is believed, once the patience has run out. The rest
-// may be damaged, and crash before they can say so.
-fn Session.search(edit self, fields: [Text], is_last_search: Bool) -> Bool {
-  if @control_for(fields) is not none { return true }
-
+// Tries each record, newest first, and returns whether one gave its id. A server that says it's
+// unavailable is believed, once the patience has run out.
+fn Session.search_for_an_id(edit self, is_last_search: Bool) -> Bool {
   deadline = Clock.monotonic() + @timing.patience
-  var tried = Set<Size>(), unavailable = Set<Size>(), is_unavailable = false, fault: Fault = ""
+  var tally = Tally {}
   for direction in Direction.all {
     for position in reverse 0..@total {
       is_late = Clock.monotonic() > deadline
-      query = @query_for(position, direction, fields)
+      query = @query_for(position, direction, [])
       :failed(failure) = @try_query(query, retries: 1) else return true
-      tried.add(position)
-      if failure.cause == :unavailable {
-        unavailable.add(position)
-        fault = failure.fault
-      }
-
-      is_unavailable = unavailable.size > tried.size / 2
-      if is_unavailable and is_late { fail Stop.down(fault) }
+      tally.add(position, failure)
+      if tally.is_unavailable() and is_late { fail Stop.down(tally.fault) }
     }
   }
 
-  if is_unavailable and is_last_search { fail Stop.down(fault) }
+  if tally.is_unavailable() and is_last_search { fail Stop.down(tally.fault) }
   false
 }
+
+// Looks for a record that gives each field, newest first, until the longest outage would be over.
+// On a long list, that may be before each record was tried.
+pub fn Session.wait_for_fields(edit self, retries: Int) {
+  claim @total == old @total
+
+  var countdown = Countdown(@timing)
+  loop {
+    for position in reverse 0..@total {
+      for name in copy @all_fields {
+        for direction in Direction.all {
+          if not @gives(name) {
+            _ = @try_query(@query_for(position, direction, [name]), retries)
+          }
+        }
+      }
+
+      if @all_fields.all(name => @gives(name)) or countdown.time_left() == 0s { return }
+    }
+
+    missing = @all_fields.filter(name => not @gives(name))
+    Log.line("waiting for the server: no record gives its {missing[0]}")
+    countdown.rest()
+  }
+}
+
+// A server that gave no field is believed if it last said that it's unavailable for each of them.
+pub fn Session.check_is_available(self) {
+  var fault: Fault = ""
+  for name in @all_fields {
+    var tally = Tally {}
+    for query, failure in @failures {
+      if query.fields == [name] and query.limit == 1 {
+        tally.add(@counted_from(query.direction, query.offset), failure)
+      }
+    }
+
+    if not tally.is_unavailable() { return }
+    fault = tally.fault
+  }
+
+  fail Stop.down(fault)
+}
+
+// The positions of the records that failed, and of those for which the server was unavailable.
+type Tally { tried: Set<Size> = Set(), unavailable: Set<Size> = Set(), fault: Fault = "" }
+
+fn Tally.add(edit self, position: Size, failure: Failure) {
+  @tried.add(position)
+  if failure.cause == :unavailable {
+    @unavailable.add(position)
+    @fault = failure.fault
+  }
+}
+
+// Most records are enough. The rest may be damaged, and crash before they can say so.
+fn Tally.is_unavailable(self) -> Bool { @unavailable.size > @tried.size / 2 }
 
 // Asks for just the record at `position`, which counts from the oldest in either direction.
 pub fn Session.query_for(self, position: Size, direction: Direction, fields: [Text]) -> Query {
@@ -252,8 +308,8 @@ fn Session.counted_from(self, direction: Direction, index: Size) -> Size {
 fn Session.wait_until_working(self, fields: [Text]) -> Bool {
   if @control_for(fields) is some(control) { return wait_for(control, @timing) }
 
-  // These catch most outages, and `find_controls` waits out the rest.
-  was_down = wait_for(empty_page(@all_fields), @timing)
+  // These catch most outages, and `wait_for_an_id` and `wait_for_fields` wait out the rest.
+  was_down = wait_for(empty_page(), @timing)
   id_only = @control_for([]) else return was_down
   wait_for(id_only, @timing) or was_down
 }
