@@ -37,7 +37,8 @@
 - The mirror is trusted to be the same project, with the same ids. It's read first and in full, and
   its own damage is worked around in the same way.
 - Any repeatable failure of one request can be damage, even a 404, a hang or a 200 that's garbled.
-  A 429 or a failure to connect never is.
+  A 429 or a failure to connect never is. But 429s can leave a field unread, if they last for
+  `--patience` while ids still come.
 - A run stops if it sees the list change. At the end it asks again for the ids around each place
   where a change could have hidden an issue, and also stops if one of those can't be read any more.
 - Requests go one at a time, with no credentials, and redirects aren't followed.

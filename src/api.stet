@@ -16,7 +16,8 @@ pub data Query { offset: Size, limit: Size, direction: Direction = :asc, fields:
 pub data Page { total: Size, issues: List<Issue> }
 
 pub type Cause =
-  | busy         // The request wasn't looked at, so this says nothing about the records.
+  | unsent       // The request never reached the server, or was canceled.
+  | busy         // A 429. The request wasn't looked at, so this says nothing about the records.
   | refused      // A status such as 404, which comes from a wrong address as well as from damage.
   | unavailable  // A 503, which usually means an outage, though a proxy may give it for a crash.
   | crashed      // An error, a hang, or a reply that isn't a page.
@@ -89,9 +90,13 @@ fn reply_from(sent: web.SendResult, query: Query, now: Moment) -> Reply {
     result is :page(_)
   }
 
-  // A request that the server didn't look at is never held against a record.
-  claim if sent is :not_sent(_) | :invalid(_) or sent.status() == 429 {
-    result is :failed(failure) and failure.cause == :busy
+  // A request that the server didn't look at is told apart from a record's failure.
+  claim if sent is :not_sent(_) | :invalid(_) {
+    result is :failed(failure) and failure.cause == :unsent
+  }
+
+  claim if sent.status() == 429 {
+    result is :failed(failure) and failure.cause is :busy | :unsent
   }
 
   match sent {
@@ -106,9 +111,9 @@ fn reply_from(sent: web.SendResult, query: Query, now: Moment) -> Reply {
     :lost(_) => failed(:crashed, "connection dropped")
     :timed_out => failed(:crashed, "timed out")
     :not_sent(why) =>
-      :failed(Failure { cause: :busy, fault: why.text(), is_lasting: why.is_lasting() })
-    :invalid(why) => :failed(Failure { cause: :busy, fault: why, is_lasting: true })
-    :canceled(_) => failed(:busy, "canceled")
+      :failed(Failure { cause: :unsent, fault: why.text(), is_lasting: why.is_lasting() })
+    :invalid(why) => :failed(Failure { cause: :unsent, fault: why, is_lasting: true })
+    :canceled(_) => failed(:unsent, "canceled")
   }
 }
 

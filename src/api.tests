@@ -50,7 +50,7 @@ test "a failure keeps its cause, and the wait that the server asks for" {
   expect failure_of(web.reply(500)) == Failure { cause: :crashed, fault: "HTTP 500" }
   expect failure_of(web.reply(503)) == Failure { cause: :unavailable, fault: "HTTP 503" }
   expect failure_of(:timed_out)?.cause == :crashed
-  expect failure_of(:not_sent(:timed_out))?.cause == :busy
+  expect failure_of(:not_sent(:timed_out))?.cause == :unsent
   expect failure_of(:not_sent(:tls_mismatch))
-    is some(Failure { cause: :busy, is_lasting: true, .. })
+    is some(Failure { cause: :unsent, is_lasting: true, .. })
 }

@@ -49,6 +49,8 @@ pub fn Archive.new(
     any issue in issues { issue.status == :lost }
   }
 
+  prove lost_fields.is_empty() or count_of(issues, :lost) > 0
+
   prove if lost_records.first() is some(records) {
     records.gap == gaps.find(original)[0] and issues[records.gap.position].status == :lost
   }

@@ -34,9 +34,12 @@ pub fn crawl(plan: Plan) -> Listing {
   claim if succeeds { is_as_sent(result.slots, result.slots.size, plan.fields) }
 
   // **No cost to a neighbor.** An id or a field is missing only if the server failed to give it by
-  // itself. That a page failed, or the rest of the record, is never enough.
+  // itself. That a page failed, or the rest of the record, is never enough. Nor is a 429, unless
+  // the field is unread.
   claim if succeeds {
-    ids_were_withheld(result.slots) and holes_were_withheld(result.slots, plan.fields)
+    ids_were_withheld(result.slots) and every name in plan.fields {
+      holes_were_withheld(result.slots, name, allows_busy: listing.is_unread(result.slots, name))
+    }
   }
 
   // Each request goes through the session, so no failure is believed without its control.
@@ -55,6 +58,7 @@ pub fn crawl(plan: Plan) -> Listing {
   for round in 0..plan.rounds {
     invariant server.total == total and found.slots.size == total
     invariant is_as_sent(found.slots, total, plan.fields)
+    invariant server.all_fields == plan.fields and has_only_given_fields(found.slots, server)
     invariant round == 0 or ids_were_withheld(found.slots)
 
     plan.rest_before(round)
@@ -63,27 +67,26 @@ pub fn crawl(plan: Plan) -> Listing {
     }
   }
 
-  has_ids = found.slots.any(slot => slot is :issue(_))
-  if has_ids { server.wait_for_fields(plan.retries_in(plan.rounds - 1)) }
-
-  // The wait has outlasted any hiccup, so a field that's still missing gets single tries and no
-  // rounds. If some record gives it after all, it gets them like any other.
-  missing = plan.fields.filter(name => not server.gives(name))
-  for _ in 0..passes_for_a_missing_field {
-    _ = read_holes(edit server, edit found, edit history, missing, retries: 0)
-  }
-
-  given = plan.fields.filter(name => server.gives(name))
-  if has_ids and given.is_empty() { server.check_is_available() }
-
+  given = find_given_fields(edit server, edit found, edit history, plan)
+  spec before_rounds = server
   for round in 0..plan.rounds {
-    invariant server.total == total and found.slots.size == total
+    invariant server.follows(before_rounds) and found.slots.size == total
     invariant is_as_sent(found.slots, total, plan.fields)
     invariant ids_were_withheld(found.slots)
-    invariant round == 0 or holes_were_withheld(found.slots, given)
+    invariant round == 0 or every name in given { holes_were_withheld(found.slots, name, false) }
+    invariant every name in plan.fields {
+      given.has(name)
+        or (is_hole_in_all(found.slots, name) and holes_were_withheld(found.slots, name, true))
+    }
 
     plan.rest_before(round)
     if read_holes(edit server, edit found, edit history, given, plan.retries_in(round)) { break }
+  }
+
+  prove every name in plan.fields {
+    holes_were_withheld(found.slots, name, listing.is_unread(found.slots, name))
+  } by {
+    cases given.has(name)
   }
 
   check_nothing_moved(edit server, found, plan)
@@ -100,18 +103,26 @@ spec fn is_as_sent(slots: [Slot], total: Int, fields: [Text]) -> Bool {
 
 spec fn ids_were_withheld(slots: [Slot]) -> Bool {
   every position, slot in slots {
-    if slot is :unidentified(_) { replies.withheld(slots, position, []) }
+    if slot is :unidentified(_) { replies.withheld(slots, position, [], allows_busy: false) }
   }
 }
 
-spec fn holes_were_withheld(slots: [Slot], names: [Text]) -> Bool {
+spec fn holes_were_withheld(slots: [Slot], name: Text, allows_busy: Bool) -> Bool {
   every position, slot in slots {
-    if slot is :issue(issue) {
-      every name in names {
-        if issue.holes.has(name) { replies.withheld(slots, position, [name]) }
-      }
+    if slot is :issue(issue) and issue.holes.has(name) {
+      replies.withheld(slots, position, [name], allows_busy)
     }
   }
+}
+
+spec fn is_hole_in_all(slots: [Slot], name: Text) -> Bool {
+  every slot in slots {
+    if slot is :issue(issue) { issue.holes.has(name) }
+  }
+}
+
+spec fn has_only_given_fields(slots: [Slot], server: Session) -> Bool {
+  every name in server.all_fields { server.has_given([name]) or is_hole_in_all(slots, name) }
 }
 
 spec fn has_sent_fields(issue: Issue, fields: [Text]) -> Bool {
@@ -150,14 +161,20 @@ fn see_again(edit server: Session, found: Listing, position: Size, retries: Int)
 // Reads the list from start to end. Pages shrink until one record fails by itself, and grow again
 // once they're past it. That record's slot is left unidentified.
 fn sweep(edit server: Session, plan: Plan) -> Listing {
-  claim server.total == old server.total
+  claim server.follows(old server)
+  claim if succeeds and server.all_fields == plan.fields {
+    has_only_given_fields(result.slots, server)
+  }
+
   claim if succeeds {
     result.slots.size == server.total and is_as_sent(result.slots, server.total, plan.fields)
   }
 
   var found = Listing.new(), page_size: Int = plan.page_size, end_of_failed_page = 0
   while found.slots.size < server.total {
-    invariant is_as_sent(found.slots, server.total, plan.fields)
+    invariant is_as_sent(found.slots, server.total, plan.fields) and server.follows(old server)
+    invariant server.has_given(plan.fields)
+      or every slot in found.slots { slot is :unidentified(_) }
 
     offset = found.slots.size
     limit = min(page_size, server.total - offset)
@@ -191,21 +208,22 @@ fn identify(
   retries: Int,
 ) -> Bool {
   require found.slots.size == server.total
-  claim server.total == old server.total and found.slots.size == (old found).slots.size
+  claim server.follows(old server) and found.slots.size == (old found).slots.size
   claim every at, slot in found.slots {
     identical(slot, (old found).slots[at])
       or (slot is :unidentified(_) and (old found).slots[at] is :unidentified(_))
       or (slot is :issue(issue)
         and replies.listed(issue.id, at, server.total)
-        and has_sent_fields(issue, fields))
+        and has_sent_fields(issue, fields)
+        and every name in fields { issue.holes.has(name) })
   }
 
   claim if succeeds { ids_were_withheld(found.slots) }
 
   for position in 0..found.slots.size {
-    invariant found.slots.size == (old found).slots.size and server.total == old server.total
+    invariant found.slots.size == (old found).slots.size and server.follows(old server)
     invariant every at in 0..position {
-      if found.slots[at] is :unidentified(_) { replies.withheld(found.slots, at, []) }
+      if found.slots[at] is :unidentified(_) { replies.withheld(found.slots, at, [], false) }
     }
 
     :unidentified(earlier_fault) = found.slots[position] else continue
@@ -218,6 +236,47 @@ fn identify(
   found.slots.all(slot => slot is :issue(_))
 }
 
+// Returns the fields that some record gives. The others are waited for, which outlasts any hiccup,
+// so it's enough to ask each issue for them with no retries.
+fn find_given_fields(
+  edit server: Session,
+  edit found: Listing,
+  edit history: FaultHistory,
+  plan: Plan,
+) -> List<Text> {
+  require found.slots.size == server.total
+  proved require server.all_fields == plan.fields and has_only_given_fields(found.slots, server)
+  claim server.follows(old server) and found.slots.size == (old found).slots.size
+  claim if succeeds { has_only_filled_holes(old found, found) }
+  claim if succeeds {
+    every name in result { server.has_given([name]) }
+  }
+
+  claim if succeeds {
+    every name in plan.fields {
+      result.has(name)
+        or (is_hole_in_all(found.slots, name) and holes_were_withheld(found.slots, name, true))
+    }
+  }
+
+  if not found.slots.any(slot => slot is :issue(_)) { return [] }
+  server.wait_for_fields(plan.retries_in(plan.rounds - 1))
+
+  missing = plan.fields.filter(name => not server.gives(name))
+  spec after_the_wait = server
+  for pass in 0..passes_for_a_missing_field {
+    invariant server.follows(after_the_wait) and found.slots.size == server.total
+    invariant has_only_filled_holes(old found, found) and has_only_given_fields(found.slots, server)
+    invariant pass == 0 or every name in missing { holes_were_withheld(found.slots, name, true) }
+
+    _ = read_holes(edit server, edit found, edit history, missing, retries: 0)
+  }
+
+  given = plan.fields.filter(name => server.gives(name))
+  if given.is_empty() { server.check_is_available() }
+  given
+}
+
 // Asks for each hole in these fields by itself, and returns whether there's none left.
 fn read_holes(
   edit server: Session,
@@ -227,22 +286,25 @@ fn read_holes(
   retries: Int,
 ) -> Bool {
   require found.slots.size == server.total
-  claim server.total == old server.total and found.slots.size == (old found).slots.size
-  claim every at, slot in found.slots {
-    identical(slot, (old found).slots[at])
-      or (slot is :issue(issue)
-        and (old found).slots[at] is :issue(known)
-        and only_fills_holes(known, issue))
+  claim server.follows(old server) and found.slots.size == (old found).slots.size
+  claim has_only_filled_holes(old found, found)
+  claim if succeeds { fills_only_given(old found, found, names, server) }
+
+  claim if succeeds {
+    every name in names {
+      holes_were_withheld(found.slots, name, (old server).allows_busy([name]))
+    }
   }
 
-  claim if succeeds { holes_were_withheld(found.slots, names) }
-
   for position in 0..found.slots.size {
-    invariant found.slots.size == (old found).slots.size and server.total == old server.total
+    invariant found.slots.size == (old found).slots.size and server.follows(old server)
+    invariant fills_only_given(old found, found, names, server)
     invariant every at in 0..position {
       if found.slots[at] is :issue(issue) {
         every name in names {
-          if issue.holes.has(name) { replies.withheld(found.slots, at, [name]) }
+          if issue.holes.has(name) {
+            replies.withheld(found.slots, at, [name], (old server).allows_busy([name]))
+          }
         }
       }
     }
@@ -266,24 +328,32 @@ fn with_holes_read(
   retries: Int,
 ) -> Issue {
   require position < found.slots.size == server.total
-  claim server.total == old server.total
-  claim if succeeds { only_fills_holes(known, result) }
+  claim server.follows(old server)
+  claim if succeeds {
+    only_fills_holes(known, result) and only_fills_given(known, result, names, server)
+  }
+
   claim if succeeds {
     every name in names {
-      if result.holes.has(name) { replies.withheld(found.slots, position, [name]) }
+      if result.holes.has(name) {
+        replies.withheld(found.slots, position, [name], (old server).allows_busy([name]))
+      }
     }
   }
 
   var issue = Issue { id: known.id, values: known.values }
   for name, earlier_fault in known.holes {
-    invariant server.total == old server.total and issue.id == known.id and not issue.is_id_inferred
+    invariant server.follows(old server) and issue.id == known.id and not issue.is_id_inferred
     invariant every other in names {
-      if issue.holes.has(other) { replies.withheld(found.slots, position, [other]) }
+      if issue.holes.has(other) {
+        replies.withheld(found.slots, position, [other], (old server).allows_busy([other]))
+      }
     }
 
     invariant every other: Text {
       if known.holes.has(other) and not _rest.has(other) {
         is_hole_or_sent(known, issue, other)
+          and (issue.holes.has(other) or (names.has(other) and server.has_given([other])))
       } else {
         not issue.holes.has(other) and identical(issue.values.get(other), known.values.get(other))
       }
@@ -306,6 +376,15 @@ fn with_holes_read(
   issue
 }
 
+spec fn has_only_filled_holes(before: Listing, after: Listing) -> Bool {
+  after.slots.size == before.slots.size and every at, slot in after.slots {
+    identical(slot, before.slots[at])
+      or (slot is :issue(issue)
+        and before.slots[at] is :issue(known)
+        and only_fills_holes(known, issue))
+  }
+}
+
 spec fn only_fills_holes(known: Issue, issue: Issue) -> Bool {
   issue.id == known.id and not issue.is_id_inferred and every name: Text {
     if known.holes.has(name) {
@@ -313,6 +392,20 @@ spec fn only_fills_holes(known: Issue, issue: Issue) -> Bool {
     } else {
       not issue.holes.has(name) and identical(issue.values.get(name), known.values.get(name))
     }
+  }
+}
+
+spec fn fills_only_given(before: Listing, after: Listing, names: [Text], server: Session) -> Bool {
+  every name: Text {
+    if is_hole_in_all(before.slots, name) and not (names.has(name) and server.has_given([name])) {
+      is_hole_in_all(after.slots, name)
+    }
+  }
+}
+
+spec fn only_fills_given(known: Issue, issue: Issue, names: [Text], server: Session) -> Bool {
+  every name, _ in known.holes {
+    issue.holes.has(name) or (names.has(name) and server.has_given([name]))
   }
 }
 
@@ -345,10 +438,14 @@ fn read_one(
   retries: Int,
 ) -> Answer {
   require position < found.slots.size == server.total
-  claim server.total == old server.total
-  claim if succeeds and result is :failed(_) { replies.withheld(found.slots, position, fields) }
+  claim server.follows(old server)
+  claim if succeeds and result is :failed(_) {
+    replies.withheld(found.slots, position, fields, (old server).allows_busy(fields))
+  }
+
   claim if succeeds and result is :issues(issues) and issues.first() is some(issue) {
     replies.listed(issue.id, position, server.total)
+      and server.has_given(fields)
       and every name in fields { replies.sent(issue.id, name, issue.values.get(name)) }
   }
 

@@ -382,6 +382,44 @@ test "a field that no record gives costs the patience and two seconds an issue, 
   expect 15m <= Clock.now() - start <= 15m + 2s * count
 }
 
+type BusyForBodies {}
+
+BusyForBodies is Server {
+  fn get(self, query: Query) -> Server.get {
+    if query.fields.has("body") { :ok(:failed(Refusal.busy.failure())) } else { Server.get(query) }
+  }
+}
+
+test "429s for one field cost no other, though the server has a rate limit too" {
+  Server.tracker.records = healthy_records(5)
+  Server.weather = :one_request_per(each(5s, 2m), Refusal.busy.failure())
+  with Server = BusyForBodies {} {
+    for slot in crawl(plan_with(4, patience: 5m)).slots {
+      expect slot is :issue(issue) and issue.values.has("title") and issue.holes.keys() == ["body"]
+    }
+  }
+}
+
+test "a rate limit isn't blamed for a field that no record gives" {
+  Server.tracker.records = damaged_records([Damage.bad_body; 5])
+  Server.weather = :one_request_per(5s, Refusal.busy.failure())
+  expect crawl(plan_with(4, patience: 5m)).unread_fault("body") == "HTTP 500"
+}
+
+test "429s for the ids too stop the crawl when the patience runs out" {
+  Server.tracker.records = healthy_records(10)
+  Server.weather = :record_outage(each(1..=5), 24h, "id", Refusal.busy.failure())
+  start = Clock.now()
+  expect crawl(plan_with(2)) fails session.Stop.down("busy")
+  expect 30m <= Clock.now() - start < 31m
+}
+
+test "a failure to connect never makes a field unread" {
+  Server.tracker.records = healthy_records(3)
+  Server.weather = :broken_field("body", Failure { cause: :unsent, fault: "no route" }, true)
+  expect crawl(plan_with(2)) fails session.Stop.down("no route")
+}
+
 test "the rounds are far enough apart to outlast a short lock on one record" {
   weather = Weather.locked(each(10, 20, 30), Clock.now() + 35s)
   expect_all_that_is_readable(Tracker { records: damaged_records([Damage.healthy; 3]) }, weather, 4)

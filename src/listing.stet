@@ -126,7 +126,9 @@ pub fn Listing.unread_fault(self, name: Str) -> Fault? {
   claim (result is not none) == is_unread(@slots, name)
 
   var votes = Map<Fault, Int>()
-  for slot in @slots {
+  for at, slot in @slots {
+    invariant (votes.size > 0) == any earlier in 0..at { @slots[earlier] is :issue(_) }
+
     :issue(issue) = slot else continue
     fault = try issue.holes.get(name)
 

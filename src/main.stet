@@ -96,6 +96,7 @@ fn print_summary(rescued: Archive) {
 
 fn rescue(options: Options) -> Archive {
   claim if succeeds { io.save_new returned _ and Archive.json(result) called }
+  claim if succeeds and result.is_success() { result.has_each_field_from_original() }
 
   tracker = server_at(options.tracker, options.timeout)
   mirror = if options.mirror is some(address) {
@@ -143,6 +144,8 @@ fn check_can_create(path: Path) {
 type Abandoned {}
 
 fn read_server(role: Str, server: HttpServer, plan: Plan) -> Listing {
+  claim if succeeds { result.slots.size > 0 }
+
   Log.line("reading the {role}")
   with Http = client.new_pool(quiet: true) {
     with Server = server {

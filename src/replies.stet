@@ -1,7 +1,7 @@
 // Terms for claims about what the server has answered. Each is about the replies that came during
 // the call of the function whose claim uses it.
 import json { RawJson }
-import ./api { Direction, Query, Server }
+import ./api { Direction, Failure, Query, Server }
 import ./listing { Id, Issue, Slot }
 
 // The server answered this query with these issues, out of a list of `total`.
@@ -36,21 +36,38 @@ pub spec fn counted(total: Int) -> Bool {
   any Server.get returned :ok(:page(page)) { page.total == total }
 }
 
-// The server failed this query, and not by being too busy to look at it.
-pub spec fn failed(query: Query) -> Bool {
-  any Server.get(asked) returned :ok(:failed(failure)) { asked == query and failure.cause != :busy }
+// The server got this query and failed it, and not by being too busy, unless `allows_busy`.
+pub spec fn failed(query: Query, allows_busy: Bool) -> Bool {
+  any Server.get(asked) returned :ok(:failed(failure)) {
+    asked == query and counts(failure, allows_busy)
+  }
+}
+
+pub spec fn failed_with(query: Query, failure: Failure) -> Bool {
+  any Server.get(asked) returned :ok(:failed(got)) { asked == query and got.cause == failure.cause }
+}
+
+spec fn counts(failure: Failure, allows_busy: Bool) -> Bool {
+  failure.cause != :unsent and (allows_busy or failure.cause != :busy)
 }
 
 // The record was asked for by itself, with just these fields, from both directions. Each request
 // failed, unless the backward one gave a record that can't be this one.
-pub spec fn withheld(slots: [Slot], position: Int, fields: [Text]) -> Bool {
-  failed_alone(position, slots.size, :asc, fields)
-    and (failed_alone(position, slots.size, :desc, fields) or gave_another(slots, position, fields))
+pub spec fn withheld(slots: [Slot], position: Int, fields: [Text], allows_busy: Bool) -> Bool {
+  failed_alone(position, slots.size, :asc, fields, allows_busy)
+    and (failed_alone(position, slots.size, :desc, fields, allows_busy)
+      or gave_another(slots, position, fields))
 }
 
-spec fn failed_alone(position: Int, total: Int, direction: Direction, fields: [Text]) -> Bool {
+spec fn failed_alone(
+  position: Int,
+  total: Int,
+  direction: Direction,
+  fields: [Text],
+  allows_busy: Bool,
+) -> Bool {
   any Server.get(query) returned :ok(:failed(failure)) {
-    is_only_for(query, position, total, direction, fields) and failure.cause != :busy
+    is_only_for(query, position, total, direction, fields) and counts(failure, allows_busy)
   }
 }
 

@@ -23,11 +23,14 @@ pub type Answer = issues(List<Issue>) | failed(Fault)
 pub type Session {
   pub readonly timing: Timing,
   pub readonly total: Size,
-  all_fields: List<Text>,
+  pub readonly all_fields: List<Text>,
 
   // When the latest query ended, and whether its control failed too.
   latest_end: MonotonicTime,
   was_down: Bool = false,
+
+  // Whether a query for fields got 429s for the whole patience, though ids could still be read.
+  is_busy_for_a_field: Bool = false,
 
   // The positions of the first and the last record of each page that was given.
   pub readonly page_ends: Set<Size> = Set(),
@@ -42,8 +45,20 @@ pub type Session {
     control.fields == fields and control.offset < @total and control.limit == 1
   }
 
-spec fn Session.has_given(self, fields: [Text]) -> Bool {
+pub spec fn Session.has_given(self, fields: [Text]) -> Bool {
   @controls.has(fields) or @controls.has(@all_fields)
+}
+
+// It's the same list, and whatever the server had given, it still has.
+pub spec fn Session.follows(self, earlier: Session) -> Bool {
+  @total == earlier.total and @all_fields == earlier.all_fields and every fields: List<Text> {
+    if earlier.has_given(fields) { @has_given(fields) }
+  }
+}
+
+// Only a field that no record has given can fail by a 429.
+pub spec fn Session.allows_busy(self, fields: [Text]) -> Bool {
+  not fields.is_empty() and not @has_given(fields)
 }
 
 spec fn is_control_for(control: Query, fields: [Text], session: Session) -> Bool {
@@ -54,6 +69,7 @@ spec fn is_control_for(control: Query, fields: [Text], session: Session) -> Bool
 
 pub fn Session.open(fields: [Text], timing: Timing) -> Session {
   claim if succeeds { replies.counted(result.total) and result.total > 0 }
+  claim if succeeds { result.all_fields == fields }
 
   var countdown = Countdown(timing)
   reply = ask(empty_page(), timing, failure => not suggests_wrong_address(failure))
@@ -73,7 +89,7 @@ fn find_total(edit countdown: Countdown) -> Size {
   loop {
     reach += search_step
     for query in ids_near_the_ends(reach) + [empty_page()] {
-      match ask_until(countdown, query, is_busy) {
+      match ask_until(countdown, query, was_ignored) {
         :page(page) => if page.total > 0 { return page.total }
         :failed(failure) => {
           if not countdown.has_time_after(failure) { fail Stop.no_issues }
@@ -108,12 +124,14 @@ fn empty_page() -> Query { Query { offset: api.past_the_end, limit: 1, fields: [
 // Returns `:failed` if the query and its retries all failed, starting when the server was known to
 // be working.
 pub fn Session.fetch(edit self, query: Query, retries: Int = 1) -> Answer {
-  claim @total == old @total
+  claim @follows(old self)
   claim if succeeds and result is :issues(issues) {
     replies.gave(query, @total, issues) and api.is_page_for(query, Page { total: @total, issues })
   }
 
-  claim if succeeds and result is :failed(_) { replies.failed(query) }
+  claim if succeeds and result is :failed(_) {
+    replies.failed(query, (old self).allows_busy(query.fields))
+  }
 
   // **Not an outage.** A failure is reported only once the server has answered again, and with a
   // request for a record with the same fields, if it has ever given one.
@@ -124,9 +142,6 @@ pub fn Session.fetch(edit self, query: Query, retries: Int = 1) -> Answer {
   }
 
   claim if succeeds and result is :issues([_, ..]) { @has_given(query.fields) }
-  claim every fields: List<Text> {
-    if (old self).has_given(fields) { @has_given(fields) }
-  }
 
   has_rested = @was_down
   var reply = @try_query(query, retries)
@@ -141,21 +156,21 @@ pub fn Session.fetch(edit self, query: Query, retries: Int = 1) -> Answer {
 }
 
 fn Session.try_query(edit self, query: Query, retries: Int) -> Reply {
-  claim @total == old @total
+  claim @follows(old self)
   claim if succeeds and result is :page(page) {
     page.total == @total
       and replies.gave(query, @total, page.issues)
       and api.is_page_for(query, page)
   }
 
-  var reply = ask(query, @timing, is_busy)
+  var reply = @send(query)
 
   // No control comes between the tries, or a server that fails every other request would fail every
   // try and pass every control.
   for _ in 0..retries {
     :failed(failure) = reply else break
     wait_after(failure, @timing.pause, @timing.patience)
-    reply = ask(query, @timing, is_busy)
+    reply = @send(query)
   }
 
   match reply {
@@ -167,7 +182,7 @@ fn Session.try_query(edit self, query: Query, retries: Int) -> Reply {
     :failed(failure) => {
       if @control_for(query.fields) is none { @failures[query] = failure }
       wait_after(failure, 0s, @timing.patience)
-      @was_down = @wait_until_working(query.fields)
+      @was_down = @wait_until_working(query.fields, failure)
 
       // An overloaded server gets as long again, or the control could use up all that it can give.
       if @was_down { rest(Clock.monotonic() - @latest_end) }
@@ -175,6 +190,30 @@ fn Session.try_query(edit self, query: Query, retries: Int) -> Reply {
   }
 
   @latest_end = Clock.monotonic()
+  reply
+}
+
+// Sends the query until the server looks at it. But a server may give a 429 to every request for
+// some field. So once that's been waited for, a 429 is a failure of fields that no record has
+// given.
+fn Session.send(edit self, query: Query) -> Reply {
+  if query.fields.is_empty() or @control_for(query.fields) is not none {
+    return ask(query, @timing, was_ignored)
+  }
+
+  if @is_busy_for_a_field { return ask(query, @timing, was_unsent) }
+
+  reply = ask_until(Countdown(@timing), query, was_ignored)
+  if reply is :failed(failure) and was_ignored(failure) {
+    if was_unsent(failure) { fail outage(failure) }
+    id_only = @control_for([]) else fail outage(failure)
+
+    // The patience is spent, so the control gets just one retry.
+    wait_after(failure, 0s, @timing.patience)
+    _ = ask(id_only, Timing { ..@timing, patience: @timing.pause }, _ => true)
+    @is_busy_for_a_field = true
+  }
+
   reply
 }
 
@@ -187,7 +226,9 @@ fn Session.remember(edit self, query: Query, count: Size) {
   @page_ends.add(@counted_from(query.direction, query.offset + count - 1))
 }
 
-fn is_busy(failure: Failure) -> Bool { failure.cause == :busy }
+fn was_unsent(failure: Failure) -> Bool { failure.cause == :unsent }
+
+fn was_ignored(failure: Failure) -> Bool { failure.cause is :unsent | :busy }
 
 // Positions only identify issues while the list stays the same.
 fn Session.check_total(self, page: Page) {
@@ -201,12 +242,16 @@ fn Session.control_for(self, fields: [Text]) -> read Query? {
 }
 
 // Whether any record has come with this field.
-pub fn Session.gives(self, name: Text) -> Bool { @control_for([name]) is not none }
+pub fn Session.gives(self, name: Text) -> Bool {
+  claim result == @has_given([name])
+
+  @control_for([name]) is not none
+}
 
 // Looks for a record that gives its id. If none does, only time can tell damage from an outage, so
 // this goes on until the longest outage would be over.
 pub fn Session.wait_for_an_id(edit self) {
-  claim @total == old @total
+  claim @follows(old self)
 
   var is_found = @search_for_an_id(is_last_search: false)
   var countdown = Countdown(@timing), is_last_search = false
@@ -240,7 +285,7 @@ fn Session.search_for_an_id(edit self, is_last_search: Bool) -> Bool {
 // Looks for a record that gives each field, newest first, until the longest outage would be over.
 // On a long list, that may be before each record was tried.
 pub fn Session.wait_for_fields(edit self, retries: Int) {
-  claim @total == old @total
+  claim @follows(old self)
 
   var countdown = Countdown(@timing)
   loop {
@@ -253,7 +298,8 @@ pub fn Session.wait_for_fields(edit self, retries: Int) {
         }
       }
 
-      if @all_fields.all(name => @gives(name)) or countdown.time_left() == 0s { return }
+      has_waited = @is_busy_for_a_field or countdown.time_left() == 0s
+      if has_waited or @all_fields.all(name => @gives(name)) { return }
     }
 
     missing = @all_fields.filter(name => not @gives(name))
@@ -305,20 +351,22 @@ fn Session.counted_from(self, direction: Direction, index: Size) -> Size {
 }
 
 // Returns whether the server was down.
-fn Session.wait_until_working(self, fields: [Text]) -> Bool {
-  if @control_for(fields) is some(control) { return wait_for(control, @timing) }
+fn Session.wait_until_working(self, fields: [Text], failure: Failure) -> Bool {
+  if @control_for(fields) is some(control) { return wait_for(control, @timing, failure) }
 
   // These catch most outages, and `wait_for_an_id` and `wait_for_fields` wait out the rest.
-  was_down = wait_for(empty_page(), @timing)
+  was_down = wait_for(empty_page(), @timing, failure)
   id_only = @control_for([]) else return was_down
-  wait_for(id_only, @timing) or was_down
+  wait_for(id_only, @timing, failure) or was_down
 }
 
-// Sends the control until it works, and returns whether it failed first.
-fn wait_for(control: Query, timing: Timing) -> Bool {
+// Sends the control until it works, and returns whether it failed first. A 429 counts for that only
+// if the failure that's being checked was one too.
+fn wait_for(control: Query, timing: Timing, checked: Failure) -> Bool {
   claim if succeeds { last Server.get(control) returned :ok(:page(_)) }
 
-  :failed(failure) = ask(control, timing, is_busy) else return false
+  reply = ask(control, timing, failure => was_ignored(failure) and checked.cause != :busy)
+  :failed(failure) = reply else return false
   wait_after(failure, timing.pause, timing.patience)
   _ = ask(control, timing, _ => true)
   true
@@ -331,7 +379,7 @@ fn ask(query: Query, timing: Timing, should_wait: fn(Failure) -> Bool) -> Reply 
   }
 
   claim if succeeds and result is :failed(failure) {
-    not should_wait(failure) and (failure.cause == :busy or replies.failed(query))
+    not should_wait(failure) and replies.failed_with(query, failure)
   }
 
   claim if succeeds and result is :page(_) { last Server.get(query) returned :ok(:page(_)) }
