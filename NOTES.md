@@ -27,6 +27,8 @@
 6. An archive is written whole or not at all, and never over an earlier one.
 7. Exit 0 never comes with an empty archive, or when a field failed for all of the tracker's issues.
 8. One field that can't be read never costs us the others.
+9. A mirror's value is used only where the tracker was asked for that field of that issue, and
+   failed.
 
 ## Other rules
 - A field that the original server answers without is taken not to exist, and isn't patched. One

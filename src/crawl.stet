@@ -42,6 +42,10 @@ pub fn crawl(plan: Plan) -> Listing {
     }
   }
 
+  // **Asked first.** A record without an id may get an inferred one, and be patched. So it too was
+  // asked for by itself with every field, unread or not.
+  claim if succeeds { whole_records_failed(result.slots, plan.fields) }
+
   // Each request goes through the session, so no failure is believed without its control.
   claim never uses api.Server except [
     Session.open,
@@ -59,6 +63,7 @@ pub fn crawl(plan: Plan) -> Listing {
     invariant server.total == total and found.slots.size == total
     invariant is_as_sent(found.slots, total, plan.fields)
     invariant server.all_fields == plan.fields and has_only_given_fields(found.slots, server)
+    invariant whole_records_failed(found.slots, plan.fields)
     invariant round == 0 or ids_were_withheld(found.slots)
 
     plan.rest_before(round)
@@ -72,7 +77,7 @@ pub fn crawl(plan: Plan) -> Listing {
   for round in 0..plan.rounds {
     invariant server.follows(before_rounds) and found.slots.size == total
     invariant is_as_sent(found.slots, total, plan.fields)
-    invariant ids_were_withheld(found.slots)
+    invariant ids_were_withheld(found.slots) and whole_records_failed(found.slots, plan.fields)
     invariant round == 0 or every name in given { holes_were_withheld(found.slots, name, false) }
     invariant every name in plan.fields {
       given.has(name)
@@ -104,6 +109,12 @@ spec fn is_as_sent(slots: [Slot], total: Int, fields: [Text]) -> Bool {
 spec fn ids_were_withheld(slots: [Slot]) -> Bool {
   every position, slot in slots {
     if slot is :unidentified(_) { replies.withheld(slots, position, [], allows_busy: false) }
+  }
+}
+
+spec fn whole_records_failed(slots: [Slot], fields: [Text]) -> Bool {
+  every position, slot in slots {
+    if slot is :unidentified(_) { replies.failed_record(position, fields) }
   }
 }
 
@@ -170,9 +181,12 @@ fn sweep(edit server: Session, plan: Plan) -> Listing {
     result.slots.size == server.total and is_as_sent(result.slots, server.total, plan.fields)
   }
 
+  claim if succeeds { whole_records_failed(result.slots, plan.fields) }
+
   var found = Listing.new(), page_size: Int = plan.page_size, end_of_failed_page = 0
   while found.slots.size < server.total {
     invariant is_as_sent(found.slots, server.total, plan.fields) and server.follows(old server)
+    invariant whole_records_failed(found.slots, plan.fields)
     invariant server.has_given(plan.fields)
       or every slot in found.slots { slot is :unidentified(_) }
 
@@ -182,6 +196,7 @@ fn sweep(edit server: Session, plan: Plan) -> Listing {
       :issues(issues) => {
         for index, issue in take issues {
           invariant found.slots.size == offset + index
+          invariant whole_records_failed(found.slots, plan.fields)
           invariant is_as_sent(found.slots, server.total, plan.fields)
 
           found.push(issue)

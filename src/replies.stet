@@ -51,6 +51,17 @@ spec fn counts(failure: Failure, allows_busy: Bool) -> Bool {
   failure.cause != :unsent and (allows_busy or failure.cause != :busy)
 }
 
+// The server got a forward request for just this record with these fields, and failed it.
+pub spec fn failed_record(position: Int, fields: [Text]) -> Bool {
+  any Server.get(query) returned :ok(:failed(failure)) {
+    query.direction == :asc
+      and query.offset == position
+      and query.limit == 1
+      and query.fields == fields
+      and failure.cause != :unsent
+  }
+}
+
 // The record was asked for by itself, with just these fields, from both directions. Each request
 // failed, unless the backward one gave a record that can't be this one.
 pub spec fn withheld(slots: [Slot], position: Int, fields: [Text], allows_busy: Bool) -> Bool {
