@@ -18,7 +18,10 @@ shared type Servers {
   no_records_until: Moment = Moment.epoch(),  // Until then, each page that has a record gets a 503.
   first_response: FakeResponse? = none,
   quirks: List<Quirk> = [],
+  asked: List<Asked> = [],  // The tracker's requests.
 }
+
+data Asked { query: Query, at: Moment }
 
 // The server gives this response in place of some of its pages.
 data Quirk { role: Text, pages: Pages, response: FakeResponse }
@@ -48,6 +51,7 @@ Servers is Peers {
 
     server = if request.peer == "tracker" { @tracker } else { @mirror }
     query = query_of(request) else panic("a malformed query")
+    if request.peer == "tracker" { @asked.push(Asked { query, at: request.at }) }
     page = server.page(query) else return FakeResponse { status: 500 }
     for quirk in @quirks {
       if quirk.role == request.peer and quirk.pages.has(query, page) { return quirk.response }
@@ -430,5 +434,34 @@ test "an unread field of 2,000 issues takes at most 90 minutes" {
       and run.stdout.starts_with("issues: 2000 listed, 0 complete, 0 patched, 2000 lost")
     expect archived("issues").all(entry => entry.count(`"source":"original"`) == 6)
     expect archived("unread_fields") == [unread("original", "comments", "HTTP 500")]
+  })
+}
+
+// ## The options
+
+test "no request asks for more than --page-size" {
+  with_twenty_issues([], () => {
+    expect_outcome(run_rescue("--page-size 7"), 0, "20 complete, 0 patched, 0 lost")
+    expect Peers.asked.map(asked => asked.query.limit).max() == 7
+  })
+}
+
+test "--rounds says how often a damaged field is asked for, and --pause how far apart" {
+  (options, tries, pause) = each(("", 22, 500ms), ("--rounds 1 --pause 3s", 4, 3s))
+  with_twenty_issues([quirk("tracker", :with_value("body", 5), status(500))], () => {
+    expect_outcome(run_rescue(options), 0, "19 complete, 1 patched, 0 lost")
+    alone = Peers.asked.filter(asked => asked.query.fields == ["id", "body"])
+    expect alone.size == tries
+    expect pause <= alone[1].at - alone[0].at < pause + 100ms
+  })
+}
+
+test "a slow server is given up by --timeout and --patience" {
+  role = each("tracker", "mirror")
+  with_twenty_issues([quirk(role, :all, FakeResponse { delay_ms: 3000 })], () => {
+    start = Clock.now()
+    run = run_rescue("--timeout 2s --patience 5s")
+    expect run.exit_code == 3 and 5s <= Clock.now() - start <= 15s
+    expect run.stderr.ends_with("rescue: can't read the {role}: it kept failing: timed out\n")
   })
 }
