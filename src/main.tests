@@ -437,6 +437,15 @@ test "an unread field of 2,000 issues takes at most 90 minutes" {
   })
 }
 
+test "a reference counts in the saved text of a lost issue" {
+  with_twenty_issues([], () => {
+    Peers.tracker.records[1] = record_with(2, `{"title":"see #99","body":""}`, ["body"])
+    expect_outcome(run_without_mirror(), 1, "19 complete, 0 patched, 1 lost")
+    expect archived("broken_references")
+      == [`{"from":2,"field":"title","to":99,"problem":"not_listed"}`]
+  })
+}
+
 // ## The options
 
 test "no request asks for more than --page-size" {

@@ -53,3 +53,24 @@ test "a target is perhaps lost just where it fits a gap, among several" {
     id => problem_with(id, statuses, gaps.find(original), Listing.new()) == :perhaps_lost
   ) == [1, 2, 6, 7, 9, 13, 14]
 }
+
+type Source = original | mirror | lost
+
+test "a reference counts in any saved text, whatever became of the rest of its issue" {
+  sources = [("title", each(Source.all)), ("body", each(Source.all))]
+  var issue = issue_of(1, `{}`), older = issue_of(1, `{}`), expected = List<Broken>()
+  for (field, source) in sources {
+    text = json.decode<RawJson>(`"see #99"`)
+    if source == :original { issue.values[field] = text } else { issue.holes[field] = "HTTP 500" }
+    if source == :mirror { older.values[field] = text }
+    if source != :lost {
+      expected.push(Broken { from: 1, field, to: 99, problem: :not_listed })
+    }
+  }
+
+  var original = Listing.new(), mirror = Listing.new()
+  original.push(issue)
+  mirror.push(older)
+  expect check(merge.merge(["title", "body"], original, mirror), [], mirror, [])
+    == Report { checked: expected.size, broken: expected }
+}
