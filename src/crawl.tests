@@ -420,6 +420,35 @@ test "a failure to connect never makes a field unread" {
   expect crawl(plan_with(2)) fails session.Stop.down("no route")
 }
 
+// Adds a Retry-After to each failure, and expects it to be obeyed.
+shared type Impatient { server: FakeServer, quiet_until: Moment = Moment.epoch() }
+
+Impatient is Server {
+  fn get(edit self, query: Query) -> Server.get {
+    now = Clock.now()
+    expect now >= @quiet_until
+    reply = @server.reply(query, now)
+    :failed(failure) = reply else return :ok(reply)
+    @quiet_until = now + 7s
+    :ok(:failed(Failure { ..failure, retry_after: 7s }))
+  }
+}
+
+test "no request comes before a Retry-After is over, whatever failed" (
+  damage: [Damage; 3],
+  hiccups: List<Bool>,
+  refusal: Refusal,
+  counts_zero_past_the_end: Bool,
+) {
+  records = damaged_records(damage[..] + [Damage.healthy])
+  tracker = Tracker { records, counts_zero_past_the_end }
+  for weather in [Weather.hiccups(hiccups), :broken_field("body", refusal.failure(), false)] {
+    with Server = Impatient { server: FakeServer { tracker, weather } } {
+      expect crawl(plan_with(4)).slots.size == 4
+    }
+  }
+}
+
 test "the rounds are far enough apart to outlast a short lock on one record" {
   weather = Weather.locked(each(10, 20, 30), Clock.now() + 35s)
   expect_all_that_is_readable(Tracker { records: damaged_records([Damage.healthy; 3]) }, weather, 4)

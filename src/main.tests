@@ -17,6 +17,7 @@ shared type Servers {
   requests: Int = 0,
   no_records_until: Moment = Moment.epoch(),  // Until then, each page that has a record gets a 503.
   first_response: FakeResponse? = none,
+  full_page_responses: List<FakeResponse> = [],  // These replace the tracker's first full pages.
   quirks: List<Quirk> = [],
   asked: List<Asked> = [],  // The tracker's requests.
 }
@@ -51,7 +52,11 @@ Servers is Peers {
 
     server = if request.peer == "tracker" { @tracker } else { @mirror }
     query = query_of(request) else panic("a malformed query")
-    if request.peer == "tracker" { @asked.push(Asked { query, at: request.at }) }
+    if request.peer == "tracker" {
+      @asked.push(Asked { query, at: request.at })
+      if query.limit > 1 and @full_page_responses.pop() is some(response) { return response }
+    }
+
     page = server.page(query) else return FakeResponse { status: 500 }
     for quirk in @quirks {
       if quirk.role == request.peer and quirk.pages.has(query, page) { return quirk.response }
@@ -443,6 +448,18 @@ test "a reference counts in the saved text of a lost issue" {
     expect_outcome(run_without_mirror(), 1, "19 complete, 0 patched, 1 lost")
     expect archived("broken_references")
       == [`{"from":2,"field":"title","to":99,"problem":"not_listed"}`]
+  })
+}
+
+test "Retry-After is obeyed after the last try too" {
+  with_twenty_issues([], () => {
+    Peers.full_page_responses =
+      List.filled(2, FakeResponse { status: 503, headers: [("retry-after", "2")] })
+    expect_outcome(run_rescue(), 0, "20 complete, 0 patched, 0 lost")
+
+    first = Peers.asked.find_where(asked => asked.query.limit > 1) else panic("no full page")
+    expect Peers.asked[first + 1].query == Peers.asked[first].query
+    for at in [first, first + 1] { expect Peers.asked[at + 1].at - Peers.asked[at].at >= 2s }
   })
 }
 
