@@ -1,29 +1,21 @@
 # Notes
 
 ## Open questions
-- **Which tracker is it?** SPEC.md names no API. The program assumes one list of issues, sorted by
-  id, that takes an offset, a limit, a direction and fields, and that the mirror has the same list.
-  README.md gives its form, and src/api.stet is the only code that knows it.
-- **Is an issue that's only partly saved "patched" or "lost"?** Here it's lost, so that "patched"
-  always means that nothing is missing. What was saved of it is still in the archive.
-- **Should an issue that only the mirror has be copied?** Here it isn't. "Listed" is taken to mean
-  listed by the original server, which may have deleted or hidden that issue on purpose.
-- **How often must a failure repeat to be damage?** Hiccups that hit every try look the same, so
-  rule 5 holds only up to `--rounds`: N rounds survive any 2N - 1 hiccups, and an outage that's
-  waited out counts as two. Endless failures aren't taken for damage either, if at most N come in a
-  row. But such a server may be read a field at a time, or stop the run if they're 503s.
-- **What if no record at all gives an id?** Only time can tell that from an outage that spares the
-  empty page, so the run keeps trying for `--patience`. If most records then get a 503, it stops.
-  Any other fault is written down as damage.
-- **Should a color such as `#336699` be a reference?** Here it is, and shows up as `not_listed`.
-  The alternative is to look only in named fields, or to ignore numbers far above the newest id.
+- **What if only an unread field's failures have a Retry-After that's longer than `--patience`?**
+  Here the run stops, as for any such reply, which is an exception to rule 8. Each issue has to be
+  asked for that field (rule 9), so going on would mean either ignoring the header, or waiting that
+  long several times for each issue. A shorter Retry-After is obeyed each time, and adds to the
+  cost.
+- **Is a field unread if one record is sent without it, and all the others fail?** Here it isn't,
+  since the server did answer for that record. So the mirror patches the rest, and the run can exit
+  0.
 
 ## Rules that must always hold
 1. One damaged record never costs us its readable neighbors, or its own readable fields.
 2. A mirror's value never replaces one read from the original server, even an empty one.
 3. Every listed issue appears exactly once, as complete, patched or lost.
 4. Every field names its true source, and the list of losses has all that's missing and no more.
-5. A hiccup or an outage is never written down as damage.
+5. A hiccup or an outage is never written down as damage, up to `--rounds` and `--patience`.
 6. An archive is written whole or not at all, and never over an earlier one.
 7. Exit 0 never comes with an empty archive, or when a field failed for all of the tracker's issues.
 8. One field that can't be read never costs us the others.
@@ -31,6 +23,16 @@
    failed.
 
 ## Other rules
+- The tracker and the mirror have the API that README.md gives, and only src/api.stet knows it.
+- An issue that's only partly saved is lost, so "patched" always means that nothing is missing.
+- An issue that only the mirror has isn't copied, since the original may have hidden it on purpose.
+- `--rounds` decides what's damage. N rounds survive any 2N - 1 hiccups, and an outage that's waited
+  out counts as two. Endless failures aren't taken for damage either, if at most N come in a row.
+  But such a server may be read a field at a time, or stop the run if they're 503s.
+- If no record at all gives an id, the run keeps trying for `--patience`. If most records then get a
+  503, it stops. Any other fault is written down as damage.
+- If the page past the end counts 0, the count is looked for among the records at both ends of the
+  list, 16 further in after each wait.
 - A field that the original server answers without is taken not to exist, and isn't patched. One
   that the mirror answers without stays lost. Either answer keeps the field from being unread.
 - A field that no record has given is asked for, newest record first, for `--patience`, and then
@@ -50,4 +52,4 @@
 - A run that stops keeps nothing, and the next one starts over.
 - A field is saved or lost as a whole, so one damaged comment costs that issue's `comments`.
 - `#12` is a reference in any saved text, unless it's part of a word, follows `/` or `&`, or starts
-  with 0. Broken references don't affect the exit code.
+  with 0. So a color such as `#336699` is one too. Broken references don't affect the exit code.

@@ -56,13 +56,16 @@ The work is held in memory. 500,000 issues took 1.4 GB, and made an archive of 3
 
 **Proved,** of each server that's read to the end, whatever it answers:
 
-- There's a place for each issue that the server counted, and each id that was read is at a position
-  where the server gave it.
+- There's a place for each issue that the server counted, and that count is above 0. Each id that
+  was read is at a position where the server gave it.
 - Each value that's kept is one that the server sent for that field of that issue. A field is taken
   not to exist only if the server was asked for it, and sent the issue without it.
 - An id or a field is given up only after it was asked for by itself, from both directions. The
   forward request failed, and the backward one failed or gave a record that can't be this one. So a
-  failed page or a failed record is never enough, and nor is a 429 or a failure to connect.
+  failed page or a failed record is never enough, and nor is a failure to connect. Nor is a 429,
+  unless the field is unread.
+- A record that gave no id, and so may be patched under an inferred one, was also asked for by
+  itself with every field, and failed.
 - A failure counts only once the server has answered a later request. If a record is known to have
   come whole, or with just the same fields, that request asks for such a record. The search for one
   is only tested.
@@ -82,11 +85,15 @@ don't say that the list stood still between requests.
 - `lost_fields` has every field that's marked lost, once, and no other.
 - `lost_records` has every run of records without ids, once, with its true neighbors and just the
   mirror's ids that lie between them.
+- `unread_fields` has each field that a server failed to give for every issue with an id, if
+  there's such an issue, and no other. The original's come first.
 - An inferred id is the real one, if the ids that were read are. It's inferred wherever a gap has
   just enough ids, and an entry is marked `is_id_inferred` exactly if its id was inferred.
 - The archive's text is saved at most once, by a call that refuses a name that's taken, and no other
-  save is completed. The exit code is then 0 if it lists no loss, and 1 if it does. A rescue that
-  fails exits with a higher code.
+  save is completed. The exit code is then 1 if it lists a loss or an unread field of the
+  original, and otherwise 0. A rescue that fails exits with a higher code.
+- Exit 0 never comes with an empty archive, or with one in which some field is patched or lost for
+  every issue.
 
 These stop at the archive in memory. That the command joins these steps up, with the tracker and the
 mirror in the right roles, and the writing of the JSON, are only tested.
@@ -97,10 +104,13 @@ mirror in the right roles, and the writing of the JSON, are only tested.
   compared with a model, for every way to damage four records and under many patterns of failure,
   including outages that spare the empty page or hit only one field, failures that come in a
   repeating pattern, and rate limits that give no 429.
+- That an unread field costs no other field, whichever way it fails, and how long it takes. That the
+  true count is found on a server that sometimes counts 0.
+- That the options and Retry-After are obeyed.
 - That deleting one issue and filing or restoring another during a run never hides a third. That's
   tried on small lists with damaged records, with one such change at each of the first 39 requests.
-- The references, which fault a loss is blamed on, and that the file is whole or absent after a
-  crash. A script rescues 50,000 issues over real sockets.
+- The references, which fault a loss or an unread field is blamed on, and that the file is whole or
+  absent after a crash. A script rescues 50,000 issues over real sockets.
 
 **Checked on every run:** that a server's ids rise, that its total doesn't change, and that
 wherever the ids jump between two pages, the records on both sides are still in place at the end.

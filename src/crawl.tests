@@ -324,7 +324,7 @@ test "a field that comes back after the patience is read for every issue, or els
 type BelowEight = Size where it < 8
 type Field = id | title | body
 
-test "503s that hide the id or the only field of most records stop the crawl, whatever ails the rest" (
+test "503s for most ids, or most of the only field, stop the crawl, whatever ails the rest" (
   damage: [Damage; 4],
   healthy: BelowEight,
   looks_ahead: Bool,

@@ -397,7 +397,7 @@ test "a hole in the mirror's unread field is lost" {
   })
 }
 
-test "the original's unread fields come first, in the order of the fields, each with its own fault" {
+test "the original's unread fields come first, in the fields' order, each with its own fault" {
   quirks = [
     quirk("tracker", :naming("body"), status(400)),
     quirk("tracker", :with_any("title"), status(503)),
