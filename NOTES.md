@@ -4,11 +4,9 @@
 - **What if only an unread field's failures have a Retry-After that's longer than `--patience`?**
   Here the run stops, as for any such reply, which is an exception to rule 8. Each issue has to be
   asked for that field (rule 9), so going on would mean either ignoring the header, or waiting that
-  long several times for each issue. A shorter Retry-After is obeyed each time, and adds to the
-  cost.
+  long several times for each issue. A shorter one is obeyed each time, and adds to the cost.
 - **Is a field unread if one record is sent without it, and all the others fail?** Here it isn't,
-  since the server did answer for that record. So the mirror patches the rest, and the run can exit
-  0.
+  since the server did answer for that record. So the rest are patched, and the run can exit 0.
 
 ## Rules that must always hold
 1. One damaged record never costs us its readable neighbors, or its own readable fields.

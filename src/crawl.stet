@@ -91,7 +91,9 @@ pub fn crawl(plan: Plan) -> Listing {
   prove every name in plan.fields {
     holes_were_withheld(found.slots, name, listing.is_unread(found.slots, name))
   } by {
-    cases given.has(name)
+    prove if given.has(name) { holes_were_withheld(found.slots, name, false) }
+    prove if not given.has(name) { holes_were_withheld(found.slots, name, true) }
+    cases listing.is_unread(found.slots, name)
   }
 
   check_nothing_moved(edit server, found, plan)

@@ -163,6 +163,16 @@ fn Session.try_query(edit self, query: Query, retries: Int) -> Reply {
       and api.is_page_for(query, page)
   }
 
+  claim if succeeds and result is :failed(_) {
+    replies.failed(query, (old self).allows_busy(query.fields))
+  }
+
+  claim if succeeds and result is :failed(_) {
+    @controls == (old self).controls
+      and last Server.get(control) returned :ok(:page(_))
+      and (not @has_given(query.fields) or is_control_for(control, query.fields, self))
+  }
+
   var reply = @send(query)
 
   // No control comes between the tries, or a server that fails every other request would fail every
