@@ -382,6 +382,11 @@ test "a field that no record gives costs the patience and two seconds an issue, 
   expect 15m <= Clock.now() - start <= 15m + 2s * count
 }
 
+test "429s for one field don't stop the crawl of a list that gives no id" {
+  weather = Weather.broken_field("body", Refusal.busy.failure(), false)
+  expect_all_that_is_readable(Tracker { records: [record(1, ["id"])] }, weather, 4, patience: 1m)
+}
+
 type BusyForBodies {}
 
 BusyForBodies is Server {

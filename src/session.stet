@@ -29,7 +29,7 @@ pub type Session {
   latest_end: MonotonicTime,
   was_down: Bool = false,
 
-  // Whether a query for fields got 429s for the whole patience, though ids could still be read.
+  // Whether a query for fields got 429s for the whole patience, though one without fields worked.
   is_busy_for_a_field: Bool = false,
 
   // The positions of the first and the last record of each page that was given.
@@ -216,11 +216,11 @@ fn Session.send(edit self, query: Query) -> Reply {
   reply = ask_until(Countdown(@timing), query, was_ignored)
   if reply is :failed(failure) and was_ignored(failure) {
     if was_unsent(failure) { fail outage(failure) }
-    id_only = @control_for([]) else fail outage(failure)
 
     // The patience is spent, so the control gets just one retry.
     wait_after(failure, 0s, @timing.patience)
-    _ = ask(id_only, Timing { ..@timing, patience: @timing.pause }, _ => true)
+    control = if @control_for([]) is some(id_only) { id_only } else { empty_page() }
+    _ = ask(control, Timing { ..@timing, patience: @timing.pause }, _ => true)
     @is_busy_for_a_field = true
   }
 
