@@ -447,9 +447,10 @@ test "no request comes before a Retry-After is over, whatever failed" (
 ) {
   records = damaged_records(damage[..] + [Damage.healthy])
   tracker = Tracker { records, counts_zero_past_the_end }
-  for weather in [Weather.hiccups(hiccups), :broken_field("body", refusal.failure(), false)] {
+  broken_body = Weather.broken_field("body", refusal.failure(), false)
+  for (weather, patience) in [(Weather.hiccups(hiccups), forever), (broken_body, 30m)] {
     with Server = Impatient { server: FakeServer { tracker, weather } } {
-      expect crawl(plan_with(4)).slots.size == 4
+      expect crawl(plan_with(4, patience)).slots.size == 4
     }
   }
 }
