@@ -1,12 +1,11 @@
 # Notes
 
 ## Open questions
-- **What if only an unread field's failures have a Retry-After that's longer than `--patience`?**
-  Here the run stops, as for any such reply, which is an exception to rule 8. Each issue has to be
-  asked for that field (rule 9), so going on would mean either ignoring the header, or waiting that
-  long several times for each issue. A shorter one is obeyed each time, and adds to the cost.
-- **Is a field unread if one record is sent without it, and all the others fail?** Here it isn't,
-  since the server did answer for that record. So the rest are patched, and the run can exit 0.
+- **Does a lost record make a later run need every field?** Here it doesn't, since it has no id to
+  ask for. A record whose id is inferred does need whatever isn't kept for that id.
+- **What of an issue that's kept from the mirror, which the mirror no longer lists?** Here it still
+  counts as the mirror's, so it can patch, and can be among the `mirror_candidates`. The ticket only
+  says to leave out such an issue of the tracker.
 
 ## Rules that must always hold
 1. One damaged record never costs us its readable neighbors, or its own readable fields.
@@ -19,6 +18,11 @@
 8. One field that can't be read never costs us the others.
 9. A mirror's value is used only where the tracker was asked for that field of that issue, and
    failed.
+10. What a run has kept in a journal is never lost to a later one, and never lands on another issue,
+    field or server, however the list has changed.
+11. If the servers stay the same, any number of stops and kills ends in the same issues and losses
+    as one unbroken run.
+12. All of these hold for an archive that took several runs, where a kept field counts as read.
 
 ## Other rules
 - The tracker and the mirror have the API that README.md gives, and only src/api.stet knows it.
@@ -32,7 +36,8 @@
 - If the page past the end counts 0, the count is looked for among the records at both ends of the
   list, 16 further in after each wait.
 - A field that the original server answers without is taken not to exist, and isn't patched. One
-  that the mirror answers without stays lost. Either answer keeps the field from being unread.
+  that the mirror answers without stays lost. Either answer keeps the field from being unread, even
+  if every other record fails for it, so the run can then exit 0.
 - A field that no record has given is asked for, newest record first, for `--patience`, and then
   twice more from each direction for every issue. If that gives nothing, it's unread, and gets no
   `--rounds`. The run stops only if every requested field is unread, with a 503 for most records.
@@ -46,8 +51,26 @@
 - Requests go one at a time, with no credentials, and redirects aren't followed.
 - After an outage, the server is left alone for as long again, in case that was a rate limit.
 - Retry-After is obeyed, up to a day, unless its reply is bad gzip, whose headers the HTTP client
-  drops. If it asks for longer than `--patience`, the run stops.
-- A run that stops keeps nothing, and the next one starts over.
+  drops. If it asks for longer than `--patience`, the run stops. That's so even if only an unread
+  field gets it, which is an exception to rule 8.
+- Without `--journal`, a run that stops keeps nothing, and the next one starts over.
 - A field is saved or lost as a whole, so one damaged comment costs that issue's `comments`.
 - `#12` is a reference in any saved text, unless it's part of a word, follows `/` or `&`, or starts
   with 0. So a color such as `#336699` is one too. Broken references don't affect the exit code.
+
+## Other rules, with `--journal`
+- The first answer for a field stays, be it a value or that the issue lacks it. Failures aren't kept.
+- A later run lists the ids, and then asks for what isn't kept. A page covers only neighbors that
+  need the same fields. A record that gives no id is asked by itself for every field.
+- A field is unread only if this run needs it and no record gives it in this run. So the issues
+  whose answers are kept are asked for it too, one at a time, until one gives it. A field that
+  isn't needed isn't unread, so 503s for all the others don't stop the run.
+- A later run also asks again, at the end, for the id of each issue that it leaves a hole in, unless
+  that's in an unread field. It stops if that id has moved or can't be read any more.
+- The mirror is left alone only if one earlier run read all its ids, and had every field that's
+  wanted now. Its kept answers count only with `--mirror`.
+- `journal_candidates` have only the fields that are wanted now, and may have none.
+- A journal is only ever added to, and not before there's an answer to keep. An entry that's cut
+  short or damaged is passed over, so its fields are asked for again.
+- The journal is synced once each server is read, or the run stops. A power cut before that may
+  cost more than the last reply.
