@@ -1,5 +1,6 @@
 // Short ways to write issues and listings in tests.
 import json { RawJson }
+import ./answers { Answers }
 import ./listing { Id, Issue, Listing }
 
 // Makes an issue from a JSON object of its values, and the names of its holes.
@@ -21,4 +22,11 @@ pub fn listing_of(ids: [Id?]) -> Listing {
   }
 
   listing
+}
+
+// What's kept of issues that were sent when these fields were asked for.
+pub fn answers_of(issues: [Issue], fields: [Text]) -> Answers {
+  var kept = Answers.new()
+  for issue in issues { kept.add(issue.id, kept.news_in(issue, fields)) }
+  kept
 }

@@ -1,0 +1,27 @@
+import ./samples { answers_of, issue_of, listing_of }
+
+test "the first answer for a field stays, even one that the issue lacks it" {
+  var kept = answers_of([issue_of(1, `{"title":"first"}`)], ["title", "body"])
+  later = issue_of(1, `{"title":"edited","body":"added","state":"open"}`)
+  expect kept.news_in(later, ["title", "body", "state"]).keys() == ["state"]
+
+  kept.add(1, Answers.new().news_in(later, ["title", "body", "state"]))
+  expect ["title", "body", "state"].map(name => json.encode(kept.by_id[1][name]))
+    == [`{"value":"first"}`, `"absent"`, `{"value":"open"}`]
+  expect kept.missing(1, ["labels", "body"]) == ["labels"]
+  expect kept.missing(2, ["title", "body"]) == ["title", "body"]
+}
+
+test "a kept answer replaces a hole or a later value, and only in its own issue and field" {
+  kept = answers_of([issue_of(2, `{"title":"kept"}`), issue_of(4, `{}`)], ["title", "body"])
+  var found = listing_of([none])
+  found.push(issue_of(2, `{"title":"edited"}`, ["body", "state"]))
+  found.push(issue_of(3, `{"body":"new"}`, ["title"]))
+
+  whole = kept.restore(found, ["title", "body", "state"])
+  expect whole.slots.map(slot => slot.id()) == [none, 2, 3]
+  expect json.encode(whole.find(2)?.values) == `{"title":"kept"}`
+  expect whole.find(2)?.holes.keys() == ["state"]
+  expect json.encode(whole.find(3)?.values) == `{"body":"new"}`
+  expect whole.find(3)?.holes.keys() == ["title"]
+}
