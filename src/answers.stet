@@ -1,6 +1,7 @@
 // The answers that a journal keeps, and how they complete what a run has read.
 import json { Json, RawJson }
 import ./listing { Id, Issue, Listing }
+import ./losses { Role }
 
 // What a server said when it was asked for one field of one issue.
 pub type FieldAnswer = value(RawJson) | absent
@@ -73,4 +74,14 @@ fn restored(issue: Issue, fields: ByField, names: [Text]) -> Issue {
   }
 
   whole
+}
+
+// The answers of both servers.
+pub data Kept { original: Answers = Answers {}, mirror: Answers = Answers {} }
+
+pub fn Kept.of(self, server: Role) -> edit Answers {
+  match server {
+    :original => @original
+    :mirror => @mirror
+  }
 }

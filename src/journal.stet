@@ -1,0 +1,92 @@
+// The file that keeps the servers' answers from one run to the next.
+//
+// After its first line, each line is an entry: a checksum, a space and some JSON. An entry stands
+// by itself, so one that's cut short or damaged is passed over, and the file is only ever added to.
+import crc
+import io
+import json { Json }
+import ./answers { Answers, ByField, Kept }
+import ./api { Page }
+import ./listing { Id }
+import ./losses { Role }
+
+const first_line = "rescue journal, version 1\n"
+
+// The answers that were new in one reply. `address` is the server's, as it was typed.
+data Entry { server: Role, address: Text, answers: Map<Id, ByField> }
+Entry is Json { is_saved = true }
+
+// Why a file can't be this run's journal.
+pub type Refusal = not_a_journal | other_server(Role, address: Text)
+
+pub type Journal {
+  file: io.File,
+  addresses: Map<Role, Text>,
+  pub readonly kept: Kept = Kept {},
+
+  // What the file needs before another entry: the rest of its first line, or the end of a torn one.
+  unfinished: Text = "",
+}
+
+// Takes the file for this run alone, and reads the answers of the servers that have an address. It
+// creates a missing file, and changes no other.
+pub fn Journal.open(path: Path, addresses: Map<Role, Text>) -> Journal {
+  file = io.open_to_write(path)
+  file.lock(wait: 0s)
+
+  var start = List<u8>()
+  file.read_with(max_bytes: first_line.size, piece => start.extend(piece))
+  if not first_line.bytes.starts_with(start) { fail Refusal.not_a_journal }
+  if start.size < first_line.size {
+    return Journal { file, addresses, unfinished: first_line[start.size..] }
+  }
+
+  var kept = Kept {}
+  file.each_line(line => {
+    entry = parse_line(line) else return
+    address = addresses.get(entry.server) else return
+    if entry.address != address { fail Refusal.other_server(entry.server, entry.address) }
+    for id, fields in entry.answers { kept.of(entry.server).add(id, fields) }
+  })
+
+  is_torn = file.read_exact(file.size() - 1, 1) != "\n".bytes
+  Journal { file, addresses, kept, unfinished: if is_torn { "\n" } else { "" } }
+}
+
+// Keeps what's new in a page that was sent when these fields were asked for.
+fn Journal.keep(edit self, server: Role, fields: [Text], page: Page) {
+  var entry = Entry { server, address: @addresses[server], answers: Map() }
+  for issue in page.issues {
+    news = @kept.of(server).news_in(issue, fields)
+    if not news.is_empty() and not entry.answers.has(issue.id) { entry.answers[issue.id] = news }
+  }
+
+  if entry.answers.is_empty() { return }
+  @write(entry)
+  for id, news in take entry.answers { @kept.of(server).add(id, news) }
+}
+
+// There's no buffer, so an entry survives a kill as soon as this returns.
+fn Journal.write(edit self, entry: Entry) {
+  if not @unfinished.is_empty() {
+    @file.add(@unfinished)
+    @file.sync()  // Without its first line, the file would be refused after a power cut.
+    @unfinished = ""
+  }
+
+  @file.add(line_for(entry))
+}
+
+fn line_for(entry: Entry) -> Text {
+  text = json.encode(entry)
+  "{checksum(text)} {text}\n"
+}
+
+fn parse_line(line: [u8]) -> Entry? {
+  (sum, rest) = line.cut(' ')
+  text = try rest
+  if sum != checksum(text).bytes { return none }
+  json.try_decode<Entry>(try text.utf8())
+}
+
+fn checksum(text: [u8]) -> Text { Int(crc.crc32(0, text)).hex(8) }
