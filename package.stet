@@ -1,6 +1,6 @@
 stet 55 sha384:26ddffcae810c9e652173bd82c143449b901fbec22662ef3d37be99e9c436ea6b13803723d2f2c6d0cbd96cded67af8a
 
-// All that this program may access: the tracker, the mirror and the archive.
+// All that this program may access: the tracker, the mirror, the archive and the journal.
 limits src/main.stet
   may connect to $1, $--mirror
-  may edit $2
+  may edit $2, $--journal

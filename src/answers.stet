@@ -50,7 +50,7 @@ pub fn Answers.add(edit self, id: Id, take fields: ByField) {
 }
 
 // Gives each listed issue its kept answers for these fields, in place of what this run got.
-pub fn Answers.restore(self, take found: Listing, names: [Text]) -> Listing {
+fn Answers.restore(self, take found: Listing, names: [Text]) -> Listing {
   for position in 0..found.slots.size {
     :issue(issue) = found.slots[position] else continue
     fields = @by_id.get(issue.id) else continue
@@ -84,4 +84,9 @@ pub fn Kept.of(self, server: Role) -> edit Answers {
     :original => @original
     :mirror => @mirror
   }
+}
+
+// What's known of a server, from this run and from the journal.
+pub fn Kept.restore(self, server: Role, take found: Listing, names: [Text]) -> Listing {
+  @of(server).restore(found, names)
 }

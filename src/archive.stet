@@ -1,8 +1,9 @@
 // The archive: one JSON document with the issues, the losses and the broken references.
 import json { Json }
+import ./answers { Kept }
 import ./gaps
 import ./listing { Listing }
-import ./losses { LostField, LostRecords, UnreadField }
+import ./losses { LostField, LostRecords, Role, UnreadField }
 import ./merge { Entry, Status }
 import ./references
 
@@ -19,19 +20,43 @@ pub type Archive {
   pub readonly references: references.Report,
 }
 
+// The listings have what this run read, and `kept` is none if there's no journal.
 pub fn Archive.new(
+  fields: [Text],
+  link_fields: [Text],
+  take original: Listing,
+  take mirror: Listing,
+  kept: read Kept?,
+) -> Archive {
+  claim result.unread_fields
+    == losses.unread_fields(:original, original, fields)
+      + losses.unread_fields(:mirror, mirror, fields)
+  claim if original.slots.size > 0 and result.is_success() { result.has_each_field_from_original() }
+
+  // A field is unread by what this run got, whatever is kept of it.
+  unread_fields = losses.unread_fields(:original, original, fields)
+    + losses.unread_fields(:mirror, mirror, fields)
+  whole_original = with_kept(:original, original, kept, fields)
+  whole_mirror = with_kept(:mirror, mirror, kept, fields)
+  assemble(fields, link_fields, whole_original, whole_mirror, unread_fields)
+}
+
+fn with_kept(server: Role, take found: Listing, kept: read Kept?, fields: [Text]) -> Listing {
+  if kept is some(journal) { journal.restore(server, found, fields) } else { found }
+}
+
+fn assemble(
   fields: [Text],
   link_fields: [Text],
   original: Listing,
   mirror: Listing,
+  unread_fields: [UnreadField],
 ) -> Archive {
   claim identical(result.issues, merge.merge(fields, original, mirror))
   claim result.lost_fields == losses.lost_fields(result.issues)
   claim losses.has_no_repeats(result.lost_fields)
   claim result.lost_records == losses.lost_records(original, mirror)
-  claim result.unread_fields
-    == losses.unread_fields(:original, original, fields)
-      + losses.unread_fields(:mirror, mirror, fields)
+  claim result.unread_fields == unread_fields and result.fields == fields
   claim result.summary == summarize(result.issues) and result.summary.listed == original.slots.size
   claim result.summary.complete + result.summary.patched + result.summary.lost
     == original.slots.size
@@ -39,8 +64,6 @@ pub fn Archive.new(
   // The exit code rests on this: the count of lost issues is 0 just when no loss is listed.
   claim (result.summary.lost == 0)
     == (result.lost_fields.is_empty() and result.lost_records.is_empty())
-
-  claim if original.slots.size > 0 and result.is_success() { result.has_each_field_from_original() }
 
   issues = merge.merge(fields, original, mirror)
   lost_fields = losses.lost_fields(issues)
@@ -64,8 +87,7 @@ pub fn Archive.new(
     fields,
     lost_fields,
     lost_records,
-    unread_fields: losses.unread_fields(:original, original, fields)
-      + losses.unread_fields(:mirror, mirror, fields),
+    unread_fields,
     references: references.check(issues, gaps.find(original), mirror, link_fields),
     issues,
   }

@@ -6,8 +6,9 @@ import crc
 import io
 import json { Json }
 import ./answers { Answers, ByField, Kept }
-import ./api { Page }
-import ./listing { Id }
+import ./api { Page, Query, Server }
+import ./crawl { Plan }
+import ./listing { Id, Listing }
 import ./losses { Role }
 
 const first_line = "rescue journal, version 1\n"
@@ -26,6 +27,10 @@ pub type Journal {
 
   // What the file needs before another entry: the rest of its first line, or the end of a torn one.
   unfinished: Text = "",
+
+  // The server that's being read, and why its last reply couldn't be kept.
+  server: Role = :original,
+  write_error: io.Error? = none,
 }
 
 // Takes the file for this run alone, and reads the answers of the servers that have an address. It
@@ -51,6 +56,42 @@ pub fn Journal.open(path: Path, addresses: Map<Role, Text>) -> Journal {
 
   is_torn = file.read_exact(file.size() - 1, 1) != "\n".bytes
   Journal { file, addresses, kept, unfinished: if is_torn { "\n" } else { "" } }
+}
+
+// Crawls a server, and keeps each of its answers as it comes.
+pub fn Journal.read(edit self, server: Role, plan: Plan) -> Listing {
+  @server = server
+  found = with Server = edit self { crawl.crawl(plan) } catch e {
+    @sync()
+    fail e
+  }
+
+  @sync()
+  found
+}
+
+fn Journal.sync(self) {
+  if @write_error is some(error) { fail error }
+  @file.sync()
+}
+
+// Every reply passes through here, so even one that only shows that the server works is kept.
+Journal is Server {
+  fn get(edit self, query: Query) -> Server.get {
+    reply = match Server.get(query) {
+      :ok(got) => got
+      :timed_out | :canceled | :malformed => return :canceled
+    }
+
+    if reply is :page(page) {
+      @keep(@server, query.fields, page) catch error {
+        @write_error = error
+        return :canceled  // This stops the crawl.
+      }
+    }
+
+    :ok(reply)
+  }
 }
 
 // Keeps what's new in a page that was sent when these fields were asked for.

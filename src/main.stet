@@ -1,8 +1,9 @@
-// rescue TRACKER ARCHIVE [--mirror URL]
+// rescue TRACKER ARCHIVE [--mirror URL] [--journal FILE]
 //
 // Copies a failing tracker's issues into an archive, and patches the holes from an older mirror.
 import cli
 import client
+import file_details
 import io
 import settings
 import system
@@ -11,11 +12,24 @@ import ./api { HttpServer, Server }
 import ./archive { Archive, Summary }
 import ./crawl { Count, Plan }
 import ./gaps
+import ./journal { Journal, Refusal }
 import ./listing { Listing, OutOfOrder }
+import ./losses { Role }
 import ./session { Stop, Timing }
 
-// The one file that's written is a whole archive, by a call that never replaces an earlier one.
-claim never uses files except [io.exists, io.save_new, check_can_create]
+// Besides the journal, the one file that's written is a whole archive, by a call that never
+// replaces an earlier one. The journal is only ever added to.
+claim never uses files except [
+  file_details.resolve_link,
+  io.exists,
+  io.is_same_file,
+  io.is_within,
+  io.save_new,
+  check_can_create,
+  Journal.open,
+  io.File.add,
+  io.File.sync,
+]
 
 claim before io.save_new(_, contents) {
   not io.save_new called and any Archive.json(_) returned text { contents == text.bytes }
@@ -26,6 +40,7 @@ data Options {
   tracker: cli.Setting,
   archive: cli.File,
   mirror: cli.Setting?,  // an older copy of the tracker, to patch holes from
+  journal: cli.File?,  // a file that keeps what's read, so that a later run needn't read it again
   fields: FieldList = "title,body,state,author,labels,created_at,comments",  // the fields to copy
   links: FieldList?,  // more fields to copy, whose numbers are ids of other issues
   page_size: Count = 100,  // the most issues to ask for at once
@@ -39,6 +54,7 @@ Options is cli.Cli {
   tracker as "TRACKER",
   archive as "ARCHIVE",
   mirror as "--mirror URL",
+  journal as "--journal FILE",
   fields as "--fields NAMES",
   links as "--links NAMES"
 }
@@ -54,7 +70,7 @@ fn is_field_name(name: Str) -> Bool { not name.is_empty() and name == name.trim(
 fn names_in(list: FieldList) -> List<Text> { list.split(',').map(name => Text(name)) }
 
 // Why no archive was written. Each case holds the message for the user.
-type Failure = bad_argument(LogLine) | unreadable(LogLine) | not_saved(LogLine)
+type Failure = bad_argument(LogLine) | unreadable(LogLine) | not_saved(LogLine) | not_kept(LogLine)
 
 fn main() -> u8 {
   claim every rescue(_) returned rescued {
@@ -72,7 +88,15 @@ fn main() -> u8 {
   rescued = rescue(options) catch failure {
     return match failure {
       :bad_argument(message) => io.report(2, "rescue: {message}")
-      :unreadable(message) => io.report(3, "rescue: {message}")
+      :unreadable(message) => {
+        Log.line("rescue: {message}")
+        if options.journal is some(file) {
+          Log.line("rescue: what was read is kept in {file}, so run the command again to go on")
+        }
+
+        3
+      }
+      :not_kept(message) => io.report(4, "rescue: can't write the journal: {message}")
       :not_saved(message) => io.report(4, "rescue: can't write the archive: {message}")
     }
   }
@@ -106,7 +130,12 @@ fn rescue(options: Options) -> Archive {
   }
 
   path = options.archive.path()
+  if options.journal is some(file) and leads_to(file.path(), path) {
+    fail Failure.bad_argument("{file} can't be both the journal and the archive")
+  }
+
   check_can_create(path) catch e { fail Failure.not_saved("{e}") }
+  var log = open_journal(options)
 
   link_fields = options.links.map(list => names_in(list)) else []
   plan = Plan {
@@ -117,11 +146,16 @@ fn rescue(options: Options) -> Archive {
   }
 
   // The mirror goes first, so that trouble with it can't waste a reading of the fragile tracker.
-  older = if mirror is some(server) { read_server("mirror", server, plan) } else { Listing.new() }
-  var original = read_server("tracker", tracker, plan)
+  older = if mirror is some(server) {
+    read_server(:mirror, server, plan, edit log)
+  } else {
+    Listing.new()
+  }
+
+  var original = read_server(:original, tracker, plan, edit log)
   gaps.infer_ids(edit original, plan.fields)
 
-  rescued = Archive(plan.fields, link_fields, original, older)
+  rescued = Archive(plan.fields, link_fields, original, older, log?.kept)
   io.save_new(path, rescued.json()) catch e { fail Failure.not_saved("{e}") }
   rescued
 }
@@ -143,22 +177,56 @@ fn check_can_create(path: Path) {
 
 type Abandoned {}
 
-fn read_server(role: Str, server: HttpServer, plan: Plan) -> Listing {
+// Neither has to exist. A path that can't be looked at is refused later, when it's opened.
+fn leads_to(path: Path, other: Path) -> Bool {
+  {
+    target = file_details.resolve_link(path)
+    (io.is_within(target, other) and io.is_within(other, target)) or io.is_same_file(path, other)
+  } catch _ {
+    false
+  }
+}
+
+// Returns none if there's no --journal.
+fn open_journal(options: Options) -> Journal? {
+  file = try options.journal
+  var addresses = Map<Role, Text>()
+  addresses[:original] = options.tracker.text()
+  if options.mirror is some(address) { addresses[:mirror] = address.text() }
+
+  Journal.open(file.path(), addresses) catch e {
+    fail match e {
+      Refusal(:not_a_journal) => Failure.bad_argument("{file} isn't a journal")
+      Refusal(:other_server(role, address)) =>
+        Failure.bad_argument("{file} holds answers from another {name_of(role)}: {address}")
+      io.Error(error) if error.reason is :busy => Failure.not_kept("another run is using {file}")
+      io.Error(error) => Failure.not_kept("{error}")
+    }
+  }
+}
+
+table name_of(role: Role) -> Str {
+  :original => "tracker"
+  :mirror   => "mirror"
+}
+
+fn read_server(role: Role, server: HttpServer, plan: Plan, edit log: Journal?) -> Listing {
   claim if succeeds { result.slots.size > 0 }
 
-  Log.line("reading the {role}")
+  Log.line("reading the {name_of(role)}")
   with Http = client.new_pool(quiet: true) {
     with Server = server {
-      crawl.crawl(plan) catch e {
+      (if edit log is some(keeper) { keeper.read(role, plan) } else { crawl.crawl(plan) }) catch e {
         reason: LogLine = match e {
           Stop(:refused(fault)) => "it refused to list its issues: {system.unquoted_line(fault)}"
           Stop(:down(fault)) => "it kept failing: {system.unquoted_line(fault)}"
           Stop(:no_issues) => "it lists no issues"
           Stop(:changed) => "its list changed while it was being read"
           OutOfOrder(issue) => "it listed issue {issue.id} twice or out of order"
+          io.Error(error) => fail Failure.not_kept("{error}")
         }
 
-        fail Failure.unreadable("can't read the {role}: {reason}")
+        fail Failure.unreadable("can't read the {name_of(role)}: {reason}")
       }
     }
   }

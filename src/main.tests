@@ -1,9 +1,10 @@
 // These tests run the real main against a fake tracker and mirror, on a simulated machine.
+import file_details
 import json
 import tasks
 import server/scenarios {
-  CommandResult, FakeResponse, PeerRequest, Peers, peer_address, read_file, run_command, set_peer,
-  write_file,
+  CommandResult, FakeResponse, PeerRequest, Peers, peer_address, read_file, remove_file,
+  run_command, set_disk_fault, set_peer, start_command, write_file,
 }
 import ./api { Direction, Page, Query }
 import ./fake_tracker { Tracker, record, record_with }
@@ -489,5 +490,123 @@ test "a slow server is given up by --timeout and --patience" {
     run = run_rescue("--timeout 2s --patience 5s")
     expect run.exit_code == 3 and 5s <= Clock.now() - start <= 15s
     expect run.stderr.ends_with("rescue: can't read the {role}: it kept failing: timed out\n")
+  })
+}
+
+// ## With a journal
+
+// The archive's name is freed first, and the tracker's requests are counted afresh.
+fn run_with_journal(options: Str = "", fields: Str = "title,body") -> CommandResult {
+  run_command(command_with_journal(options, fields))
+}
+
+fn command_with_journal(options: Str = "", fields: Str = "title,body") -> Text {
+  if read_file("out.json") is not none { remove_file("out.json") }
+  Peers.asked = []
+  "{peer_address("tracker")} out.json --fields {fields} --journal j {options}"
+}
+
+fn mirror_option() -> Text { "--mirror {peer_address("mirror")}" }
+
+const all_complete = "20 complete, 0 patched, 0 lost"
+
+test "after a stop the journal is named, and no address is tied to one that keeps nothing" {
+  is_given = each(false, true)
+  with_servers(() => {
+    if is_given { write_file("night.journal", "") }
+    for path in ["api", "other"] {
+      run = run_command("http://127.0.0.1:1/{path} a.json --journal night.journal --patience 1s")
+      expect run.exit_code == 3 and run.stdout == ""
+      expect run.stderr.ends_with("night.journal, so run the command again to go on\n")
+      expect read_file("night.journal") == "" and read_file("a.json") is none
+    }
+  })
+}
+
+test "a journal that can't be used is refused before any request or change" {
+  (archive, file, exit_code, named) = each(
+    ("a.json", "shopping.txt", 2, "shopping.txt"),
+    ("b.json", "old.json", 2, "old.json"),
+    ("both.json", "both.json", 2, "both.json"),
+    ("both.json", "./both.json", 2, "both.json"),
+    ("both.json", "link", 2, "link"),
+    ("old.json", "old.json", 2, "old.json"),
+    ("a.json", "nowhere/night.journal", 4, "night.journal"),
+    ("old.json", "night.journal", 4, "archive"),
+  )
+  old_archive = "\{\n\"summary\":\{\"listed\":1,\"complete\":1,\"patched\":0,\"lost\":0\}\n\}\n"
+  with_servers(() => {
+    write_file("shopping.txt", "milk and eggs")
+    write_file("old.json", old_archive)
+    scenarios.main_host().run_function(() => file_details.make_symlink("both.json", "link"))
+    run = run_command("{peer_address("tracker")} {archive} --journal {file}")
+    expect run.exit_code == exit_code and run.stdout == "" and run.stderr.contains(named)
+    expect Peers.requests == 0
+    expect read_file("shopping.txt") == "milk and eggs" and read_file("old.json") == old_archive
+    expect ["a.json", "b.json", "both.json", "night.journal"].all(name => read_file(name) is none)
+  })
+}
+
+test "a journal of other addresses is refused" {
+  (tracker, mirror) = each(("other", "mirror"), ("tracker", "other"), ("mirror", "tracker"))
+  with_twenty_issues([], () => {
+    expect_outcome(run_with_journal(mirror_option()), 0, all_complete)
+    (before, requests) = (read_file("j"), Peers.requests)
+
+    run = run_command("{peer_address(tracker)} b.json --mirror {peer_address(mirror)} --journal j")
+    expect run.exit_code == 2 and run.stderr.starts_with("rescue: j holds answers from another ")
+    expect read_file("j") == before and Peers.requests == requests
+  })
+}
+
+test "a run is refused while another is using the journal, and that one ends as usual" {
+  with_twenty_issues([], () => {
+    Peers.no_records_until = Clock.now() + 1m
+    first = start_command(command_with_journal())
+    scenarios.wait(10s)
+
+    second = run_command("{peer_address("tracker")} b.json --journal j")
+    expect second.exit_code == 4
+      and second.stderr == "rescue: can't write the journal: another run is using j\n"
+    expect first.wait_for_exit(10m) == 0 and archived("issues").size == 20
+  })
+}
+
+test "a write that fails stops the run at once" {
+  with_twenty_issues([], () => {
+    Peers.no_records_until = Clock.now() + 1m
+    run = start_command(command_with_journal("--page-size 5"))
+    scenarios.wait(10s)
+    set_disk_fault(each(:full, :error))
+    expect run.wait_for_exit(10m) == 4 and read_file("out.json") is none
+    expect run.stderr().contains("rescue: can't write the journal: \"j\"")
+    expect Peers.asked.count(asked => asked.query.limit > 1) == 1
+
+    set_disk_fault(:ok)
+    expect_outcome(run_with_journal(), 0, all_complete)
+  })
+}
+
+test "a kept answer stays, though the issue was edited or is damaged now" {
+  with_twenty_issues([], () => {
+    expect_outcome(run_with_journal(), 0, all_complete)
+    first = read_file("out.json")
+    Peers.tracker.records[2] = record_with(3, `{"title":"edited"}`)
+    Peers.tracker.records[4].damaged = ["body"]
+    expect_outcome(run_with_journal(), 0, all_complete)
+    expect read_file("out.json") == first
+  })
+}
+
+test "a kept field counts as the original's, though it would fail today or its id is inferred" {
+  with_twenty_issues([], () => {
+    expect_outcome(run_with_journal(), 0, all_complete)
+    Peers.tracker.records[4].damaged = ["body"]
+    Peers.tracker.records[8].damaged = ["id"]
+    expect_outcome(run_with_journal(mirror_option()), 0, all_complete)
+    for at, entry in archived("issues") {
+      expect entry.contains(`"is_id_inferred":true`) == (at == 8)
+      expect entry.contains("\"body\":\{\"source\":\"original\",\"value\":\"body {at + 1}\"\}")
+    }
   })
 }
