@@ -1,4 +1,5 @@
 // Reads everything that a server can still give, by working around its damaged records.
+import ./answers { Answers }
 import ./api { Query }
 import ./listing { Fault, Issue, Listing, Slot }
 import ./replies
@@ -24,7 +25,8 @@ fn Plan.retries_in(self, round: Int) -> Int {
   if round == @rounds - 1 { @rounds } else { 1 }
 }
 
-pub fn crawl(plan: Plan) -> Listing {
+// The `kept` fields aren't asked for, and are left out of the listing.
+pub fn crawl(plan: Plan, kept: Answers = Answers.new()) -> Listing {
   // **The whole list.** There's a slot for each issue that the server counted, and a count of 0 is
   // never believed.
   claim if succeeds { replies.counted(result.slots.size) and result.slots.size > 0 }
@@ -58,7 +60,14 @@ pub fn crawl(plan: Plan) -> Listing {
   spec total = server.total
   server.wait_for_an_id()
 
-  var found = sweep(edit server, plan), history = FaultHistory {}
+  // What's kept goes by id, so the ids have to be read before it's known what to ask for.
+  ids = if kept.is_empty() {
+    Listing.new()
+  } else {
+    sweep(edit server, Plan { ..plan, fields: [] })
+  }
+
+  var found = sweep(edit server, plan, ids, kept), history = FaultHistory {}
   for round in 0..plan.rounds {
     invariant server.total == total and found.slots.size == total
     invariant is_as_sent(found.slots, total, plan.fields)
@@ -67,9 +76,8 @@ pub fn crawl(plan: Plan) -> Listing {
     invariant round == 0 or ids_were_withheld(found.slots)
 
     plan.rest_before(round)
-    if identify(edit server, edit found, edit history, plan.fields, plan.retries_in(round)) {
-      break
-    }
+    retries = plan.retries_in(round)
+    if identify(edit server, edit found, edit history, plan.fields, kept, retries) { break }
   }
 
   given = find_given_fields(edit server, edit found, edit history, plan)
@@ -96,7 +104,9 @@ pub fn crawl(plan: Plan) -> Listing {
     cases listing.is_unread(found.slots, name)
   }
 
-  check_nothing_moved(edit server, found, plan)
+  // A later run takes a hole's id from the list of ids, so it has to be seen after that failure
+  // too.
+  check_nothing_moved(edit server, found, plan, holes_in: if kept.is_empty() { [] } else { given })
   found
 }
 
@@ -150,9 +160,15 @@ spec fn has_sent_fields(issue: Issue, fields: [Text]) -> Bool {
 
 // If one issue was deleted and another was filed or restored, some have moved but the total hasn't.
 // An issue can then be skipped between two pages, and only where the ids leave room for it. So the
-// records on both sides of each such place have to be where they were.
-fn check_nothing_moved(edit server: Session, found: Listing, plan: Plan) {
-  var unseen = server.page_ends.filter(position => found.has_room_beside(position)).keys()
+// records on both sides of each such place have to be where they were. So do the issues with
+// `holes_in` these fields.
+fn check_nothing_moved(edit server: Session, found: Listing, plan: Plan, holes_in: [Text]) {
+  var suspects = server.page_ends.filter(position => found.has_room_beside(position))
+  for position, slot in found.slots {
+    if slot is :issue(issue) and issue.has_hole_in(holes_in) { suspects.add(position) }
+  }
+
+  var unseen = suspects.keys()
   for round in 0..plan.rounds {
     plan.rest_before(round)
     retries = plan.retries_in(round)
@@ -172,8 +188,14 @@ fn see_again(edit server: Session, found: Listing, position: Size, retries: Int)
 }
 
 // Reads the list from start to end. Pages shrink until one record fails by itself, and grow again
-// once they're past it. That record's slot is left unidentified.
-fn sweep(edit server: Session, plan: Plan) -> Listing {
+// once they're past it. That record's slot is left unidentified, unless `ids` has its id. Where it
+// does, only the fields that aren't kept are asked for.
+fn sweep(
+  edit server: Session,
+  plan: Plan,
+  ids: Listing = Listing.new(),
+  kept: Answers = Answers.new(),
+) -> Listing {
   claim server.follows(old server)
   claim if succeeds and server.all_fields == plan.fields {
     has_only_given_fields(result.slots, server)
@@ -186,6 +208,7 @@ fn sweep(edit server: Session, plan: Plan) -> Listing {
   claim if succeeds { whole_records_failed(result.slots, plan.fields) }
 
   var found = Listing.new(), page_size: Int = plan.page_size, end_of_failed_page = 0
+  var end_of_stretch = 0
   while found.slots.size < server.total {
     invariant is_as_sent(found.slots, server.total, plan.fields) and server.follows(old server)
     invariant whole_records_failed(found.slots, plan.fields)
@@ -193,27 +216,64 @@ fn sweep(edit server: Session, plan: Plan) -> Listing {
       or every slot in found.slots { slot is :unidentified(_) }
 
     offset = found.slots.size
-    limit = min(page_size, server.total - offset)
-    match take server.fetch(Query { offset, limit, fields: copy plan.fields }) {
+    listed_id = ids.id_at(offset)
+    fields = if listed_id is some(id) { kept.missing(id, plan.fields) } else { copy plan.fields }
+    if listed_id is some(id) and fields.is_empty() {
+      found.push(Issue { id })
+      continue
+    }
+
+    if offset >= end_of_stretch {
+      end_of_stretch = if ids.slots.is_empty() {
+        server.total
+      } else {
+        stretch_end(ids, offset, plan.fields, kept)
+      }
+    }
+
+    limit = min(page_size, end_of_stretch - offset)
+    match take server.fetch(Query { offset, limit, fields }) {
       :issues(issues) => {
         for index, issue in take issues {
           invariant found.slots.size == offset + index
           invariant whole_records_failed(found.slots, plan.fields)
           invariant is_as_sent(found.slots, server.total, plan.fields)
 
+          if ids.id_at(offset + index) is some(id) and issue.id != id { fail session.Stop.changed }
           found.push(issue)
         }
 
-        if found.slots.size >= end_of_failed_page { page_size = min(limit * 2, plan.page_size) }
+        if found.slots.size >= end_of_failed_page {
+          page_size = min(max(page_size, limit * 2), plan.page_size)
+        }
       }
       :failed(fault) => {
         end_of_failed_page = offset + limit
-        if limit == 1 { found.push_unidentified(fault) } else { page_size = limit / 2 }
+        if limit > 1 {
+          page_size = limit / 2
+        } else if listed_id is some(id) {
+          found.push(Issue.unread(id, fields, fault))
+        } else {
+          found.push_unidentified(fault)
+        }
       }
     }
   }
 
   found
+}
+
+// Returns where the issues from `start` on stop needing the same fields, which one page can ask
+// for. A record without an id goes by itself, since some of it may be kept.
+fn stretch_end(ids: Listing, start: Size, fields: [Text], kept: Answers) -> Size {
+  first = ids.id_at(start) else return start + 1
+  needed = kept.missing(first, fields)
+  for position in start + 1..ids.slots.size {
+    id = ids.id_at(position) else return position
+    if kept.missing(id, fields) != needed { return position }
+  }
+
+  ids.slots.size
 }
 
 // Asks for just the id of each unidentified slot, and returns whether every id is now known.
@@ -222,6 +282,7 @@ fn identify(
   edit found: Listing,
   edit history: FaultHistory,
   fields: [Text],
+  kept: Answers,
   retries: Int,
 ) -> Bool {
   require found.slots.size == server.total
@@ -245,7 +306,10 @@ fn identify(
 
     :unidentified(earlier_fault) = found.slots[position] else continue
     match read_one(edit server, found, position, [], retries) {
-      :issues(issues) => found.put(position, Issue.unread(issues[0].id, fields, earlier_fault))
+      :issues(issues) => {
+        id = issues[0].id
+        found.put(position, Issue.unread(id, kept.missing(id, fields), earlier_fault))
+      }
       :failed(fault) => found.blame(position, history.add(position, "id", earlier_fault, fault))
     }
   }
@@ -253,8 +317,8 @@ fn identify(
   found.slots.all(slot => slot is :issue(_))
 }
 
-// Returns the fields that some record gives. The others are waited for, which outlasts any hiccup,
-// so it's enough to ask each issue for them with no retries.
+// Returns the needed fields that some record gives. The others are waited for, which outlasts any
+// hiccup, so it's enough to ask each issue for them with no retries.
 fn find_given_fields(
   edit server: Session,
   edit found: Listing,
@@ -277,9 +341,10 @@ fn find_given_fields(
   }
 
   if not found.slots.any(slot => slot is :issue(_)) { return [] }
-  server.wait_for_fields(plan.retries_in(plan.rounds - 1))
+  needed = plan.fields.filter(name => found.has_hole_in(name))
+  server.wait_for_fields(needed, plan.retries_in(plan.rounds - 1))
 
-  missing = plan.fields.filter(name => not server.gives(name))
+  missing = needed.filter(name => not server.gives(name))
   spec after_the_wait = server
   for pass in 0..passes_for_a_missing_field {
     invariant server.follows(after_the_wait) and found.slots.size == server.total
@@ -289,8 +354,8 @@ fn find_given_fields(
     _ = read_holes(edit server, edit found, edit history, missing, retries: 0)
   }
 
-  given = plan.fields.filter(name => server.gives(name))
-  if given.is_empty() { server.check_is_available() }
+  given = needed.filter(name => server.gives(name))
+  if given.is_empty() and needed == plan.fields { server.check_is_available() }
   given
 }
 

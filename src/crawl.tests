@@ -2,6 +2,7 @@ import ./api { Failure, Server }
 import ./fake_tracker {
   FakeServer, Record, Tracker, Turnover, Weather, crash, garbled, record, unavailable,
 }
+import ./samples { answers_of }
 
 with Server = FakeServer { tracker: Tracker { records: [] } }
 
@@ -136,6 +137,7 @@ fn expect_all_that_is_readable(
   page_size: Count,
   rounds: Count = 3,
   patience: Duration = forever,
+  kept: Answers = Answers.new(),
 ) {
   with Server = FakeServer { tracker, weather } {
     plan = Plan { ..plan_with(page_size, patience), rounds }
@@ -144,13 +146,14 @@ fn expect_all_that_is_readable(
       return
     }
 
-    found = crawl(plan)
+    found = crawl(plan, kept)
     expect found.slots.size == tracker.records.size
     for at, real in tracker.records {
       expect found.slots[at].id()
         == if is_readable(tracker, at, "id") { some(real.id) } else { none }
       :issue(issue) = found.slots[at] else continue
       for name, value in real.values {
+        if kept.has(real.id, name) { continue }
         is_broken = weather is :broken_field(field, _, _) and field == name
         expect issue.holes.has(name) == (is_broken or not is_readable(tracker, at, name))
         expect issue.values.get(name)?.text()
@@ -534,9 +537,10 @@ fn expect_no_issue_is_skipped(
   weather: Weather,
   turnover: Turnover,
   page_size: Count = 2,
+  kept: Answers = Answers.new(),
 ) {
   with Server = FakeServer { tracker: before, weather, turnover } {
-    found = crawl(Plan { ..plan_with(page_size, patience: 10s), rounds: 2 }) catch _ {
+    found = crawl(Plan { ..plan_with(page_size, patience: 10s), rounds: 2 }, kept) catch _ {
       expect Server.requests >= turnover.request
       return
     }
@@ -547,6 +551,7 @@ fn expect_no_issue_is_skipped(
         or found.fits(at, real.id)
         or found.fits(now_at, real.id)
       for name in ["id", "title", "body"] {
+        if kept.has(real.id, name) { continue }
         if is_readable(before, at, name) and is_readable(Server.tracker, now_at, name) {
           issue = found.find(real.id) else panic("{turnover.request}: {real.id} was skipped")
           expect issue.values.get(name)?.text() == real.values.get(name)?.text()
@@ -583,14 +588,7 @@ test "no shift skips an issue, whenever it comes and whatever hides the newest i
 type SmallPage = Int where 1 <= it <= 4
 
 // Each of eight issues has the next id or leaves one out, and a few of them are damaged.
-test "no issue is skipped, whichever two others come and go, and whenever they do" (
-  skips_an_id: [Bool; 8],
-  damaged: [(BelowEight, Damage); 3],
-  comes: BelowEight,
-  goes: BelowEight,
-  looks_ahead: Bool,
-  page_size: SmallPage,
-) {
+fn records_with_gaps(skips_an_id: [Bool], damaged: [(BelowEight, Damage)]) -> List<Record> {
   var damage = [Damage.healthy; 8]
   for (at, kind) in damaged { damage[at] = kind }
 
@@ -599,9 +597,114 @@ test "no issue is skipped, whichever two others come and go, and whenever they d
     real.id = at + 1 + skips_an_id[..at + 1].count(skips => skips)
   }
 
+  records
+}
+
+test "no issue is skipped, whichever two others come and go, and whenever they do" (
+  skips_an_id: [Bool; 8],
+  damaged: [(BelowEight, Damage); 3],
+  comes: BelowEight,
+  goes: BelowEight,
+  looks_ahead: Bool,
+  page_size: SmallPage,
+) {
+  var records = records_with_gaps(skips_an_id, damaged)
   filed = records.remove(comes)
   for request in 1..40 {
     turnover = Turnover { request, deleted: goes % records.size, filed }
     expect_no_issue_is_skipped(Tracker { records, looks_ahead }, :calm, turnover, page_size)
+  }
+}
+
+// ## With answers that an earlier run kept
+
+type KeptFields = nothing | title | body | both
+
+fn kept_of(records: [Record], choices: [KeptFields]) -> Answers {
+  var kept = Answers.new()
+  for at, real in records {
+    names: List<Text> = match choices[at] {
+      :nothing => continue
+      :title => ["title"]
+      :body => ["body"]
+      :both => ["title", "body"]
+    }
+
+    kept.add(real.id, kept.news_in(Issue { id: real.id, values: real.values }, names))
+  }
+
+  kept
+}
+
+// Fails the test if a page of several records is asked for with a field that's kept for one.
+fn expect_no_fetch_of(kept: Answers, records: [Record], queries: [Query]) {
+  for query in queries.filter(query => query.limit > 1) {
+    for real in records[query.offset..query.offset + query.limit] {
+      expect query.fields.all(name => not kept.has(real.id, name))
+    }
+  }
+}
+
+test "all that's readable and isn't kept is read, and nothing that's kept is fetched" (
+  issues: List<(Damage, KeptFields)>,
+  looks_ahead: Bool,
+  page_size: Count,
+  max_page: Count,
+) {
+  records = damaged_records(issues.map(issue => issue.0))
+  kept = kept_of(records, issues.map(issue => issue.1))
+  tracker = Tracker { records, looks_ahead, max_page }
+  expect_all_that_is_readable(tracker, :calm, page_size, patience: 1s, kept: kept)
+  expect Server.get.calls.size > 0
+  expect_no_fetch_of(kept, records, Server.get.calls.map(call => call.args.query))
+}
+
+test "an outage or a stumbling server costs a later run nothing" (
+  choices: [KeptFields; 7],
+  first_request: RequestNumber,
+) {
+  kept = kept_of(battered_tracker().records, choices)
+  for weather in [
+    Weather.outage(first_request, 4m),
+    Weather.body_outage(first_request, 4m),
+    Weather.record_outage(first_request, 4m, "body", crash()),
+    Weather.backends([true, true, false]),
+    Weather.one_request_per(5s, Refusal.busy.failure()),
+  ] {
+    expect_all_that_is_readable(battered_tracker(), weather, 4, patience: 5m, kept: kept)
+  }
+}
+
+test "whole pages are asked for again straight after one issue that needs other fields" {
+  records = healthy_records(301)
+  Server.tracker.records = records
+  _ = crawl(plan_with(100), answers_of([Issue { id: 1 }], ["title"]))
+  with_fields = Server.get.calls.map(call => call.args.query).filter(query => query.fields != [])
+  expect with_fields.map(query => query.limit) == [1, 100, 100, 100]
+}
+
+// Issue 3's body is asked for where issue 4 is by then, which is damaged and isn't needed.
+test "a shift after the ids were listed can't cost an issue its neighbor's damage" {
+  records = [1, 2, 3, 4, 5, 6, 8, 9].map(id => record(id, if id == 4 { ["body"] } else { [] }))
+  kept = kept_of(records, List.filled_by(8, at => if at == 2 { :title } else { :both }))
+  Server.tracker.records = records
+  Server.turnover = Turnover { request: 4, filed: record(7) }
+  expect crawl(plan_with(100), kept) fails session.Stop.changed
+}
+
+test "a later run skips no issue, whichever two others come and go, and whenever they do" (
+  issues: [(Bool, KeptFields); 8],
+  damaged: [(BelowEight, Damage); 3],
+  comes: BelowEight,
+  goes: BelowEight,
+  looks_ahead: Bool,
+  page_size: SmallPage,
+) {
+  var records = records_with_gaps(issues.map(issue => issue.0), damaged)
+  kept = kept_of(records, issues.map(issue => issue.1))
+  filed = records.remove(comes)
+  for request in 1..40 {
+    turnover = Turnover { request, deleted: goes % records.size, filed }
+    expect_no_issue_is_skipped(Tracker { records, looks_ahead }, :calm, turnover, page_size, kept)
   }
 }

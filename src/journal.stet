@@ -61,7 +61,8 @@ pub fn Journal.open(path: Path, addresses: Map<Role, Text>) -> Journal {
 // Crawls a server, and keeps each of its answers as it comes.
 pub fn Journal.read(edit self, server: Role, plan: Plan) -> Listing {
   @server = server
-  found = with Server = edit self { crawl.crawl(plan) } catch e {
+  earlier = copy @kept.of(server)
+  found = with Server = edit self { crawl.crawl(plan, earlier) } catch e {
     @sync()
     fail e
   }

@@ -7,7 +7,7 @@ pub type Id = Int where it >= 1
 pub type Fault = Text
 
 // `holes` has the fields that couldn't be read. A field that's in neither map was asked for, and
-// the server answered without it.
+// the server answered without it, or else it's kept in the journal and wasn't asked for.
 pub data Issue {
   id: Id,
   is_id_inferred: Bool = false,
@@ -85,6 +85,13 @@ pub fn Listing.find(self, id: Id) -> read Issue? {
 
   position = try @positions.get(id)
   if @slots[position] is :issue(issue) { issue } else { panic("an indexed slot has no issue") }
+}
+
+// Returns none for an unidentified slot, and past the end.
+pub fn Listing.id_at(self, position: Int) -> Id? { @slots.get(position)?.id() }
+
+pub fn Listing.has_hole_in(self, name: Text) -> Bool {
+  @slots.any(slot => slot is :issue(issue) and issue.holes.has(name))
 }
 
 // Whether the issue at `position` could have this id, going by the ids that are known.

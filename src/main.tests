@@ -21,6 +21,8 @@ shared type Servers {
   full_page_responses: List<FakeResponse> = [],  // These replace the tracker's first full pages.
   quirks: List<Quirk> = [],
   asked: List<Asked> = [],  // The tracker's requests.
+  down_after: Id? = none,   // Once it has sent a field of this issue, everything gets a 503.
+  is_down: Bool = false,
 }
 
 data Asked { query: Query, at: Moment }
@@ -58,7 +60,9 @@ Servers is Peers {
       if query.limit > 1 and @full_page_responses.pop() is some(response) { return response }
     }
 
+    if @is_down { return FakeResponse { status: 503 } }
     page = server.page(query) else return FakeResponse { status: 500 }
+    @is_down = page.issues.any(issue => issue.id == @down_after and not issue.values.is_empty())
     for quirk in @quirks {
       if quirk.role == request.peer and quirk.pages.has(query, page) { return quirk.response }
     }
@@ -608,5 +612,70 @@ test "a kept field counts as the original's, though it would fail today or its i
       expect entry.contains(`"is_id_inferred":true`) == (at == 8)
       expect entry.contains("\"body\":\{\"source\":\"original\",\"value\":\"body {at + 1}\"\}")
     }
+  })
+}
+
+// The tracker's requests for more than one record with this field.
+fn fetches_of(field: Text) -> List<Query> {
+  Peers.asked.map(asked => asked.query).filter(query => query.limit > 1 and query.fields.has(field))
+}
+
+test "a run goes on from a stop or a kill, though the list has changed" {
+  is_killed = each(false, true)
+  with_servers(() => {
+    Peers.tracker.records = List.filled_by(1000, at => record(at + 1))
+    Peers.down_after = 500
+    first = start_command(command_with_journal())
+    scenarios.wait(1m)
+    if is_killed { first.signal(:kill) }
+    expect first.wait_for_exit(1h) == if is_killed { 137 } else { 3 }
+    expect read_file("out.json") is none
+
+    (Peers.down_after, Peers.is_down) = (none, false)
+    Peers.tracker.records[2] = record_with(3, `{"title":"edited","body":"body 3"}`)
+    _ = Peers.tracker.records.remove(6)
+    Peers.tracker.records += [record(1001), record(1002)]
+    run = run_with_journal()
+    expect run.exit_code == 0 and run.stdout.starts_with("issues: 1001 listed, 1001 complete")
+    expect Peers.asked.size <= 40
+    expect (fetches_of("title") + fetches_of("body")).all(query => query.offset >= 499)
+    for at, entry in archived("issues") {
+      id = if at < 6 { at + 1 } else { at + 2 }
+      expect entry.contains("\"id\":{id},")
+      expect entry.contains("\"title {id}\"") and entry.contains("\"body {id}\"")
+    }
+  })
+}
+
+test "the fields may differ between runs, and only a new one is fetched" {
+  with_twenty_issues([], () => {
+    Peers.tracker.records[3] = record_with(4, `{"body":"body 4"}`)
+    expect_outcome(run_with_journal(fields: "title"), 0, all_complete)
+    titles = read_file("out.json")
+
+    Peers.tracker.records[3] = record(4)
+    expect_outcome(run_with_journal(), 0, all_complete)
+    expect fetches_of("title") == [] and fetches_of("body").size == 1 and Peers.asked.size <= 10
+    expect not archived("issues")[3].contains("title")
+    both = read_file("out.json")
+
+    for (fields, expected) in [("title", titles), ("title,body", both)] {
+      expect_outcome(run_with_journal(fields: fields), 0, all_complete)
+      expect Peers.asked.all(asked => asked.query.fields == ["id"])
+      expect read_file("out.json") == expected
+    }
+  })
+}
+
+test "a loss is tried again, and an outage of its field is waited out" {
+  with_twenty_issues([quirk("tracker", :with_value("body", 5), status(500))], () => {
+    expect_outcome(run_with_journal(), 1, "19 complete, 0 patched, 1 lost")
+
+    Peers.quirks = [quirk("tracker", :with_any("body"), status(500))]
+    second = start_command(command_with_journal())
+    scenarios.wait(2m)
+    Peers.quirks = []
+    expect second.wait_for_exit(1h) == 0 and second.stdout().contains(all_complete)
+    expect fetches_of("title") == [] and fetches_of("body") == []
   })
 }

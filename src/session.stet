@@ -232,6 +232,10 @@ fn Session.remember(edit self, query: Query, count: Size) {
   require 1 <= count <= @total - query.offset
 
   @controls[query.fields] = Query { ..query, limit: 1 }
+  for name in query.fields {
+    @controls[[name]] = Query { ..query, limit: 1, fields: [name] }
+  }
+
   @page_ends.add(@counted_from(query.direction, query.offset))
   @page_ends.add(@counted_from(query.direction, query.offset + count - 1))
 }
@@ -292,15 +296,15 @@ fn Session.search_for_an_id(edit self, is_last_search: Bool) -> Bool {
   false
 }
 
-// Looks for a record that gives each field, newest first, until the longest outage would be over.
-// On a long list, that may be before each record was tried.
-pub fn Session.wait_for_fields(edit self, retries: Int) {
+// Looks for a record that gives each of these fields, newest first, until the longest outage would
+// be over. On a long list, that may be before each record was tried.
+pub fn Session.wait_for_fields(edit self, names: [Text], retries: Int) {
   claim @follows(old self)
 
   var countdown = Countdown(@timing)
   loop {
     for position in reverse 0..@total {
-      for name in copy @all_fields {
+      for name in names {
         for direction in Direction.all {
           if not @gives(name) {
             _ = @try_query(@query_for(position, direction, [name]), retries)
@@ -309,10 +313,10 @@ pub fn Session.wait_for_fields(edit self, retries: Int) {
       }
 
       has_waited = @is_busy_for_a_field or countdown.time_left() == 0s
-      if has_waited or @all_fields.all(name => @gives(name)) { return }
+      if has_waited or names.all(name => @gives(name)) { return }
     }
 
-    missing = @all_fields.filter(name => not @gives(name))
+    missing = names.filter(name => not @gives(name))
     Log.line("waiting for the server: no record gives its {missing[0]}")
     countdown.rest()
   }
