@@ -1,6 +1,7 @@
 // Reads everything that a server can still give, by working around its damaged records.
 import ./answers { Answers }
 import ./api { Query }
+import ./gaps
 import ./listing { Fault, Issue, Listing, Slot }
 import ./replies
 import ./session { Answer, Session, Timing }
@@ -80,7 +81,7 @@ pub fn crawl(plan: Plan, kept: Answers = Answers.new()) -> Listing {
     if identify(edit server, edit found, edit history, plan.fields, kept, retries) { break }
   }
 
-  given = find_given_fields(edit server, edit found, edit history, plan)
+  given = find_given_fields(edit server, edit found, edit history, plan, kept)
   spec before_rounds = server
   for round in 0..plan.rounds {
     invariant server.follows(before_rounds) and found.slots.size == total
@@ -324,6 +325,7 @@ fn find_given_fields(
   edit found: Listing,
   edit history: FaultHistory,
   plan: Plan,
+  kept: Answers,
 ) -> List<Text> {
   require found.slots.size == server.total
   proved require server.all_fields == plan.fields and has_only_given_fields(found.slots, server)
@@ -341,7 +343,7 @@ fn find_given_fields(
   }
 
   if not found.slots.any(slot => slot is :issue(_)) { return [] }
-  needed = plan.fields.filter(name => found.has_hole_in(name))
+  needed = plan.fields.filter(name => is_needed(found, name, kept))
   server.wait_for_fields(needed, plan.retries_in(plan.rounds - 1))
 
   missing = needed.filter(name => not server.gives(name))
@@ -354,9 +356,36 @@ fn find_given_fields(
     _ = read_holes(edit server, edit found, edit history, missing, retries: 0)
   }
 
+  for name in missing {
+    if not server.gives(name) { ask_kept_issues(edit server, edit found, name) }
+  }
+
   given = needed.filter(name => server.gives(name))
   if given.is_empty() and needed == plan.fields { server.check_is_available() }
   given
+}
+
+// Whether some issue has no answer for this field, counting those whose ids will be inferred.
+fn is_needed(found: Listing, name: Text, kept: Answers) -> Bool {
+  found.has_hole_in(name) or gaps.inferable_ids(found).any(id => not kept.has(id, name))
+}
+
+// A field is unread only if no record gives it, so the issues whose answers are kept get their
+// turn too. If they all fail, it becomes a hole in each of them.
+fn ask_kept_issues(edit server: Session, edit found: Listing, name: Text) {
+  require found.slots.size == server.total
+
+  var faults = Map<Size, Fault>()
+  for _ in 0..passes_for_a_missing_field {
+    for position, slot in found.slots {
+      :issue(issue) = slot else continue
+      if issue.holes.has(name) { continue }
+      :failed(fault) = read_one(edit server, found, position, [name], retries: 0) else return
+      faults[position] = fault
+    }
+  }
+
+  for position, fault in faults { found.add_hole(position, name, fault) }
 }
 
 // Asks for each hole in these fields by itself, and returns whether there's none left.

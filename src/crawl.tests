@@ -708,3 +708,27 @@ test "a later run skips no issue, whichever two others come and go, and whenever
     expect_no_issue_is_skipped(Tracker { records, looks_ahead }, :calm, turnover, page_size, kept)
   }
 }
+
+test "a field isn't unread if one old record gives it, though that one's answer is kept" {
+  var records = List.filled_by(100, at => record(at + 1, ["body"]))
+  records[12].damaged = []
+  Server.tracker.records = records
+  kept = kept_of(records, List.filled_by(100, at => if at == 12 { :both } else { :title }))
+  found = crawl(plan_with(100, patience: 10s), kept)
+  expect found.unread_fault("body") is none and found.find(13)?.holes.size == 0
+}
+
+test "a field that no record gives in a later run is unread just if some issue needs it" (
+  choices: [KeptFields; 5],
+  refusal: Refusal,
+) {
+  records = healthy_records(5)
+  Server.tracker.records = records
+  Server.weather = :broken_field("body", refusal.failure(), true)
+  kept = kept_of(records, choices)
+  found = crawl(plan_with(2, patience: 1m), kept)
+
+  lacks_a_body = choices.any(choice => choice is :nothing | :title)
+  expect found.unread_fault("body") == if lacks_a_body { some(refusal.name) } else { none }
+  expect not found.has_hole_in("title")
+}

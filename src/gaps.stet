@@ -99,6 +99,16 @@ fn Gap.forced_id(self, index: Size) -> Id? {
   if next - previous - 1 == @count { previous + 1 + index } else { none }
 }
 
+// The ids that `infer_ids` would add.
+pub fn inferable_ids(found: Listing) -> List<Id> {
+  var ids = List<Id>()
+  for gap in find(found) {
+    for index in 0..gap.count { ids.push(gap.forced_id(index) else break) }
+  }
+
+  ids
+}
+
 // Gives each unidentified slot its id where only one is possible, so that the mirror can patch it.
 pub fn infer_ids(edit found: Listing, fields: [Text]) {
   claim found.slots.size == (old found).slots.size

@@ -187,3 +187,10 @@ pub fn Listing.blame(edit self, position: Size, fault: Fault) {
 
   @slots[position] = :unidentified(fault)
 }
+
+// Records that an issue failed to give a field.
+pub fn Listing.add_hole(edit self, position: Size, name: Text, fault: Fault) {
+  require position < @slots.size and @slots[position] is :issue(_)
+
+  if edit @slots[position] is :issue(issue) { issue.holes[name] = fault }
+}

@@ -679,3 +679,57 @@ test "a loss is tried again, and an outage of its field is waited out" {
     expect fetches_of("title") == [] and fetches_of("body") == []
   })
 }
+
+fn break_every_body() {
+  Peers.quirks = [quirk("tracker", :with_any("body"), status(500))]
+}
+
+test "a field is unread only if this run needs it, and its kept values are used all the same" {
+  with_twenty_issues([], () => {
+    expect_outcome(run_with_journal(), 0, all_complete)
+    break_every_body()
+    expect_outcome(run_with_journal(), 0, all_complete)
+    expect archived("unread_fields") == []
+
+    Peers.tracker.records.push(record(21))
+    run = run_with_journal()
+    expect run.exit_code == 1
+      and run.stdout.starts_with("issues: 21 listed, 20 complete, 0 patched, 1 lost")
+    expect archived("issues")[20].contains(`"title":{"source":"original","value":"title 21"}`)
+    expect archived("lost_fields") == [`{"id":21,"field":"body","fault":"HTTP 500"}`]
+    expect archived("unread_fields") == [unread("original", "body", "HTTP 500")]
+  })
+}
+
+test "an issue whose id is inferred needs just the fields that aren't kept" {
+  was_read = each(false, true)
+  with_twenty_issues([], () => {
+    if not was_read { Peers.tracker.records[8].damaged = ["id"] }
+    expect run_with_journal(mirror_option()).exit_code == 0
+
+    Peers.tracker.records[8].damaged = ["id"]
+    break_every_body()
+    run = run_with_journal(mirror_option())
+    if was_read {
+      expect_outcome(run, 0, all_complete)
+    } else {
+      expect_outcome(run, 1, "19 complete, 1 patched, 0 lost")
+      expect archived("unread_fields") == [unread("original", "body", "HTTP 500")]
+    }
+  })
+}
+
+test "503s stop a later run only if it needs every requested field" {
+  is_filed = each(false, true)
+  with_twenty_issues([], () => {
+    expect_outcome(run_with_journal(fields: "title"), 0, all_complete)
+    Peers.quirks = ["title", "body"].map(name => quirk("tracker", :with_any(name), status(503)))
+    if is_filed { Peers.tracker.records.push(record(21)) }
+
+    run = run_with_journal("--patience 1m")
+    expect run.exit_code == if is_filed { 3 } else { 1 }
+    if not is_filed {
+      expect archived("unread_fields") == [unread("original", "body", "HTTP 503")]
+    }
+  })
+}
