@@ -20,6 +20,8 @@ pub fn Answers.get(self, id: Id, name: Str) -> read FieldAnswer? { (try @by_id.g
 
 pub fn Answers.has(self, id: Id, name: Str) -> Bool { @get(id, name) is not none }
 
+pub fn Answers.count(self) -> Int { @by_id.map((_, fields) => fields.size).sum() }
+
 // The fields among `names` that aren't kept for this issue.
 pub fn Answers.missing(self, id: Id, names: [Text]) -> List<Text> {
   fields = @by_id.get(id) else return copy names
@@ -47,6 +49,17 @@ pub fn Answers.add(edit self, id: Id, take fields: ByField) {
   for name, answer in fields {
     if not known.has(name) { known[name] = answer }
   }
+}
+
+// The listing's issues and the kept ones together, without the unidentified slots.
+fn Answers.with_unlisted(self, found: Listing) -> Listing {
+  var all = Listing.new()
+  for id in Set.of(found.ids() + @by_id.keys()).keys().sorted() {
+    issue = if found.find(id) is some(listed) { copy listed } else { Issue { id } }
+    all.push(issue) catch _ { panic("sorted ids don't rise") }
+  }
+
+  all
 }
 
 // Gives each listed issue its kept answers for these fields, in place of what this run got.
@@ -86,7 +99,11 @@ pub fn Kept.of(self, server: Role) -> edit Answers {
   }
 }
 
-// What's known of a server, from this run and from the journal.
+// What's known of a server, from this run and from the journal. Only the original's list decides
+// what's in the archive, so a kept issue of the mirror counts whether or not it's listed now.
 pub fn Kept.restore(self, server: Role, take found: Listing, names: [Text]) -> Listing {
-  @of(server).restore(found, names)
+  match server {
+    :original => @original.restore(found, names)
+    :mirror => @mirror.restore(@mirror.with_unlisted(found), names)
+  }
 }

@@ -13,9 +13,14 @@ import ./losses { Role }
 
 const first_line = "rescue journal, version 1\n"
 
-// The answers that were new in one reply. `address` is the server's, as it was typed.
-data Entry { server: Role, address: Text, answers: Map<Id, ByField> }
+// The answers that were new in one reply, or the end of a reading of the mirror. `address` is the
+// server's, as it was typed.
+data Entry { server: Role, address: Text, answers: Map<Id, ByField>, end: MirrorEnd? = none }
 Entry is Json { is_saved = true }
+
+// The mirror gave all its ids, and these fields of every issue. `answer_count` is how many of its
+// answers were kept by then, which shows whether a damaged entry has cost some since.
+data MirrorEnd { fields: List<Text>, answer_count: Int }
 
 // Why a file can't be this run's journal.
 pub type Refusal = not_a_journal | other_server(Role, address: Text)
@@ -24,6 +29,7 @@ pub type Journal {
   file: io.File,
   addresses: Map<Role, Text>,
   pub readonly kept: Kept = Kept {},
+  mirror_ends: List<MirrorEnd> = [],
 
   // What the file needs before another entry: the rest of its first line, or the end of a torn one.
   unfinished: Text = "",
@@ -46,16 +52,17 @@ pub fn Journal.open(path: Path, addresses: Map<Role, Text>) -> Journal {
     return Journal { file, addresses, unfinished: first_line[start.size..] }
   }
 
-  var kept = Kept {}
+  var kept = Kept {}, mirror_ends = List<MirrorEnd>()
   file.each_line(line => {
     entry = parse_line(line) else return
     address = addresses.get(entry.server) else return
     if entry.address != address { fail Refusal.other_server(entry.server, entry.address) }
-    for id, fields in entry.answers { kept.of(entry.server).add(id, fields) }
+    if entry.end is some(end) and end.answer_count == kept.mirror.count() { mirror_ends.push(end) }
+    for id, fields in take entry.answers { kept.of(entry.server).add(id, fields) }
   })
 
   is_torn = file.read_exact(file.size() - 1, 1) != "\n".bytes
-  Journal { file, addresses, kept, unfinished: if is_torn { "\n" } else { "" } }
+  Journal { file, addresses, kept, mirror_ends, unfinished: if is_torn { "\n" } else { "" } }
 }
 
 // Crawls a server, and keeps each of its answers as it comes.
@@ -67,8 +74,24 @@ pub fn Journal.read(edit self, server: Role, plan: Plan) -> Listing {
     fail e
   }
 
+  if server == :mirror { @note_mirror_end(found, plan.fields) }
   @sync()
   found
+}
+
+// Whether one run read the mirror to the end, and got every id and all of these fields.
+pub fn Journal.has_whole_mirror(self, fields: [Text]) -> Bool {
+  @mirror_ends.any(end => fields.all(name => end.fields.has(name)))
+}
+
+fn Journal.note_mirror_end(edit self, found: Listing, fields: [Text]) {
+  if found.slots.any(slot => slot is :unidentified(_)) { return }
+  whole = fields.filter(name => not found.has_hole_in(name))
+  if whole.is_empty() or @has_whole_mirror(whole) { return }
+
+  end = MirrorEnd { fields: whole, answer_count: @kept.mirror.count() }
+  @write(Entry { server: :mirror, address: @addresses[:mirror], answers: Map(), end })
+  @mirror_ends.push(end)
 }
 
 fn Journal.sync(self) {

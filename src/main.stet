@@ -146,7 +146,8 @@ fn rescue(options: Options) -> Archive {
   }
 
   // The mirror goes first, so that trouble with it can't waste a reading of the fragile tracker.
-  older = if mirror is some(server) {
+  is_mirror_kept = log is some(keeper) and keeper.has_whole_mirror(plan.fields)
+  older = if mirror is some(server) and not is_mirror_kept {
     read_server(:mirror, server, plan, edit log)
   } else {
     Listing.new()

@@ -733,3 +733,71 @@ test "503s stop a later run only if it needs every requested field" {
     }
   })
 }
+
+fn mirror_requests_in(run: fn()) -> Int {
+  before = Peers.requests
+  run()
+  Peers.requests - before - Peers.asked.size
+}
+
+test "a mirror that was read is left alone, counts only if it's given, and yields to the tracker" {
+  with_twenty_issues([quirk("tracker", :with_value("body", 5), status(500))], () => {
+    expect_outcome(run_with_journal(mirror_option()), 0, "19 complete, 1 patched, 0 lost")
+    first = read_file("out.json")
+
+    Peers.quirks.push(quirk("mirror", :all, status(503)))
+    expect mirror_requests_in(() => expect run_with_journal(mirror_option()).exit_code == 0) == 0
+    expect read_file("out.json") == first
+
+    expect_outcome(run_with_journal(), 1, "19 complete, 0 patched, 1 lost")
+    expect archived("lost_fields") == [`{"id":5,"field":"body","fault":"HTTP 500"}`]
+
+    _ = Peers.quirks.remove(0)
+    expect_outcome(run_with_journal(mirror_option()), 0, all_complete)
+  })
+}
+
+test "a mirror is read again just if it withheld an id or a field that's wanted now" {
+  (damage, fields, is_read_again) = each(
+    ("id", "title", true),
+    ("body", "title,body", true),
+    ("body", "title", false),
+    ("nothing", "body,title", false),
+    ("nothing", "title,state", true),
+  )
+  with_twenty_issues([], () => {
+    Peers.mirror.records[4].damaged = [damage]
+    expect_outcome(run_with_journal(mirror_option()), 0, all_complete)
+
+    Peers.mirror.records[4].damaged = []
+    again =
+      mirror_requests_in(() => expect run_with_journal(mirror_option(), fields).exit_code == 0)
+    expect (again > 0) == is_read_again
+    expect mirror_requests_in(() => _ = run_with_journal(mirror_option(), fields)) == 0
+  })
+}
+
+test "the mirror's kept answers patch, though it no longer gives or lists those issues" {
+  with_twenty_issues([], () => {
+    for at in [4, 5] { Peers.tracker.records[at].damaged = ["body"] }
+    Peers.mirror.records[9].damaged = ["body"]
+    expect_outcome(run_with_journal(mirror_option()), 0, "18 complete, 2 patched, 0 lost")
+    first = read_file("out.json")
+
+    Peers.mirror.records[4].damaged = ["id"]
+    _ = Peers.mirror.records.remove(5)
+    expect mirror_requests_in(() => expect run_with_journal(mirror_option()).exit_code == 0) > 0
+    expect read_file("out.json") == first
+  })
+}
+
+test "a mirror is read again if one of its entries is damaged" {
+  with_twenty_issues([quirk("tracker", :with_value("body", 5), status(500))], () => {
+    expect run_with_journal(mirror_option()).exit_code == 0
+    first = read_file("out.json")
+
+    write_file("j", (read_file("j") else "").replace(`"old"`, `"odd"`))
+    expect run_with_journal(mirror_option()).exit_code == 0 and read_file("out.json") == first
+    expect mirror_requests_in(() => _ = run_with_journal(mirror_option())) == 0
+  })
+}
