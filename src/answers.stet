@@ -20,6 +20,9 @@ pub fn Answers.get(self, id: Id, name: Str) -> read FieldAnswer? { (try @by_id.g
 
 pub fn Answers.has(self, id: Id, name: Str) -> Bool { @get(id, name) is not none }
 
+// The issues that have an answer, by rising id.
+pub fn Answers.ids(self) -> List<Id> { @by_id.keys().sorted() }
+
 pub fn Answers.count(self) -> Int { @by_id.map((_, fields) => fields.size).sum() }
 
 // The fields among `names` that aren't kept for this issue.

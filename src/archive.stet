@@ -1,6 +1,6 @@
 // The archive: one JSON document with the issues, the losses and the broken references.
 import json { Json }
-import ./answers { Kept }
+import ./answers { Answers, Kept }
 import ./gaps
 import ./listing { Listing }
 import ./losses { LostField, LostRecords, Role, UnreadField }
@@ -38,7 +38,7 @@ pub fn Archive.new(
     + losses.unread_fields(:mirror, mirror, fields)
   whole_original = with_kept(:original, original, kept, fields)
   whole_mirror = with_kept(:mirror, mirror, kept, fields)
-  assemble(fields, link_fields, whole_original, whole_mirror, unread_fields)
+  assemble(fields, link_fields, whole_original, whole_mirror, kept?.original, unread_fields)
 }
 
 fn with_kept(server: Role, take found: Listing, kept: read Kept?, fields: [Text]) -> Listing {
@@ -50,12 +50,13 @@ fn assemble(
   link_fields: [Text],
   original: Listing,
   mirror: Listing,
+  kept: read Answers?,
   unread_fields: [UnreadField],
 ) -> Archive {
   claim identical(result.issues, merge.merge(fields, original, mirror))
   claim result.lost_fields == losses.lost_fields(result.issues)
   claim losses.has_no_repeats(result.lost_fields)
-  claim result.lost_records == losses.lost_records(original, mirror)
+  claim identical(result.lost_records, losses.lost_records(original, mirror, kept, fields))
   claim result.unread_fields == unread_fields and result.fields == fields
   claim result.summary == summarize(result.issues) and result.summary.listed == original.slots.size
   claim result.summary.complete + result.summary.patched + result.summary.lost
@@ -67,7 +68,7 @@ fn assemble(
 
   issues = merge.merge(fields, original, mirror)
   lost_fields = losses.lost_fields(issues)
-  lost_records = losses.lost_records(original, mirror)
+  lost_records = losses.lost_records(original, mirror, kept, fields)
   prove if not lost_fields.is_empty() {
     any issue in issues { issue.status == :lost }
   }

@@ -1,15 +1,20 @@
 // The lists of what neither server could give, and of the fields that one of them never gave.
 import json { Json }
+import ./answers { Answers }
 import ./gaps { Gap }
 import ./listing { Fault, Id, Listing }
-import ./merge { Entry }
+import ./merge { Entry, Field, Saved }
 
 pub data LostField { id: Id, field: Text, fault: Fault }
 pub LostField is Json
 
 // `mirror_candidates` are the mirror's issues that would fit the gap, for a person to look into.
-pub data LostRecords { gap: Gap, mirror_candidates: List<Id> }
+// `journal_candidates` are the tracker's kept issues that would, and are left out with no journal.
+pub data LostRecords { gap: Gap, mirror_candidates: List<Id>, journal_candidates: List<KeptIssue>? }
 pub LostRecords is Json
+
+pub data KeptIssue { id: Id, fields: Map<Text, Field> }
+pub KeptIssue is Json
 
 pub type Role = original | mirror
 
@@ -74,7 +79,13 @@ fn fields_lost_from(entry: Entry) -> List<LostField> {
   lost
 }
 
-pub fn lost_records(original: Listing, mirror: Listing) -> List<LostRecords> {
+// `kept` has the tracker's answers, if there's a journal.
+pub fn lost_records(
+  original: Listing,
+  mirror: Listing,
+  kept: read Answers?,
+  fields: [Text],
+) -> List<LostRecords> {
   // Each gap is listed, with just the mirror's ids that lie between its neighbors'.
   claim result.map(records => records.gap) == gaps.find(original)
   claim every records in result {
@@ -85,7 +96,23 @@ pub fn lost_records(original: Listing, mirror: Listing) -> List<LostRecords> {
   }
 
   mirror_ids = mirror.ids()
-  gaps.find(original).map(gap => LostRecords { gap, mirror_candidates: ids_in(gap, mirror_ids) })
+  kept_ids = kept?.ids() else []
+  gaps.find(original).map(gap => LostRecords {
+    gap,
+    mirror_candidates: ids_in(gap, mirror_ids),
+    journal_candidates: kept.map(
+      tracker => ids_in(gap, kept_ids).map(id => kept_issue(tracker, id, fields))
+    ),
+  })
+}
+
+fn kept_issue(kept: Answers, id: Id, names: [Text]) -> KeptIssue {
+  var fields = Map<Text, Field>()
+  for name in names {
+    if kept.get(id, name) is some(:value(value)) { fields[name] = :original(Saved { value }) }
+  }
+
+  KeptIssue { id, fields }
 }
 
 fn ids_in(gap: Gap, ids: [Id]) -> [Id] {

@@ -1,6 +1,6 @@
 import ./listing { Issue }
 import ./merge
-import ./samples { issue_of, listing_of }
+import ./samples { answers_of, issue_of, listing_of }
 
 test "a hole is a loss unless the mirror fills it" {
   var original = Listing.new(), mirror = Listing.new()
@@ -11,9 +11,21 @@ test "a hole is a loss unless the mirror fills it" {
 }
 
 test "a gap lists the mirror's issues that would fit it" {
-  lost = lost_records(listing_of([none, 3, none, 7, none]), listing_of([3, 4, none, 6, 7, 8]))
+  (original, mirror) = (listing_of([none, 3, none, 7, none]), listing_of([3, 4, none, 6, 7, 8]))
+  lost = lost_records(original, mirror, none, [])
   expect lost.map(records => "{records.gap.position} {records.mirror_candidates}")
     == ["0 []", "2 [4, 6]", "4 [8]"]
+}
+
+test "a gap lists the kept issues that would fit it, by rising id, with the wanted fields" {
+  issues = [9, 6, 7, 4, 3].map(id => issue_of(id, "\{\"title\":{id},\"body\":0\}"))
+  kept = answers_of(issues + [issue_of(5, `{"body":0}`)], ["title", "body"])
+  lost = lost_records(listing_of([none, 3, none, 7]), Listing.new(), kept, ["title", "state"])
+  expect lost.map(records => json.encode(records.journal_candidates)) == [
+    "[]",
+    `[{"id":4,"fields":{"title":{"source":"original","value":4}}},{"id":5,"fields":{}},`
+      + `{"id":6,"fields":{"title":{"source":"original","value":6}}}]`,
+  ]
 }
 
 test "an unread field has its commonest fault, among the issues that gave their ids" {

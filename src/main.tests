@@ -801,3 +801,28 @@ test "a mirror is read again if one of its entries is damaged" {
     expect mirror_requests_in(() => _ = run_with_journal(mirror_option())) == 0
   })
 }
+
+test "a kept issue that's no longer listed is left out, unless it would fit among lost records" {
+  with_servers(() => {
+    five = record_with(5, `{"title":"t5","body":"see #99"}`)
+    Peers.tracker.records = [record(1), record(2), five, record(8), record(9)]
+    expect run_with_journal().exit_code == 0
+    first = read_file("out.json")
+
+    Peers.tracker.records = [record(1), record(2), record(5, ["id"]), record(8)]
+    run = run_with_journal()
+    expect run.exit_code == 1
+      and run.stdout.starts_with("issues: 4 listed, 3 complete, 0 patched, 1 lost")
+    expect not (read_file("out.json") else "").contains("title 9")
+    expect archived("broken_references") == []
+    expect archived("lost_records") == [
+      `{"gap":{"position":2,"count":1,"previous_id":2,"next_id":8},"mirror_candidates":[],`
+        + `"journal_candidates":[{"id":5,"fields":{"title":{"source":"original","value":"t5"},`
+        + `"body":{"source":"original","value":"see #99"}}}]}`,
+    ]
+
+    // Both stay in the journal.
+    Peers.tracker.records = [1, 2, 5, 8, 9].map(id => record(id, ["title", "body"]))
+    expect run_with_journal().exit_code == 0 and read_file("out.json") == first
+  })
+}
