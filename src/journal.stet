@@ -11,7 +11,7 @@ import ./crawl { Plan }
 import ./listing { Id, Listing }
 import ./losses { Role }
 
-const first_line = "rescue journal, version 1\n"
+pub const first_line = "rescue journal, version 1\n"
 
 // The answers that were new in one reply, or the end of a reading of the mirror. `address` is the
 // server's, as it was typed.
@@ -25,14 +25,15 @@ data MirrorEnd { fields: List<Text>, answer_count: Int }
 // Why a file can't be this run's journal.
 pub type Refusal = not_a_journal | other_server(Role, address: Text)
 
+// How the file ends. It's mended only once there's an entry to add.
+type Ending = no_first_line | torn_line | whole_line
+
 pub type Journal {
   file: io.File,
   addresses: Map<Role, Text>,
   pub readonly kept: Kept = Kept {},
   mirror_ends: List<MirrorEnd> = [],
-
-  // What the file needs before another entry: the rest of its first line, or the end of a torn one.
-  unfinished: Text = "",
+  ending: Ending,
 
   // The server that's being read, and why its last reply couldn't be kept.
   server: Role = :original,
@@ -46,11 +47,9 @@ pub fn Journal.open(path: Path, addresses: Map<Role, Text>) -> Journal {
   file.lock(wait: 0s)
 
   var start = List<u8>()
-  file.read_with(max_bytes: first_line.size, piece => start.extend(piece))
-  if not first_line.bytes.starts_with(start) { fail Refusal.not_a_journal }
-  if start.size < first_line.size {
-    return Journal { file, addresses, unfinished: first_line[start.size..] }
-  }
+  file.read_with(max_bytes: first_line.size + 1, piece => start.extend(piece))
+  if is_unstarted(start) { return Journal { file, addresses, ending: :no_first_line } }
+  if not start.starts_with(first_line) { fail Refusal.not_a_journal }
 
   var kept = Kept {}, mirror_ends = List<MirrorEnd>()
   file.each_line(line => {
@@ -62,7 +61,20 @@ pub fn Journal.open(path: Path, addresses: Map<Role, Text>) -> Journal {
   })
 
   is_torn = file.read_exact(file.size() - 1, 1) != "\n".bytes
-  Journal { file, addresses, kept, mirror_ends, unfinished: if is_torn { "\n" } else { "" } }
+  Journal {
+    file,
+    addresses,
+    kept,
+    mirror_ends,
+    ending: if is_torn { :torn_line } else { :whole_line },
+  }
+}
+
+// Whether the file has no more than a part of its first line, or the zeros that a power cut can
+// leave in place of that line.
+fn is_unstarted(contents: [u8]) -> Bool {
+  first_line.bytes.starts_with(contents)
+    or (contents.size == first_line.size and contents.all(byte => byte == 0))
 }
 
 // Crawls a server, and keeps each of its answers as it comes.
@@ -133,12 +145,16 @@ fn Journal.keep(edit self, server: Role, fields: [Text], page: Page) {
 
 // There's no buffer, so an entry survives a kill as soon as this returns.
 fn Journal.write(edit self, entry: Entry) {
-  if not @unfinished.is_empty() {
-    @file.add(@unfinished)
-    @file.sync()  // Without its first line, the file would be refused after a power cut.
-    @unfinished = ""
+  match @ending {
+    :no_first_line => {
+      @file.write_at(0, first_line)
+      @file.sync()  // After a power cut, entries without that line would be refused.
+    }
+    :torn_line => @file.add("\n")
+    :whole_line => {}
   }
 
+  @ending = :whole_line
   @file.add(line_for(entry))
 }
 

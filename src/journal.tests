@@ -84,6 +84,15 @@ test "a damaged entry is passed over, and costs no other" {
   }
 }
 
+test "a first line that a power cut left as zeros is written again" {
+  Fs.files["j"] = List.filled(first_line.size, u8(0))
+  keep_title(:original, 1, "10")
+  expect open().titles(:original) == ["1 10"]
+
+  Fs.files["j"] = List.filled(first_line.size + 1, u8(0))
+  expect open() fails Refusal.not_a_journal
+}
+
 test "another kind of file is refused and left alone" {
   text = each("milk and eggs", "\n", "\{\n\"summary\":\{\}\n\}\n", "rescue journal, version 2\n")
   Fs.files["j"] = text.bytes

@@ -18,7 +18,7 @@ import ./losses { Role }
 import ./session { Stop, Timing }
 
 // Besides the journal, the one file that's written is a whole archive, by a call that never
-// replaces an earlier one. The journal is only ever added to.
+// replaces an earlier one. Apart from its first line, the journal is only ever added to.
 claim never uses files except [
   file_details.resolve_link,
   io.exists,
@@ -28,8 +28,11 @@ claim never uses files except [
   check_can_create,
   Journal.open,
   io.File.add,
+  io.File.write_at,
   io.File.sync,
 ]
+
+claim before io.File.write_at(_, at, contents) { at == 0 and contents == journal.first_line.bytes }
 
 claim before io.save_new(_, contents) {
   not io.save_new called and any Archive.json(_) returned text { contents == text.bytes }

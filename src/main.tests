@@ -3,8 +3,8 @@ import file_details
 import json
 import tasks
 import server/scenarios {
-  CommandResult, FakeResponse, PeerRequest, Peers, peer_address, read_file, remove_file,
-  run_command, set_disk_fault, set_peer, start_command, write_file,
+  CommandResult, FakeResponse, PeerRequest, Peers, peer_address, read_file, read_file_bytes,
+  remove_file, run_command, set_disk_fault, set_peer, start_command, write_file,
 }
 import ./api { Direction, Page, Query }
 import ./fake_tracker { Tracker, record, record_with }
@@ -23,6 +23,7 @@ shared type Servers {
   asked: List<Asked> = [],  // The tracker's requests.
   down_after: Id? = none,   // Once it has sent a field of this issue, everything gets a 503.
   is_down: Bool = false,
+  down_at_request: Int? = none,
 }
 
 data Asked { query: Query, at: Moment }
@@ -60,7 +61,10 @@ Servers is Peers {
       if query.limit > 1 and @full_page_responses.pop() is some(response) { return response }
     }
 
-    if @is_down { return FakeResponse { status: 503 } }
+    if @is_down or (@down_at_request is some(first) and @requests >= first) {
+      return FakeResponse { status: 503 }
+    }
+
     page = server.page(query) else return FakeResponse { status: 500 }
     @is_down = page.issues.any(issue => issue.id == @down_after and not issue.values.is_empty())
     for quirk in @quirks {
@@ -824,5 +828,76 @@ test "a kept issue that's no longer listed is left out, unless it would fit amon
     // Both stay in the journal.
     Peers.tracker.records = [1, 2, 5, 8, 9].map(id => record(id, ["title", "body"]))
     expect run_with_journal().exit_code == 0 and read_file("out.json") == first
+  })
+}
+
+// The archive of one unbroken run of `with_servers`.
+fn has_expected_archive_with_journal() -> Bool {
+  expected = expected_archive.utf8_lossy().replace(`[5]}`, `[5],"journal_candidates":[]}`)
+  read_file("out.json") == expected
+}
+
+// Starts a run, and kills it while it waits for an answer to this request, if it gets so far.
+fn kill_at_request(number: Int, options: Str) {
+  Peers.down_at_request = Peers.requests + number
+  run = start_command(command_with_journal(options))
+  while Peers.requests < (Peers.down_at_request else 0) and run.exit_code() is none {
+    scenarios.wait(1s)
+  }
+
+  if run.exit_code() is none { run.signal(:kill) }
+  _ = run.wait_for_exit(1s)
+  Peers.down_at_request = none
+}
+
+type RequestNumber = Int where 1 <= it <= 200
+
+test "any number of kills ends in the archive of one unbroken run" (
+  kills: [RequestNumber; 3],
+  page_size: Count,
+) {
+  set_time_limit(120s)
+  with_servers(() => {
+    options = "{mirror_option()} --rounds 2 --page-size {page_size}"
+    for number in kills { kill_at_request(number, options) }
+    expect run_with_journal(options).exit_code == 1 and has_expected_archive_with_journal()
+  })
+}
+
+test "a journal that's cut short at any byte gives the same archive, and is whole again" {
+  set_time_limit(300s)
+  with_twenty_issues([], () => {
+    Peers.tracker.records.truncate(3)
+    Peers.mirror.records.truncate(3)
+    options = "{mirror_option()} --page-size 2"
+    expect run_with_journal(options).exit_code == 0
+    (first, whole) = (read_file("out.json"), read_file_bytes("j") else [])
+
+    for size in 0..whole.size {
+      write_file("j", whole[..size])
+      expect run_with_journal(options).exit_code == 0 and read_file("out.json") == first
+      expect mirror_requests_in(() => expect run_with_journal(options).exit_code == 0) == 0
+      expect Peers.asked.all(asked => asked.query.fields == ["id"])
+      expect read_file("out.json") == first
+    }
+  })
+}
+
+test "whatever fails, the next run with that journal ends in the exact archive" {
+  with_twenty_issues([], () => {
+    Peers.tracker.records.truncate(4)
+    Peers.mirror.records.truncate(4)
+    options = "{mirror_option()} --page-size 2 --rounds 2"
+    run = simulate(() => run_with_journal(options))
+    if read_file("out.json") is none {
+      expect run.exit_code > 2
+      expect run_with_journal(options).exit_code == 0
+    }
+
+    expect archived("issues").size == 4
+    for at, entry in archived("issues") {
+      expect entry.contains("\"original\",\"value\":\"title {at + 1}\"")
+      expect entry.contains("\"original\",\"value\":\"body {at + 1}\"")
+    }
   })
 }
