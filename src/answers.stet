@@ -7,57 +7,64 @@ import ./losses { Role }
 pub type FieldAnswer = value(RawJson) | absent
 pub FieldAnswer is Json
 
-pub type ByField = Map<Text, FieldAnswer>
+pub fn answer_in(issue: Issue, name: Str) -> FieldAnswer {
+  if issue.values.get(name) is some(value) { :value(value) } else { :absent }
+}
 
-// One server's answers. They go by id and never by position, since the list may change.
-pub type Answers { by_id: Map<Id, ByField> = Map() }
+// One server's answers. They go by id and never by position, since the list may change. A row has
+// an issue's answers in the order of `columns`, which is much smaller than a Map for each issue.
+pub type Answers { columns: List<Text> = [], rows: Map<Id, List<FieldAnswer?>> = Map() }
 
 pub fn Answers.new() -> Answers { Answers {} }
 
-pub fn Answers.is_empty(self) -> Bool { @by_id.is_empty() }
+pub fn Answers.is_empty(self) -> Bool { @rows.is_empty() }
 
-pub fn Answers.get(self, id: Id, name: Str) -> read FieldAnswer? { (try @by_id.get(id)).get(name) }
+// What's kept of one issue.
+pub type Row { columns: [Text], answers: [FieldAnswer?] }
 
-pub fn Answers.has(self, id: Id, name: Str) -> Bool { @get(id, name) is not none }
+pub fn Row.get(self, name: Text) -> read FieldAnswer? {
+  if @answers.is_empty() { return none }
+  column = try @columns.find(name)
+  if column < @answers.size and @answers[column] is some(answer) { answer } else { none }
+}
+
+pub fn Answers.row(self, id: Id) -> Row {
+  Row { columns: @columns, answers: if @rows.get(id) is some(row) { row[..] } else { [] } }
+}
+
+pub fn Answers.get(self, id: Id, name: Text) -> read FieldAnswer? { @row(id).get(name) }
+
+pub fn Answers.has(self, id: Id, name: Text) -> Bool { @get(id, name) is not none }
 
 // The issues that have an answer, by rising id.
-pub fn Answers.ids(self) -> List<Id> { @by_id.keys().sorted() }
+pub fn Answers.ids(self) -> List<Id> { @rows.keys().sorted() }
 
-pub fn Answers.count(self) -> Int { @by_id.map((_, fields) => fields.size).sum() }
+pub fn Answers.count(self) -> Int {
+  @rows.map((_, row) => row.count(answer => answer is not none)).sum()
+}
 
 // The fields among `names` that aren't kept for this issue.
 pub fn Answers.missing(self, id: Id, names: [Text]) -> List<Text> {
-  fields = @by_id.get(id) else return copy names
-  names.filter(name => not fields.has(name))
+  row = @row(id)
+  names.filter(name => row.get(name) is none)
 }
 
-// The answers that aren't kept yet, from an issue that was sent when `names` were asked for.
-pub fn Answers.news_in(self, issue: Issue, names: [Text]) -> ByField {
-  var news = ByField()
-  for name in names {
-    if @has(issue.id, name) { continue }
-    news[name] = if issue.values.get(name) is some(value) { :value(value) } else { :absent }
-  }
+// If the field has an answer already, that stays.
+pub fn Answers.add(edit self, id: Id, name: Text, take answer: FieldAnswer) {
+  column = @columns.find(name) else @columns.size
+  if column == @columns.size { @columns.push(name) }
 
-  news
+  edit row = @rows.get_or_insert(id, [])
+  if row.size <= column { row.grow_to(@columns.size, none) }
+  if row[column] is none { row[column] = answer }
 }
 
-// Adds an issue's answers. Where a field has one already, that stays.
-pub fn Answers.add(edit self, id: Id, take fields: ByField) {
-  edit known = @by_id.get(id) else {
-    @by_id[id] = fields
-    return
-  }
+// The listing's issues and the kept ones together. It may lose its unidentified slots.
+fn Answers.with_unlisted(self, take found: Listing) -> Listing {
+  if @rows.all((id, _) => found.find(id) is not none) { return found }
 
-  for name, answer in fields {
-    if not known.has(name) { known[name] = answer }
-  }
-}
-
-// The listing's issues and the kept ones together, without the unidentified slots.
-fn Answers.with_unlisted(self, found: Listing) -> Listing {
   var all = Listing.new()
-  for id in Set.of(found.ids() + @by_id.keys()).keys().sorted() {
+  for id in Set.of(found.ids() + @rows.keys()).keys().sorted() {
     issue = if found.find(id) is some(listed) { copy listed } else { Issue { id } }
     all.push(issue) catch _ { panic("sorted ids don't rise") }
   }
@@ -69,17 +76,26 @@ fn Answers.with_unlisted(self, found: Listing) -> Listing {
 fn Answers.restore(self, take found: Listing, names: [Text]) -> Listing {
   for position in 0..found.slots.size {
     :issue(issue) = found.slots[position] else continue
-    fields = @by_id.get(issue.id) else continue
-    found.put(position, restored(issue, fields, names)) catch _ { panic("an id changed") }
+    row = @row(issue.id)
+    if names.all(name => row.agrees_with(issue, name)) { continue }
+    found.put(position, row.restored(issue, names)) catch _ { panic("an id changed") }
   }
 
   found
 }
 
-fn restored(issue: Issue, fields: ByField, names: [Text]) -> Issue {
+fn Row.agrees_with(self, issue: Issue, name: Text) -> Bool {
+  answer = @get(name) else return true
+  not issue.holes.has(name) and match answer {
+    :value(value) => issue.values.get(name)?.text() == value.text()
+    :absent => not issue.values.has(name)
+  }
+}
+
+fn Row.restored(self, issue: Issue, names: [Text]) -> Issue {
   var whole = Issue { id: issue.id, is_id_inferred: issue.is_id_inferred }
   for name in names {
-    match fields.get(name) {
+    match @get(name) {
       some(:value(value)) => whole.values[name] = value
       some(:absent) => {}
       none => {

@@ -3,11 +3,11 @@ import ./samples { answers_of, issue_of, listing_of }
 test "the first answer for a field stays, even one that the issue lacks it" {
   var kept = answers_of([issue_of(1, `{"title":"first"}`)], ["title", "body"])
   later = issue_of(1, `{"title":"edited","body":"added","state":"open"}`)
-  expect kept.news_in(later, ["title", "body", "state"]).keys() == ["state"]
-
-  kept.add(1, Answers.new().news_in(later, ["title", "body", "state"]))
-  expect ["title", "body", "state"].map(name => json.encode(kept.by_id[1][name]))
-    == [`{"value":"first"}`, `"absent"`, `{"value":"open"}`]
+  for name in ["state", "title", "body"] { kept.add(1, name, answer_in(later, name)) }
+  expect kept.count() == 3
+  expect ["title", "body", "state"].map(
+    name => json.encode(copy (kept.get(1, name) else panic("none")))
+  ) == [`{"value":"first"}`, `"absent"`, `{"value":"open"}`]
   expect kept.missing(1, ["labels", "body"]) == ["labels"]
   expect kept.missing(2, ["title", "body"]) == ["title", "body"]
 }

@@ -1,6 +1,6 @@
 // The archive: one JSON document with the issues, the losses and the broken references.
 import json { Json }
-import ./answers { Answers, Kept }
+import ./answers { Kept }
 import ./gaps
 import ./listing { Listing }
 import ./losses { LostField, LostRecords, Role, UnreadField }
@@ -26,7 +26,7 @@ pub fn Archive.new(
   link_fields: [Text],
   take original: Listing,
   take mirror: Listing,
-  kept: read Kept?,
+  take kept: Kept?,
 ) -> Archive {
   claim result.unread_fields
     == losses.unread_fields(:original, original, fields)
@@ -38,7 +38,11 @@ pub fn Archive.new(
     + losses.unread_fields(:mirror, mirror, fields)
   whole_original = with_kept(:original, original, kept, fields)
   whole_mirror = with_kept(:mirror, mirror, kept, fields)
-  assemble(fields, link_fields, whole_original, whole_mirror, kept?.original, unread_fields)
+  lost_records = losses.lost_records(whole_original, whole_mirror, kept?.original, fields)
+
+  // Freeing these first lets the entries reuse their memory, which saves much of a journal's time.
+  _ = take kept
+  assemble(fields, link_fields, whole_original, whole_mirror, lost_records, unread_fields)
 }
 
 fn with_kept(server: Role, take found: Listing, kept: read Kept?, fields: [Text]) -> Listing {
@@ -50,13 +54,14 @@ fn assemble(
   link_fields: [Text],
   original: Listing,
   mirror: Listing,
-  kept: read Answers?,
+  lost_records: [LostRecords],
   unread_fields: [UnreadField],
 ) -> Archive {
+  proved require lost_records.map(records => records.gap) == gaps.find(original)
   claim identical(result.issues, merge.merge(fields, original, mirror))
   claim result.lost_fields == losses.lost_fields(result.issues)
   claim losses.has_no_repeats(result.lost_fields)
-  claim identical(result.lost_records, losses.lost_records(original, mirror, kept, fields))
+  claim identical(result.lost_records, lost_records)
   claim result.unread_fields == unread_fields and result.fields == fields
   claim result.summary == summarize(result.issues) and result.summary.listed == original.slots.size
   claim result.summary.complete + result.summary.patched + result.summary.lost
@@ -68,7 +73,6 @@ fn assemble(
 
   issues = merge.merge(fields, original, mirror)
   lost_fields = losses.lost_fields(issues)
-  lost_records = losses.lost_records(original, mirror, kept, fields)
   prove if not lost_fields.is_empty() {
     any issue in issues { issue.status == :lost }
   }

@@ -343,7 +343,7 @@ fn find_given_fields(
   }
 
   if not found.slots.any(slot => slot is :issue(_)) { return [] }
-  needed = plan.fields.filter(name => is_needed(found, name, kept))
+  needed = needed_fields(found, plan.fields, kept)
   server.wait_for_fields(needed, plan.retries_in(plan.rounds - 1))
 
   missing = needed.filter(name => not server.gives(name))
@@ -365,9 +365,11 @@ fn find_given_fields(
   given
 }
 
-// Whether some issue has no answer for this field, counting those whose ids will be inferred.
-fn is_needed(found: Listing, name: Text, kept: Answers) -> Bool {
-  found.has_hole_in(name) or gaps.inferable_ids(found).any(id => not kept.has(id, name))
+// The fields for which some issue has no answer, counting those whose ids will be inferred.
+fn needed_fields(found: Listing, fields: [Text], kept: Answers) -> List<Text> {
+  with_holes = found.fields_with_holes()
+  inferred = gaps.inferable_ids(found)
+  fields.filter(name => with_holes.has(name) or inferred.any(id => not kept.has(id, name)))
 }
 
 // A field is unread only if no record gives it, so the issues whose answers are kept get their

@@ -630,7 +630,7 @@ fn kept_of(records: [Record], choices: [KeptFields]) -> Answers {
       :both => ["title", "body"]
     }
 
-    kept.add(real.id, kept.news_in(Issue { id: real.id, values: real.values }, names))
+    for name in names { kept.add(real.id, name, :value(real.values[name])) }
   }
 
   kept
@@ -730,5 +730,5 @@ test "a field that no record gives in a later run is unread just if some issue n
 
   lacks_a_body = choices.any(choice => choice is :nothing | :title)
   expect found.unread_fault("body") == if lacks_a_body { some(refusal.name) } else { none }
-  expect not found.has_hole_in("title")
+  expect not found.fields_with_holes().has("title")
 }

@@ -5,7 +5,7 @@
 import crc
 import io
 import json { Json }
-import ./answers { Answers, ByField, Kept }
+import ./answers { FieldAnswer, Kept, answer_in }
 import ./api { Page, Query, Server }
 import ./crawl { Plan }
 import ./listing { Id, Listing }
@@ -15,8 +15,18 @@ pub const first_line = "rescue journal, version 1\n"
 
 // The answers that were new in one reply, or the end of a reading of the mirror. `address` is the
 // server's, as it was typed.
-data Entry { server: Role, address: Text, answers: Map<Id, ByField>, end: MirrorEnd? = none }
+data Entry {
+  server: Role,
+  address: Text,
+  fields: List<Text> = [],
+  issues: List<Answered> = [],
+  end: MirrorEnd? = none,
+}
+
 Entry is Json { is_saved = true }
+
+// An issue's answers for the entry's fields. A none is one that was kept before.
+data Answered { id: Id, answers: List<FieldAnswer?> }
 
 // The mirror gave all its ids, and these fields of every issue. `answer_count` is how many of its
 // answers were kept by then, which shows whether a damaged entry has cost some since.
@@ -31,7 +41,7 @@ type Ending = no_first_line | torn_line | whole_line
 pub type Journal {
   file: io.File,
   addresses: Map<Role, Text>,
-  pub readonly kept: Kept = Kept {},
+  kept: Kept = Kept {},
   mirror_ends: List<MirrorEnd> = [],
   ending: Ending,
 
@@ -57,7 +67,7 @@ pub fn Journal.open(path: Path, addresses: Map<Role, Text>) -> Journal {
     address = addresses.get(entry.server) else return
     if entry.address != address { fail Refusal.other_server(entry.server, entry.address) }
     if entry.end is some(end) and end.answer_count == kept.mirror.count() { mirror_ends.push(end) }
-    for id, fields in take entry.answers { kept.of(entry.server).add(id, fields) }
+    add_entry(edit kept, entry)
   })
 
   is_torn = file.read_exact(file.size() - 1, 1) != "\n".bytes
@@ -98,13 +108,17 @@ pub fn Journal.has_whole_mirror(self, fields: [Text]) -> Bool {
 
 fn Journal.note_mirror_end(edit self, found: Listing, fields: [Text]) {
   if found.slots.any(slot => slot is :unidentified(_)) { return }
-  whole = fields.filter(name => not found.has_hole_in(name))
+  with_holes = found.fields_with_holes()
+  whole = fields.filter(name => not with_holes.has(name))
   if whole.is_empty() or @has_whole_mirror(whole) { return }
 
   end = MirrorEnd { fields: whole, answer_count: @kept.mirror.count() }
-  @write(Entry { server: :mirror, address: @addresses[:mirror], answers: Map(), end })
+  @write(Entry { server: :mirror, address: @addresses[:mirror], end })
   @mirror_ends.push(end)
 }
+
+// Closes the file.
+pub fn Journal.into_kept(take self) -> Kept { take @kept }
 
 fn Journal.sync(self) {
   if @write_error is some(error) { fail error }
@@ -132,15 +146,28 @@ Journal is Server {
 
 // Keeps what's new in a page that was sent when these fields were asked for.
 fn Journal.keep(edit self, server: Role, fields: [Text], page: Page) {
-  var entry = Entry { server, address: @addresses[server], answers: Map() }
+  var entry = Entry { server, address: @addresses[server], fields }
   for issue in page.issues {
-    news = @kept.of(server).news_in(issue, fields)
-    if not news.is_empty() and not entry.answers.has(issue.id) { entry.answers[issue.id] = news }
+    known = @kept.of(server).row(issue.id)
+    news =
+      fields.map(name => if known.get(name) is none { some(answer_in(issue, name)) } else { none })
+    if news.any(answer => answer is not none) {
+      entry.issues.push(Answered { id: issue.id, answers: news })
+    }
   }
 
-  if entry.answers.is_empty() { return }
+  if entry.issues.is_empty() { return }
   @write(entry)
-  for id, news in take entry.answers { @kept.of(server).add(id, news) }
+  add_entry(edit @kept, entry)
+}
+
+fn add_entry(edit kept: Kept, take entry: Entry) {
+  edit server = kept.of(entry.server)
+  for issue in take entry.issues {
+    for column, new in take issue.answers {
+      if take new is some(answer) { server.add(issue.id, entry.fields[column], answer) }
+    }
+  }
 }
 
 // There's no buffer, so an entry survives a kill as soon as this returns.
@@ -167,7 +194,8 @@ fn parse_line(line: [u8]) -> Entry? {
   (sum, rest) = line.cut(' ')
   text = try rest
   if sum != checksum(text).bytes { return none }
-  json.try_decode<Entry>(try text.utf8())
+  entry = try json.try_decode<Entry>(try text.utf8())
+  if entry.issues.all(issue => issue.answers.size == entry.fields.size) { entry } else { none }
 }
 
 fn checksum(text: [u8]) -> Text { Int(crc.crc32(0, text)).hex(8) }

@@ -90,8 +90,14 @@ pub fn Listing.find(self, id: Id) -> read Issue? {
 // Returns none for an unidentified slot, and past the end.
 pub fn Listing.id_at(self, position: Int) -> Id? { @slots.get(position)?.id() }
 
-pub fn Listing.has_hole_in(self, name: Text) -> Bool {
-  @slots.any(slot => slot is :issue(issue) and issue.holes.has(name))
+pub fn Listing.fields_with_holes(self) -> Set<Text> {
+  var names = Set<Text>()
+  for slot in @slots {
+    :issue(issue) = slot else continue
+    for name, _ in issue.holes { names.add(name) }
+  }
+
+  names
 }
 
 // Whether the issue at `position` could have this id, going by the ids that are known.

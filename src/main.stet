@@ -159,7 +159,8 @@ fn rescue(options: Options) -> Archive {
   var original = read_server(:original, tracker, plan, edit log)
   gaps.infer_ids(edit original, plan.fields)
 
-  rescued = Archive(plan.fields, link_fields, original, older, log?.kept)
+  kept = if take log is some(finished) { some(finished.into_kept()) } else { none }
+  rescued = Archive(plan.fields, link_fields, original, older, kept)
   io.save_new(path, rescued.json()) catch e { fail Failure.not_saved("{e}") }
   rescued
 }

@@ -27,6 +27,9 @@ pub fn listing_of(ids: [Id?]) -> Listing {
 // What's kept of issues that were sent when these fields were asked for.
 pub fn answers_of(issues: [Issue], fields: [Text]) -> Answers {
   var kept = Answers.new()
-  for issue in issues { kept.add(issue.id, kept.news_in(issue, fields)) }
+  for issue in issues {
+    for name in fields { kept.add(issue.id, name, answers.answer_in(issue, name)) }
+  }
+
   kept
 }
