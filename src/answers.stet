@@ -1,6 +1,6 @@
 // The answers that a journal keeps, and how they complete what a run has read.
 import json { Json, RawJson }
-import ./listing { Id, Issue, Listing }
+import ./listing { Id, Issue, Listing, Slot }
 import ./losses { Role }
 
 // What a server said when it was asked for one field of one issue.
@@ -14,6 +14,7 @@ pub fn answer_in(issue: Issue, name: Str) -> FieldAnswer {
 // One server's answers. They go by id and never by position, since the list may change. A row has
 // an issue's answers in the order of `columns`, which is much smaller than a Map for each issue.
 pub type Answers { columns: List<Text> = [], rows: Map<Id, List<FieldAnswer?>> = Map() }
+  claim every _, row in @rows { row.size <= @columns.size }
 
 pub fn Answers.new() -> Answers { Answers {} }
 
@@ -36,8 +37,18 @@ pub fn Answers.get(self, id: Id, name: Text) -> read FieldAnswer? { @row(id).get
 
 pub fn Answers.has(self, id: Id, name: Text) -> Bool { @get(id, name) is not none }
 
+// The same, for claims. Most of them needn't know how it's looked up.
+pub spec fn Answers.holds(self, id: Id, name: Text) -> Bool {
+  opaque
+  @get(id, name) is not none
+}
+
 // The issues that have an answer, by rising id.
-pub fn Answers.ids(self) -> List<Id> { @rows.keys().sorted() }
+pub fn Answers.ids(self) -> List<Id> {
+  claim listing.rises(result)
+
+  @rows.keys().sorted()
+}
 
 pub fn Answers.count(self) -> Int {
   @rows.map((_, row) => row.count(answer => answer is not none)).sum()
@@ -45,12 +56,25 @@ pub fn Answers.count(self) -> Int {
 
 // The fields among `names` that aren't kept for this issue.
 pub fn Answers.missing(self, id: Id, names: [Text]) -> List<Text> {
+  claim every name: Text {
+    result.has(name) == (names.has(name) and not @holds(id, name))
+  }
+
   row = @row(id)
   names.filter(name => row.get(name) is none)
 }
 
 // If the field has an answer already, that stays.
 pub fn Answers.add(edit self, id: Id, name: Text, take answer: FieldAnswer) {
+  // **Never lost, and never misplaced.** The one change is that this field has an answer.
+  claim @has(id, name) and ((old self).has(id, name) or identical(@get(id, name), some(answer)))
+  claim every other_id: Id {
+    every other: Text {
+      (other_id == id and other == name and not (old self).has(id, name))
+        or identical(@get(other_id, other), (old self).get(other_id, other))
+    }
+  }
+
   column = @columns.find(name) else @columns.size
   if column == @columns.size { @columns.push(name) }
 
@@ -74,7 +98,18 @@ fn Answers.with_unlisted(self, take found: Listing) -> Listing {
 
 // Gives each listed issue its kept answers for these fields, in place of what this run got.
 fn Answers.restore(self, take found: Listing, names: [Text]) -> Listing {
+  claim @restores(old found, result, names)
+
   for position in 0..found.slots.size {
+    invariant found.slots.size == (old found).slots.size
+    invariant every at in 0..position {
+      @restores_slot((old found).slots[at], found.slots[at], names)
+    }
+
+    invariant every at in position..found.slots.size {
+      identical(found.slots[at], (old found).slots[at])
+    }
+
     :issue(issue) = found.slots[position] else continue
     row = @row(issue.id)
     if names.all(name => row.agrees_with(issue, name)) { continue }
@@ -82,6 +117,32 @@ fn Answers.restore(self, take found: Listing, names: [Text]) -> Listing {
   }
 
   found
+}
+
+// The listings have the same issues. Each of these fields is as it's kept for that issue, or else
+// as it was before.
+pub spec fn Answers.restores(self, before: Listing, after: Listing, names: [Text]) -> Bool {
+  after.slots.size == before.slots.size
+    and every at, slot in after.slots { @restores_slot(before.slots[at], slot, names) }
+}
+
+spec fn Answers.restores_slot(self, before: Slot, after: Slot, names: [Text]) -> Bool {
+  :issue(known) = before else return identical(after, before)
+  after is :issue(issue)
+    and issue.id == known.id
+    and issue.is_id_inferred == known.is_id_inferred
+    and every name in names { is_restored(@get(known.id, name), known, issue, name) }
+}
+
+spec fn is_restored(answer: read FieldAnswer?, known: Issue, issue: Issue, name: Text) -> Bool {
+  match answer {
+    some(:value(value)) => not issue.holes.has(name)
+      and issue.values.get(name) is some(saved)
+      and saved.text() == value.text()
+    some(:absent) => not issue.holes.has(name) and not issue.values.has(name)
+    none => identical(issue.values.get(name), known.values.get(name))
+      and issue.holes.get(name) == known.holes.get(name)
+  }
 }
 
 fn Row.agrees_with(self, issue: Issue, name: Text) -> Bool {
@@ -93,8 +154,20 @@ fn Row.agrees_with(self, issue: Issue, name: Text) -> Bool {
 }
 
 fn Row.restored(self, issue: Issue, names: [Text]) -> Issue {
+  claim result.id == issue.id and result.is_id_inferred == issue.is_id_inferred
+  claim every name in names { is_restored(@get(name), issue, result, name) }
+
   var whole = Issue { id: issue.id, is_id_inferred: issue.is_id_inferred }
-  for name in names {
+  for done, name in names {
+    invariant whole.id == issue.id and whole.is_id_inferred == issue.is_id_inferred
+    invariant every other: Text {
+      if names[..done].has(other) {
+        is_restored(@get(other), issue, whole, other)
+      } else {
+        not whole.values.has(other) and not whole.holes.has(other)
+      }
+    }
+
     match @get(name) {
       some(:value(value)) => whole.values[name] = value
       some(:absent) => {}
@@ -121,6 +194,8 @@ pub fn Kept.of(self, server: Role) -> edit Answers {
 // What's known of a server, from this run and from the journal. Only the original's list decides
 // what's in the archive, so a kept issue of the mirror counts whether or not it's listed now.
 pub fn Kept.restore(self, server: Role, take found: Listing, names: [Text]) -> Listing {
+  claim if server == :original { @original.restores(old found, result, names) }
+
   match server {
     :original => @original.restore(found, names)
     :mirror => @mirror.restore(@mirror.with_unlisted(found), names)

@@ -1,10 +1,10 @@
 // The archive: one JSON document with the issues, the losses and the broken references.
 import json { Json }
-import ./answers { Kept }
+import ./answers { FieldAnswer, Kept }
 import ./gaps
 import ./listing { Listing }
 import ./losses { LostField, LostRecords, Role, UnreadField }
-import ./merge { Entry, Status }
+import ./merge { Entry, Field, Status }
 import ./references
 
 pub data Summary { listed: Int, complete: Int, patched: Int, lost: Int }
@@ -29,9 +29,30 @@ pub fn Archive.new(
   take kept: Kept?,
 ) -> Archive {
   claim result.unread_fields
-    == losses.unread_fields(:original, original, fields)
-      + losses.unread_fields(:mirror, mirror, fields)
-  claim if original.slots.size > 0 and result.is_success() { result.has_each_field_from_original() }
+    == losses.unread_fields(:original, old original, fields)
+      + losses.unread_fields(:mirror, old mirror, fields)
+  claim if (old original).slots.size > 0 and result.is_success() {
+    result.has_each_field_from_original()
+  }
+
+  spec all_of_original = with_kept(:original, old original, old kept, fields)
+  spec all_of_mirror = with_kept(:mirror, old mirror, old kept, fields)
+  claim identical(result.issues, merge.merge(fields, all_of_original, all_of_mirror))
+  claim identical(
+    result.lost_records,
+    losses.lost_records(all_of_original, all_of_mirror, (old kept)?.original, fields),
+  )
+
+  // **Kept is kept.** The tracker's kept answers are in their own issues' entries, as its own.
+  claim if old kept is some(journal) {
+    every entry in result.issues {
+      every name in fields {
+        if entry.id is some(id) {
+          shows(entry.fields.get(name), journal.original.get(id, name))
+        }
+      }
+    }
+  }
 
   // A field is unread by what this run got, whatever is kept of it.
   unread_fields = losses.unread_fields(:original, original, fields)
@@ -45,7 +66,17 @@ pub fn Archive.new(
   assemble(fields, link_fields, whole_original, whole_mirror, lost_records, unread_fields)
 }
 
+spec fn shows(field: read Field?, answer: read FieldAnswer?) -> Bool {
+  match answer {
+    some(:value(value)) => field is some(:original(saved)) and saved.value.text() == value.text()
+    some(:absent) => field is none
+    none => true
+  }
+}
+
 fn with_kept(server: Role, take found: Listing, kept: read Kept?, fields: [Text]) -> Listing {
+  claim if kept is none { identical(result, old found) }
+
   if kept is some(journal) { journal.restore(server, found, fields) } else { found }
 }
 

@@ -2,7 +2,7 @@
 import ./answers { Answers }
 import ./api { Query }
 import ./gaps
-import ./listing { Fault, Issue, Listing, Slot }
+import ./listing { Fault, Id, Issue, Listing, Slot }
 import ./replies
 import ./session { Answer, Session, Timing }
 
@@ -26,15 +26,17 @@ fn Plan.retries_in(self, round: Int) -> Int {
   if round == @rounds - 1 { @rounds } else { 1 }
 }
 
-// The `kept` fields aren't asked for, and are left out of the listing.
+// A field that's `kept` is left out of the listing, unless it's unread and so a hole.
 pub fn crawl(plan: Plan, kept: Answers = Answers.new()) -> Listing {
   // **The whole list.** There's a slot for each issue that the server counted, and a count of 0 is
   // never believed.
   claim if succeeds { replies.counted(result.slots.size) and result.slots.size > 0 }
 
   // **What the server sent.** Each id is where the server had it, and each field that isn't a hole
-  // is as the server sent it for that issue.
-  claim if succeeds { is_as_sent(result.slots, result.slots.size, plan.fields) }
+  // or kept is as the server sent it for that issue.
+  claim if succeeds {
+    is_as_sent(result.slots, result.slots.size, plan.fields, kept)
+  }
 
   // **No cost to a neighbor.** An id or a field is missing only if the server failed to give it by
   // itself. That a page failed, or the rest of the record, is never enough. Nor is a 429, unless
@@ -71,27 +73,26 @@ pub fn crawl(plan: Plan, kept: Answers = Answers.new()) -> Listing {
   var found = sweep(edit server, plan, ids, kept), history = FaultHistory {}
   for round in 0..plan.rounds {
     invariant server.total == total and found.slots.size == total
-    invariant is_as_sent(found.slots, total, plan.fields)
-    invariant server.all_fields == plan.fields and has_only_given_fields(found.slots, server)
+    invariant is_as_sent(found.slots, total, plan.fields, kept)
+    invariant server.all_fields == plan.fields and has_only_given_fields(found.slots, server, kept)
     invariant whole_records_failed(found.slots, plan.fields)
     invariant round == 0 or ids_were_withheld(found.slots)
 
     plan.rest_before(round)
     retries = plan.retries_in(round)
-    if identify(edit server, edit found, edit history, plan.fields, kept, retries) { break }
+    has_every_id = identify(edit server, edit found, edit history, plan.fields, kept, retries)
+    prove has_only_given_fields(found.slots, server, kept)
+    if has_every_id { break }
   }
 
   given = find_given_fields(edit server, edit found, edit history, plan, kept)
   spec before_rounds = server
   for round in 0..plan.rounds {
     invariant server.follows(before_rounds) and found.slots.size == total
-    invariant is_as_sent(found.slots, total, plan.fields)
+    invariant is_as_sent(found.slots, total, plan.fields, kept)
     invariant ids_were_withheld(found.slots) and whole_records_failed(found.slots, plan.fields)
     invariant round == 0 or every name in given { holes_were_withheld(found.slots, name, false) }
-    invariant every name in plan.fields {
-      given.has(name)
-        or (is_hole_in_all(found.slots, name) and holes_were_withheld(found.slots, name, true))
-    }
+    invariant every name in plan.fields { given.has(name) or is_settled(found.slots, name) }
 
     plan.rest_before(round)
     if read_holes(edit server, edit found, edit history, given, plan.retries_in(round)) { break }
@@ -101,20 +102,19 @@ pub fn crawl(plan: Plan, kept: Answers = Answers.new()) -> Listing {
     holes_were_withheld(found.slots, name, listing.is_unread(found.slots, name))
   } by {
     prove if given.has(name) { holes_were_withheld(found.slots, name, false) }
-    prove if not given.has(name) { holes_were_withheld(found.slots, name, true) }
+    prove if not given.has(name) { is_settled(found.slots, name) }
     cases listing.is_unread(found.slots, name)
   }
 
-  // A later run takes a hole's id from the list of ids, so it has to be seen after that failure
-  // too.
+  // A later run read each hole's id before that hole failed, so the id has to be seen again.
   check_nothing_moved(edit server, found, plan, holes_in: if kept.is_empty() { [] } else { given })
   found
 }
 
-spec fn is_as_sent(slots: [Slot], total: Int, fields: [Text]) -> Bool {
+spec fn is_as_sent(slots: [Slot], total: Int, fields: [Text], kept: Answers) -> Bool {
   every position, slot in slots {
     if slot is :issue(issue) {
-      replies.listed(issue.id, position, total) and has_sent_fields(issue, fields)
+      replies.listed(issue.id, position, total) and has_sent_fields(issue, fields, kept)
     }
   }
 }
@@ -145,17 +145,38 @@ spec fn is_hole_in_all(slots: [Slot], name: Text) -> Bool {
   }
 }
 
-spec fn has_only_given_fields(slots: [Slot], server: Session) -> Bool {
-  every name in server.all_fields { server.has_given([name]) or is_hole_in_all(slots, name) }
+spec fn is_hole_in_none(slots: [Slot], name: Text) -> Bool {
+  every slot in slots {
+    if slot is :issue(issue) { not issue.holes.has(name) }
+  }
 }
 
-spec fn has_sent_fields(issue: Issue, fields: [Text]) -> Bool {
+// The field needs no rounds, since no issue has a hole in it, or else it's unread.
+spec fn is_settled(slots: [Slot], name: Text) -> Bool {
+  is_hole_in_none(slots, name)
+    or (is_hole_in_all(slots, name) and holes_were_withheld(slots, name, true))
+}
+
+spec fn is_hole_or_kept(slots: [Slot], name: Text, kept: Answers) -> Bool {
+  every slot in slots {
+    if slot is :issue(issue) { issue.holes.has(name) or kept.holds(issue.id, name) }
+  }
+}
+
+spec fn has_only_given_fields(slots: [Slot], server: Session, kept: Answers) -> Bool {
+  every name in server.all_fields {
+    server.has_given([name]) or is_hole_or_kept(slots, name, kept)
+  }
+}
+
+spec fn has_sent_fields(issue: Issue, fields: [Text], kept: Answers) -> Bool {
   not issue.is_id_inferred and every name in fields {
-    if issue.holes.has(name) {
-      not issue.values.has(name)
-    } else {
-      replies.sent(issue.id, name, issue.values.get(name))
-    }
+    kept.holds(issue.id, name)
+      or if issue.holes.has(name) {
+        not issue.values.has(name)
+      } else {
+        replies.sent(issue.id, name, issue.values.get(name))
+      }
   }
 }
 
@@ -197,13 +218,15 @@ fn sweep(
   ids: Listing = Listing.new(),
   kept: Answers = Answers.new(),
 ) -> Listing {
+  require ids.slots.is_empty() or ids.slots.size == server.total
   claim server.follows(old server)
   claim if succeeds and server.all_fields == plan.fields {
-    has_only_given_fields(result.slots, server)
+    has_only_given_fields(result.slots, server, kept)
   }
 
+  claim if succeeds { result.slots.size == server.total }
   claim if succeeds {
-    result.slots.size == server.total and is_as_sent(result.slots, server.total, plan.fields)
+    is_as_swept(result.slots, server.total, plan.fields, ids, kept)
   }
 
   claim if succeeds { whole_records_failed(result.slots, plan.fields) }
@@ -211,10 +234,15 @@ fn sweep(
   var found = Listing.new(), page_size: Int = plan.page_size, end_of_failed_page = 0
   var end_of_stretch = 0
   while found.slots.size < server.total {
-    invariant is_as_sent(found.slots, server.total, plan.fields) and server.follows(old server)
+    invariant server.follows(old server)
+    invariant is_as_swept(found.slots, server.total, plan.fields, ids, kept)
     invariant whole_records_failed(found.slots, plan.fields)
-    invariant server.has_given(plan.fields)
-      or every slot in found.slots { slot is :unidentified(_) }
+    invariant every name in plan.fields {
+      server.has_given([name]) or is_hole_or_kept(found.slots, name, kept)
+    }
+
+    invariant end_of_stretch <= server.total
+    invariant is_stretch(ids, found.slots.size, end_of_stretch, plan.fields, kept)
 
     offset = found.slots.size
     listed_id = ids.id_at(offset)
@@ -233,15 +261,27 @@ fn sweep(
     }
 
     limit = min(page_size, end_of_stretch - offset)
-    match take server.fetch(Query { offset, limit, fields }) {
+    match take server.fetch(Query { offset, limit, fields: copy fields }) {
       :issues(issues) => {
-        for index, issue in take issues {
-          invariant found.slots.size == offset + index
-          invariant whole_records_failed(found.slots, plan.fields)
-          invariant is_as_sent(found.slots, server.total, plan.fields)
+        prove every index, issue in issues {
+          replies.listed(issue.id, offset + index, server.total)
+            and has_sent_fields(issue, fields, kept)
+        }
 
-          if ids.id_at(offset + index) is some(id) and issue.id != id { fail session.Stop.changed }
-          found.push(issue)
+        spec before = found.slots
+        spec page = issues
+        push_page(edit found, issues, ids)
+        prove every issue in page {
+          every name in plan.fields { fields.has(name) or kept.holds(issue.id, name) }
+        }
+
+        prove every issue in page { has_sent_fields(issue, plan.fields, kept) }
+        prove every at, slot in found.slots {
+          if at < offset {
+            identical(slot, before[at])
+          } else {
+            slot is :issue(issue) and identical(issue, page[at - offset])
+          }
         }
 
         if found.slots.size >= end_of_failed_page {
@@ -250,10 +290,10 @@ fn sweep(
       }
       :failed(fault) => {
         end_of_failed_page = offset + limit
-        if limit > 1 {
+        if limit != 1 {
           page_size = limit / 2
         } else if listed_id is some(id) {
-          found.push(Issue.unread(id, fields, fault))
+          found.push(without_answers(id, plan.fields, kept, fault))
         } else {
           found.push_unidentified(fault)
         }
@@ -264,9 +304,51 @@ fn sweep(
   found
 }
 
+fn push_page(edit found: Listing, take issues: List<Issue>, ids: Listing) {
+  claim if succeeds { has_pushed((old found).slots, found.slots, old issues, ids) }
+
+  for index, issue in take issues {
+    invariant has_pushed((old found).slots, found.slots, (old issues)[..index], ids)
+
+    if ids.id_at(found.slots.size) is some(id) and issue.id != id { fail session.Stop.changed }
+    found.push(issue)
+  }
+}
+
+spec fn has_pushed(before: [Slot], after: [Slot], issues: [Issue], ids: Listing) -> Bool {
+  after.size == before.size + issues.size and every at, slot in after {
+    if at < before.size {
+      identical(slot, before[at])
+    } else {
+      slot is :issue(issue)
+        and identical(issue, issues[at - before.size])
+        and (ids.id_at(at) is none or ids.id_at(at) == issue.id)
+    }
+  }
+}
+
+// Like `is_as_sent`, except that an id may have come from `ids`.
+spec fn is_as_swept(
+  slots: [Slot],
+  total: Int,
+  fields: [Text],
+  ids: Listing,
+  kept: Answers,
+) -> Bool {
+  every position, slot in slots {
+    if slot is :issue(issue) {
+      (replies.listed(issue.id, position, total) or ids.id_at(position) == issue.id)
+        and has_sent_fields(issue, fields, kept)
+    }
+  }
+}
+
 // Returns where the issues from `start` on stop needing the same fields, which one page can ask
 // for. A record without an id goes by itself, since some of it may be kept.
 fn stretch_end(ids: Listing, start: Size, fields: [Text], kept: Answers) -> Size {
+  require start < ids.slots.size
+  claim start < result <= ids.slots.size and is_stretch(ids, start, result, fields, kept)
+
   first = ids.id_at(start) else return start + 1
   needed = kept.missing(first, fields)
   for position in start + 1..ids.slots.size {
@@ -275,6 +357,26 @@ fn stretch_end(ids: Listing, start: Size, fields: [Text], kept: Answers) -> Size
   }
 
   ids.slots.size
+}
+
+// What's kept for one of these issues is kept for each later one.
+spec fn is_stretch(ids: Listing, start: Int, end: Int, fields: [Text], kept: Answers) -> Bool {
+  every later in start..end {
+    every earlier in start..later {
+      if ids.id_at(earlier) is some(first) {
+        ids.id_at(later) is some(second)
+          and every name in fields { kept.holds(first, name) == kept.holds(second, name) }
+      }
+    }
+  }
+}
+
+// An issue with a hole in each field that isn't kept.
+fn without_answers(id: Id, fields: [Text], kept: Answers, fault: Fault) -> Issue {
+  claim result.id == id and not result.is_id_inferred and result.values.is_empty()
+  claim every name in fields { result.holes.has(name) or kept.holds(id, name) }
+
+  Issue.unread(id, kept.missing(id, fields), fault)
 }
 
 // Asks for just the id of each unidentified slot, and returns whether every id is now known.
@@ -288,29 +390,21 @@ fn identify(
 ) -> Bool {
   require found.slots.size == server.total
   claim server.follows(old server) and found.slots.size == (old found).slots.size
-  claim every at, slot in found.slots {
-    identical(slot, (old found).slots[at])
-      or (slot is :unidentified(_) and (old found).slots[at] is :unidentified(_))
-      or (slot is :issue(issue)
-        and replies.listed(issue.id, at, server.total)
-        and has_sent_fields(issue, fields)
-        and every name in fields { issue.holes.has(name) })
-  }
+  claim has_only_identified(old found, found, fields, kept)
 
   claim if succeeds { ids_were_withheld(found.slots) }
 
   for position in 0..found.slots.size {
     invariant found.slots.size == (old found).slots.size and server.follows(old server)
+    invariant has_only_identified(old found, found, fields, kept)
     invariant every at in 0..position {
       if found.slots[at] is :unidentified(_) { replies.withheld(found.slots, at, [], false) }
     }
 
     :unidentified(earlier_fault) = found.slots[position] else continue
     match read_one(edit server, found, position, [], retries) {
-      :issues(issues) => {
-        id = issues[0].id
-        found.put(position, Issue.unread(id, kept.missing(id, fields), earlier_fault))
-      }
+      :issues(issues) =>
+        found.put(position, without_answers(issues[0].id, fields, kept, earlier_fault))
       :failed(fault) => found.blame(position, history.add(position, "id", earlier_fault, fault))
     }
   }
@@ -318,8 +412,24 @@ fn identify(
   found.slots.all(slot => slot is :issue(_))
 }
 
-// Returns the needed fields that some record gives. The others are waited for, which outlasts any
-// hiccup, so it's enough to ask each issue for them with no retries.
+spec fn has_only_identified(
+  before: Listing,
+  after: Listing,
+  fields: [Text],
+  kept: Answers,
+) -> Bool {
+  after.slots.size == before.slots.size and every at, slot in after.slots {
+    identical(slot, before.slots[at])
+      or (slot is :unidentified(_) and before.slots[at] is :unidentified(_))
+      or (slot is :issue(issue)
+        and replies.listed(issue.id, at, after.slots.size)
+        and not issue.is_id_inferred
+        and issue.values.is_empty()
+        and every name in fields { issue.holes.has(name) or kept.holds(issue.id, name) })
+  }
+}
+
+// Returns the needed fields that some record gives. The others that are needed are unread.
 fn find_given_fields(
   edit server: Session,
   edit found: Listing,
@@ -328,37 +438,29 @@ fn find_given_fields(
   kept: Answers,
 ) -> List<Text> {
   require found.slots.size == server.total
-  proved require server.all_fields == plan.fields and has_only_given_fields(found.slots, server)
+  proved require server.all_fields == plan.fields
+    and has_only_given_fields(found.slots, server, kept)
   claim server.follows(old server) and found.slots.size == (old found).slots.size
-  claim if succeeds { has_only_filled_holes(old found, found) }
+  claim if succeeds { has_only_filled_holes_unless_kept(old found, found, kept) }
   claim if succeeds {
     every name in result { server.has_given([name]) }
   }
 
   claim if succeeds {
-    every name in plan.fields {
-      result.has(name)
-        or (is_hole_in_all(found.slots, name) and holes_were_withheld(found.slots, name, true))
-    }
+    every name in plan.fields { result.has(name) or is_settled(found.slots, name) }
   }
 
   if not found.slots.any(slot => slot is :issue(_)) { return [] }
   needed = needed_fields(found, plan.fields, kept)
-  server.wait_for_fields(needed, plan.retries_in(plan.rounds - 1))
-
-  missing = needed.filter(name => not server.gives(name))
-  spec after_the_wait = server
-  for pass in 0..passes_for_a_missing_field {
-    invariant server.follows(after_the_wait) and found.slots.size == server.total
-    invariant has_only_filled_holes(old found, found) and has_only_given_fields(found.slots, server)
-    invariant pass == 0 or every name in missing { holes_were_withheld(found.slots, name, true) }
-
-    _ = read_holes(edit server, edit found, edit history, missing, retries: 0)
+  missing = seek_fields(edit server, edit found, edit history, needed, plan)
+  spec after_the_passes = found
+  ask_kept_issues(edit server, edit found, missing, kept)
+  prove every name in missing { holes_were_withheld(found.slots, name, true) }
+  prove every name in plan.fields {
+    needed.has(name) or is_hole_in_none(after_the_passes.slots, name)
   }
 
-  for name in missing {
-    if not server.gives(name) { ask_kept_issues(edit server, edit found, name) }
-  }
+  prove every name in plan.fields { needed.has(name) or is_hole_in_none(found.slots, name) }
 
   given = needed.filter(name => server.gives(name))
   if given.is_empty() and needed == plan.fields { server.check_is_available() }
@@ -367,27 +469,136 @@ fn find_given_fields(
 
 // The fields for which some issue has no answer, counting those whose ids will be inferred.
 fn needed_fields(found: Listing, fields: [Text], kept: Answers) -> List<Text> {
+  claim every name in fields { result.has(name) or is_hole_in_none(found.slots, name) }
+  claim every name in result { fields.has(name) }
+
   with_holes = found.fields_with_holes()
   inferred = gaps.inferable_ids(found)
   fields.filter(name => with_holes.has(name) or inferred.any(id => not kept.has(id, name)))
 }
 
+// Waits for the fields that no record has given, and returns those that didn't come. The wait
+// outlasts any hiccup, so it's then enough to ask for each of their holes with no retries.
+fn seek_fields(
+  edit server: Session,
+  edit found: Listing,
+  edit history: FaultHistory,
+  needed: [Text],
+  plan: Plan,
+) -> List<Text> {
+  require found.slots.size == server.total
+  claim server.follows(old server) and has_only_filled_holes(old found, found)
+  claim if succeeds { fills_only_given(old found, found, result, server) }
+  claim if succeeds {
+    every name in needed { result.has(name) or server.has_given([name]) }
+  }
+
+  claim if succeeds {
+    every name in result {
+      needed.has(name) and holes_were_withheld(found.slots, name, true)
+    }
+  }
+
+  server.wait_for_fields(needed, plan.retries_in(plan.rounds - 1))
+
+  missing = needed.filter(name => not server.gives(name))
+  spec after_the_wait = server
+  for pass in 0..passes_for_a_missing_field {
+    invariant server.follows(after_the_wait) and found.slots.size == server.total
+    invariant has_only_filled_holes(old found, found)
+    invariant fills_only_given(old found, found, missing, server)
+    invariant pass == 0 or every name in missing { holes_were_withheld(found.slots, name, true) }
+
+    _ = read_holes(edit server, edit found, edit history, missing, retries: 0)
+  }
+
+  missing
+}
+
 // A field is unread only if no record gives it, so the issues whose answers are kept get their
 // turn too. If they all fail, it becomes a hole in each of them.
-fn ask_kept_issues(edit server: Session, edit found: Listing, name: Text) {
+fn ask_kept_issues(edit server: Session, edit found: Listing, names: [Text], kept: Answers) {
   require found.slots.size == server.total
+  proved require every name in names {
+    server.has_given([name]) or is_hole_or_kept(found.slots, name, kept)
+  }
+
+  claim server.follows(old server) and has_only_added_holes(old found, found, names, kept)
+  claim if succeeds {
+    every name in names {
+      server.has_given([name]) or is_hole_in_all(found.slots, name)
+    }
+  }
+
+  for done, name in names {
+    invariant server.follows(old server) and has_only_added_holes(old found, found, names, kept)
+    invariant every other in names[..done] {
+      server.has_given([other]) or is_hole_in_all(found.slots, other)
+    }
+
+    if server.gives(name) { continue }
+    faults = faults_outside_holes(edit server, found, name) else continue
+    found.add_holes(name, faults)
+  }
+}
+
+// Asks for a field in each issue that has no hole for it, and returns none as soon as one answers.
+fn faults_outside_holes(edit server: Session, found: Listing, name: Text) -> Map<Size, Fault>? {
+  require found.slots.size == server.total
+  claim server.follows(old server)
+  claim if succeeds and result is none { server.has_given([name]) }
+  claim if succeeds and result is some(faults) {
+    were_withheld(faults, found.slots, name)
+      and every at, slot in found.slots { has_failed(slot, name, faults.has(at)) }
+  }
 
   var faults = Map<Size, Fault>()
-  for _ in 0..passes_for_a_missing_field {
+  for pass in 0..passes_for_a_missing_field {
+    invariant server.follows(old server) and were_withheld(faults, found.slots, name)
+    invariant pass == 0 or every at, slot in found.slots { has_failed(slot, name, faults.has(at)) }
+
     for position, slot in found.slots {
+      invariant server.follows(old server) and were_withheld(faults, found.slots, name)
+      invariant every at in 0..position { has_failed(found.slots[at], name, faults.has(at)) }
+
       :issue(issue) = slot else continue
       if issue.holes.has(name) { continue }
-      :failed(fault) = read_one(edit server, found, position, [name], retries: 0) else return
+      :failed(fault) = read_one(edit server, found, position, [name], retries: 0) else return none
       faults[position] = fault
     }
   }
 
-  for position, fault in faults { found.add_hole(position, name, fault) }
+  faults
+}
+
+spec fn were_withheld(faults: Map<Size, Fault>, slots: [Slot], name: Text) -> Bool {
+  every position, _ in faults { replies.withheld(slots, position, [name], allows_busy: true) }
+}
+
+spec fn has_failed(slot: Slot, name: Text, has_fault: Bool) -> Bool {
+  if slot is :issue(issue) { issue.holes.has(name) or has_fault } else { true }
+}
+
+// Each new hole is in one of these fields, was withheld, and has a kept answer.
+spec fn has_only_added_holes(
+  before: Listing,
+  after: Listing,
+  names: [Text],
+  kept: Answers,
+) -> Bool {
+  after.slots.size == before.slots.size and every at, slot in after.slots {
+    identical(slot, before.slots[at])
+      or (slot is :issue(issue)
+        and before.slots[at] is :issue(known)
+        and listing.differs_only_in_holes(known, issue)
+        and every name: Text {
+          issue.holes.has(name) == known.holes.has(name)
+            or (issue.holes.has(name)
+              and names.has(name)
+              and kept.holds(issue.id, name)
+              and replies.withheld(before.slots, at, [name], allows_busy: true))
+        })
+  }
 }
 
 // Asks for each hole in these fields by itself, and returns whether there's none left.
@@ -498,20 +709,37 @@ spec fn has_only_filled_holes(before: Listing, after: Listing) -> Bool {
   }
 }
 
+spec fn has_only_filled_holes_unless_kept(before: Listing, after: Listing, kept: Answers) -> Bool {
+  after.slots.size == before.slots.size and every at, slot in after.slots {
+    identical(slot, before.slots[at])
+      or (slot is :issue(issue)
+        and before.slots[at] is :issue(known)
+        and issue.id == known.id
+        and (known.is_id_inferred or not issue.is_id_inferred)
+        and every name: Text {
+          kept.holds(issue.id, name) or only_fills_hole(known, issue, name)
+        })
+  }
+}
+
 spec fn only_fills_holes(known: Issue, issue: Issue) -> Bool {
-  issue.id == known.id and not issue.is_id_inferred and every name: Text {
-    if known.holes.has(name) {
-      is_hole_or_sent(known, issue, name)
-    } else {
-      not issue.holes.has(name) and identical(issue.values.get(name), known.values.get(name))
-    }
+  issue.id == known.id
+    and not issue.is_id_inferred
+    and every name: Text { only_fills_hole(known, issue, name) }
+}
+
+spec fn only_fills_hole(known: Issue, issue: Issue, name: Text) -> Bool {
+  if known.holes.has(name) {
+    is_hole_or_sent(known, issue, name)
+  } else {
+    not issue.holes.has(name) and identical(issue.values.get(name), known.values.get(name))
   }
 }
 
 spec fn fills_only_given(before: Listing, after: Listing, names: [Text], server: Session) -> Bool {
-  every name: Text {
-    if is_hole_in_all(before.slots, name) and not (names.has(name) and server.has_given([name])) {
-      is_hole_in_all(after.slots, name)
+  every at, slot in after.slots {
+    if slot is :issue(issue) and before.slots.get(at) is some(:issue(known)) {
+      only_fills_given(known, issue, names, server)
     }
   }
 }
@@ -556,9 +784,10 @@ fn read_one(
     replies.withheld(found.slots, position, fields, (old server).allows_busy(fields))
   }
 
-  claim if succeeds and result is :issues(issues) and issues.first() is some(issue) {
-    replies.listed(issue.id, position, server.total)
-      and server.has_given(fields)
+  claim if succeeds and result is :issues(_) { server.has_given(fields) }
+  claim if succeeds and result is :issues(issues) {
+    issues.first() is some(issue)
+      and replies.listed(issue.id, position, server.total)
       and every name in fields { replies.sent(issue.id, name, issue.values.get(name)) }
   }
 

@@ -53,6 +53,15 @@ pub type Journal {
 // Takes the file for this run alone, and reads the answers of the servers that have an address. It
 // creates a missing file, and changes no other.
 pub fn Journal.open(path: Path, addresses: Map<Role, Text>) -> Journal {
+  claim never uses files except [
+    io.open_to_write,
+    io.File.lock,
+    io.File.read_with,
+    io.File.each_line,
+    io.File.size,
+    io.File.read_exact,
+  ]
+
   file = io.open_to_write(path)
   file.lock(wait: 0s)
 

@@ -19,6 +19,7 @@ pub data Issue {
 pub fn Issue.unread(id: Id, fields: [Text], fault: Str) -> Issue {
   claim result.id == id and not result.is_id_inferred and result.values.is_empty()
   claim every name in fields { result.holes.get(name) == fault }
+  claim every name, _ in result.holes { fields.has(name) }
 
   var issue = Issue { id }
   for name in fields { issue.holes[name] = fault }
@@ -91,6 +92,12 @@ pub fn Listing.find(self, id: Id) -> read Issue? {
 pub fn Listing.id_at(self, position: Int) -> Id? { @slots.get(position)?.id() }
 
 pub fn Listing.fields_with_holes(self) -> Set<Text> {
+  claim every slot in @slots {
+    if slot is :issue(issue) {
+      every name, _ in issue.holes { result.has(name) }
+    }
+  }
+
   var names = Set<Text>()
   for slot in @slots {
     :issue(issue) = slot else continue
@@ -194,9 +201,43 @@ pub fn Listing.blame(edit self, position: Size, fault: Fault) {
   @slots[position] = :unidentified(fault)
 }
 
-// Records that an issue failed to give a field.
-pub fn Listing.add_hole(edit self, position: Size, name: Text, fault: Fault) {
-  require position < @slots.size and @slots[position] is :issue(_)
+// Records how the issues at these positions failed to give a field.
+pub fn Listing.add_holes(edit self, name: Text, faults: Map<Size, Fault>) {
+  claim only_adds_holes(old @slots, @slots, name)
+  claim every at, slot in @slots {
+    if slot is :issue(issue) and (old @slots)[at] is :issue(known) {
+      issue.holes.has(name) == (known.holes.has(name) or faults.has(at))
+    }
+  }
 
-  if edit @slots[position] is :issue(issue) { issue.holes[name] = fault }
+  for position in 0..@slots.size {
+    invariant only_adds_holes(old @slots, @slots, name)
+    invariant every at, slot in @slots {
+      if slot is :issue(issue) and (old @slots)[at] is :issue(known) {
+        issue.holes.has(name) == (known.holes.has(name) or (faults.has(at) and at < position))
+      }
+    }
+
+    fault = faults.get(position) else continue
+    if edit @slots[position] is :issue(issue) { issue.holes[name] = fault }
+  }
+}
+
+// The slots are the same, except that more issues may have a hole in this field.
+spec fn only_adds_holes(before: [Slot], after: [Slot], name: Text) -> Bool {
+  after.size == before.size and every at, slot in after {
+    identical(slot, before[at])
+      or (slot is :issue(issue)
+        and before[at] is :issue(known)
+        and differs_only_in_holes(known, issue)
+        and every other: Text {
+          issue.holes.has(other) == (other == name or known.holes.has(other))
+        })
+  }
+}
+
+pub spec fn differs_only_in_holes(known: Issue, issue: Issue) -> Bool {
+  issue.id == known.id
+    and issue.is_id_inferred == known.is_id_inferred
+    and identical(issue.values, known.values)
 }

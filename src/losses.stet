@@ -95,18 +95,41 @@ pub fn lost_records(
     }
   }
 
+  // With a journal, the same goes for the tracker's kept issues.
+  claim every records in result { (records.journal_candidates is none) == (kept is none) }
+  claim every records in result {
+    if records.journal_candidates is some(candidates) and kept is some(tracker) {
+      are_candidates(candidates, records.gap, tracker)
+    }
+  }
+
   mirror_ids = mirror.ids()
   kept_ids = kept?.ids() else []
   gaps.find(original).map(gap => LostRecords {
     gap,
     mirror_candidates: ids_in(gap, mirror_ids),
-    journal_candidates: kept.map(
-      tracker => ids_in(gap, kept_ids).map(id => kept_issue(tracker, id, fields))
-    ),
+    journal_candidates: kept.map(tracker => candidates_in(gap, kept_ids, tracker, fields)),
   })
 }
 
+spec fn are_candidates(candidates: [KeptIssue], gap: Gap, kept: Answers) -> Bool {
+  ids = candidates.map(candidate => candidate.id)
+  every id: Id { ids.has(id) == (lies_in(gap, id) and kept.ids().has(id)) }
+}
+
+fn candidates_in(gap: Gap, kept_ids: [Id], kept: Answers, fields: [Text]) -> List<KeptIssue> {
+  proved require kept_ids == kept.ids()
+  claim are_candidates(result, gap, kept)
+
+  ids = ids_in(gap, kept_ids)
+  candidates = ids.map(id => kept_issue(kept, id, fields))
+  prove candidates.map(candidate => candidate.id) == ids
+  candidates
+}
+
 fn kept_issue(kept: Answers, id: Id, names: [Text]) -> KeptIssue {
+  claim result.id == id
+
   var fields = Map<Text, Field>()
   for name in names {
     if kept.get(id, name) is some(:value(value)) { fields[name] = :original(Saved { value }) }

@@ -49,6 +49,10 @@ pub spec fn Session.has_given(self, fields: [Text]) -> Bool {
   @controls.has(fields) or @controls.has(@all_fields)
 }
 
+spec fn Session.has_given_each(self, fields: [Text]) -> Bool {
+  @has_given(fields) and every name in fields { @has_given([name]) }
+}
+
 // It's the same list, and whatever the server had given, it still has.
 pub spec fn Session.follows(self, earlier: Session) -> Bool {
   @total == earlier.total and @all_fields == earlier.all_fields and every fields: List<Text> {
@@ -125,8 +129,9 @@ fn empty_page() -> Query { Query { offset: api.past_the_end, limit: 1, fields: [
 // be working.
 pub fn Session.fetch(edit self, query: Query, retries: Int = 1) -> Answer {
   claim @follows(old self)
+  claim if succeeds and result is :issues(issues) { replies.gave(query, @total, issues) }
   claim if succeeds and result is :issues(issues) {
-    replies.gave(query, @total, issues) and api.is_page_for(query, Page { total: @total, issues })
+    api.is_page_for(query, Page { total: @total, issues })
   }
 
   claim if succeeds and result is :failed(_) {
@@ -141,7 +146,7 @@ pub fn Session.fetch(edit self, query: Query, retries: Int = 1) -> Answer {
         or is_control_for(control, query.fields, old self))
   }
 
-  claim if succeeds and result is :issues([_, ..]) { @has_given(query.fields) }
+  claim if succeeds and result is :issues([_, ..]) { @has_given_each(query.fields) }
 
   has_rested = @was_down
   var reply = @try_query(query, retries)
@@ -157,10 +162,11 @@ pub fn Session.fetch(edit self, query: Query, retries: Int = 1) -> Answer {
 
 fn Session.try_query(edit self, query: Query, retries: Int) -> Reply {
   claim @follows(old self)
+  claim if succeeds and result is :page(page) { replies.gave(query, @total, page.issues) }
   claim if succeeds and result is :page(page) {
     page.total == @total
-      and replies.gave(query, @total, page.issues)
       and api.is_page_for(query, page)
+      and (page.issues.is_empty() or @has_given_each(query.fields))
   }
 
   claim if succeeds and result is :failed(_) {
@@ -230,6 +236,7 @@ fn Session.send(edit self, query: Query) -> Reply {
 // `count` is how many records the query gave.
 fn Session.remember(edit self, query: Query, count: Size) {
   require 1 <= count <= @total - query.offset
+  claim @follows(old self) and @has_given_each(query.fields)
 
   @controls[query.fields] = Query { ..query, limit: 1 }
   for name in query.fields {
@@ -388,10 +395,8 @@ fn wait_for(control: Query, timing: Timing, checked: Failure) -> Bool {
 
 // Sends the query, and waits out each failure that `should_wait` picks, or else stops the run.
 fn ask(query: Query, timing: Timing, should_wait: fn(Failure) -> Bool) -> Reply {
-  claim if succeeds and result is :page(page) {
-    replies.gave(query, page.total, page.issues) and api.is_page_for(query, page)
-  }
-
+  claim if succeeds and result is :page(page) { replies.gave(query, page.total, page.issues) }
+  claim if succeeds and result is :page(page) { api.is_page_for(query, page) }
   claim if succeeds and result is :failed(failure) {
     not should_wait(failure) and replies.failed_with(query, failure)
   }
