@@ -59,7 +59,7 @@
   with 0. So a color such as `#336699` is one too. Broken references don't affect the exit code.
 
 ## Other rules, with `--journal`
-- The first answer for a field stays, be it a value or that the issue lacks it. Failures aren't kept.
+- The first answer for a field stays, even one that the issue lacks it. Failures aren't kept.
 - A later run lists the ids, and then asks for what isn't kept. A page covers only neighbors that
   need the same fields. A record that gives no id is asked by itself for every field.
 - A field is unread only if this run needs it and no record gives it in this run. So the issues

@@ -16,9 +16,31 @@ the retries and the waits.
 |-|-|
 | 0 | The archive was written, nothing was lost, and the original has no unread field. |
 | 1 | The archive was written, and it lists losses, or an unread field of the original. |
-| 2 | An argument is wrong. |
+| 2 | An argument is wrong. That includes a `--journal` that isn't one, is the archive's path, or has another server's answers. |
 | 3 | No archive: a server refused, stayed down, listed no issues, or gave a list that changed or was out of order. |
-| 4 | The archive couldn't be written, or a file already has its name. |
+| 4 | The archive couldn't be written, or a file already has its name. Or the journal couldn't be written, or another run is using it. |
+
+## Going on after a stop, and retrying losses
+
+With `--journal FILE`, each field that a server gives is kept in FILE as it comes, and so is each
+answer that an issue lacks a field. After exit 3, or a kill, run the same command again:
+
+    tmp/main https://bugs.example/api archive.json --journal night.journal  # It stops.
+    tmp/main https://bugs.example/api archive.json --journal night.journal  # It goes on.
+
+Failures aren't kept. So to retry the losses and the patches in an archive, use the same journal and
+a new name for the archive. You can add a mirror, or change `--fields` and `--links`:
+
+    tmp/main https://bugs.example/api second.json --journal night.journal
+
+- A later run lists the ids afresh, and fetches only the fields that aren't kept. It may ask for a
+  kept one, a record at a time, to see whether the server works.
+- The archive has the tracker's list as it is now. A kept answer stays, even if the issue was edited
+  since, so use a new journal for a fresh copy.
+- A mirror that was read in full isn't contacted again. What's kept of it counts only with
+  `--mirror`.
+- A journal belongs to the addresses whose answers it has, so type them the same way each time.
+- An empty file is a new journal, and one that was cut short is used as far as it goes.
 
 ## What the servers must answer
 
@@ -43,14 +65,19 @@ even if it's truly empty.
 - `lost_records` has each run of records that wouldn't even give their ids, with the mirror's ids
   that would fit there. Where the neighbors leave only one id possible, the record gets that id
   instead, is marked `is_id_inferred`, and can be patched. At either end of the list, a gap's
-  `previous_id` or `next_id` is `null`, as is the `id` of each lost record's entry in `issues`.
+  `previous_id` or `next_id` is `null`, as is the `id` of each lost record's entry in `issues`. With
+  `--journal`, each run also has `journal_candidates`: the tracker's kept issues that would fit
+  there, with their fields. They change no count, and their references aren't checked.
 - `unread_fields` has each field that a server gave for no record, though it gave ids, with its
   commonest fault. The `original`'s come first, and then the `mirror`'s. Standard error names them
-  too. **An unread field may be a long outage, and is worth another run.**
+  too. **An unread field may be a long outage, and is worth another run.** With a journal, it's a
+  field that this run needed and no record gave in this run. Its kept values are still used.
 - `broken_references` has each `#12` or link whose target is `lost`, `perhaps_lost` (it would fit
   among the lost records), `only_in_mirror` or `not_listed`.
 
-The work is held in memory. 500,000 issues took 1.4 GB, and made an archive of 360 MB.
+The work is held in memory. 500,000 issues took 1.4 GB, and made an archive of 360 MB. A journal is
+about two thirds of the archive's size. Keeping one took about 1.6 times as long from a server that
+answers at once, and little more memory.
 
 ## What's proved, and what's tested
 
@@ -58,8 +85,9 @@ The work is held in memory. 500,000 issues took 1.4 GB, and made an archive of 3
 
 - There's a place for each issue that the server counted, and that count is above 0. Each id that
   was read is at a position where the server gave it.
-- Each value that's kept is one that the server sent for that field of that issue. A field is taken
-  not to exist only if the server was asked for it, and sent the issue without it.
+- Each value that isn't already in the journal is one that the server sent for that field of that
+  issue. Such a field is taken not to exist only if the server was asked for it, and sent the issue
+  without it.
 - An id or a field is given up only after it was asked for by itself, from both directions. The
   forward request failed, and the backward one failed or gave a record that can't be this one. So a
   failed page or a failed record is never enough, and nor is a failure to connect. Nor is a 429,
@@ -75,7 +103,7 @@ The work is held in memory. 500,000 issues took 1.4 GB, and made an archive of 3
 These stop at the HTTP client and the JSON parser. How a request becomes a URL is only tested. They
 don't say that the list stood still between requests.
 
-**Proved,** of the archive that's made from what was read:
+**Proved,** of the archive that's made from what was read, in this run or an earlier one:
 
 - Each issue read or counted from the original has exactly one entry, and no id appears twice.
 - A value read from the original is kept unchanged, even an empty one. A mirror's value is used
@@ -84,9 +112,12 @@ don't say that the list stood still between requests.
   of issues with that status.
 - `lost_fields` has every field that's marked lost, once, and no other.
 - `lost_records` has every run of records without ids, once, with its true neighbors and just the
-  mirror's ids that lie between them.
-- `unread_fields` has each field that a server failed to give for every issue with an id, if
-  there's such an issue, and no other. The original's come first.
+  mirror's ids that lie between them. With a journal, it also has just the tracker's kept ids that
+  do.
+- Each answer that's kept from the tracker, for a wanted field of a listed issue, is in that issue's
+  entry as the original's. Adding an answer to those in memory never changes or removes another.
+- `unread_fields` has each field that a server failed in this run to give for every issue with an
+  id, if there's such an issue, and no other. The original's come first.
 - An inferred id is the real one, if the ids that were read are. It's inferred wherever a gap has
   just enough ids, and an entry is marked `is_id_inferred` exactly if its id was inferred.
 - The archive's text is saved at most once, by a call that refuses a name that's taken, and no other
@@ -96,7 +127,11 @@ don't say that the list stood still between requests.
   every issue.
 
 These stop at the archive in memory. That the command joins these steps up, with the tracker and the
-mirror in the right roles, and the writing of the JSON, are only tested.
+mirror in the right roles, and the writing of the JSON, are only tested. So is adding the mirror's
+kept answers to what was read of it.
+
+**Proved,** of the journal's file: once it's open, the only writes are its first line, at the start,
+and additions at the end.
 
 **Only tested:**
 
@@ -109,6 +144,11 @@ mirror in the right roles, and the writing of the JSON, are only tested.
 - That the options and Retry-After are obeyed.
 - That deleting one issue and filing or restoring another during a run never hides a third. That's
   tried on small lists with damaged records, with one such change at each of the first 39 requests.
+- That each answer gets into the journal under its own server, issue and field, and is read back.
+  That kills, a cut at any byte, a damaged entry or a failing disk end in the archive of one
+  unbroken run. That nothing kept is fetched again, which fields a later run needs, when the mirror
+  is left alone, the values in `journal_candidates`, and the refusals. A script kills and resumes a
+  rescue of 500,000 issues. A journal's cost in time was measured by hand.
 - The references, which fault a loss or an unread field is blamed on, and that the file is whole or
   absent after a crash. A script rescues 50,000 issues over real sockets.
 
@@ -121,4 +161,4 @@ and the last round five times, and the server is then shown to be working. Raise
 very unsteady server. If no record at all gives an id, or some field, the run first keeps trying for
 `--patience`, which is 15 minutes by default. An unread field costs that, and then one `--pause` and
 about 20 requests for each issue. It doesn't stop the run, unless all the requested fields get 503s.
-A long outage of a field that was given earlier does stop it.
+A long outage of a field that was given earlier in that run does stop it.
