@@ -1,4 +1,8 @@
 import system { FakeDisk }
+import ./archive { Archive }
+import ./fake_tracker { FakeServer, Tracker, Weather, record }
+import ./gaps
+import ./session { Timing }
 import ./samples { issue_of }
 
 with Fs, Disk, FileInfo, FileControl = FakeDisk.new()
@@ -119,4 +123,47 @@ test "an address is tied only once something from it is kept" {
 test "a journal can't be opened while it's in use" {
   _first = open()
   expect open() fails io.Error { reason: :busy, .. }
+}
+
+// ## Several runs against one
+
+type Damage = healthy | title | body | id
+type RequestNumber = Int where 1 <= it <= 120
+type SmallPage = Int where 1 <= it <= 5
+
+// Returns the archive's text.
+fn rescue(path: Path, tracker: Tracker, weather: Weather, page_size: SmallPage) -> Text {
+  timing = Timing { pause: 1s, patience: 5s }
+  plan = Plan { fields: ["title", "body"], page_size, rounds: 2, timing }
+  var journal = Journal.open(path, Map.of_pairs([(Role.original, Text("http://new"))]))
+  with Server = FakeServer { tracker, weather } {
+    var found = journal.read(:original, plan)
+    gaps.infer_ids(edit found, plan.fields)
+    Archive(plan.fields, [], found, Listing.new(), journal.into_kept()).json()
+  }
+}
+
+test "any number of stops ends in the archive of one unbroken run, however the list is damaged" (
+  issues: [(Damage, Bool); 6],
+  looks_ahead: Bool,
+  stops: [RequestNumber; 3],
+  page_size: SmallPage,
+) {
+  var records = List<fake_tracker.Record>(), id = 0
+  for (damage, skips_an_id) in issues {
+    id += if skips_an_id { 2 } else { 1 }
+    records.push(record(id, [damage.name]))
+  }
+
+  tracker = Tracker { records, looks_ahead }
+  expected = rescue("unbroken", tracker, :calm, page_size)
+  for request in stops {
+    written = rescue("j", tracker, :outage(request, 24h), page_size) catch session.Stop(_) {
+      continue
+    }
+
+    expect written == expected
+  }
+
+  expect rescue("j", tracker, :calm, page_size) == expected
 }
