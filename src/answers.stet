@@ -102,13 +102,6 @@ fn Answers.restore(self, take found: Listing, names: [Text]) -> Listing {
 
   for position in 0..found.slots.size {
     invariant found.slots.size == (old found).slots.size
-    invariant every at in 0..position {
-      @restores_slot((old found).slots[at], found.slots[at], names)
-    }
-
-    invariant every at in position..found.slots.size {
-      identical(found.slots[at], (old found).slots[at])
-    }
 
     :issue(issue) = found.slots[position] else continue
     row = @row(issue.id)

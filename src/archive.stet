@@ -104,9 +104,6 @@ fn assemble(
 
   issues = merge.merge(fields, original, mirror)
   lost_fields = losses.lost_fields(issues)
-  prove if not lost_fields.is_empty() {
-    any issue in issues { issue.status == :lost }
-  }
 
   prove lost_fields.is_empty() or count_of(issues, :lost) > 0
 

@@ -234,14 +234,14 @@ fn sweep(
   var found = Listing.new(), page_size: Int = plan.page_size, end_of_failed_page = 0
   var end_of_stretch = 0
   while found.slots.size < server.total {
-    invariant server.follows(old server)
+    // What's claimed of the whole list holds of the part that's been read.
     invariant is_as_swept(found.slots, server.total, plan.fields, ids, kept)
     invariant whole_records_failed(found.slots, plan.fields)
     invariant every name in plan.fields {
       server.has_given([name]) or is_hole_or_kept(found.slots, name, kept)
     }
 
-    invariant end_of_stretch <= server.total
+    invariant server.follows(old server) and end_of_stretch <= server.total
     invariant is_stretch(ids, found.slots.size, end_of_stretch, plan.fields, kept)
 
     offset = found.slots.size
@@ -263,19 +263,10 @@ fn sweep(
     limit = min(page_size, end_of_stretch - offset)
     match take server.fetch(Query { offset, limit, fields: copy fields }) {
       :issues(issues) => {
-        prove every index, issue in issues {
-          replies.listed(issue.id, offset + index, server.total)
-            and has_sent_fields(issue, fields, kept)
-        }
-
         spec before = found.slots
         spec page = issues
         push_page(edit found, issues, ids)
-        prove every issue in page {
-          every name in plan.fields { fields.has(name) or kept.holds(issue.id, name) }
-        }
 
-        prove every issue in page { has_sent_fields(issue, plan.fields, kept) }
         prove every at, slot in found.slots {
           if at < offset {
             identical(slot, before[at])
@@ -307,9 +298,7 @@ fn sweep(
 fn push_page(edit found: Listing, take issues: List<Issue>, ids: Listing) {
   claim if succeeds { has_pushed((old found).slots, found.slots, old issues, ids) }
 
-  for index, issue in take issues {
-    invariant has_pushed((old found).slots, found.slots, (old issues)[..index], ids)
-
+  for issue in take issues {
     if ids.id_at(found.slots.size) is some(id) and issue.id != id { fail session.Stop.changed }
     found.push(issue)
   }
@@ -396,7 +385,8 @@ fn identify(
 
   for position in 0..found.slots.size {
     invariant found.slots.size == (old found).slots.size and server.follows(old server)
-    invariant has_only_identified(old found, found, fields, kept)
+
+    // Each slot that's been passed, and still has no id, was asked for in this round.
     invariant every at in 0..position {
       if found.slots[at] is :unidentified(_) { replies.withheld(found.slots, at, [], false) }
     }
@@ -530,11 +520,8 @@ fn ask_kept_issues(edit server: Session, edit found: Listing, names: [Text], kep
     }
   }
 
-  for done, name in names {
+  for name in names {
     invariant server.follows(old server) and has_only_added_holes(old found, found, names, kept)
-    invariant every other in names[..done] {
-      server.has_given([other]) or is_hole_in_all(found.slots, other)
-    }
 
     if server.gives(name) { continue }
     faults = faults_outside_holes(edit server, found, name) else continue
@@ -554,11 +541,9 @@ fn faults_outside_holes(edit server: Session, found: Listing, name: Text) -> Map
 
   var faults = Map<Size, Fault>()
   for pass in 0..passes_for_a_missing_field {
-    invariant server.follows(old server) and were_withheld(faults, found.slots, name)
     invariant pass == 0 or every at, slot in found.slots { has_failed(slot, name, faults.has(at)) }
 
     for position, slot in found.slots {
-      invariant server.follows(old server) and were_withheld(faults, found.slots, name)
       invariant every at in 0..position { has_failed(found.slots[at], name, faults.has(at)) }
 
       :issue(issue) = slot else continue

@@ -212,11 +212,6 @@ pub fn Listing.add_holes(edit self, name: Text, faults: Map<Size, Fault>) {
 
   for position in 0..@slots.size {
     invariant only_adds_holes(old @slots, @slots, name)
-    invariant every at, slot in @slots {
-      if slot is :issue(issue) and (old @slots)[at] is :issue(known) {
-        issue.holes.has(name) == (known.holes.has(name) or (faults.has(at) and at < position))
-      }
-    }
 
     fault = faults.get(position) else continue
     if edit @slots[position] is :issue(issue) { issue.holes[name] = fault }

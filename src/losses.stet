@@ -121,10 +121,7 @@ fn candidates_in(gap: Gap, kept_ids: [Id], kept: Answers, fields: [Text]) -> Lis
   proved require kept_ids == kept.ids()
   claim are_candidates(result, gap, kept)
 
-  ids = ids_in(gap, kept_ids)
-  candidates = ids.map(id => kept_issue(kept, id, fields))
-  prove candidates.map(candidate => candidate.id) == ids
-  candidates
+  ids_in(gap, kept_ids).map(id => kept_issue(kept, id, fields))
 }
 
 fn kept_issue(kept: Answers, id: Id, names: [Text]) -> KeptIssue {
