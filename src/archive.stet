@@ -43,6 +43,13 @@ pub fn Archive.new(
     losses.lost_records(all_of_original, all_of_mirror, (old kept)?.original, fields),
   )
 
+  claim result.lost_fields == losses.lost_fields(result.issues)
+  claim losses.has_no_repeats(result.lost_fields)
+  claim result.summary == summarize(result.issues)
+    and result.summary.listed == (old original).slots.size
+  claim (result.summary.lost == 0)
+    == (result.lost_fields.is_empty() and result.lost_records.is_empty())
+
   // **Kept is kept.** The tracker's kept answers are in their own issues' entries, as its own.
   claim if old kept is some(journal) {
     every entry in result.issues {
