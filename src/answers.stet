@@ -46,6 +46,7 @@ pub spec fn Answers.holds(self, id: Id, name: Text) -> Bool {
 // The issues that have an answer, by rising id.
 pub fn Answers.ids(self) -> List<Id> {
   claim listing.rises(result)
+  claim every id: Id { result.has(id) == @rows.has(id) }
 
   @rows.keys().sorted()
 }
