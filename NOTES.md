@@ -1,11 +1,11 @@
 # Notes
 
 ## Open questions
-- **Does a lost record make a later run need every field?** Here it doesn't, since it has no id to
-  ask for. A record whose id is inferred does need whatever isn't kept for that id.
-- **What of an issue that's kept from the mirror, which the mirror no longer lists?** Here it still
-  counts as the mirror's, so it can patch, and can be among the `mirror_candidates`. The ticket only
-  says to leave out such an issue of the tracker.
+- **If two pairs of `--identify` contradict each other, which is used?** Here neither is, and both
+  are named. One of them is wrong, and a guess could patch a record from another issue.
+- **What's the exit code if no record gives an id, and pairs name them all?** Here it's 1, by rule 7,
+  even if the mirror patches everything. Each field is listed as unread, unless the journal has it
+  for every issue with an id.
 
 ## Rules that must always hold
 1. One damaged record never costs us its readable neighbors, or its own readable fields.
@@ -23,6 +23,9 @@
 11. If the servers stay the same, any number of stops and kills ends in the same issues and losses
     as one unbroken run.
 12. All of these hold for an archive that took several runs, where a kept field counts as read.
+13. Pairs count for one run only. They change no request, and nothing in the journal.
+14. A pair never changes a record that gave its own id.
+15. Without `--identify`, nothing about pairs shows in a run or its archive.
 
 ## Other rules
 - The tracker and the mirror have the API that README.md gives, and only src/api.stet knows it.
@@ -62,6 +65,8 @@
 - The first answer for a field stays, even one that the issue lacks it. Failures aren't kept.
 - A later run lists the ids, and then asks for what isn't kept. A page covers only neighbors that
   need the same fields. A record that gives no id is asked by itself for every field.
+- A lost record doesn't make a later run need a field, since it has no id to ask for. A record whose
+  id is inferred needs whatever isn't kept for that id.
 - A field is unread only if this run needs it and no record gives it in this run. So the issues
   whose answers are kept are asked for it too, one at a time, until one gives it. A field that
   isn't needed isn't unread, so 503s for all the others don't stop the run.
@@ -69,8 +74,24 @@
   that's in an unread field. It stops if that id has moved or can't be read any more.
 - The mirror is left alone only if one earlier run read all its ids, and had every field that's
   wanted now. Its kept answers count only with `--mirror`.
+- An issue that's kept from the mirror still counts as the mirror's when the mirror no longer lists
+  it. So it can patch, and can be among the `mirror_candidates`.
 - `journal_candidates` have only the fields that are wanted now, and may have none.
 - A journal is only ever added to, and not before there's an answer to keep. An entry that's cut
   short or damaged is passed over, so its fields are asked for again.
 - The journal is synced once each server is read, or the run stops. A power cut before that may
   cost more than the last reply.
+
+## Other rules, with `--identify`
+- A pair is used only if its record is lost without any pair. One whose id is read or inferred is
+  named as unused, even if the pair has that same id.
+- The id has to lie between those of the record's neighbors, and leave an id for each other lost
+  record in that gap. It needn't be a candidate.
+- Two pairs contradict each other if each would fit alone, but they don't fit together. A pair that
+  doesn't fit alone costs no other.
+- A number is plain digits, and may start with 0, so `02` and `2` are the same position. One that's
+  too large to be a position or an id only leaves its pair unused.
+- Unused pairs are named once the tracker has been read, in the order they were typed. They don't
+  affect the exit code.
+- A pair doesn't make a later run need a field, since it changes no request. So a field that's kept
+  for all the other issues isn't unread, even if the server no longer gives it.
