@@ -141,11 +141,16 @@ pub fn infer_ids(edit found: Listing, fields: [Text]) {
         tight_gap_ids(real, before, gap, position)
       }
 
-      :unidentified(fault) = found.slots[position] else panic("a gap has an identified slot")
-      issue = Issue { ..Issue.unread(id, fields, fault), is_id_inferred: true }
-      found.put(position, issue) catch _ { panic("a forced id doesn't fit its gap") }
+      give_id(edit found, position, id, fields)
     }
   }
+}
+
+// Makes an unidentified slot an issue with an inferred id, and a hole in each field.
+pub fn give_id(edit found: Listing, position: Size, id: Id, fields: [Text]) {
+  :unidentified(fault) = found.slots[position] else panic("a gap has an identified slot")
+  issue = Issue { ..Issue.unread(id, fields, fault), is_id_inferred: true }
+  found.put(position, issue) catch _ { panic("an id doesn't fit its gap") }
 }
 
 spec fn is_inferred_from(before: Slot, after: Slot, fields: [Text]) -> Bool {
