@@ -5,6 +5,7 @@ import ./gaps
 import ./listing { Listing }
 import ./losses { LostField, LostRecords, Role, UnreadField }
 import ./merge { Entry, Field, Status }
+import ./pairs { Pair }
 import ./references
 
 pub data Summary { listed: Int, complete: Int, patched: Int, lost: Int }
@@ -16,17 +17,20 @@ pub type Archive {
   issues: List<Entry>,
   lost_fields: List<LostField>,
   lost_records: List<LostRecords>,
+  identified: List<Pair>?,
   pub readonly unread_fields: List<UnreadField>,
   pub readonly references: references.Report,
 }
 
-// The listings have what this run read, and `kept` is none if there's no journal.
+// The listings have what this run read, and `kept` is none if there's no journal. `identified`
+// has the pairs that are in the original's listing, and is none if no pairs were given.
 pub fn Archive.new(
   fields: [Text],
   link_fields: [Text],
   take original: Listing,
   take mirror: Listing,
   take kept: Kept?,
+  identified: List<Pair>? = none,
 ) -> Archive {
   claim result.unread_fields
     == losses.unread_fields(:original, old original, fields)
@@ -70,7 +74,9 @@ pub fn Archive.new(
 
   // Freeing these first lets the entries reuse their memory, which saves much of a journal's time.
   _ = take kept
-  assemble(fields, link_fields, whole_original, whole_mirror, lost_records, unread_fields)
+  assemble(
+    fields, link_fields, whole_original, whole_mirror, lost_records, identified, unread_fields,
+  )
 }
 
 spec fn shows(field: read Field?, answer: read FieldAnswer?) -> Bool {
@@ -93,6 +99,7 @@ fn assemble(
   original: Listing,
   mirror: Listing,
   lost_records: [LostRecords],
+  identified: List<Pair>?,
   unread_fields: [UnreadField],
 ) -> Archive {
   proved require lost_records.map(records => records.gap) == gaps.find(original)
@@ -127,6 +134,7 @@ fn assemble(
     fields,
     lost_fields,
     lost_records,
+    identified,
     unread_fields,
     references: references.check(issues, gaps.find(original), mirror, link_fields),
     issues,
@@ -170,6 +178,7 @@ pub fn Archive.json(self) -> Text {
   var out = "\{\n\"summary\":{json.encode(@summary)},\n\"fields\":{json.encode(@fields)}"
   add_list(edit out, "lost_fields", @lost_fields)
   add_list(edit out, "lost_records", @lost_records)
+  if @identified is some(used) { add_list(edit out, "identified", used) }
   add_list(edit out, "unread_fields", @unread_fields)
   out.add(",\n\"references_checked\":{@references.checked}")
   add_list(edit out, "broken_references", @references.broken)

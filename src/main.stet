@@ -1,4 +1,4 @@
-// rescue TRACKER ARCHIVE [--mirror URL] [--journal FILE]
+// rescue TRACKER ARCHIVE [--mirror URL] [--journal FILE] [--identify PAIRS]
 //
 // Copies a failing tracker's issues into an archive, and patches the holes from an older mirror.
 import cli
@@ -15,6 +15,7 @@ import ./gaps
 import ./journal { Journal, Refusal }
 import ./listing { Listing, OutOfOrder }
 import ./losses { Role }
+import ./pairs { Pair }
 import ./session { Stop, Timing }
 
 // Besides the journal, the one file that's written is a whole archive, by a call that never
@@ -44,6 +45,7 @@ data Options {
   archive: cli.File,
   mirror: cli.Setting?,  // an older copy of the tracker, to patch holes from
   journal: cli.File?,  // a file that keeps what's read, so that a later run needn't read it again
+  identify: PairList?,  // the ids of lost records, by their positions, as in 2=5,40=77
   fields: FieldList = "title,body,state,author,labels,created_at,comments",  // the fields to copy
   links: FieldList?,  // more fields to copy, whose numbers are ids of other issues
   page_size: Count = 100,  // the most issues to ask for at once
@@ -58,6 +60,7 @@ Options is cli.Cli {
   archive as "ARCHIVE",
   mirror as "--mirror URL",
   journal as "--journal FILE",
+  identify as "--identify PAIRS",
   fields as "--fields NAMES",
   links as "--links NAMES"
 }
@@ -71,6 +74,10 @@ type FieldList = Text
 fn is_field_name(name: Str) -> Bool { not name.is_empty() and name == name.trim() and name != "id" }
 
 fn names_in(list: FieldList) -> List<Text> { list.split(',').map(name => Text(name)) }
+
+type PairList = Text
+  where pairs.is_list(it),
+    "must be POSITION=ID pairs with commas between them, with no id 0 and no position twice"
 
 // Why no archive was written. Each case holds the message for the user.
 type Failure = bad_argument(LogLine) | unreadable(LogLine) | not_saved(LogLine) | not_kept(LogLine)
@@ -160,9 +167,32 @@ fn rescue(options: Options) -> Archive {
   gaps.infer_ids(edit original, plan.fields)
 
   kept = if take log is some(finished) { some(finished.into_kept()) } else { none }
-  rescued = Archive(plan.fields, link_fields, original, older, kept)
+  identified = options.identify.map(list => use_pairs(edit original, list, plan.fields))
+  rescued = Archive(plan.fields, link_fields, original, older, kept, identified)
   io.save_new(path, rescued.json()) catch e { fail Failure.not_saved("{e}") }
   rescued
+}
+
+// Returns the pairs that were used, and names the others on standard error.
+fn use_pairs(edit original: Listing, list: PairList, fields: [Text]) -> List<Pair> {
+  given = Map.of(
+    list.split(',').filter_map(typed => pairs.parse(typed)),
+    pair => (pair.position, pair.id),
+  )
+  outcome = pairs.apply(edit original, given, fields)
+  gaps.infer_ids(edit original, fields)
+
+  for typed in list.split(',') {
+    problem = if pairs.parse(typed) is some(pair) {
+      outcome.unused.get(pair.position) else continue
+    } else {
+      pairs.Problem.too_large
+    }
+
+    Log.line("unused pair: {system.unquoted_line(typed)}: {problem.message}")
+  }
+
+  outcome.used
 }
 
 fn server_at(address: cli.Setting, timeout: Duration) -> HttpServer {

@@ -6,8 +6,38 @@ import ./listing { Id, Listing }
 pub data Pair { position: Size, id: Id }
 pub Pair is Json
 
+// Whether the text is like `2=5,40=77`, with no id 0 and no position twice. The numbers are
+// compared as digits, since one that's too large for an Int is no reason to refuse a run.
+pub fn is_list(text: Str) -> Bool {
+  var positions = Set<Text>()
+  for typed in text.split(',') {
+    (position, some(id)) = typed.cut('=') else return false
+    digits = significant_digits(position) else return false
+    if positions.has(digits) or significant_digits(id) is none | some("") { return false }
+    positions.add(digits)
+  }
+
+  true
+}
+
+// A whole number without the zeros at its start, so 0 is empty. Returns none for any other text.
+fn significant_digits(number: Str) -> Str? {
+  if number.is_empty() or not number.bytes.all(byte => byte.is_digit()) { return none }
+  number[number.skip(0, "0")..]
+}
+
+// Reads one pair of such a list, and returns none if a number is too large.
+pub fn parse(typed: Str) -> Pair? {
+  (position, id) = typed.cut('=')
+  Pair {
+    position: try Size.of(try position.parse_digits(10)),
+    id: try Id.of(try id?.parse_digits(10)),
+  }
+}
+
 // Why a pair can't be used.
 pub table Problem | message: LogLine {
+  too_large       | "its position or its id is too large"
   past_the_end    | "the list has no such position"
   has_id          | "that record has an id without it"
   no_room         | "that id doesn't fit between the record's neighbors"
