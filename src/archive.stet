@@ -33,7 +33,7 @@ pub fn Archive.new(
   identified: List<Pair>? = none,
 ) -> Archive {
   claim result.unread_fields
-    == losses.unread_fields(:original, old original, fields)
+    == losses.unread_fields(:original, old original, judged_fields(old original, old kept, fields))
       + losses.unread_fields(:mirror, old mirror, fields)
   claim if (old original).slots.size > 0 and result.is_success() {
     result.has_each_field_from_original()
@@ -66,7 +66,7 @@ pub fn Archive.new(
   }
 
   // A field is unread by what this run got, whatever is kept of it.
-  unread_fields = losses.unread_fields(:original, original, fields)
+  unread_fields = losses.unread_fields(:original, original, judged_fields(original, kept, fields))
     + losses.unread_fields(:mirror, mirror, fields)
   whole_original = with_kept(:original, original, kept, fields)
   whole_mirror = with_kept(:mirror, mirror, kept, fields)
@@ -77,6 +77,19 @@ pub fn Archive.new(
   assemble(
     fields, link_fields, whole_original, whole_mirror, lost_records, identified, unread_fields,
   )
+}
+
+// The fields that may be unread. Where a record gave its id, the crawl has left a field that isn't
+// needed without holes. But if every id comes from pairs, each issue has a hole in every field, and
+// one that's kept for them all still isn't needed.
+fn judged_fields(original: Listing, kept: read Kept?, fields: [Text]) -> List<Text> {
+  journal = kept else return fields
+  if original.slots.any(slot => slot is :issue(issue) and not issue.is_id_inferred) {
+    return fields
+  }
+
+  ids = original.ids()
+  fields.filter(name => ids.any(id => not journal.original.has(id, name)))
 }
 
 spec fn shows(field: read Field?, answer: read FieldAnswer?) -> Bool {

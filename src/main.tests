@@ -1086,3 +1086,38 @@ test "pairs change no request, and nothing in the journal" {
     expect traces[..2] == traces[2..]
   })
 }
+
+test "a pair doesn't hide an unread field" {
+  with_five_lost(() => {
+    break_every_body()
+    expect_counts(run_with_pairs("2=5"), 1, "5 listed, 0 complete, 5 patched, 0 lost")
+    expect archived("unread_fields") == [unread("original", "body", "HTTP 500")]
+  })
+}
+
+test "pairs can't make a success of a tracker that gave nothing" {
+  with_lost_records([2, 5], [2, 5], () => {
+    expect_counts(run_with_pairs("0=2,1=5"), 1, "2 listed, 0 complete, 2 patched, 0 lost")
+    expect archived("unread_fields")
+      == ["title", "body"].map(name => unread("original", name, "HTTP 500"))
+  })
+}
+
+test "if only pairs give ids, a field is unread unless it's kept for them all" {
+  (kept_fields, exit_code, counts, unread_fields): (Text, Int, Text, List<Text>) = each(
+    ("title,body", 0, "2 complete, 0 patched", []),
+    ("title", 1, "0 complete, 2 patched", [unread("original", "body", "HTTP 500")]),
+  )
+  with_lost_records([2, 5], [], () => {
+    expect run_with_journal(fields: kept_fields).exit_code == 0
+
+    for edit real in Peers.tracker.records { real.damaged = ["id"] }
+    run = run_with_journal("{mirror_option()} --identify 0=2,1=5")
+    expect_counts(run, exit_code, "2 listed, {counts}, 0 lost")
+    expect archived("unread_fields") == unread_fields
+
+    // Nothing is kept of issue 6.
+    other = run_with_journal("{mirror_option()} --identify 0=2,1=6")
+    expect other.exit_code == 1 and archived("unread_fields").size == 2
+  })
+}
