@@ -47,6 +47,7 @@ pub fn Archive.new(
     losses.lost_records(all_of_original, all_of_mirror, (old kept)?.original, fields),
   )
 
+  claim result.identified == identified
   claim result.lost_fields == losses.lost_fields(result.issues)
   claim losses.has_no_repeats(result.lost_fields)
   claim result.summary == summarize(result.issues)
@@ -83,6 +84,18 @@ pub fn Archive.new(
 // needed without holes. But if every id comes from pairs, each issue has a hole in every field, and
 // one that's kept for them all still isn't needed.
 fn judged_fields(original: Listing, kept: read Kept?, fields: [Text]) -> List<Text> {
+  // No other field is left out.
+  claim every name in fields {
+    result.has(name)
+      or (kept is some(journal) and every slot in original.slots {
+        if slot is :issue(issue) {
+          issue.is_id_inferred and journal.original.has(issue.id, name)
+        }
+      })
+  }
+
+  claim every name in result { fields.has(name) }
+
   journal = kept else return fields
   if original.slots.any(slot => slot is :issue(issue) and not issue.is_id_inferred) {
     return fields
@@ -119,7 +132,7 @@ fn assemble(
   claim identical(result.issues, merge.merge(fields, original, mirror))
   claim result.lost_fields == losses.lost_fields(result.issues)
   claim losses.has_no_repeats(result.lost_fields)
-  claim identical(result.lost_records, lost_records)
+  claim identical(result.lost_records, lost_records) and result.identified == identified
   claim result.unread_fields == unread_fields and result.fields == fields
   claim result.summary == summarize(result.issues) and result.summary.listed == original.slots.size
   claim result.summary.complete + result.summary.patched + result.summary.lost

@@ -148,12 +148,21 @@ pub fn infer_ids(edit found: Listing, fields: [Text]) {
 
 // Makes an unidentified slot an issue with an inferred id, and a hole in each field.
 pub fn give_id(edit found: Listing, position: Size, id: Id, fields: [Text]) {
+  claim found.slots.size == (old found).slots.size and found.id_at(position) == id
+  claim every at, slot in (old found).slots {
+    if at == position {
+      is_inferred_from(slot, found.slots[at], fields)
+    } else {
+      identical(found.slots[at], slot)
+    }
+  }
+
   :unidentified(fault) = found.slots[position] else panic("a gap has an identified slot")
   issue = Issue { ..Issue.unread(id, fields, fault), is_id_inferred: true }
   found.put(position, issue) catch _ { panic("an id doesn't fit its gap") }
 }
 
-spec fn is_inferred_from(before: Slot, after: Slot, fields: [Text]) -> Bool {
+pub spec fn is_inferred_from(before: Slot, after: Slot, fields: [Text]) -> Bool {
   before is :unidentified(fault)
     and after is :issue(issue)
     and issue.is_id_inferred
@@ -162,7 +171,7 @@ spec fn is_inferred_from(before: Slot, after: Slot, fields: [Text]) -> Bool {
 }
 
 // Whether a list with these ids could have been read as these slots.
-spec fn could_be(real: [Id], slots: [Slot]) -> Bool {
+pub spec fn could_be(real: [Id], slots: [Slot]) -> Bool {
   listing.rises(real)
     and real.size == slots.size
     and every at, slot in slots { slot.id() is none or slot.id() == real[at] }
@@ -180,7 +189,7 @@ spec fn is_filled_if_tight(gap: Gap, slots: [Slot]) -> Bool {
   }
 }
 
-proof fn ids_spread(real: [Id], low: Int, high: Int) {
+pub proof fn ids_spread(real: [Id], low: Int, high: Int) {
   require listing.rises(real), 0 <= low <= high < real.size
   claim real[high] - real[low] >= high - low
 

@@ -175,6 +175,17 @@ fn rescue(options: Options) -> Archive {
 
 // Returns the pairs that were used, and names the others on standard error.
 fn use_pairs(edit original: Listing, list: PairList, fields: [Text]) -> List<Pair> {
+  // **An id stays.** A record that has one is left as it is, and any other can only get one.
+  claim original.slots.size == (old original).slots.size
+  claim every at, slot in (old original).slots {
+    identical(original.slots[at], slot) or gaps.is_inferred_from(slot, original.slots[at], fields)
+  }
+
+  claim every pair in result {
+    (old original).slots.get(pair.position) is some(:unidentified(_))
+      and original.id_at(pair.position) == pair.id
+  }
+
   given = Map.of(
     list.split(',').filter_map(typed => pairs.parse(typed)),
     pair => (pair.position, pair.id),

@@ -1,7 +1,7 @@
 // The ids that the user gives to lost records, and which of them can be used.
 import json { Json }
 import ./gaps { Gap }
-import ./listing { Id, Listing }
+import ./listing { Id, Listing, Slot }
 
 pub data Pair { position: Size, id: Id }
 pub Pair is Json
@@ -50,24 +50,99 @@ pub data Outcome { used: List<Pair> = [], unused: Map<Size, Problem> = Map() }
 // Gives lost records the ids that are `given` for their positions, as if those were inferred. Each
 // pair is judged by the listing as it was before any of them, so their order doesn't matter.
 pub fn apply(edit found: Listing, given: Map<Size, Id>, fields: [Text]) -> Outcome {
-  pairs = given.keys().sorted().map(position => Pair { position, id: given[position] })
-  lost = gaps.find(found)
+  // **Only lost records.** Each pair that's used has named one, and no other slot has changed.
+  claim has_put((old found).slots, found.slots, result.used, fields)
+  claim identical(result, choose(old found, given))
 
-  var outcome = Outcome {}
-  for pair in pairs {
-    if problem_with(pair, pairs, lost, found.slots.size) is some(problem) {
-      outcome.unused[pair.position] = problem
-    } else {
-      gaps.give_id(edit found, pair.position, pair.id, fields)
-      outcome.used.push(pair)
-    }
+  outcome = choose(found, given)
+  for done, pair in outcome.used {
+    invariant has_put((old found).slots, found.slots, outcome.used[..done], fields)
+
+    gaps.give_id(edit found, pair.position, pair.id, fields)
   }
 
   outcome
 }
 
-fn problem_with(pair: Pair, pairs: [Pair], lost: [Gap], listed: Size) -> Problem? {
-  if pair.position >= listed { return :past_the_end }
+fn choose(found: Listing, given: Map<Size, Id>) -> Outcome {
+  // Each pair is either used or reported, and no other is used.
+  claim go_by_position(result.used)
+  claim every pair in result.used {
+    given.get(pair.position) == pair.id and not result.unused.has(pair.position)
+  }
+
+  claim every position, id in given {
+    result.unused.has(position) or result.used.has(Pair { position, id })
+  }
+
+  // **No true pair is refused.** If the list could have all these ids, each lost record gets its
+  // own.
+  claim every real: List<Id> {
+    if gaps.could_be(real, found.slots) and are_true(given, real) {
+      every position, _ in result.unused { found.id_at(position) is not none }
+    }
+  }
+
+  // **No impossible id.** What's used leaves an id for every other record in its gap.
+  claim every pair in result.used {
+    any gap in gaps.find(found) { leaves_room(gap, pair, result.used) }
+  }
+
+  pairs = in_order(given)
+  lost = gaps.find(found)
+
+  var outcome = Outcome {}
+  for done, pair in pairs {
+    invariant go_by_position(outcome.used)
+    invariant every used in outcome.used {
+      pairs[..done].has(used)
+        and not outcome.unused.has(used.position)
+        and is_usable(used, pairs, lost)
+    }
+
+    invariant every position, _ in outcome.unused {
+      any earlier in pairs[..done] {
+        earlier.position == position and not is_usable(earlier, pairs, lost)
+      }
+    }
+
+    invariant every earlier in pairs[..done] {
+      outcome.unused.has(earlier.position) or outcome.used.has(earlier)
+    }
+
+    if problem_with(pair, pairs, lost, found) is some(problem) {
+      outcome.unused[pair.position] = problem
+    } else {
+      outcome.used.push(pair)
+    }
+  }
+
+  prove every real: List<Id> {
+    if gaps.could_be(real, found.slots) and are_true(given, real) {
+      every pair in pairs {
+        found.id_at(pair.position) is not none or is_usable(pair, pairs, lost)
+      }
+    }
+  } by {
+    true_pairs_are_usable(real, found, pairs)
+  }
+
+  outcome
+}
+
+fn in_order(given: Map<Size, Id>) -> List<Pair> {
+  claim go_by_position(result)
+  claim every pair in result { given.get(pair.position) == pair.id }
+  claim every position, id in given { result.has(Pair { position, id }) }
+
+  given.keys().sorted().map(position => Pair { position, id: given[position] })
+}
+
+fn problem_with(pair: Pair, pairs: [Pair], lost: [Gap], found: Listing) -> Problem? {
+  proved require lost == gaps.find(found)
+  claim (result is none) == is_usable(pair, pairs, lost)
+
+  if pair.position >= found.slots.size { return :past_the_end }
   gap = lost.first_where(each => pair.is_in(each)) else return :has_id
   if not pair.fits(gap) { return :no_room }
   if pairs.any(other => other.fits(gap) and not pair.agrees_with(other)) { return :contradicted }
@@ -91,4 +166,73 @@ fn Pair.agrees_with(self, other: Pair) -> Bool {
   } else {
     @id - other.id >= @position - other.position
   }
+}
+
+spec fn are_true(given: Map<Size, Id>, real: [Id]) -> Bool {
+  every position, id in given { real.get(position) == id }
+}
+
+spec fn is_usable(pair: Pair, pairs: [Pair], lost: [Gap]) -> Bool {
+  any gap in lost {
+    pair.fits(gap) and every other in pairs { not other.fits(gap) or pair.agrees_with(other) }
+  }
+}
+
+proof fn true_pairs_are_usable(real: [Id], found: Listing, pairs: [Pair]) {
+  require gaps.could_be(real, found.slots)
+  require every pair in pairs { real.get(pair.position) == pair.id }
+  claim every pair in pairs {
+    found.id_at(pair.position) is not none or is_usable(pair, pairs, gaps.find(found))
+  }
+
+  prove every high in 0..real.size {
+    every low in 0..=high { real[high] - real[low] >= high - low }
+  } by {
+    gaps.ids_spread(real, low, high)
+  }
+
+  prove every pair in pairs {
+    every other in pairs { pair.agrees_with(other) }
+  }
+
+  prove every pair in pairs {
+    every gap in gaps.find(found) { not pair.is_in(gap) or pair.fits(gap) }
+  } by {
+    gaps.ids_spread(real, 0, pair.position)
+  }
+}
+
+pub spec fn has_put(before: [Slot], after: [Slot], used: [Pair], fields: [Text]) -> Bool {
+  after.size == before.size
+    and (every pair in used {
+      pair.position < before.size
+        and gaps.is_inferred_from(before[pair.position], after[pair.position], fields)
+        and after[pair.position].id() == pair.id
+    })
+    and every at, slot in before {
+      identical(after[at], slot) or any pair in used { pair.position == at }
+    }
+}
+
+spec fn go_by_position(pairs: [Pair]) -> Bool {
+  every later, pair in pairs {
+    every earlier in 0..later { pairs[earlier].position < pair.position }
+  }
+}
+
+// From the pair to each end of its gap, and to each later pair there, the ids rise at least as much
+// as the positions do.
+spec fn leaves_room(gap: Gap, pair: Pair, used: [Pair]) -> Bool {
+  gaps.covers(gap, pair.position)
+    and pair.id - (gap.previous_id else 0) >= pair.position - (gap.position - 1)
+    and (if gap.next_id is some(next) {
+      next - pair.id >= gap.position + gap.count - pair.position
+    } else {
+      true
+    })
+    and every other in used {
+      if gaps.covers(gap, other.position) and other.position > pair.position {
+        other.id - pair.id >= other.position - pair.position
+      }
+    }
 }
