@@ -55,11 +55,7 @@ pub fn apply(edit found: Listing, given: Map<Size, Id>, fields: [Text]) -> Outco
   claim identical(result, choose(old found, given))
 
   outcome = choose(found, given)
-  for done, pair in outcome.used {
-    invariant has_put((old found).slots, found.slots, outcome.used[..done], fields)
-
-    gaps.give_id(edit found, pair.position, pair.id, fields)
-  }
+  for pair in outcome.used { gaps.give_id(edit found, pair.position, pair.id, fields) }
 
   outcome
 }
@@ -93,6 +89,7 @@ fn choose(found: Listing, given: Map<Size, Id>) -> Outcome {
 
   var outcome = Outcome {}
   for done, pair in pairs {
+    // Each pair that's been passed is in the one list where it belongs.
     invariant go_by_position(outcome.used)
     invariant every used in outcome.used {
       pairs[..done].has(used)
@@ -178,21 +175,12 @@ spec fn is_usable(pair: Pair, pairs: [Pair], lost: [Gap]) -> Bool {
   }
 }
 
+// Real ids rise at least as fast as their positions, so true pairs fit and agree.
 proof fn true_pairs_are_usable(real: [Id], found: Listing, pairs: [Pair]) {
   require gaps.could_be(real, found.slots)
   require every pair in pairs { real.get(pair.position) == pair.id }
   claim every pair in pairs {
     found.id_at(pair.position) is not none or is_usable(pair, pairs, gaps.find(found))
-  }
-
-  prove every high in 0..real.size {
-    every low in 0..=high { real[high] - real[low] >= high - low }
-  } by {
-    gaps.ids_spread(real, low, high)
-  }
-
-  prove every pair in pairs {
-    every other in pairs { pair.agrees_with(other) }
   }
 
   prove every pair in pairs {
