@@ -25,7 +25,7 @@
 12. All of these hold for an archive that took several runs, where a kept field counts as read.
 13. Pairs count for one run only. They change no request, and nothing in the journal.
 14. A pair never changes a record that gave its own id.
-15. Without `--identify`, nothing about pairs shows in a run or its archive.
+15. Without `--identify`, the archive has no `identified`, and no id comes from an earlier pair.
 
 ## Other rules
 - The tracker and the mirror have the API that README.md gives, and only src/api.stet knows it.
@@ -91,6 +91,7 @@
   doesn't fit alone costs no other.
 - A number is plain digits, and may start with 0, so `02` and `2` are the same position. One that's
   too large to be a position or an id only leaves its pair unused.
+- If the option is given twice, only the last one counts.
 - Unused pairs are named once the tracker has been read, in the order they were typed. They don't
   affect the exit code.
 - A pair doesn't make a later run need a field, since it changes no request. So a field that's kept

@@ -42,6 +42,30 @@ a new name for the archive. You can add a mirror, or change `--fields` and `--li
 - A journal belongs to the addresses whose answers it has, so type them the same way each time.
 - An empty file is a new journal, and one that was cut short is used as far as it goes.
 
+## Saying which issue a lost record is
+
+Where the ids have holes, a record that won't give its id stays in `lost_records`:
+
+    {"gap":{"position":2,"count":1,"previous_id":2,"next_id":8},"mirror_candidates":[3,4,5,6,7]}
+
+Say that old mail shows that it's issue 5. The pair is the record's `position` and then that id, so
+run again with a new name for the archive:
+
+    tmp/main https://bugs.example/api second.json --mirror https://mirror.example/api --identify 2=5
+
+The record then counts as one whose id is inferred. It gets its kept fields, if there's a journal,
+and the mirror patches the rest. Ids are then inferred again, which may name its neighbors too.
+
+- A gap's records are at `position`, `position` + 1 and so on. So for `"position":40,"count":2`
+  with the candidates `[77,81]`, add `40=77,41=81`. Put all the pairs in one `--identify`, with
+  commas between them.
+- Take the positions from your latest archive, since they move when an earlier issue is deleted.
+  A wrong id that fits is believed, even if it's no candidate.
+- A pair is unused if its position is past the end, its record has an id without it, or its id can't
+  be at that position. So are two pairs that contradict each other. Standard error names each one,
+  and the run goes on.
+- Pairs count for one run, and aren't kept in the journal. Give them again each time.
+
 ## What the servers must answer
 
     GET URL/issues?offset=0&limit=100&order=asc&fields=id,title,body
@@ -68,10 +92,13 @@ even if it's truly empty.
   `previous_id` or `next_id` is `null`, as is the `id` of each lost record's entry in `issues`. With
   `--journal`, each run also has `journal_candidates`: the tracker's kept issues that would fit
   there, with their fields. They change no count, and their references aren't checked.
-- `unread_fields` has each field that a server gave for no record, though it gave ids, with its
-  commonest fault. The `original`'s come first, and then the `mirror`'s. Standard error names them
-  too. **An unread field may be a long outage, and is worth another run.** With a journal, it's a
-  field that this run needed and no record gave in this run. Its kept values are still used.
+- `identified` is there only with `--identify`. It has `{"position":2,"id":5}` for each pair that
+  was used, by rising position. Those records are marked `is_id_inferred` too.
+- `unread_fields` has each field that a server gave for no record, though it or a pair gave ids,
+  with its commonest fault. The `original`'s come first, and then the `mirror`'s. Standard error
+  names them too. **An unread field may be a long outage, and is worth another run.** With a
+  journal, it's a field that this run needed and no record gave in this run. Its kept values are
+  still used.
 - `broken_references` has each `#12` or link whose target is `lost`, `perhaps_lost` (it would fit
   among the lost records), `only_in_mirror` or `not_listed`.
 
@@ -117,9 +144,14 @@ don't say that the list stood still between requests.
 - Each answer that's kept from the tracker, for a wanted field of a listed issue, is in that issue's
   entry as the original's. Adding an answer to those in memory never changes or removes another.
 - `unread_fields` has each field that a server failed in this run to give for every issue with an
-  id, if there's such an issue, and no other. The original's come first.
-- An inferred id is the real one, if the ids that were read are. It's inferred wherever a gap has
-  just enough ids, and an entry is marked `is_id_inferred` exactly if its id was inferred.
+  id, if there's such an issue, and no other. The original's come first. If no record gave its own
+  id, a field that's kept for every issue may be left out.
+- An inferred id is the real one, if the ids that were read, and those of the pairs that were used,
+  are. It's inferred wherever a gap has just enough ids, and an entry is marked `is_id_inferred`
+  exactly if its id was inferred or came from a pair.
+- A pair never changes a record that has an id. Each pair in `identified` gave its id to a record
+  that had none, and left an id for every other record in that gap. They go by rising position.
+- If the list could have the ids of all the pairs, then each pair for a lost record is used.
 - The archive's text is saved at most once, by a call that refuses a name that's taken, and no other
   save is completed. The exit code is then 1 if it lists a loss or an unread field of the
   original, and otherwise 0. A rescue that fails exits with a higher code.
@@ -149,6 +181,9 @@ and additions at the end.
   unbroken run. That nothing kept is fetched again, which fields a later run needs, when the mirror
   is left alone, the values in `journal_candidates`, and the refusals. A script kills and resumes a
   rescue of 500,000 issues. A journal's cost in time was measured by hand.
+- How `--identify` is read or refused, which pairs are used when some are wrong, and that the unused
+  ones are named. That pairs change no request and nothing in the journal. A script gives 11,500
+  pairs for 500,000 issues.
 - The references, which fault a loss or an unread field is blamed on, and that the file is whole or
   absent after a crash. A script rescues 50,000 issues over real sockets.
 
