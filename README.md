@@ -112,55 +112,55 @@ answers at once, and little more memory.
 
 - There's a place for each issue that the server counted, and that count is above 0. Each id that
   was read is at a position where the server gave it.
-- Each value that isn't already in the journal is one that the server sent for that field of that
-  issue. Such a field is taken not to exist only if the server was asked for it, and sent the issue
-  without it.
+- Each value is one that the server sent for that field of that issue, unless it comes from the
+  journal. An issue is taken to lack a field only if the server was asked for that field, and sent
+  the issue without it.
 - An id or a field is given up only after it was asked for by itself, from both directions. The
-  forward request failed, and the backward one failed or gave a record that can't be this one. So a
-  failed page or a failed record is never enough, and nor is a failure to connect. Nor is a 429,
-  unless the field is unread.
-- A record that gave no id, and so may be patched under an inferred one, was also asked for by
-  itself with every field, and failed.
-- A failure counts only once the server has answered a later request. If a record is known to have
-  come whole, or with just the same fields, that request asks for such a record. The search for one
-  is only tested.
-- A page comes only from a 200, and has just the ids and the requested values in its body. A 200
-  with a well-formed page that isn't empty is never taken for a failure.
+  forward request failed, and the backward one failed or gave a record that can't be this one. A
+  failure to connect doesn't count, and nor does a 429, unless the field is unread.
+- A record that gave no id was also asked for by itself with every field, and failed.
+- A failure counts only once the server has answered a later request. If it has given those fields
+  before, that request asks for them too. But the issue that it asks about may have nothing in them,
+  so **an outage of one field can still be taken for damage** (see [REVIEWS.md](REVIEWS.md)).
+- Ids and values come only from a reply with status 200, and only the requested fields are taken. A
+  200 with a well-formed page that isn't empty is never taken for a failure.
 
-These stop at the HTTP client and the JSON parser. How a request becomes a URL is only tested. They
-don't say that the list stood still between requests.
+These trust the HTTP client and the JSON parser, and how a request becomes a URL is only tested.
+They don't say that the list stood still between requests, or that a field was tried more than once
+from each direction.
 
-**Proved,** of the archive that's made from what was read, in this run or an earlier one:
+**Proved,** of the archive:
 
-- Each issue read or counted from the original has exactly one entry, and no id appears twice.
-- A value read from the original is kept unchanged, even an empty one. A mirror's value is used
-  exactly where the original failed and the mirror gave that field of the same issue.
+- Each issue that the tracker lists in this run has exactly one entry, and no id appears twice.
+- A value read from the original is kept unchanged, even an empty one. If the journal already has
+  the tracker's answer for that field, the entry has that answer instead, as the original's. A new
+  answer never changes or removes one that was loaded from the journal.
+- A mirror's value is used exactly where the original failed, the journal has no answer from the
+  tracker, and the mirror gave that field for the same id.
 - Each issue's status agrees with its fields' sources, and each count in the summary is the number
   of issues with that status.
 - `lost_fields` has every field that's marked lost, once, and no other.
-- `lost_records` has every run of records without ids, once, with its true neighbors and just the
-  mirror's ids that lie between them. With a journal, it also has just the tracker's kept ids that
-  do.
-- Each answer that's kept from the tracker, for a wanted field of a listed issue, is in that issue's
-  entry as the original's. Adding an answer to those in memory never changes or removes another.
-- `unread_fields` has each field that a server failed in this run to give for every issue with an
-  id, if there's such an issue, and no other. The original's come first. If no record gave its own
-  id, a field that's kept for every issue may be left out.
-- An inferred id is the real one, if the ids that were read, and those of the pairs that were used,
-  are. It's inferred wherever a gap has just enough ids, and an entry is marked `is_id_inferred`
+- `lost_records` has every run of records without ids, once, with its true neighbors. Its candidates
+  are just the mirror's ids, and the journal's, that lie between those neighbors.
+- `unread_fields` has just the fields that failed in this run for all of a server's issues that have
+  ids, with the original's first. It has none for a server with no such issue. If every id rests on
+  a pair, it may leave out a field that the journal has for them all.
+- An id is inferred wherever a gap has just enough ids for its records. It's the real one, if the
+  ids that were read and the pairs that were used are right. An entry is marked `is_id_inferred`
   exactly if its id was inferred or came from a pair.
 - A pair never changes a record that has an id. Each pair in `identified` gave its id to a record
   that had none, and left an id for every other record in that gap. They go by rising position.
-- If the list could have the ids of all the pairs, then each pair for a lost record is used.
-- The archive's text is saved at most once, by a call that refuses a name that's taken, and no other
-  save is completed. The exit code is then 1 if it lists a loss or an unread field of the
-  original, and otherwise 0. A rescue that fails exits with a higher code.
-- Exit 0 never comes with an empty archive, or with one in which some field is patched or lost for
-  every issue.
+- If all the pairs could be true together, then each one for a lost record is used.
+- The archive is saved at most once, and only under a name that's free. The exit code is then 1 if
+  it lists a loss or an unread field of the original, and otherwise 0. A rescue that fails exits
+  with a higher code.
+- Exit 0 never comes with an archive that has no issues, or in which some field is patched or lost
+  for every issue. But a field that the server leaves out is no loss, so **a misspelled name in
+  `--fields` can exit 0 with nothing saved for it.**
 
-These stop at the archive in memory. That the command joins these steps up, with the tracker and the
-mirror in the right roles, and the writing of the JSON, are only tested. So is adding the mirror's
-kept answers to what was read of it.
+These are about the archive in memory, and writing it as JSON is only tested. So is joining the
+steps up: giving the tracker and the mirror the right roles, inferring ids before and after the
+pairs, and adding the mirror's kept answers to what was read of it.
 
 **Proved,** of the journal's file: once it's open, the only writes are its first line, at the start,
 and additions at the end.
