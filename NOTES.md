@@ -1,11 +1,7 @@
 # Notes
 
 ## Open questions
-- **If two pairs of `--identify` contradict each other, which is used?** Here neither is, and both
-  are named. One of them is wrong, and a guess could patch a record from another issue.
-- **What's the exit code if no record gives an id, and pairs name them all?** Here it's 1, by rule 7,
-  even if the mirror patches everything. Each field is listed as unread, unless the journal has it
-  for every issue with an id.
+None.
 
 ## Rules that must always hold
 1. One damaged record never costs us its readable neighbors, or its own readable fields.
@@ -87,8 +83,11 @@
   named as unused, even if the pair has that same id.
 - The id has to lie between those of the record's neighbors, and leave an id for each other lost
   record in that gap. It needn't be a candidate.
-- Two pairs contradict each other if each would fit alone, but they don't fit together. A pair that
-  doesn't fit alone costs no other.
+- Two pairs contradict each other if each would fit alone, but they don't fit together. Neither is
+  used, and both are named. A pair that doesn't fit alone costs no other.
+- If no record gives an id, and pairs name them all, the exit code is 1 by rule 7, even if the mirror
+  patches everything. Each field is listed as unread, unless the journal has it for every issue with
+  an id.
 - A number is plain digits, and may start with 0, so `02` and `2` are the same position. One that's
   too large to be a position or an id only leaves its pair unused.
 - If the option is given twice, only the last one counts.
