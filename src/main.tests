@@ -7,7 +7,7 @@ import server/scenarios {
   remove_file, run_command, set_disk_fault, set_peer, start_command, write_file,
 }
 import ./api { Direction, Page, Query }
-import ./fake_tracker { Tracker, record, record_with }
+import ./fake_tracker { Record, Tracker, record, record_with }
 import ./listing { Id }
 import ./losses { Role }
 
@@ -25,6 +25,32 @@ shared type Servers {
   down_after: Id? = none,   // Once it has sent a field of this issue, everything gets a 503.
   is_down: Bool = false,
   down_at_request: Int? = none,
+  planned: List<(Cue, Mishap)> = [],
+  outages: List<(Pages, Moment)> = [],  // These pages of the tracker get a 503 until then.
+  sent: Set<(Id, Text)> = Set(),        // Each field that the tracker has answered for an issue.
+}
+
+// The first of the tracker's requests that a mishap hits.
+type Cue = request(Int) | after_sending(Id, field: Text)
+
+type Mishap = outage(Pages, Duration) | damage(Id, field: Text)
+
+fn Servers.is_due(self, cue: Cue) -> Bool {
+  match cue {
+    :request(number) => @asked.size == number
+    :after_sending(id, field) => @sent.has((id, field))
+  }
+}
+
+fn Servers.start_mishaps(edit self) {
+  while @planned.find_where(((cue, _)) => @is_due(cue)) is some(due) {
+    match @planned.remove(due).1 {
+      :outage(pages, time) => @outages.push((pages, Clock.now() + time))
+      :damage(id, field) => for edit real in @tracker.records {
+        if real.id == id { real.damaged.push(field) }
+      }
+    }
+  }
 }
 
 data Asked { query: Query, at: Moment }
@@ -55,10 +81,10 @@ Servers is Peers {
     @requests += 1
     if @first_response.take() is some(response) { return response }
 
-    server = if request.peer == "tracker" { @tracker } else { @mirror }
     query = query_of(request) else panic("a malformed query")
     if request.peer == "tracker" {
       @asked.push(Asked { query, at: request.at })
+      @start_mishaps()
       if query.limit > 1 and @full_page_responses.pop() is some(response) { return response }
     }
 
@@ -66,6 +92,7 @@ Servers is Peers {
       return FakeResponse { status: 503 }
     }
 
+    server = if request.peer == "tracker" { @tracker } else { @mirror }
     page = server.page(query) else return FakeResponse { status: 500 }
     @is_down = page.issues.any(issue => issue.id == @down_after and not issue.values.is_empty())
     for quirk in @quirks {
@@ -74,6 +101,14 @@ Servers is Peers {
 
     if not page.issues.is_empty() and Clock.now() < @no_records_until {
       return FakeResponse { status: 503 }
+    }
+
+    if request.peer == "tracker" {
+      if @outages.any(((pages, end)) => Clock.now() < end and pages.has(query, page)) {
+        return FakeResponse { status: 503 }
+      }
+
+      for issue in page.issues { @sent.extend(query.fields.map(name => (issue.id, name))) }
     }
 
     issues = page.issues.map(issue => {
@@ -470,6 +505,48 @@ test "Retry-After is obeyed after the last try too" {
     first = Peers.asked.find_where(asked => asked.query.limit > 1) else panic("no full page")
     expect Peers.asked[first + 1].query == Peers.asked[first].query
     for at in [first, first + 1] { expect Peers.asked[at + 1].at - Peers.asked[at].at >= 2s }
+  })
+}
+
+// ## Mishaps during a run
+
+// Issues 1 to `count`, each with a title, a body and comments that say which server it's from.
+fn commented_records(count: Size, age: Str) -> List<Record> {
+  List.filled_by(count, at => {
+    text = json.quote("{age} {at + 1}")
+    record_with(at + 1, "\{\"title\":{text},\"body\":{text},\"comments\":[{text}]\}")
+  })
+}
+
+fn with_commented_issues(count: Size, scene: fn()) {
+  with_servers(() => {
+    Peers.tracker.records = commented_records(count, "new")
+    Peers.mirror.records = commented_records(count, "old")
+    scene()
+  })
+}
+
+fn run_with_fields(fields: Str, options: Str = "") -> CommandResult {
+  run_command("{peer_address("tracker")} out.json {mirror_option()} --fields {fields} {options}")
+}
+
+test "a body that was sent while comments were down stays, though it goes bad" {
+  (outage, exit_code, counts, unread_fields): (Duration, Int, Text, List<Text>) = each(
+    (60s, 0, all_complete, []),
+    (24h, 1, "0 complete, 20 patched, 0 lost", [unread("original", "comments", "HTTP 503")]),
+  )
+  options = each("", "--journal j")
+  with_commented_issues(20, () => {
+    Peers.planned = [
+      (:request(1), :outage(:with_any("comments"), outage)),
+      (:after_sending(20, "body"), :damage(20, "body")),
+    ]
+
+    expect_outcome(run_with_fields("body,comments", options), exit_code, counts)
+    expect archived("unread_fields") == unread_fields
+    for at, entry in archived("issues") {
+      expect entry.contains("\"body\":\{\"source\":\"original\",\"value\":\"new {at + 1}\"\}")
+    }
   })
 }
 
