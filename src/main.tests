@@ -550,6 +550,35 @@ test "a body that was sent while comments were down stays, though it goes bad" {
   })
 }
 
+data WrittenEntry is json.Json { id: Id?, fields: Map<Text, WrittenField> }
+data WrittenField { source: Text }
+
+// Some record goes bad as soon as one of its fields has been sent, in that field or altogether.
+test "whatever the tracker sends is in the archive as its own, whatever goes bad afterwards" {
+  set_time_limit(120s)
+  (count, id) = each((1, 1), (3, 1), (3, 2), (3, 3))
+  field = each("body", "comments")
+  decay = (Cue.after_sending(id, field), Mishap.damage(id, each(field, "id")))
+  outage = Mishap.outage(:with_any(each("body", "comments")), 20s)
+  (outage_start, can_reverse) = (each(1, 4), each(true, false))
+  journal = each("", "--journal j")
+  with_commented_issues(count, () => {
+    Peers.tracker.can_reverse = can_reverse
+    Peers.planned = [(:request(outage_start), outage), decay]
+
+    // A record that ends up without an id gets its true one from a pair.
+    pairs = List.filled_by(count, at => "{at}={at + 1}").join(",")
+    run = run_with_fields("body,comments", "--rounds 1 --patience 30s --identify {pairs} {journal}")
+    if run.exit_code == 3 { return }
+
+    entries = archived("issues").map(entry => json.decode<WrittenEntry>(entry))
+    for (sent_id, name) in Peers.sent {
+      entry = entries.first_where(written => written.id == sent_id) else panic("no entry")
+      expect name == "id" or entry.fields.get(name)?.source == "original"
+    }
+  })
+}
+
 // ## The options
 
 test "no request asks for more than --page-size" {
