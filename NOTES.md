@@ -5,7 +5,8 @@ None.
 
 ## Rules that must always hold
 1. One damaged record never costs us its readable neighbors, or its own readable fields.
-2. A mirror's value never replaces one read from the original server, even an empty one.
+2. A mirror's value never replaces one read from the original server, even an empty one. Whatever it
+   sends in a run for a requested field of a listed issue counts as read, with or without a journal.
 3. Every listed issue appears exactly once, as complete, patched or lost.
 4. Every field names its true source, and the list of losses has all that's missing and no more.
 5. A hiccup or an outage is never written down as damage, up to `--rounds` and `--patience`.

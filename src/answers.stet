@@ -1,4 +1,4 @@
-// The answers that a journal keeps, and how they complete what a run has read.
+// The answers that a journal or a recorder keeps, and how they complete what a run has read.
 import json { Json, RawJson }
 import ./listing { Id, Issue, Listing, Slot }
 import ./losses { Role }
@@ -82,6 +82,28 @@ pub fn Answers.add(edit self, id: Id, name: Text, take answer: FieldAnswer) {
   edit row = @rows.get_or_insert(id, [])
   if row.size <= column { row.grow_to(@columns.size, none) }
   if row[column] is none { row[column] = answer }
+}
+
+// Fills each of the listing's holes for which there's an answer.
+pub fn Answers.fill_holes(self, edit found: Listing) {
+  for position in 0..found.slots.size {
+    :issue(issue) = found.slots[position] else continue
+    if issue.holes.is_empty() { continue }
+    found.put(position, @with_holes_filled(issue)) catch _ { panic("an id changed") }
+  }
+}
+
+fn Answers.with_holes_filled(self, known: Issue) -> Issue {
+  var issue = Issue { id: known.id, is_id_inferred: known.is_id_inferred, values: known.values }
+  for name, fault in known.holes {
+    match @get(known.id, name) {
+      some(:value(value)) => issue.values[name] = value
+      some(:absent) => {}
+      none => issue.holes[name] = fault
+    }
+  }
+
+  issue
 }
 
 // The listing's issues and the kept ones together. It may lose its unidentified slots.

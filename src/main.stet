@@ -16,6 +16,7 @@ import ./journal { Journal, Refusal }
 import ./listing { Listing, OutOfOrder }
 import ./losses { Role }
 import ./pairs { Pair }
+import ./recorder { Recorder }
 import ./session { Stop, Timing }
 
 // Besides the journal, the one file that's written is a whole archive, by a call that never
@@ -157,17 +158,22 @@ fn rescue(options: Options) -> Archive {
 
   // The mirror goes first, so that trouble with it can't waste a reading of the fragile tracker.
   is_mirror_kept = log is some(keeper) and keeper.has_whole_mirror(plan.fields)
-  older = if mirror is some(server) and not is_mirror_kept {
-    read_server(:mirror, server, plan, edit log)
-  } else {
-    Listing.new()
+  var older = Listing.new()
+  if mirror is some(server) and not is_mirror_kept {
+    var from_mirror = Recorder.new()
+    older = read_server(:mirror, server, plan, edit from_mirror, edit log)
+    from_mirror.answers.fill_holes(edit older)
   }
 
-  var original = read_server(:original, tracker, plan, edit log)
+  var from_tracker = Recorder.new()
+  var original = read_server(:original, tracker, plan, edit from_tracker, edit log)
   gaps.infer_ids(edit original, plan.fields)
 
   kept = if take log is some(finished) { some(finished.into_kept()) } else { none }
   identified = options.identify.map(list => use_pairs(edit original, list, plan.fields))
+
+  // This comes last, since a record may have been sent before it lost its id.
+  from_tracker.answers.fill_holes(edit original)
   rescued = Archive(plan.fields, link_fields, original, older, kept, identified)
   io.save_new(path, rescued.json()) catch e { fail Failure.not_saved("{e}") }
   rescued
@@ -256,13 +262,21 @@ table name_of(role: Role) -> Str {
   :mirror   => "mirror"
 }
 
-fn read_server(role: Role, server: HttpServer, plan: Plan, edit log: Journal?) -> Listing {
+fn read_server(
+  role: Role,
+  server: HttpServer,
+  plan: Plan,
+  edit recorder: Recorder,
+  edit log: Journal?,
+) -> Listing {
   claim if succeeds { result.slots.size > 0 }
 
   Log.line("reading the {name_of(role)}")
   with Http = client.new_pool(quiet: true) {
     with Server = server {
-      (if edit log is some(keeper) { keeper.read(role, plan) } else { crawl.crawl(plan) }) catch e {
+      with Server = edit recorder {
+        if edit log is some(keeper) { keeper.read(role, plan) } else { crawl.crawl(plan) }
+      } catch e {
         reason: LogLine = match e {
           Stop(:refused(fault)) => "it refused to list its issues: {system.unquoted_line(fault)}"
           Stop(:down(fault)) => "it kept failing: {system.unquoted_line(fault)}"
