@@ -22,6 +22,7 @@ pub data Tracker {
   max_page: Int = 1000,
   counts_zero_past_the_end: Bool = false,
   counts_zero_for_a_crash: Bool = false,
+  low_count: Size? = none,  // This is the total that it gives, however many records it has.
 }
 
 // Returns none if the page crashes.
@@ -49,7 +50,7 @@ pub fn Tracker.page(self, query: Query) -> Page? {
     issues.push(Issue { id: shown.id, values })
   }
 
-  Page { total: @records.size, issues }
+  Page { total: @low_count else @records.size, issues }
 }
 
 // Failures that have nothing to do with the records.

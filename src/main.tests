@@ -61,6 +61,7 @@ data Quirk { role: Text, pages: Pages, response: FakeResponse }
 type Pages =
   | all
   | past_the_end
+  | starting_at(offset: Size)
   | naming(field: Text)          // Those that ask for this field, even past the end.
   | with_any(field: Text)        // Those that have this field of any issue.
   | with_value(field: Text, Id)  // Those that have this field of this issue.
@@ -69,6 +70,7 @@ fn Pages.has(self, query: Query, page: Page) -> Bool {
   match self {
     :all => true
     :past_the_end => page.issues.is_empty()
+    :starting_at(offset) => query.offset == offset
     :naming(field) => query.fields.has(field)
     :with_any(field) => query.fields.has(field) and not page.issues.is_empty()
     :with_value(field, id) => query.fields.has(field) and page.issues.any(issue => issue.id == id)
@@ -576,6 +578,50 @@ test "whatever the tracker sends is in the archive as its own, whatever goes bad
       entry = entries.first_where(written => written.id == sent_id) else panic("no entry")
       expect name == "id" or entry.fields.get(name)?.source == "original"
     }
+  })
+}
+
+// ## A count that's too low
+
+fn with_count(total: Size, size: Size, scene: fn()) {
+  with_servers(() => {
+    Peers.tracker = Tracker { records: commented_records(size, "new"), low_count: total }
+    scene()
+  })
+}
+
+// The counted issues are complete, and each sign of the others is there just if there are any.
+fn expect_counted(run: CommandResult, total: Int, has_uncounted: Bool) {
+  counts = "{total} listed, {total} complete, 0 patched, 0 lost"
+  expect_counts(run, if has_uncounted { 1 } else { 0 }, counts)
+  expect run.stderr.contains("uncounted issues") == has_uncounted
+
+  written = read_file("out.json") else panic("no archive")
+  expect written.lines()[1].starts_with(`"summary":`)
+  expect (written.lines()[2] == `"has_uncounted_issues":true,`) == has_uncounted
+  expect written.contains("has_uncounted_issues") == has_uncounted
+}
+
+test "a record just past the tracker's count is reported" {
+  total = each(100, 249, 250)
+  with_count(total, 250, () => expect_counted(run_without_mirror(), total, total < 250))
+}
+
+test "the count is believed if the page just past it keeps failing" {
+  response = each(status(500), status(404), status(429), status(503), count_of_zero())
+  with_count(250, 250, () => {
+    Peers.quirks = [quirk("tracker", :starting_at(250), response)]
+    expect_counted(run_without_mirror(), 250, has_uncounted: false)
+  })
+}
+
+test "the mirror's count is believed" {
+  with_commented_issues(20, () => {
+    Peers.mirror.low_count = 10
+    Peers.quirks = [quirk("mirror", :starting_at(10), FakeResponse { delay_ms: 20_000 })]
+    start = Clock.now()
+    expect_counted(run_rescue(), 20, has_uncounted: false)
+    expect Clock.now() - start < 20s  // It wasn't even asked.
   })
 }
 
