@@ -18,7 +18,7 @@ shared type Servers {
   mirror: Tracker,
   requests: Int = 0,
   no_records_until: Moment = Moment.epoch(),  // Until then, each page that has a record gets a 503.
-  first_response: FakeResponse? = none,
+  next_response: FakeResponse? = none,
   full_page_responses: List<FakeResponse> = [],  // These replace the tracker's first full pages.
   quirks: List<Quirk> = [],
   asked: List<Asked> = [],  // The tracker's requests.
@@ -33,7 +33,11 @@ shared type Servers {
 // The first of the tracker's requests that a mishap hits.
 type Cue = request(Int) | after_sending(Id, field: Text)
 
-type Mishap = outage(Pages, Duration) | damage(Id, field: Text)
+type Mishap =
+  | hiccup(FakeResponse)
+  | outage(Pages, Duration)
+  | damage(Id, field: Text)
+  | filing(Record)
 
 fn Servers.is_due(self, cue: Cue) -> Bool {
   match cue {
@@ -45,6 +49,8 @@ fn Servers.is_due(self, cue: Cue) -> Bool {
 fn Servers.start_mishaps(edit self) {
   while @planned.find_where(((cue, _)) => @is_due(cue)) is some(due) {
     match @planned.remove(due).1 {
+      :hiccup(response) => @next_response = response
+      :filing(filed) => @tracker.records.push(filed)
       :outage(pages, time) => @outages.push((pages, Clock.now() + time))
       :damage(id, field) => for edit real in @tracker.records {
         if real.id == id { real.damaged.push(field) }
@@ -81,7 +87,6 @@ Servers is Peers {
   fn respond(edit self, request: PeerRequest) -> FakeResponse {
     expect request.route == ["GET", "issues"]
     @requests += 1
-    if @first_response.take() is some(response) { return response }
 
     query = query_of(request) else panic("a malformed query")
     if request.peer == "tracker" {
@@ -90,6 +95,7 @@ Servers is Peers {
       if query.limit > 1 and @full_page_responses.pop() is some(response) { return response }
     }
 
+    if @next_response.take() is some(response) { return response }
     if @is_down or (@down_at_request is some(first) and @requests >= first) {
       return FakeResponse { status: 503 }
     }
@@ -243,7 +249,7 @@ test "an outage that spares the empty page is waited out, or leaves no archive" 
 test "Retry-After is obeyed though that reply is cut short" {
   status = each(429, 503)
   with_servers(() => {
-    Peers.first_response = FakeResponse {
+    Peers.next_response = FakeResponse {
       status,
       headers: [("retry-after", "3600"), ("content-length", "99")],
     }
@@ -355,7 +361,7 @@ test "a count of 0 past the end is just an empty page" {
 
 test "a count of 0 isn't believed as the very first reply" {
   with_twenty_issues([], () => {
-    Peers.first_response = count_of_zero()
+    Peers.next_response = count_of_zero()
     expect_outcome(run_without_mirror(), 0, "20 complete, 0 patched, 0 lost")
   })
 }
@@ -612,6 +618,36 @@ test "the count is believed if the page just past it keeps failing" {
   with_count(250, 250, () => {
     Peers.quirks = [quirk("tracker", :starting_at(250), response)]
     expect_counted(run_without_mirror(), 250, has_uncounted: false)
+  })
+}
+
+test "no issue is dropped unseen, whatever the count, and whichever request meets trouble" {
+  set_time_limit(120s)
+  (total, request) = (each(1..=4), each(1..=8))
+  trouble: Mishap =
+    each(:hiccup(status(500)), :hiccup(count_of_zero()), :outage(:all, 10m), :outage(:all, 24h))
+  options = each("--page-size 2", "--rounds 1 --journal j")
+  with_count(total, 4, () => {
+    Peers.planned = [(:request(request), trouble)]
+    run = run_without_mirror(options)
+    if trouble is :outage(_, time) and time == 24h and Peers.asked.size >= request {
+      expect run.exit_code == 3 and read_file("out.json") is none
+    } else {
+      expect_counted(run, total, has_uncounted: total < 4)
+    }
+  })
+}
+
+test "an issue that's filed during a run is never called uncounted" {
+  request = each(1..=8)
+  with_twenty_issues([], () => {
+    Peers.planned = [(:request(request), :filing(record(21)))]
+    run = run_without_mirror()
+    if run.exit_code == 3 {
+      expect run.stderr.ends_with("its list changed while it was being read\n")
+    } else {
+      expect_counted(run, Peers.tracker.records.size, has_uncounted: false)
+    }
   })
 }
 
