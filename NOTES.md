@@ -11,7 +11,8 @@ None.
 4. Every field names its true source, and the list of losses has all that's missing and no more.
 5. A hiccup or an outage is never written down as damage, up to `--rounds` and `--patience`.
 6. An archive is written whole or not at all, and never over an earlier one.
-7. Exit 0 never comes with an empty archive, or when a field failed for all of the tracker's issues.
+7. Exit 0 never comes with an empty archive, when a field failed for all of the tracker's issues, or
+   when the tracker sent a record past its count.
 8. One field that can't be read never costs us the others.
 9. A mirror's value is used only where the tracker was asked for that field of that issue, and
    failed.
@@ -35,6 +36,8 @@ None.
   503, it stops. Any other fault is written down as damage.
 - If the page past the end counts 0, the count is looked for among the records at both ends of the
   list, 16 further in after each wait.
+- The page just past the tracker's count is failing if it counts 0, or gets 429s for `--patience`
+  while ids still come. If it has a new count, or the whole server stays down, the run stops.
 - A field that the original server answers without is taken not to exist, and isn't patched. One
   that the mirror answers without stays lost. Either answer keeps the field from being unread, even
   if every other record fails for it, so the run can then exit 0.

@@ -14,8 +14,8 @@ the retries and the waits.
 
 | Exit code | Meaning |
 |-|-|
-| 0 | The archive was written, nothing was lost, and the original has no unread field. |
-| 1 | The archive was written, and it lists losses, or an unread field of the original. |
+| 0 | The archive was written, nothing was lost, and the original has no unread field or uncounted issues. |
+| 1 | The archive was written, and it lists losses, an unread field of the original, or uncounted issues. |
 | 2 | An argument is wrong. That includes a `--journal` that isn't one, is the archive's path, or has another server's answers. |
 | 3 | No archive: a server refused, stayed down, listed no issues, or gave a list that changed or was out of order. |
 | 4 | The archive couldn't be written, or a file already has its name. Or the journal couldn't be written, or another run is using it. |
@@ -78,10 +78,18 @@ A `total` of 0 is never believed. Past the end it's just an empty page, and anyw
 failure, "not a page of issues". A server that gives no higher count within `--patience` is refused,
 even if it's truly empty.
 
+A `total` may also be too low, so a run ends by asking the tracker for the record just past its
+count. If that page is empty, or fails in all the `--rounds`, the count is believed. So **a low count
+goes unseen if the first uncounted record is damaged,** or the server won't send it. The mirror's
+count is always believed.
+
 ## The archive
 
 [test/expected.json](test/expected.json) is a small, whole example.
 
+- `"has_uncounted_issues":true` comes just after `summary` if the tracker sent a record past its
+  count, and is left out otherwise. The archive then has only the counted issues, and standard error
+  says so too.
 - `issues` has each listed issue. It's `complete` if all of it came from the original server,
   `patched` if the mirror filled every hole, and otherwise `lost`, with whatever was saved. Each
   field's `source` is `original`, `mirror` or `lost`.

@@ -38,7 +38,8 @@ pub port Server {
 }
 
 // A server may send fewer issues than it was asked for, but has to send one if there are any. A
-// count of 0 is an error in disguise, except past the end.
+// count of 0 is an error in disguise, except past the end. A count may be too low, which shows if
+// there's an id just past it.
 pub fn is_page_for(query: Query, page: Page) -> Bool {
   has_right_size(query, page.total, page.issues.size)
     and page.issues.all(issue => issue.holes.is_empty() and not issue.is_id_inferred)
@@ -46,8 +47,13 @@ pub fn is_page_for(query: Query, page: Page) -> Bool {
 
 fn has_right_size(query: Query, total: Size, size: Size) -> Bool {
   most = min(query.limit, max(total - query.offset, 0))
-  size <= most and (size > 0 or most == 0) and (total > 0 or query.offset >= past_the_end)
+  (size <= most or (size == 1 and query == just_past(total)))
+    and (size > 0 or most == 0)
+    and (total > 0 or query.offset >= past_the_end)
 }
+
+// Asks for the id of the first record that this count leaves out.
+pub fn just_past(total: Size) -> Query { Query { offset: total, limit: 1, fields: [] } }
 
 pub type HttpServer { client: web.Client }
 

@@ -13,6 +13,7 @@ Summary is Json
 
 pub type Archive {
   pub readonly summary: Summary,
+  pub readonly has_uncounted_issues: Bool,
   fields: List<Text>,
   issues: List<Entry>,
   lost_fields: List<LostField>,
@@ -48,6 +49,7 @@ pub fn Archive.new(
   )
 
   claim result.identified == identified
+  claim result.has_uncounted_issues == (old original).has_uncounted_issues
   claim result.lost_fields == losses.lost_fields(result.issues)
   claim losses.has_no_repeats(result.lost_fields)
   claim result.summary == summarize(result.issues)
@@ -69,6 +71,7 @@ pub fn Archive.new(
   // A field is unread by what this run got, whatever is kept of it.
   unread_fields = losses.unread_fields(:original, original, judged_fields(original, kept, fields))
     + losses.unread_fields(:mirror, mirror, fields)
+  has_uncounted_issues = original.has_uncounted_issues
   whole_original = with_kept(:original, original, kept, fields)
   whole_mirror = with_kept(:mirror, mirror, kept, fields)
   lost_records = losses.lost_records(whole_original, whole_mirror, kept?.original, fields)
@@ -77,6 +80,7 @@ pub fn Archive.new(
   _ = take kept
   assemble(
     fields, link_fields, whole_original, whole_mirror, lost_records, identified, unread_fields,
+    has_uncounted_issues,
   )
 }
 
@@ -127,6 +131,7 @@ fn assemble(
   lost_records: [LostRecords],
   identified: List<Pair>?,
   unread_fields: [UnreadField],
+  has_uncounted_issues: Bool,
 ) -> Archive {
   proved require lost_records.map(records => records.gap) == gaps.find(original)
   claim identical(result.issues, merge.merge(fields, original, mirror))
@@ -134,6 +139,7 @@ fn assemble(
   claim losses.has_no_repeats(result.lost_fields)
   claim identical(result.lost_records, lost_records) and result.identified == identified
   claim result.unread_fields == unread_fields and result.fields == fields
+  claim result.has_uncounted_issues == has_uncounted_issues
   claim result.summary == summarize(result.issues) and result.summary.listed == original.slots.size
   claim result.summary.complete + result.summary.patched + result.summary.lost
     == original.slots.size
@@ -157,6 +163,7 @@ fn assemble(
 
   Archive {
     summary: summarize(issues),
+    has_uncounted_issues,
     fields,
     lost_fields,
     lost_records,
@@ -169,7 +176,9 @@ fn assemble(
 
 // A field that came only from the mirror may be out of date everywhere, so it counts like a loss.
 pub fn Archive.is_success(self) -> Bool {
-  @summary.lost == 0 and not @unread_fields.any(unread => unread.server == :original)
+  @summary.lost == 0
+    and not @has_uncounted_issues
+    and not @unread_fields.any(unread => unread.server == :original)
 }
 
 // There are issues, and no field failed for all of them on the original server.
@@ -201,7 +210,9 @@ spec fn count_of(issues: [Entry], status: Status) -> Int {
 }
 
 pub fn Archive.json(self) -> Text {
-  var out = "\{\n\"summary\":{json.encode(@summary)},\n\"fields\":{json.encode(@fields)}"
+  var out = "\{\n\"summary\":{json.encode(@summary)}"
+  if @has_uncounted_issues { out.add(",\n\"has_uncounted_issues\":true") }
+  out.add(",\n\"fields\":{json.encode(@fields)}")
   add_list(edit out, "lost_fields", @lost_fields)
   add_list(edit out, "lost_records", @lost_records)
   if @identified is some(used) { add_list(edit out, "identified", used) }

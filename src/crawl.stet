@@ -14,7 +14,13 @@ const passes_for_a_missing_field = 2
 pub type Count = Int where it >= 1
 
 // `rounds` is how many times to come back to something before giving it up as damaged.
-pub data Plan { fields: List<Text>, page_size: Count, rounds: Count, timing: Timing }
+pub data Plan {
+  fields: List<Text>,
+  page_size: Count,
+  rounds: Count,
+  timing: Timing,
+  doubts_the_count: Bool = false,
+}
 
 fn Plan.rest_before(self, round: Int) {
   if round > 0 { session.rest(@timing.pause * pauses_between_rounds) }
@@ -108,7 +114,20 @@ pub fn crawl(plan: Plan, kept: Answers = Answers.new()) -> Listing {
 
   // A later run read each hole's id before that hole failed, so the id has to be seen again.
   check_nothing_moved(edit server, found, plan, holes_in: if kept.is_empty() { [] } else { given })
+  found.has_uncounted_issues = plan.doubts_the_count and has_uncounted_issues(edit server, plan)
   found
+}
+
+// Whether there's a record just past the server's count. If that page keeps failing, the count is
+// believed.
+fn has_uncounted_issues(edit server: Session, plan: Plan) -> Bool {
+  for round in 0..plan.rounds {
+    plan.rest_before(round)
+    answer = server.fetch(api.just_past(server.total), plan.retries_in(round))
+    if answer is :issues(issues) { return not issues.is_empty() }
+  }
+
+  false
 }
 
 spec fn is_as_sent(slots: [Slot], total: Int, fields: [Text], kept: Answers) -> Bool {

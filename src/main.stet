@@ -86,7 +86,8 @@ type Failure = bad_argument(LogLine) | unreadable(LogLine) | not_saved(LogLine) 
 fn main() -> u8 {
   claim every rescue(_) returned rescued {
     has_unread = any unread in rescued.unread_fields { unread.server == :original }
-    result == if rescued.summary.lost == 0 and not has_unread { 0 } else { 1 }
+    is_whole = rescued.summary.lost == 0 and not has_unread and not rescued.has_uncounted_issues
+    result == if is_whole { 0 } else { 1 }
   }
 
   // **No false success.** Exit 0 never comes with an empty archive, or with a field that failed for
@@ -127,6 +128,10 @@ fn print_summary(rescued: Archive) {
     (field, fault) = (system.unquoted_line(unread.field), system.unquoted_line(unread.fault))
     Log.line("unread field: the {unread.server.name} server gave no {field}: {fault}")
   }
+
+  if rescued.has_uncounted_issues {
+    Log.line("uncounted issues: the tracker has more than the {listed} that it counts")
+  }
 }
 
 fn rescue(options: Options) -> Archive {
@@ -166,7 +171,8 @@ fn rescue(options: Options) -> Archive {
   }
 
   var from_tracker = Recorder.new()
-  var original = read_server(:original, tracker, plan, edit from_tracker, edit log)
+  doubting = Plan { ..plan, doubts_the_count: true }
+  var original = read_server(:original, tracker, doubting, edit from_tracker, edit log)
   gaps.infer_ids(edit original, plan.fields)
 
   kept = if take log is some(finished) { some(finished.into_kept()) } else { none }

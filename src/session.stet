@@ -193,7 +193,7 @@ fn Session.try_query(edit self, query: Query, retries: Int) -> Reply {
     :page(page) => {
       @check_total(page)
       @was_down = false
-      if not page.issues.is_empty() { @remember(query, page.issues.size) }
+      if query.offset < @total { @remember(query, page.issues.size) }
     }
     :failed(failure) => {
       if @control_for(query.fields) is none { @failures[query] = failure }
@@ -210,12 +210,11 @@ fn Session.try_query(edit self, query: Query, retries: Int) -> Reply {
 }
 
 // Sends the query until the server looks at it. But a server may give a 429 to every request for
-// some field. So once that's been waited for, a 429 is a failure of fields that no record has
-// given.
+// some field, or past its count. So once that's been waited for, a 429 is a failure of fields that
+// no record has given, or of such a page.
 fn Session.send(edit self, query: Query) -> Reply {
-  if query.fields.is_empty() or @control_for(query.fields) is not none {
-    return ask(query, @timing, was_ignored)
-  }
+  has_worked = query.fields.is_empty() or @control_for(query.fields) is not none
+  if has_worked and query.offset < @total { return ask(query, @timing, was_ignored) }
 
   if @is_busy_for_a_field { return ask(query, @timing, was_unsent) }
 
