@@ -31,26 +31,29 @@ shared type Servers {
 }
 
 // The first of the tracker's requests that a mishap hits.
-type Cue = request(Int) | after_sending(Id, field: Text)
+type Cue = request(Int) | asking(fields: List<Text>, offset: Size) | after_sending(Id, field: Text)
 
 type Mishap =
   | hiccup(FakeResponse)
   | outage(Pages, Duration)
   | damage(Id, field: Text)
   | filing(Record)
+  | deletion(Id)
 
-fn Servers.is_due(self, cue: Cue) -> Bool {
+fn Servers.is_due(self, cue: Cue, query: Query) -> Bool {
   match cue {
     :request(number) => @asked.size == number
+    :asking(fields, offset) => query.fields == fields and query.offset == offset
     :after_sending(id, field) => @sent.has((id, field))
   }
 }
 
-fn Servers.start_mishaps(edit self) {
-  while @planned.find_where(((cue, _)) => @is_due(cue)) is some(due) {
+fn Servers.start_mishaps(edit self, query: Query) {
+  while @planned.find_where(((cue, _)) => @is_due(cue, query)) is some(due) {
     match @planned.remove(due).1 {
       :hiccup(response) => @next_response = response
       :filing(filed) => @tracker.records.push(filed)
+      :deletion(id) => @tracker.records.retain(real => real.id != id)
       :outage(pages, time) => @outages.push((pages, Clock.now() + time))
       :damage(id, field) => for edit real in @tracker.records {
         if real.id == id { real.damaged.push(field) }
@@ -91,7 +94,7 @@ Servers is Peers {
     query = query_of(request) else panic("a malformed query")
     if request.peer == "tracker" {
       @asked.push(Asked { query, at: request.at })
-      @start_mishaps()
+      @start_mishaps(query)
       if query.limit > 1 and @full_page_responses.pop() is some(response) { return response }
     }
 
@@ -583,6 +586,35 @@ test "whatever the tracker sends is in the archive as its own, whatever goes bad
     for (sent_id, name) in Peers.sent {
       entry = entries.first_where(written => written.id == sent_id) else panic("no entry")
       expect name == "id" or entry.fields.get(name)?.source == "original"
+    }
+  })
+}
+
+test "a record that goes bad after it was read is in the archive as it was read" {
+  (id, part) = (each(1, 11, 17, 18, 19), each("body", "id"))
+  with_twenty_issues([], () => {
+    Peers.tracker.records[9].damaged = ["body"]
+    Peers.planned = [(:asking(["id"], 9), :damage(id, part))]
+    start = Clock.now()
+    expect_outcome(run_without_mirror(), 1, "19 complete, 0 patched, 1 lost")
+    expect archived("lost_fields") == [`{"id":10,"field":"body","fault":"HTTP 500"}`]
+    expect Clock.now() - start < 2m and Peers.planned.is_empty()
+  })
+}
+
+test "a deletion that moves a damaged record is seen as a change, or hides nothing" {
+  request = each(1..=70)
+  with_commented_issues(5, () => {
+    Peers.tracker.records[3].damaged = ["body"]
+    Peers.planned = [(:request(request), :deletion(1)), (:request(request), :filing(record(6)))]
+    start = Clock.now()
+    run = run_without_mirror()
+    expect Clock.now() - start < 2m
+    if run.exit_code == 3 {
+      expect run.stderr.contains("its list changed") or run.stderr.contains("out of order")
+    } else {
+      ids = archived("issues").map(entry => json.decode<WrittenEntry>(entry).id)
+      expect [2, 3, 4, 5].all(id => ids.has(id))
     }
   })
 }
