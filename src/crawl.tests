@@ -1,6 +1,7 @@
+import json
 import ./api { Failure, Server }
 import ./fake_tracker {
-  FakeServer, Record, Tracker, Turnover, Weather, crash, garbled, record, unavailable,
+  Decay, FakeServer, Record, Tracker, Turnover, Weather, crash, garbled, record, unavailable,
 }
 import ./samples { answers_of }
 
@@ -540,8 +541,10 @@ fn expect_no_issue_is_skipped(
   kept: Answers = Answers.new(),
 ) {
   with Server = FakeServer { tracker: before, weather, turnover } {
-    found = crawl(Plan { ..plan_with(page_size, patience: 10s), rounds: 2 }, kept) catch _ {
+    found = crawl(Plan { ..plan_with(page_size, patience: 10s), rounds: 2 }, kept) catch e {
       expect Server.requests >= turnover.request
+      expect e is session.Stop(:changed) | listing.OutOfOrder(_)
+        or looks_like_an_outage(before, Server.tracker)
       return
     }
 
@@ -614,6 +617,102 @@ test "no issue is skipped, whichever two others come and go, and whenever they d
     turnover = Turnover { request, deleted: goes % records.size, filed }
     expect_no_issue_is_skipped(Tracker { records, looks_ahead }, :calm, turnover, page_size)
   }
+}
+
+// ## With records that go bad during the crawl
+
+type Body = written | empty | absent
+
+// Issues 1 and up, whose bodies may have nothing in them.
+fn records_with_bodies(issues: [(Damage, Body)]) -> List<Record> {
+  var records = damaged_records(issues.map(issue => issue.0))
+  for at, edit real in records {
+    real.id = at + 1
+    match issues[at].1 {
+      :written => {}
+      :empty => real.values["body"] = json.encode_raw("")
+      :absent => _ = real.values.swap_remove("body")
+    }
+  }
+
+  records
+}
+
+// The positions of the records that could give something in this field.
+fn givers_of(tracker: Tracker, name: Text) -> List<Int> {
+  List.filled_by(tracker.records.size, at => at).filter(at => {
+    value = tracker.records[at].values.get(name)?.text() else `""`
+    is_readable(tracker, at, name) and (name == "id" or value != `""`)
+  })
+}
+
+fn expect_no_cost_to_others(before: Tracker, decay: Decay, page_size: Count) {
+  with Server = FakeServer { tracker: before, decay } {
+    found = crawl(Plan { ..plan_with(page_size, patience: 1m), rounds: 2 }) catch e {
+      expect e is session.Stop(stop) and may_stop(stop, before, Server.tracker)
+      return
+    }
+
+    for at, real in Server.tracker.records {
+      for name in ["id", "title", "body"].filter(name => is_readable(Server.tracker, at, name)) {
+        expect found.find(real.id) is some(issue)
+          and not issue.holes.has(name)
+          and issue.values.get(name)?.text() == real.values.get(name)?.text()
+      }
+    }
+  }
+}
+
+test "a record that goes bad costs no other, whichever it is and whenever it does" {
+  set_time_limit(120s)
+  damage: List<Damage> = each(
+    [:healthy, :healthy, :bad_body, :healthy, :healthy],
+    [:healthy, :destroyed, :healthy, :bad_title, :healthy],
+    [:healthy, :bad_title, :bad_title, :bad_body, :destroyed],  // Only one record is whole.
+  )
+  bodies: List<Body> = each(
+    [:written, :written, :written, :written, :written],
+    [:written, :empty, :written, :absent, :written],
+    [:written, :absent, :absent, :empty, :empty],
+  )
+  records = records_with_bodies(List.filled_by(5, at => (damage[at], bodies[at])))
+  tracker = Tracker { records, looks_ahead: each(false, true) }
+  (position, field) = (each(0..5), each(Field.all))
+  for request in 1..50 {
+    expect_no_cost_to_others(tracker, Decay { request, position, field: field.name }, 2)
+  }
+}
+
+test "a record that goes bad costs no other, on any list" (
+  bodies: [Body; 8],
+  damaged: [(BelowEight, Damage); 3],
+  position: BelowEight,
+  field: Field,
+  request: RequestNumber,
+  looks_ahead: Bool,
+  page_size: SmallPage,
+) {
+  var kinds = bodies.map(body => (Damage.healthy, body))
+  for (at, kind) in damaged { kinds[at].0 = kind }
+
+  tracker = Tracker { records: records_with_bodies(kinds), looks_ahead }
+  expect_no_cost_to_others(tracker, Decay { request, position, field: field.name }, page_size)
+}
+
+fn may_stop(stop: session.Stop, before: Tracker, after: Tracker) -> Bool {
+  match stop {
+    // An id that can't be read any more may have moved.
+    :changed => givers_of(after, "id") != givers_of(before, "id")
+    :down(_) => looks_like_an_outage(before, after)
+    else => false
+  }
+}
+
+// Some field could be had before, and now no record gives anything in it.
+fn looks_like_an_outage(before: Tracker, after: Tracker) -> Bool {
+  Field.all.any(field => {
+    givers_of(after, field.name).is_empty() and not givers_of(before, field.name).is_empty()
+  })
 }
 
 // ## With answers that an earlier run kept

@@ -79,10 +79,14 @@ pub data Turnover {
   filed: Record = Record { id: 1000, values: Map() },
 }
 
+// Just before this request, a field of the record at this position is damaged, or its "id".
+pub data Decay { request: Int, position: Size, field: Text }
+
 pub shared data FakeServer {
   tracker: Tracker,
   weather: Weather = :calm,
   turnover: Turnover? = none,
+  decay: Decay? = none,
   requests: Int = 0,
   down_until: Moment = Moment.epoch(),
 }
@@ -97,6 +101,10 @@ pub fn FakeServer.reply(edit self, query: Query, now: Moment) -> Reply {
     _ = @tracker.records.remove(turnover.deleted)
     @tracker.records.push(turnover.filed)
     @tracker.records.sort_by(each => each.id)
+  }
+
+  if @decay is some(decay) and decay.request == @requests {
+    @tracker.records[decay.position].damaged.push(decay.field)
   }
 
   if @passing_failure(query, now) is some(failure) { return :failed(failure) }
