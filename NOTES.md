@@ -4,7 +4,8 @@
 None.
 
 ## Rules that must always hold
-1. One damaged record never costs us its readable neighbors, or its own readable fields.
+1. One damaged record never costs us its readable neighbors, or its own readable fields, whenever it
+   goes bad.
 2. A mirror's value never replaces one read from the original server, even an empty one. Whatever it
    sends in a run for a requested field of a listed issue counts as read, with or without a journal.
 3. Every listed issue appears exactly once, as complete, patched or lost.
@@ -49,8 +50,9 @@ None.
 - Any repeatable failure of one request can be damage, even a 404, a hang or a 200 that's garbled.
   A 429 or a failure to connect never is. But 429s can leave a field unread, if they last for
   `--patience` while ids still come.
-- A run stops if it sees the list change. At the end it asks again for the ids around each place
-  where a change could have hidden an issue, and also stops if one of those can't be read any more.
+- A run stops if it sees the list change, even in a reply that only checks a failure. At the end it
+  asks again for the ids around each place where a change could have hidden an issue, and also stops
+  if one of those can't be read any more.
 - Requests go one at a time, with no credentials, and redirects aren't followed.
 - After an outage, the server is left alone for as long again, in case that was a rate limit.
 - Retry-After is obeyed, up to a day, unless its reply is bad gzip, whose headers the HTTP client

@@ -147,19 +147,26 @@ fn expect_all_that_is_readable(
       return
     }
 
-    found = crawl(plan, kept)
-    expect found.slots.size == tracker.records.size
-    for at, real in tracker.records {
-      expect found.slots[at].id()
-        == if is_readable(tracker, at, "id") { some(real.id) } else { none }
-      :issue(issue) = found.slots[at] else continue
-      for name, value in real.values {
-        if kept.has(real.id, name) { continue }
-        is_broken = weather is :broken_field(field, _, _) and field == name
-        expect issue.holes.has(name) == (is_broken or not is_readable(tracker, at, name))
-        expect issue.values.get(name)?.text()
-          == if issue.holes.has(name) { none } else { some(value.text()) }
-      }
+    expect_has_all_that_is_readable(crawl(plan, kept), tracker, weather, kept)
+  }
+}
+
+fn expect_has_all_that_is_readable(
+  found: Listing,
+  tracker: Tracker,
+  weather: Weather = :calm,
+  kept: Answers = Answers.new(),
+) {
+  expect found.slots.size == tracker.records.size
+  for at, real in tracker.records {
+    expect found.slots[at].id() == if is_readable(tracker, at, "id") { some(real.id) } else { none }
+    :issue(issue) = found.slots[at] else continue
+    for name, value in real.values {
+      if kept.has(real.id, name) { continue }
+      is_broken = weather is :broken_field(field, _, _) and field == name
+      expect issue.holes.has(name) == (is_broken or not is_readable(tracker, at, name))
+      expect issue.values.get(name)?.text()
+        == if issue.holes.has(name) { none } else { some(value.text()) }
     }
   }
 }
@@ -209,13 +216,30 @@ test "hiccups cost nothing while the tries outnumber them" (failing: List<Bool>)
   expect_all_that_is_readable(battered_tracker(), :hiccups(failing), 4, rounds)
 }
 
-test "a fourth round reads what hiccups hid for three" {
-  failing = List.filled_by(68, request => [37, 38, 50, 51, 64, 65, 66, 67].has(request))
-  with Server = FakeServer { tracker: battered_tracker(), weather: :hiccups(failing) } {
-    expect crawl(plan_with(4)).slots[3] is :unidentified(_)
-  }
+// Gives a hiccup to the first few requests for one query.
+shared type Stumbling { server: FakeServer, query: Query, hiccups: Int }
 
-  expect_all_that_is_readable(battered_tracker(), :hiccups(failing), 4, rounds: 4)
+Stumbling is Server {
+  fn get(edit self, query: Query) -> Server.get {
+    if query != @query or @hiccups == 0 { return :ok(@server.reply(query, Clock.now())) }
+    @hiccups -= 1
+    :ok(:failed(unavailable()))
+  }
+}
+
+// The fourth record can only be read backward, and three rounds try that eight times.
+test "a fourth round reads what hiccups hid for three" {
+  rounds = each(3, 4)
+  query = Query { offset: 3, limit: 1, direction: :desc, fields: [] }
+  with Server = Stumbling {
+    server: FakeServer { tracker: battered_tracker() },
+    query,
+    hiccups: 8,
+  } {
+    found = crawl(Plan { ..plan_with(4), rounds })
+    expect (found.slots[3] is :unidentified(_)) == (rounds == 3)
+    if rounds == 4 { expect_has_all_that_is_readable(found, battered_tracker()) }
+  }
 }
 
 type RequestNumber = Size where it < 150

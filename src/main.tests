@@ -706,7 +706,10 @@ test "--rounds says how often a damaged field is asked for, and --pause how far 
   (options, tries, pause) = each(("", 22, 500ms), ("--rounds 1 --pause 3s", 4, 3s))
   with_twenty_issues([quirk("tracker", :with_value("body", 5), status(500))], () => {
     expect_outcome(run_rescue(options), 0, "19 complete, 1 patched, 0 lost")
-    alone = Peers.asked.filter(asked => asked.query.fields == ["id", "body"])
+    alone = Peers.asked.filter(asked => {
+      asked.query.fields == ["id", "body"] and Peers.tracker.page(asked.query)?.issues[0].id == 5
+    })
+
     expect alone.size == tries
     expect pause <= alone[1].at - alone[0].at < pause + 100ms
   })

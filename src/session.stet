@@ -1,11 +1,12 @@
 // Tells a request's own failure from the server's. After a request fails, nothing else is asked
-// until a control request, which has worked before, works again. So however long an outage lasts,
-// it counts against at most one request.
+// until a control request works, which is for a record that has been given before. So however long
+// an outage lasts, it counts against at most one request.
 import system
 import tasks
 import ./api { Direction, Failure, Page, Query, Reply, Server }
 import ./listing { Fault, Issue }
 import ./replies
+import ./witnesses { Witness, Witnesses }
 
 const longest_wait: Duration = 1m
 
@@ -35,22 +36,19 @@ pub type Session {
   // The positions of the first and the last record of each page that was given.
   pub readonly page_ends: Set<Size> = Set(),
 
-  // For each list of fields, the latest request that gave a record with them.
-  controls: Map<List<Text>, Query> = Map(),
+  // The records that have given each field, by the fields of their controls: `[name]`, or `[]` for
+  // the id.
+  witnesses: Map<List<Text>, Witnesses> = Map(),
 
-  // How each query last failed, while its fields had no control.
+  // How many failures have been checked, so that a query's fields can take turns.
+  checks: Size = 0,
+
+  // How each query last failed, while some of its fields hadn't been given.
   failures: Map<Query, Failure> = Map(),
 }
-  claim every fields, control in @controls {
-    control.fields == fields and control.offset < @total and control.limit == 1
-  }
 
 pub spec fn Session.has_given(self, fields: [Text]) -> Bool {
-  @controls.has(fields) or @controls.has(@all_fields)
-}
-
-spec fn Session.has_given_each(self, fields: [Text]) -> Bool {
-  @has_given(fields) and every name in fields { @has_given([name]) }
+  every name in fields { @witnesses.has([name]) }
 }
 
 // It's the same list, and whatever the server had given, it still has.
@@ -61,15 +59,7 @@ pub spec fn Session.follows(self, earlier: Session) -> Bool {
 }
 
 // Only a field that no record has given can fail by a 429.
-pub spec fn Session.allows_busy(self, fields: [Text]) -> Bool {
-  not fields.is_empty() and not @has_given(fields)
-}
-
-spec fn is_control_for(control: Query, fields: [Text], session: Session) -> Bool {
-  control.offset < session.total
-    and control.limit == 1
-    and (control.fields == fields or control.fields == session.all_fields)
-}
+pub spec fn Session.allows_busy(self, fields: [Text]) -> Bool { not @has_given(fields) }
 
 pub fn Session.open(fields: [Text], timing: Timing) -> Session {
   claim if succeeds { replies.counted(result.total) and result.total > 0 }
@@ -138,15 +128,10 @@ pub fn Session.fetch(edit self, query: Query, retries: Int = 1) -> Answer {
     replies.failed(query, (old self).allows_busy(query.fields))
   }
 
-  // **Not an outage.** A failure is reported only once the server has answered again, and with a
-  // request for a record with the same fields, if it has ever given one.
-  claim if succeeds and result is :failed(_) {
-    last Server.get(control) returned :ok(:page(_))
-      and (not (old self).has_given(query.fields)
-        or is_control_for(control, query.fields, old self))
-  }
+  // **Not an outage.** A failure is reported only once the server has answered again.
+  claim if succeeds and result is :failed(_) { last Server.get returned :ok(:page(_)) }
 
-  claim if succeeds and result is :issues([_, ..]) { @has_given_each(query.fields) }
+  claim if succeeds and result is :issues([_, ..]) { @has_given(query.fields) }
 
   has_rested = @was_down
   var reply = @try_query(query, retries)
@@ -166,18 +151,14 @@ fn Session.try_query(edit self, query: Query, retries: Int) -> Reply {
   claim if succeeds and result is :page(page) {
     page.total == @total
       and api.is_page_for(query, page)
-      and (page.issues.is_empty() or @has_given_each(query.fields))
+      and (page.issues.is_empty() or @has_given(query.fields))
   }
 
   claim if succeeds and result is :failed(_) {
     replies.failed(query, (old self).allows_busy(query.fields))
   }
 
-  claim if succeeds and result is :failed(_) {
-    @controls == (old self).controls
-      and last Server.get(control) returned :ok(:page(_))
-      and (not @has_given(query.fields) or is_control_for(control, query.fields, self))
-  }
+  claim if succeeds and result is :failed(_) { last Server.get returned :ok(:page(_)) }
 
   var reply = @send(query)
 
@@ -193,12 +174,12 @@ fn Session.try_query(edit self, query: Query, retries: Int) -> Reply {
     :page(page) => {
       @check_total(page)
       @was_down = false
-      if query.offset < @total { @remember(query, page.issues.size) }
+      if query.offset < @total { @remember(query, page.issues) }
     }
     :failed(failure) => {
-      if @control_for(query.fields) is none { @failures[query] = failure }
+      if not @gives_all(query.fields) { @failures[query] = failure }
       wait_after(failure, 0s, @timing.patience)
-      @was_down = @wait_until_working(query.fields, failure)
+      @was_down = @wait_until_working(query, failure)
 
       // An overloaded server gets as long again, or the control could use up all that it can give.
       if @was_down { rest(Clock.monotonic() - @latest_end) }
@@ -213,8 +194,7 @@ fn Session.try_query(edit self, query: Query, retries: Int) -> Reply {
 // some field, or past its count. So once that's been waited for, a 429 is a failure of fields that
 // no record has given, or of such a page.
 fn Session.send(edit self, query: Query) -> Reply {
-  has_worked = query.fields.is_empty() or @control_for(query.fields) is not none
-  if has_worked and query.offset < @total { return ask(query, @timing, was_ignored) }
+  if @gives_all(query.fields) and query.offset < @total { return ask(query, @timing, was_ignored) }
 
   if @is_busy_for_a_field { return ask(query, @timing, was_unsent) }
 
@@ -224,26 +204,34 @@ fn Session.send(edit self, query: Query) -> Reply {
 
     // The patience is spent, so the control gets just one retry.
     wait_after(failure, 0s, @timing.patience)
-    control = if @control_for([]) is some(id_only) { id_only } else { empty_page() }
-    _ = ask(control, Timing { ..@timing, patience: @timing.pause }, _ => true)
+    _ = @wait_for([], Timing { ..@timing, patience: @timing.pause }, failure)
     @is_busy_for_a_field = true
   }
 
   reply
 }
 
-// `count` is how many records the query gave.
-fn Session.remember(edit self, query: Query, count: Size) {
-  require 1 <= count <= @total - query.offset
-  claim @follows(old self) and @has_given_each(query.fields)
+fn Session.remember(edit self, query: Query, issues: [Issue]) {
+  require 1 <= issues.size <= @total - query.offset
+  claim @follows(old self) and @has_given(query.fields)
 
-  @controls[query.fields] = Query { ..query, limit: 1 }
-  for name in query.fields {
-    @controls[[name]] = Query { ..query, limit: 1, fields: [name] }
-  }
+  @add_witnesses([], query, issues)
+  for name in query.fields { @add_witnesses([name], query, issues) }
 
   @page_ends.add(@counted_from(query.direction, query.offset))
-  @page_ends.add(@counted_from(query.direction, query.offset + count - 1))
+  @page_ends.add(@counted_from(query.direction, query.offset + issues.size - 1))
+}
+
+fn Session.add_witnesses(edit self, fields: [Text], query: Query, issues: [Issue]) {
+  for index, issue in issues {
+    position = @counted_from(query.direction, query.offset + index)
+    witness = Witness { id: issue.id, position, direction: query.direction }
+    if edit @witnesses.get(fields) is some(known) {
+      known.add(witness)
+    } else {
+      @witnesses[fields] = Witnesses(witness)
+    }
+  }
 }
 
 fn was_unsent(failure: Failure) -> Bool { failure.cause == :unsent }
@@ -255,18 +243,14 @@ fn Session.check_total(self, page: Page) {
   if page.total != @total { fail Stop.changed }
 }
 
-// An outage may spare the empty page, or the pages without some field. So only a record with the
-// same fields shows that a failure wasn't an outage.
-fn Session.control_for(self, fields: [Text]) -> read Query? {
-  @controls.get(@all_fields) else @controls.get(fields)
-}
-
 // Whether any record has come with this field.
 pub fn Session.gives(self, name: Text) -> Bool {
   claim result == @has_given([name])
 
-  @control_for([name]) is not none
+  @witnesses.has([name])
 }
+
+fn Session.gives_all(self, fields: [Text]) -> Bool { fields.all(name => @gives(name)) }
 
 // Looks for a record that gives its id. If none does, only time can tell damage from an outage, so
 // this goes on until the longest outage would be over.
@@ -371,24 +355,115 @@ fn Session.counted_from(self, direction: Direction, index: Size) -> Size {
 }
 
 // Returns whether the server was down.
-fn Session.wait_until_working(self, fields: [Text], failure: Failure) -> Bool {
-  if @control_for(fields) is some(control) { return wait_for(control, @timing, failure) }
-
-  // These catch most outages, and `wait_for_an_id` and `wait_for_fields` wait out the rest.
-  was_down = wait_for(empty_page(), @timing, failure)
-  id_only = @control_for([]) else return was_down
-  wait_for(id_only, @timing, failure) or was_down
+fn Session.wait_until_working(edit self, query: Query, failure: Failure) -> Bool {
+  @checks += 1
+  @wait_for(@control_fields(query), @timing, failure)
 }
 
-// Sends the control until it works, and returns whether it failed first. A 429 counts for that only
-// if the failure that's being checked was one too.
-fn wait_for(control: Query, timing: Timing, checked: Failure) -> Bool {
-  claim if succeeds { last Server.get(control) returned :ok(:page(_)) }
+// An outage may spare the empty page, or the pages without some field. So the control asks for one
+// of the query's fields, and for just the id if none of them has witnesses that can be relied on.
+// That catches most outages, and `wait_for_an_id` and `wait_for_fields` wait out the rest.
+fn Session.control_fields(self, query: Query) -> List<Text> {
+  names = query.fields.filter(name => {
+    known = @witnesses.get([name]) else return false
 
-  reply = ask(control, timing, failure => was_ignored(failure) and checked.cause != :busy)
+    // A lone witness may have gone bad. So it's waited for only if the failure is of just that
+    // field of another record, which is the kind that can be written down as damage.
+    is_one_field = query.limit == 1 and query.fields.size == 1
+    known.has_several()
+      or (is_one_field and not known.is_only(@counted_from(query.direction, query.offset)))
+  })
+
+  if names.is_empty() { [] } else { [names[@checks % names.size]] }
+}
+
+// Sends controls for these fields until one works, and returns whether one failed first. A 429
+// counts for that only if the failure that's being checked was one too.
+fn Session.wait_for(edit self, fields: [Text], timing: Timing, checked: Failure) -> Bool {
+  if not @witnesses.has(fields) { return wait_for_an_empty_page(timing, checked) }
+
+  (first, _) = @witnesses[fields].next()
+  first_failure = @ask_witness(first, fields, timing, failure => is_passed_over(failure, checked))
+    else return false
+  wait_after(first_failure, timing.pause, timing.patience)
+
+  var countdown = Countdown(timing), searched: Size = 0
+  loop {
+    (witness, is_new) = @witnesses[fields].next()
+    var failure = @ask_witness(witness, fields, timing, _ => false) else return true
+
+    // They've all had a turn, and may all have gone bad.
+    if not is_new and not asks_for_quiet(failure) {
+      failure = @find_witness(fields, edit searched, countdown, failure) else return true
+    }
+
+    if not countdown.has_time_after(failure) { fail outage(failure) }
+    countdown.wait_out(failure)
+  }
+}
+
+// Returns none if the record gives these fields again.
+fn Session.ask_witness(
+  edit self,
+  witness: Witness,
+  fields: [Text],
+  timing: Timing,
+  should_wait: fn(Failure) -> Bool,
+) -> Failure? {
+  match ask(@query_for(witness.position, witness.direction, fields), timing, should_wait) {
+    :page(page) => {
+      @check_total(page)
+      if page.issues[0].id != witness.id { fail Stop.changed }
+      none
+    }
+    :failed(failure) => failure
+  }
+}
+
+// Looks for another witness, newest first, and goes on from where the last search ended. Returns
+// none if there is one. It gives up at a record that fails, so as to spare a server that's down.
+fn Session.find_witness(
+  edit self,
+  fields: [Text],
+  edit searched: Size,
+  countdown: Countdown,
+  earlier: Failure,
+) -> Failure? {
+  if countdown.time_left() == 0s { return earlier }
+
+  position = @total - 1 - searched % @total
+  searched += 1
+  var query = @query_for(position, :asc, fields)
+  var reply = ask(query, @timing, _ => false)
+  if reply is :failed(failure) and not asks_for_quiet(failure) {
+    query = @query_for(position, :desc, fields)
+    reply = ask(query, @timing, _ => false)
+  }
+
+  match reply {
+    :page(page) => {
+      @check_total(page)
+      @add_witnesses(fields, query, page.issues)
+      none
+    }
+    :failed(failure) => failure
+  }
+}
+
+fn asks_for_quiet(failure: Failure) -> Bool { was_ignored(failure) or failure.retry_after > 0s }
+
+fn is_passed_over(failure: Failure, checked: Failure) -> Bool {
+  was_ignored(failure) and checked.cause != :busy
+}
+
+// Returns whether it failed first.
+fn wait_for_an_empty_page(timing: Timing, checked: Failure) -> Bool {
+  claim if succeeds { last Server.get returned :ok(:page(_)) }
+
+  reply = ask(empty_page(), timing, failure => is_passed_over(failure, checked))
   :failed(failure) = reply else return false
   wait_after(failure, timing.pause, timing.patience)
-  _ = ask(control, timing, _ => true)
+  _ = ask(empty_page(), timing, _ => true)
   true
 }
 
@@ -414,9 +489,7 @@ fn ask_until(limit: Countdown, query: Query, should_wait: fn(Failure) -> Bool) -
     :ok(reply) = Server.get(query) else fail Stop.down("the request was interrupted")
     :failed(failure) = reply else return reply
     if not should_wait(failure) or not countdown.has_time_after(failure) { return reply }
-
-    Log.line("waiting for the server: {system.unquoted_line(failure.fault)}")
-    countdown.rest(at_least: failure.retry_after)
+    countdown.wait_out(failure)
   }
 }
 
@@ -438,6 +511,11 @@ fn Countdown.has_time_after(self, failure: Failure) -> Bool {
 fn Countdown.rest(edit self, at_least: Duration = 0s) {
   rest(max(min(@delay, @time_left()), at_least))
   @delay = max(@delay, min(@delay * 2, longest_wait))
+}
+
+fn Countdown.wait_out(edit self, failure: Failure) {
+  Log.line("waiting for the server: {system.unquoted_line(failure.fault)}")
+  @rest(at_least: failure.retry_after)
 }
 
 // Waits for `delay`, or for longer if the server asked for that.

@@ -18,10 +18,18 @@ test "a failure that repeats is reported, and a hiccup isn't" {
 
 test "the request that meets an outage is sent again after it" {
   Server.weather = each(:outage(3, 20m), :body_outage(3, 20m))
+  Server.tracker.records[1].damaged = []
   var session = open()
   expect session.fetch(body_at(0)) is :issues([_])
+  expect session.fetch(body_at(1)) is :issues([_])
   expect session.fetch(body_at(0)) is :issues([_])
+}
+
+test "the only record that has given a field isn't waited for to check its own failure" {
+  var session = open()
   expect session.fetch(body_at(0)) is :issues([_])
+  Server.tracker.records[0].damaged = ["body"]
+  expect session.fetch(body_at(0)) is :failed("HTTP 500")
 }
 
 test "an outage that outlasts the patience stops the session" {
