@@ -31,7 +31,11 @@ shared type Servers {
 }
 
 // The first of the tracker's requests that a mishap hits.
-type Cue = request(Int) | asking(fields: List<Text>, offset: Size) | after_sending(Id, field: Text)
+type Cue =
+  | request(Int)
+  | asking(fields: List<Text>, offset: Size)
+  | reaching(field: Text, offset: Size)
+  | after_sending(Id, field: Text)
 
 type Mishap =
   | hiccup(FakeResponse)
@@ -44,6 +48,7 @@ fn Servers.is_due(self, cue: Cue, query: Query) -> Bool {
   match cue {
     :request(number) => @asked.size == number
     :asking(fields, offset) => query.fields == fields and query.offset == offset
+    :reaching(field, offset) => query.fields.has(field) and query.offset >= offset
     :after_sending(id, field) => @sent.has((id, field))
   }
 }
@@ -71,8 +76,9 @@ type Pages =
   | all
   | past_the_end
   | starting_at(offset: Size)
-  | naming(field: Text)          // Those that ask for this field, even past the end.
-  | with_any(field: Text)        // Those that have this field of any issue.
+  | naming(field: Text)  // Those that ask for this field, even past the end.
+  | with_any(field: Text)  // Those that have this field of any issue.
+  | with_comments  // Those that have an issue's comments, unless that's an empty list.
   | with_value(field: Text, Id)  // Those that have this field of this issue.
 
 fn Pages.has(self, query: Query, page: Page) -> Bool {
@@ -82,6 +88,8 @@ fn Pages.has(self, query: Query, page: Page) -> Bool {
     :starting_at(offset) => query.offset == offset
     :naming(field) => query.fields.has(field)
     :with_any(field) => query.fields.has(field) and not page.issues.is_empty()
+    :with_comments =>
+      page.issues.any(issue => (issue.values.get("comments")?.text() else "[]") != "[]")
     :with_value(field, id) => query.fields.has(field) and page.issues.any(issue => issue.id == id)
   }
 }
@@ -586,6 +594,31 @@ test "whatever the tracker sends is in the archive as its own, whatever goes bad
     for (sent_id, name) in Peers.sent {
       entry = entries.first_where(written => written.id == sent_id) else panic("no entry")
       expect name == "id" or entry.fields.get(name)?.source == "original"
+    }
+  })
+}
+
+// Of issues 1 to 110, just the even ones have comments. The others have `rest` after their titles.
+fn with_some_comments(rest: Str, scene: fn()) {
+  with_commented_issues(110, () => {
+    for edit real in Peers.tracker.records {
+      if real.id % 2 == 1 { real = record_with(real.id, "\{\"title\":\"new\"{rest}\}") }
+    }
+
+    scene()
+  })
+}
+
+test "an outage of comments is waited out or stops the run, though only some issues have any" {
+  outage = each(120s, 20m, 24h)
+  with_some_comments(each("", `,"comments":[]`), () => {
+    Peers.planned = [(:reaching("comments", 100), :outage(:with_comments, outage))]
+    run = run_with_fields("title,comments")
+    if outage == 120s {
+      expect_counts(run, 0, "110 listed, 110 complete, 0 patched, 0 lost")
+    } else {
+      expect run.exit_code == 3 and read_file("out.json") is none
+      expect run.stderr.ends_with("rescue: can't read the tracker: it kept failing: HTTP 503\n")
     }
   })
 }
