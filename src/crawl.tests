@@ -1,7 +1,8 @@
 import json
-import ./api { Failure, Server }
+import ./api { Failure, Page, Server }
 import ./fake_tracker {
-  Decay, FakeServer, Record, Tracker, Turnover, Weather, crash, garbled, record, unavailable,
+  Decay, FakeServer, Record, Tracker, Turnover, Weather, crash, garbled, has_text, record,
+  unavailable,
 }
 import ./samples { answers_of }
 
@@ -643,6 +644,72 @@ test "no issue is skipped, whichever two others come and go, and whenever they d
   }
 }
 
+// ## With a field that only some issues have
+
+// Of six issues, those at these positions have a body. The others have `blank`, or else no body.
+fn records_with_some_bodies(positions: [Int], blank: Text?) -> List<Record> {
+  var records = damaged_records([Damage.healthy; 6])
+  for at, edit real in records {
+    if positions.has(at) { continue }
+    _ = real.values.swap_remove("body")
+    if blank is some(text) { real.values["body"] = json.decode<json.RawJson>(text) }
+  }
+
+  records
+}
+
+test "an outage costs nothing, whichever issues it spares and whenever it begins" {
+  set_time_limit(120s)
+  blank: Text? = each(none, `""`, "null", "[ ]", "\{\}")
+  page_size = each(1, 4)
+  for number in 0..64 {
+    positions = [0, 1, 2, 3, 4, 5].filter(at => (number >> at) % 2 == 1)
+    tracker = Tracker { records: records_with_some_bodies(positions, blank) }
+    for first_request in 1..9 {
+      weather = Weather.text_outage(first_request, 4m, crash())
+      expect_all_that_is_readable(tracker, weather, page_size, rounds: 1, patience: 5m)
+    }
+  }
+}
+
+test "an outage that spares some issues costs nothing among damaged records either" (
+  issues: [(Damage, Body); 6],
+  first_request: RequestNumber,
+  looks_ahead: Bool,
+  page_size: SmallPage,
+) {
+  tracker = Tracker { records: records_with_bodies(issues), looks_ahead }
+  weather = Weather.text_outage(first_request, 4m, unavailable())
+  expect_all_that_is_readable(tracker, weather, page_size, patience: 5m)
+}
+
+test "once a body was given, an endless outage of bodies is never written down" {
+  set_time_limit(120s)
+  page_size = each(1, 4)
+  for number in 0..64 {
+    positions = [0, 1, 2, 3, 4, 5].filter(at => (number >> at) % 2 == 1)
+    tracker = Tracker { records: records_with_some_bodies(positions, "[]") }
+    for first_request in 1..9 {
+      weather = Weather.text_outage(first_request, 24h, crash())
+      with Server = FakeServer { tracker, weather } {
+        found = crawl(plan_with(page_size, patience: 10s)) catch :down(_) { continue }
+        expect found.fields_with_holes().is_empty()
+          or not found.slots.any(
+            slot => slot is :issue(issue) and has_text(Page { total: 1, issues: [issue] })
+          )
+      }
+    }
+  }
+}
+
+test "a field that's empty in every issue isn't waited for, unless it fails" {
+  var records = records_with_some_bodies([], "[]")
+  records[2].damaged = ["title"]
+  start = Clock.now()
+  expect_all_that_is_readable(Tracker { records }, :calm, 4, patience: 30m)
+  expect Clock.now() - start < 2m
+}
+
 // ## With records that go bad during the crawl
 
 type Body = written | empty | absent
@@ -839,6 +906,22 @@ test "a field isn't unread if one old record gives it, though that one's answer 
   kept = kept_of(records, List.filled_by(100, at => if at == 12 { :both } else { :title }))
   found = crawl(plan_with(100, patience: 10s), kept)
   expect found.unread_fault("body") is none and found.find(13)?.holes.size == 0
+}
+
+test "a later run waits out an outage of the only bodies that it needs" {
+  records = records_with_some_bodies([0, 2], "null")
+  kept = kept_of(records, [each(:title, :both), :both, :title, :both, :both, :both])
+  weather = Weather.text_outage(each(1..12), 4m, crash())
+  expect_all_that_is_readable(Tracker { records }, weather, 4, patience: 5m, kept: kept)
+}
+
+test "a later run asks for a kept body, and doesn't wait, to see that another is damaged" {
+  var records = records_with_some_bodies([0, 2], "null")
+  records[2].damaged = ["body"]
+  Server.tracker.records = records
+  start = Clock.now()
+  found = crawl(plan_with(4), kept_of(records, [:both, :both, :title, :both, :both, :both]))
+  expect found.find(30)?.holes.keys() == ["body"] and Clock.now() - start < 2m
 }
 
 test "a field that no record gives in a later run is unread just if some issue needs it" (

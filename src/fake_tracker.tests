@@ -66,6 +66,8 @@ pub type Weather =
   | locked(Id, until: Moment)  // Only the pages that have this issue fail.
   // Only the pages that have a record with this field fail, so the empty page is spared.
   | record_outage(first_request: Int, Duration, field: Text, Failure)
+  // Only the pages that have something in a body fail, so the issues without one are spared.
+  | text_outage(first_request: Int, Duration, Failure)
   // Each page that has a record with this field gets a 503, unless its damage crashes it first.
   | field_unavailable(field: Text)
   // Each request that names this field fails for good, unless it's past the end and that's spared.
@@ -116,6 +118,11 @@ pub fn FakeServer.reply(edit self, query: Query, now: Moment) -> Reply {
   :failed(crash())
 }
 
+// Whether any of the page's bodies is a string with something in it.
+pub fn has_text(page: Page) -> Bool {
+  page.issues.any(issue => issue.values.get("body") is some(body) and body.text().contains("body"))
+}
+
 pub fn crash() -> Failure { Failure { cause: :crashed, fault: "HTTP 500" } }
 
 pub fn garbled() -> Failure { Failure { cause: :crashed, fault: "not a page of issues" } }
@@ -126,6 +133,7 @@ fn FakeServer.passing_failure(edit self, query: Query, now: Moment) -> Failure? 
   if @weather is :outage(first, time)
         | :body_outage(first, time)
         | :record_outage(first, time, _, _)
+        | :text_outage(first, time, _)
       and @requests == first {
     @down_until = now + time
   }
@@ -143,6 +151,10 @@ fn FakeServer.passing_failure(edit self, query: Query, now: Moment) -> Failure? 
     :record_outage(_, _, field, failure) => {
       is_hit = query.offset < @tracker.records.size and (field == "id" or query.fields.has(field))
       if now < @down_until and is_hit { return failure }
+      false
+    }
+    :text_outage(_, _, failure) => {
+      if now < @down_until and @tracker.page(query) is some(page) and has_text(page) { return failure }
       false
     }
     :field_unavailable(field) => (field == "id" or query.fields.has(field))
