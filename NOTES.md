@@ -10,7 +10,8 @@ None.
    sends in a run for a requested field of a listed issue counts as read, with or without a journal.
 3. Every listed issue appears exactly once, as complete, patched or lost.
 4. Every field names its true source, and the list of losses has all that's missing and no more.
-5. A hiccup or an outage is never written down as damage, up to `--rounds` and `--patience`.
+5. A hiccup or an outage is never written down as damage, up to `--rounds`, `--patience` and the
+   limits that README.md gives.
 6. An archive is written whole or not at all, and never over an earlier one.
 7. Exit 0 never comes with an empty archive, when a field failed for all of the tracker's issues, or
    when the tracker sent a record past its count.
@@ -45,6 +46,9 @@ None.
 - A field that no record has given is asked for, newest record first, for `--patience`, and then
   twice more from each direction for every issue. If that gives nothing, it's unread, and gets no
   `--rounds`. The run stops only if every requested field is unread, with a 503 for most records.
+- If a field has only come empty, and fails for some issue, it's asked for until a record gives
+  something in it, or `--patience` is over. It then gets its `--rounds`. With a journal, the issues
+  that had something in it are asked too.
 - The mirror is trusted to be the same project, with the same ids. It's read first and in full, and
   its own damage is worked around in the same way.
 - Any repeatable failure of one request can be damage, even a 404, a hang or a 200 that's garbled.

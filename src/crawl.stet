@@ -4,7 +4,7 @@ import ./api { Query }
 import ./gaps
 import ./listing { Fault, Id, Issue, Listing, Slot }
 import ./replies
-import ./session { Answer, Session, Timing }
+import ./session { Answer, Countdown, Session, Timing }
 
 const pauses_between_rounds = 20
 
@@ -92,6 +92,7 @@ pub fn crawl(plan: Plan, kept: Answers = Answers.new()) -> Listing {
   }
 
   given = find_given_fields(edit server, edit found, edit history, plan, kept)
+  wait_for_content(edit server, edit found, edit history, given, plan.timing, kept)
   spec before_rounds = server
   for round in 0..plan.rounds {
     invariant server.follows(before_rounds) and found.slots.size == total
@@ -602,6 +603,69 @@ spec fn has_only_added_holes(
               and kept.holds(issue.id, name)
               and replies.withheld(before.slots, at, [name], allows_busy: true))
         })
+  }
+}
+
+// A field that has only come empty may be down for just the issues that have something in it, and
+// no control can tell. So its holes are asked for until some record gives something, or the longest
+// outage would be over.
+fn wait_for_content(
+  edit server: Session,
+  edit found: Listing,
+  edit history: FaultHistory,
+  given: [Text],
+  timing: Timing,
+  kept: Answers,
+) {
+  require found.slots.size == server.total
+  claim server.follows(old server) and has_only_filled_holes(old found, found)
+  claim if succeeds { fills_only_given(old found, found, given, server) }
+
+  var countdown = Countdown(timing), names = doubted_fields(server, found, given)
+  while not names.is_empty() and countdown.time_left() > 0s {
+    invariant server.follows(old server) and has_only_filled_holes(old found, found)
+    invariant fills_only_given(old found, found, given, server)
+    invariant every name in names { given.has(name) }
+
+    _ = read_holes(edit server, edit found, edit history, names, retries: 1)
+    for name in doubted_fields(server, found, names) {
+      ask_for_kept_content(edit server, found, name, kept, countdown)
+    }
+
+    names = doubted_fields(server, found, names)
+    if names.is_empty() { return }
+    Log.line("waiting for the server: no record gives anything in its {names[0]}")
+    countdown.rest()
+  }
+}
+
+// The fields that have holes, and have only come empty.
+fn doubted_fields(server: Session, found: Listing, names: [Text]) -> List<Text> {
+  claim every name in result { names.has(name) }
+
+  with_holes = found.fields_with_holes()
+  names.filter(name => with_holes.has(name) and not server.has_content(name))
+}
+
+// Asks for a field in the issues for which something is kept in it, until one gives something.
+fn ask_for_kept_content(
+  edit server: Session,
+  found: Listing,
+  name: Text,
+  kept: Answers,
+  countdown: Countdown,
+) {
+  require found.slots.size == server.total
+  claim server.follows(old server)
+
+  for position, slot in found.slots {
+    invariant server.follows(old server)
+
+    id = slot.id() else continue
+    if kept.get(id, name) is some(:value(value)) and not listing.is_blank(value) {
+      _ = read_one(edit server, found, position, [name], retries: 1)
+      if server.has_content(name) or countdown.time_left() == 0s { return }
+    }
   }
 }
 

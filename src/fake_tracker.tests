@@ -154,7 +154,10 @@ fn FakeServer.passing_failure(edit self, query: Query, now: Moment) -> Failure? 
       false
     }
     :text_outage(_, _, failure) => {
-      if now < @down_until and @tracker.page(query) is some(page) and has_text(page) { return failure }
+      if now < @down_until and @tracker.page(query) is some(page) and has_text(page) {
+        return failure
+      }
+
       false
     }
     :field_unavailable(field) => (field == "id" or query.fields.has(field))

@@ -26,6 +26,20 @@ pub fn Issue.unread(id: Id, fields: [Text], fault: Str) -> Issue {
   issue
 }
 
+// Whether the issue has this field, with something in it.
+pub fn Issue.has_content(self, name: Str) -> Bool {
+  @values.get(name) is some(value) and not is_blank(value)
+}
+
+// Whether it's null, "", [] or {}. A server may give those without looking where the field is
+// stored.
+pub fn is_blank(value: RawJson) -> Bool {
+  text = value.text()
+  if text.strip_prefix("[") is some(rest) { return rest.trim_start().starts_with("]") }
+  if text.strip_prefix("\{") is some(rest) { return rest.trim_start().starts_with("\}") }
+  text == "null" or text == `""`
+}
+
 pub fn Issue.has_hole_in(self, names: [Text]) -> Bool { names.any(name => @holes.has(name)) }
 
 // A slot is `unidentified` while not even its id has been read.

@@ -226,10 +226,11 @@ fn Session.add_witnesses(edit self, fields: [Text], query: Query, issues: [Issue
   for index, issue in issues {
     position = @counted_from(query.direction, query.offset + index)
     witness = Witness { id: issue.id, position, direction: query.direction }
+    has_content = fields.any(name => issue.has_content(name))
     if edit @witnesses.get(fields) is some(known) {
-      known.add(witness)
+      known.add(witness, has_content)
     } else {
-      @witnesses[fields] = Witnesses(witness)
+      @witnesses[fields] = Witnesses(witness, has_content)
     }
   }
 }
@@ -248,6 +249,16 @@ pub fn Session.gives(self, name: Text) -> Bool {
   claim result == @has_given([name])
 
   @witnesses.has([name])
+}
+
+// Whether any record has come with something in this field.
+pub fn Session.has_content(self, name: Text) -> Bool {
+  @witnesses.get([name]) is some(known) and known.has_content
+}
+
+// Whether a control for these fields works, if it gets this issue.
+fn Session.is_vouched_for(self, fields: [Text], issue: Issue) -> Bool {
+  fields.all(name => issue.has_content(name) or not @has_content(name))
 }
 
 fn Session.gives_all(self, fields: [Text]) -> Bool { fields.all(name => @gives(name)) }
@@ -414,7 +425,8 @@ fn Session.ask_witness(
     :page(page) => {
       @check_total(page)
       if page.issues[0].id != witness.id { fail Stop.changed }
-      none
+      if @is_vouched_for(fields, page.issues[0]) { return none }
+      Failure { cause: :crashed, fault: "a field that was given came empty" }
     }
     :failed(failure) => failure
   }
@@ -429,25 +441,29 @@ fn Session.find_witness(
   countdown: Countdown,
   earlier: Failure,
 ) -> Failure? {
-  if countdown.time_left() == 0s { return earlier }
+  for _ in 0..@total {
+    if countdown.time_left() == 0s { break }
 
-  position = @total - 1 - searched % @total
-  searched += 1
-  var query = @query_for(position, :asc, fields)
-  var reply = ask(query, @timing, _ => false)
-  if reply is :failed(failure) and not asks_for_quiet(failure) {
-    query = @query_for(position, :desc, fields)
-    reply = ask(query, @timing, _ => false)
-  }
-
-  match reply {
-    :page(page) => {
-      @check_total(page)
-      @add_witnesses(fields, query, page.issues)
-      none
+    position = @total - 1 - searched % @total
+    searched += 1
+    var query = @query_for(position, :asc, fields)
+    var reply = ask(query, @timing, _ => false)
+    if reply is :failed(failure) and not asks_for_quiet(failure) {
+      query = @query_for(position, :desc, fields)
+      reply = ask(query, @timing, _ => false)
     }
-    :failed(failure) => failure
+
+    match reply {
+      :page(page) => {
+        @check_total(page)
+        @add_witnesses(fields, query, page.issues)
+        if @is_vouched_for(fields, page.issues[0]) { return none }
+      }
+      :failed(failure) => return failure
+    }
   }
+
+  earlier
 }
 
 fn asks_for_quiet(failure: Failure) -> Bool { was_ignored(failure) or failure.retry_after > 0s }
@@ -494,13 +510,13 @@ fn ask_until(limit: Countdown, query: Query, should_wait: fn(Failure) -> Bool) -
 }
 
 // Waits that grow longer, until the patience runs out. `delay` is the next one.
-type Countdown { deadline: MonotonicTime, delay: Duration }
+pub type Countdown { deadline: MonotonicTime, delay: Duration }
 
-fn Countdown.new(timing: Timing) -> Countdown {
+pub fn Countdown.new(timing: Timing) -> Countdown {
   Countdown { deadline: Clock.monotonic() + timing.patience, delay: timing.pause }
 }
 
-fn Countdown.time_left(self) -> Duration { max(@deadline - Clock.monotonic(), 0s) }
+pub fn Countdown.time_left(self) -> Duration { max(@deadline - Clock.monotonic(), 0s) }
 
 // Whether another try can start in time, after the wait that the server asked for.
 fn Countdown.has_time_after(self, failure: Failure) -> Bool {
@@ -508,7 +524,7 @@ fn Countdown.has_time_after(self, failure: Failure) -> Bool {
   time_left > 0s and failure.retry_after <= time_left
 }
 
-fn Countdown.rest(edit self, at_least: Duration = 0s) {
+pub fn Countdown.rest(edit self, at_least: Duration = 0s) {
   rest(max(min(@delay, @time_left()), at_least))
   @delay = max(@delay, min(@delay * 2, longest_wait))
 }

@@ -1,5 +1,8 @@
 // The records that have given one field, or their ids. Asking one of them again shows whether the
 // server can still give that. They take turns, since any of them may have gone bad.
+//
+// An outage of a field may spare the records that have nothing in it. So those count only until one
+// comes that has.
 import ./api { Direction }
 import ./listing { Id }
 
@@ -10,12 +13,27 @@ const stride = 7919
 pub data Witness { id: Id, position: Size, direction: Direction }
 
 // The first `used` records have had a turn.
-pub type Witnesses { records: List<Witness>, used: Size = 0, repeats: Size = 0 }
+pub type Witnesses {
+  pub readonly has_content: Bool,
+  records: List<Witness>,
+  used: Size = 0,
+  repeats: Size = 0,
+}
   claim not @records.is_empty() and @used <= @records.size
 
-pub fn Witnesses.new(first: Witness) -> Witnesses { Witnesses { records: [first] } }
+pub fn Witnesses.new(first: Witness, has_content: Bool) -> Witnesses {
+  Witnesses { has_content, records: [first] }
+}
 
-pub fn Witnesses.add(edit self, witness: Witness) { @records.push(witness) }
+pub fn Witnesses.add(edit self, witness: Witness, has_content: Bool) {
+  claim @has_content == (old @has_content or has_content)
+
+  if has_content == @has_content {
+    @records.push(witness)
+  } else if has_content {
+    self = Witnesses(witness, has_content)
+  }
+}
 
 // Whether the record at this position is the only one.
 pub fn Witnesses.is_only(self, position: Size) -> Bool {

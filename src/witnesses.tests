@@ -1,7 +1,7 @@
 fn witnesses_at(positions: [Size]) -> Witnesses {
   all = positions.map(position => Witness { id: position + 1, position, direction: :asc })
-  var witnesses = Witnesses(all[0])
-  for witness in all[1..] { witnesses.add(witness) }
+  var witnesses = Witnesses(all[0], has_content: true)
+  for witness in all[1..] { witnesses.add(witness, has_content: true) }
   witnesses
 }
 
