@@ -25,6 +25,8 @@ shared type Servers {
   down_after: Id? = none,   // Once it has sent a field of this issue, everything gets a 503.
   is_down: Bool = false,
   down_at_request: Int? = none,
+  has_proxy: Bool = false,  // It keeps each of the tracker's 200s for 120 s, whatever it's told.
+  cached: Map<Query, (Moment, FakeResponse)> = Map(),
   planned: List<(Cue, Mishap)> = [],
   outages: List<(Pages, Moment)> = [],  // These pages of the tracker get a 503 until then.
   sent: Set<(Id, Text)> = Set(),        // Each field that the tracker has answered for an issue.
@@ -96,50 +98,58 @@ fn Pages.has(self, query: Query, page: Page) -> Bool {
 
 Servers is Peers {
   fn respond(edit self, request: PeerRequest) -> FakeResponse {
-    expect request.route == ["GET", "issues"]
+    expect request.route == ["GET", "issues"] and request.header("cache-control") == "no-cache"
+    expect request.query.keys() == ["offset", "limit", "order", "fields"]
     @requests += 1
 
     query = query_of(request) else panic("a malformed query")
-    if request.peer == "tracker" {
-      @asked.push(Asked { query, at: request.at })
-      @start_mishaps(query)
-      if query.limit > 1 and @full_page_responses.pop() is some(response) { return response }
-    }
+    if request.peer != "tracker" or not @has_proxy { return @answer(request, query) }
 
-    if @next_response.take() is some(response) { return response }
-    if @is_down or (@down_at_request is some(first) and @requests >= first) {
-      return FakeResponse { status: 503 }
-    }
-
-    server = if request.peer == "tracker" { @tracker } else { @mirror }
-    page = server.page(query) else return FakeResponse { status: 500 }
-    @is_down = page.issues.any(issue => issue.id == @down_after and not issue.values.is_empty())
-    for quirk in @quirks {
-      if quirk.role == request.peer and quirk.pages.has(query, page) { return quirk.response }
-    }
-
-    if not page.issues.is_empty() and Clock.now() < @no_records_until {
-      return FakeResponse { status: 503 }
-    }
-
-    if request.peer == "tracker" {
-      if @outages.any(((pages, end)) => Clock.now() < end and pages.has(query, page)) {
-        return FakeResponse { status: 503 }
-      }
-
-      for issue in page.issues { @sent.extend(query.fields.map(name => (issue.id, name))) }
-    }
-
-    issues = page.issues.map(issue => {
-      var members = json.object().put("id", issue.id)
-      for name, value in issue.values { members = members.json(name, value) }
-      members.finish()
-    })
-
-    FakeResponse {
-      body: json.object().put("total", page.total).raw_list("issues", issues).finish(),
-    }
+    if @cached.get(query) is some((at, response)) and request.at < at + 120s { return response }
+    response = @answer(request, query)
+    if response.status == 200 { @cached[query] = (request.at, response) }
+    if response.status == 503 { status(502) } else { response }
   }
+}
+
+fn Servers.answer(edit self, request: PeerRequest, query: Query) -> FakeResponse {
+  if request.peer == "tracker" {
+    @asked.push(Asked { query, at: request.at })
+    @start_mishaps(query)
+    if query.limit > 1 and @full_page_responses.pop() is some(response) { return response }
+  }
+
+  if @next_response.take() is some(response) { return response }
+  if @is_down or (@down_at_request is some(first) and @requests >= first) {
+    return FakeResponse { status: 503 }
+  }
+
+  server = if request.peer == "tracker" { @tracker } else { @mirror }
+  page = server.page(query) else return FakeResponse { status: 500 }
+  @is_down = page.issues.any(issue => issue.id == @down_after and not issue.values.is_empty())
+  for quirk in @quirks {
+    if quirk.role == request.peer and quirk.pages.has(query, page) { return quirk.response }
+  }
+
+  if not page.issues.is_empty() and Clock.now() < @no_records_until {
+    return FakeResponse { status: 503 }
+  }
+
+  if request.peer == "tracker" {
+    if @outages.any(((pages, end)) => Clock.now() < end and pages.has(query, page)) {
+      return FakeResponse { status: 503 }
+    }
+
+    for issue in page.issues { @sent.extend(query.fields.map(name => (issue.id, name))) }
+  }
+
+  issues = page.issues.map(issue => {
+    var members = json.object().put("id", issue.id)
+    for name, value in issue.values { members = members.json(name, value) }
+    members.finish()
+  })
+
+  FakeResponse { body: json.object().put("total", page.total).raw_list("issues", issues).finish() }
 }
 
 fn query_of(request: PeerRequest) -> Query? {
@@ -620,6 +630,30 @@ test "an outage of comments is waited out or stops the run, though only some iss
       expect run.exit_code == 3 and read_file("out.json") is none
       expect run.stderr.ends_with("rescue: can't read the tracker: it kept failing: HTTP 503\n")
     }
+  })
+}
+
+test "an outage is waited out behind a proxy that repeats old replies" {
+  with_twenty_issues([], () => {
+    Peers.has_proxy = true
+    Peers.tracker.records[9].damaged = ["title"]
+    Peers.planned = [(:asking(["id", "body"], 9), :outage(each(:all, :with_any("body")), 60s))]
+    expect_outcome(run_rescue(), 0, "19 complete, 1 patched, 0 lost")
+    expect Peers.planned.is_empty()
+      and archived("issues")[9].contains(
+        `"title":{"source":"mirror","value":"old"},"body":{"source":"original","value":"body 10"}`
+      )
+  })
+}
+
+// The proxy has kept the control for issue 2's body by the time that issue 3's is asked for.
+test "an outage is waited out behind a proxy, though the list is too short for a new witness" {
+  with_commented_issues(3, () => {
+    Peers.has_proxy = true
+    (Peers.tracker.records[1].damaged, Peers.tracker.records[2].damaged) = (["body"], ["title"])
+    Peers.planned = [(:asking(["id", "body"], 2), :outage(:all, 60s))]
+    expect_counts(run_rescue(), 0, "3 listed, 1 complete, 2 patched, 0 lost")
+    expect archived("issues")[2].contains(`"body":{"source":"original","value":"new 3"}`)
   })
 }
 
