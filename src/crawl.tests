@@ -644,6 +644,51 @@ test "no issue is skipped, whichever two others come and go, and whenever they d
   }
 }
 
+// ## Behind a cache
+
+fn expect_all_behind_a_cache(tracker: Tracker, weather: Weather, cache_time: Duration) {
+  with Server = FakeServer { tracker, weather, cache_time } {
+    expect_has_all_that_is_readable(crawl(plan_with(4, patience: 5m)), tracker)
+  }
+}
+
+test "an outage costs nothing behind a cache, whenever it begins" {
+  set_time_limit(120s)
+  damage: List<Damage> = each(
+    [:healthy],
+    [:healthy, :bad_body, :bad_title],
+    [:healthy, :bad_body, :healthy, :healthy, :destroyed, :bad_title, :healthy],
+  )
+  tracker = Tracker { records: damaged_records(damage), looks_ahead: each(false, true) }
+  cache_time = each(2m, forever)
+  for first_request in 1..150 {
+    expect_all_behind_a_cache(tracker, :outage(first_request, 4m), cache_time)
+  }
+}
+
+test "an outage costs nothing behind a cache, however the list is damaged" (
+  damage: [Damage; 5],
+  looks_ahead: Bool,
+  first_request: RequestNumber,
+) {
+  tracker = Tracker { records: damaged_records(damage), looks_ahead }
+  expect_all_behind_a_cache(tracker, :outage(first_request, 4m), forever)
+}
+
+test "an outage that spares the empty page costs nothing behind a cache, given enough issues" {
+  set_time_limit(120s)
+  healthy = List.filled(30, Damage.healthy)
+  tracker = Tracker { records: damaged_records(healthy + [Damage.bad_body, :bad_title] + healthy) }
+  for first_request in 10..100 {
+    for weather in [
+      Weather.record_outage(first_request, 4m, "id", unavailable()),
+      Weather.text_outage(first_request, 4m, crash()),
+    ] {
+      expect_all_behind_a_cache(tracker, weather, forever)
+    }
+  }
+}
+
 // ## With a field that only some issues have
 
 // Of six issues, those at these positions have a body. The others have `blank`, or else no body.

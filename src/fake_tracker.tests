@@ -89,6 +89,8 @@ pub shared data FakeServer {
   weather: Weather = :calm,
   turnover: Turnover? = none,
   decay: Decay? = none,
+  cache_time: Duration = 0s,  // A proxy repeats each page for this long, and isn't counted.
+  cache: Map<Query, (Moment, Page)> = Map(),
   requests: Int = 0,
   down_until: Moment = Moment.epoch(),
 }
@@ -98,6 +100,15 @@ pub FakeServer is Server {
 }
 
 pub fn FakeServer.reply(edit self, query: Query, now: Moment) -> Reply {
+  if @cache_time == 0s { return @own_reply(query, now) }
+  if @cache.get(query) is some((at, page)) and now - at < @cache_time { return :page(page) }
+
+  reply = @own_reply(query, now)
+  if reply is :page(page) { @cache[query] = (now, page) }
+  reply
+}
+
+fn FakeServer.own_reply(edit self, query: Query, now: Moment) -> Reply {
   @requests += 1
   if @turnover is some(turnover) and turnover.request == @requests {
     _ = @tracker.records.remove(turnover.deleted)
