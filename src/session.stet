@@ -1,6 +1,9 @@
 // Tells a request's own failure from the server's. After a request fails, nothing else is asked
 // until a control request works, which is for a record that has been given before. So however long
 // an outage lasts, it counts against at most one request.
+//
+// A cache may repeat any reply that it has seen. So each check needs the answer to a request that
+// has never been answered before.
 import system
 import tasks
 import ./api { Direction, Failure, Page, Query, Reply, Server }
@@ -42,6 +45,7 @@ pub type Session {
 
   // How many failures have been checked, so that a query's fields can take turns.
   checks: Size = 0,
+  empty_pages: Size = 0,  // How many have been used as controls.
 
   // How each query last failed, while some of its fields hadn't been given.
   failures: Map<Query, Failure> = Map(),
@@ -233,6 +237,10 @@ fn Session.add_witnesses(edit self, fields: [Text], query: Query, issues: [Issue
       @witnesses[fields] = Witnesses(witness, has_content)
     }
   }
+
+  if query.limit == 1 and query.fields == fields {
+    @witnesses[fields].note_answer(@counted_from(query.direction, query.offset), query.direction)
+  }
 }
 
 fn was_unsent(failure: Failure) -> Bool { failure.cause == :unsent }
@@ -368,7 +376,9 @@ fn Session.counted_from(self, direction: Direction, index: Size) -> Size {
 // Returns whether the server was down.
 fn Session.wait_until_working(edit self, query: Query, failure: Failure) -> Bool {
   @checks += 1
-  @wait_for(@control_fields(query), @timing, failure)
+  check = @wait_for(@control_fields(query), @timing, failure)
+  if check.is_new { return check.was_down }
+  @wait_for_an_empty_page(@timing, failure) or check.was_down
 }
 
 // An outage may spare the empty page, or the pages without some field. So the control asks for one
@@ -388,24 +398,31 @@ fn Session.control_fields(self, query: Query) -> List<Text> {
   if names.is_empty() { [] } else { [names[@checks % names.size]] }
 }
 
-// Sends controls for these fields until one works, and returns whether one failed first. A 429
-// counts for that only if the failure that's being checked was one too.
-fn Session.wait_for(edit self, fields: [Text], timing: Timing, checked: Failure) -> Bool {
-  if not @witnesses.has(fields) { return wait_for_an_empty_page(timing, checked) }
+// `was_down` is whether a control failed first, and `is_new` whether the one that worked can't have
+// come from a cache.
+data Check { was_down: Bool, is_new: Bool }
 
-  (first, _) = @witnesses[fields].next()
+// Sends controls for these fields until one works.
+fn Session.wait_for(edit self, fields: [Text], timing: Timing, checked: Failure) -> Check {
+  if not @witnesses.has(fields) {
+    return Check { was_down: @wait_for_an_empty_page(timing, checked), is_new: true }
+  }
+
+  (first, is_first_new) = @witnesses[fields].next()
   first_failure = @ask_witness(first, fields, timing, failure => is_passed_over(failure, checked))
-    else return false
+    else return Check { was_down: false, is_new: is_first_new }
   wait_after(first_failure, timing.pause, timing.patience)
 
-  var countdown = Countdown(timing), searched: Size = 0
+  var countdown = Countdown(timing), unsearched = @total
   loop {
     (witness, is_new) = @witnesses[fields].next()
-    var failure = @ask_witness(witness, fields, timing, _ => false) else return true
+    var failure = @ask_witness(witness, fields, timing, _ => false)
+      else return Check { was_down: true, is_new }
 
     // They've all had a turn, and may all have gone bad.
     if not is_new and not asks_for_quiet(failure) {
-      failure = @find_witness(fields, edit searched, countdown, failure) else return true
+      failure = @find_witness(fields, edit unsearched, countdown, failure)
+        else return Check { was_down: true, is_new: false }
     }
 
     if not countdown.has_time_after(failure) { fail outage(failure) }
@@ -425,6 +442,7 @@ fn Session.ask_witness(
     :page(page) => {
       @check_total(page)
       if page.issues[0].id != witness.id { fail Stop.changed }
+      @witnesses[fields].note_answer(witness.position, witness.direction)
       if @is_vouched_for(fields, page.issues[0]) { return none }
       Failure { cause: :crashed, fault: "a field that was given came empty" }
     }
@@ -432,24 +450,21 @@ fn Session.ask_witness(
   }
 }
 
-// Looks for another witness, newest first, and goes on from where the last search ended. Returns
-// none if there is one. It gives up at a record that fails, so as to spare a server that's down.
+// Looks for another witness among the first `unsearched` records, newest first, and returns none if
+// it finds one. It breaks off at a record that fails, so as to spare a server that's down.
 fn Session.find_witness(
   edit self,
   fields: [Text],
-  edit searched: Size,
+  edit unsearched: Size,
   countdown: Countdown,
   earlier: Failure,
 ) -> Failure? {
-  for _ in 0..@total {
-    if countdown.time_left() == 0s { break }
-
-    position = @total - 1 - searched % @total
-    searched += 1
-    var query = @query_for(position, :asc, fields)
+  while unsearched > 0 and countdown.time_left() > 0s {
+    unsearched -= 1
+    var query = @query_for(unsearched, :asc, fields)
     var reply = ask(query, @timing, _ => false)
     if reply is :failed(failure) and not asks_for_quiet(failure) {
-      query = @query_for(position, :desc, fields)
+      query = @query_for(unsearched, :desc, fields)
       reply = ask(query, @timing, _ => false)
     }
 
@@ -468,18 +483,21 @@ fn Session.find_witness(
 
 fn asks_for_quiet(failure: Failure) -> Bool { was_ignored(failure) or failure.retry_after > 0s }
 
+// A 429 shows that the server was down only if the failure that's being checked was one too.
 fn is_passed_over(failure: Failure, checked: Failure) -> Bool {
   was_ignored(failure) and checked.cause != :busy
 }
 
-// Returns whether it failed first.
-fn wait_for_an_empty_page(timing: Timing, checked: Failure) -> Bool {
+// Returns whether it failed first. There's no end of these pages, so it's always a new one.
+fn Session.wait_for_an_empty_page(edit self, timing: Timing, checked: Failure) -> Bool {
   claim if succeeds { last Server.get returned :ok(:page(_)) }
 
-  reply = ask(empty_page(), timing, failure => is_passed_over(failure, checked))
+  @empty_pages += 1
+  control = Query { ..empty_page(), offset: api.past_the_end + @empty_pages }
+  reply = ask(control, timing, failure => is_passed_over(failure, checked))
   :failed(failure) = reply else return false
   wait_after(failure, timing.pause, timing.patience)
-  _ = ask(empty_page(), timing, _ => true)
+  _ = ask(control, timing, _ => true)
   true
 }
 

@@ -18,6 +18,9 @@ pub type Witnesses {
   records: List<Witness>,
   used: Size = 0,
   repeats: Size = 0,
+
+  // The controls that have been answered, and so may be in a cache, by position and direction.
+  answered: Set<(Size, Direction)> = Set(),
 }
   claim not @records.is_empty() and @used <= @records.size
 
@@ -31,7 +34,7 @@ pub fn Witnesses.add(edit self, witness: Witness, has_content: Bool) {
   if has_content == @has_content {
     @records.push(witness)
   } else if has_content {
-    self = Witnesses(witness, has_content)
+    (@has_content, @records, @used) = (true, [witness], 0)
   }
 }
 
@@ -42,12 +45,24 @@ pub fn Witnesses.is_only(self, position: Size) -> Bool {
 
 pub fn Witnesses.has_several(self) -> Bool { not @is_only(@records[0].position) }
 
-// Returns the one whose turn it is, and whether that's its first.
+pub fn Witnesses.note_answer(edit self, position: Size, direction: Direction) {
+  @answered.add((position, direction))
+}
+
+fn Witnesses.was_answered(self, position: Size, direction: Direction) -> Bool {
+  @answered.has((position, direction))
+}
+
+// Returns the one whose turn it is, and whether it's new. The new ones all come first.
 pub fn Witnesses.next(edit self) -> (Witness, Bool) {
-  if @used < @records.size {
+  // No cache can have the reply to a new witness's control.
+  claim if result.1 { not @was_answered(result.0.position, result.0.direction) }
+
+  while @used < @records.size {
     @records.swap(@used, @used + @used * stride % (@records.size - @used))
+    witness = @records[@used]
     @used += 1
-    return (@records[@used - 1], true)
+    if not @was_answered(witness.position, witness.direction) { return (witness, true) }
   }
 
   @repeats += 1
