@@ -86,14 +86,38 @@ pub fn Answers.add(edit self, id: Id, name: Text, take answer: FieldAnswer) {
 
 // Fills each of the listing's holes for which there's an answer.
 pub fn Answers.fill_holes(self, edit found: Listing) {
+  // **Sent is read.** No hole is left where there's an answer, and nothing else changes.
+  claim found.has_uncounted_issues == (old found).has_uncounted_issues
+  claim found.slots.size == (old found).slots.size
+  claim every at, slot in found.slots { @fills_slot((old found).slots[at], slot) }
+
   for position in 0..found.slots.size {
+    invariant found.slots.size == (old found).slots.size
+
     :issue(issue) = found.slots[position] else continue
     if issue.holes.is_empty() { continue }
     found.put(position, @with_holes_filled(issue)) catch _ { panic("an id changed") }
   }
 }
 
+spec fn Answers.fills_slot(self, before: Slot, after: Slot) -> Bool {
+  :issue(known) = before else return identical(after, before)
+  after is :issue(issue) and @fills(known, issue)
+}
+
+spec fn Answers.fills(self, known: Issue, issue: Issue) -> Bool {
+  issue.id == known.id and issue.is_id_inferred == known.is_id_inferred and every name: Text {
+    if known.holes.has(name) {
+      known.values.has(name) or is_restored(@get(known.id, name), known, issue, name)
+    } else {
+      not issue.holes.has(name) and identical(issue.values.get(name), known.values.get(name))
+    }
+  }
+}
+
 fn Answers.with_holes_filled(self, known: Issue) -> Issue {
+  claim @fills(known, result)
+
   var issue = Issue { id: known.id, is_id_inferred: known.is_id_inferred, values: known.values }
   for name, fault in known.holes {
     match @get(known.id, name) {

@@ -151,7 +151,8 @@ spec fn is_read_from(body: [u8], query: Query, page: Page) -> Bool {
 spec fn is_good(body: [u8], query: Query) -> Bool {
   body.utf8() is some(text)
     and json.try_decode<WirePage>(text) is some(wire)
-    and 1 <= wire.issues.size <= min(query.limit, wire.total - query.offset)
+    and (1 <= wire.issues.size <= min(query.limit, wire.total - query.offset)
+      or (wire.issues.size == 1 and wire.total > 0 and query == just_past(wire.total)))
     and every members in wire.issues { has_id(members) }
 }
 

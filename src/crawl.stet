@@ -92,19 +92,10 @@ pub fn crawl(plan: Plan, kept: Answers = Answers.new()) -> Listing {
   }
 
   given = find_given_fields(edit server, edit found, edit history, plan, kept)
-  wait_for_content(edit server, edit found, edit history, given, plan.timing, kept)
-  spec before_rounds = server
-  for round in 0..plan.rounds {
-    invariant server.follows(before_rounds) and found.slots.size == total
-    invariant is_as_sent(found.slots, total, plan.fields, kept)
-    invariant ids_were_withheld(found.slots) and whole_records_failed(found.slots, plan.fields)
-    invariant round == 0 or every name in given { holes_were_withheld(found.slots, name, false) }
-    invariant every name in plan.fields { given.has(name) or is_settled(found.slots, name) }
-
-    plan.rest_before(round)
-    if read_holes(edit server, edit found, edit history, given, plan.retries_in(round)) { break }
-  }
-
+  read_given_fields(edit server, edit found, edit history, given, plan, kept)
+  prove is_as_sent(found.slots, total, plan.fields, kept)
+  prove ids_were_withheld(found.slots) and whole_records_failed(found.slots, plan.fields)
+  prove every name in plan.fields { given.has(name) or is_settled(found.slots, name) }
   prove every name in plan.fields {
     holes_were_withheld(found.slots, name, listing.is_unread(found.slots, name))
   } by {
@@ -122,7 +113,17 @@ pub fn crawl(plan: Plan, kept: Answers = Answers.new()) -> Listing {
 // Whether there's a record just past the server's count. If that page keeps failing, the count is
 // believed.
 fn has_uncounted_issues(edit server: Session, plan: Plan) -> Bool {
+  spec query = api.just_past((old server).total)
+  claim if succeeds {
+    (any api.Server.get(asked) returned :ok(:page(page)) {
+      asked == query and page.total == (old server).total and page.issues.is_empty() != result
+    }) or (not result and replies.failed(query, allows_busy: true))
+  }
+
   for round in 0..plan.rounds {
+    invariant server.total == (old server).total
+    invariant round == 0 or replies.failed(api.just_past(server.total), allows_busy: true)
+
     plan.rest_before(round)
     answer = server.fetch(api.just_past(server.total), plan.retries_in(round))
     if answer is :issues(issues) { return not issues.is_empty() }
@@ -473,6 +474,12 @@ fn find_given_fields(
   prove every name in plan.fields { needed.has(name) or is_hole_in_none(found.slots, name) }
 
   given = needed.filter(name => server.gives(name))
+  prove every name in needed {
+    given.has(name) or (missing.has(name) and not server.has_given([name]))
+  }
+
+  prove every name in needed { given.has(name) or is_hole_in_all(found.slots, name) }
+  prove every name in needed { given.has(name) or is_settled(found.slots, name) }
   if given.is_empty() and needed == plan.fields { server.check_is_available() }
   given
 }
@@ -603,6 +610,34 @@ spec fn has_only_added_holes(
               and kept.holds(issue.id, name)
               and replies.withheld(before.slots, at, [name], allows_busy: true))
         })
+  }
+}
+
+// Fills the holes in these fields that can be filled.
+fn read_given_fields(
+  edit server: Session,
+  edit found: Listing,
+  edit history: FaultHistory,
+  given: [Text],
+  plan: Plan,
+  kept: Answers,
+) {
+  require found.slots.size == server.total
+  proved require every name in given { server.has_given([name]) }
+  claim server.follows(old server) and has_only_filled_holes(old found, found)
+  claim if succeeds { fills_only_given(old found, found, given, server) }
+  claim if succeeds {
+    every name in given { holes_were_withheld(found.slots, name, false) }
+  }
+
+  wait_for_content(edit server, edit found, edit history, given, plan.timing, kept)
+  for round in 0..plan.rounds {
+    invariant server.follows(old server) and has_only_filled_holes(old found, found)
+    invariant fills_only_given(old found, found, given, server)
+    invariant round == 0 or every name in given { holes_were_withheld(found.slots, name, false) }
+
+    plan.rest_before(round)
+    if read_holes(edit server, edit found, edit history, given, plan.retries_in(round)) { break }
   }
 }
 

@@ -181,6 +181,8 @@ fn add_entry(edit kept: Kept, take entry: Entry) {
 
 // There's no buffer, so an entry survives a kill as soon as this returns.
 fn Journal.write(edit self, entry: Entry) {
+  claim before io.File.write_at(_, at, contents) { at == 0 and contents == first_line.bytes }
+
   match @ending {
     :no_first_line => {
       @file.write_at(0, first_line)

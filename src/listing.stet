@@ -208,6 +208,9 @@ pub fn Listing.push(edit self, take issue: Issue) {
 // Replaces a slot with what is now known of its issue.
 pub fn Listing.put(edit self, position: Size, take issue: Issue) {
   require position < @slots.size
+  claim @slots.size == (old @slots).size and every at, slot in @slots {
+    identical(slot, if at == position and succeeds { :issue(old issue) } else { (old @slots)[at] })
+  }
 
   if not @fits(position, issue.id) { fail OutOfOrder { id: issue.id } }
   @positions[issue.id] = position

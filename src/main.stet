@@ -34,7 +34,7 @@ claim never uses files except [
   io.File.sync,
 ]
 
-claim before io.File.write_at(_, at, contents) { at == 0 and contents == journal.first_line.bytes }
+claim never uses io.File.write_at except [Journal.write]
 
 claim before io.save_new(_, contents) {
   not io.save_new called and any Archive.json(_) returned text { contents == text.bytes }

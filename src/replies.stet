@@ -32,6 +32,16 @@ pub spec fn sent(id: Id, name: Text, value: read RawJson?) -> Bool {
   }
 }
 
+// The server was asked for this field and sent some record, which had something in it if that's
+// needed.
+pub spec fn gave_field(name: Text, needs_content: Bool) -> Bool {
+  any Server.get(query) returned :ok(:page(page)) {
+    query.fields.has(name)
+      and page.issues.first() is some(issue)
+      and (issue.has_content(name) or not needs_content)
+  }
+}
+
 pub spec fn counted(total: Int) -> Bool {
   any Server.get returned :ok(:page(page)) { page.total == total }
 }

@@ -52,14 +52,31 @@ pub type Session {
 }
 
 pub spec fn Session.has_given(self, fields: [Text]) -> Bool {
-  every name in fields { @witnesses.has([name]) }
+  if fields.size == 1 {
+    @witnesses.has(fields)
+  } else {
+    every name in fields { @witnesses.has([name]) }
+  }
 }
 
 // It's the same list, and whatever the server had given, it still has.
 pub spec fn Session.follows(self, earlier: Session) -> Bool {
   @total == earlier.total and @all_fields == earlier.all_fields and every fields: List<Text> {
-    if earlier.has_given(fields) { @has_given(fields) }
+    if earlier.witnesses.get(fields) is some(known) {
+      @witnesses.get(fields) is some(now) and (now.has_content or not known.has_content)
+    }
   }
+}
+
+// The query is for just this field of one record, and some other record has given that field.
+spec fn Session.has_witness_for(self, query: Query, name: Text) -> Bool {
+  query.limit == 1
+    and query.offset < @total
+    and query.fields == [name]
+    and @witnesses.get([name]) is some(known)
+    and not known.is_only(
+      if query.direction == :asc { query.offset } else { @total - 1 - query.offset }
+    )
 }
 
 // Only a field that no record has given can fail by a 429.
@@ -129,11 +146,13 @@ pub fn Session.fetch(edit self, query: Query, retries: Int = 1) -> Answer {
   }
 
   claim if succeeds and result is :failed(_) {
-    replies.failed(query, (old self).allows_busy(query.fields))
+    replies.failed(query, (old self).allows_busy(query.fields) or query.offset >= @total)
   }
 
-  // **Not an outage.** A failure is reported only once the server has answered again.
-  claim if succeeds and result is :failed(_) { last Server.get returned :ok(:page(_)) }
+  // A failure is reported only if it's the latest, and has been checked.
+  claim if succeeds and result is :failed(_) {
+    last Session.try_query(_, query) returned :failed(_) and last Server.get returned :ok(:page(_))
+  }
 
   claim if succeeds and result is :issues([_, ..]) { @has_given(query.fields) }
 
@@ -159,16 +178,31 @@ fn Session.try_query(edit self, query: Query, retries: Int) -> Reply {
   }
 
   claim if succeeds and result is :failed(_) {
-    replies.failed(query, (old self).allows_busy(query.fields))
+    replies.failed(query, (old self).allows_busy(query.fields) or query.offset >= @total)
   }
 
+  // **Not an outage.** A failure counts only once the server has answered again. If it's of one
+  // field that another record has given, the server has also given that field again, and with
+  // something in it if it ever did.
   claim if succeeds and result is :failed(_) { last Server.get returned :ok(:page(_)) }
+  claim if succeeds and result is :failed(_) {
+    every name in query.fields {
+      if (old self).has_witness_for(query, name) {
+        after Session.send returned _ { replies.gave_field(name, (old self).has_content(name)) }
+      }
+    }
+  }
 
   var reply = @send(query)
 
   // No control comes between the tries, or a server that fails every other request would fail every
   // try and pass every control.
   for _ in 0..retries {
+    invariant @follows(old self)
+    invariant if (old self).has_given(query.fields) and query.offset < @total {
+      identical(self, old self)
+    }
+
     :failed(failure) = reply else break
     wait_after(failure, @timing.pause, @timing.patience)
     reply = @send(query)
@@ -198,6 +232,11 @@ fn Session.try_query(edit self, query: Query, retries: Int) -> Reply {
 // some field, or past its count. So once that's been waited for, a 429 is a failure of fields that
 // no record has given, or of such a page.
 fn Session.send(edit self, query: Query) -> Reply {
+  claim @follows(old self)
+  claim if (old self).has_given(query.fields) and query.offset < @total {
+    identical(self, old self)
+  }
+
   if @gives_all(query.fields) and query.offset < @total { return ask(query, @timing, was_ignored) }
 
   if @is_busy_for_a_field { return ask(query, @timing, was_unsent) }
@@ -218,15 +257,30 @@ fn Session.send(edit self, query: Query) -> Reply {
 fn Session.remember(edit self, query: Query, issues: [Issue]) {
   require 1 <= issues.size <= @total - query.offset
   claim @follows(old self) and @has_given(query.fields)
+  claim every name in query.fields {
+    if issues.any(issue => issue.has_content(name)) { @has_content(name) }
+  }
 
   @add_witnesses([], query, issues)
-  for name in query.fields { @add_witnesses([name], query, issues) }
+  for done, name in query.fields {
+    invariant @follows(old self)
+    invariant every earlier in query.fields[..done] {
+      @witnesses.has([earlier])
+        and (@has_content(earlier) or not issues.any(issue => issue.has_content(earlier)))
+    }
+
+    @add_witnesses([name], query, issues)
+  }
 
   @page_ends.add(@counted_from(query.direction, query.offset))
   @page_ends.add(@counted_from(query.direction, query.offset + issues.size - 1))
 }
 
 fn Session.add_witnesses(edit self, fields: [Text], query: Query, issues: [Issue]) {
+  require not issues.is_empty()
+  claim @follows(old self) and @witnesses.has(fields)
+  claim if fields is [name] and issues.any(issue => issue.has_content(name)) { @has_content(name) }
+
   for index, issue in issues {
     position = @counted_from(query.direction, query.offset + index)
     witness = Witness { id: issue.id, position, direction: query.direction }
@@ -375,6 +429,16 @@ fn Session.counted_from(self, direction: Direction, index: Size) -> Size {
 
 // Returns whether the server was down.
 fn Session.wait_until_working(edit self, query: Query, failure: Failure) -> Bool {
+  claim @follows(old self)
+  claim if succeeds { last Server.get returned :ok(:page(_)) }
+  claim if succeeds {
+    every name in query.fields {
+      if (old self).has_witness_for(query, name) {
+        replies.gave_field(name, (old self).has_content(name))
+      }
+    }
+  }
+
   @checks += 1
   check = @wait_for(@control_fields(query), @timing, failure)
   if check.is_new { return check.was_down }
@@ -402,8 +466,16 @@ fn Session.control_fields(self, query: Query) -> List<Text> {
 // come from a cache.
 data Check { was_down: Bool, is_new: Bool }
 
+spec fn Session.was_vouched_for(self, fields: [Text]) -> Bool {
+  every name in fields { replies.gave_field(name, @has_content(name)) }
+}
+
 // Sends controls for these fields until one works.
 fn Session.wait_for(edit self, fields: [Text], timing: Timing, checked: Failure) -> Check {
+  claim @follows(old self)
+  claim if succeeds { last Server.get returned :ok(:page(_)) }
+  claim if succeeds and (old self).witnesses.has(fields) { (old self).was_vouched_for(fields) }
+
   if not @witnesses.has(fields) {
     return Check { was_down: @wait_for_an_empty_page(timing, checked), is_new: true }
   }
@@ -415,6 +487,8 @@ fn Session.wait_for(edit self, fields: [Text], timing: Timing, checked: Failure)
 
   var countdown = Countdown(timing), unsearched = @total
   loop {
+    invariant @follows(old self)
+
     (witness, is_new) = @witnesses[fields].next()
     var failure = @ask_witness(witness, fields, timing, _ => false)
       else return Check { was_down: true, is_new }
@@ -438,6 +512,11 @@ fn Session.ask_witness(
   timing: Timing,
   should_wait: fn(Failure) -> Bool,
 ) -> Failure? {
+  claim @follows(old self)
+  claim if succeeds and result is none {
+    last Server.get returned :ok(:page(_)) and (old self).was_vouched_for(fields)
+  }
+
   match ask(@query_for(witness.position, witness.direction, fields), timing, should_wait) {
     :page(page) => {
       @check_total(page)
@@ -459,7 +538,14 @@ fn Session.find_witness(
   countdown: Countdown,
   earlier: Failure,
 ) -> Failure? {
+  claim @follows(old self)
+  claim if succeeds and result is none {
+    last Server.get returned :ok(:page(_)) and (old self).was_vouched_for(fields)
+  }
+
   while unsearched > 0 and countdown.time_left() > 0s {
+    invariant @follows(old self)
+
     unsearched -= 1
     var query = @query_for(unsearched, :asc, fields)
     var reply = ask(query, @timing, _ => false)
@@ -490,6 +576,7 @@ fn is_passed_over(failure: Failure, checked: Failure) -> Bool {
 
 // Returns whether it failed first. There's no end of these pages, so it's always a new one.
 fn Session.wait_for_an_empty_page(edit self, timing: Timing, checked: Failure) -> Bool {
+  claim @follows(old self)
   claim if succeeds { last Server.get returned :ok(:page(_)) }
 
   @empty_pages += 1
