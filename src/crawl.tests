@@ -835,6 +835,33 @@ test "a record that goes bad costs no other, on any list" (
   expect_no_cost_to_others(tracker, Decay { request, position, field: field.name }, page_size)
 }
 
+// Only the first record can give a title, and once the second is destroyed, only backward.
+test "the search for another witness gets past many records that fail" {
+  damage: List<Damage> = [
+    :healthy,
+    :healthy,
+    :healthy,
+    :bad_title,
+    :healthy,
+    :destroyed,
+    :healthy,
+    :bad_title,
+  ]
+  records = records_with_bodies(damage.map(kind => (kind, Body.written)))
+  decay = Decay { request: 4, position: 1, field: "id" }
+  expect_no_cost_to_others(Tracker { records, looks_ahead: true }, decay, 1)
+}
+
+test "the only witness may go bad in an outage, which is asked little while it lasts" {
+  Server.tracker.records = healthy_records(5)
+  Server.weather = :outage(3, 10m)
+  Server.decay = Decay { request: 3, position: 4, field: "id" }
+  expect crawl(plan_with(2)).ids() == [1, 2, 3, 4]
+  expect Server.get.calls.count(
+    call => call.result is :ok(:failed(Failure { cause: :unavailable, .. }))
+  ) < 40
+}
+
 fn may_stop(stop: session.Stop, before: Tracker, after: Tracker) -> Bool {
   match stop {
     // An id that can't be read any more may have moved.

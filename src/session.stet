@@ -16,6 +16,9 @@ const longest_wait: Duration = 1m
 // Each search for the total goes this many records further in from both ends of the list.
 const search_step = 16
 
+// Between two waits, a search for a witness goes past this many records that fail.
+const most_failed_records = 16
+
 // `pause` is the first wait after a failure, and `patience` is the longest outage to wait out.
 pub data Timing { pause: Duration, patience: Duration }
 
@@ -530,7 +533,7 @@ fn Session.ask_witness(
 }
 
 // Looks for another witness among the first `unsearched` records, newest first, and returns none if
-// it finds one. It breaks off at a record that fails, so as to spare a server that's down.
+// it finds one. It soon breaks off if requests fail, so as to spare a server that's in trouble.
 fn Session.find_witness(
   edit self,
   fields: [Text],
@@ -543,6 +546,10 @@ fn Session.find_witness(
     last Server.get returned :ok(:page(_)) and (old self).was_vouched_for(fields)
   }
 
+  if unsearched == 0 { return earlier }
+  if ask(@new_empty_page(), @timing, _ => false) is :failed(failure) { return failure }
+
+  var failed_records = 0
   while unsearched > 0 and countdown.time_left() > 0s {
     invariant @follows(old self)
 
@@ -560,7 +567,10 @@ fn Session.find_witness(
         @add_witnesses(fields, query, page.issues)
         if @is_vouched_for(fields, page.issues[0]) { return none }
       }
-      :failed(failure) => return failure
+      :failed(failure) => {
+        failed_records += 1
+        if asks_for_quiet(failure) or failed_records == most_failed_records { return failure }
+      }
     }
   }
 
@@ -574,13 +584,18 @@ fn is_passed_over(failure: Failure, checked: Failure) -> Bool {
   was_ignored(failure) and checked.cause != :busy
 }
 
-// Returns whether it failed first. There's no end of these pages, so it's always a new one.
+// There's no end of these pages, so no cache has the next one.
+fn Session.new_empty_page(edit self) -> Query {
+  @empty_pages += 1
+  Query { ..empty_page(), offset: api.past_the_end + @empty_pages }
+}
+
+// Returns whether it failed first.
 fn Session.wait_for_an_empty_page(edit self, timing: Timing, checked: Failure) -> Bool {
   claim @follows(old self)
   claim if succeeds { last Server.get returned :ok(:page(_)) }
 
-  @empty_pages += 1
-  control = Query { ..empty_page(), offset: api.past_the_end + @empty_pages }
+  control = @new_empty_page()
   reply = ask(control, timing, failure => is_passed_over(failure, checked))
   :failed(failure) = reply else return false
   wait_after(failure, timing.pause, timing.patience)
