@@ -83,6 +83,28 @@ count. If that page is empty, or fails in all the `--rounds`, the count is belie
 goes unseen if the first uncounted record is damaged,** or the server won't send it. The mirror's
 count is always believed.
 
+## Telling an outage from damage
+
+After a request fails, a control request has to work before anything else is asked. It asks for one
+of the same fields, from a record that gave something in it, and those records take turns. Once
+they've all had one, the rest of the list is searched too. If no control works within `--patience`,
+the run stops with exit 3. Where the replies can't tell, these rules decide:
+
+- **A field that fails wherever it had something in it is down,** even if that's just one record,
+  which has gone bad. So if only two issues have comments, and one is damaged and the other goes bad
+  after it's read, the run stops. So it does if all of the twenty or so records that it tries within
+  the default `--patience` have gone bad.
+- **A field that has only come empty gets `--patience`, and its failures are then damage.** So an
+  outage that starts before the first issue with comments is read, and outlasts `--patience`, is
+  written down as damage, and the exit code may be 0. Empty means left out, `null`, `""`, `[]` or
+  `{}`. Any other value, such as `0` or `{"count":0}`, is taken to show that the field works.
+- **A reply is taken to be fresh if this run hasn't had an answer to that request before.** Each
+  check ends with one, which is an empty page at a new offset when no such record is left. So behind
+  a cache that ignores `Cache-Control: no-cache`, an outage of the whole server is always seen,
+  unless the cache has those replies from another run. One that spares the empty page is seen only
+  while new records last. Each damaged field uses up about eight, and so does an outage's first
+  minute. Such a cache can also hide a change in the list.
+
 ## The archive
 
 [test/expected.json](test/expected.json) is a small, whole example.
@@ -127,11 +149,14 @@ answers at once, and little more memory.
   forward request failed, and the backward one failed or gave a record that can't be this one. A
   failure to connect doesn't count, and nor does a 429, unless the field is unread.
 - A record that gave no id was also asked for by itself with every field, and failed.
-- A failure counts only once the server has answered a later request. If it has given those fields
-  before, that request asks for them too. But the issue that it asks about may have nothing in them,
-  so **an outage of one field can still be taken for damage** (see [REVIEWS.md](REVIEWS.md)).
+- A failure counts only once the server has answered a later request. If it's of one field of one
+  record, and another record is known to have given that field, the server has also given the field
+  since. It had something in it, if it ever had before. Keeping track of which records gave a field
+  is only tested. So is which values are empty, and that the reply isn't a cache's.
+- The tracker is taken to have uncounted issues only if it sent a record just past the same count.
+  If it isn't, that page came empty, or was asked for and failed.
 - Ids and values come only from a reply with status 200, and only the requested fields are taken. A
-  200 with a well-formed page that isn't empty is never taken for a failure.
+  200 with a well-formed page that isn't empty is never taken for a garbled one.
 
 These trust the HTTP client and the JSON parser, and how a request becomes a URL is only tested.
 They don't say that the list stood still between requests, or that a field was tried more than once
@@ -140,11 +165,14 @@ from each direction.
 **Proved,** of the archive:
 
 - Each issue that the tracker lists in this run has exactly one entry, and no id appears twice.
-- A value read from the original is kept unchanged, even an empty one. If the journal already has
-  the tracker's answer for that field, the entry has that answer instead, as the original's. A new
-  answer never changes or removes one that was loaded from the journal.
-- A mirror's value is used exactly where the original failed, the journal has no answer from the
-  tracker, and the mirror gave that field for the same id.
+- A value that the run holds from the original is kept unchanged, even an empty one. If the journal
+  already has the tracker's answer for that field, the entry has that answer instead, as the
+  original's. A new answer never changes or removes one that was loaded from the journal.
+- Each answer to a request for a single record is remembered, whatever the request was for, and no
+  field is left as failed if it has such an answer. That the run holds all of each longer page is
+  only tested.
+- A mirror's value is used exactly where the original's field is left as failed, the journal has no
+  answer from the tracker, and the mirror gave that field for the same id.
 - Each issue's status agrees with its fields' sources, and each count in the summary is the number
   of issues with that status.
 - `lost_fields` has every field that's marked lost, once, and no other.
@@ -160,15 +188,16 @@ from each direction.
   that had none, and left an id for every other record in that gap. They go by rising position.
 - If all the pairs could be true together, then each one for a lost record is used.
 - The archive is saved at most once, and only under a name that's free. The exit code is then 1 if
-  it lists a loss or an unread field of the original, and otherwise 0. A rescue that fails exits
-  with a higher code.
+  it lists a loss, an unread field of the original or uncounted issues, and otherwise 0. A rescue
+  that fails exits with a higher code.
 - Exit 0 never comes with an archive that has no issues, or in which some field is patched or lost
   for every issue. But a field that the server leaves out is no loss, so **a misspelled name in
   `--fields` can exit 0 with nothing saved for it.**
 
 These are about the archive in memory, and writing it as JSON is only tested. So is joining the
 steps up: giving the tracker and the mirror the right roles, inferring ids before and after the
-pairs, and adding the mirror's kept answers to what was read of it.
+pairs, passing every reply to be remembered and using those last, passing on that there are
+uncounted issues, and adding the mirror's kept answers to what was read of it.
 
 **Proved,** of the journal's file: once it's open, the only writes are its first line, at the start,
 and additions at the end.
@@ -178,7 +207,11 @@ and additions at the end.
 - That all that's readable is read, and that outages and hiccups aren't taken for damage. That's
   compared with a model, for every way to damage four records and under many patterns of failure,
   including outages that spare the empty page or hit only one field, failures that come in a
-  repeating pattern, and rate limits that give no 429.
+  repeating pattern, and rate limits that give no 429. So are outages that spare the issues with
+  nothing in a field, and outages behind a cache.
+- That a record that goes bad during a run costs no other. That's tried on small lists, for each
+  record at each of the first 49 requests. That whatever the tracker sent of it is in the archive.
+- That a count that's too low is reported, whichever request meets a hiccup or an outage.
 - That an unread field costs no other field, whichever way it fails, and how long it takes. That the
   true count is found on a server that sometimes counts 0.
 - That the options and Retry-After are obeyed.
@@ -204,4 +237,4 @@ and the last round five times, and the server is then shown to be working. Raise
 very unsteady server. If no record at all gives an id, or some field, the run first keeps trying for
 `--patience`, which is 15 minutes by default. An unread field costs that, and then one `--pause` and
 about 20 requests for each issue. It doesn't stop the run, unless all the requested fields get 503s.
-A long outage of a field that was given earlier in that run does stop it.
+A long outage of a field does stop it, if something was given in that field earlier in that run.

@@ -1,5 +1,7 @@
 # Reviews
 
+The four bugs below have since been fixed, and a `total` that's too low is now reported.
+
 ## 2027-01-09, at 82d2215
 One bug was found. All of this was run through the built program, against servers on real sockets:
 
