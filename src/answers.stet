@@ -92,8 +92,6 @@ pub fn Answers.fill_holes(self, edit found: Listing) {
   claim every at, slot in found.slots { @fills_slot((old found).slots[at], slot) }
 
   for position in 0..found.slots.size {
-    invariant found.slots.size == (old found).slots.size
-
     :issue(issue) = found.slots[position] else continue
     if issue.holes.is_empty() { continue }
     found.put(position, @with_holes_filled(issue)) catch _ { panic("an id changed") }
@@ -148,8 +146,6 @@ fn Answers.restore(self, take found: Listing, names: [Text]) -> Listing {
   claim @restores(old found, result, names)
 
   for position in 0..found.slots.size {
-    invariant found.slots.size == (old found).slots.size
-
     :issue(issue) = found.slots[position] else continue
     row = @row(issue.id)
     if names.all(name => row.agrees_with(issue, name)) { continue }

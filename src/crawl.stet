@@ -121,9 +121,6 @@ fn has_uncounted_issues(edit server: Session, plan: Plan) -> Bool {
   }
 
   for round in 0..plan.rounds {
-    invariant server.total == (old server).total
-    invariant round == 0 or replies.failed(api.just_past(server.total), allows_busy: true)
-
     plan.rest_before(round)
     answer = server.fetch(api.just_past(server.total), plan.retries_in(round))
     if answer is :issues(issues) { return not issues.is_empty() }
@@ -694,8 +691,6 @@ fn ask_for_kept_content(
   claim server.follows(old server)
 
   for position, slot in found.slots {
-    invariant server.follows(old server)
-
     id = slot.id() else continue
     if kept.get(id, name) is some(:value(value)) and not listing.is_blank(value) {
       _ = read_one(edit server, found, position, [name], retries: 1)

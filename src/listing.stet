@@ -234,8 +234,6 @@ pub fn Listing.add_holes(edit self, name: Text, faults: Map<Size, Fault>) {
   }
 
   for position in 0..@slots.size {
-    invariant only_adds_holes(old @slots, @slots, name)
-
     fault = faults.get(position) else continue
     if edit @slots[position] is :issue(issue) { issue.holes[name] = fault }
   }
