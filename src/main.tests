@@ -822,6 +822,21 @@ test "after a stop the journal is named, and no address is tied to one that keep
   })
 }
 
+test "a server that can't be reached is named, whatever the options" {
+  with_servers(() => {
+    for (options, named) in [
+      ("--fields title,comments --rounds 1", "kept failing"),
+      ("--fields body,comments --journal late.journal", "late.journal"),
+      ("--fields body,comments --mirror http://127.0.0.1:1/old --journal late.journal", "mirror"),
+      ("--identify 2=8,3=5", "tracker"),
+    ] {
+      run = run_command("http://127.0.0.1:1/api a.json {options} --patience 1s")
+      expect run.exit_code == 3 and run.stdout == "" and run.stderr.contains(named)
+      expect read_file("a.json") is none
+    }
+  })
+}
+
 test "a journal that can't be used is refused before any request or change" {
   (archive, file, exit_code, named) = each(
     ("a.json", "shopping.txt", 2, "shopping.txt"),
