@@ -149,10 +149,11 @@ answers at once, and little more memory.
   forward request failed, and the backward one failed or gave a record that can't be this one. A
   failure to connect doesn't count, and nor does a 429, unless the field is unread.
 - A record that gave no id was also asked for by itself with every field, and failed.
-- A failure counts only once the server has answered a later request. If it's of one field of one
-  record, and another record is known to have given that field, the server has also given the field
-  since. It had something in it, if it ever had before. Keeping track of which records gave a field
-  is only tested. So is which values are empty, and that the reply isn't a cache's.
+- A failure counts only once the server has answered a later request, and with a record if it has
+  given one before. If the failure is of one field of one record, and another record is known to have
+  given that field, the server has also given the field since. It had something in it, if it ever had
+  before. Keeping track of which records gave what is only tested. So is which values are empty, and
+  that the reply isn't a cache's.
 - The tracker is taken to have uncounted issues only if it sent a record just past the same count.
   If it isn't, that page came empty, or was asked for and failed.
 - Ids and values come only from a reply with status 200, and only the requested fields are taken. A

@@ -32,6 +32,10 @@ pub spec fn sent(id: Id, name: Text, value: read RawJson?) -> Bool {
   }
 }
 
+pub spec fn gave_a_record() -> Bool {
+  any Server.get returned :ok(:page(page)) { not page.issues.is_empty() }
+}
+
 // The server was asked for this field and sent some record, which had something in it if that's
 // needed.
 pub spec fn gave_field(name: Text, needs_content: Bool) -> Bool {

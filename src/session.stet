@@ -184,10 +184,14 @@ fn Session.try_query(edit self, query: Query, retries: Int) -> Reply {
     replies.failed(query, (old self).allows_busy(query.fields) or query.offset >= @total)
   }
 
-  // **Not an outage.** A failure counts only once the server has answered again. If it's of one
-  // field that another record has given, the server has also given that field again, and with
-  // something in it if it ever did.
+  // **Not an outage.** A failure counts only once the server has answered again, and with a record
+  // if it has ever given one. If the failure is of one field that another record has given, the
+  // server has also given that field again, and with something in it if it ever did.
   claim if succeeds and result is :failed(_) { last Server.get returned :ok(:page(_)) }
+  claim if succeeds and result is :failed(_) and (old self).witnesses.has([]) {
+    after Session.send returned _ { replies.gave_a_record() }
+  }
+
   claim if succeeds and result is :failed(_) {
     every name in query.fields {
       if (old self).has_witness_for(query, name) {
@@ -259,14 +263,14 @@ fn Session.send(edit self, query: Query) -> Reply {
 
 fn Session.remember(edit self, query: Query, issues: [Issue]) {
   require 1 <= issues.size <= @total - query.offset
-  claim @follows(old self) and @has_given(query.fields)
+  claim @follows(old self) and @witnesses.has([]) and @has_given(query.fields)
   claim every name in query.fields {
     if issues.any(issue => issue.has_content(name)) { @has_content(name) }
   }
 
   @add_witnesses([], query, issues)
   for done, name in query.fields {
-    invariant @follows(old self)
+    invariant @follows(old self) and @witnesses.has([])
     invariant every earlier in query.fields[..done] {
       @witnesses.has([earlier])
         and (@has_content(earlier) or not issues.any(issue => issue.has_content(earlier)))
@@ -434,6 +438,7 @@ fn Session.counted_from(self, direction: Direction, index: Size) -> Size {
 fn Session.wait_until_working(edit self, query: Query, failure: Failure) -> Bool {
   claim @follows(old self)
   claim if succeeds { last Server.get returned :ok(:page(_)) }
+  claim if succeeds and (old self).witnesses.has([]) { replies.gave_a_record() }
   claim if succeeds {
     every name in query.fields {
       if (old self).has_witness_for(query, name) {
@@ -470,7 +475,7 @@ fn Session.control_fields(self, query: Query) -> List<Text> {
 data Check { was_down: Bool, is_new: Bool }
 
 spec fn Session.was_vouched_for(self, fields: [Text]) -> Bool {
-  every name in fields { replies.gave_field(name, @has_content(name)) }
+  replies.gave_a_record() and every name in fields { replies.gave_field(name, @has_content(name)) }
 }
 
 // Sends controls for these fields until one works.
