@@ -1,10 +1,11 @@
 import json
-import ./api { Failure, Page, Server }
-import ./fake_tracker {
-  Decay, FakeServer, Record, Tracker, Turnover, Weather, crash, garbled, has_text, record,
-  unavailable,
-}
+import ./api { Failure, Server }
+import ./fake_tracker { FakeServer, Record, Tracker, has_something, record }
 import ./samples { answers_of }
+import ./troubles {
+  BadReply, Requests, Trouble, broken_backends, decay, failing, hiccups, outage, proxy, rate_limit,
+  restarts, turnover,
+}
 
 with Server = FakeServer { tracker: Tracker { records: [] } }
 
@@ -17,7 +18,9 @@ fn healthy_records(count: Size) -> List<Record> { List.filled_by(count, at => re
 test "a healthy tracker takes one request for each page" {
   Server.tracker.records = healthy_records(250)
   expect crawl(plan_with(100)).slots.size == 250
-  expect Server.requests == 3 + 3  // The others ask for the total, and twice for the newest id.
+
+  // The others ask for the total, and twice for the newest id.
+  expect Server.tracker.asked.size == 3 + 3
 }
 
 test "a record is asked for again only if it ends a page and the ids jump beside it" {
@@ -40,7 +43,7 @@ test "the count is found behind long runs of destroyed records" {
     counts_zero_for_a_crash: each(false, true),
   }
 
-  expect_all_that_is_readable(tracker, :calm, 4, patience: 1m)
+  expect_all_that_is_readable(tracker, [], 4, patience: 1m)
 }
 
 test "a server may send smaller pages than it's asked for" {
@@ -59,56 +62,57 @@ test "a damaged record is isolated in a few requests, wherever it is" {
     expect (slot is :unidentified(_)) == (at == damaged)
   }
 
-  expect Server.requests <= 40
+  expect Server.tracker.asked.size <= 40
 }
 
 test "a list that shifts without changing its total stops the crawl" {
   Server.tracker.records = healthy_records(6)
-  Server.turnover = Turnover { request: each(4, 5) }
+  Server.tracker.troubles = turnover(each(4, 5), 1, record(1000))
   expect crawl(plan_with(2)) fails session.Stop.changed
 }
 
 // Each turnover comes just after the first page, and would make the second one skip issue 6.
 test "a shift is noticed though hiccups hide the newest id" {
   Server.tracker.records = healthy_records(20)
-  Server.weather = :hiccups([false, true, true])
-  Server.turnover = Turnover { request: 7, filed: record(21) }
+  Server.tracker.troubles = turnover(7, 1, record(21)) + [hiccups([false, true, true])]
   expect crawl(plan_with(5)) fails session.Stop.changed
 }
 
 test "a shift is noticed though the newest issue is destroyed" {
   Server.tracker.records = healthy_records(19) + [record(20, ["id"])]
-  Server.turnover = Turnover { request: 7, filed: record(21) }
+  Server.tracker.troubles = turnover(7, 1, record(21))
   expect crawl(plan_with(5)) fails session.Stop.changed
 }
 
 test "a shift is noticed among the issues after the first that was seen" {
   Server.tracker.records = healthy_records(3)
-  Server.weather = :hiccups([false, true, true, false, true, true])  // These hide 3 and 2.
+
+  // These hide 3 and 2.
+  Server.tracker.troubles = [hiccups([false, true, true, false, true, true])]
 
   // Issues 1 and 2 have been read by then, and 3 takes the place of 2.
-  Server.turnover = Turnover { request: 11, deleted: 1, filed: record(4) }
+  Server.tracker.troubles += turnover(11, 2, record(4))
   expect crawl(plan_with(1)) fails session.Stop.changed
 }
 
 // This comes just after the first page, and would make the second one skip issue 4.
 test "a shift is noticed though it leaves the newest issues in place" {
   Server.tracker.records = [1, 2, 3, 4, 5, 6, 8, 9].map(id => record(id))
-  Server.turnover = Turnover { request: 4, filed: record(7) }
+  Server.tracker.troubles = turnover(4, 1, record(7))
   expect crawl(plan_with(3)) fails session.Stop.changed
 }
 
+fn hiccup_at(request: Int) -> Trouble { failing(:all).starting(:request(request)).times(1) }
+
 test "a loss is blamed on the fault that repeats, and not on a hiccup" {
-  hiccup = each(0..40)
   Server.tracker.records = [record(1, ["body"])]
-  Server.weather = :hiccups(List.filled_by(40, request => request == hiccup))
+  Server.tracker.troubles = [hiccup_at(each(1..=40))]
   expect crawl(plan_with(100)).find(1)?.holes.get("body") == "HTTP 500"
 }
 
 test "a destroyed record isn't blamed on a hiccup either" {
-  hiccup = each(0..40)
   Server.tracker.records = [record(1, ["id"]), record(2)]
-  Server.weather = :hiccups(List.filled_by(40, request => request == hiccup))
+  Server.tracker.troubles = [hiccup_at(each(1..=40))]
   expect crawl(plan_with(100)).slots[0] is :unidentified("HTTP 500")
 }
 
@@ -133,30 +137,32 @@ fn is_readable(tracker: Tracker, at: Int, name: Text) -> Bool {
   not is_damaged[at] and not (tracker.looks_ahead and is_hemmed_in)
 }
 
+// `broken_field` is one that the troubles keep every record from giving.
 fn expect_all_that_is_readable(
   tracker: Tracker,
-  weather: Weather,
+  troubles: [Trouble],
   page_size: Count,
   rounds: Count = 3,
   patience: Duration = forever,
   kept: Answers = Answers.new(),
+  broken_field: Text? = none,
 ) {
-  with Server = FakeServer { tracker, weather } {
+  with Server = FakeServer(tracker, troubles) {
     plan = Plan { ..plan_with(page_size, patience), rounds }
     if tracker.records.is_empty() {
       expect crawl(plan) fails session.Stop.no_issues
       return
     }
 
-    expect_has_all_that_is_readable(crawl(plan, kept), tracker, weather, kept)
+    expect_has_all_that_is_readable(crawl(plan, kept), tracker, kept, broken_field)
   }
 }
 
 fn expect_has_all_that_is_readable(
   found: Listing,
   tracker: Tracker,
-  weather: Weather = :calm,
   kept: Answers = Answers.new(),
+  broken_field: Text? = none,
 ) {
   expect found.slots.size == tracker.records.size
   for at, real in tracker.records {
@@ -164,8 +170,7 @@ fn expect_has_all_that_is_readable(
     :issue(issue) = found.slots[at] else continue
     for name, value in real.values {
       if kept.has(real.id, name) { continue }
-      is_broken = weather is :broken_field(field, _, _) and field == name
-      expect issue.holes.has(name) == (is_broken or not is_readable(tracker, at, name))
+      expect issue.holes.has(name) == (name == broken_field or not is_readable(tracker, at, name))
       expect issue.values.get(name)?.text()
         == if issue.holes.has(name) { none } else { some(value.text()) }
     }
@@ -177,7 +182,7 @@ test "all that's readable is read, for every way to damage four records" {
   for number in 0..625 {
     records = damaged_records([1, 5, 25, 125].map(place => Damage.all[number / place % 5]))
     for looks_ahead in [false, true] {
-      expect_all_that_is_readable(Tracker { records, looks_ahead }, :calm, 3, patience: 1s)
+      expect_all_that_is_readable(Tracker { records, looks_ahead }, [], 3, patience: 1s)
     }
   }
 }
@@ -189,7 +194,7 @@ test "all that's readable is read, on longer lists" (
   max_page: Count,
 ) {
   tracker = Tracker { records: damaged_records(damage), looks_ahead, max_page }
-  expect_all_that_is_readable(tracker, :calm, page_size, patience: 1s)
+  expect_all_that_is_readable(tracker, [], page_size, patience: 1s)
 }
 
 // One issue gives its id, or there might be no count to find.
@@ -202,7 +207,7 @@ test "all that's readable is read, wherever the server counts 0" (
 ) {
   records = damaged_records(before + [Damage.healthy] + after)
   tracker = Tracker { records, counts_zero_past_the_end, counts_zero_for_a_crash }
-  expect_all_that_is_readable(tracker, :calm, page_size, patience: 1m)
+  expect_all_that_is_readable(tracker, [], page_size, patience: 1m)
 }
 
 fn battered_tracker() -> Tracker {
@@ -212,31 +217,16 @@ fn battered_tracker() -> Tracker {
 }
 
 // Hiccups that hit every try of one request look just like damage. Each round has two or more.
-test "hiccups cost nothing while the tries outnumber them" (failing: List<Bool>) {
-  rounds = failing.count(is_failing => is_failing) / 2 + 1
-  expect_all_that_is_readable(battered_tracker(), :hiccups(failing), 4, rounds)
-}
-
-// Gives a hiccup to the first few requests for one query.
-shared type Stumbling { server: FakeServer, query: Query, hiccups: Int }
-
-Stumbling is Server {
-  fn get(edit self, query: Query) -> Server.get {
-    if query != @query or @hiccups == 0 { return :ok(@server.reply(query, Clock.now())) }
-    @hiccups -= 1
-    :ok(:failed(unavailable()))
-  }
+test "hiccups cost nothing while the tries outnumber them" (are_failing: List<Bool>) {
+  rounds = are_failing.count(is_failing => is_failing) / 2 + 1
+  expect_all_that_is_readable(battered_tracker(), [hiccups(are_failing)], 4, rounds)
 }
 
 // The fourth record can only be read backward, and three rounds try that eight times.
 test "a fourth round reads what hiccups hid for three" {
   rounds = each(3, 4)
   query = Query { offset: 3, limit: 1, direction: :desc, fields: [] }
-  with Server = Stumbling {
-    server: FakeServer { tracker: battered_tracker() },
-    query,
-    hiccups: 8,
-  } {
+  with Server = FakeServer(battered_tracker(), [failing(:exactly(query)).times(8)]) {
     found = crawl(Plan { ..plan_with(4), rounds })
     expect (found.slots[3] is :unidentified(_)) == (rounds == 3)
     if rounds == 4 { expect_has_all_that_is_readable(found, battered_tracker()) }
@@ -246,22 +236,21 @@ test "a fourth round reads what hiccups hid for three" {
 type RequestNumber = Size where it < 150
 
 // Three rounds take at least six failures to defeat.
-test "five hiccups cost nothing, wherever they fall" (hiccups: [RequestNumber; 5]) {
-  failing = List.filled_by(150, request => hiccups.any(hiccup => hiccup == request))
-  expect_all_that_is_readable(battered_tracker(), :hiccups(failing), 4)
+test "five hiccups cost nothing, wherever they fall" (requests: [RequestNumber; 5]) {
+  are_failing = List.filled_by(150, request => requests.any(hiccup => hiccup == request))
+  expect_all_that_is_readable(battered_tracker(), [hiccups(are_failing)], 4)
 }
 
 test "no loss of any kind is blamed on a hiccup" {
   set_time_limit(120s)
   records = damaged_records([each(Damage.all), each(Damage.all)])
   tracker = Tracker { records, looks_ahead: each(false, true) }
-  for hiccup in 0..60 {
-    weather = Weather.hiccups(List.filled_by(60, request => request == hiccup))
-    with Server = FakeServer { tracker, weather } {
+  for request in 1..=60 {
+    with Server = FakeServer(tracker, [hiccup_at(request)]) {
       for slot in crawl(plan_with(4, patience: 5s)).slots {
         match slot {
-          :issue(issue) => expect issue.holes.all((_, fault) => fault == crash().fault)
-          :unidentified(fault) => expect fault == crash().fault
+          :issue(issue) => expect issue.holes.all((_, fault) => fault == "HTTP 500")
+          :unidentified(fault) => expect fault == "HTTP 500"
         }
       }
     }
@@ -269,14 +258,13 @@ test "no loss of any kind is blamed on a hiccup" {
 }
 
 test "an outage costs nothing, whenever it begins" {
-  first_request = each(1..150)
-  weather: Weather = each(:outage(first_request, 20m), :body_outage(first_request, 20m))
-  expect_all_that_is_readable(battered_tracker(), weather, 4)
+  trouble = outage(each(1..150), 20m, each(:all, :naming("body")))
+  expect_all_that_is_readable(battered_tracker(), [trouble], 4)
 }
 
 test "an outage that spares the empty page costs nothing, whenever it begins" {
   set_time_limit(120s)
-  (field, failure) = (each("id", "body"), each(unavailable(), crash()))
+  (field, status) = (each("id", "body"), each(503, 500))
   damage: List<Damage> = each(
     [:healthy, :healthy, :healthy],
     [:healthy, :bad_body, :healthy, :destroyed],
@@ -286,15 +274,15 @@ test "an outage that spares the empty page costs nothing, whenever it begins" {
   )
   tracker = Tracker { records: damaged_records(damage), looks_ahead: true }
   for first_request in 1..80 {
-    weather = Weather.record_outage(first_request, 4m, field, failure)
-    expect_all_that_is_readable(tracker, weather, 4, patience: 5m)
+    trouble = outage(first_request, 4m, :with_any(field), :status(status))
+    expect_all_that_is_readable(tracker, [trouble], 4, patience: 5m)
   }
 }
 
 test "an outage that counts 0 on every page costs nothing, whenever it begins" {
   tracker = Tracker { ..battered_tracker(), counts_zero_past_the_end: true }
-  weather = Weather.record_outage(each(1..150), 20m, "id", garbled())
-  expect_all_that_is_readable(tracker, weather, 4, patience: 21m)
+  trouble = outage(each(1..150), 20m, :with_any("id"), :count_of_zero)
+  expect_all_that_is_readable(tracker, [trouble], 4, patience: 21m)
 }
 
 // A plan that gets no field at all if this one fails.
@@ -306,19 +294,19 @@ fn plan_that_needs(field: Text, page_size: Count, patience: Duration = 30m) -> P
 test "503s that spare the empty page, hide every field and outlast the patience stop the crawl" {
   field = each("id", "body")
   Server.tracker.records = healthy_records(each(1, 10))
-  Server.weather = :record_outage(each(1, 2, 3), 24h, field, unavailable())
+  Server.tracker.troubles = [outage(each(1, 2, 3), 24h, :with_any(field))]
   expect crawl(plan_that_needs(field, 100)) fails session.Stop.down("HTTP 503")
 }
 
 test "503s for the only field stop the crawl though a destroyed record gets a 500" {
   Server.tracker.records = healthy_records(9) + [record(10, ["id"])]
-  Server.weather = :field_unavailable("body")
+  Server.tracker.troubles = [failing(:undamaged(:with_any("body")))]
   expect crawl(plan_that_needs("body", 100)) fails session.Stop.down("HTTP 503")
 }
 
 test "a long outage of a field that was given stops the crawl, though another is unread" {
   damage: List<Damage> = each([:healthy, :healthy, :healthy], [:bad_title, :bad_title, :bad_title])
-  failure = each(unavailable(), crash())
+  status = each(503, 500)
   Server.tracker.records = damaged_records(damage)
   _ = crawl(plan_with(1, patience: 5s))
   bodies = Server.get.calls.map(
@@ -329,8 +317,8 @@ test "a long outage of a field that was given stops the crawl, though another is
   first = bodies.find(true) else panic("no body was read")
   last = bodies.find_last_where(is_body => is_body) else panic("no body was read")
   for request in first + 2..=last + 1 {
-    weather = Weather.record_outage(request, 24h, "body", failure)
-    with Server = FakeServer { tracker: Tracker { records: damaged_records(damage) }, weather } {
+    trouble = outage(request, 24h, :with_any("body"), :status(status))
+    with Server = FakeServer(Tracker { records: damaged_records(damage) }, [trouble]) {
       expect crawl(plan_with(1, patience: 5s)) fails session.Stop.down(_)
     }
   }
@@ -340,8 +328,8 @@ test "a field that comes back after the patience is read for every issue, or els
   rounds = each(1, 3)
   var outcomes = Set<Size>()
   for request in 1..200 {
-    weather = Weather.late_field("body", request)
-    with Server = FakeServer { tracker: Tracker { records: healthy_records(5) }, weather } {
+    trouble = failing(:naming("body")).until_request(request)
+    with Server = FakeServer(Tracker { records: healthy_records(5) }, [trouble]) {
       found = crawl(Plan { ..plan_with(4, patience: 2s), rounds })
       outcomes.add(found.slots.count(slot => slot is :issue(issue) and issue.holes.has("body")))
     }
@@ -364,16 +352,16 @@ test "503s for most ids, or most of the only field, stop the crawl, whatever ail
   hidden = List.filled_by(records.size, at => is_readable(tracker, at, field.name))
   if hidden.count(is_hidden => is_hidden) * 2 <= records.size { return }
 
-  with Server = FakeServer { tracker, weather: :field_unavailable(field.name) } {
+  with Server = FakeServer(tracker, [failing(:undamaged(:with_any(field.name)))]) {
     expect crawl(plan_that_needs(field.name, 4, patience: 1m)) fails session.Stop.down("HTTP 503")
   }
 }
 
 test "a long list isn't searched to its end while every record gets a 503" {
   Server.tracker.records = healthy_records(1000)
-  Server.weather = :record_outage(1, 24h, "id", unavailable())
+  Server.tracker.troubles = [outage(1, 24h, :with_any("id"))]
   expect crawl(plan_with(100, patience: 1m)) fails session.Stop.down("HTTP 503")
-  expect Server.requests < 200
+  expect Server.tracker.asked.size < 200
 }
 
 test "a fault that no record escapes is damage only after one wait of the patience" {
@@ -383,10 +371,16 @@ test "a fault that no record escapes is damage only after one wait of the patien
   expect 30m < Clock.now() - start < 33m
 }
 
-type Refusal = busy | refused | unavailable | crashed
+table Refusal | status: Int {
+  busy        | 429
+  refused     | 403
+  unavailable | 503
+  crashed     | 502
+}
 
-fn Refusal.failure(self) -> Failure {
-  Failure { cause: api.Cause.from_name(@name) else panic("not a cause"), fault: @name }
+// Each request for this field fails for good, unless it's past the end and that's spared.
+fn Refusal.of_field(self, field: Text, spares_the_empty_page: Bool) -> Trouble {
+  failing(if spares_the_empty_page { :with_any(field) } else { :naming(field) }, :status(@status))
 }
 
 test "a field that no record gives costs no other field, however it fails" (
@@ -397,60 +391,51 @@ test "a field that no record gives costs no other field, however it fails" (
   spares_the_empty_page: Bool,
 ) {
   field = if is_title { "title" } else { "body" }
-  weather = Weather.broken_field(field, refusal.failure(), spares_the_empty_page)
+  trouble = refusal.of_field(field, spares_the_empty_page)
   tracker = Tracker { records: damaged_records(damage), looks_ahead }
-  expect_all_that_is_readable(tracker, weather, 4, patience: 1m)
+  expect_all_that_is_readable(tracker, [trouble], 4, patience: 1m, broken_field: field)
 }
 
 test "a field that no record gives costs the patience and two seconds an issue, however it fails" {
   (count, refusal) = (each(5, 20, 300), each(Refusal.all))
   Server.tracker.records = healthy_records(count)
-  Server.weather = :broken_field("body", refusal.failure(), each(false, true))
+  Server.tracker.troubles = [refusal.of_field("body", each(false, true))]
   start = Clock.now()
   _ = crawl(Plan { ..plan_with(100), rounds: 4, timing: Timing { pause: 500ms, patience: 15m } })
   expect 15m <= Clock.now() - start <= 15m + 2s * count
 }
 
 test "429s for one field don't stop the crawl of a list that gives no id" {
-  weather = Weather.broken_field("body", Refusal.busy.failure(), false)
-  expect_all_that_is_readable(Tracker { records: [record(1, ["id"])] }, weather, 4, patience: 1m)
-}
-
-type BusyForBodies {}
-
-BusyForBodies is Server {
-  fn get(self, query: Query) -> Server.get {
-    if query.fields.has("body") { :ok(:failed(Refusal.busy.failure())) } else { Server.get(query) }
-  }
+  (tracker, trouble) =
+    (Tracker { records: [record(1, ["id"])] }, failing(:naming("body"), :status(429)))
+  expect_all_that_is_readable(tracker, [trouble], 4, patience: 1m, broken_field: "body")
 }
 
 test "429s for one field cost no other, though the server has a rate limit too" {
   Server.tracker.records = healthy_records(5)
-  Server.weather = :one_request_per(each(5s, 2m), Refusal.busy.failure())
-  with Server = BusyForBodies {} {
-    for slot in crawl(plan_with(4, patience: 5m)).slots {
-      expect slot is :issue(issue) and issue.values.has("title") and issue.holes.keys() == ["body"]
-    }
+  Server.tracker.troubles = [failing(:naming("body"), :status(429)), rate_limit(each(5s, 2m))]
+  for slot in crawl(plan_with(4, patience: 5m)).slots {
+    expect slot is :issue(issue) and issue.values.has("title") and issue.holes.keys() == ["body"]
   }
 }
 
 test "a rate limit isn't blamed for a field that no record gives" {
   Server.tracker.records = damaged_records([Damage.bad_body; 5])
-  Server.weather = :one_request_per(5s, Refusal.busy.failure())
+  Server.tracker.troubles = [rate_limit(5s)]
   expect crawl(plan_with(4, patience: 5m)).unread_fault("body") == "HTTP 500"
 }
 
 test "429s for the ids too stop the crawl when the patience runs out" {
   Server.tracker.records = healthy_records(10)
-  Server.weather = :record_outage(each(1..=5), 24h, "id", Refusal.busy.failure())
+  Server.tracker.troubles = [outage(each(1..=5), 24h, :with_any("id"), :status(429))]
   start = Clock.now()
-  expect crawl(plan_with(2)) fails session.Stop.down("busy")
+  expect crawl(plan_with(2)) fails session.Stop.down("HTTP 429")
   expect 30m <= Clock.now() - start < 31m
 }
 
 test "a failure to connect never makes a field unread" {
   Server.tracker.records = healthy_records(3)
-  Server.weather = :broken_field("body", Failure { cause: :unsent, fault: "no route" }, true)
+  Server.tracker.troubles = [failing(:with_any("body"), :no_route)]
   expect crawl(plan_with(2)) fails session.Stop.down("no route")
 }
 
@@ -470,53 +455,65 @@ Impatient is Server {
 
 test "no request comes before a Retry-After is over, whatever failed" (
   damage: [Damage; 3],
-  hiccups: List<Bool>,
+  are_failing: List<Bool>,
   refusal: Refusal,
   counts_zero_past_the_end: Bool,
 ) {
   records = damaged_records(damage[..] + [Damage.healthy])
   tracker = Tracker { records, counts_zero_past_the_end }
-  broken_body = Weather.broken_field("body", refusal.failure(), false)
-  for (weather, patience) in [(Weather.hiccups(hiccups), forever), (broken_body, 30m)] {
-    with Server = Impatient { server: FakeServer { tracker, weather } } {
+  broken_body = refusal.of_field("body", spares_the_empty_page: false)
+  for (trouble, patience) in [(hiccups(are_failing), forever), (broken_body, 30m)] {
+    with Server = Impatient { server: FakeServer(tracker, [trouble]) } {
       expect crawl(plan_with(4, patience)).slots.size == 4
     }
   }
 }
 
 test "the rounds are far enough apart to outlast a short lock on one record" {
-  weather = Weather.locked(each(10, 20, 30), Clock.now() + 35s)
-  expect_all_that_is_readable(Tracker { records: damaged_records([Damage.healthy; 3]) }, weather, 4)
+  trouble = outage(1, 35s, :with_value("id", each(10, 20, 30)))
+  expect_all_that_is_readable(
+    Tracker { records: damaged_records([Damage.healthy; 3]) },
+    [trouble],
+    4,
+  )
 }
 
 test "a server that keeps stumbling costs nothing" {
-  weather: Weather = each(
-    :every_other_request,
-    :restarts(2m),
-    :one_request_per(5s, unavailable()),
-    :one_request_per(5m, Failure { cause: :busy, fault: "HTTP 429" }),
+  trouble = each(
+    failing(:in_turn([true, false])),
+    restarts(2m),
+    rate_limit(5s, :status(503)),
+    rate_limit(5m),
   )
-  expect_all_that_is_readable(battered_tracker(), weather, 4)
+  expect_all_that_is_readable(battered_tracker(), [trouble], 4)
 }
 
 test "a server that allows one request every two minutes costs nothing, though it gives no 429" {
-  weather = Weather.one_request_per(2m, Failure { cause: :refused, fault: "HTTP 403" })
-  expect_all_that_is_readable(battered_tracker(), weather, 4, patience: 5m)
+  trouble = rate_limit(2m, :status(403))
+  expect_all_that_is_readable(battered_tracker(), [trouble], 4, patience: 5m)
 }
 
 type SecondsApart = Int where 1 <= it <= 300
+
+table reply_with(cause: api.Cause) -> BadReply {
+  :unsent      => :no_route
+  :busy        => :status(429)
+  :refused     => :status(403)
+  :unavailable => :status(503)
+  :crashed     => :status(502)
+}
 
 test "a rate limit within the patience costs nothing, however the server says no" (
   seconds: SecondsApart,
   cause: api.Cause,
 ) {
-  weather = Weather.one_request_per(Duration.from_seconds(seconds), Failure { cause, fault: "no" })
-  expect_all_that_is_readable(battered_tracker(), weather, 4, patience: 5m)
+  trouble = rate_limit(Duration.from_seconds(seconds), reply_with(cause))
+  expect_all_that_is_readable(battered_tracker(), [trouble], 4, patience: 5m)
 }
 
 test "a server that answers one request in three costs nothing" {
-  weather = Weather.backends([true, true, false])
-  expect_all_that_is_readable(battered_tracker(), weather, 4, patience: 5m)
+  trouble = broken_backends([true, true, false])
+  expect_all_that_is_readable(battered_tracker(), [trouble], 4, patience: 5m)
 }
 
 test "failures that keep coming cost nothing while no run of them outnumbers the rounds" (
@@ -533,7 +530,13 @@ test "failures that keep coming cost nothing while no run of them outnumbers the
     rounds = max(rounds, run)
   }
 
-  expect_all_that_is_readable(battered_tracker(), :backends(backends), 4, rounds, patience: 5m)
+  expect_all_that_is_readable(
+    battered_tracker(),
+    [broken_backends(backends)],
+    4,
+    rounds,
+    patience: 5m,
+  )
 }
 
 // Each try and its retry fail, and both controls pass, so the sweep reads nothing.
@@ -541,12 +544,12 @@ test "failures that keep step with the tries don't leave a field of a long list 
   shift = each(0..4)
   backends = List.filled_by(4, at => (at + shift) % 4 < 2)
   tracker = Tracker { records: healthy_records(100) }
-  expect_all_that_is_readable(tracker, :backends(backends), 4, rounds: 2, patience: 10s)
+  expect_all_that_is_readable(tracker, [broken_backends(backends)], 4, rounds: 2, patience: 10s)
 }
 
 test "a server that ignores the direction can't pass one record off as another" {
   records = damaged_records([:destroyed, :bad_body, :healthy, :healthy])
-  expect_all_that_is_readable(Tracker { records, can_reverse: false }, :calm, 4)
+  expect_all_that_is_readable(Tracker { records, can_reverse: false }, [], 4)
 }
 
 // Here the backward request for the first record gives the second, whose id isn't known yet.
@@ -556,32 +559,37 @@ test "a server that ignores the direction stops the crawl where a wrong record w
   expect crawl(plan_with(4)) fails listing.OutOfOrder { id: 20 }
 }
 
-// The crawl may stop, but if it ends, it has a place for each issue that was listed both before and
-// after the shift, and all that was readable of it.
+// Just before `request`, the issue at the position `deleted` goes, and another is filed. The crawl
+// may stop, but if it ends, it has a place for each issue that was listed both before and after the
+// shift, and all that was readable of it.
 fn expect_no_issue_is_skipped(
   before: Tracker,
-  weather: Weather,
-  turnover: Turnover,
+  request: Int,
+  deleted: Size,
+  filed: Record,
+  troubles: [Trouble] = [],
   page_size: Count = 2,
   kept: Answers = Answers.new(),
 ) {
-  with Server = FakeServer { tracker: before, weather, turnover } {
+  shift = turnover(request, before.records[deleted].id, filed)
+  with Server = FakeServer(before, shift + troubles) {
     found = crawl(Plan { ..plan_with(page_size, patience: 10s), rounds: 2 }, kept) catch e {
-      expect Server.requests >= turnover.request
+      expect Server.tracker.asked.size >= request
       expect e is session.Stop(:changed) | listing.OutOfOrder(_)
         or looks_like_an_outage(before, Server.tracker)
       return
     }
 
-    for now_at, real in Server.tracker.records {
+    after = Server.tracker
+    for now_at, real in after.records {
       at = before.records.find_where(other => other.id == real.id) else continue
       expect found.find(real.id) is not none
         or found.fits(at, real.id)
         or found.fits(now_at, real.id)
       for name in ["id", "title", "body"] {
         if kept.has(real.id, name) { continue }
-        if is_readable(before, at, name) and is_readable(Server.tracker, now_at, name) {
-          issue = found.find(real.id) else panic("{turnover.request}: {real.id} was skipped")
+        if is_readable(before, at, name) and is_readable(after, now_at, name) {
+          issue = found.find(real.id) else panic("{request}: {real.id} was skipped")
           expect issue.values.get(name)?.text() == real.values.get(name)?.text()
         }
       }
@@ -603,11 +611,11 @@ test "no shift skips an issue, whenever it comes and whatever hides the newest i
   }
 
   // The tries for the newest id are the second and third requests, and a control is the fourth.
-  weather: Weather = each(:calm, :hiccups([false, true, true, false, true, true]))
+  troubles: List<Trouble> = each([], [hiccups([false, true, true, false, true, true])])
   for filed in [record(70), record(70, ["id"])] {
     for deleted in 0..6 {
       for request in 1..50 {
-        expect_no_issue_is_skipped(tracker, weather, Turnover { request, deleted, filed })
+        expect_no_issue_is_skipped(tracker, request, deleted, filed, troubles)
       }
     }
   }
@@ -638,19 +646,13 @@ test "no issue is skipped, whichever two others come and go, and whenever they d
 ) {
   var records = records_with_gaps(skips_an_id, damaged)
   filed = records.remove(comes)
+  (tracker, deleted) = (Tracker { records, looks_ahead }, goes % records.size)
   for request in 1..40 {
-    turnover = Turnover { request, deleted: goes % records.size, filed }
-    expect_no_issue_is_skipped(Tracker { records, looks_ahead }, :calm, turnover, page_size)
+    expect_no_issue_is_skipped(tracker, request, deleted, filed, [], page_size)
   }
 }
 
 // ## Behind a cache
-
-fn expect_all_behind_a_cache(tracker: Tracker, weather: Weather, cache_time: Duration) {
-  with Server = FakeServer { tracker, weather, cache_time } {
-    expect_has_all_that_is_readable(crawl(plan_with(4, patience: 5m)), tracker)
-  }
-}
 
 test "an outage costs nothing behind a cache, whenever it begins" {
   set_time_limit(120s)
@@ -662,7 +664,8 @@ test "an outage costs nothing behind a cache, whenever it begins" {
   tracker = Tracker { records: damaged_records(damage), looks_ahead: each(false, true) }
   cache_time = each(2m, forever)
   for first_request in 1..150 {
-    expect_all_behind_a_cache(tracker, :outage(first_request, 4m), cache_time)
+    troubles = [proxy(cache_time), outage(first_request, 4m)]
+    expect_all_that_is_readable(tracker, troubles, 4, patience: 5m)
   }
 }
 
@@ -672,7 +675,7 @@ test "an outage costs nothing behind a cache, however the list is damaged" (
   first_request: RequestNumber,
 ) {
   tracker = Tracker { records: damaged_records(damage), looks_ahead }
-  expect_all_behind_a_cache(tracker, :outage(first_request, 4m), forever)
+  expect_all_that_is_readable(tracker, [proxy(forever), outage(first_request, 4m)], 4, patience: 5m)
 }
 
 test "an outage that spares the empty page costs nothing behind a cache, given enough issues" {
@@ -680,11 +683,11 @@ test "an outage that spares the empty page costs nothing behind a cache, given e
   healthy = List.filled(30, Damage.healthy)
   tracker = Tracker { records: damaged_records(healthy + [Damage.bad_body, :bad_title] + healthy) }
   for first_request in 10..100 {
-    for weather in [
-      Weather.record_outage(first_request, 4m, "id", unavailable()),
-      Weather.text_outage(first_request, 4m, crash()),
+    for trouble in [
+      outage(first_request, 4m, :with_any("id")),
+      outage(first_request, 4m, :with_content("body"), :status(500)),
     ] {
-      expect_all_behind_a_cache(tracker, weather, forever)
+      expect_all_that_is_readable(tracker, [proxy(forever), trouble], 4, patience: 5m)
     }
   }
 }
@@ -711,8 +714,8 @@ test "an outage costs nothing, whichever issues it spares and whenever it begins
     positions = [0, 1, 2, 3, 4, 5].filter(at => (number >> at) % 2 == 1)
     tracker = Tracker { records: records_with_some_bodies(positions, blank) }
     for first_request in 1..9 {
-      weather = Weather.text_outage(first_request, 4m, crash())
-      expect_all_that_is_readable(tracker, weather, page_size, rounds: 1, patience: 5m)
+      trouble = outage(first_request, 4m, :with_content("body"), :status(500))
+      expect_all_that_is_readable(tracker, [trouble], page_size, rounds: 1, patience: 5m)
     }
   }
 }
@@ -724,8 +727,8 @@ test "an outage that spares some issues costs nothing among damaged records eith
   page_size: SmallPage,
 ) {
   tracker = Tracker { records: records_with_bodies(issues), looks_ahead }
-  weather = Weather.text_outage(first_request, 4m, unavailable())
-  expect_all_that_is_readable(tracker, weather, page_size, patience: 5m)
+  trouble = outage(first_request, 4m, :with_content("body"))
+  expect_all_that_is_readable(tracker, [trouble], page_size, patience: 5m)
 }
 
 test "once a body was given, an endless outage of bodies is never written down" {
@@ -735,12 +738,12 @@ test "once a body was given, an endless outage of bodies is never written down" 
     positions = [0, 1, 2, 3, 4, 5].filter(at => (number >> at) % 2 == 1)
     tracker = Tracker { records: records_with_some_bodies(positions, "[]") }
     for first_request in 1..9 {
-      weather = Weather.text_outage(first_request, 24h, crash())
-      with Server = FakeServer { tracker, weather } {
+      trouble = outage(first_request, 24h, :with_content("body"), :status(500))
+      with Server = FakeServer(tracker, [trouble]) {
         found = crawl(plan_with(page_size, patience: 10s)) catch :down(_) { continue }
         expect found.fields_with_holes().is_empty()
           or not found.slots.any(
-            slot => slot is :issue(issue) and has_text(Page { total: 1, issues: [issue] })
+            slot => slot is :issue(issue) and has_something(issue.values, "body")
           )
       }
     }
@@ -751,7 +754,7 @@ test "a field that's empty in every issue isn't waited for, unless it fails" {
   var records = records_with_some_bodies([], "[]")
   records[2].damaged = ["title"]
   start = Clock.now()
-  expect_all_that_is_readable(Tracker { records }, :calm, 4, patience: 30m)
+  expect_all_that_is_readable(Tracker { records }, [], 4, patience: 30m)
   expect Clock.now() - start < 2m
 }
 
@@ -782,15 +785,16 @@ fn givers_of(tracker: Tracker, name: Text) -> List<Int> {
   })
 }
 
-fn expect_no_cost_to_others(before: Tracker, decay: Decay, page_size: Count) {
-  with Server = FakeServer { tracker: before, decay } {
+fn expect_no_cost_to_others(before: Tracker, trouble: Trouble, page_size: Count) {
+  with Server = FakeServer(before, [trouble]) {
     found = crawl(Plan { ..plan_with(page_size, patience: 1m), rounds: 2 }) catch e {
       expect e is session.Stop(stop) and may_stop(stop, before, Server.tracker)
       return
     }
 
-    for at, real in Server.tracker.records {
-      for name in ["id", "title", "body"].filter(name => is_readable(Server.tracker, at, name)) {
+    after = Server.tracker
+    for at, real in after.records {
+      for name in ["id", "title", "body"].filter(name => is_readable(after, at, name)) {
         expect found.find(real.id) is some(issue)
           and not issue.holes.has(name)
           and issue.values.get(name)?.text() == real.values.get(name)?.text()
@@ -815,7 +819,7 @@ test "a record that goes bad costs no other, whichever it is and whenever it doe
   tracker = Tracker { records, looks_ahead: each(false, true) }
   (position, field) = (each(0..5), each(Field.all))
   for request in 1..50 {
-    expect_no_cost_to_others(tracker, Decay { request, position, field: field.name }, 2)
+    expect_no_cost_to_others(tracker, decay(:request(request), position + 1, field.name), 2)
   }
 }
 
@@ -832,7 +836,7 @@ test "a record that goes bad costs no other, on any list" (
   for (at, kind) in damaged { kinds[at].0 = kind }
 
   tracker = Tracker { records: records_with_bodies(kinds), looks_ahead }
-  expect_no_cost_to_others(tracker, Decay { request, position, field: field.name }, page_size)
+  expect_no_cost_to_others(tracker, decay(:request(request), position + 1, field.name), page_size)
 }
 
 // Only the first record can give a title, and once the second is destroyed, only backward.
@@ -848,14 +852,13 @@ test "the search for another witness gets past many records that fail" {
     :bad_title,
   ]
   records = records_with_bodies(damage.map(kind => (kind, Body.written)))
-  decay = Decay { request: 4, position: 1, field: "id" }
-  expect_no_cost_to_others(Tracker { records, looks_ahead: true }, decay, 1)
+  trouble = decay(:request(4), 2, "id")
+  expect_no_cost_to_others(Tracker { records, looks_ahead: true }, trouble, 1)
 }
 
 test "the only witness may go bad in an outage, which is asked little while it lasts" {
   Server.tracker.records = healthy_records(5)
-  Server.weather = :outage(3, 10m)
-  Server.decay = Decay { request: 3, position: 4, field: "id" }
+  Server.tracker.troubles = [outage(3, 10m), decay(:request(3), 5, "id")]
   expect crawl(plan_with(2)).ids() == [1, 2, 3, 4]
   expect Server.get.calls.count(
     call => call.result is :ok(:failed(Failure { cause: :unavailable, .. }))
@@ -916,7 +919,7 @@ test "all that's readable and isn't kept is read, and nothing that's kept is fet
   records = damaged_records(issues.map(issue => issue.0))
   kept = kept_of(records, issues.map(issue => issue.1))
   tracker = Tracker { records, looks_ahead, max_page }
-  expect_all_that_is_readable(tracker, :calm, page_size, patience: 1s, kept: kept)
+  expect_all_that_is_readable(tracker, [], page_size, patience: 1s, kept: kept)
   expect Server.get.calls.size > 0
   expect_no_fetch_of(kept, records, Server.get.calls.map(call => call.args.query))
 }
@@ -926,14 +929,14 @@ test "an outage or a stumbling server costs a later run nothing" (
   first_request: RequestNumber,
 ) {
   kept = kept_of(battered_tracker().records, choices)
-  for weather in [
-    Weather.outage(first_request, 4m),
-    Weather.body_outage(first_request, 4m),
-    Weather.record_outage(first_request, 4m, "body", crash()),
-    Weather.backends([true, true, false]),
-    Weather.one_request_per(5s, Refusal.busy.failure()),
+  for trouble in [
+    outage(first_request, 4m),
+    outage(first_request, 4m, :naming("body")),
+    outage(first_request, 4m, :with_any("body"), :status(500)),
+    broken_backends([true, true, false]),
+    rate_limit(5s),
   ] {
-    expect_all_that_is_readable(battered_tracker(), weather, 4, patience: 5m, kept: kept)
+    expect_all_that_is_readable(battered_tracker(), [trouble], 4, patience: 5m, kept: kept)
   }
 }
 
@@ -950,7 +953,7 @@ test "a shift after the ids were listed can't cost an issue its neighbor's damag
   records = [1, 2, 3, 4, 5, 6, 8, 9].map(id => record(id, if id == 4 { ["body"] } else { [] }))
   kept = kept_of(records, List.filled_by(8, at => if at == 2 { :title } else { :both }))
   Server.tracker.records = records
-  Server.turnover = Turnover { request: 4, filed: record(7) }
+  Server.tracker.troubles = turnover(4, 1, record(7))
   expect crawl(plan_with(100), kept) fails session.Stop.changed
 }
 
@@ -965,9 +968,9 @@ test "a later run skips no issue, whichever two others come and go, and whenever
   var records = records_with_gaps(issues.map(issue => issue.0), damaged)
   kept = kept_of(records, issues.map(issue => issue.1))
   filed = records.remove(comes)
+  (tracker, deleted) = (Tracker { records, looks_ahead }, goes % records.size)
   for request in 1..40 {
-    turnover = Turnover { request, deleted: goes % records.size, filed }
-    expect_no_issue_is_skipped(Tracker { records, looks_ahead }, :calm, turnover, page_size, kept)
+    expect_no_issue_is_skipped(tracker, request, deleted, filed, [], page_size, kept)
   }
 }
 
@@ -983,8 +986,8 @@ test "a field isn't unread if one old record gives it, though that one's answer 
 test "a later run waits out an outage of the only bodies that it needs" {
   records = records_with_some_bodies([0, 2], "null")
   kept = kept_of(records, [each(:title, :both), :both, :title, :both, :both, :both])
-  weather = Weather.text_outage(each(1..12), 4m, crash())
-  expect_all_that_is_readable(Tracker { records }, weather, 4, patience: 5m, kept: kept)
+  trouble = outage(each(1..12), 4m, :with_content("body"), :status(500))
+  expect_all_that_is_readable(Tracker { records }, [trouble], 4, patience: 5m, kept: kept)
 }
 
 test "a later run asks for a kept body, and doesn't wait, to see that another is damaged" {
@@ -1002,11 +1005,12 @@ test "a field that no record gives in a later run is unread just if some issue n
 ) {
   records = healthy_records(5)
   Server.tracker.records = records
-  Server.weather = :broken_field("body", refusal.failure(), true)
+  Server.tracker.troubles = [refusal.of_field("body", spares_the_empty_page: true)]
   kept = kept_of(records, choices)
   found = crawl(plan_with(2, patience: 1m), kept)
 
   lacks_a_body = choices.any(choice => choice is :nothing | :title)
-  expect found.unread_fault("body") == if lacks_a_body { some(refusal.name) } else { none }
+  expect found.unread_fault("body")
+    == if lacks_a_body { some("HTTP {refusal.status}") } else { none }
   expect not found.fields_with_holes().has("title")
 }

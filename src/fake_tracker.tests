@@ -1,7 +1,8 @@
 // A tracker with damaged records, for the tests of the other modules.
 import json { RawJson }
-import ./api { Failure, Page, Query, Reply, Server }
+import ./api { Page, Query, Reply, Server }
 import ./listing { Id, Issue }
+import ./troubles { BadReply, Cue, Requests, Trouble }
 
 // `damaged` names the fields that crash a page. With "id" among them, any page does.
 pub data Record { id: Id, values: Map<Text, RawJson>, damaged: List<Text> = [] }
@@ -22,8 +23,16 @@ pub data Tracker {
   max_page: Int = 1000,
   counts_zero_past_the_end: Bool = false,
   counts_zero_for_a_crash: Bool = false,
-  low_count: Size? = none,  // This is the total that it gives, however many records it has.
+  low_count: Size? = none,       // This is the total that it gives, however many records it has.
+  troubles: List<Trouble> = [],  // If several would fail a request, the first one does.
+
+  asked: List<Asked> = [],  // A request that a proxy answers doesn't get here.
+  cache: Map<Query, (Moment, Page)> = Map(),
+  down_until: Moment = Moment.epoch(),
 }
+
+// `sent` has the ids of the issues in the reply.
+pub data Asked { query: Query, at: Moment, sent: List<Id> = [] }
 
 // Returns none if the page crashes.
 pub fn Tracker.page(self, query: Query) -> Page? {
@@ -53,46 +62,125 @@ pub fn Tracker.page(self, query: Query) -> Page? {
   Page { total: @low_count else @records.size, issues }
 }
 
-// Failures that have nothing to do with the records.
-pub type Weather =
-  | calm
-  | hiccups(List<Bool>)  // Says which of the first requests fail.
-  | every_other_request
-  | backends(List<Bool>)  // Requests go to these in turn, and this says which ones are broken.
-  | outage(first_request: Int, Duration)
-  | body_outage(first_request: Int, Duration)  // Only the pages that have a body fail.
-  | restarts(Duration)                         // Each crash takes the whole server down.
-  | one_request_per(Duration, Failure)
-  | locked(Id, until: Moment)  // Only the pages that have this issue fail.
-  // Only the pages that have a record with this field fail, so the empty page is spared.
-  | record_outage(first_request: Int, Duration, field: Text, Failure)
-  // Only the pages that have something in a body fail, so the issues without one are spared.
-  | text_outage(first_request: Int, Duration, Failure)
-  // Each page that has a record with this field gets a 503, unless its damage crashes it first.
-  | field_unavailable(field: Text)
-  // Each request that names this field fails for good, unless it's past the end and that's spared.
-  | broken_field(field: Text, Failure, spares_the_empty_page: Bool)
-  | late_field(field: Text, first_request: Int)  // Each earlier request that names it fails.
+pub type Sent = page(Page) | bad(BadReply)
 
-// Just before this request, the issue at one position goes, and another is filed or restored.
-pub data Turnover {
-  request: Int,
-  deleted: Size = 0,
-  filed: Record = Record { id: 1000, values: Map() },
+// Takes one request, and lets the troubles have their effect.
+pub fn Tracker.answer(edit self, query: Query, now: Moment) -> Sent {
+  some(Trouble { effect: :proxy(time), .. }) =
+    @troubles.first_where(each => each.effect is :proxy(_)) else return @own_answer(query, now)
+  if @cache.get(query) is some((at, page)) and now - at < time { return :page(page) }
+
+  sent = @own_answer(query, now)
+  if sent is :page(page) { @cache[query] = (now, page) }
+  sent
 }
 
-// Just before this request, a field of the record at this position is damaged, or its "id".
-pub data Decay { request: Int, position: Size, field: Text }
+fn Tracker.own_answer(edit self, query: Query, now: Moment) -> Sent {
+  @asked.push(Asked { query, at: now })
+  @start_troubles(query, now)
+  if @bad_reply(query, now) is some(reply) { return :bad(reply) }
 
-pub shared data FakeServer {
-  tracker: Tracker,
-  weather: Weather = :calm,
-  turnover: Turnover? = none,
-  decay: Decay? = none,
-  cache_time: Duration = 0s,  // A proxy repeats each page for this long, and isn't counted.
-  cache: Map<Query, (Moment, Page)> = Map(),
-  requests: Int = 0,
-  down_until: Moment = Moment.epoch(),
+  page = @page(query) else {
+    for trouble in @troubles {
+      if trouble.effect is :restarts(time) { @down_until = now + time }
+    }
+
+    return :bad(:status(500))
+  }
+
+  @asked[@asked.size - 1].sent = page.issues.map(issue => issue.id)
+  :page(page)
+}
+
+fn Tracker.start_troubles(edit self, query: Query, now: Moment) {
+  for at in 0..@troubles.size {
+    if @troubles[at].start != :now and not @is_due(@troubles[at].start, query) { continue }
+
+    edit trouble = @troubles[at]
+    trouble.start = :now
+    if trouble.end is :lasting(time) { trouble.end = :at(now + time) }
+    match trouble.effect {
+      :damage(id, field) => for edit real in @records {
+        if real.id == id { real.damaged.push(field) }
+      }
+      :filing(filed) => {
+        @records.push(filed)
+        @records.sort_by(real => real.id)
+      }
+      :deletion(id) => @records.retain(real => real.id != id)
+      :failing(_, _) | :rate_limit(_, _) | :restarts(_) | :proxy(_) => {}
+    }
+  }
+
+  // A change to the list is made just once.
+  @troubles.retain(each => {
+    each.start != :now or each.effect is not (:damage(_, _) | :filing(_) | :deletion(_))
+  })
+}
+
+fn Tracker.is_due(self, cue: Cue, query: Query) -> Bool {
+  match cue {
+    :now => true
+    :request(number) => @asked.size == number
+    :asking(fields, offset) => query.fields == fields and query.offset == offset
+    :reaching(field, offset) => query.fields.has(field) and query.offset >= offset
+    :after_sending(id, field) =>
+      @asked.any(asked => asks_for(asked.query, field) and asked.sent.has(id))
+  }
+}
+
+fn Tracker.bad_reply(edit self, query: Query, now: Moment) -> BadReply? {
+  for at in 0..@troubles.size {
+    if not @troubles[at].is_on(@asked.size, now) { continue }
+    match @troubles[at].effect {
+      :failing(requests, reply) => if @is_among(requests, query) {
+        if edit @troubles[at].end is :after_failures(left) { left -= 1 }
+        return reply
+      }
+      :rate_limit(time, reply) => {
+        if now < @down_until { return reply }
+        @down_until = now + time
+      }
+      :restarts(_) => if now < @down_until { return :status(503) }
+      :proxy(_) | :damage(_, _) | :filing(_) | :deletion(_) => {}
+    }
+  }
+
+  none
+}
+
+fn Tracker.is_among(self, requests: Requests, query: Query) -> Bool {
+  match requests {
+    :all => true
+    :numbered(chosen) => chosen.get(@asked.size - 1) == true
+    :in_turn(chosen) => chosen[@asked.size % chosen.size]
+    :exactly(chosen) => query == chosen
+    :for_several_records => query.limit > 1
+    :past_the_end => query.offset >= @records.size
+    :starting_at(offset) => query.offset == offset
+    :naming(field) => asks_for(query, field)
+    :with_any(field) => asks_for(query, field) and query.offset < @records.size
+    :with_content(field) =>
+      @page(query) is some(page) and page.issues.any(issue => has_something(issue.values, field))
+    :with_value(field, id) => asks_for(query, field)
+      and @page(query) is some(page)
+      and page.issues.any(issue => issue.id == id)
+    :undamaged(others) => @is_among(others, query) and @page(query) is not none
+  }
+}
+
+fn asks_for(query: Query, field: Text) -> Bool { field == "id" or query.fields.has(field) }
+
+// Whether this field is there, and isn't empty.
+pub fn has_something(values: Map<Text, RawJson>, field: Text) -> Bool {
+  values.get(field) is some(value) and value.text() is not ("null" | `""` | "[]" | "[ ]" | "\{\}")
+}
+
+// Answers the Server port as the tracker would over HTTP.
+pub shared data FakeServer { tracker: Tracker }
+
+pub fn FakeServer.new(tracker: Tracker, troubles: [Trouble] = []) -> FakeServer {
+  FakeServer { tracker: Tracker { ..tracker, troubles } }
 }
 
 pub FakeServer is Server {
@@ -100,95 +188,9 @@ pub FakeServer is Server {
 }
 
 pub fn FakeServer.reply(edit self, query: Query, now: Moment) -> Reply {
-  if @cache_time == 0s { return @own_reply(query, now) }
-  if @cache.get(query) is some((at, page)) and now - at < @cache_time { return :page(page) }
-
-  reply = @own_reply(query, now)
-  if reply is :page(page) { @cache[query] = (now, page) }
-  reply
-}
-
-fn FakeServer.own_reply(edit self, query: Query, now: Moment) -> Reply {
-  @requests += 1
-  if @turnover is some(turnover) and turnover.request == @requests {
-    _ = @tracker.records.remove(turnover.deleted)
-    @tracker.records.push(turnover.filed)
-    @tracker.records.sort_by(each => each.id)
+  match @tracker.answer(query, now) {
+    :page(page) if api.is_page_for(query, page) => :page(page)
+    :page(_) => :failed(BadReply.count_of_zero.failure())
+    :bad(reply) => :failed(reply.failure())
   }
-
-  if @decay is some(decay) and decay.request == @requests {
-    @tracker.records[decay.position].damaged.push(decay.field)
-  }
-
-  if @passing_failure(query, now) is some(failure) { return :failed(failure) }
-  if @tracker.page(query) is some(page) {
-    return if api.is_page_for(query, page) { :page(page) } else { :failed(garbled()) }
-  }
-
-  if @weather is :restarts(time) { @down_until = now + time }
-  :failed(crash())
-}
-
-// Whether any of the page's bodies is a string with something in it.
-pub fn has_text(page: Page) -> Bool {
-  page.issues.any(issue => issue.values.get("body") is some(body) and body.text().contains("body"))
-}
-
-pub fn crash() -> Failure { Failure { cause: :crashed, fault: "HTTP 500" } }
-
-pub fn garbled() -> Failure { Failure { cause: :crashed, fault: "not a page of issues" } }
-
-pub fn unavailable() -> Failure { Failure { cause: :unavailable, fault: "HTTP 503" } }
-
-fn FakeServer.passing_failure(edit self, query: Query, now: Moment) -> Failure? {
-  if @weather is :outage(first, time)
-        | :body_outage(first, time)
-        | :record_outage(first, time, _, _)
-        | :text_outage(first, time, _)
-      and @requests == first {
-    @down_until = now + time
-  }
-
-  is_failing = match @weather {
-    :calm => false
-    :hiccups(failing) => failing.get(@requests - 1) == true
-    :every_other_request => @requests % 2 == 0
-    :backends(broken) => {
-      if broken[@requests % broken.size] { return Failure { cause: :crashed, fault: "HTTP 502" } }
-      false
-    }
-    :outage(_, _) | :restarts(_) => now < @down_until
-    :body_outage(_, _) => now < @down_until and query.fields.has("body")
-    :record_outage(_, _, field, failure) => {
-      is_hit = query.offset < @tracker.records.size and (field == "id" or query.fields.has(field))
-      if now < @down_until and is_hit { return failure }
-      false
-    }
-    :text_outage(_, _, failure) => {
-      if now < @down_until and @tracker.page(query) is some(page) and has_text(page) {
-        return failure
-      }
-
-      false
-    }
-    :field_unavailable(field) => (field == "id" or query.fields.has(field))
-      and @tracker.page(query) is some(page)
-      and not page.issues.is_empty()
-    :broken_field(field, failure, spares_the_empty_page) => {
-      is_spared = spares_the_empty_page and query.offset >= @tracker.records.size
-      if query.fields.has(field) and not is_spared { return failure }
-      false
-    }
-    :late_field(field, first) => @requests < first and query.fields.has(field)
-    :locked(id, until) => now < until
-      and @tracker.page(query) is some(page)
-      and page.issues.any(issue => issue.id == id)
-    :one_request_per(time, failure) => {
-      if now < @down_until { return failure }
-      @down_until = now + time
-      false
-    }
-  }
-
-  if is_failing { unavailable() } else { none }
 }

@@ -1,9 +1,10 @@
 import system { FakeDisk }
 import ./archive { Archive }
-import ./fake_tracker { FakeServer, Tracker, Weather, record }
+import ./fake_tracker { FakeServer, Tracker, record }
 import ./gaps
 import ./session { Timing }
 import ./samples { issue_of }
+import ./troubles { Trouble, outage }
 
 with Fs, Disk, FileInfo, FileControl = FakeDisk.new()
 
@@ -132,11 +133,11 @@ type RequestNumber = Int where 1 <= it <= 120
 type SmallPage = Int where 1 <= it <= 5
 
 // Returns the archive's text.
-fn rescue(path: Path, tracker: Tracker, weather: Weather, page_size: SmallPage) -> Text {
+fn rescue(path: Path, tracker: Tracker, troubles: [Trouble], page_size: SmallPage) -> Text {
   timing = Timing { pause: 1s, patience: 5s }
   plan = Plan { fields: ["title", "body"], page_size, rounds: 2, timing }
   var journal = Journal.open(path, Map.of_pairs([(Role.original, Text("http://new"))]))
-  with Server = FakeServer { tracker, weather } {
+  with Server = FakeServer(tracker, troubles) {
     var found = journal.read(:original, plan)
     gaps.infer_ids(edit found, plan.fields)
     Archive(plan.fields, [], found, Listing.new(), journal.into_kept()).json()
@@ -156,14 +157,14 @@ test "any number of stops ends in the archive of one unbroken run, however the l
   }
 
   tracker = Tracker { records, looks_ahead }
-  expected = rescue("unbroken", tracker, :calm, page_size)
+  expected = rescue("unbroken", tracker, [], page_size)
   for request in stops {
-    written = rescue("j", tracker, :outage(request, 24h), page_size) catch session.Stop(_) {
+    written = rescue("j", tracker, [outage(request, 24h)], page_size) catch session.Stop(_) {
       continue
     }
 
     expect written == expected
   }
 
-  expect rescue("j", tracker, :calm, page_size) == expected
+  expect rescue("j", tracker, [], page_size) == expected
 }

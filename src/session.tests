@@ -1,6 +1,7 @@
 import web { Http }
 import ./api { HttpServer }
-import ./fake_tracker { FakeServer, Tracker, record, unavailable }
+import ./fake_tracker { FakeServer, Tracker, record }
+import ./troubles { hiccups, rate_limit }
 
 with Server = FakeServer { tracker: Tracker { records: [record(1), record(2, ["body"])] } }
 
@@ -9,7 +10,7 @@ fn open() -> Session { Session.open(["body"], Timing { pause: 1s, patience: 30m 
 fn body_at(offset: Size) -> Query { Query { offset, limit: 1, fields: ["body"] } }
 
 test "a failure that repeats is reported, and a hiccup isn't" {
-  Server.weather = :hiccups([true, false, true])
+  Server.tracker.troubles = [hiccups([true, false, true])]
   var session = open()
   expect session.total == 2
   expect session.fetch(body_at(0)) is :issues([_])
@@ -17,7 +18,7 @@ test "a failure that repeats is reported, and a hiccup isn't" {
 }
 
 test "the request that meets an outage is sent again after it" {
-  Server.weather = each(:outage(3, 20m), :body_outage(3, 20m))
+  Server.tracker.troubles = [troubles.outage(3, 20m, each(:all, :naming("body")))]
   Server.tracker.records[1].damaged = []
   var session = open()
   expect session.fetch(body_at(0)) is :issues([_])
@@ -33,24 +34,23 @@ test "the only record that has given a field isn't waited for to check its own f
 }
 
 test "an outage that outlasts the patience stops the session" {
-  Server.weather = :outage(2, 31m)
+  Server.tracker.troubles = [troubles.outage(2, 31m)]
   var session = open()
   expect session.fetch(body_at(0)) fails :down("HTTP 503")
 }
 
 test "a rate limit is waited out for as long as the server asks" {
-  Server.weather =
-    :one_request_per(5m, Failure { cause: :busy, fault: "HTTP 429", retry_after: 5m })
+  Server.tracker.troubles = [rate_limit(5m, :retry_after(429, 5m))]
   var session = open()
   expect session.fetch(body_at(0)) is :issues([_])
-  expect Server.requests == 3
+  expect Server.tracker.asked.size == 3
 }
 
 test "a server that asks for too long a wait isn't asked again" {
-  Server.weather = :one_request_per(1h, Failure { ..unavailable(), retry_after: 1h })
+  Server.tracker.troubles = [rate_limit(1h, :retry_after(503, 1h))]
   var session = open()
   expect session.fetch(body_at(0)) fails :down("HTTP 503, with a wait of 3600s")
-  expect Server.requests == 2
+  expect Server.tracker.asked.size == 2
 }
 
 test "a server that refuses the first request isn't waited for" {
