@@ -3,8 +3,8 @@ import ./api { Failure, Server }
 import ./fake_tracker { FakeServer, Record, Tracker, has_something, record }
 import ./samples { answers_of }
 import ./troubles {
-  BadReply, Requests, Trouble, broken_backends, decay, failing, hiccups, outage, proxy, rate_limit,
-  restarts, turnover,
+  BadReply, Requests, Trouble, broken_backends, decay, failing, hiccup_at, hiccups, outage, proxy,
+  rate_limit, restarts, turnover,
 }
 
 with Server = FakeServer { tracker: Tracker { records: [] } }
@@ -101,8 +101,6 @@ test "a shift is noticed though it leaves the newest issues in place" {
   Server.tracker.troubles = turnover(4, 1, record(7))
   expect crawl(plan_with(3)) fails session.Stop.changed
 }
-
-fn hiccup_at(request: Int) -> Trouble { failing(:all).starting(:request(request)).times(1) }
 
 test "a loss is blamed on the fault that repeats, and not on a hiccup" {
   Server.tracker.records = [record(1, ["body"])]

@@ -118,6 +118,8 @@ fn Tracker.start_troubles(edit self, query: Query, now: Moment) {
   })
 }
 
+pub fn Tracker.has_met_all_troubles(self) -> Bool { @troubles.all(each => each.start == :now) }
+
 fn Tracker.is_due(self, cue: Cue, query: Query) -> Bool {
   match cue {
     :now => true

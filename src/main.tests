@@ -3,165 +3,20 @@ import file_details
 import json
 import tasks
 import server/scenarios {
-  CommandResult, FakeResponse, PeerRequest, Peers, peer_address, read_file, read_file_bytes,
-  remove_file, run_command, set_disk_fault, set_peer, start_command, write_file,
+  CommandResult, Peers, peer_address, read_file, read_file_bytes, remove_file, run_command,
+  set_disk_fault, set_peer, start_command, write_file,
 }
-import ./api { Direction, Page, Query }
+import ./api { Query }
+import ./end_to_end/servers { Servers }
 import ./fake_tracker { Record, Tracker, record, record_with }
 import ./listing { Id }
 import ./losses { Role }
+import ./troubles {
+  BadReply, Cue, Requests, Trouble, decay, failing, filing, hiccup_at, outage, proxy, turnover,
+}
 
 with scenarios
-
-shared type Servers {
-  tracker: Tracker,
-  mirror: Tracker,
-  requests: Int = 0,
-  no_records_until: Moment = Moment.epoch(),  // Until then, each page that has a record gets a 503.
-  next_response: FakeResponse? = none,
-  full_page_responses: List<FakeResponse> = [],  // These replace the tracker's first full pages.
-  quirks: List<Quirk> = [],
-  asked: List<Asked> = [],  // The tracker's requests.
-  down_after: Id? = none,   // Once it has sent a field of this issue, everything gets a 503.
-  is_down: Bool = false,
-  down_at_request: Int? = none,
-  has_proxy: Bool = false,  // It keeps each of the tracker's 200s for 120 s, whatever it's told.
-  cached: Map<Query, (Moment, FakeResponse)> = Map(),
-  planned: List<(Cue, Mishap)> = [],
-  outages: List<(Pages, Moment)> = [],  // These pages of the tracker get a 503 until then.
-  sent: Set<(Id, Text)> = Set(),        // Each field that the tracker has answered for an issue.
-}
-
-// The first of the tracker's requests that a mishap hits.
-type Cue =
-  | request(Int)
-  | asking(fields: List<Text>, offset: Size)
-  | reaching(field: Text, offset: Size)
-  | after_sending(Id, field: Text)
-
-type Mishap =
-  | hiccup(FakeResponse)
-  | outage(Pages, Duration)
-  | damage(Id, field: Text)
-  | filing(Record)
-  | deletion(Id)
-
-fn Servers.is_due(self, cue: Cue, query: Query) -> Bool {
-  match cue {
-    :request(number) => @asked.size == number
-    :asking(fields, offset) => query.fields == fields and query.offset == offset
-    :reaching(field, offset) => query.fields.has(field) and query.offset >= offset
-    :after_sending(id, field) => @sent.has((id, field))
-  }
-}
-
-fn Servers.start_mishaps(edit self, query: Query) {
-  while @planned.find_where(((cue, _)) => @is_due(cue, query)) is some(due) {
-    match @planned.remove(due).1 {
-      :hiccup(response) => @next_response = response
-      :filing(filed) => @tracker.records.push(filed)
-      :deletion(id) => @tracker.records.retain(real => real.id != id)
-      :outage(pages, time) => @outages.push((pages, Clock.now() + time))
-      :damage(id, field) => for edit real in @tracker.records {
-        if real.id == id { real.damaged.push(field) }
-      }
-    }
-  }
-}
-
-data Asked { query: Query, at: Moment }
-
-// The server gives this response in place of some of its pages.
-data Quirk { role: Text, pages: Pages, response: FakeResponse }
-
-type Pages =
-  | all
-  | past_the_end
-  | starting_at(offset: Size)
-  | naming(field: Text)  // Those that ask for this field, even past the end.
-  | with_any(field: Text)  // Those that have this field of any issue.
-  | with_comments  // Those that have an issue's comments, unless that's an empty list.
-  | with_value(field: Text, Id)  // Those that have this field of this issue.
-
-fn Pages.has(self, query: Query, page: Page) -> Bool {
-  match self {
-    :all => true
-    :past_the_end => page.issues.is_empty()
-    :starting_at(offset) => query.offset == offset
-    :naming(field) => query.fields.has(field)
-    :with_any(field) => query.fields.has(field) and not page.issues.is_empty()
-    :with_comments =>
-      page.issues.any(issue => (issue.values.get("comments")?.text() else "[]") != "[]")
-    :with_value(field, id) => query.fields.has(field) and page.issues.any(issue => issue.id == id)
-  }
-}
-
-Servers is Peers {
-  fn respond(edit self, request: PeerRequest) -> FakeResponse {
-    expect request.route == ["GET", "issues"] and request.header("cache-control") == "no-cache"
-    expect request.query.keys() == ["offset", "limit", "order", "fields"]
-    @requests += 1
-
-    query = query_of(request) else panic("a malformed query")
-    if request.peer != "tracker" or not @has_proxy { return @answer(request, query) }
-
-    if @cached.get(query) is some((at, response)) and request.at < at + 120s { return response }
-    response = @answer(request, query)
-    if response.status == 200 { @cached[query] = (request.at, response) }
-    if response.status == 503 { status(502) } else { response }
-  }
-}
-
-fn Servers.answer(edit self, request: PeerRequest, query: Query) -> FakeResponse {
-  if request.peer == "tracker" {
-    @asked.push(Asked { query, at: request.at })
-    @start_mishaps(query)
-    if query.limit > 1 and @full_page_responses.pop() is some(response) { return response }
-  }
-
-  if @next_response.take() is some(response) { return response }
-  if @is_down or (@down_at_request is some(first) and @requests >= first) {
-    return FakeResponse { status: 503 }
-  }
-
-  server = if request.peer == "tracker" { @tracker } else { @mirror }
-  page = server.page(query) else return FakeResponse { status: 500 }
-  @is_down = page.issues.any(issue => issue.id == @down_after and not issue.values.is_empty())
-  for quirk in @quirks {
-    if quirk.role == request.peer and quirk.pages.has(query, page) { return quirk.response }
-  }
-
-  if not page.issues.is_empty() and Clock.now() < @no_records_until {
-    return FakeResponse { status: 503 }
-  }
-
-  if request.peer == "tracker" {
-    if @outages.any(((pages, end)) => Clock.now() < end and pages.has(query, page)) {
-      return FakeResponse { status: 503 }
-    }
-
-    for issue in page.issues { @sent.extend(query.fields.map(name => (issue.id, name))) }
-  }
-
-  issues = page.issues.map(issue => {
-    var members = json.object().put("id", issue.id)
-    for name, value in issue.values { members = members.json(name, value) }
-    members.finish()
-  })
-
-  FakeResponse { body: json.object().put("total", page.total).raw_list("issues", issues).finish() }
-}
-
-fn query_of(request: PeerRequest) -> Query? {
-  Query {
-    offset: try request.query.get("offset")?.to_int(),
-    limit: try request.query.get("limit")?.to_int(),
-    direction: try Direction.from_name(try request.query.get("order")),
-    fields: (try request.query.get("fields")).split(',').map(name => Text(name)),
-  }
-}
-
-with Peers = Servers { tracker: Tracker { records: [] }, mirror: Tracker { records: [] } }
+with Peers = Servers {}
 
 // Issue 2 can be patched, 3 can once its id is inferred, 6 can't be told from the deleted 5, and 8
 // is newer than the mirror.
@@ -184,8 +39,8 @@ fn with_servers(scene: fn()) {
 }
 
 fn run_rescue(options: Str = "", out: Str = "out.json") -> CommandResult {
-  servers = "{peer_address("tracker")} --mirror {peer_address("mirror")}"
-  run_command("{servers} {out} --fields title,body {options}")
+  addresses = "{peer_address("tracker")} --mirror {peer_address("mirror")}"
+  run_command("{addresses} {out} --fields title,body {options}")
 }
 
 const expected_archive: [u8] = embed "../test/expected.json"
@@ -256,11 +111,11 @@ test "flaky servers give the same archive" {
 }
 
 test "an outage that spares the empty page is waited out, or leaves no archive" {
-  (outage, exit_code, summary) =
+  (time, exit_code, summary) =
     each((2m, 0, "issues: 10 listed, 10 complete, 0 patched, 0 lost"), (1h, 3, ""))
   with_servers(() => {
     Peers.tracker.records = List.filled_by(10, at => record(at + 1))
-    Peers.no_records_until = Clock.now() + outage
+    Peers.tracker.troubles = [outage(1, time, :with_any("id"))]
     run = run_command("{peer_address("tracker")} out.json")
     expect run.exit_code == exit_code and run.stdout.cut('\n').0 == summary
     expect (read_file("out.json") is none) == (exit_code == 3)
@@ -270,13 +125,9 @@ test "an outage that spares the empty page is waited out, or leaves no archive" 
 test "Retry-After is obeyed though that reply is cut short" {
   status = each(429, 503)
   with_servers(() => {
-    Peers.next_response = FakeResponse {
-      status,
-      headers: [("retry-after", "3600"), ("content-length", "99")],
-    }
-
+    Peers.mirror.troubles = [hiccup_at(1, :cut_short(status, 1h))]
     run = run_rescue()
-    expect run.exit_code == 3 and Peers.requests == 1
+    expect run.exit_code == 3 and Peers.requests() == 1
     expect run.stderr.ends_with("HTTP {status}, with a wait of 3600s\n")
   })
 }
@@ -305,7 +156,7 @@ test "a path that's taken or unusable is refused before any request" {
   with_servers(() => {
     write_file("out.json", "earlier")
     expect run_rescue(out: each("out.json", "missing/out.json")).exit_code == 4
-    expect Peers.requests == 0 and read_file("out.json") == "earlier"
+    expect Peers.requests() == 0 and read_file("out.json") == "earlier"
   })
 }
 
@@ -340,20 +191,19 @@ test "whatever fails, the archive is exact or it isn't there" {
   })
 }
 
-// ## Twenty healthy issues, on servers with quirks
+// ## Twenty healthy issues, on servers with troubles
 
-fn with_twenty_issues(quirks: [Quirk], scene: fn()) {
+fn with_twenty_issues(scene: fn()) {
   with_servers(() => {
     Peers.tracker.records = List.filled_by(20, at => record(at + 1))
     Peers.mirror.records =
       List.filled_by(20, at => record_with(at + 1, `{"title":"old","body":"old"}`))
-    Peers.quirks = quirks
     scene()
   })
 }
 
-fn quirk(role: Str, pages: Pages, response: FakeResponse) -> Quirk {
-  Quirk { role, pages, response }
+fn set_troubles(peer: Str, list: [Trouble]) {
+  if peer == "tracker" { Peers.tracker.troubles = list } else { Peers.mirror.troubles = list }
 }
 
 fn run_without_mirror(options: Str = "") -> CommandResult {
@@ -371,25 +221,25 @@ fn archived(list: Str) -> List<Text> {
   written[list].decode<List<json.RawJson>>().map(item => Text(item.text()))
 }
 
-fn count_of_zero() -> FakeResponse { FakeResponse { body: `{"total": 0, "issues": []}` } }
-
 test "a count of 0 past the end is just an empty page" {
-  with_twenty_issues([quirk("tracker", :past_the_end, count_of_zero())], () => {
+  with_twenty_issues(() => {
+    Peers.tracker.troubles = [failing(:past_the_end, :count_of_zero)]
     expect_outcome(run_rescue(), 0, "20 complete, 0 patched, 0 lost")
     expect archived("unread_fields") == []
   })
 }
 
 test "a count of 0 isn't believed as the very first reply" {
-  with_twenty_issues([], () => {
-    Peers.next_response = count_of_zero()
+  with_twenty_issues(() => {
+    Peers.tracker.troubles = [hiccup_at(1, :count_of_zero)]
     expect_outcome(run_without_mirror(), 0, "20 complete, 0 patched, 0 lost")
   })
 }
 
 test "a server that only ever counts 0 is refused when the patience runs out" {
   role = each("tracker", "mirror")
-  with_twenty_issues([quirk(role, :all, count_of_zero())], () => {
+  with_twenty_issues(() => {
+    set_troubles(role, [failing(:all, :count_of_zero)])
     start = Clock.now()
     run = run_rescue("--patience 10s")
     expect run.exit_code == 3 and read_file("out.json") is none
@@ -399,40 +249,37 @@ test "a server that only ever counts 0 is refused when the patience runs out" {
 }
 
 test "a count of 0 for one record is damage, and a mirror that counts 0 past its end patches it" {
-  quirks = [
-    quirk("tracker", :with_value("body", 5), count_of_zero()),
-    quirk("mirror", :past_the_end, count_of_zero()),
-  ]
-
-  with_twenty_issues(quirks, () => {
+  with_twenty_issues(() => {
+    Peers.tracker.troubles = [failing(:with_value("body", 5), :count_of_zero)]
+    Peers.mirror.troubles = [failing(:past_the_end, :count_of_zero)]
     expect_outcome(run_rescue(), 0, "19 complete, 1 patched, 0 lost")
     expect archived("issues")[4].contains(`"body":{"source":"mirror","value":"old"}`)
   })
 }
 
 test "a count of 0 for one record is blamed like any garbled page" {
-  with_twenty_issues([quirk("tracker", :with_value("body", 5), count_of_zero())], () => {
+  with_twenty_issues(() => {
+    Peers.tracker.troubles = [failing(:with_value("body", 5), :count_of_zero)]
     expect_outcome(run_without_mirror(), 1, "19 complete, 0 patched, 1 lost")
     expect archived("lost_fields") == [`{"id":5,"field":"body","fault":"not a page of issues"}`]
   })
 }
-
-fn status(code: Int) -> FakeResponse { FakeResponse { status: code } }
 
 fn unread(server: Str, field: Str, fault: Str) -> Text {
   "\{\"server\":\"{server}\",\"field\":\"{field}\",\"fault\":\"{fault}\"\}"
 }
 
 test "a field that no record gives is patched and named, and the exit code is 1" {
-  (pages, response, fault): (Pages, FakeResponse, Text) = each(
-    (:with_any("body"), status(500), "HTTP 500"),
-    (:with_any("body"), status(503), "HTTP 503"),
-    (:naming("body"), status(400), "HTTP 400"),
-    (:naming("body"), status(429), "HTTP 429"),
-    (:naming("body"), count_of_zero(), "not a page of issues"),
-    (:naming("body"), FakeResponse { delay_ms: 31_000 }, "timed out"),
+  (requests, reply, fault): (Requests, BadReply, Text) = each(
+    (:with_any("body"), :status(500), "HTTP 500"),
+    (:with_any("body"), :status(503), "HTTP 503"),
+    (:naming("body"), :status(400), "HTTP 400"),
+    (:naming("body"), :status(429), "HTTP 429"),
+    (:naming("body"), :count_of_zero, "not a page of issues"),
+    (:naming("body"), :hang(31s), "timed out"),
   )
-  with_twenty_issues([quirk("tracker", pages, response)], () => {
+  with_twenty_issues(() => {
+    Peers.tracker.troubles = [failing(requests, reply)]
     run = run_rescue()
     expect_outcome(run, 1, "0 complete, 20 patched, 0 lost")
     expect archived("issues").all(entry => entry.contains(`"title":{"source":"original"`))
@@ -443,7 +290,7 @@ test "a field that no record gives is patched and named, and the exit code is 1"
 }
 
 test "a field that just one record gives isn't unread" {
-  with_twenty_issues([], () => {
+  with_twenty_issues(() => {
     for edit real in Peers.tracker.records {
       if real.id != 13 { real.damaged = ["body"] }
     }
@@ -454,7 +301,8 @@ test "a field that just one record gives isn't unread" {
 }
 
 test "the mirror's unread field is named, and leaves the exit code alone" {
-  with_twenty_issues([quirk("mirror", :naming("body"), status(400))], () => {
+  with_twenty_issues(() => {
+    Peers.mirror.troubles = [failing(:naming("body"), :status(400))]
     run = run_rescue()
     expect_outcome(run, 0, "20 complete, 0 patched, 0 lost")
     expect archived("unread_fields") == [unread("mirror", "body", "HTTP 400")]
@@ -463,7 +311,8 @@ test "the mirror's unread field is named, and leaves the exit code alone" {
 }
 
 test "a hole in the mirror's unread field is lost" {
-  with_twenty_issues([quirk("mirror", :naming("body"), status(400))], () => {
+  with_twenty_issues(() => {
+    Peers.mirror.troubles = [failing(:naming("body"), :status(400))]
     Peers.tracker.records[4].damaged = ["body"]
     expect_outcome(run_rescue(), 1, "19 complete, 0 patched, 1 lost")
     expect archived("lost_fields") == [`{"id":5,"field":"body","fault":"HTTP 500"}`]
@@ -472,13 +321,9 @@ test "a hole in the mirror's unread field is lost" {
 }
 
 test "the original's unread fields come first, in the fields' order, each with its own fault" {
-  quirks = [
-    quirk("tracker", :naming("body"), status(400)),
-    quirk("tracker", :with_any("title"), status(503)),
-    quirk("mirror", :with_any("title"), status(500)),
-  ]
-
-  with_twenty_issues(quirks, () => {
+  with_twenty_issues(() => {
+    Peers.tracker.troubles = [failing(:naming("body"), :status(400)), failing(:with_any("title"))]
+    Peers.mirror.troubles = [failing(:with_any("title"), :status(500))]
     expect_outcome(run_rescue("--patience 1m"), 1, "0 complete, 0 patched, 20 lost")
     expect archived("lost_fields").all(loss => loss.ends_with(`"title","fault":"HTTP 503"}`))
     expect archived("unread_fields") == [
@@ -491,14 +336,12 @@ test "the original's unread fields come first, in the fields' order, each with i
 
 test "503s for all the requested fields leave no archive" {
   role = each("tracker", "mirror")
-  with_twenty_issues(
-    ["title", "body"].map(name => quirk(role, :with_any(name), status(503))),
-    () => {
-      run = run_rescue("--patience 1m")
-      expect run.exit_code == 3 and read_file("out.json") is none
-      expect run.stderr.ends_with("rescue: can't read the {role}: it kept failing: HTTP 503\n")
-    },
-  )
+  with_twenty_issues(() => {
+    set_troubles(role, ["title", "body"].map(name => failing(:with_any(name))))
+    run = run_rescue("--patience 1m")
+    expect run.exit_code == 3 and read_file("out.json") is none
+    expect run.stderr.ends_with("rescue: can't read the {role}: it kept failing: HTTP 503\n")
+  })
 }
 
 test "an unread field of 2,000 issues takes at most 90 minutes" {
@@ -517,7 +360,7 @@ test "an unread field of 2,000 issues takes at most 90 minutes" {
 }
 
 test "a reference counts in the saved text of a lost issue" {
-  with_twenty_issues([], () => {
+  with_twenty_issues(() => {
     Peers.tracker.records[1] = record_with(2, `{"title":"see #99","body":""}`, ["body"])
     expect_outcome(run_without_mirror(), 1, "19 complete, 0 patched, 1 lost")
     expect archived("broken_references")
@@ -526,18 +369,20 @@ test "a reference counts in the saved text of a lost issue" {
 }
 
 test "Retry-After is obeyed after the last try too" {
-  with_twenty_issues([], () => {
-    Peers.full_page_responses =
-      List.filled(2, FakeResponse { status: 503, headers: [("retry-after", "2")] })
+  with_twenty_issues(() => {
+    Peers.tracker.troubles = [failing(:for_several_records, :retry_after(503, 2s)).times(2)]
     expect_outcome(run_rescue(), 0, "20 complete, 0 patched, 0 lost")
 
-    first = Peers.asked.find_where(asked => asked.query.limit > 1) else panic("no full page")
-    expect Peers.asked[first + 1].query == Peers.asked[first].query
-    for at in [first, first + 1] { expect Peers.asked[at + 1].at - Peers.asked[at].at >= 2s }
+    first =
+      Peers.tracker.asked.find_where(asked => asked.query.limit > 1) else panic("no full page")
+    expect Peers.tracker.asked[first + 1].query == Peers.tracker.asked[first].query
+    for at in [first, first + 1] {
+      expect Peers.tracker.asked[at + 1].at - Peers.tracker.asked[at].at >= 2s
+    }
   })
 }
 
-// ## Mishaps during a run
+// ## Troubles that start during a run
 
 // Issues 1 to `count`, each with a title, a body and comments that say which server it's from.
 fn commented_records(count: Size, age: Str) -> List<Record> {
@@ -560,15 +405,15 @@ fn run_with_fields(fields: Str, options: Str = "") -> CommandResult {
 }
 
 test "a body that was sent while comments were down stays, though it goes bad" {
-  (outage, exit_code, counts, unread_fields): (Duration, Int, Text, List<Text>) = each(
+  (time, exit_code, counts, unread_fields): (Duration, Int, Text, List<Text>) = each(
     (60s, 0, all_complete, []),
     (24h, 1, "0 complete, 20 patched, 0 lost", [unread("original", "comments", "HTTP 503")]),
   )
   options = each("", "--journal j")
   with_commented_issues(20, () => {
-    Peers.planned = [
-      (:request(1), :outage(:with_any("comments"), outage)),
-      (:after_sending(20, "body"), :damage(20, "body")),
+    Peers.tracker.troubles = [
+      outage(1, time, :undamaged(:with_any("comments"))),
+      decay(:after_sending(20, "body"), 20, "body"),
     ]
 
     expect_outcome(run_with_fields("body,comments", options), exit_code, counts)
@@ -587,13 +432,13 @@ test "whatever the tracker sends is in the archive as its own, whatever goes bad
   set_time_limit(120s)
   (count, id) = each((1, 1), (3, 1), (3, 2), (3, 3))
   field = each("body", "comments")
-  decay = (Cue.after_sending(id, field), Mishap.damage(id, each(field, "id")))
-  outage = Mishap.outage(:with_any(each("body", "comments")), 20s)
-  (outage_start, can_reverse) = (each(1, 4), each(true, false))
+  damage = decay(:after_sending(id, field), id, each(field, "id"))
+  down = outage(each(1, 4), 20s, :undamaged(:with_any(each("body", "comments"))))
+  can_reverse = each(true, false)
   journal = each("", "--journal j")
   with_commented_issues(count, () => {
     Peers.tracker.can_reverse = can_reverse
-    Peers.planned = [(:request(outage_start), outage), decay]
+    Peers.tracker.troubles = [down, damage]
 
     // A record that ends up without an id gets its true one from a pair.
     pairs = List.filled_by(count, at => "{at}={at + 1}").join(",")
@@ -601,9 +446,11 @@ test "whatever the tracker sends is in the archive as its own, whatever goes bad
     if run.exit_code == 3 { return }
 
     entries = archived("issues").map(entry => json.decode<WrittenEntry>(entry))
-    for (sent_id, name) in Peers.sent {
-      entry = entries.first_where(written => written.id == sent_id) else panic("no entry")
-      expect name == "id" or entry.fields.get(name)?.source == "original"
+    for asked in Peers.tracker.asked {
+      for sent_id in asked.sent {
+        entry = entries.first_where(written => written.id == sent_id) else panic("no entry")
+        expect asked.query.fields.all(name => entry.fields.get(name)?.source == "original")
+      }
     }
   })
 }
@@ -620,11 +467,13 @@ fn with_some_comments(rest: Str, scene: fn()) {
 }
 
 test "an outage of comments is waited out or stops the run, though only some issues have any" {
-  outage = each(120s, 20m, 24h)
+  time = each(120s, 20m, 24h)
   with_some_comments(each("", `,"comments":[]`), () => {
-    Peers.planned = [(:reaching("comments", 100), :outage(:with_comments, outage))]
+    Peers.tracker.troubles = [
+      failing(:with_content("comments")).starting(:reaching("comments", 100)).lasting(time),
+    ]
     run = run_with_fields("title,comments")
-    if outage == 120s {
+    if time == 120s {
       expect_counts(run, 0, "110 listed, 110 complete, 0 patched, 0 lost")
     } else {
       expect run.exit_code == 3 and read_file("out.json") is none
@@ -633,13 +482,18 @@ test "an outage of comments is waited out or stops the run, though only some iss
   })
 }
 
+// The proxy keeps each page for two minutes, whatever it's told, and gives a 502 for the others.
+fn outage_behind_a_proxy(start: Cue, requests: Requests) -> List<Trouble> {
+  [proxy(2m), failing(:undamaged(requests), :status(502)).starting(start).lasting(1m)]
+}
+
 test "an outage is waited out behind a proxy that repeats old replies" {
-  with_twenty_issues([], () => {
-    Peers.has_proxy = true
+  with_twenty_issues(() => {
     Peers.tracker.records[9].damaged = ["title"]
-    Peers.planned = [(:asking(["id", "body"], 9), :outage(each(:all, :with_any("body")), 60s))]
+    Peers.tracker.troubles =
+      outage_behind_a_proxy(:asking(["body"], 9), each(:all, :with_any("body")))
     expect_outcome(run_rescue(), 0, "19 complete, 1 patched, 0 lost")
-    expect Peers.planned.is_empty()
+    expect Peers.tracker.has_met_all_troubles()
       and archived("issues")[9].contains(
         `"title":{"source":"mirror","value":"old"},"body":{"source":"original","value":"body 10"}`
       )
@@ -649,9 +503,8 @@ test "an outage is waited out behind a proxy that repeats old replies" {
 // The proxy has kept the control for issue 2's body by the time that issue 3's is asked for.
 test "an outage is waited out behind a proxy, though the list is too short for a new witness" {
   with_commented_issues(3, () => {
-    Peers.has_proxy = true
     (Peers.tracker.records[1].damaged, Peers.tracker.records[2].damaged) = (["body"], ["title"])
-    Peers.planned = [(:asking(["id", "body"], 2), :outage(:all, 60s))]
+    Peers.tracker.troubles = outage_behind_a_proxy(:asking(["body"], 2), :all)
     expect_counts(run_rescue(), 0, "3 listed, 1 complete, 2 patched, 0 lost")
     expect archived("issues")[2].contains(`"body":{"source":"original","value":"new 3"}`)
   })
@@ -659,13 +512,13 @@ test "an outage is waited out behind a proxy, though the list is too short for a
 
 test "a record that goes bad after it was read is in the archive as it was read" {
   (id, part) = (each(1, 11, 17, 18, 19), each("body", "id"))
-  with_twenty_issues([], () => {
+  with_twenty_issues(() => {
     Peers.tracker.records[9].damaged = ["body"]
-    Peers.planned = [(:asking(["id"], 9), :damage(id, part))]
+    Peers.tracker.troubles = [decay(:asking([], 9), id, part)]
     start = Clock.now()
     expect_outcome(run_without_mirror(), 1, "19 complete, 0 patched, 1 lost")
     expect archived("lost_fields") == [`{"id":10,"field":"body","fault":"HTTP 500"}`]
-    expect Clock.now() - start < 2m and Peers.planned.is_empty()
+    expect Clock.now() - start < 2m and Peers.tracker.has_met_all_troubles()
   })
 }
 
@@ -673,7 +526,7 @@ test "a deletion that moves a damaged record is seen as a change, or hides nothi
   request = each(1..=70)
   with_commented_issues(5, () => {
     Peers.tracker.records[3].damaged = ["body"]
-    Peers.planned = [(:request(request), :deletion(1)), (:request(request), :filing(record(6)))]
+    Peers.tracker.troubles = turnover(request, 1, record(6))
     start = Clock.now()
     run = run_without_mirror()
     expect Clock.now() - start < 2m
@@ -713,9 +566,9 @@ test "a record just past the tracker's count is reported" {
 }
 
 test "the count is believed if the page just past it keeps failing" {
-  response = each(status(500), status(404), status(429), status(503), count_of_zero())
+  reply: BadReply = each(:status(500), :status(404), :status(429), :status(503), :count_of_zero)
   with_count(250, 250, () => {
-    Peers.quirks = [quirk("tracker", :starting_at(250), response)]
+    Peers.tracker.troubles = [failing(:starting_at(250), reply)]
     expect_counted(run_without_mirror(), 250, has_uncounted: false)
   })
 }
@@ -723,13 +576,17 @@ test "the count is believed if the page just past it keeps failing" {
 test "no issue is dropped unseen, whatever the count, and whichever request meets trouble" {
   set_time_limit(120s)
   (total, request) = (each(1..=4), each(1..=8))
-  trouble: Mishap =
-    each(:hiccup(status(500)), :hiccup(count_of_zero()), :outage(:all, 10m), :outage(:all, 24h))
+  trouble = each(
+    hiccup_at(request, :status(500)),
+    hiccup_at(request, :count_of_zero),
+    outage(request, 10m),
+    outage(request, 24h),
+  )
   options = each("--page-size 2", "--rounds 1 --journal j")
   with_count(total, 4, () => {
-    Peers.planned = [(:request(request), trouble)]
+    Peers.tracker.troubles = [trouble]
     run = run_without_mirror(options)
-    if trouble is :outage(_, time) and time == 24h and Peers.asked.size >= request {
+    if trouble.end == :lasting(24h) and Peers.tracker.asked.size >= request {
       expect run.exit_code == 3 and read_file("out.json") is none
     } else {
       expect_counted(run, total, has_uncounted: total < 4)
@@ -739,8 +596,8 @@ test "no issue is dropped unseen, whatever the count, and whichever request meet
 
 test "an issue that's filed during a run is never called uncounted" {
   request = each(1..=8)
-  with_twenty_issues([], () => {
-    Peers.planned = [(:request(request), :filing(record(21)))]
+  with_twenty_issues(() => {
+    Peers.tracker.troubles = [filing(request, record(21))]
     run = run_without_mirror()
     if run.exit_code == 3 {
       expect run.stderr.ends_with("its list changed while it was being read\n")
@@ -753,7 +610,7 @@ test "an issue that's filed during a run is never called uncounted" {
 test "the mirror's count is believed" {
   with_commented_issues(20, () => {
     Peers.mirror.low_count = 10
-    Peers.quirks = [quirk("mirror", :starting_at(10), FakeResponse { delay_ms: 20_000 })]
+    Peers.mirror.troubles = [failing(:starting_at(10), :hang(20s))]
     start = Clock.now()
     expect_counted(run_rescue(), 20, has_uncounted: false)
     expect Clock.now() - start < 20s  // It wasn't even asked.
@@ -763,18 +620,19 @@ test "the mirror's count is believed" {
 // ## The options
 
 test "no request asks for more than --page-size" {
-  with_twenty_issues([], () => {
+  with_twenty_issues(() => {
     expect_outcome(run_rescue("--page-size 7"), 0, "20 complete, 0 patched, 0 lost")
-    expect Peers.asked.map(asked => asked.query.limit).max() == 7
+    expect Peers.tracker.asked.map(asked => asked.query.limit).max() == 7
   })
 }
 
 test "--rounds says how often a damaged field is asked for, and --pause how far apart" {
   (options, tries, pause) = each(("", 22, 500ms), ("--rounds 1 --pause 3s", 4, 3s))
-  with_twenty_issues([quirk("tracker", :with_value("body", 5), status(500))], () => {
+  with_twenty_issues(() => {
+    Peers.tracker.troubles = [failing(:with_value("body", 5), :status(500))]
     expect_outcome(run_rescue(options), 0, "19 complete, 1 patched, 0 lost")
-    alone = Peers.asked.filter(asked => {
-      asked.query.fields == ["id", "body"] and Peers.tracker.page(asked.query)?.issues[0].id == 5
+    alone = Peers.tracker.asked.filter(asked => {
+      asked.query.fields == ["body"] and Peers.tracker.page(asked.query)?.issues[0].id == 5
     })
 
     expect alone.size == tries
@@ -784,7 +642,8 @@ test "--rounds says how often a damaged field is asked for, and --pause how far 
 
 test "a slow server is given up by --timeout and --patience" {
   role = each("tracker", "mirror")
-  with_twenty_issues([quirk(role, :all, FakeResponse { delay_ms: 3000 })], () => {
+  with_twenty_issues(() => {
+    set_troubles(role, [failing(:all, :hang(3s))])
     start = Clock.now()
     run = run_rescue("--timeout 2s --patience 5s")
     expect run.exit_code == 3 and 5s <= Clock.now() - start <= 15s
@@ -794,14 +653,14 @@ test "a slow server is given up by --timeout and --patience" {
 
 // ## With a journal
 
-// The archive's name is freed first, and the tracker's requests are counted afresh.
+// The archive's name is freed first, and the servers' requests are counted afresh.
 fn run_with_journal(options: Str = "", fields: Str = "title,body") -> CommandResult {
   run_command(command_with_journal(options, fields))
 }
 
 fn command_with_journal(options: Str = "", fields: Str = "title,body") -> Text {
   if read_file("out.json") is not none { remove_file("out.json") }
-  Peers.asked = []
+  (Peers.tracker.asked, Peers.mirror.asked) = ([], [])
   "{peer_address("tracker")} out.json --fields {fields} --journal j {options}"
 }
 
@@ -855,7 +714,7 @@ test "a journal that can't be used is refused before any request or change" {
     scenarios.main_host().run_function(() => file_details.make_symlink("both.json", "link"))
     run = run_command("{peer_address("tracker")} {archive} --journal {file}")
     expect run.exit_code == exit_code and run.stdout == "" and run.stderr.contains(named)
-    expect Peers.requests == 0
+    expect Peers.requests() == 0
     expect read_file("shopping.txt") == "milk and eggs" and read_file("old.json") == old_archive
     expect ["a.json", "b.json", "both.json", "night.journal"].all(name => read_file(name) is none)
   })
@@ -863,19 +722,19 @@ test "a journal that can't be used is refused before any request or change" {
 
 test "a journal of other addresses is refused" {
   (tracker, mirror) = each(("other", "mirror"), ("tracker", "other"), ("mirror", "tracker"))
-  with_twenty_issues([], () => {
+  with_twenty_issues(() => {
     expect_outcome(run_with_journal(mirror_option()), 0, all_complete)
-    (before, requests) = (read_file("j"), Peers.requests)
+    (before, requests) = (read_file("j"), Peers.requests())
 
     run = run_command("{peer_address(tracker)} b.json --mirror {peer_address(mirror)} --journal j")
     expect run.exit_code == 2 and run.stderr.starts_with("rescue: j holds answers from another ")
-    expect read_file("j") == before and Peers.requests == requests
+    expect read_file("j") == before and Peers.requests() == requests
   })
 }
 
 test "a run is refused while another is using the journal, and that one ends as usual" {
-  with_twenty_issues([], () => {
-    Peers.no_records_until = Clock.now() + 1m
+  with_twenty_issues(() => {
+    Peers.tracker.troubles = [outage(1, 1m, :with_any("id"))]
     first = start_command(command_with_journal())
     scenarios.wait(10s)
 
@@ -887,14 +746,14 @@ test "a run is refused while another is using the journal, and that one ends as 
 }
 
 test "a write that fails stops the run at once" {
-  with_twenty_issues([], () => {
-    Peers.no_records_until = Clock.now() + 1m
+  with_twenty_issues(() => {
+    Peers.tracker.troubles = [outage(1, 1m, :with_any("id"))]
     run = start_command(command_with_journal("--page-size 5"))
     scenarios.wait(10s)
     set_disk_fault(each(:full, :error))
     expect run.wait_for_exit(10m) == 4 and read_file("out.json") is none
     expect run.stderr().contains("rescue: can't write the journal: \"j\"")
-    expect Peers.asked.count(asked => asked.query.limit > 1) == 1
+    expect Peers.tracker.asked.count(asked => asked.query.limit > 1) == 1
 
     set_disk_fault(:ok)
     expect_outcome(run_with_journal(), 0, all_complete)
@@ -902,7 +761,7 @@ test "a write that fails stops the run at once" {
 }
 
 test "a kept answer stays, though the issue was edited or is damaged now" {
-  with_twenty_issues([], () => {
+  with_twenty_issues(() => {
     expect_outcome(run_with_journal(), 0, all_complete)
     first = read_file("out.json")
     Peers.tracker.records[2] = record_with(3, `{"title":"edited"}`)
@@ -913,7 +772,7 @@ test "a kept answer stays, though the issue was edited or is damaged now" {
 }
 
 test "a kept field counts as the original's, though it would fail today or its id is inferred" {
-  with_twenty_issues([], () => {
+  with_twenty_issues(() => {
     expect_outcome(run_with_journal(), 0, all_complete)
     Peers.tracker.records[4].damaged = ["body"]
     Peers.tracker.records[8].damaged = ["id"]
@@ -927,27 +786,29 @@ test "a kept field counts as the original's, though it would fail today or its i
 
 // The tracker's requests for more than one record with this field.
 fn fetches_of(field: Text) -> List<Query> {
-  Peers.asked.map(asked => asked.query).filter(query => query.limit > 1 and query.fields.has(field))
+  Peers.tracker.asked
+    .map(asked => asked.query)
+    .filter(query => query.limit > 1 and query.fields.has(field))
 }
 
 test "a run goes on from a stop or a kill, though the list has changed" {
   is_killed = each(false, true)
   with_servers(() => {
     Peers.tracker.records = List.filled_by(1000, at => record(at + 1))
-    Peers.down_after = 500
+    Peers.tracker.troubles = [failing(:all).starting(:after_sending(500, "title"))]
     first = start_command(command_with_journal())
     scenarios.wait(1m)
     if is_killed { first.signal(:kill) }
     expect first.wait_for_exit(1h) == if is_killed { 137 } else { 3 }
     expect read_file("out.json") is none
 
-    (Peers.down_after, Peers.is_down) = (none, false)
+    Peers.tracker.troubles = []
     Peers.tracker.records[2] = record_with(3, `{"title":"edited","body":"body 3"}`)
     _ = Peers.tracker.records.remove(6)
     Peers.tracker.records += [record(1001), record(1002)]
     run = run_with_journal()
     expect run.exit_code == 0 and run.stdout.starts_with("issues: 1001 listed, 1001 complete")
-    expect Peers.asked.size <= 40
+    expect Peers.tracker.asked.size <= 40
     expect (fetches_of("title") + fetches_of("body")).all(query => query.offset >= 499)
     for at, entry in archived("issues") {
       id = if at < 6 { at + 1 } else { at + 2 }
@@ -958,44 +819,47 @@ test "a run goes on from a stop or a kill, though the list has changed" {
 }
 
 test "the fields may differ between runs, and only a new one is fetched" {
-  with_twenty_issues([], () => {
+  with_twenty_issues(() => {
     Peers.tracker.records[3] = record_with(4, `{"body":"body 4"}`)
     expect_outcome(run_with_journal(fields: "title"), 0, all_complete)
     titles = read_file("out.json")
 
     Peers.tracker.records[3] = record(4)
     expect_outcome(run_with_journal(), 0, all_complete)
-    expect fetches_of("title") == [] and fetches_of("body").size == 1 and Peers.asked.size <= 10
+    expect fetches_of("title") == []
+      and fetches_of("body").size == 1
+      and Peers.tracker.asked.size <= 10
     expect not archived("issues")[3].contains("title")
     both = read_file("out.json")
 
     for (fields, expected) in [("title", titles), ("title,body", both)] {
       expect_outcome(run_with_journal(fields: fields), 0, all_complete)
-      expect Peers.asked.all(asked => asked.query.fields == ["id"])
+      expect Peers.tracker.asked.all(asked => asked.query.fields == [])
       expect read_file("out.json") == expected
     }
   })
 }
 
 test "a loss is tried again, and an outage of its field is waited out" {
-  with_twenty_issues([quirk("tracker", :with_value("body", 5), status(500))], () => {
+  with_twenty_issues(() => {
+    Peers.tracker.troubles = [failing(:with_value("body", 5), :status(500))]
     expect_outcome(run_with_journal(), 1, "19 complete, 0 patched, 1 lost")
 
-    Peers.quirks = [quirk("tracker", :with_any("body"), status(500))]
+    Peers.tracker.troubles = [failing(:with_any("body"), :status(500))]
     second = start_command(command_with_journal())
     scenarios.wait(2m)
-    Peers.quirks = []
+    Peers.tracker.troubles = []
     expect second.wait_for_exit(1h) == 0 and second.stdout().contains(all_complete)
     expect fetches_of("title") == [] and fetches_of("body") == []
   })
 }
 
 fn break_every_body() {
-  Peers.quirks = [quirk("tracker", :with_any("body"), status(500))]
+  Peers.tracker.troubles = [failing(:with_any("body"), :status(500))]
 }
 
 test "a field is unread only if this run needs it, and its kept values are used all the same" {
-  with_twenty_issues([], () => {
+  with_twenty_issues(() => {
     expect_outcome(run_with_journal(), 0, all_complete)
     break_every_body()
     expect_outcome(run_with_journal(), 0, all_complete)
@@ -1013,7 +877,7 @@ test "a field is unread only if this run needs it, and its kept values are used 
 
 test "an issue whose id is inferred needs just the fields that aren't kept" {
   was_read = each(false, true)
-  with_twenty_issues([], () => {
+  with_twenty_issues(() => {
     if not was_read { Peers.tracker.records[8].damaged = ["id"] }
     expect run_with_journal(mirror_option()).exit_code == 0
 
@@ -1031,9 +895,9 @@ test "an issue whose id is inferred needs just the fields that aren't kept" {
 
 test "503s stop a later run only if it needs every requested field" {
   is_filed = each(false, true)
-  with_twenty_issues([], () => {
+  with_twenty_issues(() => {
     expect_outcome(run_with_journal(fields: "title"), 0, all_complete)
-    Peers.quirks = ["title", "body"].map(name => quirk("tracker", :with_any(name), status(503)))
+    Peers.tracker.troubles = ["title", "body"].map(name => failing(:with_any(name)))
     if is_filed { Peers.tracker.records.push(record(21)) }
 
     run = run_with_journal("--patience 1m")
@@ -1044,25 +908,20 @@ test "503s stop a later run only if it needs every requested field" {
   })
 }
 
-fn mirror_requests_in(run: fn()) -> Int {
-  before = Peers.requests
-  run()
-  Peers.requests - before - Peers.asked.size
-}
-
 test "a mirror that was read is left alone, counts only if it's given, and yields to the tracker" {
-  with_twenty_issues([quirk("tracker", :with_value("body", 5), status(500))], () => {
+  with_twenty_issues(() => {
+    Peers.tracker.troubles = [failing(:with_value("body", 5), :status(500))]
     expect_outcome(run_with_journal(mirror_option()), 0, "19 complete, 1 patched, 0 lost")
     first = read_file("out.json")
 
-    Peers.quirks.push(quirk("mirror", :all, status(503)))
-    expect mirror_requests_in(() => expect run_with_journal(mirror_option()).exit_code == 0) == 0
+    Peers.mirror.troubles = [failing(:all)]
+    expect run_with_journal(mirror_option()).exit_code == 0 and Peers.mirror.asked.size == 0
     expect read_file("out.json") == first
 
     expect_outcome(run_with_journal(), 1, "19 complete, 0 patched, 1 lost")
     expect archived("lost_fields") == [`{"id":5,"field":"body","fault":"HTTP 500"}`]
 
-    _ = Peers.quirks.remove(0)
+    Peers.tracker.troubles = []
     expect_outcome(run_with_journal(mirror_option()), 0, all_complete)
   })
 }
@@ -1075,20 +934,19 @@ test "a mirror is read again just if it withheld an id or a field that's wanted 
     ("nothing", "body,title", false),
     ("nothing", "title,state", true),
   )
-  with_twenty_issues([], () => {
+  with_twenty_issues(() => {
     Peers.mirror.records[4].damaged = [damage]
     expect_outcome(run_with_journal(mirror_option()), 0, all_complete)
 
     Peers.mirror.records[4].damaged = []
-    again =
-      mirror_requests_in(() => expect run_with_journal(mirror_option(), fields).exit_code == 0)
-    expect (again > 0) == is_read_again
-    expect mirror_requests_in(() => _ = run_with_journal(mirror_option(), fields)) == 0
+    expect run_with_journal(mirror_option(), fields).exit_code == 0
+    expect (Peers.mirror.asked.size > 0) == is_read_again
+    expect run_with_journal(mirror_option(), fields).exit_code == 0 and Peers.mirror.asked.size == 0
   })
 }
 
 test "the mirror's kept answers patch, though it no longer gives or lists those issues" {
-  with_twenty_issues([], () => {
+  with_twenty_issues(() => {
     for at in [4, 5] { Peers.tracker.records[at].damaged = ["body"] }
     Peers.mirror.records[9].damaged = ["body"]
     expect_outcome(run_with_journal(mirror_option()), 0, "18 complete, 2 patched, 0 lost")
@@ -1096,19 +954,20 @@ test "the mirror's kept answers patch, though it no longer gives or lists those 
 
     Peers.mirror.records[4].damaged = ["id"]
     _ = Peers.mirror.records.remove(5)
-    expect mirror_requests_in(() => expect run_with_journal(mirror_option()).exit_code == 0) > 0
+    expect run_with_journal(mirror_option()).exit_code == 0 and Peers.mirror.asked.size > 0
     expect read_file("out.json") == first
   })
 }
 
 test "a mirror is read again if one of its entries is damaged" {
-  with_twenty_issues([quirk("tracker", :with_value("body", 5), status(500))], () => {
+  with_twenty_issues(() => {
+    Peers.tracker.troubles = [failing(:with_value("body", 5), :status(500))]
     expect run_with_journal(mirror_option()).exit_code == 0
     first = read_file("out.json")
 
     write_file("j", (read_file("j") else "").replace(`"old"`, `"odd"`))
     expect run_with_journal(mirror_option()).exit_code == 0 and read_file("out.json") == first
-    expect mirror_requests_in(() => _ = run_with_journal(mirror_option())) == 0
+    expect run_with_journal(mirror_option()).exit_code == 0 and Peers.mirror.asked.size == 0
   })
 }
 
@@ -1143,36 +1002,47 @@ fn has_expected_archive_with_journal() -> Bool {
   read_file("out.json") == expected
 }
 
+// The mirror of `with_servers` is read in fewer than ten requests.
+type Kill = at_mirror(MirrorRequest) | at_tracker(TrackerRequest)
+type MirrorRequest = Int where 1 <= it <= 10
+type TrackerRequest = Int where 1 <= it <= 200
+
 // Starts a run, and kills it while it waits for an answer to this request, if it gets so far.
-fn kill_at_request(number: Int, options: Str) {
-  Peers.down_at_request = Peers.requests + number
+fn kill_at_request(kill: Kill, options: Str) {
+  match kill {
+    :at_mirror(request) => Peers.mirror.troubles = [outage(request, 24h)]
+    :at_tracker(request) => Peers.tracker.troubles = [outage(request, 24h)]
+  }
+
   run = start_command(command_with_journal(options))
-  while Peers.requests < (Peers.down_at_request else 0) and run.exit_code() is none {
+  while run.exit_code() is none {
+    if Peers.mirror.has_met_all_troubles() and Peers.tracker.has_met_all_troubles() {
+      run.signal(:kill)
+      break
+    }
+
     scenarios.wait(1s)
   }
 
-  if run.exit_code() is none { run.signal(:kill) }
   _ = run.wait_for_exit(1s)
-  Peers.down_at_request = none
+  (Peers.tracker.troubles, Peers.mirror.troubles) = ([], [])
 }
 
-type RequestNumber = Int where 1 <= it <= 200
-
 test "any number of kills ends in the archive of one unbroken run" (
-  kills: [RequestNumber; 3],
+  kills: [Kill; 3],
   page_size: Count,
 ) {
   set_time_limit(120s)
   with_servers(() => {
     options = "{mirror_option()} --rounds 2 --page-size {page_size}"
-    for number in kills { kill_at_request(number, options) }
+    for kill in kills { kill_at_request(kill, options) }
     expect run_with_journal(options).exit_code == 1 and has_expected_archive_with_journal()
   })
 }
 
 test "a journal that's cut short at any byte gives the same archive, and is whole again" {
   set_time_limit(300s)
-  with_twenty_issues([], () => {
+  with_twenty_issues(() => {
     Peers.tracker.records.truncate(3)
     Peers.mirror.records.truncate(3)
     options = "{mirror_option()} --page-size 2"
@@ -1182,15 +1052,15 @@ test "a journal that's cut short at any byte gives the same archive, and is whol
     for size in 0..whole.size {
       write_file("j", whole[..size])
       expect run_with_journal(options).exit_code == 0 and read_file("out.json") == first
-      expect mirror_requests_in(() => expect run_with_journal(options).exit_code == 0) == 0
-      expect Peers.asked.all(asked => asked.query.fields == ["id"])
+      expect run_with_journal(options).exit_code == 0 and Peers.mirror.asked.size == 0
+      expect Peers.tracker.asked.all(asked => asked.query.fields == [])
       expect read_file("out.json") == first
     }
   })
 }
 
 test "whatever fails, the next run with that journal ends in the exact archive" {
-  with_twenty_issues([], () => {
+  with_twenty_issues(() => {
     Peers.tracker.records.truncate(4)
     Peers.mirror.records.truncate(4)
     options = "{mirror_option()} --page-size 2 --rounds 2"
@@ -1369,7 +1239,7 @@ test "pairs are checked before any request, and good ones let the run start" {
     for list in malformed.map(each => Text(each)) + invalid {
       run = run_with_journal("--identify={list}")
       expect run.exit_code == 2 and run.stdout == "" and run.stderr.contains("--identify")
-      expect Peers.requests == 0 and read_file("j") is none and read_file("out.json") is none
+      expect Peers.requests() == 0 and read_file("j") is none and read_file("out.json") is none
     }
   })
 }
@@ -1379,11 +1249,13 @@ test "pairs change no request, and nothing in the journal" {
   with_five_lost(() => {
     var traces = List<(List<Query>, Int, Text?)>()
     for options in [mirror_option(), "{mirror_option()} --identify 2=5,7=20"] {
-      (Peers.requests, Peers.quirks) = (0, [])
+      Peers.tracker.troubles = []
       write_file("j", "")
       for _ in 0..2 {
         expect run_with_journal(options).exit_code == if options.contains("2=5") { 0 } else { 1 }
-        traces.push((Peers.asked.map(asked => asked.query), Peers.requests, read_file("j")))
+        traces.push(
+          (Peers.tracker.asked.map(asked => asked.query), Peers.requests(), read_file("j"))
+        )
         if is_body_dead { break_every_body() }
       }
     }

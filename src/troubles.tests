@@ -42,7 +42,13 @@ pub type Requests =
   | undamaged(Requests)          // These, unless a damaged record crashes them first.
 
 // What comes in place of a page.
-pub type BadReply = status(Int) | retry_after(status: Int, Duration) | count_of_zero | no_route
+pub type BadReply =
+  | status(Int)
+  | retry_after(status: Int, Duration)
+  | cut_short(status: Int, retry_after: Duration)
+  | count_of_zero
+  | hang(Duration)
+  | no_route
 
 pub fn failing(requests: Requests, reply: BadReply = :status(503)) -> Trouble {
   Trouble { effect: :failing(requests, reply) }
@@ -58,6 +64,10 @@ pub fn outage(
 }
 
 pub fn hiccups(are_failing: [Bool]) -> Trouble { failing(:numbered(are_failing)) }
+
+pub fn hiccup_at(request: Int, reply: BadReply = :status(503)) -> Trouble {
+  failing(:all, reply).starting(:request(request)).times(1)
+}
 
 pub fn broken_backends(are_broken: [Bool]) -> Trouble {
   failing(:in_turn(are_broken), :status(502))
@@ -109,8 +119,12 @@ pub fn Trouble.is_on(self, request: Int, now: Moment) -> Bool {
 pub fn BadReply.failure(self) -> Failure {
   match self {
     :status(code) => Failure { cause: cause_of(code), fault: "HTTP {code}" }
-    :retry_after(code, time) => Failure { ..BadReply.status(code).failure(), retry_after: time }
+    :retry_after(code, time) | :cut_short(code, time) => Failure {
+      ..BadReply.status(code).failure(),
+      retry_after: time,
+    }
     :count_of_zero => Failure { cause: :crashed, fault: "not a page of issues" }
+    :hang(_) => Failure { cause: :crashed, fault: "timed out" }
     :no_route => Failure { cause: :unsent, fault: "no route" }
   }
 }
