@@ -206,6 +206,14 @@ test "a bad option is refused" {
   with_sample(() => expect run_rescue("--mirror MIRROR {option}").exit_code == 2)
 }
 
+test "id can't be a link field" {
+  with_sample(() => {
+    run = run_command("http://127.0.0.1:1/api a.json --links blocks,id --patience 1s")
+    expect run.exit_code == 2 and run.stdout == "" and run.stderr.contains("--links")
+    expect read_file("a.json") is none
+  })
+}
+
 test "no request asks for more than --page-size" {
   with_issues(20, () => {
     expect_summary(run_rescue("--mirror MIRROR --page-size 7"), 0, complete: 20)

@@ -36,6 +36,20 @@ test "a body that was sent while comments were down stays, though it goes bad" {
   })
 }
 
+test "a body that the mirror sent while its comments were down patches, though it goes bad" {
+  with_issues(20, () => {
+    Peers.tracker.records[19].damaged = ["body"]
+    Peers.mirror.troubles = [
+      outage(1, 60s, :with_any("comments")),
+      decay(:after_sending(20, "body"), 20, "body"),
+    ]
+
+    expect_summary(run_rescue("--mirror MIRROR", "body,comments"), 0, complete: 19, patched: 1)
+    expect archived("issues")[19].contains(`"body":{"source":"mirror","value":"old body 20"}`)
+    expect Peers.mirror.has_met_all_troubles()
+  })
+}
+
 // Some record goes bad as soon as one of its fields has been sent, in that field or altogether.
 test "whatever the tracker sends is in the archive as its own, whatever goes bad afterwards" {
   set_time_limit(120s)

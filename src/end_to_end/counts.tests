@@ -118,6 +118,28 @@ test "an issue that's filed during a run is never called uncounted" {
   })
 }
 
+// The next two show a limit that README.md gives: a backward request gets a later record than it
+// asked for.
+test "with a low count, an uncounted issue takes the place of a last one that gives no id" {
+  with_issues(11, () => {
+    Peers.tracker.low_count = 10
+    Peers.tracker.records[9].damaged = ["id"]
+    expect_counted(run_rescue(), 10, has_uncounted: true)
+    expect archived("issues")[9].starts_with(`{"position":9,"id":11,`)
+    expect archived("lost_records") == [] and archived("lost_fields") == []
+  })
+}
+
+test "with a low count, a record that gives no id stops the run if the next is damaged too" {
+  with_issues(11, () => {
+    Peers.tracker.low_count = 10
+    (Peers.tracker.records[4].damaged, Peers.tracker.records[5].damaged) = (["id"], ["body"])
+    run = run_rescue()
+    expect run.exit_code == 3 and run.stderr.contains("out of order")
+    expect read_file("out.json") is none
+  })
+}
+
 test "the mirror's count is believed" {
   with_issues(20, () => {
     Peers.mirror.low_count = 10

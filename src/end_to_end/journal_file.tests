@@ -62,6 +62,38 @@ test "a journal of other addresses is refused" {
   })
 }
 
+// It has all of a mirror with two issues, and the tracker's answers for the same two.
+const version_1_journal: [u8] = embed "../../test/version_1.journal"
+
+// No server can be reached, so the one that's named is the first that had to be read.
+test "a journal that an earlier release wrote still opens, and isn't changed" {
+  whole = version_1_journal.utf8_lossy()
+  damaged = whole.replace("old body 2", "odd body 2")
+  (contents, rest, exit_code, message): (Text, Text, Int, Text) = each(
+    (whole, "old --fields body,title", 3, "can't read the tracker"),
+    (whole, "old --fields title,body --links blocks", 3, "can't read the mirror"),
+    (damaged, "old --fields title,body", 3, "can't read the mirror"),
+    (whole, "old/", 2, "another mirror"),
+  )
+  with_sample(() => {
+    write_file("kept.journal", contents)
+    start = "http://127.0.0.1:1/api a.json --journal kept.journal --patience 1s"
+    run = run_command("{start} --mirror http://127.0.0.1:1/{rest}")
+    expect run.exit_code == exit_code and run.stdout == "" and run.stderr.contains(message)
+    expect read_file("kept.journal") == contents and read_file("a.json") is none
+  })
+}
+
+test "a journal of a later version is refused" {
+  with_sample(() => {
+    write_file("later.journal", "rescue journal, version 2\n")
+    run = run_command("http://127.0.0.1:1/api a.json --journal later.journal --patience 1s")
+    expect run.exit_code == 2 and run.stdout == "" and run.stderr.contains("isn't a journal")
+    expect read_file("later.journal") == "rescue journal, version 2\n"
+    expect read_file("a.json") is none
+  })
+}
+
 test "a run is refused while another is using the journal, and that one ends as usual" {
   with_issues(20, () => {
     Peers.tracker.troubles = [outage(1, 1m, :with_any("id"))]

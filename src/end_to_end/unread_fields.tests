@@ -1,4 +1,5 @@
 // Fields that a server gives for no record.
+import json
 import server/scenarios { Peers, peer_address, read_file, run_command }
 import ../fake_tracker { record_with }
 import ../troubles { BadReply, Requests, failing }
@@ -38,6 +39,25 @@ test "a field that just one record gives isn't unread" {
 
     expect_summary(run_rescue("--mirror MIRROR"), 0, complete: 1, patched: 19)
     expect archived("unread_fields") == []
+  })
+}
+
+test "a field that only comes empty isn't unread, and its failure is damage after the patience" {
+  with_issues(20, () => {
+    no_comments = json.decode<json.RawJson>("[]")
+    for edit real in Peers.tracker.records { real.values["comments"] = no_comments }
+    Peers.tracker.records[9].damaged = ["comments"]
+    Peers.mirror.records[9].values["comments"] = json.decode<json.RawJson>(`["old"]`)
+
+    start = Clock.now()
+    run = run_rescue("--mirror MIRROR --patience 10s", "title,comments")
+    expect_summary(run, 0, complete: 19, patched: 1)
+    expect archived("issues")[9].contains(
+      `"title":{"source":"original","value":"title 10"},"comments":{"source":"mirror","value":["old"]}`
+    )
+
+    expect archived("unread_fields") == [] and Clock.now() - start >= 10s
+    expect run.stderr.contains("no record gives anything in its comments")
   })
 }
 
