@@ -5,7 +5,7 @@ import web
 import ./listing { Fault, Id, Issue }
 
 // A page this far along has no record that could crash it.
-pub const past_the_end = 1_000_000_000
+const past_the_end = 1_000_000_000
 
 pub type Direction = asc | desc
 
@@ -50,6 +50,12 @@ fn has_right_size(query: Query, total: Size, size: Size) -> Bool {
   (size <= most or (size == 1 and query == just_past(total)))
     and (size > 0 or most == 0)
     and (total > 0 or query.offset >= past_the_end)
+}
+
+// Each `number` gives another page with no records. It names no field, since one that's broken
+// could fail even such a page.
+pub fn empty_page(number: Size = 0) -> Query {
+  Query { offset: past_the_end + number, limit: 1, fields: [] }
 }
 
 // Asks for the id of the first record that this count leaves out.

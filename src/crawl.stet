@@ -3,8 +3,10 @@ import ./answers { Answers }
 import ./api { Query }
 import ./gaps
 import ./listing { Fault, Id, Issue, Listing, Slot }
+import ./pauses { Countdown, Timing }
 import ./replies
-import ./session { Answer, Countdown, Session, Timing }
+import ./session { Answer, Session }
+import ./stop { Stop }
 
 const pauses_between_rounds = 20
 
@@ -23,7 +25,7 @@ pub data Plan {
 }
 
 fn Plan.rest_before(self, round: Int) {
-  if round > 0 { session.rest(@timing.pause * pauses_between_rounds) }
+  if round > 0 { pauses.rest(@timing.pause * pauses_between_rounds) }
 }
 
 // A server that answers one request in three can fail both tries in each round, and pass each
@@ -217,13 +219,13 @@ fn check_nothing_moved(edit server: Session, found: Listing, plan: Plan, holes_i
   }
 
   // A record that can no longer be read may have given its place to a damaged one.
-  fail session.Stop.changed
+  fail Stop.changed
 }
 
 // Returns whether the slot's id was read there once more.
 fn see_again(edit server: Session, found: Listing, position: Size, retries: Int) -> Bool {
   :issues(issues) = read_one(edit server, found, position, [], retries) else return false
-  if found.slots[position].id() != issues[0].id { fail session.Stop.changed }
+  if found.slots[position].id() != issues[0].id { fail Stop.changed }
   true
 }
 
@@ -317,7 +319,7 @@ fn push_page(edit found: Listing, take issues: List<Issue>, ids: Listing) {
   claim if succeeds { has_pushed((old found).slots, found.slots, old issues, ids) }
 
   for issue in take issues {
-    if ids.id_at(found.slots.size) is some(id) and issue.id != id { fail session.Stop.changed }
+    if ids.id_at(found.slots.size) is some(id) and issue.id != id { fail Stop.changed }
     found.push(issue)
   }
 }
@@ -788,7 +790,7 @@ fn with_holes_read(
 
     match read_one(edit server, found, position, [name], retries) {
       :issues(issues) => {
-        if issues[0].id != issue.id { fail session.Stop.changed }
+        if issues[0].id != issue.id { fail Stop.changed }
         if issues[0].values.get(name) is some(value) { issue.values[name] = value }
       }
       :failed(fault) => issue.holes[name] = history.add(position, name, earlier_fault, fault)

@@ -23,7 +23,7 @@ test "a record is asked for again only if it ends a page and the ids jump beside
 
 test "an empty tracker is refused when the patience runs out" {
   start = Clock.now()
-  expect crawl(plan_with(100, patience: 1m)) fails session.Stop.no_issues
+  expect crawl(plan_with(100, patience: 1m)) fails Stop.no_issues
   expect 1m <= Clock.now() - start < 61s
 }
 

@@ -2,8 +2,9 @@ import system { FakeDisk }
 import ./archive { Archive }
 import ./fake_tracker { FakeServer, Tracker, record }
 import ./gaps
-import ./session { Timing }
+import ./pauses { Timing }
 import ./samples { issue_of }
+import ./stop { Stop }
 import ./troubles { Trouble, outage }
 
 with Fs, Disk, FileInfo, FileControl = FakeDisk.new()
@@ -159,9 +160,7 @@ test "any number of stops ends in the archive of one unbroken run, however the l
   tracker = Tracker { records, looks_ahead }
   expected = rescue("unbroken", tracker, [], page_size)
   for request in stops {
-    written = rescue("j", tracker, [outage(request, 24h)], page_size) catch session.Stop(_) {
-      continue
-    }
+    written = rescue("j", tracker, [outage(request, 24h)], page_size) catch Stop(_) { continue }
 
     expect written == expected
   }

@@ -16,8 +16,9 @@ import ./journal { Journal, Refusal }
 import ./listing { Listing, OutOfOrder }
 import ./losses { Role }
 import ./pairs { Pair }
+import ./pauses { Timing }
 import ./recorder { Recorder }
-import ./session { Stop, Timing }
+import ./stop { Stop }
 
 // Besides the journal, the one file that's written is a whole archive, by a call that never
 // replaces an earlier one. Apart from its first line, the journal is only ever added to.

@@ -4,26 +4,17 @@
 //
 // A cache may repeat any reply that it has seen. So each check needs the answer to a request that
 // has never been answered before.
-import system
-import tasks
 import ./api { Direction, Failure, Page, Query, Reply, Server }
 import ./listing { Fault, Issue }
+import ./pauses { Countdown, Timing, rest }
 import ./replies
+import ./session/count
+import ./session/retries { ask, ask_until, was_ignored, was_unsent }
+import ./stop { Stop }
 import ./witnesses { Witness, Witnesses }
-
-const longest_wait: Duration = 1m
-
-// Each search for the total goes this many records further in from both ends of the list.
-const search_step = 16
 
 // Between two waits, a search for a witness goes past this many records that fail.
 const most_failed_records = 16
-
-// `pause` is the first wait after a failure, and `patience` is the longest outage to wait out.
-pub data Timing { pause: Duration, patience: Duration }
-
-// Why a server can't be read to the end.
-pub type Stop = refused(Fault) | down(Fault) | no_issues | changed
 
 pub type Answer = issues(List<Issue>) | failed(Fault)
 
@@ -89,55 +80,9 @@ pub fn Session.open(fields: [Text], timing: Timing) -> Session {
   claim if succeeds { replies.counted(result.total) and result.total > 0 }
   claim if succeeds { result.all_fields == fields }
 
-  var countdown = Countdown(timing)
-  reply = ask(empty_page(), timing, failure => not suggests_wrong_address(failure))
-  total = match reply {
-    :page(page) => if page.total > 0 { page.total } else { find_total(edit countdown) }
-    :failed(failure) => fail Stop.refused(failure.fault)
-  }
-
+  total = count.find_total(timing)
   Session { timing, total, all_fields: fields, latest_end: Clock.monotonic() }
 }
-
-// Looks for a page with a count above 0. Any record may be damaged, and any failure may pass.
-fn find_total(edit countdown: Countdown) -> Size {
-  claim if succeeds { replies.counted(result) and result > 0 }
-
-  var reach: Size = 0
-  loop {
-    reach += search_step
-    for query in ids_near_the_ends(reach) + [empty_page()] {
-      match ask_until(countdown, query, was_ignored) {
-        :page(page) => if page.total > 0 { return page.total }
-        :failed(failure) => {
-          if not countdown.has_time_after(failure) { fail Stop.no_issues }
-          rest(failure.retry_after)
-        }
-      }
-    }
-
-    Log.line("waiting for the server: it hasn't counted any issues")
-    countdown.rest()
-  }
-}
-
-fn ids_near_the_ends(reach: Size) -> List<Query> {
-  var queries = List<Query>()
-  for offset in 0..reach {
-    for direction in Direction.all {
-      queries.push(Query { offset, limit: 1, direction, fields: [] })
-    }
-  }
-
-  queries
-}
-
-fn suggests_wrong_address(failure: Failure) -> Bool {
-  failure.cause == :refused or failure.is_lasting
-}
-
-// This names no field, since one that's broken could fail even a page without records.
-fn empty_page() -> Query { Query { offset: api.past_the_end, limit: 1, fields: [] } }
 
 // Returns `:failed` if the query and its retries all failed, starting when the server was known to
 // be working.
@@ -211,7 +156,7 @@ fn Session.try_query(edit self, query: Query, retries: Int) -> Reply {
     }
 
     :failed(failure) = reply else break
-    wait_after(failure, @timing.pause, @timing.patience)
+    @timing.pause_before_retry(failure)
     reply = @send(query)
   }
 
@@ -223,7 +168,7 @@ fn Session.try_query(edit self, query: Query, retries: Int) -> Reply {
     }
     :failed(failure) => {
       if not @gives_all(query.fields) { @failures[query] = failure }
-      wait_after(failure, 0s, @timing.patience)
+      @timing.obey_retry_after(failure)
       @was_down = @wait_until_working(query, failure)
 
       // An overloaded server gets as long again, or the control could use up all that it can give.
@@ -250,10 +195,10 @@ fn Session.send(edit self, query: Query) -> Reply {
 
   reply = ask_until(Countdown(@timing), query, was_ignored)
   if reply is :failed(failure) and was_ignored(failure) {
-    if was_unsent(failure) { fail outage(failure) }
+    if was_unsent(failure) { fail Stop.for_outage(failure) }
 
     // The patience is spent, so the control gets just one retry.
-    wait_after(failure, 0s, @timing.patience)
+    @timing.obey_retry_after(failure)
     _ = @wait_for([], Timing { ..@timing, patience: @timing.pause }, failure)
     @is_busy_for_a_field = true
   }
@@ -304,10 +249,6 @@ fn Session.add_witnesses(edit self, fields: [Text], query: Query, issues: [Issue
   }
 }
 
-fn was_unsent(failure: Failure) -> Bool { failure.cause == :unsent }
-
-fn was_ignored(failure: Failure) -> Bool { failure.cause is :unsent | :busy }
-
 // Positions only identify issues while the list stays the same.
 fn Session.check_total(self, page: Page) {
   if page.total != @total { fail Stop.changed }
@@ -341,7 +282,7 @@ pub fn Session.wait_for_an_id(edit self) {
   var countdown = Countdown(@timing), is_last_search = false
   while not is_found and not is_last_search {
     Log.line("waiting for the server: no record gives its id")
-    is_last_search = countdown.time_left() <= countdown.delay
+    is_last_search = countdown.is_at_last_rest()
     countdown.rest()
     is_found = @search_for_an_id(is_last_search)
   }
@@ -491,7 +432,7 @@ fn Session.wait_for(edit self, fields: [Text], timing: Timing, checked: Failure)
   (first, is_first_new) = @witnesses[fields].next()
   first_failure = @ask_witness(first, fields, timing, failure => is_passed_over(failure, checked))
     else return Check { was_down: false, is_new: is_first_new }
-  wait_after(first_failure, timing.pause, timing.patience)
+  timing.pause_before_retry(first_failure)
 
   var countdown = Countdown(timing), unsearched = @total
   loop {
@@ -507,8 +448,8 @@ fn Session.wait_for(edit self, fields: [Text], timing: Timing, checked: Failure)
         else return Check { was_down: true, is_new: false }
     }
 
-    if not countdown.has_time_after(failure) { fail outage(failure) }
-    countdown.wait_out(failure)
+    if not countdown.has_time_after(failure) { fail Stop.for_outage(failure) }
+    countdown.back_off(failure)
   }
 }
 
@@ -592,7 +533,7 @@ fn is_passed_over(failure: Failure, checked: Failure) -> Bool {
 // There's no end of these pages, so no cache has the next one.
 fn Session.new_empty_page(edit self) -> Query {
   @empty_pages += 1
-  Query { ..empty_page(), offset: api.past_the_end + @empty_pages }
+  api.empty_page(@empty_pages)
 }
 
 // Returns whether it failed first.
@@ -603,73 +544,7 @@ fn Session.wait_for_an_empty_page(edit self, timing: Timing, checked: Failure) -
   control = @new_empty_page()
   reply = ask(control, timing, failure => is_passed_over(failure, checked))
   :failed(failure) = reply else return false
-  wait_after(failure, timing.pause, timing.patience)
+  timing.pause_before_retry(failure)
   _ = ask(control, timing, _ => true)
   true
-}
-
-// Sends the query, and waits out each failure that `should_wait` picks, or else stops the run.
-fn ask(query: Query, timing: Timing, should_wait: fn(Failure) -> Bool) -> Reply {
-  claim if succeeds and result is :page(page) { replies.gave(query, page.total, page.issues) }
-  claim if succeeds and result is :page(page) { api.is_page_for(query, page) }
-  claim if succeeds and result is :failed(failure) {
-    not should_wait(failure) and replies.failed_with(query, failure)
-  }
-
-  claim if succeeds and result is :page(_) { last Server.get(query) returned :ok(:page(_)) }
-
-  reply = ask_until(Countdown(timing), query, should_wait)
-  if reply is :failed(failure) and should_wait(failure) { fail outage(failure) }
-  reply
-}
-
-// Sends the query, and repeats it while there's time and `should_wait` says so of its failure.
-fn ask_until(limit: Countdown, query: Query, should_wait: fn(Failure) -> Bool) -> Reply {
-  var countdown = limit
-  loop {
-    :ok(reply) = Server.get(query) else fail Stop.down("the request was interrupted")
-    :failed(failure) = reply else return reply
-    if not should_wait(failure) or not countdown.has_time_after(failure) { return reply }
-    countdown.wait_out(failure)
-  }
-}
-
-// Waits that grow longer, until the patience runs out. `delay` is the next one.
-pub type Countdown { deadline: MonotonicTime, delay: Duration }
-
-pub fn Countdown.new(timing: Timing) -> Countdown {
-  Countdown { deadline: Clock.monotonic() + timing.patience, delay: timing.pause }
-}
-
-pub fn Countdown.time_left(self) -> Duration { max(@deadline - Clock.monotonic(), 0s) }
-
-// Whether another try can start in time, after the wait that the server asked for.
-fn Countdown.has_time_after(self, failure: Failure) -> Bool {
-  time_left = @time_left()
-  time_left > 0s and failure.retry_after <= time_left
-}
-
-pub fn Countdown.rest(edit self, at_least: Duration = 0s) {
-  rest(max(min(@delay, @time_left()), at_least))
-  @delay = max(@delay, min(@delay * 2, longest_wait))
-}
-
-fn Countdown.wait_out(edit self, failure: Failure) {
-  Log.line("waiting for the server: {system.unquoted_line(failure.fault)}")
-  @rest(at_least: failure.retry_after)
-}
-
-// Waits for `delay`, or for longer if the server asked for that.
-fn wait_after(failure: Failure, delay: Duration, patience: Duration) {
-  if failure.retry_after > patience { fail outage(failure) }
-  rest(max(delay, failure.retry_after))
-}
-
-fn outage(failure: Failure) -> Stop {
-  if failure.retry_after == 0s { return :down(failure.fault) }
-  :down("{failure.fault}, with a wait of {failure.retry_after}")
-}
-
-pub fn rest(time: Duration) {
-  if tasks.sleep(time) != :woke { fail Stop.down("the wait was interrupted") }
 }

@@ -1,7 +1,7 @@
 import web { Http }
 import ./api { HttpServer }
 import ./fake_tracker { FakeServer, Tracker, record }
-import ./troubles { hiccups, rate_limit }
+import ./troubles { hiccups, outage, rate_limit }
 
 with Server = FakeServer { tracker: Tracker { records: [record(1), record(2, ["body"])] } }
 
@@ -18,7 +18,7 @@ test "a failure that repeats is reported, and a hiccup isn't" {
 }
 
 test "the request that meets an outage is sent again after it" {
-  Server.tracker.troubles = [troubles.outage(3, 20m, each(:all, :naming("body")))]
+  Server.tracker.troubles = [outage(3, 20m, each(:all, :naming("body")))]
   Server.tracker.records[1].damaged = []
   var session = open()
   expect session.fetch(body_at(0)) is :issues([_])
@@ -34,7 +34,7 @@ test "the only record that has given a field isn't waited for to check its own f
 }
 
 test "an outage that outlasts the patience stops the session" {
-  Server.tracker.troubles = [troubles.outage(2, 31m)]
+  Server.tracker.troubles = [outage(2, 31m)]
   var session = open()
   expect session.fetch(body_at(0)) fails :down("HTTP 503")
 }

@@ -4,7 +4,7 @@ import ../api { Failure, Server }
 import ../crawl { Count, Plan, crawl }
 import ../fake_tracker { FakeServer, Record, Tracker, record }
 import ../listing
-import ../session
+import ../stop { Stop }
 import ../troubles { Trouble, decay, hiccups, outage, turnover }
 import ./model {
   BelowEight, Body, Damage, Field, KeptFields, RequestNumber, SmallPage, damaged_records,
@@ -39,20 +39,20 @@ fn looks_like_an_outage(before: Tracker, after: Tracker) -> Bool {
 test "a list that shifts without changing its total stops the crawl" {
   Server.tracker.records = healthy_records(6)
   Server.tracker.troubles = turnover(each(4, 5), 1, record(1000))
-  expect crawl(plan_with(2)) fails session.Stop.changed
+  expect crawl(plan_with(2)) fails Stop.changed
 }
 
 // Each turnover comes just after the first page, and would make the second one skip issue 6.
 test "a shift is noticed though hiccups hide the newest id" {
   Server.tracker.records = healthy_records(20)
   Server.tracker.troubles = turnover(7, 1, record(21)) + [hiccups([false, true, true])]
-  expect crawl(plan_with(5)) fails session.Stop.changed
+  expect crawl(plan_with(5)) fails Stop.changed
 }
 
 test "a shift is noticed though the newest issue is destroyed" {
   Server.tracker.records = healthy_records(19) + [record(20, ["id"])]
   Server.tracker.troubles = turnover(7, 1, record(21))
-  expect crawl(plan_with(5)) fails session.Stop.changed
+  expect crawl(plan_with(5)) fails Stop.changed
 }
 
 test "a shift is noticed among the issues after the first that was seen" {
@@ -63,14 +63,14 @@ test "a shift is noticed among the issues after the first that was seen" {
 
   // Issues 1 and 2 have been read by then, and 3 takes the place of 2.
   Server.tracker.troubles += turnover(11, 2, record(4))
-  expect crawl(plan_with(1)) fails session.Stop.changed
+  expect crawl(plan_with(1)) fails Stop.changed
 }
 
 // This comes just after the first page, and would make the second one skip issue 4.
 test "a shift is noticed though it leaves the newest issues in place" {
   Server.tracker.records = [1, 2, 3, 4, 5, 6, 8, 9].map(id => record(id))
   Server.tracker.troubles = turnover(4, 1, record(7))
-  expect crawl(plan_with(3)) fails session.Stop.changed
+  expect crawl(plan_with(3)) fails Stop.changed
 }
 
 // Issue 3's body is asked for where issue 4 is by then, which is damaged and isn't needed.
@@ -79,7 +79,7 @@ test "a shift after the ids were listed can't cost an issue its neighbor's damag
   kept = kept_of(records, List.filled_by(8, at => if at == 2 { :title } else { :both }))
   Server.tracker.records = records
   Server.tracker.troubles = turnover(4, 1, record(7))
-  expect crawl(plan_with(100), kept) fails session.Stop.changed
+  expect crawl(plan_with(100), kept) fails Stop.changed
 }
 
 // Just before `request`, the issue at the position `deleted` goes, and another is filed. The crawl
@@ -98,7 +98,7 @@ fn expect_no_issue_is_skipped(
   with Server = FakeServer(before, shift + troubles) {
     found = crawl(Plan { ..plan_with(page_size, patience: 10s), rounds: 2 }, kept) catch e {
       expect Server.tracker.asked.size >= request
-      expect e is session.Stop(:changed) | listing.OutOfOrder(_)
+      expect e is Stop(:changed) | listing.OutOfOrder(_)
         or looks_like_an_outage(before, Server.tracker)
       return
     }
@@ -189,7 +189,7 @@ test "a later run skips no issue, whichever two others come and go, and whenever
 
 // ## Records that go bad
 
-fn may_stop(stop: session.Stop, before: Tracker, after: Tracker) -> Bool {
+fn may_stop(stop: Stop, before: Tracker, after: Tracker) -> Bool {
   match stop {
     // An id that can't be read any more may have moved.
     :changed => givers_of(after, "id") != givers_of(before, "id")
@@ -201,7 +201,7 @@ fn may_stop(stop: session.Stop, before: Tracker, after: Tracker) -> Bool {
 fn expect_no_cost_to_others(before: Tracker, trouble: Trouble, page_size: Count) {
   with Server = FakeServer(before, [trouble]) {
     found = crawl(Plan { ..plan_with(page_size, patience: 1m), rounds: 2 }) catch e {
-      expect e is session.Stop(stop) and may_stop(stop, before, Server.tracker)
+      expect e is Stop(stop) and may_stop(stop, before, Server.tracker)
       return
     }
 

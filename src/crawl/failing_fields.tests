@@ -2,7 +2,8 @@
 import ../api { Server }
 import ../crawl { Count, Plan, crawl }
 import ../fake_tracker { FakeServer, Record, Tracker, has_something, record }
-import ../session { Timing }
+import ../pauses { Timing }
+import ../stop { Stop }
 import ../troubles { failing, outage, rate_limit }
 import ./model {
   BelowEight, Body, Damage, Field, Refusal, RequestNumber, SmallPage, damaged_records,
@@ -79,7 +80,7 @@ test "a rate limit isn't blamed for a field that no record gives" {
 test "a failure to connect never makes a field unread" {
   Server.tracker.records = healthy_records(3)
   Server.tracker.troubles = [failing(:with_any("body"), :no_route)]
-  expect crawl(plan_with(2)) fails session.Stop.down("no route")
+  expect crawl(plan_with(2)) fails Stop.down("no route")
 }
 
 // ## When that stops the crawl
@@ -94,13 +95,13 @@ test "503s that spare the empty page, hide every field and outlast the patience 
   field = each("id", "body")
   Server.tracker.records = healthy_records(each(1, 10))
   Server.tracker.troubles = [outage(each(1, 2, 3), 24h, :with_any(field))]
-  expect crawl(plan_that_needs(field, 100)) fails session.Stop.down("HTTP 503")
+  expect crawl(plan_that_needs(field, 100)) fails Stop.down("HTTP 503")
 }
 
 test "503s for the only field stop the crawl though a destroyed record gets a 500" {
   Server.tracker.records = healthy_records(9) + [record(10, ["id"])]
   Server.tracker.troubles = [failing(:undamaged(:with_any("body")))]
-  expect crawl(plan_that_needs("body", 100)) fails session.Stop.down("HTTP 503")
+  expect crawl(plan_that_needs("body", 100)) fails Stop.down("HTTP 503")
 }
 
 test "503s for most ids, or most of the only field, stop the crawl, whatever ails the rest" (
@@ -115,7 +116,7 @@ test "503s for most ids, or most of the only field, stop the crawl, whatever ail
   if hidden.count(is_hidden => is_hidden) * 2 <= records.size { return }
 
   with Server = FakeServer(tracker, [failing(:undamaged(:with_any(field.name)))]) {
-    expect crawl(plan_that_needs(field.name, 4, patience: 1m)) fails session.Stop.down("HTTP 503")
+    expect crawl(plan_that_needs(field.name, 4, patience: 1m)) fails Stop.down("HTTP 503")
   }
 }
 
@@ -134,7 +135,7 @@ test "a long outage of a field that was given stops the crawl, though another is
   for request in first + 2..=last + 1 {
     trouble = outage(request, 24h, :with_any("body"), :status(status))
     with Server = FakeServer(Tracker { records: damaged_records(damage) }, [trouble]) {
-      expect crawl(plan_with(1, patience: 5s)) fails session.Stop.down(_)
+      expect crawl(plan_with(1, patience: 5s)) fails Stop.down(_)
     }
   }
 }

@@ -5,7 +5,8 @@ import ../api { Server }
 import ../crawl { Count, Plan, crawl }
 import ../fake_tracker { FakeServer, Record, Tracker, record }
 import ../listing { Listing }
-import ../session { Timing }
+import ../pauses { Timing }
+import ../stop { Stop }
 import ../troubles { Trouble, failing }
 
 // ## Drawn values
@@ -128,7 +129,7 @@ pub fn expect_all_that_is_readable(
   with Server = FakeServer(tracker, troubles) {
     plan = Plan { ..plan_with(page_size, patience), rounds }
     if tracker.records.is_empty() {
-      expect crawl(plan) fails session.Stop.no_issues
+      expect crawl(plan) fails Stop.no_issues
       return
     }
 

@@ -2,7 +2,7 @@
 import ../api { Failure, Query, Server }
 import ../crawl { Plan, crawl }
 import ../fake_tracker { FakeServer, Tracker, record }
-import ../session
+import ../stop { Stop }
 import ../troubles {
   BadReply, broken_backends, failing, hiccup_at, hiccups, outage, proxy, rate_limit, restarts,
 }
@@ -109,14 +109,14 @@ test "429s for the ids too stop the crawl when the patience runs out" {
   Server.tracker.records = healthy_records(10)
   Server.tracker.troubles = [outage(each(1..=5), 24h, :with_any("id"), :status(429))]
   start = Clock.now()
-  expect crawl(plan_with(2)) fails session.Stop.down("HTTP 429")
+  expect crawl(plan_with(2)) fails Stop.down("HTTP 429")
   expect 30m <= Clock.now() - start < 31m
 }
 
 test "a long list isn't searched to its end while every record gets a 503" {
   Server.tracker.records = healthy_records(1000)
   Server.tracker.troubles = [outage(1, 24h, :with_any("id"))]
-  expect crawl(plan_with(100, patience: 1m)) fails session.Stop.down("HTTP 503")
+  expect crawl(plan_with(100, patience: 1m)) fails Stop.down("HTTP 503")
   expect Server.tracker.asked.size < 200
 }
 
