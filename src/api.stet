@@ -52,6 +52,21 @@ fn has_right_size(query: Query, total: Size, size: Size) -> Bool {
     and (total > 0 or query.offset >= past_the_end)
 }
 
+// Asks for just the record at `position`, which counts from the oldest in either direction.
+pub fn one_record(position: Size, total: Size, direction: Direction, fields: [Text]) -> Query {
+  Query { offset: counted_from(direction, position, total), limit: 1, direction, fields }
+}
+
+// The position of the page's record at `index`, in a list of `total`.
+pub fn Query.position_in(self, total: Size, index: Size = 0) -> Size {
+  counted_from(@direction, @offset + index, total)
+}
+
+// Turns a position into an offset, or an offset into a position.
+fn counted_from(direction: Direction, index: Size, total: Size) -> Size {
+  if direction == :asc { index } else { total - 1 - index }
+}
+
 // Each `number` gives another page with no records. It names no field, since one that's broken
 // could fail even such a page.
 pub fn empty_page(number: Size = 0) -> Query {

@@ -68,7 +68,7 @@ pub fn crawl(plan: Plan, kept: Answers = Answers.new()) -> Listing {
   ]
 
   var server = Session.open(plan.fields, plan.timing)
-  spec total = server.total
+  spec total = server.total()
   server.wait_for_an_id()
 
   // What's kept goes by id, so the ids have to be read before it's known what to ask for.
@@ -80,7 +80,7 @@ pub fn crawl(plan: Plan, kept: Answers = Answers.new()) -> Listing {
 
   var found = sweep(edit server, plan, ids, kept), history = FaultHistory {}
   for round in 0..plan.rounds {
-    invariant server.total == total and found.slots.size == total
+    invariant server.total() == total and found.slots.size == total
     invariant is_as_sent(found.slots, total, plan.fields, kept)
     invariant server.all_fields == plan.fields and has_only_given_fields(found.slots, server, kept)
     invariant whole_records_failed(found.slots, plan.fields)
@@ -115,16 +115,16 @@ pub fn crawl(plan: Plan, kept: Answers = Answers.new()) -> Listing {
 // Whether there's a record just past the server's count. If that page keeps failing, the count is
 // believed.
 fn has_uncounted_issues(edit server: Session, plan: Plan) -> Bool {
-  spec query = api.just_past((old server).total)
+  spec query = api.just_past((old server).total())
   claim if succeeds {
     (any api.Server.get(asked) returned :ok(:page(page)) {
-      asked == query and page.total == (old server).total and page.issues.is_empty() != result
+      asked == query and page.total == (old server).total() and page.issues.is_empty() != result
     }) or (not result and replies.failed(query, allows_busy: true))
   }
 
   for round in 0..plan.rounds {
     plan.rest_before(round)
-    answer = server.fetch(api.just_past(server.total), plan.retries_in(round))
+    answer = server.fetch(api.just_past(server.total()), plan.retries_in(round))
     if answer is :issues(issues) { return not issues.is_empty() }
   }
 
@@ -238,30 +238,30 @@ fn sweep(
   ids: Listing = Listing.new(),
   kept: Answers = Answers.new(),
 ) -> Listing {
-  require ids.slots.is_empty() or ids.slots.size == server.total
+  require ids.slots.is_empty() or ids.slots.size == server.total()
   claim server.follows(old server)
   claim if succeeds and server.all_fields == plan.fields {
     has_only_given_fields(result.slots, server, kept)
   }
 
-  claim if succeeds { result.slots.size == server.total }
+  claim if succeeds { result.slots.size == server.total() }
   claim if succeeds {
-    is_as_swept(result.slots, server.total, plan.fields, ids, kept)
+    is_as_swept(result.slots, server.total(), plan.fields, ids, kept)
   }
 
   claim if succeeds { whole_records_failed(result.slots, plan.fields) }
 
   var found = Listing.new(), page_size: Int = plan.page_size, end_of_failed_page = 0
   var end_of_stretch = 0
-  while found.slots.size < server.total {
+  while found.slots.size < server.total() {
     // What's claimed of the whole list holds of the part that's been read.
-    invariant is_as_swept(found.slots, server.total, plan.fields, ids, kept)
+    invariant is_as_swept(found.slots, server.total(), plan.fields, ids, kept)
     invariant whole_records_failed(found.slots, plan.fields)
     invariant every name in plan.fields {
       server.has_given([name]) or is_hole_or_kept(found.slots, name, kept)
     }
 
-    invariant server.follows(old server) and end_of_stretch <= server.total
+    invariant server.follows(old server) and end_of_stretch <= server.total()
     invariant is_stretch(ids, found.slots.size, end_of_stretch, plan.fields, kept)
 
     offset = found.slots.size
@@ -274,7 +274,7 @@ fn sweep(
 
     if offset >= end_of_stretch {
       end_of_stretch = if ids.slots.is_empty() {
-        server.total
+        server.total()
       } else {
         stretch_end(ids, offset, plan.fields, kept)
       }
@@ -397,7 +397,7 @@ fn identify(
   kept: Answers,
   retries: Int,
 ) -> Bool {
-  require found.slots.size == server.total
+  require found.slots.size == server.total()
   claim server.follows(old server) and found.slots.size == (old found).slots.size
   claim has_only_identified(old found, found, fields, kept)
 
@@ -447,7 +447,7 @@ fn find_given_fields(
   plan: Plan,
   kept: Answers,
 ) -> List<Text> {
-  require found.slots.size == server.total
+  require found.slots.size == server.total()
   proved require server.all_fields == plan.fields
     and has_only_given_fields(found.slots, server, kept)
   claim server.follows(old server) and found.slots.size == (old found).slots.size
@@ -502,7 +502,7 @@ fn seek_fields(
   needed: [Text],
   plan: Plan,
 ) -> List<Text> {
-  require found.slots.size == server.total
+  require found.slots.size == server.total()
   claim server.follows(old server) and has_only_filled_holes(old found, found)
   claim if succeeds { fills_only_given(old found, found, result, server) }
   claim if succeeds {
@@ -520,7 +520,7 @@ fn seek_fields(
   missing = needed.filter(name => not server.gives(name))
   spec after_the_wait = server
   for pass in 0..passes_for_a_missing_field {
-    invariant server.follows(after_the_wait) and found.slots.size == server.total
+    invariant server.follows(after_the_wait) and found.slots.size == server.total()
     invariant has_only_filled_holes(old found, found)
     invariant fills_only_given(old found, found, missing, server)
     invariant pass == 0 or every name in missing { holes_were_withheld(found.slots, name, true) }
@@ -534,7 +534,7 @@ fn seek_fields(
 // A field is unread only if no record gives it, so the issues whose answers are kept get their
 // turn too. If they all fail, it becomes a hole in each of them.
 fn ask_kept_issues(edit server: Session, edit found: Listing, names: [Text], kept: Answers) {
-  require found.slots.size == server.total
+  require found.slots.size == server.total()
   proved require every name in names {
     server.has_given([name]) or is_hole_or_kept(found.slots, name, kept)
   }
@@ -557,7 +557,7 @@ fn ask_kept_issues(edit server: Session, edit found: Listing, names: [Text], kep
 
 // Asks for a field in each issue that has no hole for it, and returns none as soon as one answers.
 fn faults_outside_holes(edit server: Session, found: Listing, name: Text) -> Map<Size, Fault>? {
-  require found.slots.size == server.total
+  require found.slots.size == server.total()
   claim server.follows(old server)
   claim if succeeds and result is none { server.has_given([name]) }
   claim if succeeds and result is some(faults) {
@@ -621,7 +621,7 @@ fn read_given_fields(
   plan: Plan,
   kept: Answers,
 ) {
-  require found.slots.size == server.total
+  require found.slots.size == server.total()
   proved require every name in given { server.has_given([name]) }
   claim server.follows(old server) and has_only_filled_holes(old found, found)
   claim if succeeds { fills_only_given(old found, found, given, server) }
@@ -651,7 +651,7 @@ fn wait_for_content(
   timing: Timing,
   kept: Answers,
 ) {
-  require found.slots.size == server.total
+  require found.slots.size == server.total()
   claim server.follows(old server) and has_only_filled_holes(old found, found)
   claim if succeeds { fills_only_given(old found, found, given, server) }
 
@@ -689,7 +689,7 @@ fn ask_for_kept_content(
   kept: Answers,
   countdown: Countdown,
 ) {
-  require found.slots.size == server.total
+  require found.slots.size == server.total()
   claim server.follows(old server)
 
   for position, slot in found.slots {
@@ -709,7 +709,7 @@ fn read_holes(
   names: [Text],
   retries: Int,
 ) -> Bool {
-  require found.slots.size == server.total
+  require found.slots.size == server.total()
   claim server.follows(old server) and found.slots.size == (old found).slots.size
   claim has_only_filled_holes(old found, found)
   claim if succeeds { fills_only_given(old found, found, names, server) }
@@ -751,7 +751,7 @@ fn with_holes_read(
   names: [Text],
   retries: Int,
 ) -> Issue {
-  require position < found.slots.size == server.total
+  require position < found.slots.size == server.total()
   claim server.follows(old server)
   claim if succeeds {
     only_fills_holes(known, result) and only_fills_given(known, result, names, server)
@@ -878,7 +878,7 @@ fn read_one(
   fields: [Text],
   retries: Int,
 ) -> Answer {
-  require position < found.slots.size == server.total
+  require position < found.slots.size == server.total()
   claim server.follows(old server)
   claim if succeeds and result is :failed(_) {
     replies.withheld(found.slots, position, fields, (old server).allows_busy(fields))
@@ -887,7 +887,7 @@ fn read_one(
   claim if succeeds and result is :issues(_) { server.has_given(fields) }
   claim if succeeds and result is :issues(issues) {
     issues.first() is some(issue)
-      and replies.listed(issue.id, position, server.total)
+      and replies.listed(issue.id, position, server.total())
       and every name in fields { replies.sent(issue.id, name, issue.values.get(name)) }
   }
 

@@ -12,7 +12,7 @@ fn body_at(offset: Size) -> Query { Query { offset, limit: 1, fields: ["body"] }
 test "a failure that repeats is reported, and a hiccup isn't" {
   Server.tracker.troubles = [hiccups([true, false, true])]
   var session = open()
-  expect session.total == 2
+  expect session.total() == 2
   expect session.fetch(body_at(0)) is :issues([_])
   expect session.fetch(body_at(1)) is :failed("HTTP 500")
 }

@@ -8,6 +8,11 @@ pub fn was_unsent(failure: Failure) -> Bool { failure.cause == :unsent }
 
 pub fn was_ignored(failure: Failure) -> Bool { failure.cause is :unsent | :busy }
 
+pub fn ask_once(query: Query) -> Reply {
+  :ok(reply) = Server.get(query) else fail Stop.down("the request was interrupted")
+  reply
+}
+
 // Sends the query, and waits out each failure that `should_wait` picks, or else stops the run.
 pub fn ask(query: Query, timing: Timing, should_wait: fn(Failure) -> Bool) -> Reply {
   claim if succeeds and result is :page(page) { replies.gave(query, page.total, page.issues) }
@@ -27,7 +32,7 @@ pub fn ask(query: Query, timing: Timing, should_wait: fn(Failure) -> Bool) -> Re
 pub fn ask_until(limit: Countdown, query: Query, should_wait: fn(Failure) -> Bool) -> Reply {
   var countdown = limit
   loop {
-    :ok(reply) = Server.get(query) else fail Stop.down("the request was interrupted")
+    reply = ask_once(query)
     :failed(failure) = reply else return reply
     if not should_wait(failure) or not countdown.has_time_after(failure) { return reply }
     countdown.back_off(failure)

@@ -3,8 +3,8 @@
 //
 // An outage of a field may spare the records that have nothing in it. So those count only until one
 // comes that has.
-import ./api { Direction }
-import ./listing { Id }
+import ../api { Direction }
+import ../listing { Id }
 
 // This prime spreads the turns over the list, since neighbors tend to fail together.
 const stride = 7919
@@ -39,7 +39,7 @@ pub fn Witnesses.add(edit self, witness: Witness, has_content: Bool) {
 }
 
 // Whether the record at this position is the only one.
-pub fn Witnesses.is_only(self, position: Size) -> Bool {
+pub fn Witnesses.is_only(self, position: Int) -> Bool {
   @records.all(witness => witness.position == position)
 }
 
