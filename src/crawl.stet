@@ -63,6 +63,7 @@ pub fn crawl(plan: Plan, kept: Answers = Answers.new()) -> Listing {
   claim never uses api.Server except [
     Session.open,
     Session.fetch,
+    Session.fetch_past_the_count,
     Session.wait_for_an_id,
     Session.wait_for_fields,
   ]
@@ -124,7 +125,7 @@ fn has_uncounted_issues(edit server: Session, plan: Plan) -> Bool {
 
   for round in 0..plan.rounds {
     plan.rest_before(round)
-    answer = server.fetch(api.just_past(server.total()), plan.retries_in(round))
+    answer = server.fetch_past_the_count(plan.retries_in(round))
     if answer is :issues(issues) { return not issues.is_empty() }
   }
 
@@ -716,7 +717,7 @@ fn read_holes(
 
   claim if succeeds {
     every name in names {
-      holes_were_withheld(found.slots, name, (old server).allows_busy([name]))
+      holes_were_withheld(found.slots, name, not (old server).has_given([name]))
     }
   }
 
@@ -727,7 +728,7 @@ fn read_holes(
       if found.slots[at] is :issue(issue) {
         every name in names {
           if issue.holes.has(name) {
-            replies.withheld(found.slots, at, [name], (old server).allows_busy([name]))
+            replies.withheld(found.slots, at, [name], not (old server).has_given([name]))
           }
         }
       }
@@ -760,7 +761,7 @@ fn with_holes_read(
   claim if succeeds {
     every name in names {
       if result.holes.has(name) {
-        replies.withheld(found.slots, position, [name], (old server).allows_busy([name]))
+        replies.withheld(found.slots, position, [name], not (old server).has_given([name]))
       }
     }
   }
@@ -770,7 +771,7 @@ fn with_holes_read(
     invariant server.follows(old server) and issue.id == known.id and not issue.is_id_inferred
     invariant every other in names {
       if issue.holes.has(other) {
-        replies.withheld(found.slots, position, [other], (old server).allows_busy([other]))
+        replies.withheld(found.slots, position, [other], not (old server).has_given([other]))
       }
     }
 
@@ -881,7 +882,7 @@ fn read_one(
   require position < found.slots.size == server.total()
   claim server.follows(old server)
   claim if succeeds and result is :failed(_) {
-    replies.withheld(found.slots, position, fields, (old server).allows_busy(fields))
+    replies.withheld(found.slots, position, fields, not (old server).has_given(fields))
   }
 
   claim if succeeds and result is :issues(_) { server.has_given(fields) }

@@ -10,6 +10,8 @@ import ./session/count
 import ./session/retries { ask, ask_until, was_ignored, was_unsent }
 import ./stop { Stop }
 
+part session/first_answers
+
 pub type Answer = issues(List<Issue>) | failed(Fault)
 
 pub type Session {
@@ -21,8 +23,9 @@ pub type Session {
   latest_end: MonotonicTime,
   was_down: Bool = false,
 
-  // Whether a query for fields got 429s for the whole patience, though one without fields worked.
-  is_busy_for_a_field: Bool = false,
+  // Whether some query got 429s for the whole patience, though ids still came. That's waited for
+  // only once.
+  has_waited_for_429s: Bool = false,
 
   // The positions of the first and the last record of each page that was given.
   pub readonly page_ends: Set<Size> = Set(),
@@ -42,8 +45,22 @@ pub spec fn Session.follows(self, earlier: Session) -> Bool {
   @all_fields == earlier.all_fields and @controls.follows(earlier.controls)
 }
 
-// Only a field that no record has given can fail by a 429.
-pub spec fn Session.allows_busy(self, fields: [Text]) -> Bool { not @has_given(fields) }
+// A 429 can count as the failure of this query. That's so only if it's for a field that no record
+// has given, or for the page just past the count.
+spec fn Session.allows_busy(self, query: Query) -> Bool {
+  not @has_given(query.fields) or query == api.just_past(@total())
+}
+
+// Issues are what the server sent for this query. A failure is the latest, and has been checked.
+spec fn is_true_answer(answer: Answer, query: Query, total: Size, allows_busy: Bool) -> Bool {
+  match answer {
+    :issues(issues) =>
+      replies.gave(query, total, issues) and api.is_page_for(query, Page { total, issues })
+    :failed(_) => replies.failed(query, allows_busy)
+      and last Session.try_query(_, query) returned :failed(_)
+      and last Server.get returned :ok(:page(_))
+  }
+}
 
 pub fn Session.open(fields: [Text], timing: Timing) -> Session {
   claim if succeeds { replies.counted(result.total()) and result.total() > 0 }
@@ -53,25 +70,38 @@ pub fn Session.open(fields: [Text], timing: Timing) -> Session {
   Session { timing, all_fields: fields, controls, latest_end: Clock.monotonic() }
 }
 
-// Returns `:failed` if the query and its retries all failed, starting when the server was known to
-// be working.
+// Asks for some of the counted records. Returns `:failed` if the query and its retries all failed,
+// starting when the server was known to be working.
 pub fn Session.fetch(edit self, query: Query, retries: Int = 1) -> Answer {
+  require query.offset < @total()
   claim @follows(old self)
-  claim if succeeds and result is :issues(issues) { replies.gave(query, @total(), issues) }
-  claim if succeeds and result is :issues(issues) {
-    api.is_page_for(query, Page { total: @total(), issues })
+  claim if succeeds {
+    is_true_answer(result, query, @total(), allows_busy: not (old self).has_given(query.fields))
   }
 
-  claim if succeeds and result is :failed(_) {
-    replies.failed(query, (old self).allows_busy(query.fields) or query.offset >= @total())
+  claim if succeeds and result is :issues(_) { @has_given(query.fields) }
+
+  answer = @get_answer(query, retries)
+  if answer is :issues(issues) { @remember(query, issues) }
+  answer
+}
+
+// Asks in the same way for the id just past the count. That record has no position in the list, so
+// it can't be a witness.
+pub fn Session.fetch_past_the_count(edit self, retries: Int) -> Answer {
+  claim @follows(old self)
+  claim if succeeds {
+    is_true_answer(result, api.just_past(@total()), @total(), allows_busy: true)
   }
 
-  // A failure is reported only if it's the latest, and has been checked.
-  claim if succeeds and result is :failed(_) {
-    last Session.try_query(_, query) returned :failed(_) and last Server.get returned :ok(:page(_))
-  }
+  @get_answer(api.just_past(@total()), retries)
+}
 
-  claim if succeeds and result is :issues([_, ..]) { @has_given(query.fields) }
+fn Session.get_answer(edit self, query: Query, retries: Int) -> Answer {
+  claim @follows(old self)
+  claim if succeeds {
+    is_true_answer(result, query, @total(), (old self).allows_busy(query))
+  }
 
   has_rested = @was_down
   var reply = @try_query(query, retries)
@@ -85,17 +115,16 @@ pub fn Session.fetch(edit self, query: Query, retries: Int = 1) -> Answer {
   }
 }
 
+// Sends the query and its retries, and checks the failure if they all fail.
 fn Session.try_query(edit self, query: Query, retries: Int) -> Reply {
   claim @follows(old self)
   claim if succeeds and result is :page(page) { replies.gave(query, @total(), page.issues) }
   claim if succeeds and result is :page(page) {
-    page.total == @total()
-      and api.is_page_for(query, page)
-      and (page.issues.is_empty() or @has_given(query.fields))
+    page.total == @total() and api.is_page_for(query, page)
   }
 
   claim if succeeds and result is :failed(_) {
-    replies.failed(query, (old self).allows_busy(query.fields) or query.offset >= @total())
+    replies.failed(query, (old self).allows_busy(query))
   }
 
   // **Not an outage.** A failure counts only once the server has answered again, and with a record
@@ -120,9 +149,7 @@ fn Session.try_query(edit self, query: Query, retries: Int) -> Reply {
   // try and pass every control.
   for _ in 0..retries {
     invariant @follows(old self)
-    invariant if (old self).has_given(query.fields) and query.offset < @total() {
-      identical(self, old self)
-    }
+    invariant if not (old self).allows_busy(query) { identical(self, old self) }
 
     :failed(failure) = reply else break
     @timing.pause_before_retry(failure)
@@ -133,7 +160,6 @@ fn Session.try_query(edit self, query: Query, retries: Int) -> Reply {
     :page(page) => {
       @controls.check_total(page)
       @was_down = false
-      if query.offset < @total() { @remember(query, page.issues) }
     }
     :failed(failure) => {
       if not @gives_all(query.fields) { @failures[query] = failure }
@@ -149,20 +175,15 @@ fn Session.try_query(edit self, query: Query, retries: Int) -> Reply {
   reply
 }
 
-// Sends the query until the server looks at it. But a server may give a 429 to every request for
-// some field, or past its count. So once that's been waited for, a 429 is a failure of fields that
-// no record has given, or of such a page.
+// Sends the query until the server looks at it. If it may never do that, a 429 counts as a failure
+// once it's been waited for.
 fn Session.send(edit self, query: Query) -> Reply {
   claim @follows(old self)
-  claim if (old self).has_given(query.fields) and query.offset < @total() {
-    identical(self, old self)
-  }
+  claim if not (old self).allows_busy(query) { identical(self, old self) }
 
-  if @gives_all(query.fields) and query.offset < @total() {
-    return ask(query, @timing, was_ignored)
-  }
+  if not @may_always_be_busy_for(query) { return ask(query, @timing, was_ignored) }
 
-  if @is_busy_for_a_field { return ask(query, @timing, was_unsent) }
+  if @has_waited_for_429s { return ask(query, @timing, was_unsent) }
 
   reply = ask_until(Countdown(@timing), query, was_ignored)
   if reply is :failed(failure) and was_ignored(failure) {
@@ -170,10 +191,15 @@ fn Session.send(edit self, query: Query) -> Reply {
 
     @timing.obey_retry_after(failure)
     @controls.check_ids_still_come(failure, @timing)
-    @is_busy_for_a_field = true
+    @has_waited_for_429s = true
   }
 
   reply
+}
+
+// A server may give a 429 to every request of a kind that it has never answered.
+fn Session.may_always_be_busy_for(self, query: Query) -> Bool {
+  not @gives_all(query.fields) or query == api.just_past(@total())
 }
 
 fn Session.remember(edit self, query: Query, issues: [Issue]) {
@@ -195,98 +221,6 @@ pub fn Session.gives(self, name: Text) -> Bool {
 pub fn Session.has_content(self, name: Text) -> Bool { @controls.has_content(name) }
 
 fn Session.gives_all(self, fields: [Text]) -> Bool { fields.all(name => @gives(name)) }
-
-// Looks for a record that gives its id. If none does, only time can tell damage from an outage, so
-// this goes on until the longest outage would be over.
-pub fn Session.wait_for_an_id(edit self) {
-  claim @follows(old self)
-
-  var is_found = @search_for_an_id(is_last_search: false)
-  var countdown = Countdown(@timing), is_last_search = false
-  while not is_found and not is_last_search {
-    Log.line("waiting for the server: no record gives its id")
-    is_last_search = countdown.is_at_last_rest()
-    countdown.rest()
-    is_found = @search_for_an_id(is_last_search)
-  }
-}
-
-// Tries each record, newest first, and returns whether one gave its id. A server that says it's
-// unavailable is believed, once the patience has run out.
-fn Session.search_for_an_id(edit self, is_last_search: Bool) -> Bool {
-  deadline = Clock.monotonic() + @timing.patience
-  var tally = Tally {}
-  for direction in Direction.all {
-    for position in reverse 0..@total() {
-      is_late = Clock.monotonic() > deadline
-      query = @query_for(position, direction, [])
-      :failed(failure) = @try_query(query, retries: 1) else return true
-      tally.add(position, failure)
-      if tally.is_unavailable() and is_late { fail Stop.down(tally.fault) }
-    }
-  }
-
-  if tally.is_unavailable() and is_last_search { fail Stop.down(tally.fault) }
-  false
-}
-
-// Looks for a record that gives each of these fields, newest first, until the longest outage would
-// be over. On a long list, that may be before each record was tried.
-pub fn Session.wait_for_fields(edit self, names: [Text], retries: Int) {
-  claim @follows(old self)
-
-  var countdown = Countdown(@timing)
-  loop {
-    for position in reverse 0..@total() {
-      for name in names {
-        for direction in Direction.all {
-          if not @gives(name) {
-            _ = @try_query(@query_for(position, direction, [name]), retries)
-          }
-        }
-      }
-
-      has_waited = @is_busy_for_a_field or countdown.time_left() == 0s
-      if has_waited or names.all(name => @gives(name)) { return }
-    }
-
-    missing = names.filter(name => not @gives(name))
-    Log.line("waiting for the server: no record gives its {missing[0]}")
-    countdown.rest()
-  }
-}
-
-// A server that gave no field is believed if it last said that it's unavailable for each of them.
-pub fn Session.check_is_available(self) {
-  var fault: Fault = ""
-  for name in @all_fields {
-    var tally = Tally {}
-    for query, failure in @failures {
-      if query.fields == [name] and query.limit == 1 {
-        tally.add(query.position_in(@total()), failure)
-      }
-    }
-
-    if not tally.is_unavailable() { return }
-    fault = tally.fault
-  }
-
-  fail Stop.down(fault)
-}
-
-// The positions of the records that failed, and of those for which the server was unavailable.
-type Tally { tried: Set<Size> = Set(), unavailable: Set<Size> = Set(), fault: Fault = "" }
-
-fn Tally.add(edit self, position: Size, failure: Failure) {
-  @tried.add(position)
-  if failure.cause == :unavailable {
-    @unavailable.add(position)
-    @fault = failure.fault
-  }
-}
-
-// Most records are enough. The rest may be damaged, and crash before they can say so.
-fn Tally.is_unavailable(self) -> Bool { @unavailable.size > @tried.size / 2 }
 
 // Asks for just the record at `position`, which counts from the oldest in either direction.
 pub fn Session.query_for(self, position: Size, direction: Direction, fields: [Text]) -> Query {

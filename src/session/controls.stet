@@ -151,7 +151,7 @@ pub fn Controls.check_ids_still_come(edit self, failure: Failure, timing: Timing
 
 // An outage may spare the empty page, or the pages without some field. So the control asks for one
 // of the query's fields, and for just the id if none of them has witnesses that can be relied on.
-// That catches most outages, and the session's searches for a first id or field wait out the rest.
+// That catches most outages, and the searches in first_answers.stet wait out the rest.
 fn Controls.subject_for(self, query: Query) -> Subject {
   names = query.fields.filter(name => {
     known = @witnesses.get(:field(name)) else return false
