@@ -76,14 +76,15 @@ pub fn crawl(plan: Plan, kept: Answers = Answers.new()) -> Listing {
   spec total = server.total()
   server.wait_for_an_id()
 
-  // What's kept goes by id, so the ids have to be read before it's known what to ask for.
-  ids = if kept.is_empty() {
-    Listing.new()
+  var found = if kept.is_empty() {
+    sweep_all(edit server, plan.page_size, plan.fields)
   } else {
-    sweep(edit server, Plan { ..plan, fields: [] })
+    // What's kept goes by id, so the ids have to be read before it's known what to ask for.
+    ids = sweep_all(edit server, plan.page_size, fields: [])
+    sweep_unkept(edit server, plan, ids, kept)
   }
 
-  var found = sweep(edit server, plan, ids, kept), history = FaultHistory {}
+  var history = FaultHistory {}
   for round in 0..plan.rounds {
     invariant server.total() == total and found.slots.size == total
     invariant is_as_sent(found.slots, total, plan.fields, kept)

@@ -50,7 +50,7 @@ test "a damaged record is isolated in a few requests, wherever it is" {
 
   plan = plan_with(100)
   var server = Session.open(plan.fields, plan.timing)
-  for at, slot in sweep(edit server, plan).slots {
+  for at, slot in sweep_all(edit server, plan.page_size, plan.fields).slots {
     expect (slot is :unidentified(_)) == (at == damaged)
   }
 

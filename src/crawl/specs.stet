@@ -44,6 +44,20 @@ spec fn holes_were_withheld(slots: [Slot], name: Text, allows_busy: Bool) -> Boo
 
 // ## The sweep
 
+// Like `is_as_sent`, with nothing kept.
+spec fn is_all_as_sent(slots: [Slot], total: Int, fields: [Text]) -> Bool {
+  every position, slot in slots {
+    if slot is :issue(issue) { was_sent_whole(issue, position, total, fields) }
+  }
+}
+
+spec fn was_sent_whole(issue: Issue, position: Int, total: Int, fields: [Text]) -> Bool {
+  replies.listed(issue.id, position, total)
+    and issue.holes.is_empty()
+    and not issue.is_id_inferred
+    and every name in fields { replies.sent(issue.id, name, issue.values.get(name)) }
+}
+
 // Like `is_as_sent`, except that an id may have come from `ids`.
 spec fn is_as_swept(
   slots: [Slot],

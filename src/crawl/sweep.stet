@@ -1,30 +1,48 @@
 // Reads the list from start to end, in pages as large as the damage allows.
 part of crawl
 
-// Reads the list from start to end. Pages shrink until one record fails by itself, and grow again
-// once they're past it. That record's slot is left unidentified, unless `ids` has its id. Where it
-// does, only the fields that aren't kept are asked for.
-fn sweep(
-  edit server: Session,
-  plan: Plan,
-  ids: Listing = Listing.new(),
-  kept: Answers = Answers.new(),
-) -> Listing {
-  require ids.slots.is_empty() or ids.slots.size == server.total()
+// Asks for these fields of every issue. A record that fails by itself is left unidentified.
+fn sweep_all(edit server: Session, page_size: Count, fields: [Text]) -> Listing {
   claim server.follows(old server)
-  claim if succeeds and server.all_fields == plan.fields {
-    has_only_given_fields(result.slots, server, kept)
+  claim if succeeds { result.slots.size == server.total() }
+  claim if succeeds { is_all_as_sent(result.slots, server.total(), fields) }
+  claim if succeeds { whole_records_failed(result.slots, fields) }
+  claim if succeeds and result.slots.any(slot => slot is :issue(_)) { server.has_given(fields) }
+
+  var found = Listing.new(), pager = Pager(page_size)
+  while found.slots.size < server.total() {
+    // What's claimed of the whole list holds of the part that's been read.
+    invariant server.follows(old server) and found.slots.size <= server.total()
+    invariant is_all_as_sent(found.slots, server.total(), fields)
+    invariant whole_records_failed(found.slots, fields)
+    invariant server.has_given(fields) or every slot in found.slots { slot is :unidentified(_) }
+
+    match take pager.next_page(edit server, found.slots.size, server.total(), fields) {
+      :issues(issues) => push_page(edit found, issues)
+      :failed(fault) => found.push_unidentified(fault)
+    }
   }
 
+  found
+}
+
+// Asks for just the fields that aren't kept, of the issues whose ids are in `ids`. A record that
+// fails by itself gets a hole in each of those fields, or is left unidentified if it has no id
+// there.
+fn sweep_unkept(edit server: Session, plan: Plan, ids: Listing, kept: Answers) -> Listing {
+  require ids.slots.size == server.total()
+  claim server.follows(old server)
   claim if succeeds { result.slots.size == server.total() }
   claim if succeeds {
     is_as_swept(result.slots, server.total(), plan.fields, ids, kept)
   }
 
   claim if succeeds { whole_records_failed(result.slots, plan.fields) }
+  claim if succeeds and server.all_fields == plan.fields {
+    has_only_given_fields(result.slots, server, kept)
+  }
 
-  var found = Listing.new(), page_size: Int = plan.page_size, end_of_failed_page = 0
-  var end_of_stretch = 0
+  var found = Listing.new(), pager = Pager(plan.page_size), end_of_stretch = 0
   while found.slots.size < server.total() {
     // What's claimed of the whole list holds of the part that's been read.
     invariant is_as_swept(found.slots, server.total(), plan.fields, ids, kept)
@@ -44,16 +62,9 @@ fn sweep(
       continue
     }
 
-    if offset >= end_of_stretch {
-      end_of_stretch = if ids.slots.is_empty() {
-        server.total()
-      } else {
-        stretch_end(ids, offset, plan.fields, kept)
-      }
-    }
+    if offset >= end_of_stretch { end_of_stretch = stretch_end(ids, offset, plan.fields, kept) }
 
-    limit = min(page_size, end_of_stretch - offset)
-    match take server.fetch(Query { offset, limit, fields: copy fields }) {
+    match take pager.next_page(edit server, offset, end_of_stretch, fields) {
       :issues(issues) => {
         spec before = found.slots
         spec page = issues
@@ -66,20 +77,11 @@ fn sweep(
             slot is :issue(issue) and identical(issue, page[at - offset])
           }
         }
-
-        if found.slots.size >= end_of_failed_page {
-          page_size = min(max(page_size, limit * 2), plan.page_size)
-        }
       }
-      :failed(fault) => {
-        end_of_failed_page = offset + limit
-        if limit != 1 {
-          page_size = limit / 2
-        } else if listed_id is some(id) {
-          found.push(without_answers(id, plan.fields, kept, fault))
-        } else {
-          found.push_unidentified(fault)
-        }
+      :failed(fault) => if listed_id is some(id) {
+        found.push(without_answers(id, plan.fields, kept, fault))
+      } else {
+        found.push_unidentified(fault)
       }
     }
   }
@@ -87,7 +89,51 @@ fn sweep(
   found
 }
 
-fn push_page(edit found: Listing, take issues: List<Issue>, ids: Listing) {
+// Pages shrink until one record fails by itself, and grow again once they're past it.
+type Pager { largest: Count, size: Count, end_of_failed_page: Int = 0 }
+
+fn Pager.new(largest: Count) -> Pager { Pager { largest, size: largest } }
+
+// Returns some issues from `offset` on and before `end`, or else the failure of the first of them.
+fn Pager.next_page(
+  edit self,
+  edit server: Session,
+  offset: Size,
+  end: Size,
+  fields: [Text],
+) -> Answer {
+  require offset < end <= server.total()
+  claim server.follows(old server)
+  claim if succeeds and result is :failed(_) { replies.failed_record(offset, fields) }
+  claim if succeeds and result is :issues(issues) {
+    1 <= issues.size <= end - offset and server.has_given(fields) and every index, issue in issues {
+      was_sent_whole(issue, offset + index, server.total(), fields)
+    }
+  }
+
+  loop {
+    invariant server.follows(old server)
+
+    limit = min(@size, end - offset)
+    match take server.fetch(Query { offset, limit, fields: copy fields }) {
+      :issues(issues) => {
+        if offset + issues.size >= @end_of_failed_page {
+          @size = min(max(@size, limit * 2), @largest)
+        }
+
+        return :issues(issues)
+      }
+      :failed(fault) => {
+        @end_of_failed_page = offset + limit
+        if limit == 1 { return :failed(fault) }
+        @size = limit / 2
+      }
+    }
+  }
+}
+
+// The run stops if an issue isn't where `ids` has it.
+fn push_page(edit found: Listing, take issues: List<Issue>, ids: Listing = Listing.new()) {
   claim if succeeds { has_pushed((old found).slots, found.slots, old issues, ids) }
 
   for issue in take issues {
