@@ -19,13 +19,15 @@ const pauses_between_rounds = 20
 
 pub type Count = Int where it >= 1
 
-// `rounds` is how many times to come back to something before giving it up as damaged.
 pub data Plan {
   fields: List<Text>,
   page_size: Count,
-  rounds: Count,
+  rounds: Count,  // How many times to come back to something before giving it up as damaged.
   timing: Timing,
-  doubts_the_count: Bool = false,
+
+  // Whether to end by asking for the record just past the server's count, which may be too low.
+  // That's for the tracker, whose list decides what's in the archive. The mirror only patches.
+  looks_past_the_count: Bool = false,
 }
 
 fn Plan.rest_before(self, round: Int) {
@@ -37,6 +39,17 @@ fn Plan.rest_before(self, round: Int) {
 fn Plan.retries_in(self, round: Int) -> Int {
   if round == @rounds - 1 { @rounds } else { 1 }
 }
+
+// A crawl after its sweep, which has left a slot in `found` for each issue. The later steps go back
+// for the ids and the fields that are missing there.
+type Crawl {
+  plan: read Plan,
+  kept: read Answers,
+  server: Session,
+  found: Listing,
+  history: FaultHistory = FaultHistory {},
+}
+  claim @found.slots.size == @server.total() and @server.all_fields == @plan.fields
 
 // A field that's `kept` is left out of the listing, unless it's unread and so a hole.
 pub fn crawl(plan: Plan, kept: Answers = Answers.new()) -> Listing {
@@ -76,7 +89,7 @@ pub fn crawl(plan: Plan, kept: Answers = Answers.new()) -> Listing {
   spec total = server.total()
   server.wait_for_an_id()
 
-  var found = if kept.is_empty() {
+  swept = if kept.is_empty() {
     sweep_all(edit server, plan.page_size, plan.fields)
   } else {
     // What's kept goes by id, so the ids have to be read before it's known what to ask for.
@@ -84,37 +97,33 @@ pub fn crawl(plan: Plan, kept: Answers = Answers.new()) -> Listing {
     sweep_unkept(edit server, plan, ids, kept)
   }
 
-  var history = FaultHistory {}
-  for round in 0..plan.rounds {
-    invariant server.total() == total and found.slots.size == total
-    invariant is_as_sent(found.slots, total, plan.fields, kept)
-    invariant server.all_fields == plan.fields and has_only_given_fields(found.slots, server, kept)
-    invariant whole_records_failed(found.slots, plan.fields)
-    invariant round == 0 or ids_were_withheld(found.slots)
+  var state = Crawl { plan, kept, server, found: swept }
+  prove is_as_sent(state.found.slots, total, plan.fields, kept)
+  prove has_only_given_fields(state.found.slots, state.server, kept)
+  state.read_missing_ids()
+  prove is_as_sent(state.found.slots, total, plan.fields, kept)
+  prove whole_records_failed(state.found.slots, plan.fields)
+  prove has_only_given_fields(state.found.slots, state.server, kept)
 
-    plan.rest_before(round)
-    retries = plan.retries_in(round)
-    has_every_id = identify(edit server, edit found, edit history, plan.fields, kept, retries)
-    prove has_only_given_fields(found.slots, server, kept)
-    if has_every_id { break }
-  }
-
-  given = find_given_fields(edit server, edit found, edit history, plan, kept)
-  read_given_fields(edit server, edit found, edit history, given, plan, kept)
-  prove is_as_sent(found.slots, total, plan.fields, kept)
-  prove ids_were_withheld(found.slots) and whole_records_failed(found.slots, plan.fields)
-  prove every name in plan.fields { given.has(name) or is_settled(found.slots, name) }
+  given = state.find_given_fields()
+  state.read_given_fields(given)
+  prove is_as_sent(state.found.slots, total, plan.fields, kept)
+  prove ids_were_withheld(state.found.slots)
+    and whole_records_failed(state.found.slots, plan.fields)
+  prove every name in plan.fields { given.has(name) or is_settled(state.found.slots, name) }
   prove every name in plan.fields {
-    holes_were_withheld(found.slots, name, listing.is_unread(found.slots, name))
+    holes_were_withheld(state.found.slots, name, listing.is_unread(state.found.slots, name))
   } by {
-    prove if given.has(name) { holes_were_withheld(found.slots, name, false) }
-    prove if not given.has(name) { is_settled(found.slots, name) }
-    cases listing.is_unread(found.slots, name)
+    prove if given.has(name) { holes_were_withheld(state.found.slots, name, false) }
+    prove if not given.has(name) { is_settled(state.found.slots, name) }
+    cases listing.is_unread(state.found.slots, name)
   }
 
   // A later run read each hole's id before that hole failed, so the id has to be seen again.
-  check_nothing_moved(edit server, found, plan, holes_in: if kept.is_empty() { [] } else { given })
-  found.has_uncounted_issues = plan.doubts_the_count and has_uncounted_issues(edit server, plan)
+  state.check_nothing_moved(holes_in: if kept.is_empty() { [] } else { given })
+  has_uncounted_issues = plan.looks_past_the_count and state.finds_uncounted_issues()
+  var found = take state.found
+  found.has_uncounted_issues = has_uncounted_issues
   found
 }
 

@@ -172,7 +172,7 @@ fn rescue(options: Options) -> Archive {
   }
 
   var from_tracker = Recorder.new()
-  doubting = Plan { ..plan, doubts_the_count: true }
+  doubting = Plan { ..plan, looks_past_the_count: true }
   var original = read_server(:original, tracker, doubting, edit from_tracker, edit log)
   gaps.infer_ids(edit original, plan.fields)
 
