@@ -84,48 +84,73 @@ pub fn Answers.add(edit self, id: Id, name: Text, take answer: FieldAnswer) {
   if row[column] is none { row[column] = answer }
 }
 
-// Fills each of the listing's holes for which there's an answer.
-pub fn Answers.fill_holes(self, edit found: Listing) {
+// ## Putting answers into a listing
+// The two ways differ only in which fields they touch.
+
+// This is for a recorder's answers. They're from the same run as the listing's values, and no
+// better, so they only go where it has a hole.
+pub fn Answers.fill_holes(self, take found: Listing) -> Listing {
   // **Sent is read.** No hole is left where there's an answer, and nothing else changes.
-  claim found.has_uncounted_issues == (old found).has_uncounted_issues
-  claim found.slots.size == (old found).slots.size
-  claim every at, slot in found.slots { @fills_slot((old found).slots[at], slot) }
+  claim result.has_uncounted_issues == (old found).has_uncounted_issues
+  claim result.slots.size == (old found).slots.size
+  claim every at, slot in result.slots { @fills_slot((old found).slots[at], slot) }
 
   for position in 0..found.slots.size {
     :issue(issue) = found.slots[position] else continue
     if issue.holes.is_empty() { continue }
-    found.put(position, @with_holes_filled(issue)) catch _ { panic("an id changed") }
+    filled = @row(issue.id).put_into(issue, issue.holes.keys())
+    found.put(position, filled) catch _ { panic("an id changed") }
   }
+
+  found
 }
 
-spec fn Answers.fills_slot(self, before: Slot, after: Slot) -> Bool {
-  :issue(known) = before else return identical(after, before)
-  after is :issue(issue) and @fills(known, issue)
+// This is for a journal's answers. The first answer for a field stays, so that an archive doesn't
+// depend on where its runs stopped. So these also replace what this run got for these fields.
+fn Answers.restore(self, take found: Listing, names: [Text]) -> Listing {
+  claim @restores(old found, result, names)
+
+  for position in 0..found.slots.size {
+    :issue(issue) = found.slots[position] else continue
+    row = @row(issue.id)
+    if names.all(name => row.agrees_with(issue, name)) { continue }
+    found.put(position, row.put_into(issue, names)) catch _ { panic("an id changed") }
+  }
+
+  found
 }
 
-spec fn Answers.fills(self, known: Issue, issue: Issue) -> Bool {
-  issue.id == known.id and issue.is_id_inferred == known.is_id_inferred and every name: Text {
-    if known.holes.has(name) {
-      known.values.has(name) or is_restored(@get(known.id, name), known, issue, name)
-    } else {
-      not issue.holes.has(name) and identical(issue.values.get(name), known.values.get(name))
+// Returns the issue with this row's answers for these fields, in place of its values or holes.
+fn Row.put_into(self, known: Issue, names: [Text]) -> Issue {
+  claim result.id == known.id and result.is_id_inferred == known.is_id_inferred
+  claim every name: Text {
+    is_restored(if names.has(name) { @get(name) } else { none }, known, result, name)
+  }
+
+  var issue = copy known
+  for done, name in names {
+    invariant issue.id == known.id and issue.is_id_inferred == known.is_id_inferred
+    invariant every other: Text {
+      is_restored(if names[..done].has(other) { @get(other) } else { none }, known, issue, other)
     }
-  }
-}
 
-fn Answers.with_holes_filled(self, known: Issue) -> Issue {
-  claim @fills(known, result)
-
-  var issue = Issue { id: known.id, is_id_inferred: known.is_id_inferred, values: known.values }
-  for name, fault in known.holes {
-    match @get(known.id, name) {
-      some(:value(value)) => issue.values[name] = value
-      some(:absent) => {}
-      none => issue.holes[name] = fault
+    answer = @get(name) else continue
+    _ = issue.holes.swap_remove(name)
+    match answer {
+      :value(value) => issue.values[name] = value
+      :absent => _ = issue.values.swap_remove(name)
     }
   }
 
   issue
+}
+
+fn Row.agrees_with(self, issue: Issue, name: Text) -> Bool {
+  answer = @get(name) else return true
+  not issue.holes.has(name) and match answer {
+    :value(value) => issue.values.get(name)?.text() == value.text()
+    :absent => not issue.values.has(name)
+  }
 }
 
 // The listing's issues and the kept ones together. It may lose its unidentified slots.
@@ -141,18 +166,19 @@ fn Answers.with_unlisted(self, take found: Listing) -> Listing {
   all
 }
 
-// Gives each listed issue its kept answers for these fields, in place of what this run got.
-fn Answers.restore(self, take found: Listing, names: [Text]) -> Listing {
-  claim @restores(old found, result, names)
+spec fn Answers.fills_slot(self, before: Slot, after: Slot) -> Bool {
+  :issue(known) = before else return identical(after, before)
+  after is :issue(issue) and @fills(known, issue)
+}
 
-  for position in 0..found.slots.size {
-    :issue(issue) = found.slots[position] else continue
-    row = @row(issue.id)
-    if names.all(name => row.agrees_with(issue, name)) { continue }
-    found.put(position, row.restored(issue, names)) catch _ { panic("an id changed") }
+spec fn Answers.fills(self, known: Issue, issue: Issue) -> Bool {
+  issue.id == known.id and issue.is_id_inferred == known.is_id_inferred and every name: Text {
+    if known.holes.has(name) {
+      known.values.has(name) or is_restored(@get(known.id, name), known, issue, name)
+    } else {
+      not issue.holes.has(name) and identical(issue.values.get(name), known.values.get(name))
+    }
   }
-
-  found
 }
 
 // The listings have the same issues. Each of these fields is as it's kept for that issue, or else
@@ -181,43 +207,8 @@ spec fn is_restored(answer: read FieldAnswer?, known: Issue, issue: Issue, name:
   }
 }
 
-fn Row.agrees_with(self, issue: Issue, name: Text) -> Bool {
-  answer = @get(name) else return true
-  not issue.holes.has(name) and match answer {
-    :value(value) => issue.values.get(name)?.text() == value.text()
-    :absent => not issue.values.has(name)
-  }
-}
+// ## The answers of both servers
 
-fn Row.restored(self, issue: Issue, names: [Text]) -> Issue {
-  claim result.id == issue.id and result.is_id_inferred == issue.is_id_inferred
-  claim every name in names { is_restored(@get(name), issue, result, name) }
-
-  var whole = Issue { id: issue.id, is_id_inferred: issue.is_id_inferred }
-  for done, name in names {
-    invariant whole.id == issue.id and whole.is_id_inferred == issue.is_id_inferred
-    invariant every other: Text {
-      if names[..done].has(other) {
-        is_restored(@get(other), issue, whole, other)
-      } else {
-        not whole.values.has(other) and not whole.holes.has(other)
-      }
-    }
-
-    match @get(name) {
-      some(:value(value)) => whole.values[name] = value
-      some(:absent) => {}
-      none => {
-        if issue.values.get(name) is some(value) { whole.values[name] = value }
-        if issue.holes.get(name) is some(fault) { whole.holes[name] = fault }
-      }
-    }
-  }
-
-  whole
-}
-
-// The answers of both servers.
 pub data Kept { original: Answers = Answers {}, mirror: Answers = Answers {} }
 
 pub fn Kept.of(self, server: Role) -> edit Answers {

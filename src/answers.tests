@@ -25,3 +25,13 @@ test "a kept answer replaces a hole or a later value, and only in its own issue 
   expect json.encode(whole.find(3)?.values) == `{"body":"new"}`
   expect whole.find(3)?.holes.keys() == ["title"]
 }
+
+test "a recorded answer fills a hole, and never replaces a value" {
+  sent = answers_of([issue_of(2, `{"title":"earlier","body":"sent"}`)], ["title", "body", "state"])
+  var found = Listing.new()
+  found.push(issue_of(2, `{"title":"later"}`, ["body", "state", "labels"]))
+
+  filled = sent.fill_holes(found)
+  expect json.encode(filled.find(2)?.values) == `{"title":"later","body":"sent"}`
+  expect filled.find(2)?.holes.keys() == ["labels"]
+}

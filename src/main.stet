@@ -168,7 +168,7 @@ fn rescue(options: Options) -> Archive {
   if mirror is some(server) and not is_mirror_kept {
     var from_mirror = Recorder.new()
     older = read_server(:mirror, server, plan, edit from_mirror, edit log)
-    from_mirror.answers.fill_holes(edit older)
+    older = from_mirror.answers.fill_holes(older)
   }
 
   var from_tracker = Recorder.new()
@@ -180,7 +180,7 @@ fn rescue(options: Options) -> Archive {
   identified = options.identify.map(list => use_pairs(edit original, list, plan.fields))
 
   // This comes last, since a record may have been sent before it lost its id.
-  from_tracker.answers.fill_holes(edit original)
+  original = from_tracker.answers.fill_holes(original)
   rescued = Archive(plan.fields, link_fields, original, older, kept, identified)
   io.save_new(path, rescued.json()) catch e { fail Failure.not_saved("{e}") }
   rescued
