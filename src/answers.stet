@@ -1,7 +1,7 @@
 // The answers that a journal or a recorder keeps, and how they complete what a run has read.
 import json { Json, RawJson }
+import ./api { Role }
 import ./listing { Id, Issue, Listing, Slot }
-import ./losses { Role }
 
 // What a server said when it was asked for one field of one issue.
 pub type FieldAnswer = value(RawJson) | absent

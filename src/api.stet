@@ -7,6 +7,9 @@ import ./listing { Fault, Id, Issue }
 // A page this far along has no record that could crash it.
 const past_the_end = 1_000_000_000
 
+// Which of the two servers it is. The archive and the journal use these names.
+pub type Role = original | mirror
+
 pub type Direction = asc | desc
 
 // `offset` counts from the end that `direction` starts at. The id comes whatever `fields` has.

@@ -1,9 +1,10 @@
 // The archive: one JSON document with the issues, the losses and the broken references.
 import json { Json }
 import ./answers { FieldAnswer, Kept }
+import ./api { Role }
 import ./gaps
 import ./listing { Listing }
-import ./losses { LostField, LostRecords, Role, UnreadField }
+import ./losses { LostField, LostRecords, UnreadField }
 import ./merge { Entry, Field, Status }
 import ./pairs { Pair }
 import ./references

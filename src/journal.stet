@@ -6,10 +6,9 @@ import crc
 import io
 import json { Json }
 import ./answers { FieldAnswer, Kept, answer_in }
-import ./api { Page, Query, Server }
+import ./api { Page, Query, Role, Server }
 import ./crawl { Plan }
 import ./listing { Id, Listing }
-import ./losses { Role }
 
 pub const first_line = "rescue journal, version 1\n"
 

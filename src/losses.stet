@@ -1,6 +1,7 @@
 // The lists of what neither server could give, and of the fields that one of them never gave.
 import json { Json }
 import ./answers { Answers }
+import ./api { Role }
 import ./gaps { Gap }
 import ./listing { Fault, Id, Listing }
 import ./merge { Entry, Field, Saved }
@@ -15,8 +16,6 @@ pub LostRecords is Json
 
 pub data KeptIssue { id: Id, fields: Map<Text, Field> }
 pub KeptIssue is Json
-
-pub type Role = original | mirror
 
 pub data UnreadField { server: Role, field: Text, fault: Fault }
 pub UnreadField is Json

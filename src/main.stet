@@ -8,13 +8,12 @@ import io
 import settings
 import system
 import web { Http }
-import ./api { HttpServer, Server }
+import ./api { HttpServer, Role, Server }
 import ./archive { Archive, Summary }
 import ./crawl { Count, Plan }
 import ./gaps
 import ./journal { Journal, Refusal }
 import ./listing { Listing, OutOfOrder }
-import ./losses { Role }
 import ./pairs { Pair }
 import ./pauses { Timing }
 import ./recorder { Recorder }

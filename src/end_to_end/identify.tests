@@ -1,9 +1,8 @@
 // Runs with --identify.
 import server/scenarios { CommandResult, Peers, read_file, run_command, write_file }
-import ../api { Query }
+import ../api { Query, Role }
 import ../fake_tracker { record, record_with }
 import ../listing { Id }
-import ../losses { Role }
 import ./scenes { archived, break_every_body, expect_summary, run_rescue, unread, with_issues }
 import ./servers { Servers }
 
