@@ -91,7 +91,6 @@ pub fn Answers.add(edit self, id: Id, name: Text, take answer: FieldAnswer) {
 // better, so they only go where it has a hole.
 pub fn Answers.fill_holes(self, take found: Listing) -> Listing {
   // **Sent is read.** No hole is left where there's an answer, and nothing else changes.
-  claim result.has_uncounted_issues == (old found).has_uncounted_issues
   claim result.slots.size == (old found).slots.size
   claim every at, slot in result.slots { @fills_slot((old found).slots[at], slot) }
 

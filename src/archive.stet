@@ -33,6 +33,7 @@ pub fn Archive.new(
   take mirror: Listing,
   take kept: Kept?,
   identified: List<Pair>? = none,
+  has_uncounted_issues: Bool = false,
 ) -> Archive {
   claim result.unread_fields
     == losses.unread_fields(:original, old original, judged_fields(old original, old kept, fields))
@@ -50,7 +51,7 @@ pub fn Archive.new(
   )
 
   claim result.identified == identified
-  claim result.has_uncounted_issues == (old original).has_uncounted_issues
+  claim result.has_uncounted_issues == has_uncounted_issues
   claim result.lost_fields == losses.lost_fields(result.issues)
   claim losses.has_no_repeats(result.lost_fields)
   claim result.summary == summarize(result.issues)
@@ -72,7 +73,6 @@ pub fn Archive.new(
   // A field is unread by what this run got, whatever is kept of it.
   unread_fields = losses.unread_fields(:original, original, judged_fields(original, kept, fields))
     + losses.unread_fields(:mirror, mirror, fields)
-  has_uncounted_issues = original.has_uncounted_issues
   whole_original = with_kept(:original, original, kept, fields)
   whole_mirror = with_kept(:mirror, mirror, kept, fields)
   lost_records = losses.lost_records(whole_original, whole_mirror, kept?.original, fields)

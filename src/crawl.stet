@@ -40,6 +40,10 @@ fn Plan.retries_in(self, round: Int) -> Int {
   if round == @rounds - 1 { @rounds } else { 1 }
 }
 
+// What a crawl found. Only a crawl can say that the server sent a record just past its count, which
+// has no slot in the listing.
+pub type Reading { pub listing: Listing, pub readonly has_uncounted_issues: Bool }
+
 // A crawl after its sweep, which has left a slot in `found` for each issue. The later steps go back
 // for the ids and the fields that are missing there.
 type Crawl {
@@ -52,29 +56,35 @@ type Crawl {
   claim @found.slots.size == @server.total() and @server.all_fields == @plan.fields
 
 // A field that's `kept` is left out of the listing, unless it's unread and so a hole.
-pub fn crawl(plan: Plan, kept: Answers = Answers.new()) -> Listing {
+pub fn crawl(plan: Plan, kept: Answers = Answers.new()) -> Reading {
   // **The whole list.** There's a slot for each issue that the server counted, and a count of 0 is
   // never believed.
-  claim if succeeds { replies.counted(result.slots.size) and result.slots.size > 0 }
+  claim if succeeds {
+    replies.counted(result.listing.slots.size) and result.listing.slots.size > 0
+  }
 
   // **What the server sent.** Each id is where the server had it, and each field that isn't a hole
   // or kept is as the server sent it for that issue.
   claim if succeeds {
-    is_as_sent(result.slots, result.slots.size, plan.fields, kept)
+    is_as_sent(result.listing.slots, result.listing.slots.size, plan.fields, kept)
   }
 
   // **No cost to a neighbor.** An id or a field is missing only if the server failed to give it by
   // itself. That a page failed, or the rest of the record, is never enough. Nor is a 429, unless
   // the field is unread.
   claim if succeeds {
-    ids_were_withheld(result.slots) and every name in plan.fields {
-      holes_were_withheld(result.slots, name, allows_busy: listing.is_unread(result.slots, name))
+    ids_were_withheld(result.listing.slots) and every name in plan.fields {
+      holes_were_withheld(
+        result.listing.slots,
+        name,
+        allows_busy: listing.is_unread(result.listing.slots, name),
+      )
     }
   }
 
   // **Asked first.** A record without an id may get an inferred one, and be patched. So it too was
   // asked for by itself with every field, unread or not.
-  claim if succeeds { whole_records_failed(result.slots, plan.fields) }
+  claim if succeeds { whole_records_failed(result.listing.slots, plan.fields) }
 
   // Each request goes through the session, so no failure is believed without its control.
   claim never uses api.Server except [
@@ -122,9 +132,7 @@ pub fn crawl(plan: Plan, kept: Answers = Answers.new()) -> Listing {
   // A later run read each hole's id before that hole failed, so the id has to be seen again.
   state.check_nothing_moved(holes_in: if kept.is_empty() { [] } else { given })
   has_uncounted_issues = plan.looks_past_the_count and state.finds_uncounted_issues()
-  var found = take state.found
-  found.has_uncounted_issues = has_uncounted_issues
-  found
+  Reading { listing: take state.found, has_uncounted_issues }
 }
 
 // An issue with a hole in each field that isn't kept.

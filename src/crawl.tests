@@ -1,7 +1,7 @@
 // The tests in crawl/ add failures that pass, fields that fail, lists that change and later runs.
 import ./api { Server }
 import ./crawl/model {
-  Damage, damaged_records, expect_all_that_is_readable, healthy_records, plan_with,
+  Damage, damaged_records, expect_all_that_is_readable, healthy_records, listing_from, plan_with,
 }
 import ./fake_tracker { FakeServer, Tracker, record }
 
@@ -9,7 +9,7 @@ with Server = FakeServer { tracker: Tracker { records: [] } }
 
 test "a healthy tracker takes one request for each page" {
   Server.tracker.records = healthy_records(250)
-  expect crawl(plan_with(100)).slots.size == 250
+  expect listing_from(plan_with(100)).slots.size == 250
 
   // The others ask for the total, and twice for the newest id.
   expect Server.tracker.asked.size == 3 + 3
@@ -40,7 +40,7 @@ test "the count is found behind long runs of destroyed records" {
 
 test "a server may send smaller pages than it's asked for" {
   Server.tracker = Tracker { records: healthy_records(5), max_page: 2 }
-  expect crawl(plan_with(100)).slots.map(slot => slot.id()) == [1, 2, 3, 4, 5]
+  expect listing_from(plan_with(100)).slots.map(slot => slot.id()) == [1, 2, 3, 4, 5]
 }
 
 test "a damaged record is isolated in a few requests, wherever it is" {

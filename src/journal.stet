@@ -7,7 +7,7 @@ import io
 import json { Json }
 import ./answers { FieldAnswer, Kept, answer_in }
 import ./api { Page, Query, Role, Server }
-import ./crawl { Plan }
+import ./crawl { Plan, Reading }
 import ./listing { Id, Listing }
 
 pub const first_line = "rescue journal, version 1\n"
@@ -96,17 +96,17 @@ fn is_unstarted(contents: [u8]) -> Bool {
 }
 
 // Crawls a server, and keeps each of its answers as it comes.
-pub fn Journal.read(edit self, server: Role, plan: Plan) -> Listing {
+pub fn Journal.read(edit self, server: Role, plan: Plan) -> Reading {
   @server = server
   earlier = copy @kept.of(server)
-  found = with Server = edit self { crawl.crawl(plan, earlier) } catch e {
+  reading = with Server = edit self { crawl.crawl(plan, earlier) } catch e {
     @sync()
     fail e
   }
 
-  if server == :mirror { @note_mirror_end(found, plan.fields) }
+  if server == :mirror { @note_mirror_end(reading.listing, plan.fields) }
   @sync()
-  found
+  reading
 }
 
 // Whether one run read the mirror to the end, and got every id and all of these fields.

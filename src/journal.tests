@@ -139,7 +139,7 @@ fn rescue(path: Path, tracker: Tracker, troubles: [Trouble], page_size: SmallPag
   plan = Plan { fields: ["title", "body"], page_size, rounds: 2, timing }
   var journal = Journal.open(path, Map.of_pairs([(Role.original, Text("http://new"))]))
   with Server = FakeServer(tracker, troubles) {
-    var found = journal.read(:original, plan)
+    var found = journal.read(:original, plan).listing
     gaps.infer_ids(edit found, plan.fields)
     Archive(plan.fields, [], found, Listing.new(), journal.into_kept()).json()
   }

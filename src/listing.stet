@@ -52,13 +52,7 @@ pub fn Slot.id(self) -> Id? {
   }
 }
 
-pub type Listing {
-  pub readonly slots: List<Slot> = [],
-  positions: Map<Id, Size> = Map(),
-
-  // Whether the server sent a record just past its count, which has no slot.
-  pub has_uncounted_issues: Bool = false,
-}
+pub type Listing { pub readonly slots: List<Slot> = [], positions: Map<Id, Size> = Map() }
   // The ids rise, so no issue has two slots.
   claim every later in 0..@slots.size {
     every earlier in 0..later { are_in_order(@slots[earlier].id(), @slots[later].id()) }

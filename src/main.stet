@@ -10,7 +10,7 @@ import system
 import web { Http }
 import ./api { HttpServer, Role, Server }
 import ./archive { Archive, Summary }
-import ./crawl { Count, Plan }
+import ./crawl { Count, Plan, Reading }
 import ./gaps
 import ./journal { Journal, Refusal }
 import ./listing { Listing, OutOfOrder }
@@ -166,13 +166,14 @@ fn rescue(options: Options) -> Archive {
   var older = Listing.new()
   if mirror is some(server) and not is_mirror_kept {
     var from_mirror = Recorder.new()
-    older = read_server(:mirror, server, plan, edit from_mirror, edit log)
+    older = read_server(:mirror, server, plan, edit from_mirror, edit log).listing
     older = from_mirror.answers.fill_holes(older)
   }
 
   var from_tracker = Recorder.new()
   doubting = Plan { ..plan, looks_past_the_count: true }
-  var original = read_server(:original, tracker, doubting, edit from_tracker, edit log)
+  reading = read_server(:original, tracker, doubting, edit from_tracker, edit log)
+  var original = take reading.listing
   gaps.infer_ids(edit original, plan.fields)
 
   kept = if take log is some(finished) { some(finished.into_kept()) } else { none }
@@ -180,7 +181,9 @@ fn rescue(options: Options) -> Archive {
 
   // This comes last, since a record may have been sent before it lost its id.
   original = from_tracker.answers.fill_holes(original)
-  rescued = Archive(plan.fields, link_fields, original, older, kept, identified)
+  rescued = Archive(
+    plan.fields, link_fields, original, older, kept, identified, reading.has_uncounted_issues,
+  )
   io.save_new(path, rescued.json()) catch e { fail Failure.not_saved("{e}") }
   rescued
 }
@@ -274,8 +277,8 @@ fn read_server(
   plan: Plan,
   edit recorder: Recorder,
   edit log: Journal?,
-) -> Listing {
-  claim if succeeds { result.slots.size > 0 }
+) -> Reading {
+  claim if succeeds { result.listing.slots.size > 0 }
 
   Log.line("reading the {name_of(role)}")
   with Http = client.new_pool(quiet: true) {

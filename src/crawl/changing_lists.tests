@@ -8,7 +8,7 @@ import ../stop { Stop }
 import ../troubles { Trouble, decay, hiccups, outage, turnover }
 import ./model {
   BelowEight, Body, Damage, Field, KeptFields, RequestNumber, SmallPage, damaged_records,
-  healthy_records, is_readable, kept_of, plan_with, with_bodies,
+  healthy_records, is_readable, kept_of, listing_from, plan_with, with_bodies,
 }
 
 with Server = FakeServer { tracker: Tracker { records: [] } }
@@ -96,7 +96,7 @@ fn expect_no_issue_is_skipped(
 ) {
   shift = turnover(request, before.records[deleted].id, filed)
   with Server = FakeServer(before, shift + troubles) {
-    found = crawl(Plan { ..plan_with(page_size, patience: 10s), rounds: 2 }, kept) catch e {
+    found = listing_from(Plan { ..plan_with(page_size, patience: 10s), rounds: 2 }, kept) catch e {
       expect Server.tracker.asked.size >= request
       expect e is Stop(:changed) | listing.OutOfOrder(_)
         or looks_like_an_outage(before, Server.tracker)
@@ -200,7 +200,7 @@ fn may_stop(stop: Stop, before: Tracker, after: Tracker) -> Bool {
 
 fn expect_no_cost_to_others(before: Tracker, trouble: Trouble, page_size: Count) {
   with Server = FakeServer(before, [trouble]) {
-    found = crawl(Plan { ..plan_with(page_size, patience: 1m), rounds: 2 }) catch e {
+    found = listing_from(Plan { ..plan_with(page_size, patience: 1m), rounds: 2 }) catch e {
       expect e is Stop(stop) and may_stop(stop, before, Server.tracker)
       return
     }
@@ -270,7 +270,7 @@ test "the search for another witness gets past many records that fail" {
 test "the only witness may go bad in an outage, which is asked little while it lasts" {
   Server.tracker.records = healthy_records(5)
   Server.tracker.troubles = [outage(3, 10m), decay(:request(3), 5, "id")]
-  expect crawl(plan_with(2)).ids() == [1, 2, 3, 4]
+  expect listing_from(plan_with(2)).ids() == [1, 2, 3, 4]
   expect Server.get.calls.count(
     call => call.result is :ok(:failed(Failure { cause: :unavailable, .. }))
   ) < 40

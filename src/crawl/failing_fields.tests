@@ -7,7 +7,7 @@ import ../stop { Stop }
 import ../troubles { failing, outage, rate_limit }
 import ./model {
   BelowEight, Body, Damage, Field, Refusal, RequestNumber, SmallPage, damaged_records,
-  expect_all_that_is_readable, healthy_records, is_readable, plan_with, with_bodies,
+  expect_all_that_is_readable, healthy_records, is_readable, listing_from, plan_with, with_bodies,
 }
 
 with Server = FakeServer { tracker: Tracker { records: [] } }
@@ -17,7 +17,7 @@ with Server = FakeServer { tracker: Tracker { records: [] } }
 test "a fault that no record escapes is damage only after one wait of the patience" {
   Server.tracker.records = [record(1, ["title", "body"])]
   start = Clock.now()
-  expect crawl(plan_with(100)).find(1)?.holes.keys() == ["title", "body"]
+  expect listing_from(plan_with(100)).find(1)?.holes.keys() == ["title", "body"]
   expect 30m < Clock.now() - start < 33m
 }
 
@@ -49,7 +49,7 @@ test "a field that comes back after the patience is read for every issue, or els
   for request in 1..200 {
     trouble = failing(:naming("body")).until_request(request)
     with Server = FakeServer(Tracker { records: healthy_records(5) }, [trouble]) {
-      found = crawl(Plan { ..plan_with(4, patience: 2s), rounds })
+      found = listing_from(Plan { ..plan_with(4, patience: 2s), rounds })
       outcomes.add(found.slots.count(slot => slot is :issue(issue) and issue.holes.has("body")))
     }
   }
@@ -66,7 +66,7 @@ test "429s for one field don't stop the crawl of a list that gives no id" {
 test "429s for one field cost no other, though the server has a rate limit too" {
   Server.tracker.records = healthy_records(5)
   Server.tracker.troubles = [failing(:naming("body"), :status(429)), rate_limit(each(5s, 2m))]
-  for slot in crawl(plan_with(4, patience: 5m)).slots {
+  for slot in listing_from(plan_with(4, patience: 5m)).slots {
     expect slot is :issue(issue) and issue.values.has("title") and issue.holes.keys() == ["body"]
   }
 }
@@ -74,7 +74,7 @@ test "429s for one field cost no other, though the server has a rate limit too" 
 test "a rate limit isn't blamed for a field that no record gives" {
   Server.tracker.records = damaged_records([Damage.bad_body; 5])
   Server.tracker.troubles = [rate_limit(5s)]
-  expect crawl(plan_with(4, patience: 5m)).unread_fault("body") == "HTTP 500"
+  expect listing_from(plan_with(4, patience: 5m)).unread_fault("body") == "HTTP 500"
 }
 
 test "a failure to connect never makes a field unread" {
@@ -186,7 +186,7 @@ test "once a body was given, an endless outage of bodies is never written down" 
     for first_request in 1..9 {
       trouble = outage(first_request, 24h, :with_content("body"), :status(500))
       with Server = FakeServer(tracker, [trouble]) {
-        found = crawl(plan_with(page_size, patience: 10s)) catch :down(_) { continue }
+        found = listing_from(plan_with(page_size, patience: 10s)) catch :down(_) { continue }
         expect found.fields_with_holes().is_empty()
           or not found.slots.any(
             slot => slot is :issue(issue) and has_something(issue.values, "body")

@@ -8,7 +8,7 @@ import ../samples { answers_of }
 import ../troubles { broken_backends, outage, rate_limit }
 import ./model {
   Body, Damage, KeptFields, Refusal, RequestNumber, battered_tracker, damaged_records,
-  expect_all_that_is_readable, healthy_records, kept_of, plan_with, with_bodies,
+  expect_all_that_is_readable, healthy_records, kept_of, listing_from, plan_with, with_bodies,
 }
 
 with Server = FakeServer { tracker: Tracker { records: [] } }
@@ -65,7 +65,7 @@ test "a field isn't unread if one old record gives it, though that one's answer 
   records[12].damaged = []
   Server.tracker.records = records
   kept = kept_of(records, List.filled_by(100, at => if at == 12 { :both } else { :title }))
-  found = crawl(plan_with(100, patience: 10s), kept)
+  found = listing_from(plan_with(100, patience: 10s), kept)
   expect found.unread_fault("body") is none and found.find(13)?.holes.size == 0
 }
 
@@ -87,7 +87,7 @@ test "a later run asks for a kept body, and doesn't wait, to see that another is
   records[2].damaged = ["body"]
   Server.tracker.records = records
   start = Clock.now()
-  found = crawl(plan_with(4), kept_of(records, [:both, :both, :title, :both, :both, :both]))
+  found = listing_from(plan_with(4), kept_of(records, [:both, :both, :title, :both, :both, :both]))
   expect found.find(30)?.holes.keys() == ["body"] and Clock.now() - start < 2m
 }
 
@@ -99,7 +99,7 @@ test "a field that no record gives in a later run is unread just if some issue n
   Server.tracker.records = records
   Server.tracker.troubles = [refusal.of_field("body", spares_the_empty_page: true)]
   kept = kept_of(records, choices)
-  found = crawl(plan_with(2, patience: 1m), kept)
+  found = listing_from(plan_with(2, patience: 1m), kept)
 
   lacks_a_body = choices.any(choice => choice is :nothing | :title)
   expect found.unread_fault("body")

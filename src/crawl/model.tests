@@ -22,6 +22,10 @@ pub fn plan_with(page_size: Count, patience: Duration = 30m) -> Plan {
   Plan { fields: ["title", "body"], page_size, rounds: 3, timing: Timing { pause: 1s, patience } }
 }
 
+pub fn listing_from(plan: Plan, kept: Answers = Answers.new()) -> Listing {
+  crawl(plan, kept).listing
+}
+
 pub fn healthy_records(count: Size) -> List<Record> { List.filled_by(count, at => record(at + 1)) }
 
 pub type Damage = healthy | bad_title | bad_body | bad_fields | destroyed
@@ -133,6 +137,6 @@ pub fn expect_all_that_is_readable(
       return
     }
 
-    expect_has_all_that_is_readable(crawl(plan, kept), tracker, kept, broken_field)
+    expect_has_all_that_is_readable(listing_from(plan, kept), tracker, kept, broken_field)
   }
 }

@@ -8,7 +8,8 @@ import ../troubles {
 }
 import ./model {
   BelowEight, Damage, Refusal, RequestNumber, battered_tracker, damaged_records,
-  expect_all_that_is_readable, expect_has_all_that_is_readable, healthy_records, plan_with,
+  expect_all_that_is_readable, expect_has_all_that_is_readable, healthy_records, listing_from,
+  plan_with,
 }
 
 with Server = FakeServer { tracker: Tracker { records: [] } }
@@ -18,13 +19,13 @@ with Server = FakeServer { tracker: Tracker { records: [] } }
 test "a loss is blamed on the fault that repeats, and not on a hiccup" {
   Server.tracker.records = [record(1, ["body"])]
   Server.tracker.troubles = [hiccup_at(each(1..=40))]
-  expect crawl(plan_with(100)).find(1)?.holes.get("body") == "HTTP 500"
+  expect listing_from(plan_with(100)).find(1)?.holes.get("body") == "HTTP 500"
 }
 
 test "a destroyed record isn't blamed on a hiccup either" {
   Server.tracker.records = [record(1, ["id"]), record(2)]
   Server.tracker.troubles = [hiccup_at(each(1..=40))]
-  expect crawl(plan_with(100)).slots[0] is :unidentified("HTTP 500")
+  expect listing_from(plan_with(100)).slots[0] is :unidentified("HTTP 500")
 }
 
 test "no loss of any kind is blamed on a hiccup" {
@@ -33,7 +34,7 @@ test "no loss of any kind is blamed on a hiccup" {
   tracker = Tracker { records, looks_ahead: each(false, true) }
   for request in 1..=60 {
     with Server = FakeServer(tracker, [hiccup_at(request)]) {
-      for slot in crawl(plan_with(4, patience: 5s)).slots {
+      for slot in listing_from(plan_with(4, patience: 5s)).slots {
         match slot {
           :issue(issue) => expect issue.holes.all((_, fault) => fault == "HTTP 500")
           :unidentified(fault) => expect fault == "HTTP 500"
@@ -54,7 +55,7 @@ test "a fourth round reads what hiccups hid for three" {
   rounds = each(3, 4)
   query = Query { offset: 3, limit: 1, direction: :desc, fields: [] }
   with Server = FakeServer(battered_tracker(), [failing(:exactly(query)).times(8)]) {
-    found = crawl(Plan { ..plan_with(4), rounds })
+    found = listing_from(Plan { ..plan_with(4), rounds })
     expect (found.slots[3] is :unidentified(_)) == (rounds == 3)
     if rounds == 4 { expect_has_all_that_is_readable(found, battered_tracker()) }
   }
@@ -258,7 +259,7 @@ test "no request comes before a Retry-After is over, whatever failed" (
   broken_body = refusal.of_field("body", spares_the_empty_page: false)
   for (trouble, patience) in [(hiccups(are_failing), forever), (broken_body, 30m)] {
     with Server = Impatient { server: FakeServer(tracker, [trouble]) } {
-      expect crawl(plan_with(4, patience)).slots.size == 4
+      expect listing_from(plan_with(4, patience)).slots.size == 4
     }
   }
 }
