@@ -85,7 +85,7 @@ pub fn Answers.add(edit self, id: Id, name: Text, take answer: FieldAnswer) {
 }
 
 // ## Putting answers into a listing
-// The two ways differ only in which fields they touch.
+// The two ways differ only in which fields they touch. Findings.new uses both, in their order.
 
 // This is for a recorder's answers. They're from the same run as the listing's values, and no
 // better, so they only go where it has a hole.

@@ -1,11 +1,9 @@
 // The archive: one JSON document with the issues, the losses and the broken references.
 import json { Json }
-import ./answers { FieldAnswer, Kept }
-import ./api { Role }
+import ./findings { Findings }
 import ./gaps
-import ./listing { Listing }
 import ./losses { LostField, LostRecords, UnreadField }
-import ./merge { Entry, Field, Status }
+import ./merge { Entry, Status }
 import ./pairs { Pair }
 import ./references
 
@@ -24,153 +22,59 @@ pub type Archive {
   pub readonly references: references.Report,
 }
 
-// The listings have what this run read, and `kept` is none if there's no journal. `identified`
-// has the pairs that are in the original's listing, and is none if no pairs were given.
-pub fn Archive.new(
-  fields: [Text],
-  link_fields: [Text],
-  take original: Listing,
-  take mirror: Listing,
-  take kept: Kept?,
-  identified: List<Pair>? = none,
-  has_uncounted_issues: Bool = false,
-) -> Archive {
-  claim result.unread_fields
-    == losses.unread_fields(:original, old original, judged_fields(old original, old kept, fields))
-      + losses.unread_fields(:mirror, old mirror, fields)
-  claim if (old original).slots.size > 0 and result.is_success() {
-    result.has_each_field_from_original()
-  }
-
-  spec all_of_original = with_kept(:original, old original, old kept, fields)
-  spec all_of_mirror = with_kept(:mirror, old mirror, old kept, fields)
-  claim identical(result.issues, merge.merge(fields, all_of_original, all_of_mirror))
-  claim identical(
-    result.lost_records,
-    losses.lost_records(all_of_original, all_of_mirror, (old kept)?.original, fields),
-  )
-
-  claim result.identified == identified
-  claim result.has_uncounted_issues == has_uncounted_issues
+pub fn Archive.new(take findings: Findings, link_fields: [Text]) -> Archive {
+  spec given = old findings
+  claim identical(result.issues, merge.merge(given.fields, given.original, given.mirror))
   claim result.lost_fields == losses.lost_fields(result.issues)
   claim losses.has_no_repeats(result.lost_fields)
   claim result.summary == summarize(result.issues)
-    and result.summary.listed == (old original).slots.size
-  claim (result.summary.lost == 0)
-    == (result.lost_fields.is_empty() and result.lost_records.is_empty())
-
-  // **Kept is kept.** The tracker's kept answers are in their own issues' entries, as its own.
-  claim if old kept is some(journal) {
-    every entry in result.issues {
-      every name in fields {
-        if entry.id is some(id) {
-          shows(entry.fields.get(name), journal.original.get(id, name))
-        }
-      }
-    }
-  }
-
-  // A field is unread by what this run got, whatever is kept of it.
-  unread_fields = losses.unread_fields(:original, original, judged_fields(original, kept, fields))
-    + losses.unread_fields(:mirror, mirror, fields)
-  whole_original = with_kept(:original, original, kept, fields)
-  whole_mirror = with_kept(:mirror, mirror, kept, fields)
-  lost_records = losses.lost_records(whole_original, whole_mirror, kept?.original, fields)
-
-  // Freeing these first lets the entries reuse their memory, which saves much of a journal's time.
-  _ = take kept
-  assemble(
-    fields, link_fields, whole_original, whole_mirror, lost_records, identified, unread_fields,
-    has_uncounted_issues,
-  )
-}
-
-// The fields that may be unread. Where a record gave its id, the crawl has left a field that isn't
-// needed without holes. But if every id comes from pairs, each issue has a hole in every field, and
-// one that's kept for them all still isn't needed.
-fn judged_fields(original: Listing, kept: read Kept?, fields: [Text]) -> List<Text> {
-  // No other field is left out.
-  claim every name in fields {
-    result.has(name)
-      or (kept is some(journal) and every slot in original.slots {
-        if slot is :issue(issue) {
-          issue.is_id_inferred and journal.original.has(issue.id, name)
-        }
-      })
-  }
-
-  claim every name in result { fields.has(name) }
-
-  journal = kept else return fields
-  if original.slots.any(slot => slot is :issue(issue) and not issue.is_id_inferred) {
-    return fields
-  }
-
-  ids = original.ids()
-  fields.filter(name => ids.any(id => not journal.original.has(id, name)))
-}
-
-spec fn shows(field: read Field?, answer: read FieldAnswer?) -> Bool {
-  match answer {
-    some(:value(value)) => field is some(:original(saved)) and saved.value.text() == value.text()
-    some(:absent) => field is none
-    none => true
-  }
-}
-
-fn with_kept(server: Role, take found: Listing, kept: read Kept?, fields: [Text]) -> Listing {
-  claim if kept is none { identical(result, old found) }
-
-  if kept is some(journal) { journal.restore(server, found, fields) } else { found }
-}
-
-fn assemble(
-  fields: [Text],
-  link_fields: [Text],
-  original: Listing,
-  mirror: Listing,
-  lost_records: [LostRecords],
-  identified: List<Pair>?,
-  unread_fields: [UnreadField],
-  has_uncounted_issues: Bool,
-) -> Archive {
-  proved require lost_records.map(records => records.gap) == gaps.find(original)
-  claim identical(result.issues, merge.merge(fields, original, mirror))
-  claim result.lost_fields == losses.lost_fields(result.issues)
-  claim losses.has_no_repeats(result.lost_fields)
-  claim identical(result.lost_records, lost_records) and result.identified == identified
-  claim result.unread_fields == unread_fields and result.fields == fields
-  claim result.has_uncounted_issues == has_uncounted_issues
-  claim result.summary == summarize(result.issues) and result.summary.listed == original.slots.size
+    and result.summary.listed == given.original.slots.size
   claim result.summary.complete + result.summary.patched + result.summary.lost
-    == original.slots.size
+    == result.summary.listed
 
-  // The exit code rests on this: the count of lost issues is 0 just when no loss is listed.
+  // The rest is as it was found.
+  claim result.fields == given.fields and result.unread_fields == given.unread_fields
+  claim identical(result.lost_records, given.lost_records)
+    and result.identified == given.pairs?.used
+  claim result.has_uncounted_issues == given.has_uncounted_issues
+
+  // The exit code rests on these: the count of lost issues is 0 just when no loss is listed, and a
+  // success has each field from the original.
   claim (result.summary.lost == 0)
     == (result.lost_fields.is_empty() and result.lost_records.is_empty())
+  claim if given.original.slots.size > 0 and result.is_success() {
+    result.has_each_field_from_original()
+  }
 
-  issues = merge.merge(fields, original, mirror)
+  issues = merge.merge(findings.fields, findings.original, findings.mirror)
   lost_fields = losses.lost_fields(issues)
 
   prove lost_fields.is_empty() or count_of(issues, :lost) > 0
 
-  prove if lost_records.first() is some(records) {
-    records.gap == gaps.find(original)[0] and issues[records.gap.position].status == :lost
+  prove if findings.lost_records.first() is some(records) {
+    records.gap == gaps.find(findings.original)[0] and issues[records.gap.position].status == :lost
   }
 
   prove every issue in issues {
-    if issue.status == :lost { not lost_fields.is_empty() or not lost_records.is_empty() }
+    if issue.status == :lost {
+      not lost_fields.is_empty() or not findings.lost_records.is_empty()
+    }
   }
 
   Archive {
     summary: summarize(issues),
-    has_uncounted_issues,
-    fields,
+    has_uncounted_issues: findings.has_uncounted_issues,
+    fields: findings.fields,
     lost_fields,
-    lost_records,
-    identified,
-    unread_fields,
-    references: references.check(issues, gaps.find(original), mirror, link_fields),
+    lost_records: findings.lost_records,
+    identified: findings.pairs?.used,
+    unread_fields: findings.unread_fields,
+    references: references.check(
+      issues,
+      gaps.find(findings.original),
+      findings.mirror,
+      link_fields,
+    ),
     issues,
   }
 }

@@ -44,6 +44,10 @@ fn Plan.retries_in(self, round: Int) -> Int {
 // has no slot in the listing.
 pub type Reading { pub listing: Listing, pub readonly has_uncounted_issues: Bool }
 
+pub fn Reading.empty() -> Reading {
+  Reading { listing: Listing.new(), has_uncounted_issues: false }
+}
+
 // A crawl after its sweep, which has left a slot in `found` for each issue. The later steps go back
 // for the ids and the fields that are missing there.
 type Crawl {

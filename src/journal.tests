@@ -1,7 +1,7 @@
 import system { FakeDisk }
 import ./archive { Archive }
 import ./fake_tracker { FakeServer, Tracker, record }
-import ./gaps
+import ./findings { Findings, Visit }
 import ./pauses { Timing }
 import ./samples { issue_of }
 import ./stop { Stop }
@@ -139,9 +139,8 @@ fn rescue(path: Path, tracker: Tracker, troubles: [Trouble], page_size: SmallPag
   plan = Plan { fields: ["title", "body"], page_size, rounds: 2, timing }
   var journal = Journal.open(path, Map.of_pairs([(Role.original, Text("http://new"))]))
   with Server = FakeServer(tracker, troubles) {
-    var found = journal.read(:original, plan).listing
-    gaps.infer_ids(edit found, plan.fields)
-    Archive(plan.fields, [], found, Listing.new(), journal.into_kept()).json()
+    visit = Visit { reading: journal.read(:original, plan), recorded: answers.Answers.new() }
+    Archive(Findings(plan.fields, visit, Visit.skipped(), journal.into_kept(), none), []).json()
   }
 }
 

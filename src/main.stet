@@ -10,11 +10,11 @@ import system
 import web { Http }
 import ./api { HttpServer, Role, Server }
 import ./archive { Archive, Summary }
-import ./crawl { Count, Plan, Reading }
-import ./gaps
+import ./crawl { Count, Plan }
+import ./findings { Findings, Visit }
 import ./journal { Journal, Refusal }
-import ./listing { Listing, OutOfOrder }
-import ./pairs { Pair }
+import ./listing { OutOfOrder }
+import ./pairs
 import ./pauses { Timing }
 import ./recorder { Recorder }
 import ./stop { Stop }
@@ -138,6 +138,53 @@ fn rescue(options: Options) -> Archive {
   claim if succeeds { io.save_new returned _ and Archive.json(result) called }
   claim if succeeds and result.is_success() { result.has_each_field_from_original() }
 
+  job = check_options(options)
+  var log = open_journal(options)
+
+  // The mirror goes first, so that trouble with it can't waste a reading of the fragile tracker.
+  is_mirror_kept = log is some(keeper) and keeper.has_whole_mirror(job.plan.fields)
+  mirror = if job.mirror is some(server) and not is_mirror_kept {
+    visit(:mirror, server, job.plan, edit log)
+  } else {
+    Visit.skipped()
+  }
+
+  tracker = visit(:original, job.tracker, Plan { ..job.plan, looks_past_the_count: true }, edit log)
+
+  kept = if take log is some(finished) { some(finished.into_kept()) } else { none }
+  given_ids = options.identify.map(list => pairs.ids_by_position(list))
+  found = Findings(job.plan.fields, tracker, mirror, kept, given_ids)
+  if options.identify is some(list) and found.pairs is some(outcome) {
+    print_unused_pairs(list, outcome)
+  }
+
+  rescued = Archive(found, job.link_fields)
+  io.save_new(job.archive, rescued.json()) catch e { fail Failure.not_saved("{e}") }
+  rescued
+}
+
+fn print_unused_pairs(list: PairList, outcome: pairs.Outcome) {
+  for typed in list.split(',') {
+    problem = if pairs.parse(typed) is some(pair) {
+      outcome.unused.get(pair.position) else continue
+    } else {
+      pairs.Problem.too_large
+    }
+
+    Log.line("unused pair: {system.unquoted_line(typed)}: {problem.message}")
+  }
+}
+
+// What the options ask for, once they've been checked.
+data Job {
+  tracker: HttpServer,
+  mirror: HttpServer?,
+  archive: Path,
+  plan: Plan,
+  link_fields: List<Text>,
+}
+
+fn check_options(options: Options) -> Job {
   tracker = server_at(options.tracker, options.timeout)
   mirror = if options.mirror is some(address) {
     some(server_at(address, options.timeout))
@@ -151,7 +198,6 @@ fn rescue(options: Options) -> Archive {
   }
 
   check_can_create(path) catch e { fail Failure.not_saved("{e}") }
-  var log = open_journal(options)
 
   link_fields = options.links.map(list => names_in(list)) else []
   plan = Plan {
@@ -161,64 +207,7 @@ fn rescue(options: Options) -> Archive {
     timing: Timing { pause: options.pause, patience: options.patience },
   }
 
-  // The mirror goes first, so that trouble with it can't waste a reading of the fragile tracker.
-  is_mirror_kept = log is some(keeper) and keeper.has_whole_mirror(plan.fields)
-  var older = Listing.new()
-  if mirror is some(server) and not is_mirror_kept {
-    var from_mirror = Recorder.new()
-    older = read_server(:mirror, server, plan, edit from_mirror, edit log).listing
-    older = from_mirror.answers.fill_holes(older)
-  }
-
-  var from_tracker = Recorder.new()
-  doubting = Plan { ..plan, looks_past_the_count: true }
-  reading = read_server(:original, tracker, doubting, edit from_tracker, edit log)
-  var original = take reading.listing
-  gaps.infer_ids(edit original, plan.fields)
-
-  kept = if take log is some(finished) { some(finished.into_kept()) } else { none }
-  identified = options.identify.map(list => use_pairs(edit original, list, plan.fields))
-
-  // This comes last, since a record may have been sent before it lost its id.
-  original = from_tracker.answers.fill_holes(original)
-  rescued = Archive(
-    plan.fields, link_fields, original, older, kept, identified, reading.has_uncounted_issues,
-  )
-  io.save_new(path, rescued.json()) catch e { fail Failure.not_saved("{e}") }
-  rescued
-}
-
-// Returns the pairs that were used, and names the others on standard error.
-fn use_pairs(edit original: Listing, list: PairList, fields: [Text]) -> List<Pair> {
-  // **An id stays.** A record that has one is left as it is, and any other can only get one.
-  claim original.slots.size == (old original).slots.size
-  claim every at, slot in (old original).slots {
-    identical(original.slots[at], slot) or gaps.is_inferred_from(slot, original.slots[at], fields)
-  }
-
-  claim every pair in result {
-    (old original).slots.get(pair.position) is some(:unidentified(_))
-      and original.id_at(pair.position) == pair.id
-  }
-
-  given = Map.of(
-    list.split(',').filter_map(typed => pairs.parse(typed)),
-    pair => (pair.position, pair.id),
-  )
-  outcome = pairs.apply(edit original, given, fields)
-  gaps.infer_ids(edit original, fields)
-
-  for typed in list.split(',') {
-    problem = if pairs.parse(typed) is some(pair) {
-      outcome.unused.get(pair.position) else continue
-    } else {
-      pairs.Problem.too_large
-    }
-
-    Log.line("unused pair: {system.unquoted_line(typed)}: {problem.message}")
-  }
-
-  outcome.used
+  Job { tracker, mirror, archive: path, plan, link_fields }
 }
 
 fn server_at(address: cli.Setting, timeout: Duration) -> HttpServer {
@@ -271,17 +260,13 @@ table name_of(role: Role) -> Str {
   :mirror   => "mirror"
 }
 
-fn read_server(
-  role: Role,
-  server: HttpServer,
-  plan: Plan,
-  edit recorder: Recorder,
-  edit log: Journal?,
-) -> Reading {
-  claim if succeeds { result.listing.slots.size > 0 }
+// Reads a server, with each of its replies passing through a recorder, and then any journal.
+fn visit(role: Role, server: HttpServer, plan: Plan, edit log: Journal?) -> Visit {
+  claim if succeeds { result.reading.listing.slots.size > 0 }
 
   Log.line("reading the {name_of(role)}")
-  with Http = client.new_pool(quiet: true) {
+  var recorder = Recorder.new()
+  reading = with Http = client.new_pool(quiet: true) {
     with Server = server {
       with Server = edit recorder {
         if edit log is some(keeper) { keeper.read(role, plan) } else { crawl.crawl(plan) }
@@ -299,4 +284,6 @@ fn read_server(
       }
     }
   }
+
+  Visit { reading, recorded: recorder.into_answers() }
 }

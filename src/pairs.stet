@@ -35,6 +35,11 @@ pub fn parse(typed: Str) -> Pair? {
   }
 }
 
+// The ids of such a list by their positions, without the pairs that are too large.
+pub fn ids_by_position(list: Str) -> Map<Size, Id> {
+  Map.of(list.split(',').filter_map(typed => parse(typed)), pair => (pair.position, pair.id))
+}
+
 // Why a pair can't be used.
 pub table Problem | message: LogLine {
   too_large       | "its position or its id is too large"

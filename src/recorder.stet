@@ -9,6 +9,8 @@ pub type Recorder { pub readonly answers: Answers = Answers.new() }
 
 pub fn Recorder.new() -> Recorder { Recorder {} }
 
+pub fn Recorder.into_answers(take self) -> Answers { take @answers }
+
 pub Recorder is Server {
   fn get(edit self, query: Query) -> Server.get {
     claim last Server.get(query) returned passed and identical(passed, result)
