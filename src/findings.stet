@@ -82,7 +82,21 @@ pub fn Findings.new(
     judged_fields(read_original, kept, fields),
   ) + losses.unread_fields(:mirror, read_mirror, fields)
 
+  spec judged = judged_fields(read_original, kept, fields)
+  spec before = read_original
   whole_original = with_kept(:original, read_original, kept, fields)
+  prove every name in fields {
+    if listing.is_unread(whole_original.slots, name) {
+      judged.has(name) and listing.is_unread(before.slots, name)
+    }
+  }
+
+  prove every name in judged {
+    if listing.is_unread(before.slots, name) {
+      any unread in unread_fields { unread.server == :original and unread.field == name }
+    }
+  }
+
   whole_mirror = with_kept(:mirror, read_mirror, kept, fields)
 
   // The answers are freed on return, so that the archive's entries can reuse their memory. That
