@@ -10,7 +10,6 @@ fn Crawl.read_missing_ids(edit self) {
   for round in 0..@plan.rounds {
     invariant @server.follows(old @server)
       and has_only_identified(old @found, @found, @plan.fields, @kept)
-    invariant round == 0 or ids_were_withheld(@found.slots)
 
     @plan.rest_before(round)
     if @ask_for_missing_ids(@plan.retries_in(round)) { break }

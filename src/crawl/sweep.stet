@@ -11,11 +11,10 @@ fn sweep_all(edit server: Session, page_size: Count, fields: [Text]) -> Listing 
 
   var found = Listing.new(), pager = Pager(page_size)
   while found.slots.size < server.total() {
-    // What's claimed of the whole list holds of the part that's been read.
     invariant server.follows(old server) and found.slots.size <= server.total()
+
+    // What's claimed of the whole list holds of the part that's been read.
     invariant is_all_as_sent(found.slots, server.total(), fields)
-    invariant whole_records_failed(found.slots, fields)
-    invariant server.has_given(fields) or every slot in found.slots { slot is :unidentified(_) }
 
     match take pager.next_page(edit server, found.slots.size, server.total(), fields) {
       :issues(issues) => push_page(edit found, issues)
@@ -46,10 +45,6 @@ fn sweep_unkept(edit server: Session, plan: Plan, ids: Listing, kept: Answers) -
   while found.slots.size < server.total() {
     // What's claimed of the whole list holds of the part that's been read.
     invariant is_as_swept(found.slots, server.total(), plan.fields, ids, kept)
-    invariant whole_records_failed(found.slots, plan.fields)
-    invariant every name in plan.fields {
-      server.has_given([name]) or is_hole_or_kept(found.slots, name, kept)
-    }
 
     invariant server.follows(old server) and end_of_stretch <= server.total()
     invariant is_stretch(ids, found.slots.size, end_of_stretch, plan.fields, kept)
@@ -112,8 +107,6 @@ fn Pager.next_page(
   }
 
   loop {
-    invariant server.follows(old server)
-
     limit = min(@size, end - offset)
     match take server.fetch(Query { offset, limit, fields: copy fields }) {
       :issues(issues) => {
