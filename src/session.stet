@@ -37,7 +37,7 @@ pub type Session {
 pub fn Session.total(self) -> Size { @controls.total }
 
 pub spec fn Session.has_given(self, fields: [Text]) -> Bool {
-  every name in fields { @controls.has_witness(:field(name)) }
+  every name in fields { @controls.has_given(:field(name)) }
 }
 
 // It's the same list, and whatever the server had given, it still has.
@@ -131,7 +131,7 @@ fn Session.try_query(edit self, query: Query, retries: Int) -> Reply {
   // if it has ever given one. If the failure is of one field that another record has given, the
   // server has also given that field again, and with something in it if it ever did.
   claim if succeeds and result is :failed(_) { last Server.get returned :ok(:page(_)) }
-  claim if succeeds and result is :failed(_) and (old self).controls.has_witness(:id) {
+  claim if succeeds and result is :failed(_) and (old self).controls.has_given(:id) {
     after Session.send returned _ { replies.gave_a_record() }
   }
 

@@ -34,6 +34,9 @@ pub type Controls {
 
 pub fn Controls.new(total: Size) -> Controls { Controls { total } }
 
+// Some record has come with this.
+pub spec fn Controls.has_given(self, subject: Subject) -> Bool { @witnesses.has(subject) }
+
 // It's the same list, and whatever the server had given, it still has.
 pub spec fn Controls.follows(self, earlier: Controls) -> Bool {
   @total == earlier.total and every subject: Subject {
@@ -63,8 +66,11 @@ spec fn Controls.was_vouched_for(self, subject: Subject) -> Bool {
 
 // ## What the server has given
 
-// Whether any record has come with this.
-pub fn Controls.has_witness(self, subject: Subject) -> Bool { @witnesses.has(subject) }
+pub fn Controls.has_witness(self, subject: Subject) -> Bool {
+  claim result == @has_given(subject)
+
+  @witnesses.has(subject)
+}
 
 // Whether any record has come with something in this field.
 pub fn Controls.has_content(self, name: Text) -> Bool {
@@ -79,17 +85,17 @@ pub fn Controls.check_total(self, page: Page) {
 // Makes each of a page's records a witness for its id, and for each field that was asked for.
 pub fn Controls.remember(edit self, query: Query, issues: [Issue]) {
   require 1 <= issues.size <= @total - query.offset
-  claim @follows(old self) and @has_witness(:id)
-  claim every name in query.fields { @has_witness(:field(name)) }
+  claim @follows(old self) and @has_given(:id)
+  claim every name in query.fields { @has_given(:field(name)) }
   claim every name in query.fields {
     if issues.any(issue => issue.has_content(name)) { @has_content(name) }
   }
 
   @add_witnesses(:id, query, issues)
   for done, name in query.fields {
-    invariant @follows(old self) and @has_witness(:id)
+    invariant @follows(old self) and @has_given(:id)
     invariant every earlier in query.fields[..done] {
-      @has_witness(:field(earlier))
+      @has_given(:field(earlier))
         and (@has_content(earlier) or not issues.any(issue => issue.has_content(earlier)))
     }
 
@@ -99,7 +105,7 @@ pub fn Controls.remember(edit self, query: Query, issues: [Issue]) {
 
 fn Controls.add_witnesses(edit self, subject: Subject, query: Query, issues: [Issue]) {
   require not issues.is_empty()
-  claim @follows(old self) and @has_witness(subject)
+  claim @follows(old self) and @has_given(subject)
   claim if subject is :field(name) and issues.any(issue => issue.has_content(name)) {
     @has_content(name)
   }
@@ -126,7 +132,7 @@ fn Controls.add_witnesses(edit self, subject: Subject, query: Query, issues: [Is
 pub fn Controls.check_failure(edit self, query: Query, failure: Failure, timing: Timing) -> Bool {
   claim @follows(old self)
   claim if succeeds { last Server.get returned :ok(:page(_)) }
-  claim if succeeds and (old self).has_witness(:id) { replies.gave_a_record() }
+  claim if succeeds and (old self).has_given(:id) { replies.gave_a_record() }
   claim if succeeds {
     every name in query.fields {
       if (old self).has_witness_for(query, name) {
@@ -178,7 +184,7 @@ fn Controls.send_until_one_works(
 ) -> Check {
   claim @follows(old self)
   claim if succeeds { last Server.get returned :ok(:page(_)) }
-  claim if succeeds and (old self).has_witness(subject) { (old self).was_vouched_for(subject) }
+  claim if succeeds and (old self).has_given(subject) { (old self).was_vouched_for(subject) }
 
   if not @has_witness(subject) {
     return Check { was_down: @send_empty_control(timing, checked), is_new: true }
