@@ -130,9 +130,9 @@ fn has_expected_archive_with_journal() -> Bool {
   read_file("out.json") == expected
 }
 
-// The mirror of `with_sample` is read in fewer than ten requests.
+// The mirror of `with_sample` takes fewer than 15 requests, even in a later run.
 type Kill = at_mirror(MirrorRequest) | at_tracker(TrackerRequest)
-type MirrorRequest = Int where 1 <= it <= 10
+type MirrorRequest = Int where 1 <= it <= 15
 type TrackerRequest = Int where 1 <= it <= 200
 
 // Starts a run, and kills it while it waits for an answer to this request, if it gets so far.
