@@ -84,7 +84,11 @@ pub fn Findings.new(
 
   spec judged = judged_fields(read_original, kept, fields)
   spec before = read_original
+
+  // The kept answers come last, and replace what this run got.
   whole_original = with_kept(:original, read_original, kept, fields)
+  whole_mirror = with_kept(:mirror, read_mirror, kept, fields)
+
   prove every name in fields {
     if listing.is_unread(whole_original.slots, name) {
       judged.has(name) and listing.is_unread(before.slots, name)
@@ -96,8 +100,6 @@ pub fn Findings.new(
       any unread in unread_fields { unread.server == :original and unread.field == name }
     }
   }
-
-  whole_mirror = with_kept(:mirror, read_mirror, kept, fields)
 
   // The answers are freed on return, so that the archive's entries can reuse their memory. That
   // saves much of a journal's time.
