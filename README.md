@@ -149,10 +149,11 @@ can't always tell the two apart:
   outage of comments that starts before any were read, and outlasts `--patience`, is written down as
   damage,** and the exit code may be 0. Empty means left out, `null`, `""`, `[]` or `{}`. Any other
   value, such as `0` or `{"count":0}`, is taken to show that the field works.
-- A cache that ignores `Cache-Control: no-cache` can hide a change in the list. It hides an outage of
-  the whole server only if it holds the same checks from another run. But it can hide an outage that
-  spares empty pages, such as that of one field, once the checks have run out of records that they
-  haven't asked for. Each damaged field uses up about eight, and so does an outage's first minute.
+- A cache that ignores `Cache-Control: no-cache` can hide a change in the list. It hides an outage
+  of the whole server only if it holds the same checks from another run. But it can hide an outage
+  that spares empty pages, such as that of one field, once the checks have run out of records that
+  they haven't asked for. Each damaged field uses up about eight, and so does an outage's first
+  minute.
 
 ## What is proved, and what is only tested
 
@@ -161,9 +162,9 @@ can't always tell the two apart:
 **These are proved of each server that is read to the end, whatever it answers:**
 
 - Each issue that the server counted has a place, and that count is above 0.
-- Each id and each value is one that the server sent, with status 200, for that place and that field,
-  unless it comes from the journal. An issue lacks a field only if the server was asked for it, and
-  left it out. A good page with issues on it is never taken for a garbled one.
+- Each id and each value is one that the server sent, with status 200, for that place and that
+  field, unless it comes from the journal. An issue lacks a field only if the server was asked for
+  it, and left it out. A good page with issues on it is never taken for a garbled one.
 - An id or a field is given up only after it was asked for by itself, from both directions, and
   didn't come. A record with no id was also asked for with every field. A failure to connect doesn't
   count, and nor does a 429, unless the field is unread.
@@ -196,9 +197,9 @@ of a record that was read backward can be wrong, as the limits above say.
   pairs name, are marked `is_id_inferred`.
 - A pair never changes a record that has an id, and leaves an id for every other record in its gap.
   If all the pairs could be true together, each one for a lost record is used.
-- The exit code is 1 if the archive lists a loss, an unread field of the tracker or uncounted issues,
-  and otherwise 0. It's never 0 if the archive is empty, or if some field is patched or lost for
-  every issue. A rescue that fails exits with a higher code.
+- The exit code is 1 if the archive lists a loss, an unread field of the tracker or uncounted
+  issues, and otherwise 0. It's never 0 if the archive is empty, or if some field is patched or lost
+  for every issue. A rescue that fails exits with a higher code.
 
 **These are proved of the files:** the archive is saved at most once, under a name that is free.
 Apart from its first line, a journal is only ever added to.
@@ -208,11 +209,11 @@ ids jump between two pages, the records on both sides are still in place at the 
 
 **These are only tested:**
 
-- All that is readable gets read, and no outage or hiccup is taken for damage. The tests compare that
-  with a model, for every way to damage four records, and under many kinds of outage, rate limit and
-  cache.
-- A record that goes bad during a run costs no other, and an issue that comes or goes hides no other.
-  The tests try those on small lists, at each of the first 39 requests or more.
+- All that is readable gets read, and no outage or hiccup is taken for damage. The tests compare
+  that with a model, for every way to damage four records, and under many kinds of outage, rate
+  limit and cache.
+- A record that goes bad during a run costs no other, and an issue that comes or goes hides no
+  other. The tests try those on small lists, at each of the first 39 requests or more.
 - An unread field costs no other field, a wrong count is noticed, and the options and Retry-After
   are obeyed.
 - A journal keeps each answer under its own server, issue and field, and a later run fetches only
@@ -223,8 +224,8 @@ ids jump between two pages, the records on both sides are still in place at the 
 - The proved steps are joined up correctly. That covers each server's role, when ids are inferred,
   that every reply is passed on to be remembered, that uncounted issues reach the archive, and how
   the mirror's kept answers are added.
-- The URLs, the JSON, the references, the values in `journal_candidates` and the fault that a loss is
-  blamed on are right, and the archive is whole or absent after a crash.
+- The URLs, the JSON, the references, the values in `journal_candidates` and the fault that a loss
+  is blamed on are right, and the archive is whole or absent after a crash.
 
 The scripts in test/ also run the built program over real sockets, on up to 500,000 issues. The
 figures for time and memory were measured by hand.

@@ -32,10 +32,12 @@ class Servers(http.server.BaseHTTPRequestHandler):
             return self.send_error(404)
 
         query = dict(urllib.parse.parse_qsl(url.query))
-        offset, limit, fields = int(query["offset"]), int(query["limit"]), query["fields"].split(",")
+        offset, limit = int(query["offset"]), int(query["limit"])
+        fields = query["fields"].split(",")
         listed = ISSUES[url.path]
         page = (listed if query["order"] == "asc" else listed[::-1])[offset : offset + limit]
-        if url.path == "/tracker/issues" and any(DAMAGED.get(each["id"]) in fields for each in page):
+        is_damaged = any(DAMAGED.get(each["id"]) in fields for each in page)
+        if is_damaged and url.path == "/tracker/issues":
             return self.send_error(500)
 
         issues = [{name: each[name] for name in fields if name in each} for each in page]
@@ -49,6 +51,7 @@ class Servers(http.server.BaseHTTPRequestHandler):
         pass
 
 
-listener = http.server.ThreadingHTTPServer(("127.0.0.1", int(os.environ.get("PORT", 8765))), Servers)
+port = int(os.environ.get("PORT", 8765))
+listener = http.server.ThreadingHTTPServer(("127.0.0.1", port), Servers)
 threading.Thread(target=listener.serve_forever, daemon=True).start()
 sys.exit(subprocess.run(sys.argv[1:]).returncode)

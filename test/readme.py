@@ -1,5 +1,6 @@
 #!/usr/bin/env python3
 # Runs the first example of README.md, and compares its output and its archive with what that says.
+import filecmp
 import os
 import pathlib
 import re
@@ -20,4 +21,4 @@ run = subprocess.run(
 )
 
 assert run.returncode == 1 and run.stdout == output, run.stdout
-assert pathlib.Path("tmp/archive.json").read_bytes() == (project / "test/expected.json").read_bytes()
+assert filecmp.cmp("tmp/archive.json", project / "test/expected.json", shallow=False)
