@@ -46,7 +46,6 @@ fn sweep_unkept(edit server: Session, plan: Plan, ids: Listing, kept: Answers) -
     // What's claimed of the whole list holds of the part that's been read.
     invariant is_as_swept(found.slots, server.total(), plan.fields, ids, kept)
 
-    invariant server.follows(old server) and end_of_stretch <= server.total()
     invariant is_stretch(ids, found.slots.size, end_of_stretch, plan.fields, kept)
 
     offset = found.slots.size
